@@ -1,0 +1,53 @@
+import tzdata
+
+fn berlin() -> Zone {
+  tzdata.load("Europe/Berlin") else panic("the zone is built in")
+}
+
+fn shift(start: Str, end: Str) -> Span {
+  began = parse(start, berlin())
+  Span { start: began, end: parse_end(end, began, berlin()) }
+}
+
+test "the usual spellings of a time are the same minute" {
+  text = each(
+    "2027-01-04 06:00",
+    "2027-01-04 6:00",
+    "2027-01-04 6:00:30",
+    "2027-01-04T06:00:59",
+    "2027-01-04T05:00Z",
+    "2027-01-04 06:00+01:00",
+  )
+  expect exact(parse(text, berlin()), berlin()) == "2027-01-04 06:00"
+}
+
+test "a time that's incomplete or impossible is refused" {
+  text = each("", "2027-01-04", "06:00", "2027-02-30 06:00", "4/1/2027 06:00", "2027-01-04 6:00 PM")
+  expect parse(text, berlin()) fails :malformed
+}
+
+test "an end with no date is the next such time" {
+  expect shift("2027-01-04 06:00", "14:00").length() == 8 * 60
+  expect shift("2027-01-04 22:00", "6:00").length() == 8 * 60
+  expect shift("2027-01-04 08:00", "08:00").length() == 24 * 60
+  expect shift("2027-01-04 08:00", "2027-01-06 08:00").length() == 48 * 60
+}
+
+test "a night is an hour shorter or longer when the clocks change" {
+  expect shift("2027-03-27 22:00", "06:00").length() == 7 * 60
+  expect shift("2027-10-30 22:00", "06:00").length() == 9 * 60
+}
+
+test "a time that the clocks skip or repeat isn't guessed" {
+  expect parse("2027-03-28 02:30", berlin()) fails :skipped
+  expect parse("2027-10-31 02:30", berlin()) fails :ambiguous
+  text = each("2027-10-31 02:30+02:00", "2027-10-31 02:30+01:00")
+  expect exact(parse(text, berlin()), berlin()) == text
+}
+
+test "spans and durations read naturally" {
+  expect friendly_span(shift("2027-01-04 22:00", "06:00"), berlin()) == "Mon 4 Jan 22:00-06:00"
+  expect friendly_span(shift("2027-01-04 08:00", "08:00"), berlin())
+    == "Mon 4 Jan 08:00 to Tue 5 Jan 08:00"
+  expect [0, 59, 60, 485].map(minutes => duration(minutes)) == ["0m", "59m", "1h 00m", "8h 05m"]
+}

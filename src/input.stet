@@ -1,0 +1,87 @@
+// Reads the roster and the clock's punches from CSV. A row that's skipped could be somebody's pay,
+// so one bad row refuses the whole file.
+import csv
+import unicode
+import zone { Zone }
+import ./spans { Minute, Span }
+import ./times
+
+// `name` is empty if the roster doesn't give one.
+pub data Shift { badge: Text, name: Text, post: Text, span: Span }
+pub data Punch { badge: Text, time: Minute }
+
+pub data Mistake { line: Int, message: Text }
+
+// Holds every mistake that was found, so that they can all be mended in one go.
+pub data BadFile { mistakes: List<Mistake> }
+
+type BadRow { message: Text }
+
+// The columns are badge, post, start and end, and name if there is one.
+pub fn roster(text: Str, site: Zone) -> List<Shift> {
+  var shifts = List<Shift>()
+  each_row(text, ["badge", "post", "start", "end"], row => shifts.push(read_shift(row, site)))
+  shifts
+}
+
+// The columns are badge and time.
+pub fn punches(text: Str, site: Zone) -> List<Punch> {
+  var found = List<Punch>()
+  each_row(text, ["badge", "time"], row => found.push(read_punch(row, site)))
+  found
+}
+
+fn read_shift(row: csv.Reader, site: Zone) -> Shift {
+  badge = cell(row, "badge")
+  post = cell(row, "post")
+  start = time_cell(row, "start", site)
+  end_text = cell(row, "end")
+  end = times.parse_end(end_text, start, site) catch e { fail bad_time("end", end_text, e) }
+  if end <= start { fail BadRow { message: "the end isn't after the start" } }
+  Shift { badge, name: unicode.trim(row.get("name") else ""), post, span: Span { start, end } }
+}
+
+fn read_punch(row: csv.Reader, site: Zone) -> Punch {
+  Punch { badge: cell(row, "badge"), time: time_cell(row, "time", site) }
+}
+
+fn cell(row: csv.Reader, column: Str) -> Text {
+  value = unicode.trim(row.get(column) else panic("each_row checked the header"))
+  if value.is_empty() { fail BadRow { message: "the {column} is blank" } }
+  value
+}
+
+fn time_cell(row: csv.Reader, column: Str, site: Zone) -> Minute {
+  text = cell(row, column)
+  times.parse(text, site) catch e { fail bad_time(column, text, e) }
+}
+
+fn bad_time(column: Str, text: Str, error: times.TimeError) -> BadRow {
+  BadRow { message: "the {column} '{text}' {error.advice}" }
+}
+
+fn each_row(text: Str, columns: [Str], handle: fn(csv.Reader) fails BadRow) {
+  var mistakes = List<Mistake>()
+  {
+    var reader = csv.named_reader(text, csv.guess_separator(text))
+    reader.rename_columns(name => unicode.trim(name).lower_ascii())
+    for column in columns {
+      if not reader.names.any(name => name == column) {
+        mistakes.push(Mistake { line: 1, message: "the header has no '{column}' column" })
+      }
+    }
+
+    has_columns = mistakes.is_empty()
+    while has_columns and reader.next() {
+      // Spreadsheets save their unused rows as bare separators.
+      if reader.row.all(value => value.is_blank()) { continue }
+      handle(reader) catch e {
+        mistakes.push(Mistake { line: reader.line, message: e.message })
+      }
+    }
+  } catch e {
+    mistakes.push(Mistake { line: e.line, message: "{e.kind.message()}" })
+  }
+
+  if not mistakes.is_empty() { fail BadFile { mistakes } }
+}

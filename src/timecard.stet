@@ -1,0 +1,82 @@
+// One person's punches, sorted into stretches of work, double taps and punches with no partner.
+// Which punch plays which role is a guess that's made elsewhere. Whatever the guess, the card that
+// is built here has just the times that the clock recorded.
+import ./spans { Minute, Span, depth }
+
+// Which half of its pair an unpaired punch lacks.
+pub type Missing = entry | exit | either
+
+pub type Role = entry | exit | double_tap | unpaired(Missing)
+
+pub data Unpaired { time: Minute, missing: Missing }
+
+pub type Timecard {
+  pub readonly stretches: List<Span> = [],
+  pub readonly unpaired: List<Unpaired> = [],
+  pub readonly double_taps: List<Minute> = [],
+}
+  // Nobody is on the clock twice at once.
+  claim every minute: Int { depth(@stretches, minute) <= 1 }
+
+// How many punches at this time the card shows.
+spec fn punches_shown(
+  stretches: [Span],
+  unpaired: [Unpaired],
+  double_taps: [Minute],
+  time: Int,
+) -> Int {
+  stretches.count(stretch => stretch.start == time)
+    + stretches.count(stretch => stretch.end == time)
+    + unpaired.count(punch => punch.time == time)
+    + double_taps.count(tap => tap == time)
+}
+
+// `roles` has one role for each punch, and its entries and exits take turns.
+pub fn Timecard.new(punches: [Minute], roles: [Role]) -> Timecard {
+  require punches.is_sorted() and roles.size == punches.size
+
+  // No time is invented, and no punch is lost or used twice.
+  claim every time: Int {
+    punches_shown(result.stretches, result.unpaired, result.double_taps, time)
+      == punches.count(punch => punch == time)
+  }
+
+  var stretches = List<Span>(), unpaired = List<Unpaired>(), double_taps = List<Minute>()
+  var entered: Minute? = none
+  for at, time in punches {
+    invariant every other: Int {
+      punches_shown(stretches, unpaired, double_taps, other)
+          + (if entered is some(start) and start == other { 1 } else { 0 })
+        == punches[..at].count(punch => punch == other)
+    }
+
+    invariant every minute: Int { depth(stretches, minute) <= 1 }
+    invariant every stretch in stretches { at > 0 and stretch.end <= punches[at - 1] }
+    invariant if entered is some(start) {
+      every stretch in stretches { stretch.end <= start }
+    }
+
+    match roles[at] {
+      :entry => {
+        if entered is not none { panic("entries and exits take turns") }
+        entered = time
+      }
+      :exit => {
+        start = entered.take() else panic("entries and exits take turns")
+        stretches.push(Span { start, end: time })
+      }
+      :double_tap => double_taps.push(time)
+      :unpaired(missing) => unpaired.push(Unpaired { time, missing })
+    }
+  }
+
+  if entered is not none { panic("every entry has an exit") }
+  Timecard { stretches, unpaired, double_taps }
+}
+
+test "each punch goes where its role says" {
+  card = Timecard([360, 361, 840, 1800], [:entry, :double_tap, :exit, :unpaired(:exit)])
+  expect card.stretches == [Span { start: 360, end: 840 }]
+  expect card.double_taps == [361]
+  expect card.unpaired == [Unpaired { time: 1800, missing: :exit }]
+}

@@ -1,0 +1,188 @@
+// Picks the most plausible pairing of one person's punches.
+//
+// Every reading of the punches gets a cost for each odd thing that it asks us to believe, and
+// dynamic programming finds the cheapest. An entry is only ever paired with the next punch that
+// isn't a double tap, so a break is never paid for by skipping over a punch.
+import ./settings { Settings, near }
+import ./spans { Minute, Span }
+import ./timecard { Missing, Role, Timecard }
+
+// What the roster leads us to expect of one person.
+pub data Expected {
+  duties: [Span],       // their own shifts, in order, with back-to-back ones joined
+  long_shifts: [Span],  // anybody's shifts for which `is_long_shift` holds
+}
+
+// Where a punch falls on the person's own roster, and the cost of each role there. The costs are
+// set so that these come out right, and pairing.tests has a case for each:
+// - An exit at the end of one shift and an entry at the start of the next are two forgotten
+//   punches, and not a night's work.
+// - A stretch that only has one end against the grain is real work, as after swapping into the
+//   shift before one's own.
+table Place | as_entry: Int | as_exit: Int | alone: Int {
+  at_start  | 0             | 5500         | 3000
+  at_end    | 5500          | 0            | 3000
+  on_duty   | 1000          | 1000         | 4000
+  off_duty  | 2000          | 2000         | 9000
+}
+
+const cost_per_minute_off_duty = 2
+
+// Without this, a week of mornings in place of afternoons would read as 16-hour nights.
+const cost_of_long_stretch = 7000
+const long_stretch = 13 * 60
+
+// An unpaired punch that's further inside a shift than this may be for a break.
+const edge_margin = 30
+
+// A punch and the double taps that follow it. `first` is its index among the punches.
+data Burst { first: Size, size: Size, time: Minute }
+
+// How to read a burst that no earlier punch is paired with. A stretch ends at the next burst, whose
+// second tap may begin another, as when someone clocks out of one shift and into the next.
+type Move = leave_unpaired | pair | pair_and_reenter
+
+// The first move in the cheapest reading of the remaining bursts, and the cost of that reading.
+data Plan { move: Move, cost: Int }
+
+// Whether someone who works this shift, early and late, might be on the clock unusually long.
+pub fn is_long_shift(shift: Span) -> Bool { shift.length() + 2 * near > long_stretch }
+
+// `punches` has to be sorted.
+pub fn pair(punches: [Minute], expected: Expected, settings: Settings) -> Timecard {
+  Timecard(punches, cheapest_roles(punches, expected, settings))
+}
+
+fn cheapest_roles(punches: [Minute], expected: Expected, settings: Settings) -> List<Role> {
+  bursts = group_taps(punches, settings.double_tap)
+  plans = plan(punches, bursts, expected, settings)
+  var roles = List.filled(punches.size, Role.double_tap), at = 0, is_reentry = false
+  while at < bursts.size {
+    burst = bursts[at]
+    chosen = (if is_reentry { plans.reentry[at] } else { plans.fresh[at] })
+      else panic("a move is only chosen if it can be followed")
+    if chosen.move is :leave_unpaired {
+      roles[burst.first] = :unpaired(missing_half(bursts, at, expected.duties))
+    } else {
+      roles[if is_reentry { burst.first + 1 } else { burst.first }] = :entry
+      roles[bursts[at + 1].first] = :exit
+    }
+
+    at += if chosen.move is :pair { 2 } else { 1 }
+    is_reentry = chosen.move is :pair_and_reenter
+  }
+
+  roles
+}
+
+fn group_taps(punches: [Minute], window: Size) -> List<Burst> {
+  var bursts = List<Burst>()
+  for first, time in punches {
+    if bursts.last() is some(last) and time - last.time <= window {
+      bursts[bursts.size - 1].size += 1
+    } else {
+      bursts.push(Burst { first, size: 1, time })
+    }
+  }
+
+  bursts
+}
+
+// For each burst, the best plan that starts from its first tap, and the best that starts a stretch
+// at its second tap.
+data Plans { fresh: List<Plan?>, reentry: List<Plan?> }
+
+fn plan(punches: [Minute], bursts: [Burst], expected: Expected, settings: Settings) -> Plans {
+  places = List.filled_by(bursts.size, at => place_of(bursts, at, expected.duties))
+  nothing: Plan? = none
+  var plans = Plans {
+    fresh: List.filled(bursts.size, nothing),
+    reentry: List.filled(bursts.size, nothing),
+  }
+
+  for at, burst in reverse bursts {
+    var best = Plan { move: :leave_unpaired, cost: places[at].alone + plans.cost_from(at + 1) }
+    if at + 1 < bursts.size {
+      onward = plans.after_exit(at + 1)
+      rest = places[at].as_entry + places[at + 1].as_exit + onward.cost
+      end = bursts[at + 1].time
+      if stretch_cost(Span { start: burst.time, end }, expected, settings) is some(cost) {
+        if cost + rest <= best.cost { best = Plan { move: onward.move, cost: cost + rest } }
+      }
+
+      if burst.size > 1 {
+        again = stretch_cost(Span { start: punches[burst.first + 1], end }, expected, settings)
+        plans.reentry[at] = again.map(cost => Plan { move: onward.move, cost: cost + rest })
+      }
+    }
+
+    plans.fresh[at] = best
+  }
+
+  plans
+}
+
+fn Plans.cost_from(self, at: Size) -> Int {
+  if at == @fresh.size { return 0 }
+  (@fresh[at] else panic("later bursts are planned first")).cost
+}
+
+// The better way to go on once this burst has ended a stretch.
+fn Plans.after_exit(self, at: Size) -> Plan {
+  cost = @cost_from(at + 1)
+  if @reentry[at] is some(again) and again.cost < cost {
+    return Plan { move: :pair_and_reenter, cost: again.cost }
+  }
+
+  Plan { move: :pair, cost }
+}
+
+// Returns none if the stretch is too long to believe.
+fn stretch_cost(stretch: Span, expected: Expected, settings: Settings) -> Int? {
+  on_duty = spans.total_within(expected.duties, stretch)
+
+  // Among readings that are otherwise equal, the one that explains more of the roster wins.
+  cost = (stretch.length() - on_duty) * cost_per_minute_off_duty - on_duty / 10
+  if stretch.length() <= min(long_stretch, settings.longest) { return cost }
+  if fits_one_of(stretch, expected.duties) or fits_one_of(stretch, expected.long_shifts) {
+    return cost
+  }
+
+  if stretch.length() <= settings.longest { cost + cost_of_long_stretch } else { none }
+}
+
+fn fits_one_of(stretch: Span, shifts: [Span]) -> Bool {
+  shifts.any(shift => shift.start - near <= stretch.start and stretch.end <= shift.end + near)
+}
+
+fn distance(a: Minute, b: Minute) -> Int { (a - b).abs() }
+
+fn nearest_duty(time: Minute, duties: [Span]) -> Span? {
+  duties.min_by(duty => min(distance(time, duty.start), distance(time, duty.end)))
+}
+
+// Only the closest punch is at a duty's start or end, so an hour's work has an entry and an exit.
+fn place_of(bursts: [Burst], at: Size, duties: [Span]) -> Place {
+  time = bursts[at].time
+  duty = nearest_duty(time, duties) else return :off_duty
+  is_start = distance(time, duty.start) <= distance(time, duty.end)
+  edge = if is_start { duty.start } else { duty.end }
+  gap = distance(time, edge)
+  is_closest = (at == 0 or distance(bursts[at - 1].time, edge) > gap)
+    and (at + 1 == bursts.size or distance(bursts[at + 1].time, edge) >= gap)
+  if gap <= near and is_closest {
+    return if is_start { :at_start } else { :at_end }
+  }
+
+  if duties.any(each => each.start <= time < each.end) { :on_duty } else { :off_duty }
+}
+
+fn missing_half(bursts: [Burst], at: Size, duties: [Span]) -> Missing {
+  time = bursts[at].time
+  duty = nearest_duty(time, duties) else return :either
+  match place_of(bursts, at, duties) {
+    :at_start if time <= duty.start + edge_margin => :exit
+    :at_end if time >= duty.end - edge_margin => :entry
+    else => :either
+  }
+}

@@ -1,0 +1,142 @@
+import ./examples { minutes, show_minute, show_span, span_list }
+
+// Shows the stretches, and then the unpaired punches with a ? for the half that's missing.
+fn reading(roster: Str, punches: Str, long_shifts: Str = "") -> Text {
+  duties = span_list(roster)
+  others = span_list(long_shifts)
+  card = pair(minutes(punches), Expected { duties, long_shifts: others }, Settings {})
+  flagged = card.unpaired.map(punch => match punch.missing {
+    :entry => "?-{show_minute(punch.time)}"
+    :exit => "{show_minute(punch.time)}-?"
+    :either => "{show_minute(punch.time)}?"
+  })
+
+  (card.stretches.map(stretch => show_span(stretch)) + flagged).join(" ")
+}
+
+test "ordinary days, nights and breaks pair up in order" {
+  expect reading("6-14", "") == ""
+  expect reading("6-14 30-38", "5:55 14:02 30:10 38") == "5:55-14:02 30:10-38"
+  expect reading("22-30", "22 30") == "22-30"
+  expect reading("6-14", "6 10 10:30 14") == "6-10 10:30-14"
+  expect reading("6-14", "6 6:40") == "6-6:40"
+  expect reading("", "9 17 33 41") == "9-17 33-41"
+}
+
+test "the first of a double tap counts" {
+  expect reading("6-14", "6 6 6:01 14 14:05") == "6-14"
+  expect reading("6-14", "6 6:01") == "6-?"
+}
+
+test "a slow second tap is flagged, and doesn't cost the shift" {
+  expect reading("6-14", "5:52 6 14") == "6-14 5:52?"
+  expect reading("6-14", "6 6:08 14") == "6:08-14 6-?"
+  expect reading("6-14", "6 14 14:08") == "6-14 14:08?"
+}
+
+test "clocking out and straight in again isn't a double tap" {
+  expect reading("6-22", "6 14 14:01 22") == "6-14 14:01-22"
+  expect reading("6-14", "6 14 14 22") == "6-14 14-22"
+}
+
+test "a forgotten punch doesn't spoil the days after it" {
+  expect reading("14-22 30-38", "14 30 38") == "30-38 14-?"
+  expect reading("14-22 30-38", "22 30 38") == "30-38 ?-22"
+  expect reading("14-22 30-38", "14 22 38") == "14-22 ?-38"
+  expect reading("6-14", "6 10 10:30") == "6-10 10:30?"
+}
+
+test "a lone punch that could be for a break or for cover has no known direction" {
+  expect reading("6-14", "6 12 12:30") == "6-12 12:30?"
+  expect reading("6-14", "6 14 14:30") == "6-14 14:30?"
+}
+
+test "two forgotten punches aren't a night's work" {
+  expect reading("14-22 30-38", "22 30") == "?-22 30-?"
+  expect reading("14-22 30-38", "14 30") == "14-? 30-?"
+  expect reading("18-22 30-38", "18 30") == "18-? 30-?"
+  expect reading("6-14 30-38", "6 38") == "6-? ?-38"
+}
+
+test "work beside one's own shift is real work" {
+  expect reading("14-22", "6 14") == "6-14"
+  expect reading("18-30", "6 18") == "6-18"
+  expect reading("6-14", "6 22:10") == "6-22:10"
+  expect reading("14-22 38-46 62-70", "6 14 30 38 54 62") == "6-14 30-38 54-62"
+}
+
+test "a forgotten punch off the roster doesn't take one from a rostered shift" {
+  expect reading("30-38", "22 30 38") == "30-38 22?"
+  expect reading("30-38", "14 30 34 34:30 38") == "30-34 34:30-38 14?"
+  expect reading("6-14", "14 22 30") == "22-30 ?-14"
+}
+
+test "a very long stretch is believed only if the roster has one like it" {
+  expect reading("", "8 26") == "8-26"
+  expect reading("", "8 26:01") == "8? 26:01?"
+  expect reading("8-32", "7:50 32:10") == "7:50-32:10"
+  expect reading("32-56", "8 32", long_shifts: "8-32 32-56") == "8-32"
+}
+
+// The cost of the cheapest reading from this burst on, found by trying them all.
+fn least_cost(punches: [Minute], at: Size, is_reentry: Bool, expected: Expected) -> Int? {
+  bursts = group_taps(punches, 5)
+  if at >= bursts.size { return 0 }
+  if is_reentry and bursts[at].size == 1 { return none }
+  place = place_of(bursts, at, expected.duties)
+  var costs = List<Int>()
+  if not is_reentry and least_cost(punches, at + 1, false, expected) is some(rest) {
+    costs.push(place.alone + rest)
+  }
+
+  if at + 1 < bursts.size {
+    start = punches[bursts[at].first + (if is_reentry { 1 } else { 0 })]
+    if stretch_cost(Span { start, end: bursts[at + 1].time }, expected, Settings {}) is some(cost) {
+      ends = place.as_entry + place_of(bursts, at + 1, expected.duties).as_exit
+      for rest in [
+        least_cost(punches, at + 2, false, expected),
+        least_cost(punches, at + 1, true, expected),
+      ] {
+        if rest is some(more) { costs.push(cost + ends + more) }
+      }
+    }
+  }
+
+  costs.min()
+}
+
+fn cost_of_card(card: Timecard, punches: [Minute], expected: Expected) -> Int {
+  bursts = group_taps(punches, 5)
+  var cost = 0
+  for punch in card.unpaired { cost += place_at(bursts, punch.time, expected).alone }
+  for stretch in card.stretches {
+    cost += place_at(bursts, stretch.start, expected).as_entry
+    cost += place_at(bursts, stretch.end, expected).as_exit
+    cost += stretch_cost(stretch, expected, Settings {}) else panic("the stretch is too long")
+  }
+
+  cost
+}
+
+fn place_at(bursts: [Burst], time: Minute, expected: Expected) -> Place {
+  place_of(bursts, bursts.count(burst => burst.time <= time) - 1, expected.duties)
+}
+
+table Wait | length: Int {
+  instant  | 0
+  moment   | 3
+  short    | 30
+  half     | 240
+  whole    | 480
+  night    | 960
+  day      | 1440
+}
+
+test "no other reading is cheaper" (waits: List<Wait>) {
+  var punches: List<Minute> = [360]
+  for wait in waits.first_items(10) { punches.push(punches[punches.size - 1] + wait.length) }
+  duties = span_list("6-14 38-46 54-62 94-102")
+  expected = Expected { duties, long_shifts: [] }
+  card = pair(punches, expected, Settings {})
+  expect least_cost(punches, 0, false, expected) == cost_of_card(card, punches, expected)
+}

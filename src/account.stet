@@ -1,0 +1,49 @@
+// Where each of one person's worked minutes is credited. This is the only module that can move a
+// minute, so the matching around it can be wrong about which shift it goes to, but can't count it
+// twice or lose it.
+import ./spans { Span, depth }
+import ./timecard { Timecard }
+
+// A shift's position in the week's list of shifts.
+pub type ShiftId = Size
+
+pub data Credit { shift: ShiftId, span: Span }
+
+// How many of the credits hold this minute.
+pub spec fn times_credited(credits: [Credit], minute: Int) -> Int {
+  credits.count(credit => credit.span.has(minute))
+}
+
+pub type Account {
+  pub readonly card: Timecard,
+  pub readonly credits: List<Credit>,
+  pub readonly spare: List<Span>,  // worked, and not credited to any shift
+}
+  // No minute is credited to two shifts.
+  claim every minute: Int { times_credited(@credits, minute) <= 1 }
+
+  // Each worked minute is either credited or spare, and no other minute is.
+  claim every minute: Int {
+    times_credited(@credits, minute) + depth(@spare, minute) == depth(@card.stretches, minute)
+  }
+
+pub fn Account.new(take card: Timecard) -> Account {
+  claim result.card == old card and result.credits.is_empty()
+
+  spare = copy card.stretches
+  Account { card, credits: [], spare }
+}
+
+// Credits the spare minutes in the window to the shift, and returns them.
+pub fn Account.credit(edit self, shift: ShiftId, window: Span) -> List<Span> {
+  claim @card == old @card
+  claim @credits == old @credits + result.map(span => Credit { shift, span })
+  claim every minute: Int {
+    depth(result, minute) == if window.has(minute) { depth(old @spare, minute) } else { 0 }
+  }
+
+  parts = spans.within(@spare, window)
+  @spare = spans.outside(@spare, window)
+  @credits.append(parts.map(span => Credit { shift, span }))
+  parts
+}

@@ -6,6 +6,8 @@ pub type Minute = Int where -5_000_000_000 <= it <= 5_000_000_000
 // The minutes from `start` up to, but not including, `end`.
 pub data Span { start: Minute, end: Minute } where start < end
 
+pub const all_time = Span { start: -5_000_000_000, end: 5_000_000_000 }
+
 pub fn Span.length(self) -> Int { @end - @start }
 
 pub spec fn Span.has(self, minute: Int) -> Bool { @start <= minute < @end }

@@ -1,0 +1,64 @@
+// What a timecard says about whether someone was there for a shift. An unpaired punch earns no
+// minutes, but it does mean that we can't say that they were away.
+import ./settings { near }
+import ./spans { Minute, Span, all_time, depth }
+import ./timecard { Timecard, Unpaired }
+
+// An unpaired punch, and the time in which its partner could have been missed. That runs to the
+// next punch, back to the previous one, or both.
+pub data Doubt { punch: Unpaired, window: Span }
+
+pub fn doubts(card: Timecard) -> List<Doubt> {
+  times = card.stretches.map(stretch => stretch.start)
+    + card.stretches.map(stretch => stretch.end)
+    + card.unpaired.map(punch => punch.time)
+  card.unpaired.map(punch => Doubt { punch, window: window_of(punch, times) })
+}
+
+fn window_of(punch: Unpaired, times: [Minute]) -> Span {
+  previous = times.filter(time => time < punch.time).max() else all_time.start
+  next = times.filter(time => time > punch.time).min() else all_time.end
+  match punch.missing {
+    :exit => Span { start: punch.time, end: next }
+    :entry => Span { start: previous, end: punch.time }
+    :either => Span { start: previous, end: next }
+  }
+}
+
+pub fn Doubt.is_near(self, span: Span) -> Bool {
+  span.start - near <= @punch.time <= span.end + near
+}
+
+// The parts of a duty that an unpaired punch in or near it leaves unknown.
+pub fn probably_worked(doubts: [Doubt], duty: Span) -> List<Span> {
+  spans.within(doubts.filter(doubt => doubt.is_near(duty)).map(doubt => doubt.window), duty)
+}
+
+// The same, and also the whole duty if a punch further off could be one end of a stretch that
+// included it, as after a double shift with no entry.
+pub fn possibly_worked(doubts: [Doubt], duty: Span, longest: Size) -> List<Span> {
+  could_include = doubts.any(
+    doubt => doubt.window.overlap(duty) == duty.length()
+      and doubt.punch.time - longest <= duty.start
+      and duty.end <= doubt.punch.time + longest
+  )
+  if could_include { [duty] } else { probably_worked(doubts, duty) }
+}
+
+// The parts of a shift for which the person is known to have been away, in order.
+pub fn absences(shift: Span, stretches: [Span], unknown: [Span]) -> List<Span> {
+  claim every minute: Int {
+    (depth(result, minute) > 0)
+      == (shift.has(minute) and depth(stretches, minute) == 0 and depth(unknown, minute) == 0)
+  }
+
+  spans.merged(spans.without(spans.without([shift], stretches), unknown))
+}
+
+// Whether the person never came for this shift. Work that spills into it from beside it doesn't
+// count as coming, unless it fills a quarter of the shift.
+pub fn is_missed(shift: Span, stretches: [Span], unknown: [Span]) -> Bool {
+  spans.total_within(stretches, shift) * 4 < shift.length()
+    and stretches.all(stretch => stretch.overlap(shift) * 2 <= stretch.length())
+    and unknown.all(span => span.overlap(shift) == 0)
+}

@@ -1,4 +1,7 @@
 // A short way to write times in tests. "06:00" is on the first day, and "30:00" is a day later.
+import ./input { Punch, Shift }
+import ./matching { Matched }
+import ./settings { Settings }
 import ./spans { Minute, Span }
 
 pub fn minute(text: Str) -> Minute {
@@ -22,3 +25,36 @@ pub fn show_minute(time: Minute) -> Text {
 }
 
 pub fn show_span(shown: Span) -> Text { "{show_minute(shown.start)}-{show_minute(shown.end)}" }
+
+// Each shift is written as "ann gate 6-14", and each person's punches as "ann 6 14".
+pub fn reconciled(roster: [Str], punches: [Str]) -> Matched {
+  shifts = roster.map(line => {
+    [badge, post, hours] = line.words().list() else panic("a shift has three words")
+    Shift { badge, name: "", post, span: span(hours) }
+  })
+
+  var taps = List<Punch>()
+  for line in punches {
+    (badge, some(times)) = line.cut(' ') else panic("punches follow a badge")
+    for time in minutes(times) { taps.push(Punch { badge, time }) }
+  }
+
+  matching.reconcile(shifts, taps, Settings {})
+}
+
+// Each credit is shown as "ann 6-14 for bob gate", and spare time as "ann 14-15 spare".
+pub fn credits(matched: Matched) -> List<Text> {
+  week = matched.week
+  var lines = List<Text>()
+  for person in week.people {
+    for credit in person.account.credits {
+      slot = week.slots[credit.shift]
+      owner = week.people[slot.owner].badge
+      lines.push("{person.badge} {show_span(credit.span)} for {owner} {slot.post}")
+    }
+
+    for spare in person.account.spare { lines.push("{person.badge} {show_span(spare)} spare") }
+  }
+
+  lines
+}

@@ -1,0 +1,26 @@
+import ./examples { credits, reconciled }
+
+test "work goes to the person's own shift, and the rest is spare" {
+  expect credits(reconciled(["ann gate 6-14"], ["ann 14:20 5:50"]))
+    == ["ann 6-14 for ann gate", "ann 5:50-6 spare", "ann 14-14:20 spare"]
+}
+
+test "one stretch is divided between back-to-back shifts" {
+  expect credits(reconciled(["ann desk 14-22", "ann gate 6-14"], ["ann 6 22"]))
+    == ["ann 6-14 for ann gate", "ann 14-22 for ann desk"]
+}
+
+test "a double booking gets each minute once, for the shift that was kept better" {
+  roster: [Str] = ["ann gate 6-14", "ann desk 10-18"]
+  expect credits(reconciled(roster, ["ann 6 18"]))
+    == ["ann 6-14 for ann gate", "ann 14-18 for ann desk"]
+  expect credits(reconciled(roster, ["ann 10 18"])) == ["ann 10-18 for ann desk"]
+}
+
+test "an unpaired punch earns nothing" {
+  expect credits(reconciled(["ann gate 6-14"], ["ann 6"])).is_empty()
+}
+
+test "a badge that isn't on the roster has only spare time" {
+  expect credits(reconciled([], ["zed 6 14"])) == ["zed 6-14 spare"]
+}

@@ -4,7 +4,11 @@
 import ./spans { Minute, Span, depth }
 
 // Which half of its pair an unpaired punch lacks.
-pub type Missing = entry | exit | either
+pub table Missing | label: Str {
+  entry           | "entry"
+  exit            | "exit"
+  either          | "entry or exit"
+}
 
 pub type Role = entry | exit | double_tap | unpaired(Missing)
 

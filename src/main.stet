@@ -9,6 +9,7 @@ import tzdata
 import zone { Zone }
 import ./input { BadFile }
 import ./matching
+import ./report
 import ./settings { Settings }
 import ./timesheet
 
@@ -18,7 +19,9 @@ import ./timesheet
 data Options {
   roster: cli.File,
   punches: cli.File,
+  timesheet: Bool,       // print the rebuilt work as CSV, in place of the report
   zone: Text?,           // the site's time zone, such as Europe/Berlin, if it isn't this computer's
+  grace: Size = 5,       // don't list differences this short
   double_tap: Size = 5,  // a punch this soon after another may be a double tap
   longest: Hours = 18,   // the longest stretch to believe, unless the roster has one like it
 }
@@ -29,6 +32,7 @@ Options is cli.Cli {
   roster as "ROSTER",
   punches as "PUNCHES",
   zone as "--zone NAME",
+  grace as "--grace MINUTES",
   double_tap as "--double-tap MINUTES",
   longest as "--longest HOURS"
 }
@@ -63,7 +67,12 @@ fn run(options: Options) {
 
   settings = Settings { double_tap: options.double_tap, longest: Int(options.longest) * 60 }
   matched = matching.reconcile(roster, punches, settings)
-  output = timesheet.text(matched, site)
+  output = if options.timesheet {
+    timesheet.text(matched, site)
+  } else {
+    report.text(matched, site, options.grace)
+  }
+
   io.with_stdout(add => add(output)) catch e {
     fail Failure.output_lost("the output is incomplete: {e.text()}")
   }

@@ -35,15 +35,23 @@ test "the timesheet has every piece of work, and no time for a missing punch" wi
 
     """
   with_tool(() => {
-    expect run_command("roster punches --zone Europe/Berlin") == CommandResult { stdout: expected }
+    expect run_command("roster punches --timesheet --zone Europe/Berlin")
+      == CommandResult { stdout: expected }
   })
 }
 
 test "the options change how punches are read" with scenarios {
   with_tool(() => {
-    expect run_command("TZ=UTC roster punches").stdout.contains(",480,Gate")
-    expect run_command("roster punches --double-tap 2").stdout
+    expect run_command("TZ=UTC roster punches --timesheet").stdout.contains(",480,Gate")
+    expect run_command("roster punches --timesheet --double-tap 2").stdout
       .contains("exit,,,,,,2027-10-30 21:50")
+  })
+}
+
+test "the report lists what's longer than the grace" with scenarios {
+  with_tool(() => {
+    expect run_command("roster punches --grace 9").stdout.contains("came early for Gate")
+    expect not run_command("roster punches --grace 10").stdout.contains("came early for Gate")
   })
 }
 

@@ -1,8 +1,6 @@
-// The allowances that differ from site to site, all in minutes.
+// The allowances for reading punches, all in minutes.
 
 pub data Settings {
-  // Lateness, unscheduled work and empty spells this short are counted but not listed.
-  grace: Size = 5,
   // A punch this soon after another may be the same one again.
   double_tap: Size = 5,
   // No stretch is longer than this, unless the roster has one like it.

@@ -78,6 +78,14 @@ pub fn Timecard.new(punches: [Minute], roles: [Role]) -> Timecard {
   Timecard { stretches, unpaired, double_taps }
 }
 
+// The time of every punch on the card, in no particular order.
+pub fn Timecard.times(self) -> List<Minute> {
+  @stretches.map(stretch => stretch.start)
+    + @stretches.map(stretch => stretch.end)
+    + @unpaired.map(punch => punch.time)
+    + @double_taps
+}
+
 test "each punch goes where its role says" {
   card = Timecard([360, 361, 840, 1800], [:entry, :double_tap, :exit, :unpaired(:exit)])
   expect card.stretches == [Span { start: 360, end: 840 }]

@@ -20,7 +20,7 @@ expect_text() {
 
 printf 'badge,post,start,end\n1,Gate,2027-01-04 22:00,06:00\n' > roster.csv
 printf 'badge,time\n1,2027-01-04 22:00\n1,2027-01-05 06:00\n' > punches.csv
-expect_exit 0 "$PROGRAM" roster.csv punches.csv
+expect_exit 0 "$PROGRAM" roster.csv punches.csv --timesheet
 expect_text out '1,,own,2027-01-04 22:00,2027-01-05 06:00,480,Gate,1,'
 
 expect_exit 1 "$PROGRAM" punches.csv roster.csv

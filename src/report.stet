@@ -1,0 +1,128 @@
+// The report for the supervisor: how the week differed from the roster.
+import unicode { Align }
+import zone { Zone }
+import ./matching { Matched }
+import ./spans { Minute, Span }
+import ./times { duration }
+import ./week { Person, Week }
+
+data Report { matched: read Matched, site: read Zone, grace: Size }
+
+type Rows = List<List<Text>>
+
+// Rows that are yet to be put in order of time.
+type TimedRows = List<(Minute, List<Text>)>
+
+pub fn text(matched: Matched, site: Zone, grace: Size) -> Text {
+  report = Report { matched, site, grace }
+  findings = [
+    section("Missing punches", report.missing_punches()),
+    section("Unscheduled work", report.unscheduled_work()),
+  ].join("")
+  nothing = if findings.is_empty() { "\nNo differences from the roster to list.\n" } else { "" }
+  report.heading() + findings + nothing + report.totals()
+}
+
+fn section(title: Str, rows: Rows) -> Text {
+  if rows.is_empty() { "" } else { "\n{title}\n{indented_table(rows, [])}" }
+}
+
+fn indented_table(rows: Rows, alignments: [Align]) -> Text {
+  unicode.format_table(rows, alignments).lines().map(line => "  {line.trim_end()}\n").join("")
+}
+
+fn in_time_order(rows: TimedRows) -> Rows {
+  rows.sorted_by(((time, _)) => time).map(((_, row)) => row)
+}
+
+fn who(person: Person) -> Text {
+  if person.name.is_empty() { person.badge } else { "{person.name} ({person.badge})" }
+}
+
+fn Report.when(self, span: Span) -> Text { times.friendly_span(span, @site) }
+
+// Shows what each file covers, since an export that stops early looks like a lot of missed shifts.
+fn Report.heading(self) -> Text {
+  week = @matched.week
+  edges = week.slots.map(slot => slot.span.start) + week.slots.map(slot => slot.span.end)
+  punches = week.people.flat_map(person => person.account.card.times())
+  double_taps = week.people.sum(person => person.account.card.double_taps.size)
+  "Roster:  {week.slots.size.with_noun("shift", "shifts")}{@period(edges)}\n"
+    + "Clock:   {punches.size.with_noun("punch", "punches")}{@period(punches)}\n"
+    + "Ignored: {double_taps.with_noun("double tap", "double taps")}\n"
+}
+
+fn Report.period(self, minutes: [Minute]) -> Text {
+  first = minutes.min() else return ""
+  last = minutes.max() else return ""
+  ", {times.exact(first, @site)} to {times.exact(last, @site)}"
+}
+
+fn Report.missing_punches(self) -> Rows {
+  var rows = TimedRows()
+  for person in @matched.week.people {
+    for punch in person.account.card.unpaired {
+      problem = match punch.missing {
+        :exit => "clocked in, but no exit"
+        :entry => "clocked out, but no entry"
+        :either => "punched once, in or out"
+      }
+
+      rows.push((punch.time, [times.friendly(punch.time, @site), who(person), problem]))
+    }
+  }
+
+  in_time_order(rows)
+}
+
+fn Report.unscheduled_work(self) -> Rows {
+  var rows = TimedRows()
+  for person in @matched.week.people {
+    for span in spans.merged(person.account.spare) {
+      if span.length() <= @grace { continue }
+      note = unscheduled_note(@matched.week, person, span)
+      rows.push((span.start, [@when(span), who(person), duration(span.length()), note]))
+    }
+  }
+
+  in_time_order(rows)
+}
+
+fn unscheduled_note(week: Week, person: Person, span: Span) -> Text {
+  for credit in person.account.credits {
+    if credit.span.end == span.start { return "stayed on after {week.slots[credit.shift].post}" }
+    if credit.span.start == span.end { return "came early for {week.slots[credit.shift].post}" }
+  }
+
+  if person.shifts.is_empty() { "not on the roster" } else { "" }
+}
+
+fn Report.totals(self) -> Text {
+  week = @matched.week
+  var rows: Rows = [["", "Rostered", "Worked", "Own shifts", "Others'", "Unscheduled"]]
+  for id, person in week.people {
+    account = person.account
+    own = account.credits.filter(credit => week.slots[credit.shift].owner == id)
+    others = account.credits.filter(credit => week.slots[credit.shift].owner != id)
+    minutes = [
+      person.shifts.sum(shift => week.slots[shift].span.length()),
+      spans.total(account.card.stretches),
+      own.sum(credit => credit.span.length()),
+      others.sum(credit => credit.span.length()),
+      spans.total(account.spare),
+    ]
+    var row: List<Text> = [who(person)]
+    for amount in minutes {
+      row.push(if amount == 0 { "-" } else { duration(amount) })
+    }
+
+    unpaired = account.card.unpaired.size
+    if unpaired > 0 {
+      row.push(unpaired.with_noun("punch missing", "punches missing"))
+    }
+
+    rows.push(row)
+  }
+
+  "\nHours\n{indented_table(rows, [:left, :right, :right, :right, :right, :right])}"
+}

@@ -1,0 +1,49 @@
+import ./examples { reconciled }
+
+fn report(roster: [Str], punches: [Str]) -> Text {
+  text(reconciled(roster, punches), Zone.new_utc(), 5)
+}
+
+// The rows under a title, without the spaces that line them up.
+fn rows_under(title: Str, shown: Str) -> List<Text> {
+  (_, some(rest)) = shown.cut_text("\n{title}\n") else return []
+  rest.cut_text("\n\n").0.lines().map(line => line.words().list().join(" "))
+}
+
+test "a week that went to plan says so" {
+  expect report(["ann gate 6-14"], ["ann 5:55 5:56 14"]) == """
+    Roster:  1 shift, 1970-01-01 06:00 to 1970-01-01 14:00
+    Clock:   3 punches, 1970-01-01 05:55 to 1970-01-01 14:00
+    Ignored: 1 double tap
+
+    No differences from the roster to list.
+
+    Hours
+           Rostered  Worked  Own shifts  Others'  Unscheduled
+      ann    8h 00m  8h 05m      8h 00m        -           5m
+
+    """
+}
+
+test "empty files make a report too" {
+  expect report([], []).starts_with("Roster:  0 shifts\nClock:   0 punches\n")
+}
+
+test "every missing punch is flagged, and noted beside the person's hours" {
+  shown = report(["ann gate 6-14", "ann gate 30-38"], ["ann 6 38", "zed 9"])
+  expect rows_under("Missing punches", shown) == [
+    "Thu 1 Jan 06:00 ann clocked in, but no exit",
+    "Thu 1 Jan 09:00 zed punched once, in or out",
+    "Fri 2 Jan 14:00 ann clocked out, but no entry",
+  ]
+  expect rows_under("Hours", shown)[1] == "ann 16h 00m - - - - 2 punches missing"
+}
+
+test "unscheduled work says what it was next to" {
+  expect rows_under("Unscheduled work", report(["ann gate 6-14"], ["ann 5:54 15", "zed 20 25"]))
+    == [
+      "Thu 1 Jan 05:54-06:00 ann 6m came early for gate",
+      "Thu 1 Jan 14:00-15:00 ann 1h 00m stayed on after gate",
+      "Thu 1 Jan 20:00-01:00 zed 5h 00m not on the roster",
+    ]
+}

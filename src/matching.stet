@@ -3,20 +3,40 @@ import ./account { ShiftId }
 import ./input { Punch, Shift }
 import ./settings { Settings }
 import ./spans
-import ./week { Slot, Week }
+import ./swaps { Swap }
+import ./week { PersonId, Week }
 
-pub data Matched { week: Week }
+// `traded_to` has the person who took over each shift that's in a swap.
+pub data Matched { week: Week, swaps: List<Swap>, traded_to: Map<ShiftId, PersonId> }
 
 pub fn reconcile(roster: [Shift], punches: [Punch], settings: Settings) -> Matched {
   var week = Week(roster, punches, settings)
-  credit_owners(edit week, slot => not slot.is_missed)
-  credit_owners(edit week, slot => slot.is_missed)
-  Matched { week }
+  credit_owners(edit week, week.shift_ids().filter(id => not week.is_missed(id)))
+
+  found = swaps.find(week)
+  var traded_to = Map<ShiftId, PersonId>()
+  for swap in found {
+    traded_to[swap.first] = week.slots[swap.second].owner
+    traded_to[swap.second] = week.slots[swap.first].owner
+  }
+
+  for shift, person in traded_to { week.credit(person, shift, week.slots[shift].span) }
+
+  // Someone who missed a shift may still have spilled into it from other work.
+  credit_owners(edit week, week.shift_ids().filter(id => week.is_missed(id)))
+  Matched { week, swaps: found, traded_to }
+}
+
+pub type Basis = own | swap | cover
+
+// Why this person's time is credited to this shift.
+pub fn Matched.basis(self, person: PersonId, shift: ShiftId) -> Basis {
+  if @week.slots[shift].owner == person { return :own }
+  if @traded_to.get(shift) == person { :swap } else { :cover }
 }
 
 // If someone is booked twice at once, the shift that they kept to better gets the shared minutes.
-fn credit_owners(edit week: Week, is_wanted: fn(Slot) -> Bool) {
-  ids = List.filled_by(week.slots.size, id => ShiftId(id)).filter(id => is_wanted(week.slots[id]))
+fn credit_owners(edit week: Week, ids: [ShiftId]) {
   for id in ids.sorted_by(id => minutes_away(week, id)) {
     week.credit(week.slots[id].owner, id, week.slots[id].span)
   }

@@ -1,10 +1,11 @@
 // The report for the supervisor: how the week differed from the roster.
 import unicode { Align }
 import zone { Zone }
+import ./account { ShiftId }
 import ./matching { Matched }
 import ./spans { Minute, Span }
 import ./times { duration }
-import ./week { Person, Week }
+import ./week { Person, PersonId, Week }
 
 data Report { matched: read Matched, site: read Zone, grace: Size }
 
@@ -17,6 +18,7 @@ pub fn text(matched: Matched, site: Zone, grace: Size) -> Text {
   report = Report { matched, site, grace }
   findings = [
     section("Missing punches", report.missing_punches()),
+    section("Likely swaps", report.likely_swaps()),
     section("Unscheduled work", report.unscheduled_work()),
   ].join("")
   nothing = if findings.is_empty() { "\nNo differences from the roster to list.\n" } else { "" }
@@ -73,6 +75,35 @@ fn Report.missing_punches(self) -> Rows {
   }
 
   in_time_order(rows)
+}
+
+// Each swap takes two rows.
+fn Report.likely_swaps(self) -> Rows {
+  var rows = Rows()
+  for at, swap in @matched.swaps.sorted_by(swap => swap.first) {
+    rows.push(@swap_row("{at + 1}.", swap.first))
+    rows.push(@swap_row("", swap.second))
+  }
+
+  rows
+}
+
+fn Report.swap_row(self, label: Str, shift: ShiftId) -> List<Text> {
+  week = @matched.week
+  slot = week.slots[shift]
+  taker = @matched.traded_to[shift]
+  worked = duration(spans.total(credited(week, taker, shift)))
+  [
+    label,
+    @when(slot.span),
+    slot.post,
+    "{who(week.people[taker])} worked {worked} of it for {who(week.people[slot.owner])}",
+  ]
+}
+
+fn credited(week: Week, person: PersonId, shift: ShiftId) -> List<Span> {
+  credits = week.people[person].account.credits
+  spans.merged(credits.filter(credit => credit.shift == shift).map(credit => credit.span))
 }
 
 fn Report.unscheduled_work(self) -> Rows {

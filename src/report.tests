@@ -47,3 +47,11 @@ test "unscheduled work says what it was next to" {
       "Thu 1 Jan 20:00-01:00 zed 5h 00m not on the roster",
     ]
 }
+
+test "a swap shows both shifts" {
+  shown = report(["ann gate 6-14", "bob desk 14-22"], ["ann 14:10 22", "bob 6 14"])
+  expect rows_under("Likely swaps", shown) == [
+    "1. Thu 1 Jan 06:00-14:00 gate bob worked 8h 00m of it for ann",
+    "Thu 1 Jan 14:00-22:00 desk ann worked 7h 50m of it for bob",
+  ]
+}

@@ -4,7 +4,7 @@ import zone { Zone }
 import ./matching { Matched }
 import ./spans { Minute, Span }
 import ./times
-import ./week { Person }
+import ./week { Person, PersonId }
 
 data Row {
   badge: Text,
@@ -24,8 +24,8 @@ pub fn text(matched: Matched, site: Zone) -> Text {
   var writer =
     csv.Writer.for_people(',', List.filled(9, csv.ColumnFormat.general), line_ending: :lf)
   writer.write_header<Row>()
-  for person in matched.week.people {
-    for (_, row) in rows(matched, person, site).sorted_by(((time, _)) => time) {
+  for id in 0..matched.week.people.size {
+    for (_, row) in rows(matched, id, site).sorted_by(((time, _)) => time) {
       writer.write_record(row) catch _ { panic("text and whole numbers can always be written") }
     }
   }
@@ -34,11 +34,12 @@ pub fn text(matched: Matched, site: Zone) -> Text {
 }
 
 // Returns each row with the time to sort it by.
-fn rows(matched: Matched, person: Person, site: Zone) -> List<(Minute, Row)> {
+fn rows(matched: Matched, id: PersonId, site: Zone) -> List<(Minute, Row)> {
+  person = matched.week.people[id]
   var found = List<(Minute, Row)>()
   for credit in person.account.credits {
     slot = matched.week.slots[credit.shift]
-    row = work_row(person, "own", credit.span, site)
+    row = work_row(person, matched.basis(id, credit.shift).name, credit.span, site)
     rostered_badge = matched.week.people[slot.owner].badge
     found.push((credit.span.start, Row { ..row, post: slot.post, rostered_badge }))
   }

@@ -25,7 +25,6 @@ pub data Slot {
   span: Span,
   open: List<Span>,     // the parts that nobody is credited for yet
   unknown: List<Span>,  // the parts that a missing punch of the owner's leaves in doubt
-  is_missed: Bool,
 }
 
 // People are in order of their badges, and slots in order of their starts, so that the order of the
@@ -78,13 +77,20 @@ fn new_person(
 fn new_slot(shift: Shift, owner: PersonId, person: Person, settings: Settings) -> Slot {
   possible = attendance.possibly_worked(person.doubts, person.duty_of(shift.span), settings.longest)
   unknown = spans.within(possible, shift.span)
-  is_missed = attendance.is_missed(shift.span, person.account.card.stretches, unknown)
-  Slot { owner, post: shift.post, span: shift.span, open: [shift.span], unknown, is_missed }
+  Slot { owner, post: shift.post, span: shift.span, open: [shift.span], unknown }
 }
 
 // The run of back-to-back shifts that one of this person's shifts is in.
 pub fn Person.duty_of(self, shift: Span) -> Span {
   @duties.first_where(duty => duty.overlap(shift) > 0) else panic("each shift is in a duty")
+}
+
+pub fn Week.shift_ids(self) -> List<ShiftId> { List.filled_by(@slots.size, id => ShiftId(id)) }
+
+// Whether the shift's owner never came for it.
+pub fn Week.is_missed(self, shift: ShiftId) -> Bool {
+  slot = @slots[shift]
+  attendance.is_missed(slot.span, @people[slot.owner].account.card.stretches, slot.unknown)
 }
 
 // Credits the person's spare minutes in the window to the shift, where it's still open.

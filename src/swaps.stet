@@ -1,0 +1,71 @@
+// Finds pairs of people who seem to have traded shifts.
+import ./account { ShiftId }
+import ./spans { Span }
+import ./week { PersonId, Week }
+
+// The owner of each shift worked the other one.
+pub data Swap { first: ShiftId, second: ShiftId }
+
+// Call this once people are credited for the shifts that they came for, so that nobody's own work
+// passes for someone else's shift at the same hours. Returns the likeliest swaps first.
+pub fn find(week: Week) -> List<Swap> {
+  var chosen = List<Swap>()
+  var is_swapped = List.filled(week.slots.size, false)
+  var spare = week.people.map(person => person.account.spare)
+  for swap in candidates(week).sorted_by(swap => unlikeliness(week, swap)) {
+    first = week.slots[swap.first]
+    second = week.slots[swap.second]
+
+    // A shift is only traded once, and the same work can't stand for two trades.
+    if is_swapped[swap.first] or is_swapped[swap.second] { continue }
+    if not fills_most(spare[first.owner], second.span) { continue }
+    if not fills_most(spare[second.owner], first.span) { continue }
+
+    is_swapped[swap.first] = true
+    is_swapped[swap.second] = true
+    spare[first.owner] = spans.outside(spare[first.owner], second.span)
+    spare[second.owner] = spans.outside(spare[second.owner], first.span)
+    chosen.push(swap)
+  }
+
+  chosen
+}
+
+fn fills_most(work: [Span], shift: Span) -> Bool {
+  spans.total_within(work, shift) * 2 > shift.length()
+}
+
+fn candidates(week: Week) -> List<Swap> {
+  missed = week.shift_ids().filter(id => week.is_missed(id))
+  var found = List<Swap>()
+  for at, first in missed {
+    for second in missed[at + 1..] {
+      if took_over(week, first, second) and took_over(week, second, first) {
+        found.push(Swap { first, second })
+      }
+    }
+  }
+
+  found
+}
+
+// Whether the owner of one shift has spare time for most of somebody else's.
+fn took_over(week: Week, own: ShiftId, other: ShiftId) -> Bool {
+  person = week.slots[own].owner
+  person != week.slots[other].owner
+    and fills_most(week.people[person].account.spare, week.slots[other].span)
+}
+
+// The clock doesn't say where anybody worked. So a trade within one post is the likeliest, then the
+// one that fits the punches best, and then the one whose shifts are closest in time.
+fn unlikeliness(week: Week, swap: Swap) -> (Bool, Int, Int) {
+  first = week.slots[swap.first]
+  second = week.slots[swap.second]
+  unworked =
+    minutes_left(week, first.owner, second.span) + minutes_left(week, second.owner, first.span)
+  (first.post != second.post, unworked, second.span.start - first.span.start)
+}
+
+fn minutes_left(week: Week, person: PersonId, shift: Span) -> Int {
+  shift.length() - spans.total_within(week.people[person].account.spare, shift)
+}

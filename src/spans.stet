@@ -24,6 +24,45 @@ pub fn total(spans: [Span]) -> Int { spans.sum(span => span.length()) }
 
 pub fn total_within(spans: [Span], window: Span) -> Int { spans.sum(span => span.overlap(window)) }
 
+// How many of the window's minutes are in at least one of the spans.
+pub spec fn minutes_held(spans: [Span], window: Span) -> Int {
+  range_list(window.start, window.end).count(minute => depth(spans, minute) > 0)
+}
+
+proof fn overlap_by_minute(span: Span, start: Int, end: Int) {
+  claim range_list(start, end).count(minute => span.has(minute))
+    == max(min(span.end, end) - max(span.start, start), 0)
+  decreases end - start
+
+  if start < end { overlap_by_minute(span, start, end - 1) }
+}
+
+// Adding up overlaps is the same as going through the window a minute at a time.
+proof fn total_by_minute(spans: [Span], window: Span) {
+  claim spans.sum(span => span.overlap(window))
+    == range_list(window.start, window.end).sum(minute => depth(spans, minute))
+
+  if spans.last() is some(last) {
+    earlier = spans[..spans.size - 1]
+    total_by_minute(earlier, window)
+    overlap_by_minute(last, window.start, window.end)
+    minutes = range_list(window.start, window.end)
+    prove minutes.sum(minute => depth(spans, minute))
+      == minutes.sum(minute => depth(earlier, minute)) + minutes.count(minute => last.has(minute))
+  }
+}
+
+// If `parts` are among the minutes of `whole`, and neither has a minute twice, then the parts'
+// total is at most the minutes that the whole holds, and the whole's total is exactly that.
+pub proof fn totals_count_minutes(parts: [Span], whole: [Span], window: Span) {
+  require every minute: Int { depth(parts, minute) <= depth(whole, minute) <= 1 }
+  claim parts.sum(span => span.overlap(window)) <= minutes_held(whole, window)
+  claim whole.sum(span => span.overlap(window)) == minutes_held(whole, window)
+
+  total_by_minute(parts, window)
+  total_by_minute(whole, window)
+}
+
 // Returns the parts of the spans that are inside the window.
 pub fn within(spans: [Span], window: Span) -> List<Span> {
   claim every minute: Int {

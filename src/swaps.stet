@@ -1,14 +1,38 @@
 // Finds pairs of people who seem to have traded shifts.
 import ./account { ShiftId }
-import ./spans { Span }
-import ./week { PersonId, Week }
+import ./spans { Span, minutes_held }
+import ./week { PersonId, Slot, Week }
 
 // The owner of each shift worked the other one.
 pub data Swap { first: ShiftId, second: ShiftId }
 
+// The owner of `own` was on the clock for more than half of somebody else's shift, `other`. They
+// were on the clock for less than a quarter of their own, and none of it is in doubt.
+spec fn traded(week: Week, own: ShiftId, other: ShiftId) -> Bool {
+  own < week.slots.size
+    and other < week.slots.size
+    and week.slots[own].owner < week.people.size
+    and week.slots[own].owner != week.slots[other].owner
+    and worked_instead(
+      week.people[week.slots[own].owner].account.card.stretches,
+      week.slots[own],
+      week.slots[other],
+    )
+}
+
+spec fn worked_instead(stretches: [Span], own: Slot, other: Slot) -> Bool {
+  minutes_held(stretches, other.span) * 2 > other.span.end - other.span.start
+    and minutes_held(stretches, own.span) * 4 < own.span.end - own.span.start
+    and every doubt in own.unknown { doubt.end <= own.span.start or own.span.end <= doubt.start }
+}
+
 // Call this once people are credited for the shifts that they came for, so that nobody's own work
 // passes for someone else's shift at the same hours. Returns the likeliest swaps first.
 pub fn find(week: Week) -> List<Swap> {
+  claim every swap in result {
+    traded(week, swap.first, swap.second) and traded(week, swap.second, swap.first)
+  }
+
   var chosen = List<Swap>()
   var is_swapped = List.filled(week.slots.size, false)
   var spare = week.people.map(person => person.account.spare)
@@ -36,6 +60,10 @@ fn fills_most(work: [Span], shift: Span) -> Bool {
 }
 
 fn candidates(week: Week) -> List<Swap> {
+  claim every swap in result {
+    traded(week, swap.first, swap.second) and traded(week, swap.second, swap.first)
+  }
+
   missed = week.shift_ids().filter(id => week.is_missed(id))
   var found = List<Swap>()
   for at, first in missed {
@@ -51,9 +79,14 @@ fn candidates(week: Week) -> List<Swap> {
 
 // Whether the owner of one shift has spare time for most of somebody else's.
 fn took_over(week: Week, own: ShiftId, other: ShiftId) -> Bool {
-  person = week.slots[own].owner
-  person != week.slots[other].owner
-    and fills_most(week.people[person].account.spare, week.slots[other].span)
+  claim if result and week.is_missed(own) { traded(week, own, other) }
+
+  slot = week.slots[own]
+  wanted = week.slots[other]
+  worked = week.people[slot.owner].account
+  proof spans.totals_count_minutes(worked.spare, worked.card.stretches, slot.span)
+  proof spans.totals_count_minutes(worked.spare, worked.card.stretches, wanted.span)
+  slot.owner != wanted.owner and fills_most(worked.spare, wanted.span)
 }
 
 // The clock doesn't say where anybody worked. So a trade within one post is the likeliest, then the

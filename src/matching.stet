@@ -1,5 +1,6 @@
 // Matches stretches of work to shifts, from the surest matches to the least sure.
 import ./account { ShiftId }
+import ./cover
 import ./input { Punch, Shift }
 import ./settings { Settings }
 import ./spans
@@ -24,6 +25,7 @@ pub fn reconcile(roster: [Shift], punches: [Punch], settings: Settings) -> Match
 
   // Someone who missed a shift may still have spilled into it from other work.
   credit_owners(edit week, week.shift_ids().filter(id => week.is_missed(id)))
+  cover.credit(edit week)
   Matched { week, swaps: found, traded_to }
 }
 

@@ -19,6 +19,7 @@ pub fn text(matched: Matched, site: Zone, grace: Size) -> Text {
   findings = [
     section("Missing punches", report.missing_punches()),
     section("Likely swaps", report.likely_swaps()),
+    section("Cover", report.cover()),
     section("Unscheduled work", report.unscheduled_work()),
   ].join("")
   nothing = if findings.is_empty() { "\nNo differences from the roster to list.\n" } else { "" }
@@ -104,6 +105,40 @@ fn Report.swap_row(self, label: Str, shift: ShiftId) -> List<Text> {
 fn credited(week: Week, person: PersonId, shift: ShiftId) -> List<Span> {
   credits = week.people[person].account.credits
   spans.merged(credits.filter(credit => credit.shift == shift).map(credit => credit.span))
+}
+
+// Each covered shift has a row, and then one for each piece of cover.
+fn Report.cover(self) -> Rows {
+  week = @matched.week
+  var helpers = List.filled(week.slots.size, List<PersonId>())
+  for id, person in week.people {
+    for credit in person.account.credits {
+      is_cover = @matched.basis(id, credit.shift) is :cover
+      if is_cover and spans.total(credited(week, id, credit.shift)) > @grace {
+        helpers[credit.shift].push_unique(id)
+      }
+    }
+  }
+
+  var rows = Rows()
+  for shift, slot in week.slots {
+    if helpers[shift].is_empty() { continue }
+    kind = if helpers[shift].size > 1 { "split cover" } else { "cover" }
+    rows.push([@when(slot.span), slot.post, "{kind} for {who(week.people[slot.owner])}"])
+    var pieces = TimedRows()
+    for id in helpers[shift] {
+      for span in credited(week, id, shift) {
+        hours = times.hours(span, @site)
+        pieces.push(
+          (span.start, ["", "", "  {hours} {who(week.people[id])}, {duration(span.length())}"])
+        )
+      }
+    }
+
+    rows.append(in_time_order(pieces))
+  }
+
+  rows
 }
 
 fn Report.unscheduled_work(self) -> Rows {

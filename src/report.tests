@@ -55,3 +55,14 @@ test "a swap shows both shifts" {
     "Thu 1 Jan 14:00-22:00 desk ann worked 7h 50m of it for bob",
   ]
 }
+
+test "split cover shows who worked which part" {
+  shown = report(["ann gate 6-14", "di desk 22-30"], ["cy 6 10", "bob 10 14", "bob 22 25"])
+  expect rows_under("Cover", shown) == [
+    "Thu 1 Jan 06:00-14:00 gate split cover for ann",
+    "06:00-10:00 cy, 4h 00m",
+    "10:00-14:00 bob, 4h 00m",
+    "Thu 1 Jan 22:00-06:00 desk cover for di",
+    "22:00-01:00 bob, 3h 00m",
+  ]
+}

@@ -9,3 +9,6 @@ pub data Settings {
 
 // A punch this close to the start or the end of a shift is probably about that shift.
 pub const near = 2 * 60
+
+// Being away this long in the middle of a shift is only a break, which nobody comes in to cover.
+pub const longest_break = 60

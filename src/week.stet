@@ -44,7 +44,7 @@ pub fn Week.new(roster: [Shift], punches: [Punch], settings: Settings) -> Week {
   long_shifts =
     Set.of(shifts.map(shift => shift.span).filter(span => pairing.is_long_shift(span))).keys()
   people = rows.keys()
-    .sorted_by(badge => (badge.size, badge[..]))
+    .sorted_by(badge => (badge.to_int() else Int.max_value(), badge[..]))
     .map(badge => new_person(badge, rows[badge], shifts, long_shifts, settings))
   ids = Map.of_pairs(List.filled_by(people.size, id => (people[id].badge, id)))
   slots = shifts.map(shift => new_slot(shift, ids[shift.badge], people[ids[shift.badge]], settings))

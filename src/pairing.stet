@@ -3,7 +3,7 @@
 // Every reading of the punches gets a cost for each odd thing that it asks us to believe, and
 // dynamic programming finds the cheapest. An entry is only ever paired with the next punch that
 // isn't a double tap, so a break is never paid for by skipping over a punch.
-import ./settings { Settings, near }
+import ./settings { Settings, longest_break, near }
 import ./spans { Minute, Span }
 import ./timecard { Missing, Role, Timecard }
 
@@ -27,6 +27,9 @@ table Place | as_entry: Int | as_exit: Int | alone: Int {
 }
 
 const cost_per_minute_off_duty = 2
+
+// Without this, a break or a slow second tap off the roster would read as the work itself.
+const cost_of_short_stretch = 1500
 
 // Without this, a week of mornings in place of afternoons would read as 16-hour nights.
 const cost_of_long_stretch = 7000
@@ -143,6 +146,7 @@ fn stretch_cost(stretch: Span, expected: Expected, settings: Settings) -> Int? {
 
   // Among readings that are otherwise equal, the one that explains more of the roster wins.
   cost = (stretch.length() - on_duty) * cost_per_minute_off_duty - on_duty / 10
+  if stretch.length() <= longest_break { return cost + cost_of_short_stretch }
   if stretch.length() <= min(long_stretch, settings.longest) { return cost }
   if fits_one_of(stretch, expected.duties) or fits_one_of(stretch, expected.long_shifts) {
     return cost

@@ -71,6 +71,11 @@ test "a forgotten punch off the roster doesn't take one from a rostered shift" {
   expect reading("6-14", "14 22 30") == "22-30 ?-14"
 }
 
+test "off the roster, a break or a slow second tap isn't taken for the work" {
+  expect reading("", "6 11 11:30") == "6-11 11:30?"
+  expect reading("", "6 6:08 14") == "6:08-14 6?"
+}
+
 test "a very long stretch is believed only if the roster has one like it" {
   expect reading("", "8 26") == "8-26"
   expect reading("", "8 26:01") == "8? 26:01?"

@@ -2,10 +2,11 @@
 import unicode { Align }
 import zone { Zone }
 import ./account { ShiftId }
+import ./lapses { Lapse }
 import ./matching { Matched }
 import ./spans { Minute, Span }
 import ./times { duration }
-import ./week { Person, PersonId, Week }
+import ./week { Person, PersonId, Slot, Week }
 
 data Report { matched: read Matched, site: read Zone, grace: Size }
 
@@ -16,11 +17,18 @@ type TimedRows = List<(Minute, List<Text>)>
 
 pub fn text(matched: Matched, site: Zone, grace: Size) -> Text {
   report = Report { matched, site, grace }
+  lapsed = lapses.find(matched, grace)
   findings = [
     section("Missing punches", report.missing_punches()),
     section("Likely swaps", report.likely_swaps()),
     section("Cover", report.cover()),
+    section("Missed shifts", report.lapse_rows(lapsed.filter(lapse => lapse.kind is :missed))),
+    section(
+      "Late, early or away",
+      report.lapse_rows(lapsed.filter(lapse => lapse.kind is not :missed)),
+    ),
     section("Unscheduled work", report.unscheduled_work()),
+    section("Double bookings on the roster", report.double_bookings()),
   ].join("")
   nothing = if findings.is_empty() { "\nNo differences from the roster to list.\n" } else { "" }
   report.heading() + findings + nothing + report.totals()
@@ -139,6 +147,38 @@ fn Report.cover(self) -> Rows {
   }
 
   rows
+}
+
+fn Report.lapse_rows(self, lapsed: [Lapse]) -> Rows {
+  week = @matched.week
+  lapsed.map(lapse => {
+    slot = week.slots[lapse.shift]
+    length = duration(lapse.span.length())
+    what = match lapse.kind {
+      :missed => shortfall(slot)
+      :late => "{length} late, in at {times.time_of_day(lapse.span.end, @site)}"
+      :left_early => "left {length} early, at {times.time_of_day(lapse.span.start, @site)}"
+      :away => "away for {length}, {times.hours(lapse.span, @site)}"
+    }
+
+    [@when(slot.span), slot.post, who(week.people[lapse.person]), what]
+  })
+}
+
+fn shortfall(slot: Slot) -> Text {
+  open = spans.total(slot.open)
+  if open == 0 { return "covered" }
+  if open == slot.span.length() { "not covered" } else { "{duration(open)} not covered" }
+}
+
+fn Report.double_bookings(self) -> Rows {
+  week = @matched.week
+  lapses.double_bookings(@matched).sorted_by(clash => clash.first).map(clash => {
+    first = week.slots[clash.first]
+    second = week.slots[clash.second]
+    other = "also due at {second.post}, {@when(second.span)}"
+    [@when(first.span), first.post, who(week.people[first.owner]), other]
+  })
 }
 
 fn Report.unscheduled_work(self) -> Rows {

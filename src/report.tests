@@ -66,3 +66,19 @@ test "split cover shows who worked which part" {
     "22:00-01:00 bob, 3h 00m",
   ]
 }
+
+test "lapses and double bookings name the shift" {
+  shown =
+    report(["ann gate 6-14", "bob desk 30-38", "bob gate 37-45"], ["ann 6:20 9 11 13", "cy 30 36"])
+  expect rows_under("Late, early or away", shown) == [
+    "Thu 1 Jan 06:00-14:00 gate ann 20m late, in at 06:20",
+    "Thu 1 Jan 06:00-14:00 gate ann away for 2h 00m, 09:00-11:00",
+    "Thu 1 Jan 06:00-14:00 gate ann left 1h 00m early, at 13:00",
+  ]
+  expect rows_under("Missed shifts", shown) == [
+    "Fri 2 Jan 06:00-14:00 desk bob 2h 00m not covered",
+    "Fri 2 Jan 13:00-21:00 gate bob not covered",
+  ]
+  expect rows_under("Double bookings on the roster", shown)
+    == ["Fri 2 Jan 06:00-14:00 desk bob also due at gate, Fri 2 Jan 13:00-21:00"]
+}

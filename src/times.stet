@@ -58,16 +58,18 @@ pub fn exact(minute: Minute, site: Zone) -> Text { formatted("%F %R", minute, si
 // As in "Mon 4 Jan 06:00".
 pub fn friendly(minute: Minute, site: Zone) -> Text { formatted("%a %-d %b %R", minute, site) }
 
+pub fn time_of_day(minute: Minute, site: Zone) -> Text { formatted("%R", minute, site) }
+
 // As in "22:00-06:00".
 pub fn hours(span: Span, site: Zone) -> Text {
-  "{formatted("%R", span.start, site)}-{formatted("%R", span.end, site)}"
+  "{time_of_day(span.start, site)}-{time_of_day(span.end, site)}"
 }
 
 // As in "Mon 4 Jan 22:00-06:00". The end has its own date only if it's about a day away or more.
 pub fn friendly_span(span: Span, site: Zone) -> Text {
   start = friendly(span.start, site)
   if span.length() >= 23 * 60 { return "{start} to {friendly(span.end, site)}" }
-  "{start}-{formatted("%R", span.end, site)}"
+  "{start}-{time_of_day(span.end, site)}"
 }
 
 // As in "45m" or "8h 05m".

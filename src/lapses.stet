@@ -1,0 +1,62 @@
+// Where people fell short of the shifts that they were due at.
+import ./account { ShiftId }
+import ./attendance
+import ./matching { Matched }
+import ./settings { longest_break }
+import ./spans { Span }
+import ./week { PersonId }
+
+pub type Kind = missed | late | left_early | away
+
+// `span` is the time for which the person wasn't there, or the whole of a missed shift.
+pub data Lapse { person: PersonId, shift: ShiftId, kind: Kind, span: Span }
+
+// After a swap, the person who took the shift over is the one who's due.
+pub fn find(matched: Matched, grace: Size) -> List<Lapse> {
+  week = matched.week
+  var found = List<Lapse>()
+  for shift, slot in week.slots {
+    id = matched.traded_to.get(shift) else slot.owner
+    if id == slot.owner and week.is_missed(shift) {
+      found.push(Lapse { person: id, shift, kind: :missed, span: slot.span })
+      continue
+    }
+
+    person = week.people[id]
+    unknown = if id == slot.owner {
+      slot.unknown
+    } else {
+      attendance.probably_worked(person.doubts, slot.span)
+    }
+
+    for span in attendance.absences(slot.span, person.account.card.stretches, unknown) {
+      kind = kind_of(span, slot.span)
+      allowance = if kind is :away { max(longest_break, grace) } else { grace }
+      if span.length() > allowance { found.push(Lapse { person: id, shift, kind, span }) }
+    }
+  }
+
+  found
+}
+
+fn kind_of(absence: Span, shift: Span) -> Kind {
+  if absence.start == shift.start { return :late }
+  if absence.end == shift.end { :left_early } else { :away }
+}
+
+// Two shifts that the roster gives to one person at the same time.
+pub data Clash { first: ShiftId, second: ShiftId }
+
+pub fn double_bookings(matched: Matched) -> List<Clash> {
+  slots = matched.week.slots
+  var found = List<Clash>()
+  for person in matched.week.people {
+    for at, first in person.shifts {
+      for second in person.shifts[at + 1..] {
+        if slots[first].span.overlap(slots[second].span) > 0 { found.push(Clash { first, second }) }
+      }
+    }
+  }
+
+  found
+}

@@ -4,6 +4,7 @@ import zone { Zone }
 import ./account { ShiftId }
 import ./lapses { Lapse }
 import ./matching { Matched }
+import ./posts { Post }
 import ./spans { Minute, Span }
 import ./times { duration }
 import ./week { Person, PersonId, Slot, Week }
@@ -18,6 +19,7 @@ type TimedRows = List<(Minute, List<Text>)>
 pub fn text(matched: Matched, site: Zone, grace: Size) -> Text {
   report = Report { matched, site, grace }
   lapsed = lapses.find(matched, grace)
+  surveyed = posts.survey(matched.week)
   findings = [
     section("Missing punches", report.missing_punches()),
     section("Likely swaps", report.likely_swaps()),
@@ -28,10 +30,11 @@ pub fn text(matched: Matched, site: Zone, grace: Size) -> Text {
       report.lapse_rows(lapsed.filter(lapse => lapse.kind is not :missed)),
     ),
     section("Unscheduled work", report.unscheduled_work()),
+    section("Empty posts", report.empty_spells(surveyed)),
     section("Double bookings on the roster", report.double_bookings()),
   ].join("")
   nothing = if findings.is_empty() { "\nNo differences from the roster to list.\n" } else { "" }
-  report.heading() + findings + nothing + report.totals()
+  report.heading() + findings + nothing + post_totals(surveyed) + report.person_totals()
 }
 
 fn section(title: Str, rows: Rows) -> Text {
@@ -203,7 +206,41 @@ fn unscheduled_note(week: Week, person: Person, span: Span) -> Text {
   if person.shifts.is_empty() { "not on the roster" } else { "" }
 }
 
-fn Report.totals(self) -> Text {
+fn Report.empty_spells(self, surveyed: [Post]) -> Rows {
+  var rows = TimedRows()
+  for post in surveyed {
+    for (spells, verdict) in [
+      (post.empty, "empty"),
+      (post.unconfirmed, "unconfirmed: a punch is missing"),
+    ] {
+      for span in spells.filter(span => span.length() > @grace) {
+        rows.push((span.start, [@when(span), post.name, duration(span.length()), verdict]))
+      }
+    }
+  }
+
+  in_time_order(rows)
+}
+
+fn amount_cell(minutes: Int) -> Text {
+  if minutes == 0 { "-" } else { duration(minutes) }
+}
+
+// The totals include the spells that were too short to list.
+fn post_totals(surveyed: [Post]) -> Text {
+  var rows: Rows = [["", "Empty", "Unconfirmed"]]
+  for post in surveyed {
+    rows.push([
+      post.name,
+      amount_cell(spans.total(post.empty)),
+      amount_cell(spans.total(post.unconfirmed)),
+    ])
+  }
+
+  "\nTotals by post\n{indented_table(rows, [:left, :right, :right])}"
+}
+
+fn Report.person_totals(self) -> Text {
   week = @matched.week
   var rows: Rows = [["", "Rostered", "Worked", "Own shifts", "Others'", "Unscheduled"]]
   for id, person in week.people {
@@ -218,9 +255,7 @@ fn Report.totals(self) -> Text {
       spans.total(account.spare),
     ]
     var row: List<Text> = [who(person)]
-    for amount in minutes {
-      row.push(if amount == 0 { "-" } else { duration(amount) })
-    }
+    for amount in minutes { row.push(amount_cell(amount)) }
 
     unpaired = account.card.unpaired.size
     if unpaired > 0 {
@@ -230,5 +265,5 @@ fn Report.totals(self) -> Text {
     rows.push(row)
   }
 
-  "\nHours\n{indented_table(rows, [:left, :right, :right, :right, :right, :right])}"
+  "\nTotals by person\n{indented_table(rows, [:left, :right, :right, :right, :right, :right])}"
 }

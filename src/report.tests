@@ -18,7 +18,11 @@ test "a week that went to plan says so" {
 
     No differences from the roster to list.
 
-    Hours
+    Totals by post
+            Empty  Unconfirmed
+      gate      -            -
+
+    Totals by person
            Rostered  Worked  Own shifts  Others'  Unscheduled
       ann    8h 00m  8h 05m      8h 00m        -           5m
 
@@ -36,7 +40,7 @@ test "every missing punch is flagged, and noted beside the person's hours" {
     "Thu 1 Jan 09:00 zed punched once, in or out",
     "Fri 2 Jan 14:00 ann clocked out, but no entry",
   ]
-  expect rows_under("Hours", shown)[1] == "ann 16h 00m - - - - 2 punches missing"
+  expect rows_under("Totals by person", shown)[1] == "ann 16h 00m - - - - 2 punches missing"
 }
 
 test "unscheduled work says what it was next to" {
@@ -81,4 +85,13 @@ test "lapses and double bookings name the shift" {
   ]
   expect rows_under("Double bookings on the roster", shown)
     == ["Fri 2 Jan 06:00-14:00 desk bob also due at gate, Fri 2 Jan 13:00-21:00"]
+}
+
+test "a short empty spell is in the total, though it isn't listed" {
+  shown = report(["ann gate 6-14", "bob gate 14-22"], ["ann 6:03 13:30", "bob 14"])
+  expect rows_under("Empty posts", shown) == [
+    "Thu 1 Jan 13:30-14:00 gate 30m empty",
+    "Thu 1 Jan 14:00-22:00 gate 8h 00m unconfirmed: a punch is missing",
+  ]
+  expect rows_under("Totals by post", shown)[1] == "gate 33m 8h 00m"
 }

@@ -1,0 +1,33 @@
+import ./examples { reconciled, show_span }
+
+// Unconfirmed time has a ? after it.
+fn gaps(roster: [Str], punches: [Str]) -> List<Text> {
+  survey(reconciled(roster, punches).week).flat_map(
+    post => post.empty.map(span => "{post.name} {show_span(span)}")
+      + post.unconfirmed.map(span => "{post.name} {show_span(span)}?")
+  )
+}
+
+test "a gap across a handover is one spell" {
+  expect gaps(["ann gate 6-14", "bob gate 14-22"], ["ann 6 13:50", "bob 14:20 22"])
+    == ["gate 13:50-14:20"]
+}
+
+test "a post isn't empty when nobody is due, or while anybody is there" {
+  expect gaps(["ann gate 6-10", "ann gate 16-20"], ["ann 6 10 16 20"]).is_empty()
+  expect gaps(["ann gate 6-14", "bob gate 6-14"], ["ann 6 10 10:30 14"]) == ["gate 10-10:30"]
+  expect gaps(["ann gate 6-14"], ["bob 6 10", "cy 10:15 14"]) == ["gate 10-10:15"]
+}
+
+test "a double booking leaves one of its posts empty" {
+  expect gaps(["ann desk 6-14", "ann gate 6-14"], ["ann 6 14"]) == ["gate 6-14"]
+}
+
+test "time after a lone entry is unconfirmed, and time before it is empty" {
+  expect gaps(["ann gate 6-14"], ["ann 6:20"]) == ["gate 6-6:20", "gate 6:20-14?"]
+}
+
+test "a stray punch may have been cover" {
+  expect gaps(["ann gate 6-14", "ann gate 30-38"], ["bob 6"]) == ["gate 30-38", "gate 6-14?"]
+  expect gaps(["ann gate 6-14", "bob desk 6-14"], ["bob 6"]) == ["desk 6-14?", "gate 6-14"]
+}

@@ -1,0 +1,192 @@
+// Checks the rules in NOTES.md a minute at a time, on small crowded weeks where anything can
+// happen.
+import zone { Zone }
+import ./input { Punch, Shift }
+import ./lapses
+import ./matching { Matched }
+import ./posts
+import ./report
+import ./settings { Settings }
+import ./spans { Span }
+import ./timesheet
+import ./week { Person }
+
+type Badge = ann | bob | cy
+type Place = gate | desk
+type Block = Int where 0 <= it <= 11  // four hours each
+type Blocks = Int where 1 <= it <= 3
+
+table Slip | minutes: Int {
+  exact    | 0
+  early    | -10
+  tap      | 2
+  late     | 45
+}
+
+type Event =
+  | roster(Badge, Place, Block, Blocks)
+  | work(Badge, Block, Blocks, Slip, Slip)
+  | punch(Badge, Block, Slip)
+  | trade(Badge, Badge, Block, Block)
+
+data Files { roster: List<Shift> = [], punches: List<Punch> = [] }
+
+fn Files.add_shift(edit self, badge: Badge, place: Place, first: Int, blocks: Int) {
+  span = Span { start: first * 240, end: (first + blocks) * 240 }
+  @roster.push(Shift { badge: badge.name, name: "", post: place.name, span })
+}
+
+fn Files.add_punch(edit self, badge: Badge, block: Int, slip: Slip = :exact) {
+  @punches.push(Punch { badge: badge.name, time: block * 240 + slip.minutes })
+}
+
+fn files_of(events: [Event]) -> Files {
+  var files = Files {}
+  for event in events.first_items(12) {
+    match event {
+      :roster(badge, place, first, blocks) => files.add_shift(badge, place, first, blocks)
+      :work(badge, first, blocks, arrival, departure) => {
+        files.add_punch(badge, first, arrival)
+        files.add_punch(badge, first + blocks, departure)
+      }
+      :punch(badge, block, slip) => files.add_punch(badge, block, slip)
+      :trade(one, other, first, second) => {
+        for (owner, worker, block) in [(one, other, first), (other, one, second)] {
+          files.add_shift(owner, :gate, block, 2)
+          files.add_punch(worker, block)
+          files.add_punch(worker, block + 2)
+        }
+      }
+    }
+  }
+
+  files
+}
+
+fn Files.matched(self) -> Matched { matching.reconcile(@roster, @punches, Settings {}) }
+
+fn holds(span: Span, minute: Int) -> Bool { span.start <= minute < span.end }
+
+// Every edge in these weeks is at one of these minutes, so they stand for all the rest.
+fn sample_minutes() -> List<Int> {
+  List
+    .filled_by(15, block => block)
+    .flat_map(block => Slip.all.map(slip => block * 240 + slip.minutes))
+}
+
+fn count_minutes(span: Span, is_counted: fn(Int) -> Bool) -> Int {
+  var count = 0
+  for minute in span.start..span.end {
+    if is_counted(minute) { count += 1 }
+  }
+
+  count
+}
+
+fn is_clocked_in(person: Person, minute: Int) -> Bool {
+  person.account.card.stretches.any(stretch => holds(stretch, minute))
+}
+
+test "the cards have exactly the punches that were made" (events: List<Event>) {
+  files = files_of(events)
+  var shown = List<(Text, Int)>()
+  for person in files.matched().week.people {
+    for time in person.account.card.times() { shown.push((person.badge, time)) }
+  }
+
+  expect shown.sorted() == files.punches.map(punch => (punch.badge, Int(punch.time))).sorted()
+}
+
+test "a worked minute goes to one shift or none, and a shift's minute to one person" (
+  events: List<Event>,
+) {
+  week = files_of(events).matched().week
+  for minute in sample_minutes() {
+    var filled = List<Int>()
+    for person in week.people {
+      credits = person.account.credits.filter(credit => holds(credit.span, minute))
+      spare = person.account.spare.count(span => holds(span, minute))
+      expect credits.size + spare == (if is_clocked_in(person, minute) { 1 } else { 0 })
+      for credit in credits {
+        expect holds(week.slots[credit.shift].span, minute) and not filled.has(credit.shift)
+        filled.push(credit.shift)
+      }
+    }
+
+    for id, slot in week.slots {
+      is_open = holds(slot.span, minute) and not filled.has(id)
+      expect slot.open.any(span => holds(span, minute)) == is_open
+
+      // Nobody's work is called unscheduled while their own shift is open.
+      expect not (is_open
+        and week.people[slot.owner].account.spare.any(span => holds(span, minute)))
+    }
+  }
+}
+
+test "each person in a swap is credited with most of the other's shift" (events: List<Event>) {
+  matched = files_of(events).matched()
+  week = matched.week
+  expect matched.traded_to.size == 2 * matched.swaps.size
+  for swap in matched.swaps {
+    for (own, other) in [(swap.first, swap.second), (swap.second, swap.first)] {
+      person = week.people[week.slots[own].owner]
+      credited = count_minutes(
+        week.slots[other].span,
+        minute => person.account.credits.any(
+          credit => credit.shift == other and holds(credit.span, minute)
+        ),
+      )
+      attended = count_minutes(week.slots[own].span, minute => is_clocked_in(person, minute))
+      expect credited * 2 > week.slots[other].span.length()
+      expect attended * 4 < week.slots[own].span.length()
+      expect not person.account.card.unpaired.any(
+        punch => week.slots[own].span.start < punch.time < week.slots[own].span.end
+      )
+    }
+  }
+}
+
+test "a post is empty or unconfirmed just when it's due and unmanned" (events: List<Event>) {
+  files = files_of(events)
+  week = files.matched().week
+  is_complete = week.people.all(person => person.account.card.unpaired.is_empty())
+  surveyed = posts.survey(week)
+  expect Set.of(surveyed.map(post => post.name)) == Set.of(files.roster.map(shift => shift.post))
+  for post in surveyed {
+    expect not is_complete or post.unconfirmed.is_empty()
+    for minute in sample_minutes() {
+      is_due = files.roster.any(shift => shift.post == post.name and holds(shift.span, minute))
+      is_manned = week.people.any(
+        person => person.account.credits.any(
+          credit => week.slots[credit.shift].post == post.name and holds(credit.span, minute)
+        )
+      )
+      listed = (post.empty + post.unconfirmed).count(span => holds(span, minute))
+      expect listed == (if is_due and not is_manned { 1 } else { 0 })
+    }
+  }
+}
+
+test "nobody is called late or away while on the clock, or across a lone punch" (
+  events: List<Event>,
+) {
+  matched = files_of(events).matched()
+  for lapse in lapses.find(matched, 0) {
+    person = matched.week.people[lapse.person]
+    expect not person.account.card.unpaired.any(
+      punch => lapse.span.start < punch.time < lapse.span.end
+    )
+    if lapse.kind is not :missed {
+      expect count_minutes(lapse.span, minute => is_clocked_in(person, minute)) == 0
+    }
+  }
+}
+
+test "the order of the rows changes nothing that's printed" (events: List<Event>) {
+  files = files_of(events)
+  forward = files.matched()
+  backward = Files { roster: files.roster.reversed(), punches: files.punches.reversed() }.matched()
+  expect report.text(forward, Zone.new_utc(), 5) == report.text(backward, Zone.new_utc(), 5)
+  expect timesheet.text(forward, Zone.new_utc()) == timesheet.text(backward, Zone.new_utc())
+}

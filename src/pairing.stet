@@ -28,8 +28,9 @@ table Place | as_entry: Int | as_exit: Int | alone: Int {
 
 const cost_per_minute_off_duty = 2
 
-// Without this, a break or a slow second tap off the roster would read as the work itself.
+// Without these, a break or a slow second tap off the roster would read as the work itself.
 const cost_of_short_stretch = 1500
+const cost_of_short_stretch_off_duty = 7500
 
 // Without this, a week of mornings in place of afternoons would read as 16-hour nights.
 const cost_of_long_stretch = 7000
@@ -146,7 +147,10 @@ fn stretch_cost(stretch: Span, expected: Expected, settings: Settings) -> Int? {
 
   // Among readings that are otherwise equal, the one that explains more of the roster wins.
   cost = (stretch.length() - on_duty) * cost_per_minute_off_duty - on_duty / 10
-  if stretch.length() <= longest_break { return cost + cost_of_short_stretch }
+  if stretch.length() <= longest_break {
+    return cost + (if on_duty > 0 { cost_of_short_stretch } else { cost_of_short_stretch_off_duty })
+  }
+
   if stretch.length() <= min(long_stretch, settings.longest) { return cost }
   if fits_one_of(stretch, expected.duties) or fits_one_of(stretch, expected.long_shifts) {
     return cost

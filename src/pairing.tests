@@ -74,6 +74,8 @@ test "a forgotten punch off the roster doesn't take one from a rostered shift" {
 test "off the roster, a break or a slow second tap isn't taken for the work" {
   expect reading("", "6 11 11:30") == "6-11 11:30?"
   expect reading("", "6 6:08 14") == "6:08-14 6?"
+  expect reading("14-22 38-46", "22 30:09 30:17 38") == "22-30:09 30:17-38"
+  expect reading("6-14", "6 14 14:30 15") == "6-14 14:30-15"
 }
 
 test "a very long stretch is believed only if the roster has one like it" {

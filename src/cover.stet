@@ -6,7 +6,7 @@ import ./account { ShiftId }
 import ./attendance
 import ./settings { longest_break }
 import ./spans { Span }
-import ./week { Person, PersonId, Week }
+import ./week { Person, PersonId, Slot, Week }
 
 data Offer { person: PersonId, shift: ShiftId, weight: Int, is_handover: Bool }
 
@@ -42,60 +42,79 @@ fn coverable(week: Week, shift: ShiftId) -> List<Span> {
 
 data Gap { shift: ShiftId, span: Span }
 
+// Gaps in order of their starts, with the length of the longest.
+data GapIndex { gaps: List<Gap> = [], longest: Int = 0 }
+
+fn GapIndex.push(edit self, gap: Gap) {
+  @gaps.push(gap)
+  @longest = max(@longest, gap.span.length())
+}
+
+// Includes every gap that overlaps the span.
+fn GapIndex.around(self, span: Span) -> [Gap] {
+  first = @gaps.partition_point(gap => gap.span.start <= span.start - @longest)
+  @gaps[first..@gaps.partition_point(gap => gap.span.start < span.end)]
+}
+
 fn all_offers(week: Week) -> List<Offer> {
-  gaps = week.shift_ids()
-    .flat_map(shift => coverable(week, shift).map(span => Gap { shift, span }))
-    .sorted_by(gap => gap.span.start)
-  longest = gaps.map(gap => gap.span.length()).max() else return []
+  gaps = week.shift_ids().flat_map(shift => coverable(week, shift).map(span => Gap { shift, span }))
+  shortest = gaps.map(gap => least_cover(week.slots[gap.shift])).min() else return []
+  var everywhere = GapIndex {}, by_post = Map<Text, GapIndex>()
+  for gap in gaps.sorted_by(gap => gap.span.start) {
+    everywhere.push(gap)
+    by_post.get_or_insert(week.slots[gap.shift].post, GapIndex {}).push(gap)
+  }
+
   var offers = List<Offer>()
   for id, person in week.people {
     var shifts = Set<ShiftId>()
     for spare in person.account.spare {
-      first = gaps.partition_point(gap => gap.span.start <= spare.start - longest)
-      last = gaps.partition_point(gap => gap.span.start < spare.end)
-      for gap in gaps[first..last] {
-        if could_cover(week, person, spare, gap) { shifts.add(gap.shift) }
+      for post in posts_beside(week, person, spare) {
+        index = by_post.get(post) else continue
+        for gap in index.around(spare) {
+          if spare.overlap(gap.span) > 0 { shifts.add(gap.shift) }
+        }
+      }
+
+      // Most spare time is a few minutes at either end of a shift, and can skip the wider search.
+      if spare.length() < shortest { continue }
+      for gap in everywhere.around(spare) {
+        if spare.overlap(gap.span) >= least_cover(week.slots[gap.shift]) { shifts.add(gap.shift) }
       }
     }
 
-    for shift in shifts {
-      offers.push(offer_of(week, id, shift) else panic("the person could cover one of its gaps"))
-    }
+    offers.append(shifts.keys().filter_map(shift => offer_of(week, id, shift)))
   }
 
   offers
 }
 
-fn could_cover(week: Week, person: Person, spare: Span, gap: Gap) -> Bool {
-  minutes = spare.overlap(gap.span)
-  minutes > min(longest_break, week.slots[gap.shift].span.length() / 2)
-    or (minutes > 0 and is_beside_post(week, person, spare, gap.shift))
-}
+// The fewest minutes in a row that count as cover from someone who wasn't already at the post.
+fn least_cover(slot: Slot) -> Int { min(longest_break, slot.span.length() / 2) + 1 }
 
-// Whether this spare time runs straight on from, or into, the person's work at the shift's post.
-fn is_beside_post(week: Week, person: Person, spare: Span, shift: ShiftId) -> Bool {
-  person.account.credits.any(
-    credit => (credit.span.end == spare.start or credit.span.start == spare.end)
-      and week.slots[credit.shift].post == week.slots[shift].post
-  )
+// The posts of the work that this spare time runs straight on from, or into.
+fn posts_beside(week: Week, person: Person, spare: Span) -> List<Text> {
+  person.account.credits
+    .filter(credit => credit.span.end == spare.start or credit.span.start == spare.end)
+    .map(credit => week.slots[credit.shift].post)
 }
 
 fn offer_of(week: Week, id: PersonId, shift: ShiftId) -> Offer? {
   person = week.people[id]
-  var minutes = 0, is_plausible = false, is_handover = false
+  slot = week.slots[shift]
+  var minutes = 0, is_long_enough = false, is_handover = false
   for span in coverable(week, shift) {
     for spare in person.account.spare {
       if spare.overlap(span) == 0 { continue }
       minutes += spare.overlap(span)
-      if could_cover(week, person, spare, Gap { shift, span }) { is_plausible = true }
-      if is_beside_post(week, person, spare, shift) { is_handover = true }
+      if spare.overlap(span) >= least_cover(slot) { is_long_enough = true }
+      if posts_beside(week, person, spare).has(slot.post) { is_handover = true }
     }
   }
 
-  if not is_plausible { return none }
+  if not is_long_enough and not is_handover { return none }
 
   // People tend to cover posts that they know.
-  knows_post =
-    is_handover or person.shifts.any(own => week.slots[own].post == week.slots[shift].post)
+  knows_post = is_handover or person.shifts.any(own => week.slots[own].post == slot.post)
   Offer { person: id, shift, weight: if knows_post { 2 * minutes } else { minutes }, is_handover }
 }

@@ -37,7 +37,8 @@ pub fn parse(text: Str, site: Zone) -> Minute {
 
 // Reads the end of a shift. A time with no date means the first such time after the start.
 pub fn parse_end(text: Str, start: Minute, site: Zone) -> Minute {
-  parsed = zone.parse("%R", text) else zone.parse("%T", text) else return parse(text, site)
+  clock = if text == "24:00" { "00:00" } else { text }
+  parsed = zone.parse("%R", clock) else zone.parse("%T", clock) else return parse(text, site)
   wall = parsed.local_time().time
   began = site.to_local(to_moment(start))
   is_same_day = (wall.hour, wall.minute) > (began.time.hour, began.time.minute)

@@ -29,6 +29,7 @@ test "a time that's incomplete or impossible is refused" {
 test "an end with no date is the next such time" {
   expect shift("2027-01-04 06:00", "14:00").length() == 8 * 60
   expect shift("2027-01-04 22:00", "6:00").length() == 8 * 60
+  expect shift("2027-01-04 16:00", "24:00").length() == 8 * 60
   expect shift("2027-01-04 08:00", "08:00").length() == 24 * 60
   expect shift("2027-01-04 08:00", "2027-01-06 08:00").length() == 48 * 60
 }

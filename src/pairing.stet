@@ -152,15 +152,19 @@ fn stretch_cost(stretch: Span, expected: Expected, settings: Settings) -> Int? {
   }
 
   if stretch.length() <= min(long_stretch, settings.longest) { return cost }
-  if fits_one_of(stretch, expected.duties) or fits_one_of(stretch, expected.long_shifts) {
-    return cost
-  }
+  if is_rostered(stretch, expected) { return cost }
 
   if stretch.length() <= settings.longest { cost + cost_of_long_stretch } else { none }
 }
 
-fn fits_one_of(stretch: Span, shifts: [Span]) -> Bool {
-  shifts.any(shift => shift.start - near <= stretch.start and stretch.end <= shift.end + near)
+// Somebody else's shift has to match at both ends, or one person's week on call would make any
+// stretch in that week believable.
+fn is_rostered(stretch: Span, expected: Expected) -> Bool {
+  expected.duties.any(duty => duty.start - near <= stretch.start and stretch.end <= duty.end + near)
+    or expected.long_shifts.any(
+      shift => distance(shift.start, stretch.start) <= near
+        and distance(shift.end, stretch.end) <= near
+    )
 }
 
 fn distance(a: Minute, b: Minute) -> Int { (a - b).abs() }

@@ -83,6 +83,7 @@ test "a very long stretch is believed only if the roster has one like it" {
   expect reading("", "8 26:01") == "8? 26:01?"
   expect reading("8-32", "7:50 32:10") == "7:50-32:10"
   expect reading("32-56", "8 32", long_shifts: "8-32 32-56") == "8-32"
+  expect reading("6-14 30-38", "6 38", long_shifts: "0-168") == "6-? ?-38"
 }
 
 // The cost of the cheapest reading from this burst on, found by trying them all.

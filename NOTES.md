@@ -20,3 +20,43 @@
    their own.
 5. A post is never called empty at a minute when somebody is credited there or nobody was due.
 6. Nobody is called late or absent for time that a missing punch leaves unknown.
+
+## Other rules
+Reading
+- One bad row refuses the whole run. Blank rows and extra columns are ignored, and the separator may
+  be a comma, a semicolon, a tab or a bar.
+- Badges and posts are compared as written, apart from spaces around them, so 007 isn't 7. A badge
+  goes by the name on its earliest named shift.
+- Seconds are dropped. A time may have a UTC offset, and needs one if the clocks show it twice. A
+  time that the clocks skip is refused.
+- A shift whose end is the same time of day as its start lasts until the next day.
+- The two files are taken to cover the same period. The report's heading shows what each covers.
+
+Pairing
+- The first of a double tap counts. The second starts a new stretch if that reads better, as when
+  someone clocks out of one shift and into the next.
+- An entry is only paired with the next punch that isn't a double tap, so breaks aren't work.
+- A stretch over `--longest` is believed if it's within the person's own back-to-back shifts, or
+  matches both ends of anybody's shift, give or take two hours.
+- An unpaired punch is called an entry or an exit only if it's the closest to that end of the
+  person's shift, and at most two hours outside it or 30 minutes inside.
+- It leaves in doubt the person's shifts within two hours of it, as far as their next or previous
+  punch, and any shift of theirs that one stretch from it could hold whole.
+
+Crediting
+- Time goes first to shifts that their owners came for, then to swaps, then to the owner's missed
+  shifts, and then to cover. Each minute of a shift is filled by one person.
+- A double booking is listed, and its shared minutes go to the shift that was kept better.
+- A shift is in at most one swap. A trade within one post is preferred, then the best fit, and then
+  the closest in time. A ring of three shows up as cover.
+- Cover needs more than an hour in a row, or most of a shorter shift. Any length counts from someone
+  who stays on or comes early at the same post. The biggest offer wins, and it counts double at a
+  post where the person is rostered or already working.
+- Nobody covers time that an unpaired punch of the owner's, in or near the shift, leaves in doubt.
+
+Reporting
+- Lateness past the grace is counted from the shift's start. After a swap, it's the taker's.
+- A gap in the middle of a shift is listed as away only if it's over an hour, but any break leaves a
+  one-person post empty.
+- An unmanned post is unconfirmed, and not empty, while its shift is in doubt, or if somebody has an
+  unpaired punch outside their own shifts within two hours of the gap that could have been cover.

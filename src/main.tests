@@ -86,3 +86,17 @@ test "a reader that goes away ends the tool with 141" with scenarios {
     expect process.wait_for_exit(1m) == 141
   })
 }
+
+const example_roster: [u8] = embed "../example/roster.csv"
+const example_punches: [u8] = embed "../example/punches.csv"
+const example_report: [u8] = embed "../example/report.txt"
+
+test "the README's example" with scenarios {
+  files: [(Str, [u8])] = [("roster", example_roster), ("punches", example_punches)]
+  scenarios.run(main, autostart: false, files: files, () => {
+    expect run_command("roster punches") == CommandResult { stdout: example_report.utf8_lossy() }
+    timesheet_text = run_command("roster punches --timesheet").stdout
+    expect timesheet_text.contains("102,Bob,swap,2027-01-05 06:00,2027-01-05 14:00,480,Gate,101,")
+    expect timesheet_text.contains("103,Cy,cover,2027-01-06 18:00,2027-01-06 22:00,240,Gate,102,")
+  })
+}

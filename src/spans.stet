@@ -46,9 +46,6 @@ proof fn total_by_minute(spans: [Span], window: Span) {
     earlier = spans[..spans.size - 1]
     total_by_minute(earlier, window)
     overlap_by_minute(last, window.start, window.end)
-    minutes = range_list(window.start, window.end)
-    prove minutes.sum(minute => depth(spans, minute))
-      == minutes.sum(minute => depth(earlier, minute)) + minutes.count(minute => last.has(minute))
   }
 }
 

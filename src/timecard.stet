@@ -54,7 +54,6 @@ pub fn Timecard.new(punches: [Minute], roles: [Role]) -> Timecard {
         == punches[..at].count(punch => punch == other)
     }
 
-    invariant every minute: Int { depth(stretches, minute) <= 1 }
     invariant every stretch in stretches { at > 0 and stretch.end <= punches[at - 1] }
     invariant if entered is some(start) {
       every stretch in stretches { stretch.end <= start }

@@ -1,5 +1,5 @@
 // These tests run the real main on a simulated machine.
-import server/scenarios { CommandResult, run_command, start_command }
+import server/scenarios { CommandResult, run_command, start_command, write_file }
 
 const roster = """
   badge,name,post,start,end
@@ -98,5 +98,154 @@ test "the README's example" with scenarios {
     timesheet_text = run_command("roster punches --timesheet").stdout
     expect timesheet_text.contains("102,Bob,swap,2027-01-05 06:00,2027-01-05 14:00,480,Gate,101,")
     expect timesheet_text.contains("103,Cy,cover,2027-01-06 18:00,2027-01-06 22:00,240,Gate,102,")
+  })
+}
+
+// Runs the tool on one day. A shift is a roster row, and punches are written as "101 08:58 12:00".
+fn run_day(shifts: [Str], taps: [Str], options: Str = "") -> Text {
+  roster_text = "badge,name,post,start,end\n{shifts.join("\n")}\n"
+  var punches_text = "badge,time\n"
+  for line in taps {
+    (badge, some(times)) = line.cut(' ') else panic("punches follow a badge")
+    for time in times.words() { punches_text.add("{badge},2027-01-04 {time}\n") }
+  }
+
+  write_file("day_roster", roster_text)
+  write_file("day_punches", punches_text)
+  ran = run_command("day_roster day_punches --zone UTC {options}")
+  expect ran.exit_code == 0 and ran.stderr == ""
+  ran.stdout
+}
+
+fn timesheet_of(rows: [Str]) -> Text {
+  "badge,name,kind,start,end,minutes,post,rostered_badge,unpaired_punch\n{rows.join("\n")}\n"
+}
+
+const ann_at_desk = "101,Ann,Desk,2027-01-04 09:00,17:00"
+
+test "a double tap at lunch doesn't hide a forgotten exit" with scenarios {
+  expected = """
+    Roster:  1 shift, 2027-01-04 09:00 to 2027-01-04 17:00
+    Clock:   4 punches, 2027-01-04 08:58 to 2027-01-04 12:30
+    Ignored: 1 double tap
+
+    Missing punches
+      Mon 4 Jan 12:30  Ann (101)  punched once, in or out
+
+    Empty posts
+      Mon 4 Jan 12:00-17:00  Desk  5h 00m  unconfirmed: a punch is missing
+
+    Totals by post
+            Empty  Unconfirmed
+      Desk      -       5h 00m
+
+    Totals by person
+                 Rostered  Worked  Own shifts  Others'  Unscheduled
+      Ann (101)    8h 00m  3h 02m      3h 00m        -           2m  1 punch missing
+
+    """
+  with_tool(() => {
+    expect run_day([ann_at_desk], ["101 08:58 12:00 12:01 12:30"]) == expected
+  })
+}
+
+test "a double tap at lunch doesn't hide a forgotten entry" with scenarios {
+  expected = """
+    Roster:  1 shift, 2027-01-04 09:00 to 2027-01-04 17:00
+    Clock:   4 punches, 2027-01-04 12:00 to 2027-01-04 17:02
+    Ignored: 1 double tap
+
+    Missing punches
+      Mon 4 Jan 12:00  Ann (101)  punched once, in or out
+
+    Empty posts
+      Mon 4 Jan 09:00-12:30  Desk  3h 30m  unconfirmed: a punch is missing
+
+    Totals by post
+            Empty  Unconfirmed
+      Desk      -       3h 30m
+
+    Totals by person
+                 Rostered  Worked  Own shifts  Others'  Unscheduled
+      Ann (101)    8h 00m  4h 32m      4h 30m        -           2m  1 punch missing
+
+    """
+  with_tool(() => {
+    expect run_day([ann_at_desk], ["101 12:00 12:30 12:30 17:02"]) == expected
+  })
+}
+
+test "a double tap isn't both ends of a break" with scenarios {
+  expected = timesheet_of([
+    "101,Ann,missing exit,,,,,,2027-01-04 08:58",
+    "101,Ann,own,2027-01-04 12:00,2027-01-04 17:00,300,Desk,101,",
+    "101,Ann,unscheduled,2027-01-04 17:00,2027-01-04 17:02,2,,,",
+  ])
+  with_tool(() => {
+    expect run_day([ann_at_desk], ["101 08:58 12:00 12:00 17:02"], "--timesheet") == expected
+  })
+}
+
+test "a badge with no shifts never goes out and straight back in" with scenarios {
+  expected = timesheet_of([
+    "205,,missing entry or exit,,,,,,2027-01-04 09:00",
+    "205,,cover,2027-01-04 13:30,2027-01-04 17:00,210,Desk,101,",
+  ])
+  with_tool(() => {
+    expect run_day([ann_at_desk], ["205 09:00 13:30 13:32 17:00"], "--timesheet") == expected
+  })
+}
+
+test "a second tap starts a stretch where two shifts meet, but not in one long one" with scenarios {
+  shifts = [
+    "101,Ann,Gate,2027-01-04 06:00,14:00",
+    "101,Ann,Desk,2027-01-04 14:00,22:00",
+    "102,Bob,Dock,2027-01-04 06:00,22:00",
+  ]
+  taps = ["101 06:00 14:00 14:01 22:00", "102 06:00 13:00 13:01 22:00"]
+  expected = timesheet_of([
+    "101,Ann,own,2027-01-04 06:00,2027-01-04 14:00,480,Gate,101,",
+    "101,Ann,own,2027-01-04 14:01,2027-01-04 22:00,479,Desk,101,",
+    "102,Bob,missing exit,,,,,,2027-01-04 06:00",
+    "102,Bob,own,2027-01-04 13:00,2027-01-04 22:00,540,Dock,102,",
+  ])
+  with_tool(() => { expect run_day(shifts, taps, "--timesheet") == expected })
+}
+
+test "a second tap starts a stretch 30 minutes after a shift, but not 31" with scenarios {
+  shifts = ["101,Ann,Gate,2027-01-04 06:00,14:00", "102,Bob,Dock,2027-01-04 06:00,14:00"]
+  taps = ["101 06:00 14:30 14:31 18:00", "102 06:00 14:31 14:32 18:00"]
+  expected = timesheet_of([
+    "101,Ann,own,2027-01-04 06:00,2027-01-04 14:00,480,Gate,101,",
+    "101,Ann,unscheduled,2027-01-04 14:00,2027-01-04 14:30,30,,,",
+    "101,Ann,unscheduled,2027-01-04 14:31,2027-01-04 18:00,209,,,",
+    "102,Bob,own,2027-01-04 06:00,2027-01-04 14:00,480,Dock,102,",
+    "102,Bob,unscheduled,2027-01-04 14:00,2027-01-04 14:31,31,,,",
+    "102,Bob,missing entry or exit,,,,,,2027-01-04 18:00",
+  ])
+  with_tool(() => { expect run_day(shifts, taps, "--timesheet") == expected })
+}
+
+test "double taps leave a fully punched day as it is" with scenarios {
+  taps = ["101 08:58 08:59 12:00 12:01 12:30 12:30 17:02"]
+  expected = timesheet_of([
+    "101,Ann,unscheduled,2027-01-04 08:58,2027-01-04 09:00,2,,,",
+    "101,Ann,own,2027-01-04 09:00,2027-01-04 12:00,180,Desk,101,",
+    "101,Ann,own,2027-01-04 12:30,2027-01-04 17:00,270,Desk,101,",
+    "101,Ann,unscheduled,2027-01-04 17:00,2027-01-04 17:02,2,,,",
+  ])
+  with_tool(() => {
+    expect run_day([ann_at_desk], taps, "--timesheet") == expected
+  })
+}
+
+test "a break that's longer than the double-tap time is a break" with scenarios {
+  taps = ["101 09:00 12:00 12:03 17:00"]
+  expected = timesheet_of([
+    "101,Ann,own,2027-01-04 09:00,2027-01-04 12:00,180,Desk,101,",
+    "101,Ann,own,2027-01-04 12:03,2027-01-04 17:00,297,Desk,101,",
+  ])
+  with_tool(() => {
+    expect run_day([ann_at_desk], taps, "--timesheet --double-tap 2") == expected
   })
 }

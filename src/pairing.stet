@@ -9,7 +9,8 @@ import ./timecard { Missing, Role, Timecard }
 
 // What the roster leads us to expect of one person.
 pub data Expected {
-  duties: [Span],       // their own shifts, in order, with back-to-back ones joined
+  shifts: [Span],       // their own shifts
+  duties: [Span],       // the same, in order, with back-to-back ones joined
   long_shifts: [Span],  // anybody's shifts for which `is_long_shift` holds
 }
 
@@ -57,7 +58,26 @@ pub fn pair(punches: [Minute], expected: Expected, settings: Settings) -> Timeca
   Timecard(punches, cheapest_roles(punches, expected, settings))
 }
 
+// Whether one of the shifts starts or ends within 30 minutes of this time.
+spec fn is_at_edge(time: Int, shifts: [Span]) -> Bool {
+  any shift in shifts {
+    time - 30 <= shift.start <= time + 30 or time - 30 <= shift.end <= time + 30
+  }
+}
+
 fn cheapest_roles(punches: [Minute], expected: Expected, settings: Settings) -> List<Role> {
+  require punches.is_sorted()
+  claim result.size == punches.size
+
+  // Nobody goes out and straight back in, except at the edge of one of their own shifts.
+  claim every out in 0..punches.size {
+    every back in out + 1..punches.size {
+      if result[out] is :exit and punches[back] - punches[out] <= settings.double_tap {
+        result[back] is :double_tap or is_at_edge(punches[out], expected.shifts)
+      }
+    }
+  }
+
   bursts = group_taps(punches, settings.double_tap)
   plans = plan(punches, bursts, expected, settings)
   var roles = List.filled(punches.size, Role.double_tap), at = 0, is_reentry = false

@@ -2,9 +2,10 @@ import ./examples { minutes, show_minute, show_span, span_list }
 
 // Shows the stretches, and then the unpaired punches with a ? for the half that's missing.
 fn reading(roster: Str, punches: Str, long_shifts: Str = "") -> Text {
-  duties = span_list(roster)
+  shifts = span_list(roster)
+  duties = spans.merged(shifts)
   others = span_list(long_shifts)
-  card = pair(minutes(punches), Expected { duties, long_shifts: others }, Settings {})
+  card = pair(minutes(punches), Expected { shifts, duties, long_shifts: others }, Settings {})
   flagged = card.unpaired.map(punch => match punch.missing {
     :entry => "?-{show_minute(punch.time)}"
     :exit => "{show_minute(punch.time)}-?"
@@ -144,7 +145,7 @@ test "no other reading is cheaper" (waits: List<Wait>) {
   var punches: List<Minute> = [360]
   for wait in waits.first_items(10) { punches.push(punches[punches.size - 1] + wait.length) }
   duties = span_list("6-14 38-46 54-62 94-102")
-  expected = Expected { duties, long_shifts: [] }
+  expected = Expected { shifts: duties, duties, long_shifts: [] }
   card = pair(punches, expected, Settings {})
   expect least_cost(punches, 0, false, expected) == cost_of_card(card, punches, expected)
 }

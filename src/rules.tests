@@ -63,7 +63,9 @@ fn files_of(events: [Event]) -> Files {
   files
 }
 
-fn Files.matched(self) -> Matched { matching.reconcile(@roster, @punches, Settings {}) }
+fn Files.matched(self, settings: Settings = Settings {}) -> Matched {
+  matching.reconcile(@roster, @punches, settings)
+}
 
 fn holds(span: Span, minute: Int) -> Bool { span.start <= minute < span.end }
 
@@ -189,4 +191,62 @@ test "the order of the rows changes nothing that's printed" (events: List<Event>
   backward = Files { roster: files.roster.reversed(), punches: files.punches.reversed() }.matched()
   expect report.text(forward, Zone.new_utc(), 5) == report.text(backward, Zone.new_utc(), 5)
   expect timesheet.text(forward, Zone.new_utc()) == timesheet.text(backward, Zone.new_utc())
+}
+
+// Whether one of the person's own shifts starts or ends within 30 minutes of the punch.
+fn Files.is_at_own_edge(self, punch: Punch) -> Bool {
+  @roster
+    .filter(shift => shift.badge == punch.badge)
+    .flat_map(shift => [shift.span.start, shift.span.end])
+    .any(edge => edge - 30 <= punch.time <= edge + 30)
+}
+
+// Leaves out the double taps that are away from the edges of the person's own shifts.
+fn Files.without_double_taps(self, window: Size) -> Files {
+  var kept = List<Punch>(), first_taps = Map<Text, Punch>()
+  for punch in @punches.sorted_by(punch => punch.time) {
+    if first_taps.get(punch.badge) is some(first) and punch.time <= first.time + window {
+      if not @is_at_own_edge(first) { continue }
+    } else {
+      first_taps[punch.badge] = punch
+    }
+
+    kept.push(punch)
+  }
+
+  Files { roster: @roster, punches: kept }
+}
+
+// The timesheet, and the report without its heading.
+fn findings(matched: Matched) -> (Text, Text) {
+  shown = report.text(matched, Zone.new_utc(), 5)
+  (_, some(below)) = shown.cut_text("\n\n") else panic("a blank line follows the heading")
+  (timesheet.text(matched, Zone.new_utc()), below)
+}
+
+fn count_double_taps(matched: Matched) -> Int {
+  matched.week.people.sum(person => person.account.card.double_taps.size)
+}
+
+type Window = Int where 0 <= it <= 60
+
+// Each delay repeats one of the punches, up to a minute too late to be a double tap.
+test "away from the edges of their own shifts, a double tap changes only the heading" (
+  events: List<Event>,
+  delays: List<Window>,
+  window: Window,
+) {
+  var tapped = files_of(events)
+  for at, punch in copy tapped.punches {
+    if delays.get(at) is some(delay) {
+      tapped.punches.push(Punch { ..punch, time: punch.time + delay % (window + 2) })
+    }
+  }
+
+  plain = tapped.without_double_taps(window)
+  with_taps = tapped.matched(Settings { double_tap: window })
+  without_taps = plain.matched(Settings { double_tap: window })
+  expect findings(with_taps) == findings(without_taps)
+  expect count_double_taps(with_taps) - count_double_taps(without_taps)
+    == tapped.punches.size - plain.punches.size
 }

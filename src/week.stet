@@ -61,8 +61,10 @@ fn new_person(
   long_shifts: [Span],
   settings: Settings,
 ) -> Person {
-  duties = spans.merged(rows.shifts.map(id => shifts[id].span))
-  card = pairing.pair(rows.punches.sorted(), Expected { duties, long_shifts }, settings)
+  own = rows.shifts.map(id => shifts[id].span)
+  duties = spans.merged(own)
+  card =
+    pairing.pair(rows.punches.sorted(), Expected { shifts: own, duties, long_shifts }, settings)
   named = rows.shifts.first_where(id => not shifts[id].name.is_empty())
   Person {
     badge,

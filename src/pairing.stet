@@ -40,6 +40,10 @@ const long_stretch = 13 * 60
 // An unpaired punch that's further inside a shift than this may be for a break.
 const edge_margin = 30
 
+// The clock can't tell a double tap from going out and straight back in. That's only believed if
+// the first tap is this close to the start or the end of one of the person's own shifts.
+const reentry_margin = 30
+
 // A punch and the double taps that follow it. `first` is its index among the punches.
 data Burst { first: Size, size: Size, time: Minute }
 
@@ -82,6 +86,18 @@ fn cheapest_roles(punches: [Minute], expected: Expected, settings: Settings) -> 
   plans = plan(punches, bursts, expected, settings)
   var roles = List.filled(punches.size, Role.double_tap), at = 0, is_reentry = false
   while at < bursts.size {
+    invariant every tap, role in roles {
+      if role is :exit {
+        any each in bursts { tap == each.first }
+      }
+    }
+
+    invariant every tap, role in roles {
+      role is :double_tap or any each in bursts {
+        tap == each.first or (tap == each.first + 1 and is_at_edge(each.time, expected.shifts))
+      }
+    }
+
     burst = bursts[at]
     chosen = (if is_reentry { plans.reentry[at] } else { plans.fresh[at] })
       else panic("a move is only chosen if it can be followed")
@@ -100,8 +116,26 @@ fn cheapest_roles(punches: [Minute], expected: Expected, settings: Settings) -> 
 }
 
 fn group_taps(punches: [Minute], window: Size) -> List<Burst> {
+  claim every burst in result {
+    burst.first < punches.size and burst.time == punches[burst.first]
+  }
+
+  // Each burst begins too late to be a double tap of an earlier one.
+  claim every burst in result {
+    every later in result {
+      if burst.first < later.first { later.time - burst.time > window }
+    }
+  }
+
   var bursts = List<Burst>()
   for first, time in punches {
+    invariant every burst in bursts { burst.first < first and burst.time == punches[burst.first] }
+    invariant every at, burst in bursts {
+      every later in bursts[at + 1..] {
+        burst.first < later.first and later.time - burst.time > window
+      }
+    }
+
     if bursts.last() is some(last) and time - last.time <= window {
       bursts[bursts.size - 1].size += 1
     } else {
@@ -112,11 +146,21 @@ fn group_taps(punches: [Minute], window: Size) -> List<Burst> {
   bursts
 }
 
+// Whether the burst has a second tap that may start a stretch.
+fn Burst.may_reenter(self, shifts: [Span]) -> Bool {
+  @size > 1 and shifts.any(shift => distance_to_edge(@time, shift) <= reentry_margin)
+}
+
 // For each burst, the best plan that starts from its first tap, and the best that starts a stretch
 // at its second tap.
 data Plans { fresh: List<Plan?>, reentry: List<Plan?> }
 
 fn plan(punches: [Minute], bursts: [Burst], expected: Expected, settings: Settings) -> Plans {
+  claim result.reentry.size == bursts.size
+  claim every at, burst in bursts {
+    if result.reentry[at] is not none { is_at_edge(burst.time, expected.shifts) }
+  }
+
   places = List.filled_by(bursts.size, at => place_of(bursts, at, expected.duties))
   nothing: Plan? = none
   var plans = Plans {
@@ -134,7 +178,7 @@ fn plan(punches: [Minute], bursts: [Burst], expected: Expected, settings: Settin
         if cost + rest <= best.cost { best = Plan { move: onward.move, cost: cost + rest } }
       }
 
-      if burst.size > 1 {
+      if burst.may_reenter(expected.shifts) {
         again = stretch_cost(Span { start: punches[burst.first + 1], end }, expected, settings)
         plans.reentry[at] = again.map(cost => Plan { move: onward.move, cost: cost + rest })
       }
@@ -189,8 +233,12 @@ fn is_rostered(stretch: Span, expected: Expected) -> Bool {
 
 fn distance(a: Minute, b: Minute) -> Int { (a - b).abs() }
 
+fn distance_to_edge(time: Minute, span: Span) -> Int {
+  min(distance(time, span.start), distance(time, span.end))
+}
+
 fn nearest_duty(time: Minute, duties: [Span]) -> Span? {
-  duties.min_by(duty => min(distance(time, duty.start), distance(time, duty.end)))
+  duties.min_by(duty => distance_to_edge(time, duty))
 }
 
 // Only the closest punch is at a duty's start or end, so an hour's work has an entry and an exit.

@@ -35,9 +35,25 @@ test "a slow second tap is flagged, and doesn't cost the shift" {
   expect reading("6-14", "6 14 14:08") == "6-14 14:08?"
 }
 
-test "clocking out and straight in again isn't a double tap" {
-  expect reading("6-22", "6 14 14:01 22") == "6-14 14:01-22"
+test "at the edge of one's own shift, clocking out and straight in again isn't a double tap" {
+  expect reading("6-14 14-22", "6 14 14:01 22") == "6-14 14:01-22"
   expect reading("6-14", "6 14 14 22") == "6-14 14-22"
+  expect reading("6-22 10-14", "6 14 14:01 22") == "6-14 14:01-22"
+}
+
+test "anywhere else it's a double tap" {
+  expect reading("6-22", "6 14 14:01 22") == "6-14 ?-22"
+  expect reading("", "6 14 14:01 22", long_shifts: "2-14 14-26") == "6-14 22?"
+}
+
+test "the edge of a shift reaches 30 minutes each way, measured to the first tap" {
+  edge = minutes("10 18")[each(0, 1)]
+  offset = each(-31, -30, 30, 31)
+  first = edge + offset
+  shifts = span_list("10-18")
+  expected = Expected { shifts, duties: shifts, long_shifts: [] }
+  card = pair([edge - 240, first, first + 5, edge + 240], expected, Settings {})
+  expect card.stretches.any(stretch => stretch.start == first + 5) == (offset.abs() == 30)
 }
 
 test "a forgotten punch doesn't spoil the days after it" {
@@ -91,7 +107,9 @@ test "a very long stretch is believed only if the roster has one like it" {
 fn least_cost(punches: [Minute], at: Size, is_reentry: Bool, expected: Expected) -> Int? {
   bursts = group_taps(punches, 5)
   if at >= bursts.size { return 0 }
-  if is_reentry and bursts[at].size == 1 { return none }
+  edges = expected.shifts.flat_map(shift => [shift.start, shift.end])
+  is_by_edge = edges.any(edge => edge - 30 <= bursts[at].time <= edge + 30)
+  if is_reentry and (bursts[at].size == 1 or not is_by_edge) { return none }
   place = place_of(bursts, at, expected.duties)
   var costs = List<Int>()
   if not is_reentry and least_cost(punches, at + 1, false, expected) is some(rest) {
@@ -144,8 +162,8 @@ table Wait | length: Int {
 test "no other reading is cheaper" (waits: List<Wait>) {
   var punches: List<Minute> = [360]
   for wait in waits.first_items(10) { punches.push(punches[punches.size - 1] + wait.length) }
-  duties = span_list("6-14 38-46 54-62 94-102")
-  expected = Expected { shifts: duties, duties, long_shifts: [] }
+  shifts = span_list("6-10 10-14 38-46 54-62 94-102")
+  expected = Expected { shifts, duties: spans.merged(shifts), long_shifts: [] }
   card = pair(punches, expected, Settings {})
   expect least_cost(punches, 0, false, expected) == cost_of_card(card, punches, expected)
 }

@@ -1,14 +1,7 @@
 # Notes
 
 ## Open questions about the spec
-- **What is "missed their own"?** Someone who swaps into the shift before their own often spills a
-  few minutes into it. So a shift counts as missed when its owner was on the clock for less than a
-  quarter of it, no stretch of theirs lies mostly inside it, and no unpaired punch of theirs could
-  belong to it. Two people who trade heavily overlapping shifts show up as late and early instead.
-- **What is "most"?** More than half of the shift's minutes, leaving out any that went to another
-  shift of the same person.
-- **Is a post empty when one of two people is away?** No. It's empty only while somebody is
-  rostered there and nobody is credited there.
+None.
 
 ## Rules that always hold
 1. A missing punch is flagged, and never replaced with an invented time: every stretch of work
@@ -20,6 +13,8 @@
    their own.
 5. A post is never called empty at a minute when somebody is credited there or nobody was due.
 6. Nobody is called late or absent for time that a missing punch leaves unknown.
+7. Away from the start and end of a person's own shifts, a double tap changes nothing but the
+   report's heading. It never hides a missing punch, and never makes anybody late or early.
 
 ## Other rules
 Reading
@@ -33,8 +28,8 @@ Reading
 - The two files are taken to cover the same period. The report's heading shows what each covers.
 
 Pairing
-- The first of a double tap counts. The second starts a new stretch if that reads better, as when
-  someone clocks out of one shift and into the next.
+- The double-tap time runs from the first tap of a group, which is the one that counts. Where
+  README.md lets a later tap start a new stretch, it's the second, and only if that reads better.
 - An entry is only paired with the next punch that isn't a double tap, so breaks aren't work.
 - A stretch over `--longest` is believed if it's within the person's own back-to-back shifts, or
   matches both ends of anybody's shift, give or take two hours.
@@ -44,6 +39,11 @@ Pairing
   punch, and any shift of theirs that one stretch from it could hold whole.
 
 Crediting
+- A shift is missed when its owner was on the clock for less than a quarter of it, no stretch of
+  theirs lies mostly inside it, and no unpaired punch of theirs could belong to it. So two people
+  who trade heavily overlapping shifts show up as late and early, and not as a swap.
+- "Most" of a shift is more than half of its minutes, leaving out any that went to another shift of
+  the same person.
 - Time goes first to shifts that their owners came for, then to swaps, then to the owner's missed
   shifts, and then to cover. Each minute of a shift is filled by one person.
 - A double booking is listed, and its shared minutes go to the shift that was kept better.
@@ -56,6 +56,8 @@ Crediting
 
 Reporting
 - Lateness past the grace is counted from the shift's start. After a swap, it's the taker's.
+- A post is empty only while somebody is rostered there and nobody is credited there, so it isn't
+  empty when one of two people is away.
 - A gap in the middle of a shift is listed as away only if it's over an hour, but any break leaves a
   one-person post empty.
 - An unmanned post is unconfirmed, and not empty, while its shift is in doubt, or if somebody has an

@@ -42,9 +42,22 @@ The clock doesn't say who was coming or going, or where they worked, so pairings
 are best guesses. An unpaired punch earns no minutes, and the stretches next to it are the likeliest
 to be wrong. Find out the real time, add it to the punches, and run the command again.
 
+## Double taps
+The clock can't tell a double tap from going out and straight back in. So a tap within the
+double-tap time may start a new stretch only if the first tap of its group is at most 30 minutes
+before or after the start or end of one of that person's own shifts, including where two of them
+meet. Anywhere else it's a double tap: in the middle of a shift, off the roster, and for a badge
+with no shifts. The report's heading counts it, and nothing else changes.
+
+That rule has two limits:
+- Near a shift's ends, a double tap beside a lone punch can still read as work.
+- Elsewhere, a real break within the double-tap time reads as one punch.
+
 ## What's proved
 - A person's timecard has exactly the punches that it was given, each as an entry, an exit, a double
   tap or a flagged punch. No time is invented, and no two stretches overlap.
+- When a punch is chosen as an exit, the person's further punches within the double-tap time are all
+  double taps, unless that exit is within 30 minutes of the start or end of one of their shifts.
 - No worked minute is credited to two shifts. Each is credited once or is unscheduled, and no minute
   outside a stretch is credited.
 - In each suggested swap, both people were on the clock for more than half of the other's shift and
@@ -59,6 +72,8 @@ to be wrong. Find out the real time, add it to the punches, and run the command 
 - Which pairing is chosen, which minutes a missing punch leaves in doubt, which shift a minute goes
   to, that real swaps are found, and gathering each post's shifts and credits. src/rules.tests checks
   the rules in NOTES.md from punches to findings, on generated weeks.
+- That each person's pairing is given their own shifts, that a double tap away from those shifts'
+  ends changes only the heading, and that a second tap near them can start a stretch.
 - How good the guesses are. test/large_site.py makes up a fortnight for 2,000 people, which takes
   under a second. Over 99.9% of the stretches in fully punched shifts are rebuilt exactly, and over
   95% of the pairs who swapped are found. About 4% of the suggested pairs are the wrong partners,

@@ -57,8 +57,19 @@ data Plan { move: Move, cost: Int }
 // Whether someone who works this shift, early and late, might be on the clock unusually long.
 pub fn is_long_shift(shift: Span) -> Bool { shift.length() + 2 * near > long_stretch }
 
+// Each of the card's double taps comes at most `window` minutes after a punch that counts, so a
+// row of taps can't carry the window along.
+pub spec fn taps_are_repeats(card: Timecard, window: Int) -> Bool {
+  every tap in card.double_taps {
+    any first: Minute { card.counts(first) and first <= tap <= first + window }
+  }
+}
+
 // `punches` has to be sorted.
 pub fn pair(punches: [Minute], expected: Expected, settings: Settings) -> Timecard {
+  claim every time: Int { result.shows(time) == punches.count(punch => punch == time) }
+  claim taps_are_repeats(result, settings.double_tap)
+
   Timecard(punches, cheapest_roles(punches, expected, settings))
 }
 
@@ -73,6 +84,13 @@ fn cheapest_roles(punches: [Minute], expected: Expected, settings: Settings) -> 
   require punches.is_sorted()
   claim result.size == punches.size
 
+  // Every punch counts, or is within the double-tap time of one that does.
+  claim every tap, time in punches {
+    any first in 0..=tap {
+      result[first] is not :double_tap and time - punches[first] <= settings.double_tap
+    }
+  }
+
   // Nobody goes out and straight back in, except at the edge of one of their own shifts.
   claim every out in 0..punches.size {
     every back in out + 1..punches.size {
@@ -86,6 +104,10 @@ fn cheapest_roles(punches: [Minute], expected: Expected, settings: Settings) -> 
   plans = plan(punches, bursts, expected, settings)
   var roles = List.filled(punches.size, Role.double_tap), at = 0, is_reentry = false
   while at < bursts.size {
+    invariant every done, each in bursts {
+      if done < at or (done == at and is_reentry) { roles[each.first] is not :double_tap }
+    }
+
     invariant every tap, role in roles {
       if role is :exit {
         any each in bursts { tap == each.first }
@@ -120,6 +142,10 @@ fn group_taps(punches: [Minute], window: Size) -> List<Burst> {
     burst.first < punches.size and burst.time == punches[burst.first]
   }
 
+  claim every tap, time in punches {
+    any burst in result { burst.first <= tap and time - burst.time <= window }
+  }
+
   // Each burst begins too late to be a double tap of an earlier one.
   claim every burst in result {
     every later in result {
@@ -130,6 +156,10 @@ fn group_taps(punches: [Minute], window: Size) -> List<Burst> {
   var bursts = List<Burst>()
   for first, time in punches {
     invariant every burst in bursts { burst.first < first and burst.time == punches[burst.first] }
+    invariant every tap in 0..first {
+      any burst in bursts { burst.first <= tap and punches[tap] - burst.time <= window }
+    }
+
     invariant every at, burst in bursts {
       every later in bursts[at + 1..] {
         burst.first < later.first and later.time - burst.time > window

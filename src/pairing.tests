@@ -29,6 +29,11 @@ test "the first of a double tap counts" {
   expect reading("6-14", "6 6:01") == "6-?"
 }
 
+test "the double-tap time runs from the first tap, and not from the latest" {
+  expect reading("6-14", "6 14 14:04 14:08") == "6-14 14:08?"
+  expect reading("6-14", "6 14 14:06") == "6-14 14:06?"
+}
+
 test "a slow second tap is flagged, and doesn't cost the shift" {
   expect reading("6-14", "5:52 6 14") == "6-14 5:52?"
   expect reading("6-14", "6 6:08 14") == "6:08-14 6-?"

@@ -35,14 +35,29 @@ spec fn punches_shown(
     + double_taps.count(tap => tap == time)
 }
 
+pub spec fn Timecard.shows(self, time: Int) -> Int {
+  punches_shown(@stretches, @unpaired, @double_taps, time)
+}
+
+spec fn is_counted(stretches: [Span], unpaired: [Unpaired], time: Int) -> Bool {
+  (any stretch in stretches { stretch.start == time or stretch.end == time })
+    or any punch in unpaired { punch.time == time }
+}
+
+// Whether the card has an entry, an exit or a flagged punch at this time.
+pub spec fn Timecard.counts(self, time: Int) -> Bool { is_counted(@stretches, @unpaired, time) }
+
 // `roles` has one role for each punch, and its entries and exits take turns.
 pub fn Timecard.new(punches: [Minute], roles: [Role]) -> Timecard {
   require punches.is_sorted() and roles.size == punches.size
 
   // No time is invented, and no punch is lost or used twice.
-  claim every time: Int {
-    punches_shown(result.stretches, result.unpaired, result.double_taps, time)
-      == punches.count(punch => punch == time)
+  claim every time: Int { result.shows(time) == punches.count(punch => punch == time) }
+
+  // A punch is only set aside if its role says so.
+  claim every at, time in punches { roles[at] is :double_tap or result.counts(time) }
+  claim every tap in result.double_taps {
+    any at, time in punches { time == tap and roles[at] is :double_tap }
   }
 
   var stretches = List<Span>(), unpaired = List<Unpaired>(), double_taps = List<Minute>()
@@ -52,6 +67,16 @@ pub fn Timecard.new(punches: [Minute], roles: [Role]) -> Timecard {
       punches_shown(stretches, unpaired, double_taps, other)
           + (if entered is some(start) and start == other { 1 } else { 0 })
         == punches[..at].count(punch => punch == other)
+    }
+
+    invariant every done in 0..at {
+      roles[done] is :double_tap
+        or entered == punches[done]
+        or is_counted(stretches, unpaired, punches[done])
+    }
+
+    invariant every tap in double_taps {
+      any done in 0..at { punches[done] == tap and roles[done] is :double_tap }
     }
 
     invariant every stretch in stretches { at > 0 and stretch.end <= punches[at - 1] }

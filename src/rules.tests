@@ -1,93 +1,14 @@
 // Checks the rules in NOTES.md a minute at a time, on small crowded weeks where anything can
 // happen.
 import zone { Zone }
-import ./input { Punch, Shift }
+import ./input { Punch }
 import ./lapses
 import ./matching { Matched }
 import ./posts
 import ./report
 import ./settings { Settings }
-import ./spans { Span }
 import ./timesheet
-import ./week { Person }
-
-type Badge = ann | bob | cy
-type Place = gate | desk
-type Block = Int where 0 <= it <= 11  // four hours each
-type Blocks = Int where 1 <= it <= 3
-
-table Slip | minutes: Int {
-  exact    | 0
-  early    | -10
-  tap      | 2
-  late     | 45
-}
-
-type Event =
-  | roster(Badge, Place, Block, Blocks)
-  | work(Badge, Block, Blocks, Slip, Slip)
-  | punch(Badge, Block, Slip)
-  | trade(Badge, Badge, Block, Block)
-
-data Files { roster: List<Shift> = [], punches: List<Punch> = [] }
-
-fn Files.add_shift(edit self, badge: Badge, place: Place, first: Int, blocks: Int) {
-  span = Span { start: first * 240, end: (first + blocks) * 240 }
-  @roster.push(Shift { badge: badge.name, name: "", post: place.name, span })
-}
-
-fn Files.add_punch(edit self, badge: Badge, block: Int, slip: Slip = :exact) {
-  @punches.push(Punch { badge: badge.name, time: block * 240 + slip.minutes })
-}
-
-fn files_of(events: [Event]) -> Files {
-  var files = Files {}
-  for event in events.first_items(12) {
-    match event {
-      :roster(badge, place, first, blocks) => files.add_shift(badge, place, first, blocks)
-      :work(badge, first, blocks, arrival, departure) => {
-        files.add_punch(badge, first, arrival)
-        files.add_punch(badge, first + blocks, departure)
-      }
-      :punch(badge, block, slip) => files.add_punch(badge, block, slip)
-      :trade(one, other, first, second) => {
-        for (owner, worker, block) in [(one, other, first), (other, one, second)] {
-          files.add_shift(owner, :gate, block, 2)
-          files.add_punch(worker, block)
-          files.add_punch(worker, block + 2)
-        }
-      }
-    }
-  }
-
-  files
-}
-
-fn Files.matched(self, settings: Settings = Settings {}) -> Matched {
-  matching.reconcile(@roster, @punches, settings)
-}
-
-fn holds(span: Span, minute: Int) -> Bool { span.start <= minute < span.end }
-
-// Every edge in these weeks is at one of these minutes, so they stand for all the rest.
-fn sample_minutes() -> List<Int> {
-  List
-    .filled_by(15, block => block)
-    .flat_map(block => Slip.all.map(slip => block * 240 + slip.minutes))
-}
-
-fn count_minutes(span: Span, is_counted: fn(Int) -> Bool) -> Int {
-  var count = 0
-  for minute in span.start..span.end {
-    if is_counted(minute) { count += 1 }
-  }
-
-  count
-}
-
-fn is_clocked_in(person: Person, minute: Int) -> Bool {
-  person.account.card.stretches.any(stretch => holds(stretch, minute))
-}
+import ./weeks { Event, Files, count_minutes, files_of, holds, is_clocked_in }
 
 test "the cards have exactly the punches that were made" (events: List<Event>) {
   files = files_of(events)
@@ -102,8 +23,9 @@ test "the cards have exactly the punches that were made" (events: List<Event>) {
 test "a worked minute goes to one shift or none, and a shift's minute to one person" (
   events: List<Event>,
 ) {
-  week = files_of(events).matched().week
-  for minute in sample_minutes() {
+  files = files_of(events)
+  week = files.matched().week
+  for minute in files.sample_minutes() {
     var filled = List<Int>()
     for person in week.people {
       credits = person.account.credits.filter(credit => holds(credit.span, minute))
@@ -157,7 +79,7 @@ test "a post is empty or unconfirmed just when it's due and unmanned" (events: L
   expect Set.of(surveyed.map(post => post.name)) == Set.of(files.roster.map(shift => shift.post))
   for post in surveyed {
     expect not is_complete or post.unconfirmed.is_empty()
-    for minute in sample_minutes() {
+    for minute in files.sample_minutes() {
       is_due = files.roster.any(shift => shift.post == post.name and holds(shift.span, minute))
       is_manned = week.people.any(
         person => person.account.credits.any(

@@ -34,15 +34,15 @@ pub fn probably_worked(doubts: [Doubt], duty: Span) -> List<Span> {
   spans.within(doubts.filter(doubt => doubt.is_near(duty)).map(doubt => doubt.window), duty)
 }
 
-// The same, and also the whole duty if a punch further off could be one end of a stretch that
-// included it, as after a double shift with no entry.
-pub fn possibly_worked(doubts: [Doubt], duty: Span, longest: Size) -> List<Span> {
+// The same for one of the duty's shifts. It's the whole shift if a punch further off could be one
+// end of a stretch that included it, as after a double shift with no entry.
+pub fn possibly_worked(doubts: [Doubt], shift: Span, duty: Span, longest: Size) -> List<Span> {
   could_include = doubts.any(
-    doubt => doubt.window.overlap(duty) == duty.length()
-      and doubt.punch.time - longest <= duty.start
-      and duty.end <= doubt.punch.time + longest
+    doubt => doubt.window.overlap(shift) == shift.length()
+      and doubt.punch.time - longest <= shift.start
+      and shift.end <= doubt.punch.time + longest
   )
-  if could_include { [duty] } else { probably_worked(doubts, duty) }
+  if could_include { [shift] } else { spans.within(probably_worked(doubts, duty), shift) }
 }
 
 // The parts of a shift for which the person is known to have been away, in order.

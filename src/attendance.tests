@@ -1,8 +1,8 @@
 import ./examples { minutes, span, span_list }
 import ./timecard { Role }
 
-fn unknown(duty: Str, punches: Str, roles: [Role]) -> List<Span> {
-  possibly_worked(doubts(Timecard(minutes(punches), roles)), span(duty), 18 * 60)
+fn unknown(shift: Str, punches: Str, roles: [Role]) -> List<Span> {
+  possibly_worked(doubts(Timecard(minutes(punches), roles)), span(shift), span(shift), 18 * 60)
 }
 
 test "a missing punch leaves the time on its side unknown, as far as the next punch" {

@@ -32,6 +32,11 @@ test "a forgotten exit doesn't excuse the next day" {
   expect lapses(["ann gate 6-14", "ann gate 30-38"], ["ann 6"]) == ["ann missed 30-38"]
 }
 
+test "a lone punch excuses a shift that one stretch could hold, even with another behind it" {
+  expect lapses(["ann gate 6-14", "ann gate 14-22"], ["ann 2"]) == ["ann missed 14-22"]
+  expect lapses(["ann gate 6-14", "ann gate 14-22"], ["ann 26"]) == ["ann missed 6-14"]
+}
+
 test "a shift that was covered is still missed, and one that was swapped isn't" {
   roster: [Str] = ["ann gate 6-14", "bob gate 14-22"]
   expect lapses(roster, ["bob 6 22"]) == ["ann missed 6-14"]

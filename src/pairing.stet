@@ -20,10 +20,12 @@ pub data Expected {
 //   punches, and not a night's work.
 // - A stretch that only has one end against the grain is real work, as after swapping into the
 //   shift before one's own.
+// - When one end of a day with a long lunch is forgotten, the lunch isn't taken for the work, even
+//   if the punch at the other end is two hours outside the shift.
 table Place | as_entry: Int | as_exit: Int | alone: Int {
   at_start  | 0             | 5500         | 3000
   at_end    | 5500          | 0            | 3000
-  on_duty   | 1000          | 1000         | 4000
+  on_duty   | 1000          | 1000         | 3700
   off_duty  | 2000          | 2000         | 9000
 }
 

@@ -100,6 +100,12 @@ test "off the roster, a break or a slow second tap isn't taken for the work" {
   expect reading("6-14", "6 14 14:30 15") == "6-14 14:30-15"
 }
 
+test "on the roster, a long lunch isn't taken for the work" {
+  expect reading("8-16", "7:50 12 13:30") == "7:50-12 13:30?"
+  expect reading("8-16", "6 12 13:30") == "6-12 13:30?"
+  expect reading("8-16", "12 13:30 16:10") == "13:30-16:10 12?"
+}
+
 test "a very long stretch is believed only if the roster has one like it" {
   expect reading("", "8 26") == "8-26"
   expect reading("", "8 26:01") == "8? 26:01?"

@@ -77,8 +77,8 @@ fn new_person(
 }
 
 fn new_slot(shift: Shift, owner: PersonId, person: Person, settings: Settings) -> Slot {
-  possible = attendance.possibly_worked(person.doubts, person.duty_of(shift.span), settings.longest)
-  unknown = spans.within(possible, shift.span)
+  duty = person.duty_of(shift.span)
+  unknown = attendance.possibly_worked(person.doubts, shift.span, duty, settings.longest)
   Slot { owner, post: shift.post, span: shift.span, open: [shift.span], unknown }
 }
 

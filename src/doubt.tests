@@ -1,0 +1,165 @@
+// Checks that nobody is called late or absent for time that a missing punch leaves unknown, and
+// that they are for the rest. The model follows NOTES.md, and shares no code with the program.
+import ./examples
+import ./input { Punch, Shift }
+import ./lapses { Kind }
+import ./matching { Matched }
+import ./settings { Settings }
+import ./spans { Span }
+import ./timecard { Timecard, Unpaired }
+import ./weeks { Event, Files, count_minutes, files_of, holds, is_clocked_in }
+
+// Whether the lone punch's partner could be on the far side of this minute.
+fn reaches(card: Timecard, lone: Unpaired, minute: Int) -> Bool {
+  is_ahead = minute >= lone.time
+  if lone.missing == (if is_ahead { :entry } else { :exit }) { return false }
+  counted = card.stretches.flat_map(stretch => [stretch.start, stretch.end])
+    + card.unpaired.map(punch => punch.time)
+  not counted.any(time => lone.time < time <= minute or minute < time < lone.time)
+}
+
+// `run` is the shift, with any of the person's own that are back to back with it.
+fn is_in_doubt(card: Timecard, shift: Span, run: Span, longest: Int, minute: Int) -> Bool {
+  card.unpaired.any(lone => {
+    is_near = run.start - 120 <= lone.time <= run.end + 120
+    could_hold = reaches(card, lone, shift.start)
+      and reaches(card, lone, shift.end - 1)
+      and max(shift.end, lone.time) - min(shift.start, lone.time) <= longest
+    reaches(card, lone, minute) and (is_near or could_hold)
+  })
+}
+
+fn run_around(shift: Span, badge: Str, roster: [Shift]) -> Span {
+  var run = shift
+  for _ in roster {
+    for other in roster {
+      if other.badge == badge and other.span.start <= run.end and run.start <= other.span.end {
+        run = Span { start: min(run.start, other.span.start), end: max(run.end, other.span.end) }
+      }
+    }
+  }
+
+  run
+}
+
+// The unbroken spells of minutes in the span that pass the test.
+fn spells(span: Span, is_wanted: fn(Int) -> Bool) -> List<Span> {
+  var found = List<Span>()
+  for minute in span.start..span.end {
+    if not is_wanted(minute) { continue }
+    if edit found.last_where(spell => spell.end == minute) is some(last) {
+      last.end = minute + 1
+    } else {
+      found.push(Span { start: minute, end: minute + 1 })
+    }
+  }
+
+  found
+}
+
+// What's held against whoever was due at this shift.
+fn expected_lapses(
+  files: Files,
+  matched: Matched,
+  id: Int,
+  longest: Int,
+  grace: Int,
+) -> List<(Kind, Span)> {
+  slot = matched.week.slots[id]
+  shift = slot.span
+  taker = matched.traded_to.get(id)
+  person = matched.week.people[taker else slot.owner]
+  card = person.account.card
+  run = if taker is none { run_around(shift, person.badge, files.roster) } else { shift }
+  doubtful = spells(shift, minute => is_in_doubt(card, shift, run, longest, minute))
+  came = count_minutes(shift, minute => is_clocked_in(person, minute)) * 4 >= shift.length()
+    or card.stretches.any(
+      stretch => count_minutes(stretch, minute => holds(shift, minute)) * 2 > stretch.length()
+    )
+  if not came and doubtful.is_empty() { return [(Kind.missed, shift)] }
+
+  var found = List<(Kind, Span)>()
+  for gap in spells(
+    shift,
+    minute => not is_clocked_in(person, minute) and not doubtful.any(span => holds(span, minute)),
+  ) {
+    if gap.length() <= grace { continue }
+    if gap.start == shift.start {
+      found.push((:late, gap))
+    } else if gap.end == shift.end {
+      found.push((:left_early, gap))
+    } else if gap.length() > 60 {
+      found.push((:away, gap))
+    }
+  }
+
+  found
+}
+
+table Longest | minutes: Size {
+  usual       | 18 * 60
+  short       | 12 * 60
+  long        | 30 * 60
+}
+
+table Grace | minutes: Size {
+  usual     | 5
+  zero      | 0
+  exact     | 45
+  long      | 90
+}
+
+test "the lapses are just the time that was neither worked nor in doubt" (
+  events: List<Event>,
+  longest: Longest,
+  grace: Grace,
+) {
+  files = files_of(events)
+  matched = files.matched(Settings { longest: longest.minutes })
+  found = lapses.find(matched, grace.minutes)
+  for id, slot in matched.week.slots {
+    listed = found.filter(lapse => lapse.shift == id)
+    expect listed.all(lapse => lapse.person == (matched.traded_to.get(id) else slot.owner))
+    expect listed.map(lapse => (lapse.kind, lapse.span))
+      == expected_lapses(files, matched, id, longest.minutes, grace.minutes)
+  }
+}
+
+fn gate_shift(badge: Str, span: Span) -> Shift { Shift { badge, name: "", post: "gate", span } }
+
+// Ann punches for this shift. If it's traded, it's Bob's, and he works hers two days later.
+fn day_of_ann(shift: Span, is_traded: Bool, times: [Int]) -> Matched {
+  var files = Files { punches: times.map(time => Punch { badge: "ann", time }) }
+  if is_traded {
+    hers = examples.span("56-64")
+    files.roster = [gate_shift("bob", shift), gate_shift("ann", hers)]
+    for time in [hers.start, hers.end] { files.punches.push(Punch { badge: "bob", time }) }
+  } else {
+    files.roster = [gate_shift("ann", shift)]
+  }
+
+  files.matched()
+}
+
+// This one goes by what really happened, and not by the rule.
+test "forgetting one punch of a day is flagged, and makes up no lapse" {
+  is_traded = each(false, true)
+  shift = examples.span(each("8-16", "8-20"))
+  arrival = shift.start + each(-120, -10, 0, 30, 31, 120)
+  departure = shift.end + each(-120, -31, -30, 0, 10, 120)
+  lunch = examples.minutes(each("", "12 12:30", "12 13", "12 13:30"))
+  times = List.filled(1, arrival) + lunch.map(time => Int(time)) + List.filled(1, departure)
+  really = times.chunks(2).map(pair => Span { start: pair[0], end: pair[1] })
+  for forgotten in times {
+    made = times.filter(time => time != forgotten)
+    matched = day_of_ann(shift, is_traded, made)
+    expect matched.week.people[0].account.card.unpaired.size == 1
+    false_lapses = lapses.find(matched, 0)
+      .filter(lapse => lapse.person == 0 and spans.total_within(really, lapse.span) > 0)
+      .map(lapse => lapse.span)
+
+    // These are also the punches of someone who came at noon, took a break and forgot the exit.
+    looks_late = not is_traded and made == examples.minutes("12 13:30 14").map(time => Int(time))
+    expect false_lapses == (if looks_late { examples.span_list("8-12") } else { [] })
+  }
+}

@@ -7,7 +7,7 @@ import ./matching { Matched }
 import ./settings { Settings }
 import ./spans { Span }
 import ./timecard { Timecard, Unpaired }
-import ./weeks { Event, Files, count_minutes, files_of, holds, is_clocked_in }
+import ./weeks { Event, Files, count_minutes, files_of, holds, is_clocked_in, spells }
 
 // Whether the lone punch's partner could be on the far side of this minute.
 fn reaches(card: Timecard, lone: Unpaired, minute: Int) -> Bool {
@@ -40,21 +40,6 @@ fn run_around(shift: Span, badge: Str, roster: [Shift]) -> Span {
   }
 
   run
-}
-
-// The unbroken spells of minutes in the span that pass the test.
-fn spells(span: Span, is_wanted: fn(Int) -> Bool) -> List<Span> {
-  var found = List<Span>()
-  for minute in span.start..span.end {
-    if not is_wanted(minute) { continue }
-    if edit found.last_where(spell => spell.end == minute) is some(last) {
-      last.end = minute + 1
-    } else {
-      found.push(Span { start: minute, end: minute + 1 })
-    }
-  }
-
-  found
 }
 
 // What's held against whoever was due at this shift.

@@ -122,3 +122,18 @@ pub fn count_minutes(span: Span, is_counted: fn(Int) -> Bool) -> Int {
 pub fn is_clocked_in(person: Person, minute: Int) -> Bool {
   person.account.card.stretches.any(stretch => holds(stretch, minute))
 }
+
+// The unbroken spells of minutes in the span that pass the test.
+pub fn spells(span: Span, is_wanted: fn(Int) -> Bool) -> List<Span> {
+  var found = List<Span>()
+  for minute in span.start..span.end {
+    if not is_wanted(minute) { continue }
+    if edit found.last_where(spell => spell.end == minute) is some(last) {
+      last.end = minute + 1
+    } else {
+      found.push(Span { start: minute, end: minute + 1 })
+    }
+  }
+
+  found
+}

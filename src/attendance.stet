@@ -8,10 +8,58 @@ import ./timecard { Timecard, Unpaired }
 // next punch, back to the previous one, or both.
 pub data Doubt { punch: Unpaired, window: Span }
 
+// Whether the lone punch's partner could be on the far side of this minute: that's the side on
+// which it's missing, and no punch that counts comes in between.
+pub spec fn reaches(card: Timecard, lone: Unpaired, minute: Int) -> Bool {
+  if minute >= lone.time {
+    lone.missing is not :entry
+      and every time: Minute { not (lone.time < time <= minute and card.counts(time)) }
+  } else {
+    lone.missing is not :exit
+      and every time: Minute { not (minute < time < lone.time and card.counts(time)) }
+  }
+}
+
+// Whether a missing punch leaves this minute of the shift unknown. The lone punch is within two
+// hours of the shift, or one stretch from it could hold the shift whole.
+pub spec fn is_in_doubt(card: Timecard, shift: Span, longest: Int, minute: Int) -> Bool {
+  shift.has(minute) and any lone in card.unpaired {
+    reaches(card, lone, minute)
+      and (shift.start - 120 <= lone.time <= shift.end + 120
+        or (reaches(card, lone, shift.start)
+          and reaches(card, lone, shift.end - 1)
+          and max(shift.end, lone.time) - min(shift.start, lone.time) <= longest))
+  }
+}
+
+// Each of the card's lone punches has a doubt, whose window is the minutes that it reaches.
+pub spec fn are_doubts_of(doubts: [Doubt], card: Timecard) -> Bool {
+  doubts.size == card.unpaired.size and every at, doubt in doubts {
+    doubt.punch == card.unpaired[at] and every minute in all_time.start..all_time.end {
+      doubt.window.has(minute) == reaches(card, doubt.punch, minute)
+    }
+  }
+}
+
+// `unknown` has all of the shift's minutes that are in doubt, and none that no lone punch reaches.
+pub spec fn marks_doubt(unknown: [Span], card: Timecard, shift: Span, longest: Int) -> Bool {
+  (every minute: Int {
+    if is_in_doubt(card, shift, longest, minute) { depth(unknown, minute) > 0 }
+  })
+    and every minute: Int {
+      if depth(unknown, minute) > 0 {
+        shift.has(minute) and any lone in card.unpaired { reaches(card, lone, minute) }
+      }
+    }
+}
+
 pub fn doubts(card: Timecard) -> List<Doubt> {
+  claim are_doubts_of(result, card)
+
   times = card.stretches.map(stretch => stretch.start)
     + card.stretches.map(stretch => stretch.end)
     + card.unpaired.map(punch => punch.time)
+  prove every time: Minute { times.has(time) == card.counts(time) }
   card.unpaired.map(punch => Doubt { punch, window: window_of(punch, times) })
 }
 
@@ -31,12 +79,25 @@ pub fn Doubt.is_near(self, span: Span) -> Bool {
 
 // The parts of a duty that an unpaired punch in or near it leaves unknown.
 pub fn probably_worked(doubts: [Doubt], duty: Span) -> List<Span> {
+  claim every minute: Int {
+    (depth(result, minute) > 0)
+      == (duty.has(minute) and any doubt in doubts {
+        doubt.window.has(minute) and duty.start - 120 <= doubt.punch.time <= duty.end + 120
+      })
+  }
+
   spans.within(doubts.filter(doubt => doubt.is_near(duty)).map(doubt => doubt.window), duty)
 }
 
 // The same for one of the duty's shifts. It's the whole shift if a punch further off could be one
 // end of a stretch that included it, as after a double shift with no entry.
 pub fn possibly_worked(doubts: [Doubt], shift: Span, duty: Span, longest: Size) -> List<Span> {
+  claim every card: Timecard {
+    if are_doubts_of(doubts, card) and duty.start <= shift.start and shift.end <= duty.end {
+      marks_doubt(result, card, shift, longest)
+    }
+  }
+
   could_include = doubts.any(
     doubt => doubt.window.overlap(shift) == shift.length()
       and doubt.punch.time - longest <= shift.start

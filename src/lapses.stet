@@ -1,9 +1,9 @@
 // Where people fell short of the shifts that they were due at.
 import ./account { ShiftId }
-import ./attendance
+import ./attendance { is_in_doubt }
 import ./matching { Matched }
 import ./settings { longest_break }
-import ./spans { Span }
+import ./spans { Span, depth }
 import ./week { PersonId }
 
 pub type Kind = missed | late | left_early | away
@@ -11,11 +11,32 @@ pub type Kind = missed | late | left_early | away
 // `span` is the time for which the person wasn't there, or the whole of a missed shift.
 pub data Lapse { person: PersonId, shift: ShiftId, kind: Kind, span: Span }
 
+// The person was due at the shift, and their card leaves none of the lapse in doubt. Unless the
+// shift was missed, they weren't on the clock for any of it.
+spec fn is_fair(lapse: Lapse, matched: Matched) -> Bool {
+  week = matched.week
+  if lapse.shift >= week.slots.size or lapse.person >= week.people.size { return false }
+  due = matched.traded_to.get(lapse.shift) else week.slots[lapse.shift].owner
+  if lapse.person != due { return false }
+
+  shift = week.slots[lapse.shift].span
+  card = week.people[lapse.person].account.card
+  every minute in lapse.span.start..lapse.span.end {
+    shift.has(minute)
+      and not is_in_doubt(card, shift, week.settings.longest, minute)
+      and (lapse.kind is :missed or depth(card.stretches, minute) == 0)
+  }
+}
+
 // After a swap, the person who took the shift over is the one who's due.
 pub fn find(matched: Matched, grace: Size) -> List<Lapse> {
+  claim every lapse in result { is_fair(lapse, matched) }
+
   week = matched.week
   var found = List<Lapse>()
   for shift, slot in week.slots {
+    invariant every lapse in found { is_fair(lapse, matched) }
+
     id = matched.traded_to.get(shift) else slot.owner
     if id == slot.owner and week.is_missed(shift) {
       found.push(Lapse { person: id, shift, kind: :missed, span: slot.span })
@@ -26,10 +47,14 @@ pub fn find(matched: Matched, grace: Size) -> List<Lapse> {
     unknown = if id == slot.owner {
       slot.unknown
     } else {
-      attendance.probably_worked(person.doubts, slot.span)
+      attendance.possibly_worked(person.doubts, slot.span, slot.span, week.settings.longest)
     }
 
-    for span in attendance.absences(slot.span, person.account.card.stretches, unknown) {
+    gaps = attendance.absences(slot.span, person.account.card.stretches, unknown)
+    for span in gaps {
+      invariant every lapse in found { is_fair(lapse, matched) }
+
+      prove every minute in span.start..span.end { span.has(minute) and depth(gaps, minute) > 0 }
       kind = kind_of(span, slot.span)
       allowance = if kind is :away { max(longest_break, grace) } else { grace }
       if span.length() > allowance { found.push(Lapse { person: id, shift, kind, span }) }

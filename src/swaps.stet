@@ -1,7 +1,9 @@
 // Finds pairs of people who seem to have traded shifts.
 import ./account { ShiftId }
+import ./attendance { is_in_doubt }
 import ./spans { Span, minutes_held }
-import ./week { PersonId, Slot, Week }
+import ./timecard { Timecard }
+import ./week { PersonId, Week }
 
 // The owner of each shift worked the other one.
 pub data Swap { first: ShiftId, second: ShiftId }
@@ -14,16 +16,17 @@ spec fn traded(week: Week, own: ShiftId, other: ShiftId) -> Bool {
     and week.slots[own].owner < week.people.size
     and week.slots[own].owner != week.slots[other].owner
     and worked_instead(
-      week.people[week.slots[own].owner].account.card.stretches,
-      week.slots[own],
-      week.slots[other],
+      week.people[week.slots[own].owner].account.card,
+      week.slots[own].span,
+      week.slots[other].span,
+      week.settings.longest,
     )
 }
 
-spec fn worked_instead(stretches: [Span], own: Slot, other: Slot) -> Bool {
-  minutes_held(stretches, other.span) * 2 > other.span.end - other.span.start
-    and minutes_held(stretches, own.span) * 4 < own.span.end - own.span.start
-    and every doubt in own.unknown { doubt.end <= own.span.start or own.span.end <= doubt.start }
+spec fn worked_instead(card: Timecard, own: Span, other: Span, longest: Int) -> Bool {
+  minutes_held(card.stretches, other) * 2 > other.end - other.start
+    and minutes_held(card.stretches, own) * 4 < own.end - own.start
+    and every minute: Int { not is_in_doubt(card, own, longest, minute) }
 }
 
 // Call this once people are credited for the shifts that they came for, so that nobody's own work

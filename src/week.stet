@@ -1,6 +1,6 @@
 // The roster and everybody's timecards side by side, and the one way to credit time to a shift.
 import ./account { Account, ShiftId }
-import ./attendance { Doubt }
+import ./attendance { Doubt, are_doubts_of, marks_doubt }
 import ./input { Punch, Shift }
 import ./pairing { Expected }
 import ./settings { Settings }
@@ -29,7 +29,18 @@ pub data Slot {
 
 // People are in order of their badges, and slots in order of their starts, so that the order of the
 // rows in the files decides nothing.
-pub data Week { people: List<Person>, slots: List<Slot> }
+pub type Week {
+  pub readonly people: List<Person>,
+  pub readonly slots: List<Slot>,
+  pub readonly settings: Settings,
+}
+  claim every person in @people { are_doubts_of(person.doubts, person.account.card) }
+
+  // What a shift has as unknown is what its owner's card leaves in doubt.
+  claim every slot in @slots {
+    slot.owner < @people.size
+      and marks_doubt(slot.unknown, @people[slot.owner].account.card, slot.span, @settings.longest)
+  }
 
 // Pairs everybody's punches. Nothing is credited yet.
 pub fn Week.new(roster: [Shift], punches: [Punch], settings: Settings) -> Week {
@@ -48,7 +59,7 @@ pub fn Week.new(roster: [Shift], punches: [Punch], settings: Settings) -> Week {
     .map(badge => new_person(badge, rows[badge], shifts, long_shifts, settings))
   ids = Map.of_pairs(List.filled_by(people.size, id => (people[id].badge, id)))
   slots = shifts.map(shift => new_slot(shift, ids[shift.badge], people[ids[shift.badge]], settings))
-  Week { people, slots }
+  Week { people, slots, settings }
 }
 
 // What the two files have for one badge.
@@ -61,6 +72,8 @@ fn new_person(
   long_shifts: [Span],
   settings: Settings,
 ) -> Person {
+  claim are_doubts_of(result.doubts, result.account.card)
+
   own = rows.shifts.map(id => shifts[id].span)
   duties = spans.merged(own)
   card =
@@ -77,6 +90,11 @@ fn new_person(
 }
 
 fn new_slot(shift: Shift, owner: PersonId, person: Person, settings: Settings) -> Slot {
+  claim result.owner == owner and result.post == shift.post and result.span == shift.span
+  claim if are_doubts_of(person.doubts, person.account.card) {
+    marks_doubt(result.unknown, person.account.card, shift.span, settings.longest)
+  }
+
   duty = person.duty_of(shift.span)
   unknown = attendance.possibly_worked(person.doubts, shift.span, duty, settings.longest)
   Slot { owner, post: shift.post, span: shift.span, open: [shift.span], unknown }
@@ -84,7 +102,8 @@ fn new_slot(shift: Shift, owner: PersonId, person: Person, settings: Settings) -
 
 // The run of back-to-back shifts that one of this person's shifts is in.
 pub fn Person.duty_of(self, shift: Span) -> Span {
-  @duties.first_where(duty => duty.overlap(shift) > 0) else panic("each shift is in a duty")
+  @duties.first_where(duty => duty.start <= shift.start and shift.end <= duty.end)
+    else panic("each shift is in a duty")
 }
 
 pub fn Week.shift_ids(self) -> List<ShiftId> { List.filled_by(@slots.size, id => ShiftId(id)) }

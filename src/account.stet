@@ -14,6 +14,11 @@ pub spec fn times_credited(credits: [Credit], minute: Int) -> Int {
   credits.count(credit => credit.span.has(minute))
 }
 
+// The same, for one shift's credits.
+pub spec fn times_credited_to(credits: [Credit], shift: Int, minute: Int) -> Int {
+  credits.count(credit => credit.shift == shift and credit.span.has(minute))
+}
+
 pub type Account {
   pub readonly card: Timecard,
   pub readonly credits: List<Credit>,
@@ -45,5 +50,28 @@ pub fn Account.credit(edit self, shift: ShiftId, window: Span) -> List<Span> {
   parts = spans.within(@spare, window)
   @spare = spans.outside(@spare, window)
   @credits.append(parts.map(span => Credit { shift, span }))
+  parts
+}
+
+// The same, for several windows.
+pub fn Account.credit_each(edit self, shift: ShiftId, windows: [Span]) -> List<Span> {
+  claim @card == old @card
+  claim @credits == old @credits + result.map(span => Credit { shift, span })
+  claim every minute: Int {
+    depth(result, minute) == if depth(windows, minute) > 0 { depth(old @spare, minute) } else { 0 }
+  }
+
+  var parts = List<Span>()
+  for at, window in windows {
+    invariant @card == old @card
+    invariant @credits == old @credits + parts.map(span => Credit { shift, span })
+    invariant every minute: Int {
+      depth(parts, minute)
+        == if depth(windows[..at], minute) > 0 { depth(old @spare, minute) } else { 0 }
+    }
+
+    parts.append(@credit(shift, window))
+  }
+
   parts
 }

@@ -1,10 +1,10 @@
 // The roster and everybody's timecards side by side, and the one way to credit time to a shift.
-import ./account { Account, ShiftId }
+import ./account { Account, ShiftId, times_credited_to }
 import ./attendance { Doubt, are_doubts_of, marks_doubt }
 import ./input { Punch, Shift }
 import ./pairing { Expected }
 import ./settings { Settings }
-import ./spans { Minute, Span }
+import ./spans { Minute, Span, depth }
 
 // A position in the week's list of people.
 pub type PersonId = Size
@@ -42,6 +42,27 @@ pub type Week {
       and marks_doubt(slot.unknown, @people[slot.owner].account.card, slot.span, @settings.longest)
   }
 
+  // Time is only credited to a shift that's on the roster, and within its hours.
+  claim every person in @people {
+    every credit in person.account.credits {
+      credit.shift < @slots.size
+        and @slots[credit.shift].span.start <= credit.span.start
+        and credit.span.end <= @slots[credit.shift].span.end
+    }
+  }
+
+  // Each minute of a shift is either open or filled by one person.
+  claim every id, slot in @slots {
+    every minute: Int {
+      times_filled(@people, id, minute) + depth(slot.open, minute) == Int(slot.span.has(minute))
+    }
+  }
+
+// How many credits for the shift hold this minute, among all the people.
+pub spec fn times_filled(people: [Person], shift: Int, minute: Int) -> Int {
+  people.sum(person => times_credited_to(person.account.credits, shift, minute))
+}
+
 // Pairs everybody's punches. Nothing is credited yet.
 pub fn Week.new(roster: [Shift], punches: [Punch], settings: Settings) -> Week {
   shifts =
@@ -73,6 +94,7 @@ fn new_person(
   settings: Settings,
 ) -> Person {
   claim are_doubts_of(result.doubts, result.account.card)
+  claim result.account.credits.is_empty()
 
   own = rows.shifts.map(id => shifts[id].span)
   duties = spans.merged(own)
@@ -91,6 +113,7 @@ fn new_person(
 
 fn new_slot(shift: Shift, owner: PersonId, person: Person, settings: Settings) -> Slot {
   claim result.owner == owner and result.post == shift.post and result.span == shift.span
+  claim result.open == [shift.span]
   claim if are_doubts_of(person.doubts, person.account.card) {
     marks_doubt(result.unknown, person.account.card, shift.span, settings.longest)
   }
@@ -116,11 +139,26 @@ pub fn Week.is_missed(self, shift: ShiftId) -> Bool {
 
 // Credits the person's spare minutes in the window to the shift, where it's still open.
 pub fn Week.credit(edit self, person: PersonId, shift: ShiftId, window: Span) {
+  spec before = @people
   edit slot = @slots[shift]
-  var filled = List<Span>()
-  for gap in spans.within(slot.open, window) {
-    filled.append(@people[person].account.credit(shift, gap))
+  filled = @people[person].account.credit_each(shift, spans.within(slot.open, window))
+  prove every span in filled { slot.span.start <= span.start and span.end <= slot.span.end } by {
+    prove span.has(span.start) and depth(filled, span.start) > 0
+    prove span.has(span.end - 1) and depth(filled, span.end - 1) > 0
   }
 
   slot.open = spans.without(slot.open, filled)
+  prove every id: Int {
+    every minute: Int {
+      times_filled(@people, id, minute)
+        == times_filled(before, id, minute) + (if id == shift { depth(filled, minute) } else { 0 })
+    }
+  }
+
+  prove every minute: Int { times_filled(before, shift, minute) >= 0 }
+  prove every minute: Int { depth(filled, minute) <= 1 }
+  prove every minute: Int {
+    depth(@slots[shift].open, minute) + depth(filled, minute)
+      == depth((old @slots)[shift].open, minute)
+  }
 }

@@ -39,6 +39,7 @@ pub fn find(matched: Matched, grace: Size) -> List<Lapse> {
 
     id = matched.traded_to.get(shift) else slot.owner
     if id == slot.owner and week.is_missed(shift) {
+      prove every minute: Int { depth(slot.unknown, minute) == 0 }
       found.push(Lapse { person: id, shift, kind: :missed, span: slot.span })
       continue
     }
@@ -50,12 +51,14 @@ pub fn find(matched: Matched, grace: Size) -> List<Lapse> {
       attendance.possibly_worked(person.doubts, slot.span, slot.span, week.settings.longest)
     }
 
+    prove attendance.marks_doubt(unknown, person.account.card, slot.span, week.settings.longest)
     gaps = attendance.absences(slot.span, person.account.card.stretches, unknown)
     for span in gaps {
       invariant every lapse in found { is_fair(lapse, matched) }
 
       prove every minute in span.start..span.end { span.has(minute) and depth(gaps, minute) > 0 }
       kind = kind_of(span, slot.span)
+      prove is_fair(Lapse { person: id, shift, kind, span }, matched)
       allowance = if kind is :away { max(longest_break, grace) } else { grace }
       if span.length() > allowance { found.push(Lapse { person: id, shift, kind, span }) }
     }

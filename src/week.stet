@@ -2,7 +2,7 @@
 import ./account { Account, ShiftId, times_credited_to }
 import ./attendance { Doubt, are_doubts_of, marks_doubt }
 import ./input { Punch, Shift }
-import ./pairing { Expected }
+import ./pairing { Expected, taps_are_repeats }
 import ./settings { Settings }
 import ./spans { Minute, Span, depth }
 
@@ -34,6 +34,7 @@ pub type Week {
   pub readonly slots: List<Slot>,
   pub readonly settings: Settings,
 }
+  claim every person in @people { taps_are_repeats(person.account.card, @settings.double_tap) }
   claim every person in @people { are_doubts_of(person.doubts, person.account.card) }
 
   // What a shift has as unknown is what its owner's card leaves in doubt.
@@ -63,28 +64,109 @@ pub spec fn times_filled(people: [Person], shift: Int, minute: Int) -> Int {
   people.sum(person => times_credited_to(person.account.credits, shift, minute))
 }
 
+// Each badge that punched is one person, whose card has exactly that badge's punches.
+pub spec fn have_punches(people: [Person], punches: [Punch]) -> Bool {
+  if any punch in punches { not people.any(person => person.badge == punch.badge) } { return false }
+  every id, person in people {
+    people[..id].all(other => other.badge != person.badge) and every time: Int {
+      person.account.card.shows(time) == times_punched(punches, person.badge, time)
+    }
+  }
+}
+
+spec fn times_punched(punches: [Punch], badge: Str, time: Int) -> Int {
+  punches.count(punch => punch.badge == badge and punch.time == time)
+}
+
+// The roster's rows in the order of the slots.
+pub fn in_slot_order(roster: [Shift]) -> List<Shift> {
+  claim is_permutation(result, roster)
+
+  roster.sorted_by(shift => (shift.span.start, shift.span.end, shift.post[..], shift.badge[..]))
+}
+
+// There's one slot for each of the shifts, with its person, post and hours.
+pub spec fn Week.has_shifts(self, shifts: [Shift]) -> Bool {
+  @slots.size == shifts.size and every id, slot in @slots {
+    @people[slot.owner].badge == shifts[id].badge
+      and slot.post == shifts[id].post
+      and slot.span == shifts[id].span
+  }
+}
+
 // Pairs everybody's punches. Nothing is credited yet.
 pub fn Week.new(roster: [Shift], punches: [Punch], settings: Settings) -> Week {
-  shifts =
-    roster.sorted_by(shift => (shift.span.start, shift.span.end, shift.post[..], shift.badge[..]))
-  var rows = Map<Text, Rows>()
-  for id, shift in shifts { rows.get_or_insert(shift.badge, Rows {}).shifts.push(id) }
-  for punch in punches {
-    rows.get_or_insert(punch.badge, Rows {}).punches.push(punch.time)
-  }
+  claim have_punches(result.people, punches)
+  claim result.has_shifts(in_slot_order(roster))
+  claim result.settings == settings
+  claim every slot in result.slots { slot.open == [slot.span] }
 
-  long_shifts =
-    Set.of(shifts.map(shift => shift.span).filter(span => pairing.is_long_shift(span))).keys()
-  people = rows.keys()
-    .sorted_by(badge => (badge.to_int() else Int.max_value(), badge[..]))
-    .map(badge => new_person(badge, rows[badge], shifts, long_shifts, settings))
-  ids = Map.of_pairs(List.filled_by(people.size, id => (people[id].badge, id)))
+  shifts = in_slot_order(roster)
+  people = new_people(shifts, punches, settings)
+  ids = ids_by_badge(people)
   slots = shifts.map(shift => new_slot(shift, ids[shift.badge], people[ids[shift.badge]], settings))
   Week { people, slots, settings }
 }
 
+fn ids_by_badge(people: [Person]) -> Map<Text, PersonId> {
+  claim every badge, id in result { id < people.size and people[id].badge == badge }
+
+  Map.of_pairs(List.filled_by(people.size, id => (people[id].badge, PersonId(id))))
+}
+
+fn new_people(shifts: [Shift], punches: [Punch], settings: Settings) -> List<Person> {
+  claim have_punches(result, punches)
+  claim every person in result {
+    person.account.credits.is_empty()
+      and taps_are_repeats(person.account.card, settings.double_tap)
+      and are_doubts_of(person.doubts, person.account.card)
+  }
+
+  rows = rows_by_badge(shifts, punches)
+  long_shifts =
+    Set.of(shifts.map(shift => shift.span).filter(span => pairing.is_long_shift(span))).keys()
+  badges = rows.keys().sorted_by(badge => (badge.to_int() else Int.max_value(), badge[..]))
+  prove every punch in punches { badges.has(punch.badge) }
+  prove every id, badge in badges {
+    every other in 0..id { badges[other] != badge }
+  }
+
+  people = badges.map(badge => new_person(badge, rows[badge], shifts, long_shifts, settings))
+  prove every id, badge in badges { people[id].badge == badge }
+  people
+}
+
 // What the two files have for one badge.
 data Rows { shifts: List<ShiftId> = [], punches: List<Minute> = [] }
+
+fn rows_by_badge(shifts: [Shift], punches: [Punch]) -> Map<Text, Rows> {
+  claim every punch in punches { result.has(punch.badge) }
+  claim every badge, found in result {
+    every time: Int {
+      found.punches.count(each => each == time) == times_punched(punches, badge, time)
+    }
+  }
+
+  var rows = Map<Text, Rows>()
+  for id, shift in shifts {
+    invariant every _, found in rows { found.punches.is_empty() }
+
+    rows.get_or_insert(shift.badge, Rows {}).shifts.push(id)
+  }
+
+  for at, punch in punches {
+    invariant every done in punches[..at] { rows.has(done.badge) }
+    invariant every badge, found in rows {
+      every time: Int {
+        found.punches.count(each => each == time) == times_punched(punches[..at], badge, time)
+      }
+    }
+
+    rows.get_or_insert(punch.badge, Rows {}).punches.push(punch.time)
+  }
+
+  rows
+}
 
 fn new_person(
   badge: Str,
@@ -94,7 +176,11 @@ fn new_person(
   settings: Settings,
 ) -> Person {
   claim are_doubts_of(result.doubts, result.account.card)
-  claim result.account.credits.is_empty()
+  claim result.badge == badge and result.account.credits.is_empty()
+  claim taps_are_repeats(result.account.card, settings.double_tap)
+  claim every time: Int {
+    result.account.card.shows(time) == rows.punches.count(punch => punch == time)
+  }
 
   own = rows.shifts.map(id => shifts[id].span)
   duties = spans.merged(own)
@@ -137,8 +223,24 @@ pub fn Week.is_missed(self, shift: ShiftId) -> Bool {
   attendance.is_missed(slot.span, @people[slot.owner].account.card.stretches, slot.unknown)
 }
 
+// The same people, cards and shifts as before, and no credit has been taken back.
+pub spec fn Week.follows(self, before: Week) -> Bool {
+  if @settings != before.settings { return false }
+  if @people.size != before.people.size or @slots.size != before.slots.size { return false }
+  (every id, slot in before.slots {
+    identical(@slots[id], Slot { ..slot, open: @slots[id].open })
+  })
+    and every id, person in before.people {
+      @people[id].badge == person.badge
+        and @people[id].account.card == person.account.card
+        and person.account.credits.is_prefix_of(@people[id].account.credits)
+    }
+}
+
 // Credits the person's spare minutes in the window to the shift, where it's still open.
 pub fn Week.credit(edit self, person: PersonId, shift: ShiftId, window: Span) {
+  claim @follows(old self)
+
   spec before = @people
   edit slot = @slots[shift]
   filled = @people[person].account.credit_each(shift, spans.within(slot.open, window))

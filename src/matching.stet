@@ -4,11 +4,27 @@ import ./cover
 import ./input { Punch, Shift }
 import ./settings { Settings }
 import ./spans
-import ./swaps { Swap }
-import ./week { PersonId, Week, have_punches, in_slot_order }
+import ./swaps { Swap, are_sound }
+import ./week { PersonId, Slot, Week, have_punches, in_slot_order }
 
 // `traded_to` has the person who took over each shift that's in a swap.
-pub data Matched { week: Week, swaps: List<Swap>, traded_to: Map<ShiftId, PersonId> }
+pub type Matched {
+  pub readonly week: Week,
+  pub readonly swaps: List<Swap>,
+  pub readonly traded_to: Map<ShiftId, PersonId>,
+}
+  claim are_sound(@swaps, @week)
+  claim are_takers(@traded_to, @swaps, @week.slots)
+
+// Each shift in a swap went to the owner of the other one, and no other shift went to anybody.
+spec fn are_takers(traded_to: Map<ShiftId, PersonId>, swaps: [Swap], slots: [Slot]) -> Bool {
+  (every shift, _ in traded_to { swaps.any(swap => swap.has(shift)) }) and every swap in swaps {
+    swap.first < slots.size
+      and swap.second < slots.size
+      and traded_to.get(swap.first) == slots[swap.second].owner
+      and traded_to.get(swap.second) == slots[swap.first].owner
+  }
+}
 
 pub fn reconcile(roster: [Shift], punches: [Punch], settings: Settings) -> Matched {
   // What Week claims is then about these files and these settings.
@@ -20,24 +36,31 @@ pub fn reconcile(roster: [Shift], punches: [Punch], settings: Settings) -> Match
   spec fresh = week
   credit_owners(edit week, week.shift_ids().filter(id => not week.is_missed(id)))
 
-  found = swaps.find(week)
-  var traded_to = Map<ShiftId, PersonId>()
-  for swap in found {
-    traded_to[swap.first] = week.slots[swap.second].owner
-    traded_to[swap.second] = week.slots[swap.first].owner
-  }
-
-  for shift, person in traded_to {
-    invariant week.follows(fresh)
-
-    week.credit(person, shift, week.slots[shift].span)
-  }
+  found = swaps.credit(edit week)
+  spec swapped = week
 
   // Someone who missed a shift may still have spilled into it from other work.
   credit_owners(edit week, week.shift_ids().filter(id => week.is_missed(id)))
   cover.credit(edit week)
   prove week.follows(fresh)
+  proof swaps.stay_sound(found, swapped, week)
+  traded_to = takers(found, week)
   Matched { week, swaps: found, traded_to }
+}
+
+fn takers(found: [Swap], week: Week) -> Map<ShiftId, PersonId> {
+  proved require are_sound(found, week)
+  claim are_takers(result, found, week.slots)
+
+  var traded_to = Map<ShiftId, PersonId>()
+  for at, swap in found {
+    invariant are_takers(traded_to, found[..at], week.slots)
+
+    traded_to[swap.first] = week.slots[swap.second].owner
+    traded_to[swap.second] = week.slots[swap.first].owner
+  }
+
+  traded_to
 }
 
 pub type Basis = own | swap | cover

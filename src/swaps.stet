@@ -1,15 +1,18 @@
-// Finds pairs of people who seem to have traded shifts.
-import ./account { ShiftId }
+// Finds pairs of people who seem to have traded shifts, and credits each with the other's.
+part proofs/swaps
+
+import ./account { Credit, ShiftId, times_credited_to }
 import ./attendance { is_in_doubt }
-import ./spans { Span, minutes_held }
+import ./spans { Span, depth, minutes_held }
 import ./timecard { Timecard }
-import ./week { PersonId, Week }
+import ./week { PersonId, Week, times_filled }
 
 // The owner of each shift worked the other one.
 pub data Swap { first: ShiftId, second: ShiftId }
 
 // The owner of `own` was on the clock for more than half of somebody else's shift, `other`. They
-// were on the clock for less than a quarter of their own, and none of it is in doubt.
+// were on the clock for less than a quarter of their own, no stretch lies mostly inside it, and
+// their card leaves none of it in doubt.
 spec fn traded(week: Week, own: ShiftId, other: ShiftId) -> Bool {
   own < week.slots.size
     and other < week.slots.size
@@ -26,36 +29,106 @@ spec fn traded(week: Week, own: ShiftId, other: ShiftId) -> Bool {
 spec fn worked_instead(card: Timecard, own: Span, other: Span, longest: Int) -> Bool {
   minutes_held(card.stretches, other) * 2 > other.end - other.start
     and minutes_held(card.stretches, own) * 4 < own.end - own.start
+    and card.stretches.all(
+      stretch => (min(stretch.end, own.end) - max(stretch.start, own.start)) * 2
+        <= stretch.end - stretch.start
+    )
     and every minute: Int { not is_in_doubt(card, own, longest, minute) }
 }
 
-// Call this once people are credited for the shifts that they came for, so that nobody's own work
-// passes for someone else's shift at the same hours. Returns the likeliest swaps first.
-pub fn find(week: Week) -> List<Swap> {
-  claim every swap in result {
-    traded(week, swap.first, swap.second) and traded(week, swap.second, swap.first)
+// The owner of `own` is credited with more than half of the minutes of `other`.
+spec fn has_credit_for(week: Week, own: ShiftId, other: ShiftId) -> Bool {
+  own < week.slots.size
+    and other < week.slots.size
+    and minutes_credited(
+      week.people[week.slots[own].owner].account.credits,
+      other,
+      week.slots[other].span,
+    ) * 2 > week.slots[other].span.end - week.slots[other].span.start
+}
+
+spec fn minutes_credited(credits: [Credit], shift: Int, span: Span) -> Int {
+  range_list(span.start, span.end).count(minute => times_credited_to(credits, shift, minute) > 0)
+}
+
+spec fn is_sound(swap: Swap, week: Week) -> Bool {
+  opaque
+  traded(week, swap.first, swap.second)
+    and traded(week, swap.second, swap.first)
+    and has_credit_for(week, swap.first, swap.second)
+    and has_credit_for(week, swap.second, swap.first)
+}
+
+pub spec fn Swap.has(self, shift: Int) -> Bool { @first == shift or @second == shift }
+
+// Both people in each swap worked the other's shift, are credited for it and missed their own. No
+// shift is in two swaps.
+pub spec fn are_sound(swaps: [Swap], week: Week) -> Bool {
+  every at, swap in swaps {
+    is_sound(swap, week) and every earlier in swaps[..at] {
+      not earlier.has(swap.first) and not earlier.has(swap.second)
+    }
   }
+}
+
+// Credits the swaps, and returns them with the likeliest first. Call this once people are credited
+// for the shifts that they came for, so that nobody's own work passes for someone else's shift at
+// the same hours.
+pub fn credit(edit week: Week) -> List<Swap> {
+  claim week.follows(old week)
+  claim are_sound(result, week)
 
   var chosen = List<Swap>()
-  var is_swapped = List.filled(week.slots.size, false)
-  var spare = week.people.map(person => person.account.spare)
   for swap in candidates(week).sorted_by(swap => unlikeliness(week, swap)) {
-    first = week.slots[swap.first]
-    second = week.slots[swap.second]
+    invariant week.follows(old week)
+    invariant are_sound(chosen, week)
 
     // A shift is only traded once, and the same work can't stand for two trades.
-    if is_swapped[swap.first] or is_swapped[swap.second] { continue }
-    if not fills_most(spare[first.owner], second.span) { continue }
-    if not fills_most(spare[second.owner], first.span) { continue }
+    if not can_take(week, swap.first, swap.second) or not can_take(week, swap.second, swap.first) {
+      continue
+    }
 
-    is_swapped[swap.first] = true
-    is_swapped[swap.second] = true
-    spare[first.owner] = spans.outside(spare[first.owner], second.span)
-    spare[second.owner] = spans.outside(spare[second.owner], first.span)
+    spec before = week
+    proof stays_traded(old week, week, swap.first, swap.second)
+    proof stays_traded(old week, week, swap.second, swap.first)
+    prove every earlier in chosen {
+      not earlier.has(swap.first) and not earlier.has(swap.second)
+    } by {
+      is_not_open(earlier, week)
+    }
+
+    credit_both(edit week, swap)
+    proof stay_sound(chosen, before, week)
     chosen.push(swap)
   }
 
   chosen
+}
+
+// Whether `other` is still all open, and the owner of `own` still has spare time for most of it.
+fn can_take(week: Week, own: ShiftId, other: ShiftId) -> Bool {
+  claim result == has_room(week, own, other)
+
+  wanted = week.slots[other]
+  spare = week.people[week.slots[own].owner].account.spare
+  proof spans.totals_count_minutes(spare, spare, wanted.span)
+  wanted.open == [wanted.span] and fills_most(spare, wanted.span)
+}
+
+fn credit_both(edit week: Week, swap: Swap) {
+  proved require traded(week, swap.first, swap.second) and traded(week, swap.second, swap.first)
+  proved require has_room(week, swap.first, swap.second) and has_room(week, swap.second, swap.first)
+  claim week.follows(old week)
+  claim is_sound(swap, week)
+
+  week.credit(week.slots[swap.second].owner, swap.first, week.slots[swap.first].span)
+  spec halfway = week
+  proof takes_most(old week, week, swap.second, swap.first)
+  week.credit(week.slots[swap.first].owner, swap.second, week.slots[swap.second].span)
+  proof takes_most(halfway, week, swap.first, swap.second)
+  proof keeps_credit(halfway, week, swap.second, swap.first)
+  proof stays_traded(old week, week, swap.first, swap.second)
+  proof stays_traded(old week, week, swap.second, swap.first)
 }
 
 fn fills_most(work: [Span], shift: Span) -> Bool {

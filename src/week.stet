@@ -237,9 +237,31 @@ pub spec fn Week.follows(self, before: Week) -> Bool {
     }
 }
 
+// The person is credited for each minute in the window that was both spare and open before.
+pub spec fn Week.has_credited(
+  self,
+  before: Week,
+  person: PersonId,
+  shift: ShiftId,
+  window: Span,
+) -> Bool {
+  if person >= min(@people.size, before.people.size) or shift >= before.slots.size { return false }
+  every minute in window.start..window.end {
+    if depth(before.people[person].account.spare, minute) > 0
+        and depth(before.slots[shift].open, minute) > 0 {
+      times_credited_to(@people[person].account.credits, shift, minute) > 0
+    }
+  }
+}
+
 // Credits the person's spare minutes in the window to the shift, where it's still open.
 pub fn Week.credit(edit self, person: PersonId, shift: ShiftId, window: Span) {
   claim @follows(old self)
+  claim @has_credited(old self, person, shift, window)
+  claim every id, slot in @slots { id == shift or slot.open == (old @slots)[id].open }
+  claim every id, other in @people {
+    id == person or other.account.spare == (old @people)[id].account.spare
+  }
 
   spec before = @people
   edit slot = @slots[shift]

@@ -1,7 +1,8 @@
 // Finds the minutes when a post stood empty: somebody was due there, and nobody was credited there.
-import ./attendance { Doubt }
+import ./account { Credit }
+import ./attendance { Doubt, is_in_doubt }
 import ./spans { Span, depth }
-import ./week { Person, Week }
+import ./week { Person, Slot, Week }
 
 // `unconfirmed` is time with no credited work when a missing punch means that somebody may have
 // been there all the same. Both lists are in order.
@@ -10,23 +11,113 @@ pub data Post { name: Text, empty: List<Span>, unconfirmed: List<Span> }
 // What's known about one post.
 data Staffing { due: List<Span> = [], manned: List<Span> = [], unknown: List<Span> = [] }
 
+spec fn is_due(slots: [Slot], post: Str, minute: Int) -> Bool {
+  any slot in slots { slot.post == post and slot.span.has(minute) }
+}
+
+spec fn is_credited_at(credits: [Credit], slots: [Slot], post: Str, minute: Int) -> Bool {
+  any credit in credits {
+    credit.shift < slots.size and slots[credit.shift].post == post and credit.span.has(minute)
+  }
+}
+
+spec fn is_manned(people: [Person], slots: [Slot], post: Str, minute: Int) -> Bool {
+  any person in people { is_credited_at(person.account.credits, slots, post, minute) }
+}
+
 // Returns every post on the roster, in order of name.
 pub fn survey(week: Week) -> List<Post> {
+  claim every slot in week.slots { result.any(post => post.name == slot.post) }
+
+  // A post is empty or unconfirmed just when somebody is due there and nobody is credited there.
+  claim every post in result {
+    every minute: Int {
+      (depth(post.empty, minute) > 0 or depth(post.unconfirmed, minute) > 0)
+        == (is_due(week.slots, post.name, minute)
+          and not is_manned(week.people, week.slots, post.name, minute))
+    }
+  }
+
+  // It isn't called empty while a missing punch leaves one of its shifts in doubt.
+  claim every post in result {
+    every slot in week.slots {
+      every minute: Int {
+        if slot.post == post.name and depth(post.empty, minute) > 0 {
+          not is_in_doubt(
+            week.people[slot.owner].account.card,
+            slot.span,
+            week.settings.longest,
+            minute,
+          )
+        }
+      }
+    }
+  }
+
+  posts = staffing_by_post(week)
+  strays = week.people.flat_map(person => stray_punches(person))
+  names = posts.keys().sorted()
+  surveyed = names.map(name => judge(name, posts[name], strays))
+  prove every slot in week.slots { names.has(slot.post) }
+  prove every at, name in names { surveyed[at].name == name and posts.has(name) }
+  surveyed
+}
+
+spec fn has_slots(posts: Map<Text, Staffing>, slots: [Slot]) -> Bool {
+  (every slot in slots {
+    posts.get(slot.post) is some(staffing) and every minute: Int {
+      depth(slot.unknown, minute) <= depth(staffing.unknown, minute)
+    }
+  })
+    and every name, staffing in posts {
+      every minute: Int {
+        (depth(staffing.due, minute) > 0) == is_due(slots, name, minute)
+      }
+    }
+}
+
+fn staffing_by_post(week: Week) -> Map<Text, Staffing> {
+  claim has_slots(result, week.slots)
+  claim every name, staffing in result {
+    every minute: Int {
+      (depth(staffing.manned, minute) > 0) == is_manned(week.people, week.slots, name, minute)
+    }
+  }
+
   var posts = Map<Text, Staffing>()
-  for slot in week.slots {
+  for at, slot in week.slots {
+    invariant has_slots(posts, week.slots[..at])
+    invariant every _, staffing in posts { staffing.manned.is_empty() }
+
     edit staffing = posts.get_or_insert(slot.post, Staffing {})
     staffing.due.push(slot.span)
     staffing.unknown.extend(slot.unknown)
   }
 
-  for person in week.people {
-    for credit in person.account.credits {
+  for id, person in week.people {
+    invariant has_slots(posts, week.slots)
+    invariant every name, staffing in posts {
+      every minute: Int {
+        (depth(staffing.manned, minute) > 0)
+          == is_manned(week.people[..id], week.slots, name, minute)
+      }
+    }
+
+    for at, credit in person.account.credits {
+      invariant has_slots(posts, week.slots)
+      invariant every name, staffing in posts {
+        every minute: Int {
+          (depth(staffing.manned, minute) > 0)
+            == (is_manned(week.people[..id], week.slots, name, minute)
+              or is_credited_at(person.account.credits[..at], week.slots, name, minute))
+        }
+      }
+
       posts[week.slots[credit.shift].post].manned.push(credit.span)
     }
   }
 
-  strays = week.people.flat_map(person => stray_punches(person))
-  posts.keys().sorted().map(name => judge(name, posts[name], strays))
+  posts
 }
 
 // An unpaired punch outside the person's own shifts may be one end of cover at any post.
@@ -38,6 +129,8 @@ fn stray_punches(person: Person) -> List<Doubt> {
 }
 
 fn judge(name: Str, staffing: Staffing, strays: [Doubt]) -> Post {
+  claim result.name == name
+
   // The post is only called empty or unconfirmed when it was unmanned, and then it's just one.
   claim every minute: Int {
     (depth(result.empty, minute) > 0 or depth(result.unconfirmed, minute) > 0)

@@ -12,6 +12,13 @@ test "a missing punch leaves the time on its side unknown, as far as the next pu
   expect unknown("6-14", "6 10 10:30", [:entry, :exit, :unpaired(:either)]) == span_list("10-14")
 }
 
+test "a lone punch is near a shift for two hours on either side" {
+  expect unknown("6-14", "4 10 14", [:unpaired(:either), :entry, :exit]) == span_list("6-10")
+  expect unknown("6-14", "3:59 10 14", [:unpaired(:either), :entry, :exit]).is_empty()
+  expect unknown("6-14", "6 10 16", [:entry, :exit, :unpaired(:either)]) == span_list("10-14")
+  expect unknown("6-14", "6 10 16:01", [:entry, :exit, :unpaired(:either)]).is_empty()
+}
+
 test "a distant punch leaves a shift unknown only if one stretch could hold both" {
   expect unknown("6-14", "22", [:unpaired(:either)]) == span_list("6-14")
   expect unknown("6-14", "25", [:unpaired(:either)]).is_empty()

@@ -15,6 +15,11 @@ test "nobody covers a shift whose owner is there, or forgot a punch" {
   expect credits(reconciled(["ann gate 6-14"], ["ann 6", "bob 6 14"])) == ["bob 6-14 spare"]
 }
 
+test "each forgotten punch keeps cover away, and not just the first" {
+  expect credits(reconciled(["ann gate 6-14", "ann gate 30-38"], ["ann 6 38", "bob 30 38"]))
+    == ["bob 30-38 spare"]
+}
+
 test "staying on covers a late relief at the same post, and not at another" {
   roster: [Str] = ["ann gate 6-14", "bob gate 14-22", "cy desk 14-22"]
   expect credits(reconciled(roster, ["ann 6 14:30", "bob 14:20 22"])) == [

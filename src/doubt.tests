@@ -110,6 +110,28 @@ test "the lapses are just the time that was neither worked nor in doubt" (
   }
 }
 
+test "nobody covers time that a lone punch near the owner's shift leaves in doubt" (
+  events: List<Event>,
+) {
+  files = files_of(events)
+  matched = files.matched()
+  week = matched.week
+  for id, person in week.people {
+    for credit in person.account.credits {
+      if matched.basis(id, credit.shift) is not :cover { continue }
+      slot = week.slots[credit.shift]
+      owner = week.people[slot.owner]
+      run = run_around(slot.span, owner.badge, files.roster)
+
+      // With no stretch believed, only the punches near the shift leave it in doubt.
+      expect count_minutes(
+        credit.span,
+        minute => is_in_doubt(owner.account.card, slot.span, run, 0, minute),
+      ) == 0
+    }
+  }
+}
+
 fn gate_shift(badge: Str, span: Span) -> Shift { Shift { badge, name: "", post: "gate", span } }
 
 // Ann punches for this shift. If it's traded, it's Bob's, and he works hers two days later.

@@ -249,3 +249,29 @@ test "a break that's longer than the double-tap time is a break" with scenarios 
     expect run_day([ann_at_desk], taps, "--timesheet --double-tap 2") == expected
   })
 }
+
+test "a stretch is believed up to --longest hours" with scenarios {
+  with_tool(() => {
+    expect run_day([], ["205 08:00 18:00", "206 08:00 18:01"], "--timesheet --longest 10")
+      == timesheet_of([
+        "205,,unscheduled,2027-01-04 08:00,2027-01-04 18:00,600,,,",
+        "206,,missing entry or exit,,,,,,2027-01-04 08:00",
+        "206,,missing entry or exit,,,,,,2027-01-04 18:01",
+      ])
+  })
+}
+
+test "badges are listed by number, under the name on their earliest named shift" with scenarios {
+  shifts = [
+    "10,Later,Gate,2027-01-06 06:00,14:00",
+    "10,Ann,Gate,2027-01-05 06:00,14:00",
+    "10,,Gate,2027-01-04 06:00,14:00",
+  ]
+  expected = timesheet_of([
+    "9,,missing entry or exit,,,,,,2027-01-04 06:00",
+    "10,Ann,missing exit,,,,,,2027-01-04 06:00",
+  ])
+  with_tool(() => {
+    expect run_day(shifts, ["10 06:00", "9 06:00"], "--timesheet") == expected
+  })
+}

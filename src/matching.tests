@@ -24,3 +24,8 @@ test "an unpaired punch earns nothing" {
 test "a badge that isn't on the roster has only spare time" {
   expect credits(reconciled([], ["zed 6 14"])) == ["zed 6-14 spare"]
 }
+
+test "a very long stretch is believed if it matches somebody else's shift" {
+  expect credits(reconciled(["ann gate 8-32"], ["bob 8 32"])) == ["bob 8-32 for ann gate"]
+  expect credits(reconciled(["ann gate 8-16"], ["bob 8 32"])).is_empty()
+}

@@ -31,3 +31,7 @@ test "a stray punch may have been cover" {
   expect gaps(["ann gate 6-14", "ann gate 30-38"], ["bob 6"]) == ["gate 30-38", "gate 6-14?"]
   expect gaps(["ann gate 6-14", "bob desk 6-14"], ["bob 6"]) == ["desk 6-14?", "gate 6-14"]
 }
+
+test "a lone punch just before one's own shift isn't a stray" {
+  expect gaps(["ann gate 6-14", "bob desk 6-14"], ["bob 5:50"]) == ["desk 6-14?", "gate 6-14"]
+}

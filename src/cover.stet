@@ -15,13 +15,9 @@ pub fn credit(edit week: Week) {
 
   // Cover can lead to a handover of its own, so look again until nothing is left.
   loop {
-    invariant week.follows(old week)
-
     var offers = Heap.of(all_offers(week), is_stronger)
     if offers.is_empty() { return }
     while offers.pop(is_stronger) is some(offer) {
-      invariant week.follows(old week)
-
       // A stronger offer may have taken some of these minutes since.
       current = offer_of(week, offer.person, offer.shift) else continue
       if current != offer {
@@ -29,11 +25,7 @@ pub fn credit(edit week: Week) {
         continue
       }
 
-      for gap in coverable(week, offer.shift) {
-        invariant week.follows(old week)
-
-        week.credit(offer.person, offer.shift, gap)
-      }
+      for gap in coverable(week, offer.shift) { week.credit(offer.person, offer.shift, gap) }
     }
   }
 }

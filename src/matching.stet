@@ -76,8 +76,6 @@ fn credit_owners(edit week: Week, ids: [ShiftId]) {
   claim week.follows(old week)
 
   for id in ids.sorted_by(id => minutes_away(week, id)) {
-    invariant week.follows(old week)
-
     week.credit(week.slots[id].owner, id, week.slots[id].span)
   }
 }

@@ -158,9 +158,6 @@ fn group_taps(punches: [Minute], window: Size) -> List<Burst> {
   var bursts = List<Burst>()
   for first, time in punches {
     invariant every burst in bursts { burst.first < first and burst.time == punches[burst.first] }
-    invariant every tap in 0..first {
-      any burst in bursts { burst.first <= tap and punches[tap] - burst.time <= window }
-    }
 
     invariant every at, burst in bursts {
       every later in bursts[at + 1..] {

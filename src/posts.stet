@@ -57,10 +57,8 @@ pub fn survey(week: Week) -> List<Post> {
   posts = staffing_by_post(week)
   strays = week.people.flat_map(person => stray_punches(person))
   names = posts.keys().sorted()
-  surveyed = names.map(name => judge(name, posts[name], strays))
   prove every slot in week.slots { names.has(slot.post) }
-  prove every at, name in names { surveyed[at].name == name and posts.has(name) }
-  surveyed
+  names.map(name => judge(name, posts[name], strays))
 }
 
 spec fn has_slots(posts: Map<Text, Staffing>, slots: [Slot]) -> Bool {

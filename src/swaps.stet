@@ -80,7 +80,6 @@ pub fn credit(edit week: Week) -> List<Swap> {
 
   var chosen = List<Swap>()
   for swap in candidates(week).sorted_by(swap => unlikeliness(week, swap)) {
-    invariant week.follows(old week)
     invariant are_sound(chosen, week)
 
     // A shift is only traded once, and the same work can't stand for two trades.
@@ -89,7 +88,11 @@ pub fn credit(edit week: Week) -> List<Swap> {
     }
 
     spec before = week
+
+    // The candidates were found before any swap was credited.
     proof stays_traded(old week, week, swap.first, swap.second)
+
+    // And likewise for the other person.
     proof stays_traded(old week, week, swap.second, swap.first)
     prove every earlier in chosen {
       not earlier.has(swap.first) and not earlier.has(swap.second)
@@ -123,12 +126,12 @@ fn credit_both(edit week: Week, swap: Swap) {
 
   week.credit(week.slots[swap.second].owner, swap.first, week.slots[swap.first].span)
   spec halfway = week
+
+  // Each person's spare time fills most of the shift, and the second credit leaves the first alone.
   proof takes_most(old week, week, swap.second, swap.first)
   week.credit(week.slots[swap.first].owner, swap.second, week.slots[swap.second].span)
   proof takes_most(halfway, week, swap.first, swap.second)
   proof keeps_credit(halfway, week, swap.second, swap.first)
-  proof stays_traded(old week, week, swap.first, swap.second)
-  proof stays_traded(old week, week, swap.second, swap.first)
 }
 
 fn fills_most(work: [Span], shift: Span) -> Bool {

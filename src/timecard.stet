@@ -75,10 +75,6 @@ pub fn Timecard.new(punches: [Minute], roles: [Role]) -> Timecard {
         or is_counted(stretches, unpaired, punches[done])
     }
 
-    invariant every tap in double_taps {
-      any done in 0..at { punches[done] == tap and roles[done] is :double_tap }
-    }
-
     invariant every stretch in stretches { at > 0 and stretch.end <= punches[at - 1] }
     invariant if entered is some(start) {
       every stretch in stretches { stretch.end <= start }

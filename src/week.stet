@@ -131,9 +131,7 @@ fn new_people(shifts: [Shift], punches: [Punch], settings: Settings) -> List<Per
     every other in 0..id { badges[other] != badge }
   }
 
-  people = badges.map(badge => new_person(badge, rows[badge], shifts, long_shifts, settings))
-  prove every id, badge in badges { people[id].badge == badge }
-  people
+  badges.map(badge => new_person(badge, rows[badge], shifts, long_shifts, settings))
 }
 
 // What the two files have for one badge.
@@ -272,6 +270,8 @@ pub fn Week.credit(edit self, person: PersonId, shift: ShiftId, window: Span) {
   }
 
   slot.open = spans.without(slot.open, filled)
+
+  // The minutes that are no longer open are just those that this person has filled.
   prove every id: Int {
     every minute: Int {
       times_filled(@people, id, minute)
@@ -280,9 +280,4 @@ pub fn Week.credit(edit self, person: PersonId, shift: ShiftId, window: Span) {
   }
 
   prove every minute: Int { times_filled(before, shift, minute) >= 0 }
-  prove every minute: Int { depth(filled, minute) <= 1 }
-  prove every minute: Int {
-    depth(@slots[shift].open, minute) + depth(filled, minute)
-      == depth((old @slots)[shift].open, minute)
-  }
 }

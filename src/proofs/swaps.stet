@@ -24,11 +24,6 @@ proof fn takes_most(before: Week, week: Week, own: ShiftId, other: ShiftId) {
 proof fn more_credits(credits: [Credit], more: [Credit], shift: Int, span: Span) {
   require credits.is_prefix_of(more)
   claim minutes_credited(credits, shift, span) <= minutes_credited(more, shift, span)
-
-  prove more == credits + more[credits.size..]
-  prove every minute: Int {
-    times_credited_to(credits, shift, minute) <= times_credited_to(more, shift, minute)
-  }
 }
 
 proof fn keeps_credit(before: Week, week: Week, own: ShiftId, other: ShiftId) {
@@ -54,9 +49,7 @@ pub proof fn stay_sound(swaps: [Swap], before: Week, week: Week) {
   claim are_sound(swaps, week)
 
   prove every swap in swaps { is_sound(swap, week) } by {
-    prove is_sound(swap, before)
-    stays_traded(before, week, swap.first, swap.second)
-    stays_traded(before, week, swap.second, swap.first)
+    // Crediting changes no card, and takes no credit from either person.
     keeps_credit(before, week, swap.first, swap.second)
     keeps_credit(before, week, swap.second, swap.first)
   }
@@ -66,15 +59,9 @@ proof fn open_has_no_credit(week: Week, own: ShiftId, other: ShiftId) {
   require has_credit_for(week, own, other)
   claim week.slots[other].open != [week.slots[other].span]
 
-  slot = week.slots[other]
   credits = week.people[week.slots[own].owner].account.credits
   prove every minute: Int {
     times_credited_to(credits, other, minute) <= times_filled(week.people, other, minute)
-  }
-
-  if slot.open == [slot.span] {
-    prove every minute: Int { times_filled(week.people, other, minute) == 0 }
-    prove minutes_credited(credits, other, slot.span) == 0
   }
 }
 

@@ -1,7 +1,14 @@
 # Notes
 
 ## Open questions about the spec
-None.
+Should a lone punch leave more in doubt? Rule 6 goes by the limits under Pairing, so a person can
+still be blamed for time that they really worked, though the punch is flagged. A wider doubt would
+also hide real lateness, so the limits are as they were. There are two kinds of case:
+- The lone punch is over two hours outside the shift. With a shift of 06:00-14:00, somebody who
+  comes at 03:00, forgets to punch out for lunch, is back at 11:00 and leaves at 16:30 is "5h late".
+- The wrong punch is flagged, since doubt stops at the next punch. With a shift of 08:00-16:00,
+  somebody who forgets their entry, is out from 12:00 to 13:30 and leaves at 14:00 is "4h late".
+  This mostly happens beside a traded shift, and README.md says how often.
 
 ## Rules that always hold
 1. A missing punch is flagged, and never replaced with an invented time: every stretch of work

@@ -54,29 +54,56 @@ That rule has two limits:
 - Elsewhere, a real break within the double-tap time reads as one punch.
 
 ## What's proved
-- A person's timecard has exactly the punches that it was given, each as an entry, an exit, a double
-  tap or a flagged punch. No time is invented, and no two stretches overlap.
+The proofs start from the rows that were read, and stop at the findings that are handed to the
+printing. "In doubt" has the meaning in NOTES.md, and is judged from the person's timecard.
+- The week has exactly the roster's shifts. Each badge has one timecard with exactly that badge's
+  punches, each as an entry, an exit, a double tap or a flagged punch. No time is invented, and no
+  two of a person's stretches overlap.
+- Every double tap is at most the double-tap time after a punch that counts.
 - When a punch is chosen as an exit, the person's further punches within the double-tap time are all
   double taps, unless that exit is within 30 minutes of the start or end of one of their shifts.
+  This proof starts from one person's punches and shifts.
 - No worked minute is credited to two shifts. Each is credited once or is unscheduled, and no minute
-  outside a stretch is credited.
-- In each suggested swap, both people were on the clock for more than half of the other's shift and
-  less than a quarter of their own, and no part of their own was marked as in doubt.
-- The gaps that lateness and early leaving are taken from are exactly the minutes of the shift that
-  were neither worked nor in doubt.
-- Given when a post was due, manned and in doubt, its empty and unconfirmed minutes together are
-  exactly those that were due and unmanned, and no minute in doubt is called empty.
+  outside a stretch is credited. A credit is within its shift's hours, and at most one person fills
+  each minute of a shift.
+- In each suggested swap, both people were on the clock for more than half of the other's shift, and
+  are credited with more than half of it. They were on the clock for less than a quarter of their
+  own, no stretch of theirs lies mostly inside it, and none of it is in doubt. No shift is in two
+  swaps.
+- A missed shift, lateness, early leaving or time away is only held against the person who was due,
+  and none of its minutes is in doubt. Apart from a missed shift, they were off the clock for all of
+  it.
+- A post's empty and unconfirmed minutes together are exactly those when somebody was due there and
+  nobody was credited there. It's never called empty while one of its shifts is in doubt.
+
+These hold whichever pairing is chosen, so they don't say that the pairing is the true one. Nor do
+they say that any swap, cover or lapse is found.
 
 ## What's only tested
-- Reading the files, time zones, and all that's printed, including the totals.
-- Which pairing is chosen, which minutes a missing punch leaves in doubt, which shift a minute goes
-  to, that real swaps are found, and gathering each post's shifts and credits. src/rules.tests checks
-  the rules in NOTES.md from punches to findings, on generated weeks.
+- Reading the files and the options, time zones, and all that's printed. src/printed.tests compares
+  the timesheet, the totals and the report's findings with the accounts, on generated weeks that
+  have lunches, trades and forgotten punches. The heading and the double bookings only have examples.
+- That every lapse over the grace is listed, under the right kind, and that no more time is excused
+  than NOTES.md says. src/doubt.tests compares them with a minute-by-minute model.
+- Which pairing is chosen, and so that a forgotten punch is flagged. Also which shift a minute goes
+  to, that real swaps are found, that nobody covers time in doubt near the owner's lone punch, and
+  which lone punches make somebody else's post unconfirmed.
 - That each person's pairing is given their own shifts, that a double tap away from those shifts'
   ends changes only the heading, and that a second tap near them can start a stretch.
+- That back-to-back shifts count as one for the two hours that a lone punch reaches. The proofs take
+  each shift by itself.
 - How good the guesses are. test/large_site.py makes up a fortnight for 2,000 people, which takes
-  under a second. Over 99.9% of the stretches in fully punched shifts are rebuilt exactly, and over
-  95% of the pairs who swapped are found. About 4% of the suggested pairs are the wrong partners,
-  mostly where two trades look alike.
+  under a second, and compares the output with what really happened.
+  - Over 99.9% of the stretches in fully punched shifts are rebuilt exactly.
+  - Over 95% of the pairs who swapped are found. About 4% of the suggested pairs are the wrong
+    partners, mostly where two trades look alike.
+  - Where a shift has one forgotten punch and its worker kept to the roster for a day on either
+    side, it's always flagged in that shift, and no lapse is made up.
+  - Counting those beside a trade, over 98% are flagged in their own shift. For the rest, the time
+    off between two shifts can read as work, and the flag lands on the other one. Under 1% get a
+    lapse that didn't happen.
+  - Two forgotten punches close together can cancel out with no flag, so a shift that has two isn't
+    scored.
 
-That the chosen entries and exits take turns is checked on every run.
+That the chosen entries and exits take turns, and that each shift lies within its owner's joined
+shifts, is checked on every run.

@@ -82,7 +82,7 @@ they say that any swap, cover or lapse is found.
 ## What's only tested
 - Reading the files and the options, time zones, and all that's printed. src/printed.tests compares
   the timesheet, the totals and the report's findings with the accounts, on generated weeks that
-  have lunches, trades and forgotten punches. The heading and the double bookings only have examples.
+  have lunches, trades and forgotten punches. The heading and double bookings only have examples.
 - That every lapse over the grace is listed, under the right kind, and that no more time is excused
   than NOTES.md says. src/doubt.tests compares them with a minute-by-minute model.
 - Which pairing is chosen, and so that a forgotten punch is flagged. Also which shift a minute goes

@@ -37,6 +37,14 @@ test "a lone punch excuses a shift that one stretch could hold, even with anothe
   expect lapses(["ann gate 6-14", "ann gate 14-22"], ["ann 26"]) == ["ann missed 6-14"]
 }
 
+test "a lone punch that would excuse a whole shift excuses the part that it reaches" {
+  expect lapses(["ann gate 6-14"], [each("ann 3", "ann 3 11 16:30")]).is_empty()
+
+  // Bob works Ann's shift and then his own, and forgets to punch back in from lunch.
+  roster: [Str] = ["ann gate 14-22", "bob desk 22-30", "bob gate 78-86"]
+  expect lapses(roster, ["bob 14 19 30", "ann 78 86"]).is_empty()
+}
+
 test "a shift that was covered is still missed, and one that was swapped isn't" {
   roster: [Str] = ["ann gate 6-14", "bob gate 14-22"]
   expect lapses(roster, ["bob 6 22"]) == ["ann missed 6-14"]

@@ -21,14 +21,12 @@ pub spec fn reaches(card: Timecard, lone: Unpaired, minute: Int) -> Bool {
 }
 
 // Whether a missing punch leaves this minute of the shift unknown. The lone punch is within two
-// hours of the shift, or one stretch from it could hold the shift whole.
+// hours of the shift, or it and the whole shift fit in the longest stretch.
 pub spec fn is_in_doubt(card: Timecard, shift: Span, longest: Int, minute: Int) -> Bool {
   shift.has(minute) and any lone in card.unpaired {
     reaches(card, lone, minute)
       and (shift.start - 120 <= lone.time <= shift.end + 120
-        or (reaches(card, lone, shift.start)
-          and reaches(card, lone, shift.end - 1)
-          and max(shift.end, lone.time) - min(shift.start, lone.time) <= longest))
+        or max(shift.end, lone.time) - min(shift.start, lone.time) <= longest)
   }
 }
 

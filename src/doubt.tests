@@ -22,9 +22,7 @@ fn reaches(card: Timecard, lone: Unpaired, minute: Int) -> Bool {
 fn is_in_doubt(card: Timecard, shift: Span, run: Span, longest: Int, minute: Int) -> Bool {
   card.unpaired.any(lone => {
     is_near = run.start - 120 <= lone.time <= run.end + 120
-    could_hold = reaches(card, lone, shift.start)
-      and reaches(card, lone, shift.end - 1)
-      and max(shift.end, lone.time) - min(shift.start, lone.time) <= longest
+    could_hold = max(shift.end, lone.time) - min(shift.start, lone.time) <= longest
     reaches(card, lone, minute) and (is_near or could_hold)
   })
 }
@@ -169,4 +167,14 @@ test "forgetting one punch of a day is flagged, and makes up no lapse" {
     looks_late = not is_traded and made == examples.minutes("12 13:30 14").map(time => Int(time))
     expect false_lapses == (if looks_late { examples.span_list("8-12") } else { [] })
   }
+}
+
+test "forgetting a lunch punch makes up no lapse, however early the day began or late it ended" {
+  shift = examples.span("8-16")
+  arrival = shift.start - each(0, 121, 180, 300)
+  departure = shift.end + each(0, 121, 180, 300)
+  lunch_punch = examples.minute(each("9", "11", "12:30", "15"))
+  matched = day_of_ann(shift, each(false, true), [arrival, lunch_punch, departure])
+  expect matched.week.people[0].account.card.unpaired.size == 1
+  expect not lapses.find(matched, 0).any(lapse => lapse.person == 0 and lapse.shift == 0)
 }

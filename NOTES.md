@@ -42,9 +42,9 @@ Pairing
   matches both ends of anybody's shift, give or take two hours.
 - An unpaired punch is called an entry or an exit only if it's the closest to that end of the
   person's shift, and at most two hours outside it or 30 minutes inside.
-- It leaves in doubt the person's shifts within two hours of it, as far as their next or previous
-  punch, and any shift of theirs that one stretch from it could hold whole. For the two hours, their
-  own back-to-back shifts count as one, and a shift that they got in a swap stands alone.
+- It leaves a shift of theirs in doubt, as far as their next or previous punch, if it's within two
+  hours of the shift, or if it and the whole shift fit in `--longest`. For the two hours, their own
+  back-to-back shifts count as one, and a shift that they got in a swap stands alone.
 
 Crediting
 - A shift is missed when its owner was on the clock for less than a quarter of it, no stretch of

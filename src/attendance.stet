@@ -87,8 +87,8 @@ pub fn probably_worked(doubts: [Doubt], duty: Span) -> List<Span> {
   spans.within(doubts.filter(doubt => doubt.is_near(duty)).map(doubt => doubt.window), duty)
 }
 
-// The same for one of the duty's shifts. It's the whole shift if a punch further off could be one
-// end of a stretch that included it, as after a double shift with no entry.
+// The same for one of the duty's shifts. A punch further off counts too if one working day could
+// hold it and the whole shift, as with overtime or a double shift.
 pub fn possibly_worked(doubts: [Doubt], shift: Span, duty: Span, longest: Size) -> List<Span> {
   claim every card: Timecard {
     if are_doubts_of(doubts, card) and duty.start <= shift.start and shift.end <= duty.end {
@@ -96,12 +96,11 @@ pub fn possibly_worked(doubts: [Doubt], shift: Span, duty: Span, longest: Size) 
     }
   }
 
-  could_include = doubts.any(
-    doubt => doubt.window.overlap(shift) == shift.length()
-      and doubt.punch.time - longest <= shift.start
-      and shift.end <= doubt.punch.time + longest
+  same_day = doubts.filter(
+    doubt => doubt.is_near(duty)
+      or max(shift.end, doubt.punch.time) - min(shift.start, doubt.punch.time) <= longest
   )
-  if could_include { [shift] } else { spans.within(probably_worked(doubts, duty), shift) }
+  spans.within(same_day.map(doubt => doubt.window), shift)
 }
 
 // The parts of a shift for which the person is known to have been away, in order.

@@ -28,6 +28,10 @@ test "the punch that's there can still be late or early" {
   expect lapses(["ann gate 6-14"], ["ann 13:40"]) == ["ann left_early 13:40-14"]
 }
 
+test "a break near the end of a shift isn't leaving early, nor one near the start lateness" {
+  expect lapses(["ann gate 8-16"], [each("ann 8 15:20 15:35", "ann 8:20 8:40 16")]).is_empty()
+}
+
 test "a forgotten exit doesn't excuse the next day" {
   expect lapses(["ann gate 6-14", "ann gate 30-38"], ["ann 6"]) == ["ann missed 30-38"]
 }

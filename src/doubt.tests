@@ -178,3 +178,26 @@ test "forgetting a lunch punch makes up no lapse, however early the day began or
   expect matched.week.people[0].account.card.unpaired.size == 1
   expect not lapses.find(matched, 0).any(lapse => lapse.person == 0 and lapse.shift == 0)
 }
+
+test "forgetting one punch makes up no lapse, wherever in the shift the break was" {
+  shift = examples.span(each("8-16", "8-20"))
+  length = each(10, 30, 60, 90, 120)
+  for out in shift.start + 10..=shift.end - length - 10 by 10 {
+    times: List<Int> = [shift.start, out, out + length, shift.end]
+    for forgotten in times {
+      made = times.filter(time => time != forgotten)
+      matched = day_of_ann(shift, false, made)
+      expect matched.week.people[0].account.card.unpaired.size == 1
+
+      // An hour's work or less beside a longer break is itself taken for the break (NOTES.md).
+      var expected = List<Span>()
+      if length > 60 and forgotten == shift.end and out - shift.start <= 60 {
+        expected.push(Span { start: out + length, end: shift.end })
+      } else if length > 60 and forgotten == shift.start and shift.end - (out + length) <= 60 {
+        expected.push(Span { start: shift.start, end: out })
+      }
+
+      expect lapses.find(matched, 0).map(lapse => lapse.span) == expected
+    }
+  }
+}

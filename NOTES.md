@@ -41,7 +41,8 @@ Pairing
 - A stretch over `--longest` is believed if it's within the person's own back-to-back shifts, or
   matches both ends of anybody's shift, give or take two hours.
 - An unpaired punch is called an entry or an exit only if it's the closest to that end of the
-  person's shift, and at most two hours outside it or 30 minutes inside.
+  person's shift, and at most two hours outside it or 30 minutes inside. Inside the shift, it isn't
+  if it could be for a break, with another punch at most two hours further in.
 - It leaves a shift of theirs in doubt, as far as their next or previous punch, if it's within two
   hours of the shift, or if it and the whole shift fit in `--longest`. For the two hours, their own
   back-to-back shifts count as one, and a shift that they got in a swap stands alone.

@@ -3,7 +3,7 @@
 // Every reading of the punches gets a cost for each odd thing that it asks us to believe, and
 // dynamic programming finds the cheapest. An entry is only ever paired with the next punch that
 // isn't a double tap, so a break is never paid for by skipping over a punch.
-import ./settings { Settings, longest_break, near }
+import ./settings { Settings, longest_break, longest_lunch, near }
 import ./spans { Minute, Span }
 import ./timecard { Missing, Role, Timecard }
 
@@ -286,10 +286,18 @@ fn place_of(bursts: [Burst], at: Size, duties: [Span]) -> Place {
   if duties.any(each => each.start <= time < each.end) { :on_duty } else { :off_duty }
 }
 
+fn may_start_break(bursts: [Burst], at: Size) -> Bool {
+  at + 1 < bursts.size and bursts[at + 1].time - bursts[at].time <= longest_lunch
+}
+
+fn may_end_break(bursts: [Burst], at: Size) -> Bool { at > 0 and may_start_break(bursts, at - 1) }
+
 fn missing_half(bursts: [Burst], at: Size, duties: [Span]) -> Missing {
   time = bursts[at].time
   duty = nearest_duty(time, duties) else return :either
   match place_of(bursts, at, duties) {
+    :at_start if time > duty.start and may_start_break(bursts, at) => :either
+    :at_end if time < duty.end and may_end_break(bursts, at) => :either
     :at_start if time <= duty.start + edge_margin => :exit
     :at_end if time >= duty.end - edge_margin => :entry
     else => :either

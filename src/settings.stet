@@ -12,3 +12,6 @@ pub const near = 2 * 60
 
 // Being away this long in the middle of a shift is only a break, which nobody comes in to cover.
 pub const longest_break = 60
+
+// Two punches this close together may be the two ends of a break, if a long one.
+pub const longest_lunch = 2 * 60

@@ -80,6 +80,10 @@ test "two forgotten punches aren't a night's work" {
   expect reading("6-14 30-38", "6 38") == "6-? ?-38"
 }
 
+test "overtime and an early start don't make the night between them work" {
+  expect reading("8-16 32-40", "8 15:30 16 19 29 32:30 33 40") == "8-15:30 16-19 29-32:30 33-40"
+}
+
 test "work beside one's own shift is real work" {
   expect reading("14-22", "6 14") == "6-14"
   expect reading("18-30", "6 18") == "6-18"

@@ -118,6 +118,32 @@ test "a very long stretch is believed only if the roster has one like it" {
   expect reading("6-14 30-38", "6 38", long_shifts: "0-168") == "6-? ?-38"
 }
 
+type Tens = Int where 0 <= it <= 24
+
+// How a day went, in tens of minutes. Each end is from an hour short to three hours over.
+data Day { early: Tens, late: Tens, break_place: u8, break_length: Tens }
+
+fn Day.punches(self, shift: Span) -> List<Minute> {
+  start = shift.start + 60 - @early * 10
+  end = shift.end - 60 + @late * 10
+  length = @break_length / 2 * 10
+  if length == 0 { return [start, end] }
+
+  // The break has over an hour's work on each side.
+  out = start + 70 + (end - start - length - 140) * Int(@break_place) / 255
+  [start, out, out + length, end]
+}
+
+test "days on one's own shifts with no punch forgotten are read as they were worked" (
+  days: [Day; 5],
+) {
+  shifts = span_list("8-16 32-40 56-64 80-88 104-112")
+  var punches = List<Minute>()
+  for at, day in days { punches.append(day.punches(shifts[at])) }
+  card = pair(punches, Expected { shifts, duties: shifts, long_shifts: [] }, Settings {})
+  expect card.stretches == punches.chunks(2).map(ends => Span { start: ends[0], end: ends[1] })
+}
+
 // The cost of the cheapest reading from this burst on, found by trying them all.
 fn least_cost(punches: [Minute], at: Size, is_reentry: Bool, expected: Expected) -> Int? {
   bursts = group_taps(punches, 5)

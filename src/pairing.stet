@@ -22,11 +22,14 @@ pub data Expected {
 //   shift before one's own.
 // - When one end of a day with a long lunch is forgotten, the lunch isn't taken for the work, even
 //   if the punch at the other end is two hours outside the shift.
-table Place | as_entry: Int | as_exit: Int | alone: Int {
-  at_start  | 0             | 5500         | 3000
-  at_end    | 5500          | 0            | 3000
-  on_duty   | 1000          | 1000         | 3700
-  off_duty  | 2000          | 2000         | 9000
+// - On a day with overtime, a break that falls at the shift's start or end is still a break.
+table Place         | as_entry: Int | as_exit: Int | alone: Int {
+  at_start          | 0             | 5500         | 3000
+  at_end            | 5500          | 0            | 3000
+  at_start_or_break | 0             | 1000         | 3000
+  at_end_or_break   | 1000          | 0            | 3000
+  on_duty           | 1000          | 1000         | 3700
+  off_duty          | 2000          | 2000         | 9000
 }
 
 const cost_per_minute_off_duty = 2
@@ -38,6 +41,9 @@ const cost_of_short_stretch_off_duty = 7500
 // Without this, a week of mornings in place of afternoons would read as 16-hour nights.
 const cost_of_long_stretch = 7000
 const long_stretch = 13 * 60
+
+// One's own shift with this much overtime doesn't count as a long stretch.
+const usual_overtime = 6 * 60
 
 // An unpaired punch that's further inside a shift than this may be for a break.
 const edge_margin = 30
@@ -246,8 +252,11 @@ fn stretch_cost(stretch: Span, expected: Expected, settings: Settings) -> Int? {
 
   if stretch.length() <= min(long_stretch, settings.longest) { return cost }
   if is_rostered(stretch, expected) { return cost }
+  if stretch.length() > settings.longest { return none }
 
-  if stretch.length() <= settings.longest { cost + cost_of_long_stretch } else { none }
+  is_overtime =
+    expected.duties.any(duty => stretch.length() - stretch.overlap(duty) <= usual_overtime)
+  if is_overtime { cost } else { cost + cost_of_long_stretch }
 }
 
 // Somebody else's shift has to match at both ends, or one person's week on call would make any
@@ -280,7 +289,13 @@ fn place_of(bursts: [Burst], at: Size, duties: [Span]) -> Place {
   is_closest = (at == 0 or distance(bursts[at - 1].time, edge) > gap)
     and (at + 1 == bursts.size or distance(bursts[at + 1].time, edge) >= gap)
   if gap <= near and is_closest {
-    return if is_start { :at_start } else { :at_end }
+    if is_start {
+      came_early = at > 0 and nearest_duty(bursts[at - 1].time, duties) == duty
+      return if came_early and may_start_break(bursts, at) { :at_start_or_break } else { :at_start }
+    }
+
+    stayed_on = at + 1 < bursts.size and nearest_duty(bursts[at + 1].time, duties) == duty
+    return if stayed_on and may_end_break(bursts, at) { :at_end_or_break } else { :at_end }
   }
 
   if duties.any(each => each.start <= time < each.end) { :on_duty } else { :off_duty }
@@ -296,10 +311,14 @@ fn missing_half(bursts: [Burst], at: Size, duties: [Span]) -> Missing {
   time = bursts[at].time
   duty = nearest_duty(time, duties) else return :either
   match place_of(bursts, at, duties) {
-    :at_start if time > duty.start and may_start_break(bursts, at) => :either
-    :at_end if time < duty.end and may_end_break(bursts, at) => :either
-    :at_start if time <= duty.start + edge_margin => :exit
-    :at_end if time >= duty.end - edge_margin => :entry
-    else => :either
+    :at_start | :at_start_or_break => {
+      margin = if may_start_break(bursts, at) { 0 } else { edge_margin }
+      if time <= duty.start + margin { :exit } else { :either }
+    }
+    :at_end | :at_end_or_break => {
+      margin = if may_end_break(bursts, at) { 0 } else { edge_margin }
+      if time >= duty.end - margin { :entry } else { :either }
+    }
+    :on_duty | :off_duty => :either
   }
 }

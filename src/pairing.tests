@@ -110,6 +110,11 @@ test "on the roster, a long lunch isn't taken for the work" {
   expect reading("8-16", "12 13:30 16:10") == "13:30-16:10 12?"
 }
 
+test "off the roster, a long lunch isn't taken for the work" {
+  expect reading("", "8 12 13:30") == "8-12 13:30?"
+  expect reading("", "12 13:30 17") == "13:30-17 12?"
+}
+
 test "a very long stretch is believed only if the roster has one like it" {
   expect reading("", "8 26") == "8-26"
   expect reading("", "8 26:01") == "8? 26:01?"

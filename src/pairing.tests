@@ -149,6 +149,24 @@ test "days on one's own shifts with no punch forgotten are read as they were wor
   expect card.stretches == punches.chunks(2).map(ends => Span { start: ends[0], end: ends[1] })
 }
 
+type LunchMinutes = Int where 6 <= it <= 120
+type HalfDay = Int where 121 <= it <= 360
+
+test "off the roster, half a day beside a lunch is paid, and the lunch isn't" (
+  work: HalfDay,
+  lunch: LunchMinutes,
+  is_entry_forgotten: Bool,
+) {
+  punches: List<Minute> = if is_entry_forgotten {
+    [-lunch, 0, work]
+  } else {
+    [0, work, work + lunch]
+  }
+
+  card = pair(punches, Expected { shifts: [], duties: [], long_shifts: [] }, Settings {})
+  expect card.stretches == [Span { start: 0, end: work }]
+}
+
 // The cost of the cheapest reading from this burst on, found by trying them all.
 fn least_cost(punches: [Minute], at: Size, is_reentry: Bool, expected: Expected) -> Int? {
   bursts = group_taps(punches, 5)

@@ -38,6 +38,9 @@ const cost_per_minute_off_duty = 2
 const cost_of_short_stretch = 1500
 const cost_of_short_stretch_off_duty = 7500
 
+// Just enough for six hours of work off the roster to be believed before a long lunch beside them.
+const cost_of_lunch_length_off_duty = 600
+
 // Without this, a week of mornings in place of afternoons would read as 16-hour nights.
 const cost_of_long_stretch = 7000
 const long_stretch = 13 * 60
@@ -250,7 +253,11 @@ fn stretch_cost(stretch: Span, expected: Expected, settings: Settings) -> Int? {
     return cost + (if on_duty > 0 { cost_of_short_stretch } else { cost_of_short_stretch_off_duty })
   }
 
-  if stretch.length() <= min(long_stretch, settings.longest) { return cost }
+  if stretch.length() <= min(long_stretch, settings.longest) {
+    may_be_lunch = on_duty == 0 and stretch.length() <= longest_lunch
+    return if may_be_lunch { cost + cost_of_lunch_length_off_duty } else { cost }
+  }
+
   if is_rostered(stretch, expected) { return cost }
   if stretch.length() > settings.longest { return none }
 

@@ -261,6 +261,15 @@ test "a stretch is believed up to --longest hours" with scenarios {
   })
 }
 
+test "a short --longest still believes a stretch that matches somebody's shift" with scenarios {
+  with_tool(() => {
+    expect run_day([ann_at_desk], ["205 09:00 17:05"], "--timesheet --longest 8") == timesheet_of([
+      "205,,cover,2027-01-04 09:00,2027-01-04 17:00,480,Desk,101,",
+      "205,,unscheduled,2027-01-04 17:00,2027-01-04 17:05,5,,,",
+    ])
+  })
+}
+
 test "badges are listed by number, under the name on their earliest named shift" with scenarios {
   shifts = [
     "10,Later,Gate,2027-01-06 06:00,14:00",

@@ -1,4 +1,5 @@
 import ./examples { credits, reconciled }
+import ./spans { Span }
 
 test "work goes to the person's own shift, and the rest is spare" {
   expect credits(reconciled(["ann gate 6-14"], ["ann 14:20 5:50"]))
@@ -28,4 +29,22 @@ test "a badge that isn't on the roster has only spare time" {
 test "a very long stretch is believed if it matches somebody else's shift" {
   expect credits(reconciled(["ann gate 8-32"], ["bob 8 32"])) == ["bob 8-32 for ann gate"]
   expect credits(reconciled(["ann gate 8-16"], ["bob 8 32"])).is_empty()
+}
+
+type Hours = Int where 5 <= it <= 30
+
+test "a stretch is believed just if it's within the longest, or matches both ends of a shift" (
+  shift_hours: Hours,
+  longest_hours: Hours,
+) {
+  (early, late) = (each(-121, -120, 0, 120, 121), each(-121, -120, 0, 120, 121))
+  span = Span { start: 0, end: shift_hours * 60 }
+  stretch = Span { start: -early, end: span.end + late }
+  matched = reconcile(
+    [Shift { badge: "ann", name: "", post: "gate", span }],
+    [Punch { badge: "bob", time: stretch.start }, Punch { badge: "bob", time: stretch.end }],
+    Settings { longest: longest_hours * 60 },
+  )
+  expect matched.week.people[1].account.card.stretches.has(stretch)
+    == (stretch.length() <= longest_hours * 60 or max(early.abs(), late.abs()) <= 120)
 }

@@ -66,7 +66,14 @@ type Move = leave_unpaired | pair | pair_and_reenter
 data Plan { move: Move, cost: Int }
 
 // Whether someone who works this shift, early and late, might be on the clock unusually long.
-pub fn is_long_shift(shift: Span) -> Bool { shift.length() + 2 * near > long_stretch }
+pub fn is_long_shift(shift: Span, settings: Settings) -> Bool {
+  is_long(shift.length() + 2 * near, settings)
+}
+
+// Whether a stretch of this many minutes needs the roster to vouch for it.
+fn is_long(minutes: Int, settings: Settings) -> Bool {
+  minutes > min(long_stretch, settings.longest)
+}
 
 // Each of the card's double taps comes at most `window` minutes after a punch that counts, so a
 // row of taps can't carry the window along.
@@ -253,7 +260,7 @@ fn stretch_cost(stretch: Span, expected: Expected, settings: Settings) -> Int? {
     return cost + (if on_duty > 0 { cost_of_short_stretch } else { cost_of_short_stretch_off_duty })
   }
 
-  if stretch.length() <= min(long_stretch, settings.longest) {
+  if not is_long(stretch.length(), settings) {
     may_be_lunch = on_duty == 0 and stretch.length() <= longest_lunch
     return if may_be_lunch { cost + cost_of_lunch_length_off_duty } else { cost }
   }

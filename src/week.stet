@@ -123,8 +123,9 @@ fn new_people(shifts: [Shift], punches: [Punch], settings: Settings) -> List<Per
   }
 
   rows = rows_by_badge(shifts, punches)
-  long_shifts =
-    Set.of(shifts.map(shift => shift.span).filter(span => pairing.is_long_shift(span))).keys()
+  long_shifts = Set.of(
+    shifts.map(shift => shift.span).filter(span => pairing.is_long_shift(span, settings))
+  ).keys()
   badges = rows.keys().sorted_by(badge => (badge.to_int() else Int.max_value(), badge[..]))
   prove every punch in punches { badges.has(punch.badge) }
   prove every id, badge in badges {

@@ -15,6 +15,11 @@ test "nobody covers a shift whose owner is there, or forgot a punch" {
   expect credits(reconciled(["ann gate 6-14"], ["ann 6", "bob 6 14"])) == ["bob 6-14 spare"]
 }
 
+test "nobody covers a swapped shift whose taker forgot a punch" {
+  punches: [Str] = ["bob 6 11 11:30", "ann 54 62", "cy 11 14"]
+  expect credits(reconciled(["ann gate 6-14", "bob gate 54-62"], punches)).has("cy 11-14 spare")
+}
+
 test "each forgotten punch keeps cover away, and not just the first" {
   expect credits(reconciled(["ann gate 6-14", "ann gate 30-38"], ["ann 6 38", "bob 30 38"]))
     == ["bob 30-38 spare"]

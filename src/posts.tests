@@ -35,3 +35,8 @@ test "a stray punch may have been cover" {
 test "a lone punch just before one's own shift isn't a stray" {
   expect gaps(["ann gate 6-14", "bob desk 6-14"], ["bob 5:50"]) == ["desk 6-14?", "gate 6-14"]
 }
+
+test "a swapped shift isn't empty while its taker's punch is missing" {
+  roster: [Str] = ["ann gate 14-22", "bob desk 22-24", "bob gate 54-62"]
+  expect gaps(roster, ["bob 14 19 24", "ann 54 62"]) == ["desk 22-24?", "gate 19-22?"]
+}

@@ -130,6 +130,18 @@ test "nobody covers time that a lone punch near the owner's shift leaves in doub
   }
 }
 
+test "nobody covers the rest of a shift after a forgotten punch, whether or not it was swapped" {
+  (worker, other) = each(("ann", "bob"), ("bob", "ann"))
+  made = each("6 11 11:30", "6 11 12:30", "6 12:30 13", "8:30 9 14", "7:30 9 14")
+  helper = each("6 14", "5 9", "11 14", "13:40 22")
+  matched = examples.reconciled(
+    ["ann gate 6-14", "cy gate 14-22", "bob gate 54-62"],
+    ["{worker} {made}", "{other} 54 62", "cy {helper}"],
+  )
+  expect matched.swaps.size == (if worker == "bob" { 1 } else { 0 })
+  expect not matched.week.people[2].account.credits.any(credit => credit.shift == 0)
+}
+
 fn gate_shift(badge: Str, span: Span) -> Shift { Shift { badge, name: "", post: "gate", span } }
 
 // Ann punches for this shift. If it's traded, it's Bob's, and he works hers two days later.

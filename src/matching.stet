@@ -1,5 +1,6 @@
 // Matches stretches of work to shifts, from the surest matches to the least sure.
 import ./account { ShiftId }
+import ./attendance { is_in_doubt }
 import ./cover
 import ./input { Punch, Shift }
 import ./settings { Settings }
@@ -61,6 +62,19 @@ fn takers(found: [Swap], week: Week) -> Map<ShiftId, PersonId> {
   }
 
   traded_to
+}
+
+// Whether somebody took the shift over in a swap, and their card leaves this minute of it unknown.
+pub spec fn Matched.is_taker_in_doubt(self, shift: ShiftId, minute: Int) -> Bool {
+  shift < @week.slots.size
+    and @traded_to.get(shift) is some(taker)
+    and taker < @week.people.size
+    and is_in_doubt(
+      @week.people[taker].account.card,
+      @week.slots[shift].span,
+      @week.settings.longest,
+      minute,
+    )
 }
 
 pub type Basis = own | swap | cover

@@ -1,6 +1,7 @@
 // Finds the minutes when a post stood empty: somebody was due there, and nobody was credited there.
 import ./account { Credit }
 import ./attendance { Doubt, is_in_doubt }
+import ./matching { Matched }
 import ./spans { Span, depth }
 import ./week { Person, Slot, Week }
 
@@ -26,27 +27,27 @@ spec fn is_manned(people: [Person], slots: [Slot], post: Str, minute: Int) -> Bo
 }
 
 // Returns every post on the roster, in order of name.
-pub fn survey(week: Week) -> List<Post> {
-  claim every slot in week.slots { result.any(post => post.name == slot.post) }
+pub fn survey(matched: Matched) -> List<Post> {
+  claim every slot in matched.week.slots { result.any(post => post.name == slot.post) }
 
   // A post is empty or unconfirmed just when somebody is due there and nobody is credited there.
   claim every post in result {
     every minute: Int {
       (depth(post.empty, minute) > 0 or depth(post.unconfirmed, minute) > 0)
-        == (is_due(week.slots, post.name, minute)
-          and not is_manned(week.people, week.slots, post.name, minute))
+        == (is_due(matched.week.slots, post.name, minute)
+          and not is_manned(matched.week.people, matched.week.slots, post.name, minute))
     }
   }
 
   // It isn't called empty while a missing punch leaves one of its shifts in doubt.
   claim every post in result {
-    every slot in week.slots {
+    every slot in matched.week.slots {
       every minute: Int {
         if slot.post == post.name and depth(post.empty, minute) > 0 {
           not is_in_doubt(
-            week.people[slot.owner].account.card,
+            matched.week.people[slot.owner].account.card,
             slot.span,
-            week.settings.longest,
+            matched.week.settings.longest,
             minute,
           )
         }
@@ -54,6 +55,18 @@ pub fn survey(week: Week) -> List<Post> {
     }
   }
 
+  // That includes a missing punch of the person who took the shift over in a swap.
+  claim every post in result {
+    every id, slot in matched.week.slots {
+      every minute: Int {
+        if slot.post == post.name and depth(post.empty, minute) > 0 {
+          not matched.is_taker_in_doubt(id, minute)
+        }
+      }
+    }
+  }
+
+  week = matched.week
   posts = staffing_by_post(week)
   strays = week.people.flat_map(person => stray_punches(person))
   names = posts.keys().sorted()

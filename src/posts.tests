@@ -2,7 +2,7 @@ import ./examples { reconciled, show_span }
 
 // Unconfirmed time has a ? after it.
 fn gaps(roster: [Str], punches: [Str]) -> List<Text> {
-  survey(reconciled(roster, punches).week).flat_map(
+  survey(reconciled(roster, punches)).flat_map(
     post => post.empty.map(span => "{post.name} {show_span(span)}")
       + post.unconfirmed.map(span => "{post.name} {show_span(span)}?")
   )

@@ -131,7 +131,7 @@ test "each post's totals are all of its spells, and those over the grace are lis
 ) {
   matched = files_of(events).matched()
   var totals: List<Text> = ["Empty Unconfirmed"], listed = List<(Int, Text)>()
-  for post in posts.survey(matched.week) {
+  for post in posts.survey(matched) {
     var row = copy post.name
     for (gaps, verdict) in [
       (post.empty, "empty"),

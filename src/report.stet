@@ -19,7 +19,7 @@ type TimedRows = List<(Minute, List<Text>)>
 pub fn text(matched: Matched, site: Zone, grace: Size) -> Text {
   report = Report { matched, site, grace }
   lapsed = lapses.find(matched, grace)
-  surveyed = posts.survey(matched.week)
+  surveyed = posts.survey(matched)
   findings = [
     section("Missing punches", report.missing_punches()),
     section("Likely swaps", report.likely_swaps()),

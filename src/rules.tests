@@ -73,9 +73,10 @@ test "each person in a swap is credited with most of the other's shift" (events:
 
 test "a post is empty or unconfirmed just when it's due and unmanned" (events: List<Event>) {
   files = files_of(events)
-  week = files.matched().week
+  matched = files.matched()
+  week = matched.week
   is_complete = week.people.all(person => person.account.card.unpaired.is_empty())
-  surveyed = posts.survey(week)
+  surveyed = posts.survey(matched)
   expect Set.of(surveyed.map(post => post.name)) == Set.of(files.roster.map(shift => shift.post))
   for post in surveyed {
     expect not is_complete or post.unconfirmed.is_empty()

@@ -62,6 +62,7 @@ Crediting
   who stays on or comes early at the same post. The biggest offer wins, and it counts double at a
   post where the person is rostered or already working.
 - Nobody covers time that an unpaired punch of the owner's, in or near the shift, leaves in doubt.
+  After a swap, the taker's punches count in the same way, here and for empty posts.
 
 Reporting
 - Lateness past the grace is counted from the shift's start. After a swap, it's the taker's.

@@ -10,22 +10,27 @@ import ./week { Person, PersonId, Slot, Week }
 
 data Offer { person: PersonId, shift: ShiftId, weight: Int, is_handover: Bool }
 
-pub fn credit(edit week: Week) {
+// The person who took over each shift that's in a swap.
+pub type Takers = Map<ShiftId, PersonId>
+
+pub fn credit(edit week: Week, takers: Takers) {
   claim week.follows(old week)
 
   // Cover can lead to a handover of its own, so look again until nothing is left.
   loop {
-    var offers = Heap.of(all_offers(week), is_stronger)
+    var offers = Heap.of(all_offers(week, takers), is_stronger)
     if offers.is_empty() { return }
     while offers.pop(is_stronger) is some(offer) {
       // A stronger offer may have taken some of these minutes since.
-      current = offer_of(week, offer.person, offer.shift) else continue
+      current = offer_of(week, takers, offer.person, offer.shift) else continue
       if current != offer {
         offers.push(current, is_stronger)
         continue
       }
 
-      for gap in coverable(week, offer.shift) { week.credit(offer.person, offer.shift, gap) }
+      for gap in coverable(week, takers, offer.shift) {
+        week.credit(offer.person, offer.shift, gap)
+      }
     }
   }
 }
@@ -35,11 +40,13 @@ fn is_stronger(a: Offer, b: Offer) -> Bool {
     < (-b.weight, not b.is_handover, b.shift, b.person)
 }
 
-// If the owner punched and then forgot to, they were probably there, and needed no cover.
-fn coverable(week: Week, shift: ShiftId) -> List<Span> {
+// If the person who was due punched and then forgot to, they were probably there, and needed no
+// cover.
+fn coverable(week: Week, takers: Takers, shift: ShiftId) -> List<Span> {
   slot = week.slots[shift]
-  owner = week.people[slot.owner]
-  spans.without(slot.open, attendance.probably_worked(owner.doubts, owner.duty_of(slot.span)))
+  due = week.people[takers.get(shift) else slot.owner]
+  duty = if takers.has(shift) { slot.span } else { due.duty_of(slot.span) }
+  spans.without(slot.open, attendance.probably_worked(due.doubts, duty))
 }
 
 data Gap { shift: ShiftId, span: Span }
@@ -58,8 +65,9 @@ fn GapIndex.around(self, span: Span) -> [Gap] {
   @gaps[first..@gaps.partition_point(gap => gap.span.start < span.end)]
 }
 
-fn all_offers(week: Week) -> List<Offer> {
-  gaps = week.shift_ids().flat_map(shift => coverable(week, shift).map(span => Gap { shift, span }))
+fn all_offers(week: Week, takers: Takers) -> List<Offer> {
+  gaps = week.shift_ids()
+    .flat_map(shift => coverable(week, takers, shift).map(span => Gap { shift, span }))
   shortest = gaps.map(gap => least_cover(week.slots[gap.shift])).min() else return []
   var everywhere = GapIndex {}, by_post = Map<Text, GapIndex>()
   for gap in gaps.sorted_by(gap => gap.span.start) {
@@ -85,7 +93,7 @@ fn all_offers(week: Week) -> List<Offer> {
       }
     }
 
-    offers.append(shifts.keys().filter_map(shift => offer_of(week, id, shift)))
+    offers.append(shifts.keys().filter_map(shift => offer_of(week, takers, id, shift)))
   }
 
   offers
@@ -101,11 +109,11 @@ fn posts_beside(week: Week, person: Person, spare: Span) -> List<Text> {
     .map(credit => week.slots[credit.shift].post)
 }
 
-fn offer_of(week: Week, id: PersonId, shift: ShiftId) -> Offer? {
+fn offer_of(week: Week, takers: Takers, id: PersonId, shift: ShiftId) -> Offer? {
   person = week.people[id]
   slot = week.slots[shift]
   var minutes = 0, is_long_enough = false, is_handover = false
-  for span in coverable(week, shift) {
+  for span in coverable(week, takers, shift) {
     for spare in person.account.spare {
       if spare.overlap(span) == 0 { continue }
       minutes += spare.overlap(span)

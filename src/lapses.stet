@@ -45,14 +45,7 @@ pub fn find(matched: Matched, grace: Size) -> List<Lapse> {
     }
 
     person = week.people[id]
-    unknown = if id == slot.owner {
-      slot.unknown
-    } else {
-      attendance.possibly_worked(person.doubts, slot.span, slot.span, week.settings.longest)
-    }
-
-    prove attendance.marks_doubt(unknown, person.account.card, slot.span, week.settings.longest)
-    gaps = attendance.absences(slot.span, person.account.card.stretches, unknown)
+    gaps = attendance.absences(slot.span, person.account.card.stretches, matched.unknown(shift))
     for span in gaps {
       invariant every lapse in found { is_fair(lapse, matched) }
 

@@ -4,7 +4,7 @@ import ./attendance { is_in_doubt }
 import ./cover
 import ./input { Punch, Shift }
 import ./settings { Settings }
-import ./spans
+import ./spans { Span, depth }
 import ./swaps { Swap, are_sound }
 import ./week { PersonId, Slot, Week, have_punches, in_slot_order }
 
@@ -38,14 +38,14 @@ pub fn reconcile(roster: [Shift], punches: [Punch], settings: Settings) -> Match
   credit_owners(edit week, week.shift_ids().filter(id => not week.is_missed(id)))
 
   found = swaps.credit(edit week)
+  traded_to = takers(found, week)
   spec swapped = week
 
   // Someone who missed a shift may still have spilled into it from other work.
   credit_owners(edit week, week.shift_ids().filter(id => week.is_missed(id)))
-  cover.credit(edit week)
+  cover.credit(edit week, traded_to)
   prove week.follows(fresh)
   proof swaps.stay_sound(found, swapped, week)
-  traded_to = takers(found, week)
   Matched { week, swaps: found, traded_to }
 }
 
@@ -75,6 +75,21 @@ pub spec fn Matched.is_taker_in_doubt(self, shift: ShiftId, minute: Int) -> Bool
       @week.settings.longest,
       minute,
     )
+}
+
+// The parts of the shift that a missing punch of its owner's or its taker's leaves in doubt.
+pub fn Matched.unknown(self, shift: ShiftId) -> List<Span> {
+  require shift < @week.slots.size
+  claim every minute: Int {
+    if depth(@week.slots[shift].unknown, minute) > 0 or @is_taker_in_doubt(shift, minute) {
+      depth(result, minute) > 0
+    }
+  }
+
+  slot = @week.slots[shift]
+  taker = @traded_to.get(shift) else return slot.unknown
+  doubts = @week.people[taker].doubts
+  slot.unknown + attendance.possibly_worked(doubts, slot.span, slot.span, @week.settings.longest)
 }
 
 pub type Basis = own | swap | cover

@@ -67,17 +67,18 @@ pub fn survey(matched: Matched) -> List<Post> {
   }
 
   week = matched.week
-  posts = staffing_by_post(week)
+  unknown = List.filled_by(week.slots.size, id => matched.unknown(id))
+  posts = staffing_by_post(week, unknown)
   strays = week.people.flat_map(person => stray_punches(person))
   names = posts.keys().sorted()
   prove every slot in week.slots { names.has(slot.post) }
   names.map(name => judge(name, posts[name], strays))
 }
 
-spec fn has_slots(posts: Map<Text, Staffing>, slots: [Slot]) -> Bool {
-  (every slot in slots {
-    posts.get(slot.post) is some(staffing) and every minute: Int {
-      depth(slot.unknown, minute) <= depth(staffing.unknown, minute)
+spec fn has_slots(posts: Map<Text, Staffing>, slots: [Slot], unknown: [List<Span>]) -> Bool {
+  (every id, slot in slots {
+    id < unknown.size and posts.get(slot.post) is some(staffing) and every minute: Int {
+      depth(unknown[id], minute) <= depth(staffing.unknown, minute)
     }
   })
     and every name, staffing in posts {
@@ -87,8 +88,9 @@ spec fn has_slots(posts: Map<Text, Staffing>, slots: [Slot]) -> Bool {
     }
 }
 
-fn staffing_by_post(week: Week) -> Map<Text, Staffing> {
-  claim has_slots(result, week.slots)
+// `unknown` has the parts of each slot that are in doubt.
+fn staffing_by_post(week: Week, unknown: [List<Span>]) -> Map<Text, Staffing> {
+  claim has_slots(result, week.slots, unknown)
   claim every name, staffing in result {
     every minute: Int {
       (depth(staffing.manned, minute) > 0) == is_manned(week.people, week.slots, name, minute)
@@ -97,16 +99,16 @@ fn staffing_by_post(week: Week) -> Map<Text, Staffing> {
 
   var posts = Map<Text, Staffing>()
   for at, slot in week.slots {
-    invariant has_slots(posts, week.slots[..at])
+    invariant has_slots(posts, week.slots[..at], unknown)
     invariant every _, staffing in posts { staffing.manned.is_empty() }
 
     edit staffing = posts.get_or_insert(slot.post, Staffing {})
     staffing.due.push(slot.span)
-    staffing.unknown.extend(slot.unknown)
+    staffing.unknown.extend(unknown[at])
   }
 
   for id, person in week.people {
-    invariant has_slots(posts, week.slots)
+    invariant has_slots(posts, week.slots, unknown)
     invariant every name, staffing in posts {
       every minute: Int {
         (depth(staffing.manned, minute) > 0)
@@ -115,7 +117,7 @@ fn staffing_by_post(week: Week) -> Map<Text, Staffing> {
     }
 
     for at, credit in person.account.credits {
-      invariant has_slots(posts, week.slots)
+      invariant has_slots(posts, week.slots, unknown)
       invariant every name, staffing in posts {
         every minute: Int {
           (depth(staffing.manned, minute) > 0)

@@ -32,6 +32,11 @@ test "a stray punch may have been cover" {
   expect gaps(["ann gate 6-14", "bob desk 6-14"], ["bob 6"]) == ["desk 6-14?", "gate 6-14"]
 }
 
+test "one stray punch doesn't explain two days" {
+  roster: [Str] = ["ann gate 6-18", "bob gate 18-30", "ann gate 30-42", "bob gate 42-54"]
+  expect gaps(roster, ["zed 6"]) == ["gate 24-54", "gate 6-24?"]
+}
+
 test "a lone punch just before one's own shift isn't a stray" {
   expect gaps(["ann gate 6-14", "bob desk 6-14"], ["bob 5:50"]) == ["desk 6-14?", "gate 6-14"]
 }

@@ -1,4 +1,5 @@
-import ./examples { reconciled, show_span }
+import ./examples { reconciled, show_minute, show_span }
+import ./weeks { holds }
 
 // Unconfirmed time has a ? after it.
 fn gaps(roster: [Str], punches: [Str]) -> List<Text> {
@@ -44,4 +45,30 @@ test "a lone punch just before one's own shift isn't a stray" {
 test "a swapped shift isn't empty while its taker's punch is missing" {
   roster: [Str] = ["ann gate 14-22", "bob desk 22-24", "bob gate 54-62"]
   expect gaps(roster, ["bob 14 19 24", "ann 54 62"]) == ["desk 22-24?", "gate 19-22?"]
+}
+
+type ShiftHours = Int where 4 <= it <= 24
+type WeekMinute = Int where 0 <= it <= 144 * 60
+
+test "a stray punch leaves unconfirmed all that it could have covered, and nothing days away" (
+  hours: ShiftHours,
+  stray: WeekMinute,
+  other: WeekMinute,
+) {
+  lines = List.filled_by(6, at => "p{at} gate {at * hours}-{(at + 1) * hours}")
+  roster = lines.map(line => line[..])
+  post = survey(reconciled(roster, ["zed {show_minute(stray)}"]))[0]
+
+  // Nobody works longer than 18 hours, or than a shift and two hours at each end.
+  if (other - stray).abs() > max(18, hours + 4) * 60 {
+    expect not post.unconfirmed.any(span => holds(span, other))
+  }
+
+  // Whatever the missing punch turns out to be, what was called empty stays so.
+  for partner in [other, stray + hours * 60] {
+    mended = survey(reconciled(roster, ["zed {show_minute(stray)} {show_minute(partner)}"]))[0]
+    if stray <= (6 * hours + 2) * 60 {
+      expect spans.without(post.empty, mended.empty + mended.unconfirmed).is_empty()
+    }
+  }
 }

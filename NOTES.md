@@ -72,3 +72,5 @@ Reporting
   one-person post empty.
 - An unmanned post is unconfirmed, and not empty, while its shift is in doubt, or if somebody has an
   unpaired punch outside their own shifts within two hours of the gap that could have been cover.
+  Such a punch reaches as far as `--longest`, or the post's longest shift plus four hours if that's
+  more.

@@ -2,6 +2,7 @@
 import ./account { Credit }
 import ./attendance { Doubt, is_in_doubt }
 import ./matching { Matched }
+import ./settings { near }
 import ./spans { Span, depth }
 import ./week { Person, Slot, Week }
 
@@ -72,7 +73,7 @@ pub fn survey(matched: Matched) -> List<Post> {
   strays = week.people.flat_map(person => stray_punches(person))
   names = posts.keys().sorted()
   prove every slot in week.slots { names.has(slot.post) }
-  names.map(name => judge(name, posts[name], strays))
+  names.map(name => judge(name, posts[name], strays, week.settings.longest))
 }
 
 spec fn has_slots(posts: Map<Text, Staffing>, slots: [Slot], unknown: [List<Span>]) -> Bool {
@@ -141,7 +142,16 @@ fn stray_punches(person: Person) -> List<Doubt> {
   )
 }
 
-fn judge(name: Str, staffing: Staffing, strays: [Doubt]) -> Post {
+// The parts of the gap that a stretch of up to `reach` minutes from a nearby stray could have held.
+fn possible_cover(strays: [Doubt], gap: Span, reach: Int) -> List<Span> {
+  strays.filter(stray => stray.is_near(gap)).filter_map(stray => {
+    start = max(max(gap.start, stray.window.start), stray.punch.time - reach)
+    end = min(min(gap.end, stray.window.end), stray.punch.time + reach)
+    if start < end { Span { start, end } } else { none }
+  })
+}
+
+fn judge(name: Str, staffing: Staffing, strays: [Doubt], longest: Size) -> Post {
   claim result.name == name
 
   // The post is only called empty or unconfirmed when it was unmanned, and then it's just one.
@@ -158,7 +168,11 @@ fn judge(name: Str, staffing: Staffing, strays: [Doubt]) -> Post {
 
   unmanned = spans.without(spans.merged(staffing.due), spans.merged(staffing.manned))
   unexplained = spans.without(unmanned, staffing.unknown)
-  maybe_covered = unexplained.flat_map(gap => attendance.probably_worked(strays, gap))
+
+  // A stretch can be over `longest` if it matches a shift.
+  longest_shift = staffing.due.map(shift => shift.length()).max() else panic("a post has a shift")
+  reach = max(longest, longest_shift + 2 * near)
+  maybe_covered = unexplained.flat_map(gap => possible_cover(strays, gap, reach))
   empty = spans.without(unexplained, maybe_covered)
   Post {
     name,

@@ -36,6 +36,16 @@ test "every bad row is named" {
   ]
 }
 
+test "a line of spaces is a blank row, and extra columns may share a name" {
+  text = each("badge,time\n7,1970-01-01 01:05\n  \n", "badge,time,x,x\n7,1970-01-01 01:05,,\n")
+  expect punches(text, utc()) == [Punch { badge: "7", time: 65 }]
+}
+
+test "a short row doesn't hide the bad rows after it" {
+  expect roster_mistakes("badge,post,start,end\n1,Gate\n,Gate,2027-01-04 06:00,14:00\n")
+    == ["2: a row has a different number of cells than the header", "3: the badge is blank"]
+}
+
 test "a missing column is named" {
   expect roster_mistakes("badge,start,end\n1,2,3\n") == ["1: the header has no 'post' column"]
   expect punches("", utc()) fails BadFile { .. }

@@ -51,6 +51,39 @@ test "a missing column is named" {
   expect punches("", utc()) fails BadFile { .. }
 }
 
+test "a column that's read can't be there twice" {
+  extra = each("Start", "name,name")
+  expect roster_mistakes("\nbadge,post,start,end,{extra}\n")
+    == ["2: two columns have the same name"]
+}
+
+table Line     | cells: Str                        | is_bad: Bool {
+  good         | "1,Gate,2027-01-04 06:00,14:00"   | false
+  empty        | ""                                | false
+  spaces       | "  "                              | false
+  narrow_blank | ","                               | false
+  wide_blank   | ", ,,,,"                          | false
+  narrow       | "1,Gate"                          | true
+  wide         | "1,Gate,2027-01-04 06:00,14:00,x" | true
+  no_time      | "1,Gate,Monday,14:00"             | true
+}
+
+test "in any mix of rows, just the bad ones are named, or else just the good ones are read" (
+  lines: List<Line>,
+) {
+  top = each("", " ", ",,,")
+  text = "{top}\nbadge,post,start,end\n{lines.map(line => line.cells).join("\n")}"
+  var bad = List<Text>()
+  for at, line in lines {
+    if line.is_bad { bad.push("{at + 3}") }
+  }
+
+  expect roster_mistakes(text).map(mistake => "{mistake.cut(':').0}") == bad
+  if bad.is_empty() {
+    expect roster(text, utc()).size == lines.count(line => line is :good)
+  }
+}
+
 test "damaged input is read or refused, and never panics" (position: u16, new_byte: u8?) {
   var bytes = copy "badge,name,post,start,end\n1,\"A, B\",Gate,9999-12-31 22:00,23:00\n".bytes
   index = Int(position) % bytes.size

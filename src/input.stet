@@ -17,21 +17,30 @@ pub data BadFile { mistakes: List<Mistake> }
 
 type BadRow { message: Text }
 
+data Row { names: [Text], cells: [Text] } where names.size == cells.size
+
+fn Row.get(self, column: Str) -> Str? { @cells[try @names.find_where(name => name == column)] }
+
 // The columns are badge, post, start and end, and name if there is one.
 pub fn roster(text: Str, site: Zone) -> List<Shift> {
   var shifts = List<Shift>()
-  each_row(text, ["badge", "post", "start", "end"], row => shifts.push(read_shift(row, site)))
+  each_row(
+    text,
+    ["badge", "post", "start", "end"],
+    ["name"],
+    row => shifts.push(read_shift(row, site)),
+  )
   shifts
 }
 
 // The columns are badge and time.
 pub fn punches(text: Str, site: Zone) -> List<Punch> {
   var found = List<Punch>()
-  each_row(text, ["badge", "time"], row => found.push(read_punch(row, site)))
+  each_row(text, ["badge", "time"], [], row => found.push(read_punch(row, site)))
   found
 }
 
-fn read_shift(row: csv.Reader, site: Zone) -> Shift {
+fn read_shift(row: Row, site: Zone) -> Shift {
   badge = cell(row, "badge")
   post = cell(row, "post")
   start = time_cell(row, "start", site)
@@ -41,17 +50,17 @@ fn read_shift(row: csv.Reader, site: Zone) -> Shift {
   Shift { badge, name: unicode.trim(row.get("name") else ""), post, span: Span { start, end } }
 }
 
-fn read_punch(row: csv.Reader, site: Zone) -> Punch {
+fn read_punch(row: Row, site: Zone) -> Punch {
   Punch { badge: cell(row, "badge"), time: time_cell(row, "time", site) }
 }
 
-fn cell(row: csv.Reader, column: Str) -> Text {
+fn cell(row: Row, column: Str) -> Text {
   value = unicode.trim(row.get(column) else panic("each_row checked the header"))
   if value.is_empty() { fail BadRow { message: "the {column} is blank" } }
   value
 }
 
-fn time_cell(row: csv.Reader, column: Str, site: Zone) -> Minute {
+fn time_cell(row: Row, column: Str, site: Zone) -> Minute {
   text = cell(row, column)
   times.parse(text, site) catch e { fail bad_time(column, text, e) }
 }
@@ -60,22 +69,28 @@ fn bad_time(column: Str, text: Str, error: times.TimeError) -> BadRow {
   BadRow { message: "the {column} '{text}' {error.advice}" }
 }
 
-fn each_row(text: Str, columns: [Str], handle: fn(csv.Reader) fails BadRow) {
+fn each_row(text: Str, required: [Str], optional: [Str], handle: fn(Row) fails BadRow) {
   var mistakes = List<Mistake>()
   {
-    var reader = csv.named_reader(text, csv.guess_separator(text))
-    reader.rename_columns(name => unicode.trim(name).lower_ascii())
-    for column in columns {
-      if not reader.names.any(name => name == column) {
-        mistakes.push(Mistake { line: 1, message: "the header has no '{column}' column" })
-      }
+    var reader = csv.reader(text, csv.guess_separator(text))
+    var names = List<Text>()
+    if next_filled_row(edit reader) {
+      names = reader.row.map(name => unicode.trim(name).lower_ascii())
+    }
+
+    for message in header_problems(names, required, optional) {
+      mistakes.push(Mistake { line: reader.line, message })
     }
 
     has_columns = mistakes.is_empty()
-    while has_columns and reader.next() {
-      // Spreadsheets save their unused rows as bare separators.
-      if reader.row.all(value => value.is_blank()) { continue }
-      handle(reader) catch e {
+    while has_columns and next_filled_row(edit reader) {
+      {
+        if reader.row.size != names.size {
+          fail BadRow { message: "a row has a different number of cells than the header" }
+        }
+
+        handle(Row { names, cells: reader.row })
+      } catch e {
         mistakes.push(Mistake { line: reader.line, message: e.message })
       }
     }
@@ -84,4 +99,26 @@ fn each_row(text: Str, columns: [Str], handle: fn(csv.Reader) fails BadRow) {
   }
 
   if not mistakes.is_empty() { fail BadFile { mistakes } }
+}
+
+// Spreadsheets save their unused rows as bare separators.
+fn next_filled_row(edit reader: csv.Reader) -> Bool {
+  while reader.next() {
+    if not reader.row.all(value => value.is_blank()) { return true }
+  }
+
+  false
+}
+
+fn header_problems(names: [Text], required: [Str], optional: [Str]) -> List<Text> {
+  var problems = List<Text>()
+  for column in required {
+    if not names.any(name => name == column) {
+      problems.push("the header has no '{column}' column")
+    }
+  }
+
+  used = names.filter(name => required.has(name) or optional.has(name))
+  if Set.of(used).size < used.size { problems.push("two columns have the same name") }
+  problems
 }

@@ -46,6 +46,16 @@ test "a time that the clocks skip or repeat isn't guessed" {
   expect exact(parse(text, berlin()), berlin()) == text
 }
 
+test "an end that the clocks repeat can have the offset that it's asked for, and isn't guessed" {
+  expect shift("2027-10-30 22:00", "02:30") fails :ambiguous
+  expect shift("2027-10-30 22:00", "02:30+01:00").length() == 330
+  expect shift("2027-10-31 02:30+02:00", "02:15") fails :ambiguous
+}
+
+test "a time that was cut off in its minutes is refused" {
+  expect parse("2027-01-04 14:3", berlin()) fails :malformed
+}
+
 test "spans and durations read naturally" {
   expect friendly_span(shift("2027-01-04 22:00", "06:00"), berlin()) == "Mon 4 Jan 22:00-06:00"
   expect friendly_span(shift("2027-01-04 08:00", "08:00"), berlin())

@@ -30,7 +30,7 @@ Reading
 - Badges and posts are compared as written, apart from spaces around them, so 007 isn't 7. A badge
   goes by the name on its earliest named shift.
 - Seconds are dropped. A time may have a UTC offset, and needs one if the clocks show it twice. A
-  time that the clocks skip is refused.
+  time that the clocks skip is refused, and so is one without both digits of its minutes.
 - A shift whose end is the same time of day as its start lasts until the next day.
 - The two files are taken to cover the same period. The report's heading shows what each covers.
 

@@ -22,28 +22,44 @@ fn only_minute(found: zone.LocalResult) -> Minute {
   }
 }
 
-// Reads a date and time, and drops any seconds.
-pub fn parse(text: Str, site: Zone) -> Minute {
-  // ISO 8601 reads a date alone as midnight, which would be an invented time.
-  if not text.has(':') { fail TimeError.malformed }
+fn date_and_time(text: Str) -> zone.ParsedTime? {
+  // Otherwise a date alone would read as midnight, and what's left of 14:35 in a file that was cut
+  // short as 14:03. Either would be an invented time.
+  minutes = try text.cut(':').1
+  if minutes.size < 2 or not minutes[1].is_digit() { return none }
 
   // Spreadsheets drop the hour's leading zero.
-  parsed = zone.parse_iso8601(text)
+  zone.parse_iso8601(text)
     else zone.parse("%F %R", text)
     else zone.parse("%F %T", text)
-    else fail TimeError.malformed
+    else zone.parse("%F %R %z", text)
+    else zone.parse("%F %T %z", text)
+}
+
+// Reads a date and time, and drops any seconds.
+pub fn parse(text: Str, site: Zone) -> Minute {
+  parsed = date_and_time(text) else fail TimeError.malformed
   only_minute(parsed.moment_in(site))
 }
 
 // Reads the end of a shift. A time with no date means the first such time after the start.
 pub fn parse_end(text: Str, start: Minute, site: Zone) -> Minute {
-  clock = if text == "24:00" { "00:00" } else { text }
-  parsed = zone.parse("%R", clock) else zone.parse("%T", clock) else return parse(text, site)
-  wall = parsed.local_time().time
   began = site.to_local(to_moment(start))
-  is_same_day = (wall.hour, wall.minute) > (began.time.hour, began.time.minute)
+  same_day = date_and_time("{began.date} {text}") else return parse(text, site)
+
+  // With an offset, the time comes round every 24 hours, whatever the site's clocks do.
+  if same_day.offset is not none {
+    return start + 1 + (only_minute(same_day.moment_in(site)) - start - 1).floor_mod(24 * 60)
+  }
+
+  wall = same_day.local_time().time
+  is_same_day = match same_day.moment_in(site) {
+    :unique(last) | :ambiguous(_, last) => to_minute(last) > start
+    :skipped(_, _) => (wall.hour, wall.minute) > (began.time.hour, began.time.minute)
+  }
+
   date = began.date.plus_days(if is_same_day { 0 } else { 1 }) else fail TimeError.malformed
-  only_minute(site.to_moment(zone.LocalTime { date, time: wall }))
+  parse("{date} {text}", site)
 }
 
 // Adds the offset from UTC to a time that the site's clocks show twice.

@@ -143,7 +143,7 @@ fn candidates(week: Week) -> List<Swap> {
     traded(week, swap.first, swap.second) and traded(week, swap.second, swap.first)
   }
 
-  missed = week.shift_ids().filter(id => week.is_missed(id))
+  missed = possibly_traded(week)
   var found = List<Swap>()
   for at, first in missed {
     for second in missed[at + 1..] {
@@ -154,6 +154,17 @@ fn candidates(week: Week) -> List<Swap> {
   }
 
   found
+}
+
+// The missed shifts whose owners have spare time for most of a missed shift. There are few enough
+// to try in pairs, even if the clock's export stops early.
+fn possibly_traded(week: Week) -> List<ShiftId> {
+  claim every id in result { id < week.slots.size and week.is_missed(id) }
+
+  missed = week.shift_ids().filter(id => week.is_missed(id))
+  hours = Set.of(missed.map(id => week.slots[id].span)).keys()
+  stood_in = week.people.map(person => hours.any(span => fills_most(person.account.spare, span)))
+  missed.filter(id => stood_in[week.slots[id].owner])
 }
 
 // Whether the owner of one shift has spare time for most of somebody else's.

@@ -71,8 +71,8 @@ printing. "In doubt" has the meaning in NOTES.md, and is judged from the person'
   own, no stretch of theirs lies mostly inside it, and none of it is in doubt. No shift is in two
   swaps.
 - A missed shift, lateness, early leaving or time away is only held against the person who was due,
-  and none of its minutes is in doubt. Apart from a missed shift, they were off the clock for all of
-  it.
+  and none of its minutes is in doubt. They were off the clock for all of it, or for over three
+  quarters of a missed shift.
 - A post's empty and unconfirmed minutes together are exactly those when somebody was due there and
   nobody was credited there. It's never called empty while one of its shifts is in doubt.
 

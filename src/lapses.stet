@@ -3,7 +3,7 @@ import ./account { ShiftId }
 import ./attendance { is_in_doubt }
 import ./matching { Matched }
 import ./settings { longest_break }
-import ./spans { Span, depth }
+import ./spans { Span, depth, minutes_held }
 import ./week { PersonId }
 
 pub type Kind = missed | late | left_early | away
@@ -11,8 +11,8 @@ pub type Kind = missed | late | left_early | away
 // `span` is the time for which the person wasn't there, or the whole of a missed shift.
 pub data Lapse { person: PersonId, shift: ShiftId, kind: Kind, span: Span }
 
-// The person was due at the shift, and their card leaves none of the lapse in doubt. Unless the
-// shift was missed, they weren't on the clock for any of it.
+// The person was due at the shift, and their card leaves none of the lapse in doubt. They weren't
+// on the clock for any of it, or if the shift was missed, for as much as a quarter.
 spec fn is_fair(lapse: Lapse, matched: Matched) -> Bool {
   week = matched.week
   if lapse.shift >= week.slots.size or lapse.person >= week.people.size { return false }
@@ -21,6 +21,10 @@ spec fn is_fair(lapse: Lapse, matched: Matched) -> Bool {
 
   shift = week.slots[lapse.shift].span
   card = week.people[lapse.person].account.card
+  if lapse.kind is :missed and minutes_held(card.stretches, shift) * 4 >= shift.end - shift.start {
+    return false
+  }
+
   every minute in lapse.span.start..lapse.span.end {
     shift.has(minute)
       and not is_in_doubt(card, shift, week.settings.longest, minute)
@@ -40,6 +44,8 @@ pub fn find(matched: Matched, grace: Size) -> List<Lapse> {
     id = matched.traded_to.get(shift) else slot.owner
     if id == slot.owner and week.is_missed(shift) {
       prove every minute: Int { depth(slot.unknown, minute) == 0 }
+      spec worked = week.people[id].account.card.stretches
+      proof spans.totals_count_minutes(worked, worked, slot.span)
       found.push(Lapse { person: id, shift, kind: :missed, span: slot.span })
       continue
     }

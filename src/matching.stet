@@ -1,7 +1,7 @@
 // Matches stretches of work to shifts, from the surest matches to the least sure.
 import ./account { ShiftId }
 import ./attendance { is_in_doubt }
-import ./cover
+import ./cover { Takers }
 import ./input { Punch, Shift }
 import ./settings { Settings }
 import ./spans { Span, depth }
@@ -12,13 +12,13 @@ import ./week { PersonId, Slot, Week, have_punches, in_slot_order }
 pub type Matched {
   pub readonly week: Week,
   pub readonly swaps: List<Swap>,
-  pub readonly traded_to: Map<ShiftId, PersonId>,
+  pub readonly traded_to: Takers,
 }
   claim are_sound(@swaps, @week)
   claim are_takers(@traded_to, @swaps, @week.slots)
 
 // Each shift in a swap went to the owner of the other one, and no other shift went to anybody.
-spec fn are_takers(traded_to: Map<ShiftId, PersonId>, swaps: [Swap], slots: [Slot]) -> Bool {
+spec fn are_takers(traded_to: Takers, swaps: [Swap], slots: [Slot]) -> Bool {
   (every shift, _ in traded_to { swaps.any(swap => swap.has(shift)) }) and every swap in swaps {
     swap.first < slots.size
       and swap.second < slots.size
@@ -49,7 +49,7 @@ pub fn reconcile(roster: [Shift], punches: [Punch], settings: Settings) -> Match
   Matched { week, swaps: found, traded_to }
 }
 
-fn takers(found: [Swap], week: Week) -> Map<ShiftId, PersonId> {
+fn takers(found: [Swap], week: Week) -> Takers {
   proved require are_sound(found, week)
   claim are_takers(result, found, week.slots)
 

@@ -64,7 +64,8 @@ test "a stray punch leaves unconfirmed all that it could have covered, and nothi
     expect not post.unconfirmed.any(span => holds(span, other))
   }
 
-  // Whatever the missing punch turns out to be, what was called empty stays so.
+  // Whatever the missing punch turns out to be, what was called empty stays so. That's only
+  // promised for a stray within two hours of the gap.
   for partner in [other, stray + hours * 60] {
     mended = survey(reconciled(roster, ["zed {show_minute(stray)} {show_minute(partner)}"]))[0]
     if stray <= (6 * hours + 2) * 60 {

@@ -1,14 +1,22 @@
 # Notes
 
 ## Open questions about the spec
-Should a lone punch leave more in doubt? Rule 6 goes by the limits under Pairing, so a person can
-still be blamed for time that they really worked, though the punch is flagged. A wider doubt would
-also hide real lateness, so the limits are as they were. There are two kinds of case:
-- The lone punch is over two hours outside the shift. With a shift of 06:00-14:00, somebody who
-  comes at 03:00, forgets to punch out for lunch, is back at 11:00 and leaves at 16:30 is "5h late".
-- The wrong punch is flagged, since doubt stops at the next punch. With a shift of 08:00-16:00,
-  somebody who forgets their entry, is out from 12:00 to 13:30 and leaves at 14:00 is "4h late".
-  This mostly happens beside a traded shift, and README.md says how often.
+1. Should pairing look at two people together? If a day and a night worker on 12-hour shifts trade
+   two days in a row and forget nothing, no swap is found. Each gets two flags, and their rest is
+   paid as their own shift. One person's punches alone look just like an export that starts and ends
+   in mid-shift, and the spec pairs each person before matching. For now, put such a trade on the
+   roster.
+2. Should one lone punch put its whole shift in doubt? Doubt stops at the next punch, so if the
+   wrong punch is flagged, somebody can be blamed for time that they worked. With a shift of
+   08:00-16:00, somebody who forgets their entry, is out from 12:00 to 13:30 and leaves at 14:00 is
+   "4h late". It happens beside a traded shift, or where an hour's work or less lies beside a longer
+   break. Doubting it all would hide real lateness until the punch is added.
+3. Is `--longest` the right reach for doubt? It hides lateness for the second half of a split shift
+   while the first half's exit is missing. Yet a lone punch three hours before a 24-hour shift
+   leaves that shift "missed".
+4. Should a second tap where two of one's shifts meet be flagged if nothing follows it? With
+   06:00-14:00 and 14:00-22:00, punches at 06:00, 14:00 and 14:01 read as a double tap and a missed
+   shift, with no flag. They may be an entry and a forgotten exit.
 
 ## Rules that always hold
 1. A missing punch is flagged, and never replaced with an invented time: every stretch of work
@@ -38,6 +46,8 @@ Pairing
 - The double-tap time runs from the first tap of a group, which is the one that counts. Where
   README.md lets a later tap start a new stretch, it's the second, and only if that reads better.
 - An entry is only paired with the next punch that isn't a double tap, so breaks aren't work.
+- Off the roster, where either of two stretches could be the work, the shorter is paid, unless it's
+  short enough to be a lunch. So a swap may show as cover until a missing punch is added.
 - A stretch over `--longest` is believed if it's within the person's own back-to-back shifts, or
   matches both ends of anybody's shift, give or take two hours.
 - An unpaired punch is called an entry or an exit only if it's the closest to that end of the

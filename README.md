@@ -74,10 +74,12 @@ printing. "In doubt" has the meaning in NOTES.md, and is judged from the person'
   and none of its minutes is in doubt. They were off the clock for all of it, or for over three
   quarters of a missed shift.
 - A post's empty and unconfirmed minutes together are exactly those when somebody was due there and
-  nobody was credited there. It's never called empty while one of its shifts is in doubt.
+  nobody was credited there. It's never called empty while one of its shifts is in doubt, by the
+  card of its owner or of whoever took it in a swap.
 
 These hold whichever pairing is chosen, so they don't say that the pairing is the true one. Nor do
-they say that any swap, cover or lapse is found.
+they say that any swap, cover or lapse is found, or that a post is ever called empty in place of
+unconfirmed.
 
 ## What's only tested
 - Reading the files and the options, time zones, and all that's printed. src/printed.tests compares
@@ -86,8 +88,10 @@ they say that any swap, cover or lapse is found.
 - That every lapse over the grace is listed, under the right kind, and that no more time is excused
   than NOTES.md says. src/doubt.tests compares them with a minute-by-minute model.
 - Which pairing is chosen, and so that a forgotten punch is flagged. Also which shift a minute goes
-  to, that real swaps are found, that nobody covers time in doubt near the owner's lone punch, and
-  which lone punches make somebody else's post unconfirmed.
+  to, that real swaps are found, that nobody covers time in doubt near a lone punch of the person
+  who was due, and which lone punches make somebody else's post unconfirmed, and for how long.
+- That fully punched eight-hour shifts are read as they were worked, with up to three hours of
+  overtime at each end and a break of up to two.
 - That each person's pairing is given their own shifts, that a double tap away from those shifts'
   ends changes only the heading, and that a second tap near them can start a stretch.
 - That back-to-back shifts count as one for the two hours that a lone punch reaches. The proofs take
@@ -104,6 +108,8 @@ they say that any swap, cover or lapse is found.
     lapse that didn't happen.
   - Two forgotten punches close together can cancel out with no flag, so a shift that has two isn't
     scored.
+- That an export which stops early doesn't slow the run. Files whose badges don't match do: the time
+  then grows with the square of the number of people, to about 7 s for 2,000 over a fortnight.
 
 That the chosen entries and exits take turns, and that each shift lies within its owner's joined
 shifts, is checked on every run.

@@ -284,3 +284,67 @@ test "badges are listed by number, under the name on their earliest named shift"
     expect run_day(shifts, ["10 06:00", "9 06:00"], "--timesheet") == expected
   })
 }
+
+const double_shift: [Str] = [
+  "101,Ann,Gate,2027-01-04 06:00,14:00",
+  "101,Ann,Desk,2027-01-04 14:00,22:00",
+]
+
+test "a forgotten exit in a double shift is flagged" with scenarios {
+  expected = """
+    Roster:  2 shifts, 2027-01-04 06:00 to 2027-01-04 22:00
+    Clock:   3 punches, 2027-01-04 06:00 to 2027-01-04 14:01
+    Ignored: 0 double taps
+
+    Missing punches
+      Mon 4 Jan 14:01  Ann (101)  punched once, in or out
+
+    Empty posts
+      Mon 4 Jan 14:00-22:00  Desk  8h 00m  unconfirmed: a punch is missing
+
+    Totals by post
+            Empty  Unconfirmed
+      Desk      -       8h 00m
+      Gate      -            -
+
+    Totals by person
+                 Rostered  Worked  Own shifts  Others'  Unscheduled
+      Ann (101)   16h 00m  8h 00m      8h 00m        -            -  1 punch missing
+
+    """
+  with_tool(() => {
+    expect run_day(double_shift, ["101 06:00 14:00 14:01"]) == expected
+  })
+}
+
+test "a forgotten exit in a double shift doesn't get the break paid" with scenarios {
+  expected = timesheet_of([
+    "101,Ann,own,2027-01-04 06:00,2027-01-04 14:00,480,Gate,101,",
+    "101,Ann,own,2027-01-04 14:01,2027-01-04 18:00,239,Desk,101,",
+    "101,Ann,missing entry or exit,,,,,,2027-01-04 18:30",
+  ])
+  with_tool(() => {
+    expect run_day(double_shift, ["101 06:00 14:00 14:01 18:00 18:30"], "--timesheet") == expected
+  })
+}
+
+test "a forgotten entry in a double shift is flagged, and a third tap is ignored" with scenarios {
+  expected = timesheet_of([
+    "101,Ann,missing entry or exit,,,,,,2027-01-04 14:00",
+    "101,Ann,own,2027-01-04 14:01,2027-01-04 22:00,479,Desk,101,",
+  ])
+  with_tool(() => {
+    expect run_day(double_shift, ["101 14:00 14:01 14:02 22:00"], "--timesheet") == expected
+  })
+}
+
+test "a second tap is ignored near another punch, or with no second shift" with scenarios {
+  shifts = double_shift + ["102,Bob,Dock,2027-01-04 06:00,14:00"]
+  taps = ["101 06:00 14:00 14:01 15:00 22:00", "102 06:00 14:00 14:01"]
+  expected = timesheet_of([
+    "101,Ann,own,2027-01-04 06:00,2027-01-04 14:00,480,Gate,101,",
+    "101,Ann,own,2027-01-04 15:00,2027-01-04 22:00,420,Desk,101,",
+    "102,Bob,own,2027-01-04 06:00,2027-01-04 14:00,480,Dock,102,",
+  ])
+  with_tool(() => { expect run_day(shifts, taps, "--timesheet") == expected })
+}

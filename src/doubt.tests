@@ -213,3 +213,20 @@ test "forgetting one punch makes up no lapse, wherever in the shift the break wa
     }
   }
 }
+
+test "forgetting one punch of a double shift is flagged, and makes up no lapse" {
+  out = examples.minute(each("13:30", "13:58", "14", "14:30"))
+  back = out + each(0, 1, 5)
+  times = examples.minutes(each("6", "6 10 10:30"))
+    + [out, back]
+    + examples.minutes(each("22", "18 18:30 22"))
+  really = times.chunks(2).map(pair => Span { start: pair[0], end: pair[1] })
+  roster = examples.span_list("6-14 14-22").map(span => gate_shift("ann", span))
+  for forgotten in 0..times.size {
+    made = times[..forgotten] + times[forgotten + 1..]
+    matched = Files { roster, punches: made.map(time => Punch { badge: "ann", time }) }.matched()
+    card = matched.week.people[0].account.card
+    expect card.unpaired.size == 1 and card.double_taps.is_empty()
+    expect not lapses.find(matched, 0).any(lapse => spans.total_within(really, lapse.span) > 0)
+  }
+}

@@ -61,6 +61,36 @@ test "the edge of a shift reaches 30 minutes each way, measured to the first tap
   expect card.stretches.any(stretch => stretch.start == first + 5) == (offset.abs() == 30)
 }
 
+test "a second tap counts just where two shifts meet, with no other punch within the hour" {
+  (roster, do_shifts_meet) = each(
+    ("6-14 14-22", true),
+    ("6-14 8-20 14-22", true),
+    ("6-14 14:01-22", false),
+    ("6-14:01 14-22", false),
+    ("6-14", false),
+  )
+  offset = each(-31, -30, 0, 30, 31)
+  first = 14 * 60 + offset
+  second = first + each(0, 1, 5)
+  third = each(List<Minute>(), [first + 5])
+  is_entry_forgotten = each(false, true)
+  distance = each(60, 61, 480)
+
+  // The nearest other punch may itself be a double tap.
+  others: List<Minute> = if is_entry_forgotten {
+    [first + distance]
+  } else {
+    [first - distance - each(0, 2), first - distance]
+  }
+
+  shifts = span_list(roster)
+  expected = Expected { shifts, duties: spans.merged(shifts), long_shifts: [] }
+  card = pair((others + [first, second] + third).sorted(), expected, Settings {})
+  counts = do_shifts_meet and offset.abs() <= 30 and distance > 60
+  expect card.double_taps.filter(tap => tap >= first)
+    == if counts { third } else { [second] + third }
+}
+
 test "a forgotten punch doesn't spoil the days after it" {
   expect reading("14-22 30-38", "14 30 38") == "30-38 14-?"
   expect reading("14-22 30-38", "22 30 38") == "30-38 ?-22"

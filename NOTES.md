@@ -14,9 +14,9 @@
 3. Is `--longest` the right reach for doubt? It hides lateness for the second half of a split shift
    while the first half's exit is missing. Yet a lone punch three hours before a 24-hour shift
    leaves that shift "missed".
-4. Should a second tap where two of one's shifts meet be flagged if nothing follows it? With
-   06:00-14:00 and 14:00-22:00, punches at 06:00, 14:00 and 14:01 read as a double tap and a missed
-   shift, with no flag. They may be an entry and a forgotten exit.
+4. May the two taps between back-to-back shifts be paired with each other? With 06:00-14:00 and
+   14:00-22:00, and only 14:00 and 14:01 punched, "like any other punch" would pay one minute, flag
+   nothing and list a missed shift. That breaks rules 1 and 6, so both taps are flagged.
 
 ## Rules that always hold
 1. A missing punch is flagged, and never replaced with an invented time: every stretch of work
@@ -44,7 +44,8 @@ Reading
 
 Pairing
 - The double-tap time runs from the first tap of a group, which is the one that counts. Where
-  README.md lets a later tap start a new stretch, it's the second, and only if that reads better.
+  README.md lets a later tap start a new stretch, it's the second, and only if that reads better or
+  it always counts, as in a double shift. It never ends a stretch.
 - An entry is only paired with the next punch that isn't a double tap, so breaks aren't work.
 - Off the roster, where either of two stretches could be the work, the shorter is paid, unless it's
   short enough to be a lunch. So a swap may show as cover until a missing punch is added.

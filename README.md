@@ -49,8 +49,15 @@ before or after the start or end of one of that person's own shifts, including w
 meet. Anywhere else it's a double tap: in the middle of a shift, off the roster, and for a badge
 with no shifts. The report's heading counts it, and nothing else changes.
 
-That rule has two limits:
+In a double shift, a group's second tap is always a punch of its own, to be paired or flagged, even
+in the same minute as the first. That's when the first tap is at most 30 minutes from a time when
+one of the person's own shifts ends and another starts, and they have no punch outside the group at
+most 60 minutes before or after it. Third and later taps are still double taps.
+
+These rules have three limits:
 - Near a shift's ends, a double tap beside a lone punch can still read as work.
+- Where two shifts meet, a real double tap gets a false flag. It goes when you remove that tap from
+  the punches.
 - Elsewhere, a real break within the double-tap time reads as one punch.
 
 ## What's proved
@@ -93,7 +100,8 @@ unconfirmed.
 - That fully punched eight-hour shifts are read as they were worked, with up to three hours of
   overtime at each end and a break of up to two.
 - That each person's pairing is given their own shifts, that a double tap away from those shifts'
-  ends changes only the heading, and that a second tap near them can start a stretch.
+  ends changes only the heading, that a second tap near them can start a stretch, and that it counts
+  in a double shift.
 - That back-to-back shifts count as one for the two hours that a lone punch reaches. The proofs take
   each shift by itself.
 - How good the guesses are. test/large_site.py makes up a fortnight for 2,000 people, which takes

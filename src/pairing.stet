@@ -55,8 +55,12 @@ const edge_margin = 30
 // the first tap is this close to the start or the end of one of the person's own shifts.
 const reentry_margin = 30
 
-// A punch and the double taps that follow it. `first` is its index among the punches.
-data Burst { first: Size, size: Size, time: Minute }
+// Where two of those shifts meet, it's always believed, unless another punch is this close.
+const changeover_quiet = 60
+
+// A punch and the double taps that follow it. `first` is its index among the punches. It's a second
+// tap if it was split from the burst before, at a changeover between two shifts.
+data Burst { first: Size, size: Size, time: Minute, is_second_tap: Bool = false }
 
 // How to read a burst that no earlier punch is paired with. A stretch ends at the next burst, whose
 // second tap may begin another, as when someone clocks out of one shift and into the next.
@@ -118,7 +122,8 @@ fn cheapest_roles(punches: [Minute], expected: Expected, settings: Settings) -> 
     }
   }
 
-  bursts = group_taps(punches, settings.double_tap)
+  groups = group_taps(punches, settings.double_tap)
+  bursts = split_changeovers(groups, punches, expected.shifts)
   plans = plan(punches, bursts, expected, settings)
   var roles = List.filled(punches.size, Role.double_tap), at = 0, is_reentry = false
   while at < bursts.size {
@@ -128,15 +133,17 @@ fn cheapest_roles(punches: [Minute], expected: Expected, settings: Settings) -> 
 
     invariant every tap, role in roles {
       if role is :exit {
-        any each in bursts { tap == each.first }
+        any group in groups { tap == group.first }
       }
     }
 
     invariant every tap, role in roles {
-      role is :double_tap or any each in bursts {
-        tap == each.first or (tap == each.first + 1 and is_at_edge(each.time, expected.shifts))
+      role is :double_tap or any group in groups {
+        tap == group.first or (tap == group.first + 1 and is_at_edge(group.time, expected.shifts))
       }
     }
+
+    invariant if is_reentry { not bursts[at].is_second_tap }
 
     burst = bursts[at]
     chosen = (if is_reentry { plans.reentry[at] } else { plans.fresh[at] })
@@ -191,6 +198,48 @@ fn group_taps(punches: [Minute], window: Size) -> List<Burst> {
   bursts
 }
 
+// Makes a punch of its own of each second tap that's for going from one shift into the next.
+fn split_changeovers(groups: [Burst], punches: [Minute], shifts: [Span]) -> List<Burst> {
+  claim every group in groups {
+    any burst in result { burst.first == group.first }
+  }
+
+  claim every burst in result {
+    any group in groups {
+      if burst.is_second_tap {
+        burst.first == group.first + 1 and is_at_edge(group.time, shifts)
+      } else {
+        burst.first == group.first and burst.time == group.time
+      }
+    }
+  }
+
+  var bursts = List<Burst>()
+  for group in groups {
+    Burst { first, size, time, .. } = group
+    if group.is_changeover(punches, shifts) {
+      again = punches[first + 1]
+      bursts.push(Burst { first, size: 1, time })
+      bursts.push(Burst { first: first + 1, size: size - 1, time: again, is_second_tap: true })
+    } else {
+      bursts.push(Burst { first, size, time })
+    }
+  }
+
+  bursts
+}
+
+fn Burst.is_changeover(self, punches: [Minute], shifts: [Span]) -> Bool {
+  after = @first + @size
+  @size > 1
+    and (@first == 0 or @time - punches[@first - 1] > changeover_quiet)
+    and (after == punches.size or punches[after] - @time > changeover_quiet)
+    and shifts.any(
+      shift => distance(@time, shift.end) <= reentry_margin
+        and shifts.any(next => next.start == shift.end)
+    )
+}
+
 // Whether the burst has a second tap that may start a stretch.
 fn Burst.may_reenter(self, shifts: [Span]) -> Bool {
   @size > 1 and shifts.any(shift => distance_to_edge(@time, shift) <= reentry_margin)
@@ -201,9 +250,17 @@ fn Burst.may_reenter(self, shifts: [Span]) -> Bool {
 data Plans { fresh: List<Plan?>, reentry: List<Plan?> }
 
 fn plan(punches: [Minute], bursts: [Burst], expected: Expected, settings: Settings) -> Plans {
-  claim result.reentry.size == bursts.size
+  claim result.fresh.size == bursts.size and result.reentry.size == bursts.size
   claim every at, burst in bursts {
     if result.reentry[at] is not none { is_at_edge(burst.time, expected.shifts) }
+  }
+
+  // No stretch ends at a second tap.
+  claim every at in 1..bursts.size {
+    if bursts[at].is_second_tap {
+      result.reentry[at - 1] is none
+        and if result.fresh[at - 1] is some(chosen) { chosen.move is :leave_unpaired }
+    }
   }
 
   places = List.filled_by(bursts.size, at => place_of(bursts, at, expected.duties))
@@ -215,7 +272,10 @@ fn plan(punches: [Minute], bursts: [Burst], expected: Expected, settings: Settin
 
   for at, burst in reverse bursts {
     var best = Plan { move: :leave_unpaired, cost: places[at].alone + plans.cost_from(at + 1) }
-    if at + 1 < bursts.size {
+
+    // The two taps of a changeover aren't a stretch, which would hide that both ends were
+    // forgotten.
+    if at + 1 < bursts.size and not bursts[at + 1].is_second_tap {
       onward = plans.after_exit(at + 1)
       rest = places[at].as_entry + places[at + 1].as_exit + onward.cost
       end = bursts[at + 1].time

@@ -51,6 +51,12 @@ test "anywhere else it's a double tap" {
   expect reading("", "6 14 14:01 22", long_shifts: "2-14 14-26") == "6-14 22?"
 }
 
+test "the two taps between back-to-back shifts aren't paired with each other" {
+  expect reading("6-14 14-22", "14 14:01") == "14? 14:01?"
+  expect reading("6-14 14-22", "14 14") == "14? 14?"
+  expect reading("6-14 14-22", "10 10:30 14 14:01 18 18:30") == "10:30-14 14:01-18 10? 18:30?"
+}
+
 test "the edge of a shift reaches 30 minutes each way, measured to the first tap" {
   edge = minutes("10 18")[each(0, 1)]
   offset = each(-31, -30, 30, 31)
@@ -197,9 +203,32 @@ test "off the roster, half a day beside a lunch is paid, and the lunch isn't" (
   expect card.stretches == [Span { start: 0, end: work }]
 }
 
+// The groups of taps, where a second tap between two shifts is one of its own.
+fn model_bursts(punches: [Minute], shifts: [Span]) -> List<Burst> {
+  meetings = shifts.map(shift => shift.start).filter(time => shifts.any(shift => shift.end == time))
+  var bursts = List<Burst>()
+  for group in group_taps(punches, 5) {
+    is_alone = punches.count(time => (time - group.time).abs() <= 60) == group.size
+    if group.size > 1 and is_alone and meetings.any(time => (time - group.time).abs() <= 30) {
+      for tap in group.first..group.first + 2 {
+        bursts.push(Burst {
+          first: tap,
+          size: 1,
+          time: punches[tap],
+          is_second_tap: tap > group.first,
+        })
+      }
+    } else {
+      bursts.push(group)
+    }
+  }
+
+  bursts
+}
+
 // The cost of the cheapest reading from this burst on, found by trying them all.
 fn least_cost(punches: [Minute], at: Size, is_reentry: Bool, expected: Expected) -> Int? {
-  bursts = group_taps(punches, 5)
+  bursts = model_bursts(punches, expected.shifts)
   if at >= bursts.size { return 0 }
   edges = expected.shifts.flat_map(shift => [shift.start, shift.end])
   is_by_edge = edges.any(edge => edge - 30 <= bursts[at].time <= edge + 30)
@@ -210,7 +239,7 @@ fn least_cost(punches: [Minute], at: Size, is_reentry: Bool, expected: Expected)
     costs.push(place.alone + rest)
   }
 
-  if at + 1 < bursts.size {
+  if at + 1 < bursts.size and not bursts[at + 1].is_second_tap {
     start = punches[bursts[at].first + (if is_reentry { 1 } else { 0 })]
     if stretch_cost(Span { start, end: bursts[at + 1].time }, expected, Settings {}) is some(cost) {
       ends = place.as_entry + place_of(bursts, at + 1, expected.duties).as_exit
@@ -227,7 +256,7 @@ fn least_cost(punches: [Minute], at: Size, is_reentry: Bool, expected: Expected)
 }
 
 fn cost_of_card(card: Timecard, punches: [Minute], expected: Expected) -> Int {
-  bursts = group_taps(punches, 5)
+  bursts = model_bursts(punches, expected.shifts)
   var cost = 0
   for punch in card.unpaired { cost += place_at(bursts, punch.time, expected).alone }
   for stretch in card.stretches {

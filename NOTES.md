@@ -6,15 +6,7 @@
    paid as their own shift. One person's punches alone look just like an export that starts and ends
    in mid-shift, and the spec pairs each person before matching. For now, put such a trade on the
    roster.
-2. Should one lone punch put its whole shift in doubt? Doubt stops at the next punch, so if the
-   wrong punch is flagged, somebody can be blamed for time that they worked. With a shift of
-   08:00-16:00, somebody who forgets their entry, is out from 12:00 to 13:30 and leaves at 14:00 is
-   "4h late". It happens beside a traded shift, or where an hour's work or less lies beside a longer
-   break. Doubting it all would hide real lateness until the punch is added.
-3. Is `--longest` the right reach for doubt? It hides lateness for the second half of a split shift
-   while the first half's exit is missing. Yet a lone punch three hours before a 24-hour shift
-   leaves that shift "missed".
-4. May the two taps between back-to-back shifts be paired with each other? With 06:00-14:00 and
+2. May the two taps between back-to-back shifts be paired with each other? With 06:00-14:00 and
    14:00-22:00, and only 14:00 and 14:01 punched, "like any other punch" would pay one minute, flag
    nothing and list a missed shift. That breaks rules 1 and 6, so both taps are flagged.
 

@@ -40,7 +40,11 @@ unreadable file, and 3 if the output couldn't be written.
 
 The clock doesn't say who was coming or going, or where they worked, so pairings, swaps and cover
 are best guesses. An unpaired punch earns no minutes, and the stretches next to it are the likeliest
-to be wrong. Find out the real time, add it to the punches, and run the command again.
+to be wrong. A lapse beside a flagged punch can be false until the missing time is added. So find
+out the real time, add it to the punches, and run the command again.
+
+`--longest` is also how far a flagged punch leaves a shift in doubt. That can hide lateness later on
+the day of a flagged punch. A site with 24-hour shifts should raise it.
 
 ## Double taps
 The clock can't tell a double tap from going out and straight back in. So a tap within the

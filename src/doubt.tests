@@ -201,7 +201,7 @@ test "forgetting one punch makes up no lapse, wherever in the shift the break wa
       matched = day_of_ann(shift, false, made)
       expect matched.week.people[0].account.card.unpaired.size == 1
 
-      // An hour's work or less beside a longer break is itself taken for the break (NOTES.md).
+      // An hour's work or less beside a longer break is itself taken for the break.
       var expected = List<Span>()
       if length > 60 and forgotten == shift.end and out - shift.start <= 60 {
         expected.push(Span { start: out + length, end: shift.end })

@@ -1,4 +1,7 @@
 import ./examples { credits, reconciled }
+import ./input { Punch, Shift }
+import ./settings { Settings }
+import ./weeks { Files, Place, Slip }
 
 fn swapped(roster: [Str], punches: [Str]) -> List<Text> {
   matched = reconciled(roster, punches)
@@ -50,4 +53,76 @@ test "two swaps at the same hours stay within their posts" {
 test "one stretch doesn't repay two people" {
   roster: [Str] = ["ann gate 6-14", "ann gate 30-38", "bob gate 54-62", "cy gate 54-62"]
   expect swapped(roster, ["ann 54 62", "bob 6 14", "cy 30 38"]) == ["ann cy"]
+}
+
+// Tries every pair of missed shifts, from the likeliest swap to the least likely.
+fn swaps_by_every_pair(edit week: Week) -> List<Swap> {
+  missed = week.shift_ids().filter(id => week.is_missed(id))
+  var ranked = List<(Bool, Int, Int, ShiftId, ShiftId)>()
+  for at, first in missed {
+    for second in missed[at + 1..] {
+      (one, other) = (week.slots[first], week.slots[second])
+      if one.owner == other.owner { continue }
+      unworked = unworked_of(week, first, second) + unworked_of(week, second, first)
+      ranked.push(
+        (one.post != other.post, unworked, other.span.start - one.span.start, first, second)
+      )
+    }
+  }
+
+  var found = List<Swap>()
+  for (_, _, _, first, second) in ranked.sorted() {
+    sides = [(first, second), (second, first)]
+    if found.any(swap => sides.any(((own, _)) => swap.first == own or swap.second == own)) {
+      continue
+    }
+
+    if sides.any(
+      ((own, other)) => unworked_of(week, own, other) * 2 >= week.slots[other].span.length()
+    ) {
+      continue
+    }
+
+    for (own, other) in sides {
+      week.credit(week.slots[own].owner, other, week.slots[other].span)
+    }
+
+    found.push(Swap { first, second })
+  }
+
+  found
+}
+
+// The minutes of `other` for which the owner of `own` has no spare time.
+fn unworked_of(week: Week, own: ShiftId, other: ShiftId) -> Int {
+  spare = week.people[week.slots[own].owner].account.spare
+  spans.total(spans.without([week.slots[other].span], spare))
+}
+
+type Worker = Int where 0 <= it <= 9
+type Start = Int where 0 <= it <= 3
+
+// Somebody is due at one time and works at another. With so few times, many swaps compete.
+data Stint { worker: Worker, place: Place, due: Start, is_longer: Bool, came: Start, arrival: Slip }
+
+test "the swaps are those that trying every pair would give" (stints: [Stint; 16]) {
+  var files = Files {}
+  for stint in stints {
+    badge = "{stint.worker}"
+    span = Span {
+      start: stint.due * 600,
+      end: stint.due * 600 + (if stint.is_longer { 540 } else { 480 }),
+    }
+
+    files.roster.push(Shift { badge, name: "", post: stint.place.name, span })
+    files.punches.push(Punch { badge, time: stint.came * 600 + stint.arrival.minutes })
+    files.punches.push(Punch { badge, time: stint.came * 600 + 500 })
+  }
+
+  var week = Week(files.roster, files.punches, Settings {})
+  for id, slot in copy week.slots {
+    if not week.is_missed(id) { week.credit(slot.owner, id, slot.span) }
+  }
+
+  expect files.matched().swaps == swaps_by_every_pair(edit week)
 }

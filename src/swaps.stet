@@ -3,9 +3,10 @@ part proofs/swaps
 
 import ./account { Credit, ShiftId, times_credited_to }
 import ./attendance { is_in_doubt }
+import ./offers { Proposals, Reach }
 import ./spans { Span, depth, minutes_held }
 import ./timecard { Timecard }
-import ./week { PersonId, Week, times_filled }
+import ./week { Week, times_filled }
 
 // The owner of each shift worked the other one.
 pub data Swap { first: ShiftId, second: ShiftId }
@@ -78,44 +79,54 @@ pub fn credit(edit week: Week) -> List<Swap> {
   claim week.follows(old week)
   claim are_sound(result, week)
 
+  offered = offers.all(week)
   var chosen = List<Swap>()
-  for swap in candidates(week).sorted_by(swap => unlikeliness(week, swap)) {
+
+  // The clock doesn't say where anybody worked, so a trade within one post is the likeliest.
+  for reach in [Reach.same_post, Reach.any_post] {
     invariant are_sound(chosen, week)
 
-    // A shift is only traded once, and the same work can't stand for two trades.
-    if not can_take(week, swap.first, swap.second) or not can_take(week, swap.second, swap.first) {
-      continue
+    var proposals = Proposals(week, offered, reach)
+    while proposals.next(week) is some(swap) {
+      invariant are_sound(chosen, week)
+
+      if not can_take(week, swap.first, swap.second)
+          or not can_take(week, swap.second, swap.first) {
+        continue
+      }
+
+      spec before = week
+      prove every earlier in chosen {
+        not earlier.has(swap.first) and not earlier.has(swap.second)
+      } by {
+        is_not_open(earlier, week)
+      }
+
+      credit_both(edit week, swap)
+      proof stay_sound(chosen, before, week)
+      chosen.push(swap)
     }
-
-    spec before = week
-
-    // The candidates were found before any swap was credited.
-    proof stays_traded(old week, week, swap.first, swap.second)
-
-    // And likewise for the other person.
-    proof stays_traded(old week, week, swap.second, swap.first)
-    prove every earlier in chosen {
-      not earlier.has(swap.first) and not earlier.has(swap.second)
-    } by {
-      is_not_open(earlier, week)
-    }
-
-    credit_both(edit week, swap)
-    proof stay_sound(chosen, before, week)
-    chosen.push(swap)
   }
 
   chosen
 }
 
-// Whether `other` is still all open, and the owner of `own` still has spare time for most of it.
+// Whether the owner of `own` missed it, and still has spare time for most of somebody else's shift
+// that's still all open. So a shift is only traded once, and the same work can't stand for two
+// trades.
 fn can_take(week: Week, own: ShiftId, other: ShiftId) -> Bool {
-  claim result == has_room(week, own, other)
+  claim if result { traded(week, own, other) and has_room(week, own, other) }
 
+  slot = week.slots[own]
   wanted = week.slots[other]
-  spare = week.people[week.slots[own].owner].account.spare
-  proof spans.totals_count_minutes(spare, spare, wanted.span)
-  wanted.open == [wanted.span] and fills_most(spare, wanted.span)
+  worked = week.people[slot.owner].account
+  proof spans.totals_count_minutes(worked.spare, worked.spare, wanted.span)
+  proof spans.totals_count_minutes(worked.spare, worked.card.stretches, slot.span)
+  proof spans.totals_count_minutes(worked.spare, worked.card.stretches, wanted.span)
+  slot.owner != wanted.owner
+    and week.is_missed(own)
+    and wanted.open == [wanted.span]
+    and fills_most(worked.spare, wanted.span)
 }
 
 fn credit_both(edit week: Week, swap: Swap) {
@@ -134,61 +145,6 @@ fn credit_both(edit week: Week, swap: Swap) {
   proof keeps_credit(halfway, week, swap.second, swap.first)
 }
 
-fn fills_most(work: [Span], shift: Span) -> Bool {
+pub fn fills_most(work: [Span], shift: Span) -> Bool {
   spans.total_within(work, shift) * 2 > shift.length()
-}
-
-fn candidates(week: Week) -> List<Swap> {
-  claim every swap in result {
-    traded(week, swap.first, swap.second) and traded(week, swap.second, swap.first)
-  }
-
-  missed = possibly_traded(week)
-  var found = List<Swap>()
-  for at, first in missed {
-    for second in missed[at + 1..] {
-      if took_over(week, first, second) and took_over(week, second, first) {
-        found.push(Swap { first, second })
-      }
-    }
-  }
-
-  found
-}
-
-// The missed shifts whose owners have spare time for most of a missed shift. There are few enough
-// to try in pairs, even if the clock's export stops early.
-fn possibly_traded(week: Week) -> List<ShiftId> {
-  claim every id in result { id < week.slots.size and week.is_missed(id) }
-
-  missed = week.shift_ids().filter(id => week.is_missed(id))
-  hours = Set.of(missed.map(id => week.slots[id].span)).keys()
-  stood_in = week.people.map(person => hours.any(span => fills_most(person.account.spare, span)))
-  missed.filter(id => stood_in[week.slots[id].owner])
-}
-
-// Whether the owner of one shift has spare time for most of somebody else's.
-fn took_over(week: Week, own: ShiftId, other: ShiftId) -> Bool {
-  claim if result and week.is_missed(own) { traded(week, own, other) }
-
-  slot = week.slots[own]
-  wanted = week.slots[other]
-  worked = week.people[slot.owner].account
-  proof spans.totals_count_minutes(worked.spare, worked.card.stretches, slot.span)
-  proof spans.totals_count_minutes(worked.spare, worked.card.stretches, wanted.span)
-  slot.owner != wanted.owner and fills_most(worked.spare, wanted.span)
-}
-
-// The clock doesn't say where anybody worked. So a trade within one post is the likeliest, then the
-// one that fits the punches best, and then the one whose shifts are closest in time.
-fn unlikeliness(week: Week, swap: Swap) -> (Bool, Int, Int) {
-  first = week.slots[swap.first]
-  second = week.slots[swap.second]
-  unworked =
-    minutes_left(week, first.owner, second.span) + minutes_left(week, second.owner, first.span)
-  (first.post != second.post, unworked, second.span.start - first.span.start)
-}
-
-fn minutes_left(week: Week, person: PersonId, shift: Span) -> Int {
-  shift.length() - spans.total_within(week.people[person].account.spare, shift)
 }

@@ -1,7 +1,7 @@
 // Why a swap is sound once it's credited, and stays so as more is credited.
 part of swaps
 
-// What `can_take` tests, by the minute.
+// What `can_take` tests of the other shift, by the minute.
 spec fn has_room(week: Week, own: ShiftId, other: ShiftId) -> Bool {
   if own >= week.slots.size or other >= week.slots.size { return false }
   wanted = week.slots[other]
@@ -37,11 +37,6 @@ proof fn keeps_credit(before: Week, week: Week, own: ShiftId, other: ShiftId) {
     other,
     before.slots[other].span,
   )
-}
-
-proof fn stays_traded(before: Week, week: Week, own: ShiftId, other: ShiftId) {
-  require week.follows(before) and traded(before, own, other)
-  claim traded(week, own, other)
 }
 
 pub proof fn stay_sound(swaps: [Swap], before: Week, week: Week) {

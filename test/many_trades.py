@@ -1,0 +1,46 @@
+#!/usr/bin/env python3
+"""A fortnight for 10,000 people takes only seconds, however many of them trade shifts."""
+import os
+import subprocess
+from collections import Counter
+from datetime import datetime, timedelta
+from functools import cache
+
+PEOPLE, DAYS = 10_000, 14
+
+
+@cache
+def stamp(minute):
+    return f"{datetime(2027, 1, 4) + timedelta(minutes=minute):%Y-%m-%d %H:%M}"
+
+
+def run(hours, traded_days=(), post_size=10):
+    """Neighbors have one of the two hours each. Returns the CPU time, and counts the rows by kind."""
+    with open("roster.csv", "w") as roster, open("punches.csv", "w") as punches:
+        roster.write("badge,post,start,end\n")
+        punches.write("badge,time\n")
+        for badge in range(PEOPLE):
+            for day in range(DAYS):
+                start, end = (day * 1440 + hour * 60 for hour in hours[badge % 2])
+                roster.write(f"{badge},P{badge // post_size},{stamp(start)},{stamp(end)}\n")
+                worked = (day * 1440 + hour * 60 for hour in hours[(badge + (day in traded_days)) % 2])
+                punches.writelines(f"{badge},{stamp(minute)}\n" for minute in worked)
+    before = os.times().children_user
+    command = [os.environ["PROGRAM"], "roster.csv", "punches.csv", "--zone", "UTC", "--timesheet"]
+    rows = subprocess.run(command, check=True, capture_output=True, text=True, timeout=60).stdout.splitlines()
+    return os.times().children_user - before, Counter(row.split(",")[2] for row in rows[1:])
+
+
+def check(name, expected, *args, **options):
+    took, kinds = run(*args, **options)
+    print(f"{name} took {took:.1f}s")
+    assert kinds == expected, (name, kinds)
+    assert took <= 10 * plain + 1, f"{name} took {took:.1f}s, and no trades took {plain:.1f}s"
+
+
+EARLY_AND_LATE = (6, 14), (14, 22)
+plain, _ = run(EARLY_AND_LATE)
+
+two_days_traded = {"swap": PEOPLE * 2, "own": PEOPLE * (DAYS - 2)}
+for post_size in 1, PEOPLE:
+    check(f"swaps with {post_size} to a post", two_days_traded, EARLY_AND_LATE, (3, 4), post_size)

@@ -101,13 +101,21 @@ test "the README's example" with scenarios {
   })
 }
 
-// Runs the tool on one day. A shift is a roster row, and punches are written as "101 08:58 12:00".
+// A shift is a roster row, and punches are written as "101 08:58 12:00". They're on 4 January,
+// until a word such as "5:" gives another day.
 fn run_day(shifts: [Str], taps: [Str], options: Str = "") -> Text {
   roster_text = "badge,name,post,start,end\n{shifts.join("\n")}\n"
   var punches_text = "badge,time\n"
   for line in taps {
     (badge, some(times)) = line.cut(' ') else panic("punches follow a badge")
-    for time in times.words() { punches_text.add("{badge},2027-01-04 {time}\n") }
+    var day = "4"
+    for word in times.words() {
+      if word.strip_suffix(":") is some(next) {
+        day = next
+      } else {
+        punches_text.add("{badge},2027-01-0{day} {word}\n")
+      }
+    }
   }
 
   write_file("day_roster", roster_text)
@@ -345,6 +353,91 @@ test "a second tap is ignored near another punch, or with no second shift" with 
     "101,Ann,own,2027-01-04 06:00,2027-01-04 14:00,480,Gate,101,",
     "101,Ann,own,2027-01-04 15:00,2027-01-04 22:00,420,Desk,101,",
     "102,Bob,own,2027-01-04 06:00,2027-01-04 14:00,480,Dock,102,",
+  ])
+  with_tool(() => { expect run_day(shifts, taps, "--timesheet") == expected })
+}
+
+const days_and_nights: [Str] = [
+  "101,Ann,Ward,2027-01-04 07:00,19:00",
+  "101,Ann,Ward,2027-01-05 07:00,19:00",
+  "102,Bob,Ward,2027-01-04 19:00,07:00",
+  "102,Bob,Ward,2027-01-05 19:00,07:00",
+]
+
+test "two traded days and nights are two swaps" with scenarios {
+  taps = ["101 18:56 5: 07:03 18:58 6: 07:01", "102 06:57 19:04 5: 06:55 19:02"]
+  expected = timesheet_of([
+    "101,Ann,unscheduled,2027-01-04 18:56,2027-01-04 19:00,4,,,",
+    "101,Ann,swap,2027-01-04 19:00,2027-01-05 07:00,720,Ward,102,",
+    "101,Ann,unscheduled,2027-01-05 07:00,2027-01-05 07:03,3,,,",
+    "101,Ann,unscheduled,2027-01-05 18:58,2027-01-05 19:00,2,,,",
+    "101,Ann,swap,2027-01-05 19:00,2027-01-06 07:00,720,Ward,102,",
+    "101,Ann,unscheduled,2027-01-06 07:00,2027-01-06 07:01,1,,,",
+    "102,Bob,unscheduled,2027-01-04 06:57,2027-01-04 07:00,3,,,",
+    "102,Bob,swap,2027-01-04 07:00,2027-01-04 19:00,720,Ward,101,",
+    "102,Bob,unscheduled,2027-01-04 19:00,2027-01-04 19:04,4,,,",
+    "102,Bob,unscheduled,2027-01-05 06:55,2027-01-05 07:00,5,,,",
+    "102,Bob,swap,2027-01-05 07:00,2027-01-05 19:00,720,Ward,101,",
+    "102,Bob,unscheduled,2027-01-05 19:00,2027-01-05 19:02,2,,,",
+  ])
+  with_tool(() => {
+    expect run_day(days_and_nights, taps, "--timesheet") == expected
+  })
+}
+
+test "a forgotten punch on another day doesn't prevent a trade" with scenarios {
+  shifts = days_and_nights + ["101,Ann,Ward,2027-01-09 07:00,19:00"]
+  taps = [
+    "101 19:00 5: 01:00 01:30 07:00 19:00 6: 01:00 01:30 07:00 9: 07:00",
+    "102 07:00 12:00 12:30 19:00 5: 07:00 12:00 12:30 19:00",
+  ]
+  expected = timesheet_of([
+    "101,Ann,swap,2027-01-04 19:00,2027-01-05 01:00,360,Ward,102,",
+    "101,Ann,swap,2027-01-05 01:30,2027-01-05 07:00,330,Ward,102,",
+    "101,Ann,swap,2027-01-05 19:00,2027-01-06 01:00,360,Ward,102,",
+    "101,Ann,swap,2027-01-06 01:30,2027-01-06 07:00,330,Ward,102,",
+    "101,Ann,missing exit,,,,,,2027-01-09 07:00",
+    "102,Bob,swap,2027-01-04 07:00,2027-01-04 12:00,300,Ward,101,",
+    "102,Bob,swap,2027-01-04 12:30,2027-01-04 19:00,390,Ward,101,",
+    "102,Bob,swap,2027-01-05 07:00,2027-01-05 12:00,300,Ward,101,",
+    "102,Bob,swap,2027-01-05 12:30,2027-01-05 19:00,390,Ward,101,",
+  ])
+  with_tool(() => { expect run_day(shifts, taps, "--timesheet") == expected })
+}
+
+test "three traded ten-hour shifts are three swaps" with scenarios {
+  shifts = [
+    "101,Ann,Ward,2027-01-04 07:00,17:00",
+    "101,Ann,Ward,2027-01-05 07:00,17:00",
+    "101,Ann,Ward,2027-01-06 07:00,17:00",
+    "102,Bob,Ward,2027-01-04 21:00,07:00",
+    "102,Bob,Ward,2027-01-05 21:00,07:00",
+    "102,Bob,Ward,2027-01-06 21:00,07:00",
+  ]
+  taps = [
+    "101 21:00 5: 07:00 21:00 6: 07:00 21:00 7: 07:00",
+    "102 07:00 17:00 5: 07:00 17:00 6: 07:00 17:00",
+  ]
+  expected = timesheet_of([
+    "101,Ann,swap,2027-01-04 21:00,2027-01-05 07:00,600,Ward,102,",
+    "101,Ann,swap,2027-01-05 21:00,2027-01-06 07:00,600,Ward,102,",
+    "101,Ann,swap,2027-01-06 21:00,2027-01-07 07:00,600,Ward,102,",
+    "102,Bob,swap,2027-01-04 07:00,2027-01-04 17:00,600,Ward,101,",
+    "102,Bob,swap,2027-01-05 07:00,2027-01-05 17:00,600,Ward,101,",
+    "102,Bob,swap,2027-01-06 07:00,2027-01-06 17:00,600,Ward,101,",
+  ])
+  with_tool(() => { expect run_day(shifts, taps, "--timesheet") == expected })
+}
+
+test "one person who moves to nights keeps their flags" with scenarios {
+  shifts = days_and_nights + ["101,Ann,Ward,2027-01-06 07:00,19:00"]
+  taps = ["101 19:00 5: 07:00 19:00 6: 07:00", "102 19:00 5: 07:00 19:00 6: 07:00"]
+  expected = timesheet_of([
+    "101,Ann,missing entry,,,,,,2027-01-04 19:00",
+    "101,Ann,own,2027-01-05 07:00,2027-01-05 19:00,720,Ward,101,",
+    "101,Ann,missing exit,,,,,,2027-01-06 07:00",
+    "102,Bob,own,2027-01-04 19:00,2027-01-05 07:00,720,Ward,102,",
+    "102,Bob,own,2027-01-05 19:00,2027-01-06 07:00,720,Ward,102,",
   ])
   with_tool(() => { expect run_day(shifts, taps, "--timesheet") == expected })
 }

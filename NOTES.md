@@ -1,12 +1,15 @@
 # Notes
 
 ## Open questions about the spec
-1. Should pairing look at two people together? If a day and a night worker on 12-hour shifts trade
-   two days in a row and forget nothing, no swap is found. Each gets two flags, and their rest is
-   paid as their own shift. One person's punches alone look just like an export that starts and ends
-   in mid-shift, and the spec pairs each person before matching. For now, put such a trade on the
-   roster.
-2. May the two taps between back-to-back shifts be paired with each other? With 06:00-14:00 and
+1. Should a trade that's read from two people's flags need one post, or a swap on every day? One
+   swap at any post is enough, so missing punches can pass for a trade, which drops their flags and
+   pays the time at home. It happens if Ann forgets Monday's entry and Tuesday's exit, and any night
+   worker does the same. It also happens to everybody without a day off, if the export starts and
+   ends while two shifts overlap: 08:00-16:00 and 14:00-22:00, cut at 15:00. For rule 1,
+   one kind is already refused: a reading that pays a new stretch inside the person's own shift.
+2. Should one person's flags be enough when their partner is read rightly alone? On ten-hour shifts,
+   a trade of several days can leave flags on just one of the two, and then no swap is found.
+3. May the two taps between back-to-back shifts be paired with each other? With 06:00-14:00 and
    14:00-22:00, and only 14:00 and 14:01 punched, "like any other punch" would pay one minute, flag
    nothing and list a missed shift. That breaks rules 1 and 6, so both taps are flagged.
 
@@ -22,6 +25,10 @@
 6. Nobody is called late or absent for time that a missing punch leaves unknown.
 7. Away from the start and end of a person's own shifts, a double tap changes nothing but the
    report's heading. It never hides a missing punch, and never makes anybody late or early.
+8. Looking at two people together never adds a flag, and changes only the stretches of people who
+   had flags and now have a swap.
+9. A fortnight for 10,000 people takes only seconds, with traded days and nights among them or with
+   an export that's cut in mid-shift.
 
 ## Other rules
 Reading
@@ -49,6 +56,16 @@ Pairing
 - It leaves a shift of theirs in doubt, as far as their next or previous punch, if it's within two
   hours of the shift, or if it and the whole shift fit in `--longest`. For the two hours, their own
   back-to-back shifts count as one, and a shift that they got in a swap stands alone.
+
+Two people together
+- The two flags are one person's consecutive ones, and each such pair is judged by itself. If a flag
+  could go with the one before or the one after, the earlier pair is tried first.
+- The other reading leaves double taps as they are. None of its new stretches is within the
+  double-tap time, or lies mostly inside the person's own shifts.
+- It takes both other readings to make the swap, so one that's there anyway doesn't count. Nor
+  does one that loses to a likelier partner, even if that partner has no flags.
+- A punch was forgotten within the traded days if one of the two keeps a flag within two hours of a
+  shift that the other only misses by their other reading.
 
 Crediting
 - A shift is missed when its owner was on the clock for less than a quarter of it, no stretch of

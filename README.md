@@ -46,6 +46,21 @@ out the real time, add it to the punches, and run the command again.
 `--longest` is also how far a flagged punch leaves a shift in doubt. That can hide lateness later on
 the day of a flagged punch. A site with 24-hour shifts should raise it.
 
+## Traded days and nights
+Somebody who trades several days for nights can seem to have worked their own shifts, with a flagged
+punch at each end. So two people who each have two flagged punches are looked at together. If
+pairing each one's punches the other way round, from the first flag to the second, uses them all and
+gives at least one swap between the two, that's the reading for both. Somebody whose other reading
+ends up in no swap keeps their flags. A forgotten punch on another day is still flagged, and doesn't
+prevent the trade.
+
+Anything less clear is read one person at a time, which can pay the time at home: a punch forgotten
+within the traded days, only one person moving, or only one of the two having flags. Put such a
+change on the roster.
+
+The rule can also find a trade that never happened, where two people each lack two punches. Check
+the swaps that it lists, and don't start and end the clock's export while two shifts overlap.
+
 ## Double taps
 The clock can't tell a double tap from going out and straight back in. So a tap within the
 double-tap time may start a new stretch only if the first tap of its group is at most 30 minutes

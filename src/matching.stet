@@ -3,6 +3,7 @@ import ./account { ShiftId }
 import ./attendance { is_in_doubt }
 import ./cover { Takers }
 import ./input { Punch, Shift }
+import ./rereading
 import ./settings { Settings }
 import ./spans { Span, depth }
 import ./swaps { Swap, are_sound }
@@ -33,20 +34,33 @@ pub fn reconcile(roster: [Shift], punches: [Punch], settings: Settings) -> Match
   claim result.week.has_shifts(in_slot_order(roster))
   claim result.week.settings == settings
 
-  var week = Week(roster, punches, settings)
-  spec fresh = week
-  credit_owners(edit week, week.shift_ids().filter(id => not week.is_missed(id)))
-
-  found = swaps.credit(edit week)
+  var (week, found) = read_together(Week(roster, punches, settings))
   traded_to = takers(found, week)
   spec swapped = week
 
   // Someone who missed a shift may still have spilled into it from other work.
   credit_owners(edit week, week.shift_ids().filter(id => week.is_missed(id)))
   cover.credit(edit week, traded_to)
-  prove week.follows(fresh)
+  prove week.follows(swapped)
   proof swaps.stay_sound(found, swapped, week)
   Matched { week, swaps: found, traded_to }
+}
+
+// Credits own shifts and swaps, with two people's punches read the other way round where that makes
+// a swap. `alone` has each person's own best reading.
+fn read_together(alone: Week) -> (Week, List<Swap>) {
+  var pending = rereading.mutual(alone)
+  loop {
+    tried = rereading.first_choices(pending)
+    var week = alone.reread(rereading.flags_by_person(tried))
+    credit_owners(edit week, week.shift_ids().filter(id => not week.is_missed(id)))
+    found = swaps.credit(edit week)
+
+    // A partner may have gone to somebody likelier.
+    unused = rereading.unused(tried, found, week)
+    if unused.is_empty() { return (week, found) }
+    rereading.give_up(edit pending, unused)
+  }
 }
 
 fn takers(found: [Swap], week: Week) -> Takers {

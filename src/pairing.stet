@@ -11,7 +11,7 @@ import ./timecard { Missing, Role, Timecard }
 pub data Expected {
   shifts: [Span],       // their own shifts
   duties: [Span],       // the same, in order, with back-to-back ones joined
-  long_shifts: [Span],  // anybody's shifts for which `is_long_shift` holds
+  long_shifts: [Span],  // anybody's shifts, as picked by `long_shifts`
 }
 
 // Where a punch falls on the person's own roster, and the cost of each role there. The costs are
@@ -69,9 +69,9 @@ type Move = leave_unpaired | pair | pair_and_reenter
 // The first move in the cheapest reading of the remaining bursts, and the cost of that reading.
 data Plan { move: Move, cost: Int }
 
-// Whether someone who works this shift, early and late, might be on the clock unusually long.
-pub fn is_long_shift(shift: Span, settings: Settings) -> Bool {
-  is_long(shift.length() + 2 * near, settings)
+// The hours for which someone who comes early and leaves late might be on the clock unusually long.
+pub fn long_shifts(shifts: [Span], settings: Settings) -> List<Span> {
+  Set.of(shifts.filter(shift => is_long(shift.length() + 2 * near, settings))).keys()
 }
 
 // Whether a stretch of this many minutes needs the roster to vouch for it.
@@ -308,6 +308,11 @@ fn Plans.after_exit(self, at: Size) -> Plan {
   }
 
   Plan { move: :pair, cost }
+}
+
+// Whether a stretch is neither too long to believe, nor so short that it could be a double tap.
+pub fn is_believable(stretch: Span, expected: Expected, settings: Settings) -> Bool {
+  stretch.length() > settings.double_tap and stretch_cost(stretch, expected, settings) is not none
 }
 
 // Returns none if the stretch is too long to believe.

@@ -8,6 +8,7 @@ import ./posts
 import ./report
 import ./settings { Settings }
 import ./timesheet
+import ./week { Week }
 import ./weeks { Event, Files, count_minutes, files_of, holds, is_clocked_in }
 
 test "the cards have exactly the punches that were made" (events: List<Event>) {
@@ -68,6 +69,21 @@ test "each person in a swap is credited with most of the other's shift" (events:
         punch => week.slots[own].span.start < punch.time < week.slots[own].span.end
       )
     }
+  }
+}
+
+test "reading two people together adds no flag, and only changes the flagged who now swap" (
+  events: List<Event>,
+) {
+  files = files_of(events)
+  matched = files.matched()
+  for id, alone in Week(files.roster, files.punches, Settings {}).people {
+    (before, after) = (alone.account.card, matched.week.people[id].account.card)
+    if after == before { continue }
+    expect after.unpaired.size <= before.unpaired.size - 2
+    expect after.unpaired.all(punch => before.unpaired.has(punch))
+    expect after.double_taps == before.double_taps
+    expect matched.traded_to.values().has(id)
   }
 }
 

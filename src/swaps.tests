@@ -124,5 +124,6 @@ test "the swaps are those that trying every pair would give" (stints: [Stint; 16
     if not week.is_missed(id) { week.credit(slot.owner, id, slot.span) }
   }
 
-  expect files.matched().swaps == swaps_by_every_pair(edit week)
+  var same = copy week
+  expect credit(edit week) == swaps_by_every_pair(edit same)
 }

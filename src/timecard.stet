@@ -98,6 +98,32 @@ pub fn Timecard.new(punches: [Minute], roles: [Role]) -> Timecard {
   Timecard { stretches, unpaired, double_taps }
 }
 
+// Takes the flags at these positions in `unpaired` for entries and exits, which pairs the punches
+// between two of them the other way round. Returns none if that doesn't make stretches of them all.
+pub fn Timecard.reread(self, flags: [Size]) -> Timecard? {
+  var ends = @stretches.map(stretch => stretch.start) + @stretches.map(stretch => stretch.end)
+  var unpaired = List<Unpaired>()
+  for at, punch in @unpaired {
+    if flags.has(at) { ends.push(punch.time) } else { unpaired.push(punch) }
+  }
+
+  Timecard { stretches: try in_pairs(ends.sorted()), unpaired, double_taps: @double_taps }
+}
+
+fn in_pairs(times: [Minute]) -> List<Span>? {
+  require times.is_sorted()
+
+  var stretches = List<Span>(), at = 0
+  while at < times.size {
+    (start, end) = (times[at], try times.get(at + 1))
+    if start == end { return none }
+    stretches.push(Span { start, end })
+    at += 2
+  }
+
+  stretches
+}
+
 // The time of every punch on the card, in no particular order.
 pub fn Timecard.times(self) -> List<Minute> {
   @stretches.map(stretch => stretch.start)

@@ -115,3 +115,13 @@ test "a punch that's forgotten on another day is flagged, and doesn't prevent a 
       .all(span => card.stretches.has(span))
   }
 }
+
+test "a punch that's forgotten within the traded days leaves both as they read alone" {
+  pattern = each(Pattern.all)
+  habits = [Habit { arrival: -4, rest: each(Rest.all), departure: each(0, 3) }; 2]
+  var pair = Pair {}
+  for day in 0..each(2, 3, 4) { pair.add_day(pattern, habits, day, is_traded: true) }
+  _ = pair.files.punches.remove(each(0..pair.files.punches.size))
+  alone = Week(pair.files.roster, pair.files.punches, Settings {})
+  expect cards(pair.files.matched().week) == cards(alone)
+}

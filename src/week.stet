@@ -104,7 +104,9 @@ pub fn Week.new(roster: [Shift], punches: [Punch], settings: Settings) -> Week {
   shifts = in_slot_order(roster)
   people = new_people(shifts, punches, settings)
   ids = ids_by_badge(people)
-  slots = shifts.map(shift => new_slot(shift, ids[shift.badge], people[ids[shift.badge]], settings))
+  slots = shifts.map(
+    shift => new_slot(shift.post, shift.span, ids[shift.badge], people[ids[shift.badge]], settings)
+  )
   Week { people, slots, settings }
 }
 
@@ -123,9 +125,7 @@ fn new_people(shifts: [Shift], punches: [Punch], settings: Settings) -> List<Per
   }
 
   rows = rows_by_badge(shifts, punches)
-  long_shifts = Set.of(
-    shifts.map(shift => shift.span).filter(span => pairing.is_long_shift(span, settings))
-  ).keys()
+  long_shifts = pairing.long_shifts(shifts.map(shift => shift.span), settings)
   badges = rows.keys().sorted_by(badge => (badge.to_int() else Int.max_value(), badge[..]))
   prove every punch in punches { badges.has(punch.badge) }
   prove every id, badge in badges {
@@ -196,16 +196,34 @@ fn new_person(
   }
 }
 
-fn new_slot(shift: Shift, owner: PersonId, person: Person, settings: Settings) -> Slot {
-  claim result.owner == owner and result.post == shift.post and result.span == shift.span
-  claim result.open == [shift.span]
+fn new_slot(post: Str, span: Span, owner: PersonId, person: Person, settings: Settings) -> Slot {
+  claim result.owner == owner and result.post == post and result.span == span
+  claim result.open == [span]
   claim if are_doubts_of(person.doubts, person.account.card) {
-    marks_doubt(result.unknown, person.account.card, shift.span, settings.longest)
+    marks_doubt(result.unknown, person.account.card, span, settings.longest)
   }
 
-  duty = person.duty_of(shift.span)
-  unknown = attendance.possibly_worked(person.doubts, shift.span, duty, settings.longest)
-  Slot { owner, post: shift.post, span: shift.span, open: [shift.span], unknown }
+  duty = person.duty_of(span)
+  unknown = attendance.possibly_worked(person.doubts, span, duty, settings.longest)
+  Slot { owner, post, span, open: [span], unknown }
+}
+
+// The same week with nothing credited, and with these flags of each person's paired.
+pub fn Week.reread(self, flags: Map<PersonId, List<Size>>) -> Week {
+  people = List.filled_by(@people.size, id => @people[id].reread(flags.get(id) else []))
+  slots =
+    @slots.map(slot => new_slot(slot.post, slot.span, slot.owner, people[slot.owner], @settings))
+  Week { people, slots, settings: @settings }
+}
+
+fn Person.reread(self, flags: [Size]) -> Person {
+  card = if flags.is_empty() {
+    @account.card
+  } else {
+    @account.card.reread(flags) else panic("only flags that pair up are chosen")
+  }
+
+  Person { ..self, doubts: attendance.doubts(card), account: Account(card) }
 }
 
 // The run of back-to-back shifts that one of this person's shifts is in.

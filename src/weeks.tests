@@ -29,6 +29,7 @@ pub type Event =
   | work(Badge, Block, Blocks, Slip, Slip)
   | punch(Badge, Block, Slip)
   | trade(Badge, Badge, Block, Block)
+  | trade_days_for_nights(Badge, Badge, Slip)  // two 12-hour shifts each
   | day(Badge, Place, Block, Blocks, Slip, Lunch, Forgotten)  // rostered, and worked with a lunch
   | trade_with_lunch(Badge, Badge, Block, Block, Lunch, Forgotten)  // the first of them may forget
 
@@ -78,6 +79,18 @@ pub fn files_of(events: [Event]) -> Files {
           files.add_shift(owner, :gate, block, 2)
           files.add_punch(worker, block)
           files.add_punch(worker, block + 2)
+        }
+      }
+      :trade_days_for_nights(one, other, arrival) => {
+        for (owner, worker, block) in [
+          (one, other, 0),
+          (other, one, 3),
+          (one, other, 6),
+          (other, one, 9),
+        ] {
+          files.add_shift(owner, :gate, block, 3)
+          files.add_punch(worker, block, arrival)
+          files.add_punch(worker, block + 3)
         }
       }
       :day(badge, place, first, blocks, arrival, lunch, forgotten) => {

@@ -1,5 +1,5 @@
 #!/usr/bin/env python3
-"""A fortnight for 10,000 people takes only seconds, however many of them trade shifts."""
+"""A fortnight for 10,000 people takes only seconds, however many trade shifts or are cut off in one."""
 import os
 import subprocess
 from collections import Counter
@@ -14,17 +14,18 @@ def stamp(minute):
     return f"{datetime(2027, 1, 4) + timedelta(minutes=minute):%Y-%m-%d %H:%M}"
 
 
-def run(hours, traded_days=(), post_size=10):
+def run(hours, traded_days=(), post_size=10, days_off=(), cut_hour=None):
     """Neighbors have one of the two hours each. Returns the CPU time, and counts the rows by kind."""
+    exported = range(cut_hour * 60, (DAYS - 1) * 1440 + cut_hour * 60) if cut_hour else range((DAYS + 1) * 1440)
     with open("roster.csv", "w") as roster, open("punches.csv", "w") as punches:
         roster.write("badge,post,start,end\n")
         punches.write("badge,time\n")
         for badge in range(PEOPLE):
-            for day in range(DAYS):
+            for day in set(range(DAYS)) - set(days_off):
                 start, end = (day * 1440 + hour * 60 for hour in hours[badge % 2])
                 roster.write(f"{badge},P{badge // post_size},{stamp(start)},{stamp(end)}\n")
                 worked = (day * 1440 + hour * 60 for hour in hours[(badge + (day in traded_days)) % 2])
-                punches.writelines(f"{badge},{stamp(minute)}\n" for minute in worked)
+                punches.writelines(f"{badge},{stamp(minute)}\n" for minute in worked if minute in exported)
     before = os.times().children_user
     command = [os.environ["PROGRAM"], "roster.csv", "punches.csv", "--zone", "UTC", "--timesheet"]
     rows = subprocess.run(command, check=True, capture_output=True, text=True, timeout=60).stdout.splitlines()
@@ -39,8 +40,24 @@ def check(name, expected, *args, **options):
 
 
 EARLY_AND_LATE = (6, 14), (14, 22)
+DAYS_AND_NIGHTS = (7, 19), (19, 31)
+OVERLAPPING = (8, 16), (14, 22)
 plain, _ = run(EARLY_AND_LATE)
 
 two_days_traded = {"swap": PEOPLE * 2, "own": PEOPLE * (DAYS - 2)}
 for post_size in 1, PEOPLE:
     check(f"swaps with {post_size} to a post", two_days_traded, EARLY_AND_LATE, (3, 4), post_size)
+
+# With a day off on either side of the trade, nobody works 24 hours in a row.
+nights_traded = {"swap": PEOPLE * 2, "own": PEOPLE * (DAYS - 4)}
+for post_size in 1, 10, PEOPLE:
+    check(f"days for nights with {post_size} to a post", nights_traded, DAYS_AND_NIGHTS, (3, 4), post_size, (2, 5))
+
+# Every day worker has a flag at each end, and another reading that nobody's matches.
+half = PEOPLE // 2
+cut_at_noon = {"own": half * (2 * DAYS - 3), "missing entry": half, "missing exit": half}
+check("an export cut at noon", cut_at_noon, DAYS_AND_NIGHTS, cut_hour=12)
+
+# The most swaps that the rule can find: everybody's other reading has a match (see NOTES.md).
+nights = PEOPLE * (DAYS - 1)
+check("an export cut where shifts overlap", {"swap": nights, "unscheduled": nights}, OVERLAPPING, cut_hour=15)

@@ -1,0 +1,111 @@
+import ./examples { reconciled, show_minute, show_span }
+
+// Each person's stretches, and then their flags.
+fn cards(roster: [Str], punches: [Str]) -> List<Text> {
+  reconciled(roster, punches).week.people.map(person => {
+    card = person.account.card
+    words = card.stretches.map(stretch => show_span(stretch))
+      + card.unpaired.map(punch => "{show_minute(punch.time)}?")
+    "{person.badge} {words.join(" ")}"
+  })
+}
+
+const ward: [Str] = ["ann ward 7-19", "ann ward 31-43", "bob ward 19-31", "bob ward 43-55"]
+const ann_on_nights = "ann 19 31 43 55"
+const bob_on_days = "bob 7 19 31 43"
+const traded: List<Text> = ["ann 19-31 43-55", "bob 7-19 31-43"]
+
+test "double taps stay double taps in the other reading" {
+  expect cards(ward, ["ann 19 19:01 31 43 55 55:02", "bob 7 7 19 31 43"]) == traded
+}
+
+test "one swap between the two is enough" {
+  expect cards(ward, ["ann 19 31 43 48", bob_on_days]) == ["ann 19-31 43-48", "bob 7-19 31-43"]
+}
+
+test "a trade isn't read together if one of its own punches was forgotten" {
+  ann = each("ann 31 43 55", "ann 19 43 55", "ann 19 31 55", "ann 19 31 43")
+  expect cards(ward, [ann, bob_on_days]) == [cards(ward, [ann])[0], "bob 19-31 7? 43?"]
+}
+
+test "a partner with no flags isn't enough" {
+  roster: [Str] = ["ann ward 7-19", "ann ward 31-43", "bob ward 19-31"]
+  expect cards(roster, [ann_on_nights, "bob 7 19"]) == ["ann 31-43 19? 55?", "bob 7-19"]
+}
+
+test "the other reading has no stretch that's too long to believe" {
+  expect cards(ward, ["ann 19 31 43 61", bob_on_days]) == ["ann 19-31 43-61", "bob 7-19 31-43"]
+  expect cards(ward, ["ann 19 31 43 61:01", bob_on_days])
+    == ["ann 31-43 19? 61:01?", "bob 19-31 7? 43?"]
+}
+
+test "of two possible partners the usual one is preferred, and the other keeps their flags" {
+  punches: [Str] = [ann_on_nights, bob_on_days, "al 7 19 31 43"]
+  expect cards(ward + ["al desk 19-31", "al desk 43-55"], punches)
+    == ["al 19-31 7? 43?", "ann 19-31 43-55", "bob 7-19 31-43"]
+}
+
+test "two people keep their flags if likelier partners with no flags leave no swap between them" {
+  roster: [Str] = [
+    "ann ward 7-19",
+    "ann ward 31-43",
+    "bob desk 19-31",
+    "bob desk 43-55",
+    "cy ward 19-31",
+    "di ward 43-55",
+  ]
+  expect cards(roster, [ann_on_nights, bob_on_days, "cy 7 19", "di 31 43"])
+    == ["ann 31-43 19? 55?", "bob 19-31 7? 43?", "cy 7-19", "di 31-43"]
+}
+
+test "a swap that two people have anyway doesn't turn their forgotten punches into work" {
+  roster: [Str] = [
+    "ann ward 14-22",
+    "ann ward 30-38",
+    "bob ward 14-22",
+    "bob ward 30-38",
+    "ann ward 102-110",
+    "bob ward 110-118",
+  ]
+  expect cards(roster, ["ann 22 30 110 118", "bob 22 30 102 110"])
+    == ["ann 110-118 22? 30?", "bob 102-110 22? 30?"]
+}
+
+test "two forgotten punches on other days stay flagged beside a trade" {
+  roster = ward + ["ann ward 110-118", "ann ward 126-134"]
+  expect cards(roster, ["{ann_on_nights} 118 126", bob_on_days])
+    == ["ann 19-31 43-55 118? 126?", "bob 7-19 31-43"]
+}
+
+test "forgotten punches aren't a trade if that would pay a break in place of one's own shift" {
+  roster: [Str] = ["ann ward 30-38", "ann ward 54-62", "bob desk 22-30", "bob desk 46-54"]
+  expect cards(roster, ["ann 38 54 58 58:30", "bob 30 46"])
+    == ["ann 54-58 38? 58:30?", "bob 30? 46?"]
+}
+
+test "an export that's cut in mid-shift at both ends isn't a trade" {
+  expect cards(ward + ["ann ward 55-67"], ["ann 19 31 43 55", "bob 19 31 43 55"])
+    == ["ann 31-43 19? 55?", "bob 19-31 43-55"]
+}
+
+test "the two taps between back-to-back shifts aren't a stretch in the other reading either" {
+  roster: [Str] = [
+    "ann ward 7-19", "ann ward 31-37", "ann desk 37-43", "bob ward 19-31", "bob ward 43-55",
+  ]
+  ann = "ann 19 31 37 {each("37", "37:01")} 43 55"
+  expect cards(roster, [ann, bob_on_days]) == [cards(roster, [ann])[0], "bob 19-31 7? 43?"]
+}
+
+test "a flag that could be paired with the one before or the one after goes where it makes a swap" {
+  roster: [Str] = [
+    "ann ward 7-19",
+    "ann ward 31-43",
+    "ann ward 55-67",
+    "ann ward 79-91",
+    "bob ward 43-55",
+    "bob ward 67-79",
+  ]
+  ann = "ann 19 31 43 50 55 67 79"
+  expect cards(roster, [ann])[0] == "ann 31-43 55-67 19? 50? 79?"
+  expect cards(roster, [ann, "bob 31 43 55 67"]) == ["ann 31-43 50-55 67-79 19?", "bob 31-43 55-67"]
+}

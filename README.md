@@ -88,7 +88,9 @@ printing. "In doubt" has the meaning in NOTES.md, and is judged from the person'
 - Every double tap is at most the double-tap time after a punch that counts.
 - When a punch is chosen as an exit, the person's further punches within the double-tap time are all
   double taps, unless that exit is within 30 minutes of the start or end of one of their shifts.
-  This proof starts from one person's punches and shifts.
+  This proof starts from one person's punches and shifts, and is about their own reading.
+- Looking at two people together adds no flag, and leaves the double taps as they are. A timecard
+  only changes if its person had at least two flags and is now in a swap.
 - No worked minute is credited to two shifts. Each is credited once or is unscheduled, and no minute
   outside a stretch is credited. A credit is within its shift's hours, and at most one person fills
   each minute of a shift.
@@ -104,8 +106,8 @@ printing. "In doubt" has the meaning in NOTES.md, and is judged from the person'
   card of its owner or of whoever took it in a swap.
 
 These hold whichever pairing is chosen, so they don't say that the pairing is the true one. Nor do
-they say that any swap, cover or lapse is found, or that a post is ever called empty in place of
-unconfirmed.
+they say that any swap, traded day, cover or lapse is found, or that a post is ever called empty in
+place of unconfirmed.
 
 ## What's only tested
 - Reading the files and the options, time zones, and all that's printed. src/printed.tests compares
@@ -116,6 +118,9 @@ unconfirmed.
 - Which pairing is chosen, and so that a forgotten punch is flagged. Also which shift a minute goes
   to, that real swaps are found, that nobody covers time in doubt near a lone punch of the person
   who was due, and which lone punches make somebody else's post unconfirmed, and for how long.
+- Which partner is preferred for a swap. src/swaps.tests compares that with trying every pair.
+- When two people's other readings are taken, and that their swap is with each other.
+  src/trades.tests compares trades of up to five days with what was really worked.
 - That fully punched eight-hour shifts are read as they were worked, with up to three hours of
   overtime at each end and a break of up to two.
 - That each person's pairing is given their own shifts, that a double tap away from those shifts'
@@ -129,7 +134,8 @@ unconfirmed.
   - Over 95% of the pairs who swapped are found. About 4% of the suggested pairs are the wrong
     partners, mostly where two trades look alike.
   - Where a shift has one forgotten punch and its worker kept to the roster for a day on either
-    side, it's always flagged in that shift, and no lapse is made up.
+    side, it's flagged in that shift, and no lapse is made up. Among 10,000 people, one pair's
+    forgotten punches did pass for a trade.
   - Counting those beside a trade, over 98% are flagged in their own shift. For the rest, the time
     off between two shifts can read as work, and the flag lands on the other one. Under 1% get a
     lapse that didn't happen.
@@ -139,4 +145,5 @@ unconfirmed.
   then grows with the square of the number of people, to about 7 s for 2,000 over a fortnight.
 
 That the chosen entries and exits take turns, and that each shift lies within its owner's joined
-shifts, is checked on every run.
+shifts, is checked on every run. So is each swap before it's credited, and that each person whose
+other reading is taken has a swap.

@@ -6,7 +6,7 @@ import ./input { Punch, Shift }
 import ./rereading
 import ./settings { Settings }
 import ./spans { Span, depth }
-import ./swaps { Swap, are_sound }
+import ./swaps { Swap, are_sound, is_in_swap }
 import ./week { PersonId, Slot, Week, have_punches, in_slot_order }
 
 // `traded_to` has the person who took over each shift that's in a swap.
@@ -28,13 +28,26 @@ spec fn are_takers(traded_to: Takers, swaps: [Swap], slots: [Slot]) -> Bool {
   }
 }
 
+// Nobody's card differs from their own best reading, unless they had flags and are in a swap.
+spec fn only_swappers_differ(week: Week, alone: Week, swaps: [Swap]) -> Bool {
+  week.people.size == alone.people.size and every id, person in alone.people {
+    week.people[id].account.card == person.account.card
+      or (person.account.card.unpaired.size >= 2 and is_in_swap(id, swaps, week.slots))
+  }
+}
+
 pub fn reconcile(roster: [Shift], punches: [Punch], settings: Settings) -> Matched {
   // What Week claims is then about these files and these settings.
   claim have_punches(result.week.people, punches)
   claim result.week.has_shifts(in_slot_order(roster))
   claim result.week.settings == settings
 
-  var (week, found) = read_together(Week(roster, punches, settings))
+  // Looking at two people together adds no flag, and only changes the flagged who now swap.
+  claim result.week.is_rereading_of(Week(roster, punches, settings))
+  claim only_swappers_differ(result.week, Week(roster, punches, settings), result.swaps)
+
+  alone = Week(roster, punches, settings)
+  var (week, found) = read_together(alone)
   traded_to = takers(found, week)
   spec swapped = week
 
@@ -49,8 +62,14 @@ pub fn reconcile(roster: [Shift], punches: [Punch], settings: Settings) -> Match
 // Credits own shifts and swaps, with two people's punches read the other way round where that makes
 // a swap. `alone` has each person's own best reading.
 fn read_together(alone: Week) -> (Week, List<Swap>) {
+  claim result.0.is_rereading_of(alone)
+  claim are_sound(result.1, result.0)
+  claim only_swappers_differ(result.0, alone, result.1)
+
   var pending = rereading.mutual(alone)
   loop {
+    invariant rereading.have_flags(pending, alone)
+
     tried = rereading.first_choices(pending)
     var week = alone.reread(rereading.flags_by_person(tried))
     credit_owners(edit week, week.shift_ids().filter(id => not week.is_missed(id)))

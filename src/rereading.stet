@@ -8,7 +8,7 @@ import ./attendance
 import ./pairing { Expected }
 import ./settings { Settings }
 import ./spans { Span }
-import ./swaps { Swap, fills_most }
+import ./swaps { Swap, fills_most, is_in_swap }
 import ./timecard { Timecard }
 import ./week { Person, PersonId, Week }
 
@@ -52,6 +52,12 @@ fn Rereading.key(self) -> (PersonId, Int) { (@person, @flag) }
 // The key of the rereading that starts at the flag where this one ends.
 fn Rereading.next_key(self) -> (PersonId, Int) { (@person, @flag + 1) }
 
+pub spec fn have_flags(rereadings: [Rereading], week: Week) -> Bool {
+  every each in rereadings {
+    each.person < week.people.size and week.people[each.person].account.card.unpaired.size >= 2
+  }
+}
+
 // Pairing a person alone favors their own shifts. So if only the other reading has a stretch there,
 // it's a break or the rest of a shift with a forgotten punch, and the flags have to stay.
 fn could_be_traded(stretch: Span, expected: Expected, settings: Settings) -> Bool {
@@ -60,6 +66,8 @@ fn could_be_traded(stretch: Span, expected: Expected, settings: Settings) -> Boo
 
 // The rereadings whose stretches could all be traded work, in order of person and flag.
 fn believable(week: Week) -> List<Rereading> {
+  claim have_flags(result, week)
+
   long_shifts = pairing.long_shifts(week.slots.map(slot => slot.span), week.settings)
   var found = List<Rereading>()
   for id, person in week.people {
@@ -95,6 +103,8 @@ fn Rereading.trades(self, week: Week, hours: [Span]) -> List<(Span, Span)> {
 // The rereadings that make a swap with somebody else's. Nobody has spare time for the hours of a
 // shift that they missed, so one person's can't match each other.
 pub fn mutual(week: Week) -> List<Rereading> {
+  claim have_flags(result, week)
+
   found = believable(week)
   hours = Set.of(found.flat_map(each => each.after.missed.map(id => week.slots[id].span))).keys()
   var offered = Set<(Span, Span)>()
@@ -105,6 +115,8 @@ pub fn mutual(week: Week) -> List<Rereading> {
 
 // A flag can only be paired once, so of two rereadings that share one, the later has to wait.
 pub fn first_choices(pending: [Rereading]) -> List<Rereading> {
+  claim every each in result { pending.has(each) }
+
   var chosen = List<Rereading>()
   for each in pending {
     if chosen.last() is some(last) and last.next_key() == each.key() { continue }
@@ -116,6 +128,8 @@ pub fn first_choices(pending: [Rereading]) -> List<Rereading> {
 
 // For each person, the positions of the flags that these rereadings pair.
 pub fn flags_by_person(rereadings: [Rereading]) -> Map<PersonId, List<Size>> {
+  claim every id, _ in result { rereadings.any(each => each.person == id) }
+
   var flags = Map<PersonId, List<Size>>()
   for each in rereadings {
     flags.get_or_insert(each.person, []).extend([each.flag, each.flag + 1])
@@ -148,9 +162,15 @@ fn causes(
 
 // The rereadings that made no swap with somebody else's in this week.
 pub fn unused(tried: [Rereading], found: [Swap], week: Week) -> List<Rereading> {
+  claim if result.is_empty() {
+    every each in tried { is_in_swap(each.person, found, week.slots) }
+  }
+
   by_person = tried.group_by(each => each.person)
   var used = Set<(PersonId, Int)>()
   for swap in found {
+    invariant every key in used { is_in_swap(key.0, found, week.slots) }
+
     firsts = causes(by_person, week, swap.first, swap.second)
     seconds = causes(by_person, week, swap.second, swap.first)
     if firsts.is_empty() or seconds.is_empty() { continue }
@@ -163,6 +183,8 @@ pub fn unused(tried: [Rereading], found: [Swap], week: Week) -> List<Rereading> 
 // Gives up on rereadings that went unused. If any of them kept another waiting, only those go for
 // now, since the rest may have a partner among the ones that waited.
 pub fn give_up(edit pending: List<Rereading>, failed: [Rereading]) {
+  claim every each in pending { (old pending).has(each) }
+
   keys = Set.of(pending.map(each => each.key()))
   in_the_way = failed.filter(each => keys.has(each.next_key()))
   dropped =

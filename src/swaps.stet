@@ -6,7 +6,7 @@ import ./attendance { is_in_doubt }
 import ./offers { Proposals, Reach }
 import ./spans { Span, depth, minutes_held }
 import ./timecard { Timecard }
-import ./week { Week, times_filled }
+import ./week { Slot, Week, times_filled }
 
 // The owner of each shift worked the other one.
 pub data Swap { first: ShiftId, second: ShiftId }
@@ -61,6 +61,13 @@ spec fn is_sound(swap: Swap, week: Week) -> Bool {
 }
 
 pub spec fn Swap.has(self, shift: Int) -> Bool { @first == shift or @second == shift }
+
+pub spec fn is_in_swap(person: Int, swaps: [Swap], slots: [Slot]) -> Bool {
+  any swap in swaps {
+    (swap.first < slots.size and slots[swap.first].owner == person)
+      or (swap.second < slots.size and slots[swap.second].owner == person)
+  }
+}
 
 // Both people in each swap worked the other's shift, are credited for it and missed their own. No
 // shift is in two swaps.

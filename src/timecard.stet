@@ -44,6 +44,12 @@ spec fn is_counted(stretches: [Span], unpaired: [Unpaired], time: Int) -> Bool {
     or any punch in unpaired { punch.time == time }
 }
 
+proof fn counted_if_shown(stretches: [Span], unpaired: [Unpaired]) {
+  claim every time: Int {
+    is_counted(stretches, unpaired, time) == (punches_shown(stretches, unpaired, [], time) > 0)
+  }
+}
+
 // Whether the card has an entry, an exit or a flagged punch at this time.
 pub spec fn Timecard.counts(self, time: Int) -> Bool { is_counted(@stretches, @unpaired, time) }
 
@@ -98,23 +104,64 @@ pub fn Timecard.new(punches: [Minute], roles: [Role]) -> Timecard {
   Timecard { stretches, unpaired, double_taps }
 }
 
+// The same punches and double taps as the other card, and no flag that it doesn't have.
+pub spec fn Timecard.is_rereading_of(self, other: Timecard) -> Bool {
+  (every time: Int { @shows(time) == other.shows(time) })
+    and (every time: Int { @counts(time) == other.counts(time) })
+    and @double_taps == other.double_taps
+    and @unpaired.size <= other.unpaired.size
+    and every flag in @unpaired { other.unpaired.has(flag) }
+}
+
 // Takes the flags at these positions in `unpaired` for entries and exits, which pairs the punches
 // between two of them the other way round. Returns none if that doesn't make stretches of them all.
 pub fn Timecard.reread(self, flags: [Size]) -> Timecard? {
+  claim if result is some(card) { card.is_rereading_of(self) }
+
   var ends = @stretches.map(stretch => stretch.start) + @stretches.map(stretch => stretch.end)
   var unpaired = List<Unpaired>()
   for at, punch in @unpaired {
+    invariant every time: Int {
+      ends.count(end => end == time) + unpaired.count(flag => flag.time == time)
+        == punches_shown(@stretches, @unpaired[..at], [], time)
+    }
+
+    invariant unpaired.size <= at and every flag in unpaired { @unpaired.has(flag) }
+
     if flags.has(at) { ends.push(punch.time) } else { unpaired.push(punch) }
   }
 
-  Timecard { stretches: try in_pairs(ends.sorted()), unpaired, double_taps: @double_taps }
+  stretches = try in_pairs(ends.sorted())
+  proof counted_if_shown(@stretches, @unpaired)
+  proof counted_if_shown(stretches, unpaired)
+  prove every time: Int {
+    punches_shown(stretches, unpaired, [], time) == punches_shown(@stretches, @unpaired, [], time)
+  }
+
+  Timecard { stretches, unpaired, double_taps: @double_taps }
 }
 
 fn in_pairs(times: [Minute]) -> List<Span>? {
   require times.is_sorted()
+  claim if result is some(stretches) {
+    every time: Int {
+      punches_shown(stretches, [], [], time) == times.count(each => each == time)
+    }
+  }
+
+  claim if result is some(stretches) {
+    every minute: Int { depth(stretches, minute) <= 1 }
+  }
 
   var stretches = List<Span>(), at = 0
   while at < times.size {
+    invariant at <= times.size and every time: Int {
+      punches_shown(stretches, [], [], time) == times[..at].count(each => each == time)
+    }
+
+    invariant every stretch in stretches { at > 0 and stretch.end <= times[at - 1] }
+    invariant every minute: Int { depth(stretches, minute) <= 1 }
+
     (start, end) = (times[at], try times.get(at + 1))
     if start == end { return none }
     stretches.push(Span { start, end })

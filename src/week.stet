@@ -208,8 +208,26 @@ fn new_slot(post: Str, span: Span, owner: PersonId, person: Person, settings: Se
   Slot { owner, post, span, open: [span], unknown }
 }
 
+// The same people and shifts as the other week, and each card has the same punches and no new flag.
+pub spec fn Week.is_rereading_of(self, other: Week) -> Bool {
+  if @settings != other.settings { return false }
+  if @people.size != other.people.size or @slots.size != other.slots.size { return false }
+  (every id, slot in other.slots {
+    @slots[id].owner == slot.owner and @slots[id].post == slot.post and @slots[id].span == slot.span
+  })
+    and every id, person in other.people {
+      @people[id].badge == person.badge
+        and @people[id].account.card.is_rereading_of(person.account.card)
+    }
+}
+
 // The same week with nothing credited, and with these flags of each person's paired.
 pub fn Week.reread(self, flags: Map<PersonId, List<Size>>) -> Week {
+  claim result.is_rereading_of(self)
+  claim every id, person in result.people {
+    flags.has(id) or person.account.card == @people[id].account.card
+  }
+
   people = List.filled_by(@people.size, id => @people[id].reread(flags.get(id) else []))
   slots =
     @slots.map(slot => new_slot(slot.post, slot.span, slot.owner, people[slot.owner], @settings))
@@ -217,6 +235,11 @@ pub fn Week.reread(self, flags: Map<PersonId, List<Size>>) -> Week {
 }
 
 fn Person.reread(self, flags: [Size]) -> Person {
+  claim result.badge == @badge and result.account.credits.is_empty()
+  claim result.account.card.is_rereading_of(@account.card)
+  claim if flags.is_empty() { result.account.card == @account.card }
+  claim are_doubts_of(result.doubts, result.account.card)
+
   card = if flags.is_empty() {
     @account.card
   } else {

@@ -141,6 +141,9 @@ place of unconfirmed.
     lapse that didn't happen.
   - Two forgotten punches close together can cancel out with no flag, so a shift that has two isn't
     scored.
+- That a fortnight for 10,000 people takes a second or two when all of them trade days for nights,
+  or the export is cut in mid-shift. The slowest that's been found takes 20 s: nobody has a break or
+  a day off, 2% of the punches are forgotten, and the export is cut where everybody's shifts overlap.
 - That an export which stops early doesn't slow the run. Files whose badges don't match do: the time
   then grows with the square of the number of people, to about 7 s for 2,000 over a fortnight.
 

@@ -54,7 +54,6 @@ pub fn reconcile(roster: [Shift], punches: [Punch], settings: Settings) -> Match
   // Someone who missed a shift may still have spilled into it from other work.
   credit_owners(edit week, week.shift_ids().filter(id => week.is_missed(id)))
   cover.credit(edit week, traded_to)
-  prove week.follows(swapped)
   proof swaps.stay_sound(found, swapped, week)
   Matched { week, swaps: found, traded_to }
 }

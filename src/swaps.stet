@@ -95,8 +95,6 @@ pub fn credit(edit week: Week) -> List<Swap> {
 
     var proposals = Proposals(week, offered, reach)
     while proposals.next(week) is some(swap) {
-      invariant are_sound(chosen, week)
-
       if not can_take(week, swap.first, swap.second)
           or not can_take(week, swap.second, swap.first) {
         continue

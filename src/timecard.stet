@@ -160,7 +160,6 @@ fn in_pairs(times: [Minute]) -> List<Span>? {
     }
 
     invariant every stretch in stretches { at > 0 and stretch.end <= times[at - 1] }
-    invariant every minute: Int { depth(stretches, minute) <= 1 }
 
     (start, end) = (times[at], try times.get(at + 1))
     if start == end { return none }

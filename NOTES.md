@@ -65,7 +65,8 @@ Two people together
 - It takes both other readings to make the swap, so one that's there anyway doesn't count. Nor
   does one that loses to a likelier partner, even if that partner has no flags.
 - A punch was forgotten within the traded days if one of the two keeps a flag within two hours of a
-  shift that the other only misses by their other reading.
+  shift that the other only misses by their other reading. It's on another day if it's also that
+  close to a shift of their own that the other didn't work.
 
 Crediting
 - A shift is missed when its owner was on the clock for less than a quarter of it, no stretch of

@@ -138,11 +138,15 @@ pub fn flags_by_person(rereadings: [Rereading]) -> Map<PersonId, List<Size>> {
   flags
 }
 
-// Whether the partner still has a flag by a shift that the rereading frees, as when a punch was
-// forgotten within the traded days.
+// Whether the partner forgot a punch within the traded days: they still have a flag by a shift that
+// the rereading frees, and not by an untraded one of their own.
 fn Rereading.is_muddied_by(self, partner: Person, week: Week) -> Bool {
-  @after.missed.any(
-    own => @frees(own) and partner.doubts.any(doubt => doubt.is_near(week.slots[own].span))
+  partner.doubts.any(
+    doubt => @after.missed.any(id => @frees(id) and doubt.is_near(week.slots[id].span))
+      and partner.shifts.all(
+        id => not doubt.is_near(week.slots[id].span)
+          or fills_most(@after.spare, week.slots[id].span)
+      )
   )
 }
 

@@ -77,6 +77,12 @@ test "two forgotten punches on other days stay flagged beside a trade" {
     == ["ann 19-31 43-55 118? 126?", "bob 7-19 31-43"]
 }
 
+test "a punch forgotten on one's own shift doesn't prevent a trade, even beside a missed shift" {
+  roster = ward + ["ann ward 55-67", "bob ward 67-79"]
+  expect cards(roster, ["ann 19 43 55 67 79", "bob 31 43 55 67"])
+    == ["ann 43-55 67-79 19?", "bob 31-43 55-67"]
+}
+
 test "forgotten punches aren't a trade if that would pay a break in place of one's own shift" {
   roster: [Str] = ["ann ward 30-38", "ann ward 54-62", "bob desk 22-30", "bob desk 46-54"]
   expect cards(roster, ["ann 38 54 58 58:30", "bob 30 46"])
@@ -96,16 +102,20 @@ test "the two taps between back-to-back shifts aren't a stretch in the other rea
   expect cards(roster, [ann, bob_on_days]) == [cards(roster, [ann])[0], "bob 19-31 7? 43?"]
 }
 
-test "a flag that could be paired with the one before or the one after goes where it makes a swap" {
+test "a flag is paired with the one before if that makes a swap, and else with the one after" {
   roster: [Str] = [
     "ann ward 7-19",
     "ann ward 31-43",
     "ann ward 55-67",
     "ann ward 79-91",
-    "bob ward 43-55",
-    "bob ward 67-79",
+    "bob desk 43-55",
+    "bob desk 67-79",
   ]
-  ann = "ann 19 31 43 50 55 67 79"
+  (ann, bob) = ("ann 19 31 43 50 55 67 79", "bob 31 43 55 67")
   expect cards(roster, [ann])[0] == "ann 31-43 55-67 19? 50? 79?"
-  expect cards(roster, [ann, "bob 31 43 55 67"]) == ["ann 31-43 50-55 67-79 19?", "bob 31-43 55-67"]
+  expect cards(roster, [ann, bob]) == ["ann 19-31 43-50 55-67 79?", "bob 31-43 55-67"]
+
+  // Cy is a likelier partner for the earlier swap, and has no flags.
+  expect cards(roster + ["cy ward 43-55"], [ann, bob, "cy 31 43"])
+    == ["ann 31-43 50-55 67-79 19?", "bob 31-43 55-67", "cy 31-43"]
 }

@@ -5,13 +5,15 @@
    swap at any post is enough, so missing punches can pass for a trade, which drops their flags and
    pays the time at home. It happens if Ann forgets Monday's entry and Tuesday's exit, and any night
    worker does the same. It also happens to everybody without a day off, if the export starts and
-   ends while two shifts overlap: 08:00-16:00 and 14:00-22:00, cut at 15:00. For rule 1,
-   one kind is already refused: a reading that pays a new stretch inside the person's own shift.
+   ends while two shifts overlap: 08:00-16:00 and 14:00-22:00, cut at 15:00. To keep rule 1, one
+   kind is already refused: a reading that pays a new stretch inside the person's own shift.
 2. Should one person's flags be enough when their partner is read rightly alone? On ten-hour shifts,
    a trade of several days can leave flags on just one of the two, and then no swap is found.
 3. May the two taps between back-to-back shifts be paired with each other? With 06:00-14:00 and
    14:00-22:00, and only 14:00 and 14:01 punched, "like any other punch" would pay one minute, flag
    nothing and list a missed shift. That breaks rules 1 and 6, so both taps are flagged.
+4. Is a double tap a punch, for the quiet hour around those two taps? With 12:58, 13:00, 14:00 and
+   14:01, the tap at 13:00 would hide the missing exit. That breaks rule 7, so it isn't counted.
 
 ## Rules that always hold
 1. A missing punch is flagged, and never replaced with an invented time: every stretch of work

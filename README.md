@@ -51,8 +51,8 @@ Somebody who trades several days for nights can seem to have worked their own sh
 punch at each end. So two people who each have two flagged punches are looked at together. If
 pairing each one's punches the other way round, from the first flag to the second, uses them all and
 gives at least one swap between the two, that's the reading for both. Somebody whose other reading
-ends up in no swap keeps their flags. A forgotten punch on another day is still flagged, and doesn't
-prevent the trade.
+ends up in no such swap keeps their flags. A forgotten punch on another day is still flagged, and
+doesn't prevent the trade.
 
 Anything less clear is read one person at a time, which can pay the time at home: a punch forgotten
 within the traded days, only one person moving, or only one of the two having flags. Put such a
@@ -71,7 +71,8 @@ with no shifts. The report's heading counts it, and nothing else changes.
 In a double shift, a group's second tap is always a punch of its own, to be paired or flagged, even
 in the same minute as the first. That's when the first tap is at most 30 minutes from a time when
 one of the person's own shifts ends and another starts, and they have no punch outside the group at
-most 60 minutes before or after it. Third and later taps are still double taps.
+most 60 minutes before or after it. A double tap away from their shifts' ends isn't such a punch.
+Third and later taps are still double taps.
 
 These rules have three limits:
 - Near a shift's ends, a double tap beside a lone punch can still read as work.
@@ -142,8 +143,8 @@ place of unconfirmed.
   - Two forgotten punches close together can cancel out with no flag, so a shift that has two isn't
     scored.
 - That a fortnight for 10,000 people takes a second or two when all of them trade days for nights,
-  or the export is cut in mid-shift. The slowest that's been found takes 20 s: nobody has a break or
-  a day off, 2% of the punches are forgotten, and the export is cut where everybody's shifts overlap.
+  or the export is cut in mid-shift. If nobody has a day off and it's cut while all the shifts
+  overlap, most of the site can seem to have traded. That has taken up to 20 s.
 - That an export which stops early doesn't slow the run. Files whose badges don't match do: the time
   then grows with the square of the number of people, to about 7 s for 2,000 over a fortnight.
 

@@ -215,9 +215,9 @@ fn split_changeovers(groups: [Burst], punches: [Minute], shifts: [Span]) -> List
   }
 
   var bursts = List<Burst>()
-  for group in groups {
+  for at, group in groups {
     Burst { first, size, time, .. } = group
-    if group.is_changeover(punches, shifts) {
+    if is_changeover(groups, at, punches, shifts) {
       again = punches[first + 1]
       bursts.push(Burst { first, size: 1, time })
       bursts.push(Burst { first: first + 1, size: size - 1, time: again, is_second_tap: true })
@@ -229,15 +229,20 @@ fn split_changeovers(groups: [Burst], punches: [Minute], shifts: [Span]) -> List
   bursts
 }
 
-fn Burst.is_changeover(self, punches: [Minute], shifts: [Span]) -> Bool {
-  after = @first + @size
-  @size > 1
-    and (@first == 0 or @time - punches[@first - 1] > changeover_quiet)
-    and (after == punches.size or punches[after] - @time > changeover_quiet)
+fn is_changeover(groups: [Burst], at: Size, punches: [Minute], shifts: [Span]) -> Bool {
+  time = groups[at].time
+  groups[at].size > 1
+    and (at == 0 or time - groups[at - 1].last_heeded(punches, shifts) > changeover_quiet)
+    and (at + 1 == groups.size or groups[at + 1].time - time > changeover_quiet)
     and shifts.any(
-      shift => distance(@time, shift.end) <= reentry_margin
+      shift => distance(time, shift.end) <= reentry_margin
         and shifts.any(next => next.start == shift.end)
     )
+}
+
+// Away from the edges of a person's shifts, a double tap mustn't change how anything else is read.
+fn Burst.last_heeded(self, punches: [Minute], shifts: [Span]) -> Minute {
+  if @may_reenter(shifts) { punches[@first + @size - 1] } else { @time }
 }
 
 // Whether the burst has a second tap that may start a stretch.

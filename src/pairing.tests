@@ -81,20 +81,20 @@ test "a second tap counts just where two shifts meet, with no other punch within
   third = each(List<Minute>(), [first + 5])
   is_entry_forgotten = each(false, true)
   distance = each(60, 61, 480)
-
-  // The nearest other punch may itself be a double tap.
-  others: List<Minute> = if is_entry_forgotten {
-    [first + distance]
-  } else {
-    [first - distance - each(0, 2), first - distance]
-  }
-
+  others: List<Minute> = [if is_entry_forgotten { first + distance } else { first - distance }]
   shifts = span_list(roster)
   expected = Expected { shifts, duties: spans.merged(shifts), long_shifts: [] }
   card = pair((others + [first, second] + third).sorted(), expected, Settings {})
   counts = do_shifts_meet and offset.abs() <= 30 and distance > 60
   expect card.double_taps.filter(tap => tap >= first)
     == if counts { third } else { [second] + third }
+}
+
+test "a double tap within the hour only stops that if it's at the edge of a shift itself" {
+  expect reading("6-14 14-22", "12:58 13 14 14:01") == reading("6-14 14-22", "12:58 14 14:01")
+  expect reading("6-14 14-22", "6 12:30 12:58 13 14 14:01") == "6-12:30 12:58-14 14:01?"
+  expect reading("13-14 14-22", "12:58 14 14:01") == "12:58-14 14:01?"
+  expect reading("13-14 14-22", "12:58 13 14 14:01") == "12:58-14"
 }
 
 test "a forgotten punch doesn't spoil the days after it" {
@@ -206,9 +206,16 @@ test "off the roster, half a day beside a lunch is paid, and the lunch isn't" (
 // The groups of taps, where a second tap between two shifts is one of its own.
 fn model_bursts(punches: [Minute], shifts: [Span]) -> List<Burst> {
   meetings = shifts.map(shift => shift.start).filter(time => shifts.any(shift => shift.end == time))
+  edges = shifts.flat_map(shift => [shift.start, shift.end])
+  groups = group_taps(punches, 5)
+  heeded = groups.flat_map(group => {
+    is_by_edge = edges.any(edge => (edge - group.time).abs() <= 30)
+    copy punches[group.first..group.first + (if is_by_edge { group.size } else { 1 })]
+  })
+
   var bursts = List<Burst>()
-  for group in group_taps(punches, 5) {
-    is_alone = punches.count(time => (time - group.time).abs() <= 60) == group.size
+  for group in groups {
+    is_alone = heeded.count(time => (time - group.time).abs() <= 60) == group.size
     if group.size > 1 and is_alone and meetings.any(time => (time - group.time).abs() <= 30) {
       for tap in group.first..group.first + 2 {
         bursts.push(Burst {

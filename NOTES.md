@@ -1,24 +1,17 @@
 # Notes
 
 ## Open questions about the spec
-1. Should a trade that's read from two people's flags need one post, or a swap on every day? One
-   swap at any post is enough, so missing punches can pass for a trade, which drops their flags and
-   pays the time at home. It happens if Ann forgets Monday's entry and Tuesday's exit, and any night
-   worker does the same. It also happens to everybody without a day off, if the export starts and
-   ends while two shifts overlap: 08:00-16:00 and 14:00-22:00, cut at 15:00. To keep rule 1, one
-   kind is already refused: a reading that pays a new stretch inside the person's own shift.
-2. Should one person's flags be enough when their partner is read rightly alone? On ten-hour shifts,
-   a trade of several days can leave flags on just one of the two, and then no swap is found.
-3. May the two taps between back-to-back shifts be paired with each other? With 06:00-14:00 and
-   14:00-22:00, and only 14:00 and 14:01 punched, "like any other punch" would pay one minute, flag
-   nothing and list a missed shift. That breaks rules 1 and 6, so both taps are flagged.
-4. Is a double tap a punch, for the quiet hour around those two taps? With 12:58, 13:00, 14:00 and
-   14:01, the tap at 13:00 would hide the missing exit. That breaks rule 7, so it isn't counted.
+1. Should an `in` or `out` replace a clock punch a few minutes before it? With a punch at 17:00 and
+   an `out` at 17:02, both count, since a double tap is the later of two and a correction never is
+   one. So one of them is usually flagged until 17:00 is voided.
+2. Where two shifts meet, is a tap just after an `in` a double tap? It's taken for one if an `out`
+   comes next, so that the `in` and the `out` are a stretch. Otherwise it counts, as in any double
+   shift, and the `in` is flagged until that tap is voided.
 
 ## Rules that always hold
 1. A missing punch is flagged, and never replaced with an invented time: every stretch of work
-   starts and ends at a real punch.
-2. No punch is lost: each one is an entry, an exit, a double tap or flagged.
+   starts and ends at a real punch, or at a time that a correction gives.
+2. No punch is lost: each one is an entry, an exit, a double tap, flagged or voided.
 3. No worked minute is credited to two shifts, and none is lost: it goes to one shift or is
    unscheduled.
 4. A swap is suggested only when each of the two people worked most of the other's shift and missed
@@ -30,7 +23,10 @@
 8. Looking at two people together never adds a flag, and changes only the stretches of people who
    had flags and now have a swap.
 9. A fortnight for 10,000 people takes only seconds, with traded days and nights among them or with
-   an export that's cut in mid-shift.
+   an export that's cut in mid-shift, or with 5,000 corrections.
+10. Every correction is obeyed and listed, or the run is refused. No guess overrules one, and the
+    order of the corrections changes no finding.
+11. Every paid stretch that starts or ends at a correction is marked with it in the timesheet.
 
 ## Other rules
 Reading
@@ -43,10 +39,26 @@ Reading
 - A shift whose end is the same time of day as its start lasts until the next day.
 - The two files are taken to cover the same period. The report's heading shows what each covers.
 
+Corrections
+- Actions are written in lower case. The corrections are only checked once the other two files have
+  no bad rows.
+- `took` and `no-swap` name shifts as the roster's file has them, so a taken shift can't be passed
+  on. Names come from that file too. Somebody whose shifts were all taken is "not on the roster".
+- Of two rows that clash, the later is the bad one, even if the earlier also lacks its reason.
+- An `in` or `out` starts a new group of taps, so a clock punch just after it may be a double tap.
+- Of several punches in its minute, it marks the first. An `in` marks the second if that one counts,
+  as after going out and straight back in.
+- It rules out the readings that disobey it, alone or for two people together, and the likeliest of
+  the rest is chosen. So only an `in` with an `out` makes sure of a stretch.
+- An unpaired `in` only leaves later time in doubt, and an unpaired `out` earlier time.
+- The heading counts the double taps of the corrected week.
+
 Pairing
 - The double-tap time runs from the first tap of a group, which is the one that counts. Where
   README.md lets a later tap start a new stretch, it's the second, and only if that reads better or
   it always counts, as in a double shift. It never ends a stretch.
+- The two taps between back-to-back shifts are never paired with each other, unless they're an `in`
+  and an `out`.
 - An entry is only paired with the next punch that isn't a double tap, so breaks aren't work.
 - Off the roster, where either of two stretches could be the work, the shorter is paid, unless it's
   short enough to be a lunch. So a swap may show as cover until a missing punch is added.
@@ -96,4 +108,5 @@ Reporting
 - An unmanned post is unconfirmed, and not empty, while its shift is in doubt, or if somebody has an
   unpaired punch outside their own shifts within two hours of the gap that could have been cover.
   Such a punch reaches as far as `--longest`, or the post's longest shift plus four hours if that's
-  more.
+  more. It isn't one if it's known to be an entry or an exit, and leads into or out of a shift of
+  their own within two hours.

@@ -1,9 +1,11 @@
-// Reads the roster and the clock's punches from CSV. A row that's skipped could be somebody's pay,
-// so one bad row refuses the whole file.
+// Reads the roster, the clock's punches and the corrections from CSV. A row that's skipped could be
+// somebody's pay, so one bad row refuses the whole file.
 import csv
 import unicode
 import zone { Zone }
+import ./corrections { Action, Correction }
 import ./spans { Minute, Span }
+import ./targets { Targets }
 import ./times
 
 // `name` is empty if the roster doesn't give one.
@@ -15,9 +17,9 @@ pub data Mistake { line: Int, message: Text }
 // Holds every mistake that was found, so that they can all be mended in one go.
 pub data BadFile { mistakes: List<Mistake> }
 
-type BadRow { message: Text }
+pub data BadRow { message: Text }
 
-data Row { names: [Text], cells: [Text] } where names.size == cells.size
+data Row { line: Int, names: [Text], cells: [Text] } where names.size == cells.size
 
 fn Row.get(self, column: Str) -> Str? { @cells[try @names.find_where(name => name == column)] }
 
@@ -40,6 +42,18 @@ pub fn punches(text: Str, site: Zone) -> List<Punch> {
   found
 }
 
+// The columns are badge, action, time and reason.
+pub fn correction_list(text: Str, site: Zone, take targets: Targets) -> List<Correction> {
+  var found = List<Correction>()
+  each_row(
+    text,
+    ["badge", "action", "time", "reason"],
+    [],
+    row => found.push(read_correction(row, site, edit targets)),
+  )
+  found
+}
+
 fn read_shift(row: Row, site: Zone) -> Shift {
   badge = cell(row, "badge")
   post = cell(row, "post")
@@ -52,6 +66,24 @@ fn read_shift(row: Row, site: Zone) -> Shift {
 
 fn read_punch(row: Row, site: Zone) -> Punch {
   Punch { badge: cell(row, "badge"), time: time_cell(row, "time", site) }
+}
+
+fn read_correction(row: Row, site: Zone, edit targets: Targets) -> Correction {
+  badge = cell(row, "badge")
+  action = read_action(row)
+  time = time_cell(row, "time", site)
+
+  // A row uses up its target even with no reason, so that a later clash is named in the same run.
+  targets.admit(badge, action, time)
+  Correction { line: row.line, badge, action, time, reason: cell(row, "reason") }
+}
+
+fn read_action(row: Row) -> Action {
+  word = cell(row, "action")
+  match word {
+    "void" => :void
+    else => fail BadRow { message: "the action '{word}' isn't void" }
+  }
 }
 
 fn cell(row: Row, column: Str) -> Text {
@@ -89,7 +121,7 @@ fn each_row(text: Str, required: [Str], optional: [Str], handle: fn(Row) fails B
           fail BadRow { message: "a row has a different number of cells than the header" }
         }
 
-        handle(Row { names, cells: reader.row })
+        handle(Row { line: reader.line, names, cells: reader.row })
       } catch e {
         mistakes.push(Mistake { line: reader.line, message: e.message })
       }

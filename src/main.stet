@@ -1,29 +1,33 @@
 // shifts ROSTER PUNCHES
 //
-// Reads the two files, and prints how the week differed from the roster.
+// Reads the two files and any corrections, and prints how the week differed from the roster.
 import cli
 import io
 import printf
 import system
 import tzdata
 import zone { Zone }
+import ./corrections { Correction }
 import ./input { BadFile }
 import ./matching
 import ./report
 import ./settings { Settings }
+import ./targets { Targets }
 import ./timesheet
 
 // Rebuilds worked shifts from clock punches, and shows how they differed from the roster.
 // ROSTER is CSV with the columns badge, post, start, end and, if you like, name.
 // PUNCHES is CSV with the columns badge and time. Times look like 2027-01-04 06:00.
+// Corrections are CSV with the columns badge, action, time and reason. The action is void.
 data Options {
   roster: cli.File,
   punches: cli.File,
-  timesheet: Bool,       // print the rebuilt work as CSV, in place of the report
-  zone: Text?,           // the site's time zone, such as Europe/Berlin, if it isn't this computer's
-  grace: Size = 5,       // don't list differences this short
+  corrections: cli.File?,  // settle the week with what really happened
+  timesheet: Bool,  // print the rebuilt work as CSV, in place of the report
+  zone: Text?,  // the site's time zone, such as Europe/Berlin, if it isn't this computer's
+  grace: Size = 5,  // don't list differences this short
   double_tap: Size = 5,  // a punch this soon after another may be a double tap
-  longest: Hours = 18,   // the longest stretch to believe, unless the roster has one like it
+  longest: Hours = 18,  // the longest stretch to believe, unless the roster has one like it
 }
 
 type Hours = u16 where it > 0
@@ -31,6 +35,7 @@ type Hours = u16 where it > 0
 Options is cli.Cli {
   roster as "ROSTER",
   punches as "PUNCHES",
+  corrections as "--corrections FILE",
   zone as "--zone NAME",
   grace as "--grace MINUTES",
   double_tap as "--double-tap MINUTES",
@@ -62,13 +67,20 @@ fn run(options: Options) {
   site = site_zone(options.zone)
   roster_text = read(options.roster)
   punches_text = read(options.punches)
+  corrections_text = if options.corrections is some(file) { read(file) } else { "" }
   roster = input.roster(roster_text, site) catch e { fail bad_rows(options.roster, e) }
   punches = input.punches(punches_text, site) catch e { fail bad_rows(options.punches, e) }
+  var corrections = List<Correction>()
+  if options.corrections is some(file) {
+    corrections = input.correction_list(corrections_text, site, Targets(roster, punches)) catch e {
+      fail bad_rows(file, e)
+    }
+  }
 
   settings = Settings { double_tap: options.double_tap, longest: Int(options.longest) * 60 }
-  matched = matching.reconcile(roster, punches, settings)
+  matched = matching.reconcile(roster, punches, settings, corrections)
   output = if options.timesheet {
-    timesheet.text(matched, site)
+    timesheet.text(matched, site, with_corrections: options.corrections is not none)
   } else {
     report.text(matched, site, options.grace)
   }

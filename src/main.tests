@@ -103,7 +103,7 @@ test "the README's example" with scenarios {
 
 // A shift is a roster row, and punches are written as "101 08:58 12:00". They're on 4 January,
 // until a word such as "5:" gives another day.
-fn run_day(shifts: [Str], taps: [Str], options: Str = "") -> Text {
+fn write_day(shifts: [Str], taps: [Str]) {
   roster_text = "badge,name,post,start,end\n{shifts.join("\n")}\n"
   var punches_text = "badge,time\n"
   for line in taps {
@@ -120,6 +120,10 @@ fn run_day(shifts: [Str], taps: [Str], options: Str = "") -> Text {
 
   write_file("day_roster", roster_text)
   write_file("day_punches", punches_text)
+}
+
+fn run_day(shifts: [Str], taps: [Str], options: Str = "") -> Text {
+  write_day(shifts, taps)
   ran = run_command("day_roster day_punches --zone UTC {options}")
   expect ran.exit_code == 0 and ran.stderr == ""
   ran.stdout
@@ -440,4 +444,120 @@ test "one person who moves to nights keeps their flags" with scenarios {
     "102,Bob,own,2027-01-05 19:00,2027-01-06 07:00,720,Ward,102,",
   ])
   with_tool(() => { expect run_day(shifts, taps, "--timesheet") == expected })
+}
+
+fn write_corrections(rows: [Str], header: Str = "badge,action,time,reason") {
+  write_file("corrections.csv", "{header}\n{rows.join("\n")}\n")
+}
+
+const corrected = "--corrections corrections.csv"
+
+fn corrected_timesheet(rows: [Str]) -> Text {
+  "badge,name,kind,start,end,minutes,post,rostered_badge,unpaired_punch,corrections\n"
+    + rows.map(row => "{row}\n").join("")
+}
+
+// What a run says about the corrections as it refuses them.
+fn refusals(shifts: [Str], taps: [Str]) -> List<Text> {
+  write_day(shifts, taps)
+  ran = run_command("day_roster day_punches --zone UTC {corrected} {each("", "--timesheet")}")
+  expect ran.exit_code == 1 and ran.stdout == ""
+  ran.stderr.lines().map(line => "{line.trim_prefix("shifts: corrections.csv:")}")
+}
+
+const ann_at_gate = "101,Ann,Gate,2027-01-04 06:00,14:00"
+
+test "voided punches are listed, and only the heading still counts them" with scenarios {
+  expected = """
+    Roster:  1 shift, 2027-01-04 06:00 to 2027-01-04 14:00
+    Clock:   4 punches, 2027-01-04 06:00 to 2027-01-04 23:00
+    Ignored: 0 double taps
+
+    Corrections
+      2.  Mon 4 Jan 23:00  205        void  a test card
+      4.  Mon 4 Jan 10:00  Ann (101)  void  stray tap
+
+    No differences from the roster to list.
+
+    Totals by post
+            Empty  Unconfirmed
+      Gate      -            -
+
+    Totals by person
+                 Rostered  Worked  Own shifts  Others'  Unscheduled
+      Ann (101)    8h 00m  8h 00m      8h 00m        -            -
+      205               -       -           -        -            -
+
+    """
+  with_tool(() => {
+    write_corrections([
+      "205,void,2027-01-04 23:00,a test card",
+      "",
+      "101,void,2027-01-04 10:00,stray tap",
+    ])
+    expect run_day([ann_at_gate], ["101 06:00 10:00 14:00", "205 23:00"], corrected) == expected
+  })
+}
+
+test "a void strikes out one punch, and its row comes first in its minute" with scenarios {
+  expected = corrected_timesheet([
+    "101,Ann,void,,,,,,2027-01-04 06:00,3",
+    "101,Ann,own,2027-01-04 06:00,2027-01-04 14:00,480,Gate,101,,",
+    "101,Ann,void,,,,,,2027-01-04 13:58,2",
+  ])
+  with_tool(() => {
+    write_corrections(["101,void,2027-01-04 13:58,too soon", "101,void,2027-01-04 06:00,twice"])
+    expect run_day([ann_at_gate], ["101 06:00 06:00 13:58 14:00"], "{corrected} --timesheet")
+      == expected
+  })
+}
+
+test "a file with no corrections only adds the timesheet's column" with scenarios {
+  taps = ["101 06:00 14:00"]
+  with_tool(() => {
+    write_corrections([])
+    expect run_day([ann_at_gate], taps, corrected) == run_day([ann_at_gate], taps)
+    expect run_day([ann_at_gate], taps, "{corrected} --timesheet")
+      == corrected_timesheet(["101,Ann,own,2027-01-04 06:00,2027-01-04 14:00,480,Gate,101,,"])
+  })
+}
+
+test "a punch can't be voided twice" with scenarios {
+  with_tool(() => {
+    write_corrections([
+      "101,void,2027-01-04 10:00,stray tap",
+      "101,void,2027-01-04 10:00,stray tap",
+    ])
+    expect refusals([ann_at_gate], ["101 06:00 10:00 14:00"])
+      == ["3: badge '101' has no punch left to void in that minute"]
+  })
+}
+
+test "every bad line of the corrections is named in one run" with scenarios {
+  with_tool(() => {
+    write_corrections([
+      "101,erase,2027-01-04 06:00,why",
+      "101,void,2027-01-04,why",
+      "101,void,2027-01-04 06:00, ",
+      "101,void,2027-01-04 14:00,why",
+      "0101,void,2027-01-04 06:00,why",
+      "101,void,2027-01-04 06:00,why",
+    ])
+    expect refusals([ann_at_gate], ["101 06:00 14:00"]) == [
+      "2: the action 'erase' isn't void",
+      "3: the time '2027-01-04' isn't a date and time like 2027-01-04 06:00",
+      "4: the reason is blank",
+      "6: the badge '0101' is in neither the roster nor the punches",
+      "7: badge '101' has no punch left to void in that minute",
+    ]
+    write_corrections([], header: "badge,action,time")
+    expect refusals([ann_at_gate], []) == ["1: the header has no 'reason' column"]
+  })
+}
+
+test "unreadable corrections exit with 2, even beside bad punches" with scenarios {
+  with_tool(() => {
+    expect run_command("roster {each("punches", "bad")} --corrections x")
+      == CommandResult { exit_code: 2, stderr: "shifts: x: no such file or folder\n" }
+  })
 }

@@ -1,6 +1,7 @@
 // Matches stretches of work to shifts, from the surest matches to the least sure.
 import ./account { ShiftId }
 import ./attendance { is_in_doubt }
+import ./corrections { Correction }
 import ./cover { Takers }
 import ./input { Punch, Shift }
 import ./rereading
@@ -36,17 +37,26 @@ spec fn only_swappers_differ(week: Week, alone: Week, swaps: [Swap]) -> Bool {
   }
 }
 
-pub fn reconcile(roster: [Shift], punches: [Punch], settings: Settings) -> Matched {
+pub fn reconcile(
+  roster: [Shift],
+  punches: [Punch],
+  settings: Settings,
+  corrections: [Correction] = [],
+) -> Matched {
   // What Week claims is then about these files and these settings.
   claim have_punches(result.week.people, punches)
   claim result.week.has_shifts(in_slot_order(roster))
   claim result.week.settings == settings
 
   // Looking at two people together adds no flag, and only changes the flagged who now swap.
-  claim result.week.is_rereading_of(Week(roster, punches, settings))
-  claim only_swappers_differ(result.week, Week(roster, punches, settings), result.swaps)
+  claim result.week.is_rereading_of(Week(roster, punches, settings, corrections))
+  claim only_swappers_differ(
+    result.week,
+    Week(roster, punches, settings, corrections),
+    result.swaps,
+  )
 
-  alone = Week(roster, punches, settings)
+  alone = Week(roster, punches, settings, corrections)
   var (week, found) = read_together(alone)
   traded_to = takers(found, week)
   spec swapped = week

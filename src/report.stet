@@ -34,7 +34,13 @@ pub fn text(matched: Matched, site: Zone, grace: Size) -> Text {
     section("Double bookings on the roster", report.double_bookings()),
   ].join("")
   nothing = if findings.is_empty() { "\nNo differences from the roster to list.\n" } else { "" }
-  report.heading() + findings + nothing + post_totals(surveyed) + report.person_totals()
+  corrections = section("Corrections", report.corrections())
+  report.heading()
+    + corrections
+    + findings
+    + nothing
+    + post_totals(surveyed)
+    + report.person_totals()
 }
 
 fn section(title: Str, rows: Rows) -> Text {
@@ -59,7 +65,7 @@ fn Report.when(self, span: Span) -> Text { times.friendly_span(span, @site) }
 fn Report.heading(self) -> Text {
   week = @matched.week
   edges = week.slots.map(slot => slot.span.start) + week.slots.map(slot => slot.span.end)
-  punches = week.people.flat_map(person => person.account.card.times())
+  punches = week.people.flat_map(person => person.clock)
   double_taps = week.people.sum(person => person.account.card.double_taps.size)
   "Roster:  {week.slots.size.with_noun("shift", "shifts")}{@period(edges)}\n"
     + "Clock:   {punches.size.with_noun("punch", "punches")}{@period(punches)}\n"
@@ -70,6 +76,22 @@ fn Report.period(self, minutes: [Minute]) -> Text {
   first = minutes.min() else return ""
   last = minutes.max() else return ""
   ", {times.exact(first, @site)} to {times.exact(last, @site)}"
+}
+
+fn Report.corrections(self) -> Rows {
+  var rows = List<(Int, List<Text>)>()
+  for person in @matched.week.people {
+    for each in person.corrections {
+      done = match each.action {
+        :void => "void"
+      }
+
+      when = times.friendly(each.time, @site)
+      rows.push((each.line, ["{each.line}.", when, who(person), done, each.reason]))
+    }
+  }
+
+  rows.sorted_by(((line, _)) => line).map(((_, row)) => row)
 }
 
 fn Report.missing_punches(self) -> Rows {

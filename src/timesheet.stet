@@ -1,4 +1,4 @@
-// Every rebuilt piece of work and every unpaired punch, as CSV for payroll.
+// Every rebuilt piece of work and every unpaired or voided punch, as CSV for payroll.
 import csv
 import zone { Zone }
 import ./matching { Matched }
@@ -12,31 +12,54 @@ data Row {
   kind: Text,
   start: Text = "",
   end: Text = "",
-  minutes: Int? = none,
+  minutes: Text = "",
   post: Text = "",
   rostered_badge: Text = "",
   unpaired_punch: Text = "",
+  corrections: Text = "",
 }
 
 Row is csv.Csv
 
-pub fn text(matched: Matched, site: Zone) -> Text {
-  var writer =
-    csv.Writer.for_people(',', List.filled(9, csv.ColumnFormat.general), line_ending: :lf)
-  writer.write_header<Row>()
+fn Row.cells(self) -> List<Text> {
+  [
+    @badge,
+    @name,
+    @kind,
+    @start,
+    @end,
+    @minutes,
+    @post,
+    @rostered_badge,
+    @unpaired_punch,
+    @corrections,
+  ]
+}
+
+// The last column is left out unless there's a file of corrections.
+pub fn text(matched: Matched, site: Zone, with_corrections: Bool = false) -> Text {
+  header = csv.column_names<Row>()
+  width = if with_corrections { header.size } else { header.size - 1 }
+  var writer = csv.Writer.for_people(',', line_ending: :lf)
+  writer.write_row(header[..width])
   for id in 0..matched.week.people.size {
     for (_, row) in rows(matched, id, site).sorted_by(((time, _)) => time) {
-      writer.write_record(row) catch _ { panic("text and whole numbers can always be written") }
+      writer.write_row(row.cells()[..width])
     }
   }
 
   writer.take_text()
 }
 
-// Returns each row with the time to sort it by.
+// Returns each row with the time to sort it by. Among rows of one time, voids come first.
 fn rows(matched: Matched, id: PersonId, site: Zone) -> List<(Minute, Row)> {
   person = matched.week.people[id]
   var found = List<(Minute, Row)>()
+  for correction in person.corrections {
+    row = punch_row(person, "void", correction.time, site)
+    found.push((correction.time, Row { ..row, corrections: "{correction.line}" }))
+  }
+
   for credit in person.account.credits {
     slot = matched.week.slots[credit.shift]
     row = work_row(person, matched.basis(id, credit.shift).name, credit.span, site)
@@ -49,12 +72,14 @@ fn rows(matched: Matched, id: PersonId, site: Zone) -> List<(Minute, Row)> {
   }
 
   for punch in person.account.card.unpaired {
-    kind = "missing {punch.missing.label}"
-    unpaired_punch = times.exact(punch.time, site)
-    found.push((punch.time, Row { badge: person.badge, name: person.name, kind, unpaired_punch }))
+    found.push((punch.time, punch_row(person, "missing {punch.missing.label}", punch.time, site)))
   }
 
   found
+}
+
+fn punch_row(person: Person, kind: Str, time: Minute, site: Zone) -> Row {
+  Row { badge: person.badge, name: person.name, kind, unpaired_punch: times.exact(time, site) }
 }
 
 fn work_row(person: Person, kind: Str, span: Span, site: Zone) -> Row {
@@ -64,6 +89,6 @@ fn work_row(person: Person, kind: Str, span: Span, site: Zone) -> Row {
     kind,
     start: times.exact(span.start, site),
     end: times.exact(span.end, site),
-    minutes: span.length(),
+    minutes: "{span.length()}",
   }
 }

@@ -1,6 +1,7 @@
 // The roster and everybody's timecards side by side, and the one way to credit time to a shift.
 import ./account { Account, ShiftId, times_credited_to }
 import ./attendance { Doubt, are_doubts_of, marks_doubt }
+import ./corrections { Correction, corrected_punches }
 import ./input { Punch, Shift }
 import ./pairing { Expected, taps_are_repeats }
 import ./settings { Settings }
@@ -13,7 +14,9 @@ pub data Person {
   badge: Text,
   name: Text,  // empty if the roster gives none
   shifts: List<ShiftId>,
-  duties: List<Span>,  // their shifts, with back-to-back ones joined
+  duties: List<Span>,   // their shifts, with back-to-back ones joined
+  clock: List<Minute>,  // their punches in the clock's file, before any correction
+  corrections: List<Correction>,
   account: Account,
   doubts: List<Doubt>,
 }
@@ -95,14 +98,19 @@ pub spec fn Week.has_shifts(self, shifts: [Shift]) -> Bool {
 }
 
 // Pairs everybody's punches. Nothing is credited yet.
-pub fn Week.new(roster: [Shift], punches: [Punch], settings: Settings) -> Week {
+pub fn Week.new(
+  roster: [Shift],
+  punches: [Punch],
+  settings: Settings,
+  corrections: [Correction] = [],
+) -> Week {
   claim have_punches(result.people, punches)
   claim result.has_shifts(in_slot_order(roster))
   claim result.settings == settings
   claim every slot in result.slots { slot.open == [slot.span] }
 
   shifts = in_slot_order(roster)
-  people = new_people(shifts, punches, settings)
+  people = new_people(shifts, punches, corrections, settings)
   ids = ids_by_badge(people)
   slots = shifts.map(
     shift => new_slot(shift.post, shift.span, ids[shift.badge], people[ids[shift.badge]], settings)
@@ -116,7 +124,12 @@ fn ids_by_badge(people: [Person]) -> Map<Text, PersonId> {
   Map.of_pairs(List.filled_by(people.size, id => (people[id].badge, PersonId(id))))
 }
 
-fn new_people(shifts: [Shift], punches: [Punch], settings: Settings) -> List<Person> {
+fn new_people(
+  shifts: [Shift],
+  punches: [Punch],
+  corrections: [Correction],
+  settings: Settings,
+) -> List<Person> {
   claim have_punches(result, punches)
   claim every person in result {
     person.account.credits.is_empty()
@@ -125,6 +138,7 @@ fn new_people(shifts: [Shift], punches: [Punch], settings: Settings) -> List<Per
   }
 
   rows = rows_by_badge(shifts, punches)
+  corrected = corrections.group_by(correction => correction.badge)
   long_shifts = pairing.long_shifts(shifts.map(shift => shift.span), settings)
   badges = rows.keys().sorted_by(badge => (badge.to_int() else Int.max_value(), badge[..]))
   prove every punch in punches { badges.has(punch.badge) }
@@ -132,7 +146,16 @@ fn new_people(shifts: [Shift], punches: [Punch], settings: Settings) -> List<Per
     every other in 0..id { badges[other] != badge }
   }
 
-  badges.map(badge => new_person(badge, rows[badge], shifts, long_shifts, settings))
+  badges.map(
+    badge => new_person(
+      badge,
+      rows[badge],
+      corrected.get(badge) else [],
+      shifts,
+      long_shifts,
+      settings,
+    )
+  )
 }
 
 // What the two files have for one badge.
@@ -170,6 +193,7 @@ fn rows_by_badge(shifts: [Shift], punches: [Punch]) -> Map<Text, Rows> {
 fn new_person(
   badge: Str,
   rows: Rows,
+  corrections: [Correction],
   shifts: [Shift],
   long_shifts: [Span],
   settings: Settings,
@@ -183,14 +207,16 @@ fn new_person(
 
   own = rows.shifts.map(id => shifts[id].span)
   duties = spans.merged(own)
-  card =
-    pairing.pair(rows.punches.sorted(), Expected { shifts: own, duties, long_shifts }, settings)
+  punches = corrected_punches(rows.punches, corrections)
+  card = pairing.pair(punches, Expected { shifts: own, duties, long_shifts }, settings)
   named = rows.shifts.first_where(id => not shifts[id].name.is_empty())
   Person {
     badge,
     name: if named is some(id) { shifts[id].name } else { "" },
     shifts: rows.shifts,
     duties,
+    clock: rows.punches,
+    corrections,
     doubts: attendance.doubts(card),
     account: Account(card),
   }

@@ -2,10 +2,11 @@
 //
 // Every reading of the punches gets a cost for each odd thing that it asks us to believe, and
 // dynamic programming finds the cheapest. An entry is only ever paired with the next punch that
-// isn't a double tap, so a break is never paid for by skipping over a punch.
+// isn't a double tap, so a break is never paid for by skipping over a punch. The supervisor's marks
+// change no cost, and only rule out the readings that disobey them.
 import ./settings { Settings, longest_break, longest_lunch, near }
 import ./spans { Minute, Span }
-import ./timecard { Missing, Role, Timecard }
+import ./timecard { Direction, Mark, Missing, Role, Timecard }
 
 // What the roster leads us to expect of one person.
 pub data Expected {
@@ -59,8 +60,15 @@ const reentry_margin = 30
 const changeover_quiet = 60
 
 // A punch and the double taps that follow it. `first` is its index among the punches. It's a second
-// tap if it was split from the burst before, at a changeover between two shifts.
-data Burst { first: Size, size: Size, time: Minute, is_second_tap: Bool = false }
+// tap if it was split from the burst before, at a changeover between two shifts. It has a
+// direction if the supervisor marked it.
+data Burst {
+  first: Size,
+  size: Size,
+  time: Minute,
+  is_second_tap: Bool = false,
+  direction: Direction? = none,
+}
 
 // How to read a burst that no earlier punch is paired with. A stretch ends at the next burst, whose
 // second tap may begin another, as when someone clocks out of one shift and into the next.
@@ -87,12 +95,18 @@ pub spec fn taps_are_repeats(card: Timecard, window: Int) -> Bool {
   }
 }
 
-// `punches` has to be sorted.
-pub fn pair(punches: [Minute], expected: Expected, settings: Settings) -> Timecard {
+// `punches` has to be sorted. Each mark is at the time of a punch, and no two share a time.
+pub fn pair(
+  punches: [Minute],
+  expected: Expected,
+  settings: Settings,
+  marks: [Mark] = [],
+) -> Timecard {
+  claim result.marks == marks
   claim every time: Int { result.shows(time) == punches.count(punch => punch == time) }
   claim taps_are_repeats(result, settings.double_tap)
 
-  Timecard(punches, cheapest_roles(punches, expected, settings))
+  Timecard(punches, cheapest_roles(punches, marks, expected, settings), marks)
 }
 
 // Whether one of the shifts starts or ends within 30 minutes of this time.
@@ -102,7 +116,12 @@ spec fn is_at_edge(time: Int, shifts: [Span]) -> Bool {
   }
 }
 
-fn cheapest_roles(punches: [Minute], expected: Expected, settings: Settings) -> List<Role> {
+fn cheapest_roles(
+  punches: [Minute],
+  marks: [Mark],
+  expected: Expected,
+  settings: Settings,
+) -> List<Role> {
   require punches.is_sorted()
   claim result.size == punches.size
 
@@ -122,7 +141,7 @@ fn cheapest_roles(punches: [Minute], expected: Expected, settings: Settings) -> 
     }
   }
 
-  groups = group_taps(punches, settings.double_tap)
+  groups = group_taps(punches, settings.double_tap, marks)
   bursts = split_changeovers(groups, punches, expected.shifts)
   plans = plan(punches, bursts, expected, settings)
   var roles = List.filled(punches.size, Role.double_tap), at = 0, is_reentry = false
@@ -148,10 +167,11 @@ fn cheapest_roles(punches: [Minute], expected: Expected, settings: Settings) -> 
     burst = bursts[at]
     chosen = (if is_reentry { plans.reentry[at] } else { plans.fresh[at] })
       else panic("a move is only chosen if it can be followed")
+    tap = if is_reentry { burst.first + 1 } else { burst.first }
     if chosen.move is :leave_unpaired {
-      roles[burst.first] = :unpaired(missing_half(bursts, at, expected.duties))
+      roles[tap] = :unpaired(missing_half(bursts, at, expected.duties))
     } else {
-      roles[if is_reentry { burst.first + 1 } else { burst.first }] = :entry
+      roles[tap] = :entry
       roles[bursts[at + 1].first] = :exit
     }
 
@@ -162,7 +182,8 @@ fn cheapest_roles(punches: [Minute], expected: Expected, settings: Settings) -> 
   roles
 }
 
-fn group_taps(punches: [Minute], window: Size) -> List<Burst> {
+// A marked punch is never a double tap, so it always begins a burst.
+fn group_taps(punches: [Minute], window: Size, marks: [Mark] = []) -> List<Burst> {
   claim every burst in result {
     burst.first < punches.size and burst.time == punches[burst.first]
   }
@@ -188,10 +209,12 @@ fn group_taps(punches: [Minute], window: Size) -> List<Burst> {
       }
     }
 
-    if bursts.last() is some(last) and time - last.time <= window {
+    is_new_minute = first == 0 or punches[first - 1] < time
+    direction = marks.first_where(mark => is_new_minute and mark.time == time)?.direction
+    if direction is none and bursts.last() is some(last) and time - last.time <= window {
       bursts[bursts.size - 1].size += 1
     } else {
-      bursts.push(Burst { first, size: 1, time })
+      bursts.push(Burst { first, size: 1, time, direction })
     }
   }
 
@@ -216,13 +239,25 @@ fn split_changeovers(groups: [Burst], punches: [Minute], shifts: [Span]) -> List
 
   var bursts = List<Burst>()
   for at, group in groups {
-    Burst { first, size, time, .. } = group
-    if is_changeover(groups, at, punches, shifts) {
-      again = punches[first + 1]
-      bursts.push(Burst { first, size: 1, time })
-      bursts.push(Burst { first: first + 1, size: size - 1, time: again, is_second_tap: true })
+    Burst { first, size, time, direction, .. } = group
+    if is_changeover(groups, at, punches, shifts) and not is_vouched_for(groups, at) {
+      is_second_marked = group.may_be_marked_second(punches)
+      bursts.push(Burst {
+        first,
+        size: 1,
+        time,
+        direction: if is_second_marked { none } else { direction },
+      })
+
+      bursts.push(Burst {
+        first: first + 1,
+        size: size - 1,
+        time: punches[first + 1],
+        is_second_tap: true,
+        direction: if is_second_marked { direction } else { none },
+      })
     } else {
-      bursts.push(Burst { first, size, time })
+      bursts.push(Burst { first, size, time, direction })
     }
   }
 
@@ -234,10 +269,24 @@ fn is_changeover(groups: [Burst], at: Size, punches: [Minute], shifts: [Span]) -
   groups[at].size > 1
     and (at == 0 or time - groups[at - 1].last_heeded(punches, shifts) > changeover_quiet)
     and (at + 1 == groups.size or groups[at + 1].time - time > changeover_quiet)
-    and shifts.any(
-      shift => distance(time, shift.end) <= reentry_margin
-        and shifts.any(next => next.start == shift.end)
-    )
+    and is_between_shifts(time, shifts)
+}
+
+fn is_between_shifts(time: Minute, shifts: [Span]) -> Bool {
+  shifts.any(
+    shift => distance(time, shift.end) <= reentry_margin
+      and shifts.any(next => next.start == shift.end)
+  )
+}
+
+// Whether this burst is an `in` and the next is an `out`, which always makes a stretch.
+fn is_vouched_for(bursts: [Burst], at: Size) -> Bool {
+  bursts[at].direction is some(:entry) and bursts.get(at + 1)?.direction is some(:exit)
+}
+
+// With two taps in its minute, an `in` may mean the second, after an exit on the first.
+fn Burst.may_be_marked_second(self, punches: [Minute]) -> Bool {
+  @direction is some(:entry) and @size > 1 and punches[@first + 1] == @time
 }
 
 // Away from the edges of a person's shifts, a double tap mustn't change how anything else is read.
@@ -251,7 +300,7 @@ fn Burst.may_reenter(self, shifts: [Span]) -> Bool {
 }
 
 // For each burst, the best plan that starts from its first tap, and the best that starts a stretch
-// at its second tap.
+// at its second tap. If that tap is an `in`, its plan may leave it unpaired.
 data Plans { fresh: List<Plan?>, reentry: List<Plan?> }
 
 fn plan(punches: [Minute], bursts: [Burst], expected: Expected, settings: Settings) -> Plans {
@@ -278,13 +327,15 @@ fn plan(punches: [Minute], bursts: [Burst], expected: Expected, settings: Settin
   for at, burst in reverse bursts {
     var best = Plan { move: :leave_unpaired, cost: places[at].alone + plans.cost_from(at + 1) }
 
-    // The two taps of a changeover aren't a stretch, which would hide that both ends were
-    // forgotten.
-    if at + 1 < bursts.size and not bursts[at + 1].is_second_tap {
-      onward = plans.after_exit(at + 1)
+    if at + 1 < bursts.size
+        and not are_changeover_taps(burst, bursts[at + 1], expected.shifts, settings)
+        and plans.after_exit(at + 1, bursts[at + 1]) is some(onward) {
       rest = places[at].as_entry + places[at + 1].as_exit + onward.cost
       end = bursts[at + 1].time
-      if stretch_cost(Span { start: burst.time, end }, expected, settings) is some(cost) {
+      if is_vouched_for(bursts, at) {
+        best = onward
+      } else if burst.direction is not some(:exit)
+          and stretch_cost(Span { start: burst.time, end }, expected, settings) is some(cost) {
         if cost + rest <= best.cost { best = Plan { move: onward.move, cost: cost + rest } }
       }
 
@@ -295,9 +346,23 @@ fn plan(punches: [Minute], bursts: [Burst], expected: Expected, settings: Settin
     }
 
     plans.fresh[at] = best
+    if burst.direction is some(:entry) {
+      may_go_out_first = burst.may_be_marked_second(punches) and burst.may_reenter(expected.shifts)
+      plans.reentry[at] = if may_go_out_first { best } else { none }
+    }
   }
 
   plans
+}
+
+// The two taps of a changeover aren't a stretch, which would hide that both ends were forgotten.
+// Marking the later one as an `out` doesn't change that, unless the earlier is marked too.
+fn are_changeover_taps(burst: Burst, next: Burst, shifts: [Span], settings: Settings) -> Bool {
+  next.is_second_tap
+    or (burst.direction is none
+      and next.direction is some(:exit)
+      and next.time - burst.time <= settings.double_tap
+      and is_between_shifts(burst.time, shifts))
 }
 
 fn Plans.cost_from(self, at: Size) -> Int {
@@ -305,14 +370,15 @@ fn Plans.cost_from(self, at: Size) -> Int {
   (@fresh[at] else panic("later bursts are planned first")).cost
 }
 
-// The better way to go on once this burst has ended a stretch.
-fn Plans.after_exit(self, at: Size) -> Plan {
+// The better way to go on once this burst has ended a stretch. Returns none if it can't end one.
+fn Plans.after_exit(self, at: Size, burst: Burst) -> Plan? {
   cost = @cost_from(at + 1)
-  if @reentry[at] is some(again) and again.cost < cost {
+  must_reenter = burst.direction is some(:entry)
+  if @reentry[at] is some(again) and (must_reenter or again.cost < cost) {
     return Plan { move: :pair_and_reenter, cost: again.cost }
   }
 
-  Plan { move: :pair, cost }
+  if must_reenter { none } else { Plan { move: :pair, cost } }
 }
 
 // Whether a stretch is neither too long to believe, nor so short that it could be a double tap.
@@ -392,6 +458,7 @@ fn may_start_break(bursts: [Burst], at: Size) -> Bool {
 fn may_end_break(bursts: [Burst], at: Size) -> Bool { at > 0 and may_start_break(bursts, at - 1) }
 
 fn missing_half(bursts: [Burst], at: Size, duties: [Span]) -> Missing {
+  if bursts[at].direction is some(direction) { return direction.lacks }
   time = bursts[at].time
   duty = nearest_duty(time, duties) else return :either
   match place_of(bursts, at, duties) {

@@ -1,11 +1,22 @@
-import ./examples { minutes, show_minute, show_span, span_list }
+import ./examples { minute, minutes, show_minute, show_span, span_list }
 
-// Shows the stretches, and then the unpaired punches with a ? for the half that's missing.
+// A punch is marked by writing it as "in@6" or "out@14". Shows the stretches, and then the unpaired
+// punches with a ? for the half that's missing.
 fn reading(roster: Str, punches: Str, long_shifts: Str = "") -> Text {
   shifts = span_list(roster)
   duties = spans.merged(shifts)
   others = span_list(long_shifts)
-  card = pair(minutes(punches), Expected { shifts, duties, long_shifts: others }, Settings {})
+  var times = List<Minute>(), marks = List<Mark>()
+  for word in punches.words() {
+    (label, marked) = word.cut('@')
+    time = minute(marked else word)
+    times.push(time)
+    if Direction.all.first_where(each => each.label == label) is some(direction) {
+      marks.push(Mark { time, direction })
+    }
+  }
+
+  card = pair(times, Expected { shifts, duties, long_shifts: others }, Settings {}, marks)
   flagged = card.unpaired.map(punch => match punch.missing {
     :entry => "?-{show_minute(punch.time)}"
     :exit => "{show_minute(punch.time)}-?"
@@ -159,6 +170,51 @@ test "a very long stretch is believed only if the roster has one like it" {
   expect reading("6-14 30-38", "6 38", long_shifts: "0-168") == "6-? ?-38"
 }
 
+test "an in only starts a stretch, and an out only ends one" {
+  expect reading("6-14", "in@6 14") == "6-14"
+  expect reading("6-14", "6 out@14") == "6-14"
+  expect reading("6-14", "out@6 14") == "?-6 ?-14"
+  expect reading("6-14", "6 in@14") == "6-? 14-?"
+  expect reading("6-14", "in@6 in@10 out@12 out@14") == "10-12 6-? ?-14"
+  expect reading("", "out@9 in@17") == "?-9 17-?"
+}
+
+test "an in and then an out are a stretch, however long or short" {
+  expect reading("6-14", "in@6 6:01 6:05 out@60") == "6-60"
+  expect reading("", "in@9 9 out@9:01") == "9-9:01"
+  expect reading("14-22 30-38", "in@22 out@30") == "22-30"
+  expect reading("6-14 14-22", "in@14 out@14:01") == "14-14:01"
+  expect reading("6-14 14-22", "in@14 14:01 out@22") == "14-22"
+}
+
+test "one mark doesn't make a stretch believable, and two don't skip a punch" {
+  expect reading("", "in@8 26:01") == "8-? 26:01?"
+  expect reading("6-14", "in@6 10 out@14") == "6-10 ?-14"
+}
+
+test "a marked punch is never a double tap, and may have double taps of its own" {
+  expect reading("9-17", "9 12 in@12:03 17") == "9-12 12:03-17"
+  expect reading("9-17", "9 12 in@12:03 12:08 17") == "9-12 12:03-17"
+  expect reading("9-17", "9 17 out@17:02") == "9-17 ?-17:02"
+  expect reading("6-14", "in@6 6 out@14 14") == "6-14"
+  expect reading("6-14", "6 out@14 14:01 22") == "6-14 14:01-22"
+}
+
+test "an in marks the second tap of its minute if that one counts" {
+  roster = each("6-14", "6-14 14-22")
+  expect reading(roster, "6 14 in@14 {each("22", "out@22")}") == "6-14 14-22"
+  expect reading(roster, "6 14 in@14") == "6-14 14-?"
+  expect reading("6-14", "14 in@14 22") == "14-22"
+  expect reading("6-22", "6 14 in@14 22") == "14-22 6-?"
+  expect reading("6-14", "6 in@14 14:01 22") == "14-22 6-?"
+}
+
+test "one mark leaves the two taps between back-to-back shifts as punches of their own" {
+  expect reading("6-14 14-22", "14 out@14:01") == "14? ?-14:01"
+  expect reading("6-14 14-22", "in@14 14:01 22") == "14:01-22 14-?"
+  expect reading("6-14 14-22", "6 out@14 14:01") == "6-14 14:01?"
+}
+
 type Tens = Int where 0 <= it <= 24
 
 // How a day went, in tens of minutes. Each end is from an hour short to three hours over.
@@ -296,4 +352,48 @@ test "no other reading is cheaper" (waits: List<Wait>) {
   expected = Expected { shifts, duties: spans.merged(shifts), long_shifts: [] }
   card = pair(punches, expected, Settings {})
   expect least_cost(punches, 0, false, expected) == cost_of_card(card, punches, expected)
+}
+
+type Gap = Wait where it.length > 5
+
+// Tries every way to pair neighbors. With no double taps, a reading is the set of its entries.
+test "no other reading that obeys the marks is cheaper" (steps: [(Gap, Direction?); 7]) {
+  var punches = List<Minute>(), marks = List<Mark>(), time = 330
+  for (gap, said) in steps {
+    time += gap.length
+    punches.push(time)
+    if said is some(direction) { marks.push(Mark { time, direction }) }
+  }
+
+  shifts = span_list("6-10 10-14 38-46 54-62 94-102")
+  expected = Expected { shifts, duties: spans.merged(shifts), long_shifts: [] }
+  bursts = model_bursts(punches, shifts)
+  var costs = Map<List<Span>, Int>()
+  for choice in 0..64 {
+    entries = List.filled_by(6, at => at).filter(at => (choice >> at) % 2 == 1)
+    if entries.any(at => entries.has(at + 1)) { continue }
+    var stretches = List<Span>(), cost = 0, is_allowed = true
+    for at, (_, said) in steps {
+      place = place_of(bursts, at, expected.duties)
+      next = steps.get(at + 1)?.1
+      is_vouched = said is some(:entry) and next is some(:exit)
+      if entries.has(at) {
+        stretch = Span { start: punches[at], end: punches[at + 1] }
+        stretches.push(stretch)
+        believed = stretch_cost(stretch, expected, Settings {})
+        if said is some(:exit) or next is some(:entry) or (believed is none and not is_vouched) {
+          is_allowed = false
+        }
+
+        cost += place.as_entry + (believed else 0)
+      } else {
+        if is_vouched { is_allowed = false }
+        cost += if entries.has(at - 1) { place.as_exit } else { place.alone }
+      }
+    }
+
+    if is_allowed { costs[stretches] = cost }
+  }
+
+  expect costs.get(pair(punches, expected, Settings {}, marks).stretches) == costs.values().min()
 }

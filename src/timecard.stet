@@ -1,6 +1,6 @@
 // One person's punches, sorted into stretches of work, double taps and punches with no partner.
 // Which punch plays which role is a guess that's made elsewhere. Whatever the guess, the card that
-// is built here has just the times that the clock recorded.
+// is built here has just the times that it was given, and obeys the supervisor's marks.
 import ./spans { Minute, Span, depth }
 
 // Which half of its pair an unpaired punch lacks.
@@ -14,13 +14,48 @@ pub type Role = entry | exit | double_tap | unpaired(Missing)
 
 pub data Unpaired { time: Minute, missing: Missing }
 
+pub table Direction | label: Str | lacks: Missing {
+  entry             | "in"       | :exit
+  exit              | "out"      | :entry
+}
+
+// The supervisor's word that the person came or left at this time.
+pub data Mark { time: Minute, direction: Direction }
+
 pub type Timecard {
   pub readonly stretches: List<Span> = [],
   pub readonly unpaired: List<Unpaired> = [],
   pub readonly double_taps: List<Minute> = [],
+  pub readonly marks: List<Mark> = [],
 }
   // Nobody is on the clock twice at once.
   claim every minute: Int { depth(@stretches, minute) <= 1 }
+  claim every mark in @marks { is_obeyed(mark, @stretches, @unpaired) }
+
+// An `in` starts a stretch or is flagged as missing its exit, and the other way round for an `out`.
+pub spec fn is_obeyed(mark: Mark, stretches: [Span], unpaired: [Unpaired]) -> Bool {
+  match mark.direction {
+    :entry => stretches.any(stretch => stretch.start == mark.time)
+      or unpaired.any(punch => punch.time == mark.time and punch.missing is :exit)
+    :exit => stretches.any(stretch => stretch.end == mark.time)
+      or unpaired.any(punch => punch.time == mark.time and punch.missing is :entry)
+  }
+}
+
+fn are_obeyed(marks: [Mark], stretches: [Span], unpaired: [Unpaired]) -> Bool {
+  claim if result {
+    every mark in marks { is_obeyed(mark, stretches, unpaired) }
+  }
+
+  if marks.is_empty() { return true }
+  starts = Set.of(stretches.map(stretch => stretch.start))
+  ends = Set.of(stretches.map(stretch => stretch.end))
+  flags = Set.of(unpaired)
+  marks.all(
+    mark => (if mark.direction is :entry { starts.has(mark.time) } else { ends.has(mark.time) })
+      or flags.has(Unpaired { time: mark.time, missing: mark.direction.lacks })
+  )
+}
 
 // How many punches at this time the card shows.
 spec fn punches_shown(
@@ -53,9 +88,10 @@ proof fn counted_if_shown(stretches: [Span], unpaired: [Unpaired]) {
 // Whether the card has an entry, an exit or a flagged punch at this time.
 pub spec fn Timecard.counts(self, time: Int) -> Bool { is_counted(@stretches, @unpaired, time) }
 
-// `roles` has one role for each punch, and its entries and exits take turns.
-pub fn Timecard.new(punches: [Minute], roles: [Role]) -> Timecard {
+// `roles` has one role for each punch, and its entries and exits take turns and obey the marks.
+pub fn Timecard.new(punches: [Minute], roles: [Role], marks: [Mark] = []) -> Timecard {
   require punches.is_sorted() and roles.size == punches.size
+  claim result.marks == marks
 
   // No time is invented, and no punch is lost or used twice.
   claim every time: Int { result.shows(time) == punches.count(punch => punch == time) }
@@ -101,20 +137,23 @@ pub fn Timecard.new(punches: [Minute], roles: [Role]) -> Timecard {
   }
 
   if entered is not none { panic("every entry has an exit") }
-  Timecard { stretches, unpaired, double_taps }
+  if not are_obeyed(marks, stretches, unpaired) { panic("no guess overrules a correction") }
+  Timecard { stretches, unpaired, double_taps, marks }
 }
 
-// The same punches and double taps as the other card, and no flag that it doesn't have.
+// The same punches, double taps and marks as the other card, and no flag that it doesn't have.
 pub spec fn Timecard.is_rereading_of(self, other: Timecard) -> Bool {
   (every time: Int { @shows(time) == other.shows(time) })
     and (every time: Int { @counts(time) == other.counts(time) })
     and @double_taps == other.double_taps
+    and @marks == other.marks
     and @unpaired.size <= other.unpaired.size
     and every flag in @unpaired { other.unpaired.has(flag) }
 }
 
 // Takes the flags at these positions in `unpaired` for entries and exits, which pairs the punches
-// between two of them the other way round. Returns none if that doesn't make stretches of them all.
+// between two of them the other way round. Returns none if that doesn't make stretches of them all,
+// or disobeys a mark.
 pub fn Timecard.reread(self, flags: [Size]) -> Timecard? {
   claim if result is some(card) { card.is_rereading_of(self) }
 
@@ -132,13 +171,14 @@ pub fn Timecard.reread(self, flags: [Size]) -> Timecard? {
   }
 
   stretches = try in_pairs(ends.sorted())
+  if not are_obeyed(@marks, stretches, unpaired) { return none }
   proof counted_if_shown(@stretches, @unpaired)
   proof counted_if_shown(stretches, unpaired)
   prove every time: Int {
     punches_shown(stretches, unpaired, [], time) == punches_shown(@stretches, @unpaired, [], time)
   }
 
-  Timecard { stretches, unpaired, double_taps: @double_taps }
+  Timecard { stretches, unpaired, double_taps: @double_taps, marks: @marks }
 }
 
 fn in_pairs(times: [Minute]) -> List<Span>? {
@@ -183,4 +223,13 @@ test "each punch goes where its role says" {
   expect card.stretches == [Span { start: 360, end: 840 }]
   expect card.double_taps == [361]
   expect card.unpaired == [Unpaired { time: 1800, missing: :exit }]
+}
+
+test "the other reading is refused if it turns a marked punch round" {
+  punches: [Minute] = [0, 100, 200, 300]
+  roles: [Role] = [:unpaired(:exit), :entry, :exit, :unpaired(:exit)]
+  at = each(0..4)
+  direction = if at == 2 { Direction.exit } else { Direction.entry }
+  card = Timecard(punches, roles, [Mark { time: punches[at], direction }])
+  expect (card.reread([0, 1]) is not none) == (at == 0)
 }

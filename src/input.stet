@@ -82,7 +82,9 @@ fn read_action(row: Row) -> Action {
   word = cell(row, "action")
   match word {
     "void" => :void
-    else => fail BadRow { message: "the action '{word}' isn't void" }
+    "in" => :mark(:entry)
+    "out" => :mark(:exit)
+    else => fail BadRow { message: "the action '{word}' isn't void, in or out" }
   }
 }
 

@@ -2,6 +2,7 @@
 import unicode { Align }
 import zone { Zone }
 import ./account { ShiftId }
+import ./corrections { unvoided_punches }
 import ./lapses { Lapse }
 import ./matching { Matched }
 import ./posts { Post }
@@ -81,9 +82,12 @@ fn Report.period(self, minutes: [Minute]) -> Text {
 fn Report.corrections(self) -> Rows {
   var rows = List<(Int, List<Text>)>()
   for person in @matched.week.people {
+    punched = unvoided_punches(person.clock, person.corrections)
     for each in person.corrections {
       done = match each.action {
         :void => "void"
+        :mark(direction) if punched.has(each.time) => "marked {direction.label}"
+        :mark(direction) => "added {direction.label}"
       }
 
       when = times.friendly(each.time, @site)

@@ -7,7 +7,7 @@ import ./spans { Minute }
 // A badge and a time.
 type Key = (Text, Minute)
 
-pub type Targets { badges: Set<Text>, punches_left: Map<Key, Int> }
+pub type Targets { badges: Set<Text>, punches_left: Map<Key, Int>, marked: Set<Key> = Set() }
 
 pub fn Targets.new(roster: [Shift], punches: [Punch]) -> Targets {
   var badges = Set.of(roster.map(shift => shift.badge)), punches_left = Map<Key, Int>()
@@ -27,6 +27,7 @@ pub fn Targets.admit(edit self, badge: Str, action: Action, time: Minute) {
 
   match action {
     :void => @strike_punch((badge, time))
+    :mark(_) => @mark_minute((badge, time))
   }
 }
 
@@ -37,6 +38,14 @@ fn Targets.strike_punch(edit self, key: Key) {
   }
 
   left -= 1
+}
+
+fn Targets.mark_minute(edit self, key: Key) {
+  if @marked.has(key) {
+    refuse("badge '{key.0}' already has an in or an out in that minute")
+  }
+
+  @marked.add(key)
 }
 
 fn refuse(take message: Text) { fail BadRow { message } }

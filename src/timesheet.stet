@@ -3,6 +3,7 @@ import csv
 import zone { Zone }
 import ./matching { Matched }
 import ./spans { Minute, Span }
+import ./timecard { Direction }
 import ./times
 import ./week { Person, PersonId }
 
@@ -16,10 +17,13 @@ data Row {
   post: Text = "",
   rostered_badge: Text = "",
   unpaired_punch: Text = "",
-  corrections: Text = "",
+  corrections: List<Int> = [],  // their line numbers
 }
 
-Row is csv.Csv
+const header: [Text] = [
+  "badge", "name", "kind", "start", "end", "minutes", "post", "rostered_badge", "unpaired_punch",
+  "corrections",
+]
 
 fn Row.cells(self) -> List<Text> {
   [
@@ -32,13 +36,12 @@ fn Row.cells(self) -> List<Text> {
     @post,
     @rostered_badge,
     @unpaired_punch,
-    @corrections,
+    @corrections.sorted().map(line => "{line}").join(" "),
   ]
 }
 
 // The last column is left out unless there's a file of corrections.
 pub fn text(matched: Matched, site: Zone, with_corrections: Bool = false) -> Text {
-  header = csv.column_names<Row>()
   width = if with_corrections { header.size } else { header.size - 1 }
   var writer = csv.Writer.for_people(',', line_ending: :lf)
   writer.write_row(header[..width])
@@ -55,9 +58,9 @@ pub fn text(matched: Matched, site: Zone, with_corrections: Bool = false) -> Tex
 fn rows(matched: Matched, id: PersonId, site: Zone) -> List<(Minute, Row)> {
   person = matched.week.people[id]
   var found = List<(Minute, Row)>()
-  for correction in person.corrections {
+  for correction in person.corrections.filter(each => each.action is :void) {
     row = punch_row(person, "void", correction.time, site)
-    found.push((correction.time, Row { ..row, corrections: "{correction.line}" }))
+    found.push((correction.time, Row { ..row, corrections: [correction.line] }))
   }
 
   for credit in person.account.credits {
@@ -72,7 +75,12 @@ fn rows(matched: Matched, id: PersonId, site: Zone) -> List<(Minute, Row)> {
   }
 
   for punch in person.account.card.unpaired {
-    found.push((punch.time, punch_row(person, "missing {punch.missing.label}", punch.time, site)))
+    row = punch_row(person, "missing {punch.missing.label}", punch.time, site)
+    lines = mark_lines(
+      person,
+      (time, direction) => time == punch.time and direction.lacks == punch.missing,
+    )
+    found.push((punch.time, Row { ..row, corrections: lines }))
   }
 
   found
@@ -90,5 +98,24 @@ fn work_row(person: Person, kind: Str, span: Span, site: Zone) -> Row {
     start: times.exact(span.start, site),
     end: times.exact(span.end, site),
     minutes: "{span.length()}",
+    corrections: lines_at_ends(person, span),
   }
+}
+
+// The corrections at the ends of the whole stretch that this piece of work is part of.
+fn lines_at_ends(person: Person, piece: Span) -> List<Int> {
+  if person.corrections.is_empty() { return [] }
+  stretch = person.account.card.stretches.first_where(each => each.overlap(piece) > 0)
+    else panic("all work is part of a stretch")
+  mark_lines(
+    person,
+    (time, direction) => time == (if direction is :entry { stretch.start } else { stretch.end }),
+  )
+}
+
+// The direction matters, since one stretch can end in the minute that the next starts.
+fn mark_lines(person: Person, is_wanted: fn(Minute, Direction) -> Bool) -> List<Int> {
+  person.corrections
+    .filter(each => each.action is :mark(direction) and is_wanted(each.time, direction))
+    .map(each => each.line)
 }

@@ -1,7 +1,7 @@
 // The roster and everybody's timecards side by side, and the one way to credit time to a shift.
 import ./account { Account, ShiftId, times_credited_to }
 import ./attendance { Doubt, are_doubts_of, marks_doubt }
-import ./corrections { Correction, corrected_punches }
+import ./corrections { Correction, corrected_punches, marks_of }
 import ./input { Punch, Shift }
 import ./pairing { Expected, taps_are_repeats }
 import ./settings { Settings }
@@ -208,7 +208,8 @@ fn new_person(
   own = rows.shifts.map(id => shifts[id].span)
   duties = spans.merged(own)
   punches = corrected_punches(rows.punches, corrections)
-  card = pairing.pair(punches, Expected { shifts: own, duties, long_shifts }, settings)
+  expected = Expected { shifts: own, duties, long_shifts }
+  card = pairing.pair(punches, expected, settings, marks_of(corrections))
   named = rows.shifts.first_where(id => not shifts[id].name.is_empty())
   Person {
     badge,

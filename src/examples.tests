@@ -1,4 +1,5 @@
 // A short way to write times in tests. "06:00" is on the first day, and "30:00" is a day later.
+import ./corrections { Action, Correction }
 import ./input { Punch, Shift }
 import ./matching { Matched }
 import ./settings { Settings }
@@ -26,8 +27,20 @@ pub fn show_minute(time: Minute) -> Text {
 
 pub fn show_span(shown: Span) -> Text { "{show_minute(shown.start)}-{show_minute(shown.end)}" }
 
-// Each shift is written as "ann gate 6-14", and each person's punches as "ann 6 14".
-pub fn reconciled(roster: [Str], punches: [Str]) -> Matched {
+fn correction(text: Str, line: Int) -> Correction {
+  (badge, time, action) = match text.words().list() {
+    [badge, "void", time] => (badge, time, Action.void)
+    [badge, "in", time] => (badge, time, Action.mark(:entry))
+    [badge, "out", time] => (badge, time, Action.mark(:exit))
+    else => panic("a correction has a badge, an action and a time")
+  }
+
+  Correction { line, badge, action, time: minute(time), reason: "why" }
+}
+
+// Each shift is written as "ann gate 6-14", each person's punches as "ann 6 14", and each
+// correction as "ann out 14".
+pub fn reconciled(roster: [Str], punches: [Str], corrections: [Str] = []) -> Matched {
   shifts = roster.map(line => {
     [badge, post, hours] = line.words().list() else panic("a shift has three words")
     Shift { badge, name: "", post, span: span(hours) }
@@ -39,7 +52,8 @@ pub fn reconciled(roster: [Str], punches: [Str]) -> Matched {
     for time in minutes(times) { taps.push(Punch { badge, time }) }
   }
 
-  matching.reconcile(shifts, taps, Settings {})
+  corrected = List.filled_by(corrections.size, at => correction(corrections[at], at + 2))
+  matching.reconcile(shifts, taps, Settings {}, corrected)
 }
 
 // Each credit is shown as "ann 6-14 for bob gate", and spare time as "ann 14-15 spare".

@@ -137,9 +137,16 @@ fn staffing_by_post(week: Week, unknown: [List<Span>]) -> Map<Text, Staffing> {
 // An unpaired punch outside the person's own shifts may be one end of cover at any post.
 fn stray_punches(person: Person) -> List<Doubt> {
   person.doubts.filter(
-    doubt => doubt.punch.missing is :either
-      and not person.duties.any(duty => duty.start <= doubt.punch.time < duty.end)
+    doubt => not person.duties.any(
+      duty => duty.start <= doubt.punch.time < duty.end or is_end_of(doubt, duty)
+    )
   )
+}
+
+// Whether the punch is known to lead into the duty, or out of it. An `in` or an `out` has a known
+// direction wherever it is, so that alone doesn't show it.
+fn is_end_of(doubt: Doubt, duty: Span) -> Bool {
+  doubt.punch.missing is not :either and doubt.is_near(duty) and doubt.window.overlap(duty) > 0
 }
 
 // The parts of the gap that a stretch of up to `reach` minutes from a nearby stray could have held.

@@ -2,8 +2,8 @@ import ./examples { reconciled, show_minute, show_span }
 import ./weeks { holds }
 
 // Unconfirmed time has a ? after it.
-fn gaps(roster: [Str], punches: [Str]) -> List<Text> {
-  survey(reconciled(roster, punches)).flat_map(
+fn gaps(roster: [Str], punches: [Str], corrections: [Str] = []) -> List<Text> {
+  survey(reconciled(roster, punches, corrections)).flat_map(
     post => post.empty.map(span => "{post.name} {show_span(span)}")
       + post.unconfirmed.map(span => "{post.name} {show_span(span)}?")
   )
@@ -40,6 +40,17 @@ test "one stray punch doesn't explain two days" {
 
 test "a lone punch just before one's own shift isn't a stray" {
   expect gaps(["ann gate 6-14", "bob desk 6-14"], ["bob 5:50"]) == ["desk 6-14?", "gate 6-14"]
+}
+
+test "a lone in or out may have been cover too, on the side where its partner is missing" {
+  expect gaps(["ann gate 6-14"], ["bob 10"], ["bob in 10"]) == ["gate 6-10", "gate 10-14?"]
+  expect gaps(["ann gate 6-14"], ["bob 10"], ["bob out 10"]) == ["gate 10-14", "gate 6-10?"]
+}
+
+test "a lone in is a stray just after one's own shift, but not just before it" {
+  roster: [Str] = ["ann gate 6-22", "bob desk 6-14"]
+  expect gaps(roster, [], ["bob in 5:50"]) == ["desk 6-14?", "gate 6-22"]
+  expect gaps(roster, ["bob 6 14"], ["bob in 15"]) == ["gate 6-15", "gate 15-22?"]
 }
 
 test "a swapped shift isn't empty while its taker's punch is missing" {

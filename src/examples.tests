@@ -32,6 +32,8 @@ fn correction(text: Str, line: Int) -> Correction {
     [badge, "void", time] => (badge, time, Action.void)
     [badge, "in", time] => (badge, time, Action.mark(:entry))
     [badge, "out", time] => (badge, time, Action.mark(:exit))
+    [badge, "took", time, from] => (badge, time, Action.took(from))
+    [badge, "no-swap", time] => (badge, time, Action.no_swap)
     else => panic("a correction has a badge, an action and a time")
   }
 
@@ -39,7 +41,7 @@ fn correction(text: Str, line: Int) -> Correction {
 }
 
 // Each shift is written as "ann gate 6-14", each person's punches as "ann 6 14", and each
-// correction as "ann out 14".
+// correction as "ann out 14" or "ann took 6 bob".
 pub fn reconciled(roster: [Str], punches: [Str], corrections: [Str] = []) -> Matched {
   shifts = roster.map(line => {
     [badge, post, hours] = line.words().list() else panic("a shift has three words")

@@ -8,8 +8,9 @@ import ./spans { Minute, Span }
 import ./targets { Targets }
 import ./times
 
-// `name` is empty if the roster doesn't give one.
-pub data Shift { badge: Text, name: Text, post: Text, span: Span }
+// `name` is empty if the roster doesn't give one. `settled_by` is the line of the `took` or
+// `no-swap` that has been applied to the shift.
+pub data Shift { badge: Text, name: Text, post: Text, span: Span, settled_by: Int? = none }
 pub data Punch { badge: Text, time: Minute }
 
 pub data Mistake { line: Int, message: Text }
@@ -42,13 +43,13 @@ pub fn punches(text: Str, site: Zone) -> List<Punch> {
   found
 }
 
-// The columns are badge, action, time and reason.
+// The columns are badge, action, time and reason, and from if there is one.
 pub fn correction_list(text: Str, site: Zone, take targets: Targets) -> List<Correction> {
   var found = List<Correction>()
   each_row(
     text,
     ["badge", "action", "time", "reason"],
-    [],
+    ["from"],
     row => found.push(read_correction(row, site, edit targets)),
   )
   found
@@ -84,7 +85,16 @@ fn read_action(row: Row) -> Action {
     "void" => :void
     "in" => :mark(:entry)
     "out" => :mark(:exit)
-    else => fail BadRow { message: "the action '{word}' isn't void, in or out" }
+    "took" => {
+      from = unicode.trim(row.get("from") else "")
+      if from.is_empty() {
+        fail BadRow { message: "took needs a badge in the 'from' column" }
+      }
+
+      :took(from)
+    }
+    "no-swap" => :no_swap
+    else => fail BadRow { message: "the action '{word}' isn't void, in, out, took or no-swap" }
   }
 }
 

@@ -18,8 +18,8 @@ import ./timesheet
 // Rebuilds worked shifts from clock punches, and shows how they differed from the roster.
 // ROSTER is CSV with the columns badge, post, start, end and, if you like, name.
 // PUNCHES is CSV with the columns badge and time. Times look like 2027-01-04 06:00.
-// Corrections are CSV with the columns badge, action, time and reason.
-// The actions are void, in and out.
+// Corrections are CSV with the columns badge, action, time, reason and, for took, from.
+// The actions are void, in, out, took and no-swap.
 data Options {
   roster: cli.File,
   punches: cli.File,

@@ -544,7 +544,7 @@ test "every bad line of the corrections is named in one run" with scenarios {
       "101,void,2027-01-04 06:00,why",
     ])
     expect refusals([ann_at_gate], ["101 06:00 14:00"]) == [
-      "2: the action 'erase' isn't void, in or out",
+      "2: the action 'erase' isn't void, in, out, took or no-swap",
       "3: the time '2027-01-04' isn't a date and time like 2027-01-04 06:00",
       "4: the reason is blank",
       "6: the badge '0101' is in neither the roster nor the punches",
@@ -691,5 +691,158 @@ test "a person's minute has at most one in or out" with scenarios {
     ])
     expect refusals([ann_at_gate], ["101 06:00 06:00", "205 14:00"])
       == ["4: badge '101' already has an in or an out in that minute"]
+  })
+}
+
+const with_from = "badge,action,time,from,reason"
+
+test "a shift that was taken is the taker's own, lateness and all" with scenarios {
+  shifts = ["101,Ann,Ward,2027-01-04 07:00,15:00", "102,Bob,Ward,2027-01-04 13:00,21:00"]
+  expected = """
+    Roster:  2 shifts, 2027-01-04 07:00 to 2027-01-04 21:00
+    Clock:   4 punches, 2027-01-04 07:00 to 2027-01-04 21:00
+    Ignored: 0 double taps
+
+    Corrections
+      2.  Mon 4 Jan 07:00  Bob (102)  took from Ann (101)  agreed on Friday
+      3.  Mon 4 Jan 13:00  Ann (101)  took from Bob (102)  agreed on Friday
+
+    Late, early or away
+      Mon 4 Jan 13:00-21:00  Ward  Ann (101)  20m late, in at 13:20
+
+    Totals by post
+            Empty  Unconfirmed
+      Ward      -            -
+
+    Totals by person
+                 Rostered  Worked  Own shifts  Others'  Unscheduled
+      Ann (101)    8h 00m  7h 40m      7h 40m        -            -
+      Bob (102)    8h 00m  8h 00m      8h 00m        -            -
+
+    """
+  with_tool(() => {
+    write_corrections(
+      [
+        "102,took,2027-01-04 07:00,101,agreed on Friday",
+        "101,took,2027-01-04 13:00,102,agreed on Friday",
+      ],
+      with_from,
+    )
+    expect run_day(shifts, ["102 07:00 15:00", "101 13:20 21:00"], corrected) == expected
+  })
+}
+
+test "a row has the corrections of its shift and of its stretch" with scenarios {
+  shifts =
+    double_shift + ["102,Bob,Desk,2027-01-05 14:00,22:00", "103,Cy,Gate,2027-01-05 06:00,14:00"]
+  taps = ["101 06:00 14:00 14:01", "102 5: 14:00 22:00", "103 14:00 5: 06:00 10:00 14:00"]
+  expected = corrected_timesheet([
+    "101,Ann,own,2027-01-04 06:00,2027-01-04 14:00,480,Gate,101,,",
+    "102,Bob,own,2027-01-05 14:00,2027-01-05 22:00,480,Desk,102,,",
+    "103,Cy,own,2027-01-04 14:00,2027-01-04 22:00,480,Desk,103,,2 4",
+    "103,Cy,own,2027-01-05 06:00,2027-01-05 14:00,480,Gate,103,,",
+    "103,Cy,void,,,,,,2027-01-05 10:00,3",
+  ])
+  with_tool(() => {
+    write_corrections(
+      [
+        "103,took,2027-01-04 14:00,101,Ann went home",
+        "103,void,2027-01-05 10:00,,showing a visitor the clock",
+        "103,out,2027-01-04 22:00,,door log",
+      ],
+      with_from,
+    )
+    expect run_day(shifts, taps, "{corrected} --timesheet") == expected
+  })
+}
+
+test "a shift that's kept out of swaps can still be covered" with scenarios {
+  shifts = [ann_at_gate, "102,Bob,Gate,2027-01-05 06:00,14:00"]
+  taps = ["102 06:00 14:00", "101 5: 06:00 14:00"]
+  expected = """
+    Roster:  2 shifts, 2027-01-04 06:00 to 2027-01-05 14:00
+    Clock:   4 punches, 2027-01-04 06:00 to 2027-01-05 14:00
+    Ignored: 0 double taps
+
+    Corrections
+      2.  Mon 4 Jan 06:00  Ann (101)  no-swap  off sick
+
+    Cover
+      Mon 4 Jan 06:00-14:00  Gate  cover for Ann (101)
+                                     06:00-14:00 Bob (102), 8h 00m
+      Tue 5 Jan 06:00-14:00  Gate  cover for Bob (102)
+                                     06:00-14:00 Ann (101), 8h 00m
+
+    Missed shifts
+      Mon 4 Jan 06:00-14:00  Gate  Ann (101)  covered
+      Tue 5 Jan 06:00-14:00  Gate  Bob (102)  covered
+
+    Totals by post
+            Empty  Unconfirmed
+      Gate      -            -
+
+    Totals by person
+                 Rostered  Worked  Own shifts  Others'  Unscheduled
+      Ann (101)    8h 00m  8h 00m           -   8h 00m            -
+      Bob (102)    8h 00m  8h 00m           -   8h 00m            -
+
+    """
+  with_tool(() => {
+    write_corrections(["101,no-swap,2027-01-04 06:00,off sick"])
+    expect run_day(shifts, taps, corrected) == expected
+    expect run_day(shifts, taps, "{corrected} --timesheet") == corrected_timesheet([
+      "101,Ann,cover,2027-01-05 06:00,2027-01-05 14:00,480,Gate,102,,",
+      "102,Bob,cover,2027-01-04 06:00,2027-01-04 14:00,480,Gate,101,,2",
+    ])
+  })
+}
+
+test "taking a shift earns no minutes, and moves no name" with scenarios {
+  with_tool(() => {
+    write_corrections(
+      ["205,took,2027-01-04 06:00,101,asked", "205,void,2027-01-04 23:00,x,stray"],
+      with_from,
+    )
+    shown = run_day([ann_at_gate], ["205 23:00"], corrected)
+    expect shown.contains("Mon 4 Jan 06:00-14:00  Gate  205  not covered")
+    expect shown.ends_with(
+      "  Ann (101)         -       -           -        -            -\n"
+        + "  205          8h 00m       -           -        -            -\n"
+    )
+  })
+}
+
+test "took and no-swap have to name one of the roster's shifts, and a new one" with scenarios {
+  shifts =
+    double_shift + ["101,Ann,Dock,2027-01-04 14:00,18:00", "102,Bob,Gate,2027-01-05 06:00,14:00"]
+  with_tool(() => {
+    write_corrections(
+      [
+        "102,took,2027-01-04 06:00,101,why",
+        "101,no-swap,2027-01-04 06:00,,why",
+        "101,took,2027-01-04 06:00,102,why",
+        "102,no-swap,2027-01-04 06:00,,why",
+        "102,took,2027-01-04 14:00,101,why",
+        "101,no-swap,2027-01-04 14:00,,why",
+        "102,took,2027-01-05 06:00,102,why",
+        "101,took,2027-01-05 06:00, ,why",
+        "101,took,2027-01-05 06:00,999,why",
+      ],
+      with_from,
+    )
+    expect refusals(shifts, []) == [
+      "3: an earlier row names the same shift",
+      "4: the roster has no shift for badge '102' that starts then",
+      "5: the roster has no shift for badge '102' that starts then",
+      "6: the roster has 2 shifts for badge '101' that start then",
+      "7: the roster has 2 shifts for badge '101' that start then",
+      "8: nobody can take a shift from themselves",
+      "9: took needs a badge in the 'from' column",
+      "10: the roster has no shift for badge '999' that starts then",
+    ]
+    write_corrections(["999,took,2027-01-04 06:00,101,why"], with_from)
+    expect refusals(shifts, []) == ["2: the badge '999' is in neither the roster nor the punches"]
+    write_corrections(["102,took,2027-01-04 06:00,why"])
+    expect refusals(shifts, []) == ["2: took needs a badge in the 'from' column"]
   })
 }

@@ -12,7 +12,7 @@ pub data Offer { own: ShiftId, other: Span, unworked: Int }
 
 // Returns the offers with the worst first.
 pub fn all(week: Week) -> List<Offer> {
-  missed = week.shift_ids().filter(id => week.is_missed(id))
+  missed = week.shift_ids().filter(id => week.slots[id].may_be_swapped() and week.is_missed(id))
   hours = Set.of(missed.map(id => week.slots[id].span)).keys()
   var found = List<Offer>()
   for owner, shifts in missed.group_by(id => week.slots[id].owner) {

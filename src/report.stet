@@ -8,7 +8,7 @@ import ./matching { Matched }
 import ./posts { Post }
 import ./spans { Minute, Span }
 import ./times { duration }
-import ./week { Person, PersonId, Slot, Week }
+import ./week { Person, PersonId, Slot, Week, ids_by_badge }
 
 data Report { matched: read Matched, site: read Zone, grace: Size }
 
@@ -81,13 +81,17 @@ fn Report.period(self, minutes: [Minute]) -> Text {
 
 fn Report.corrections(self) -> Rows {
   var rows = List<(Int, List<Text>)>()
-  for person in @matched.week.people {
+  people = @matched.week.people
+  ids = ids_by_badge(people)
+  for person in people {
     punched = unvoided_punches(person.clock, person.corrections)
     for each in person.corrections {
       done = match each.action {
         :void => "void"
         :mark(direction) if punched.has(each.time) => "marked {direction.label}"
         :mark(direction) => "added {direction.label}"
+        :took(from) => "took from {who(people[ids[from]])}"
+        :no_swap => "no-swap"
       }
 
       when = times.friendly(each.time, @site)

@@ -95,7 +95,7 @@ fn Rereading.trades(self, week: Week, hours: [Span]) -> List<(Span, Span)> {
     .filter(other => fills_most(@after.spare, other))
     .flat_map(
       other => @after.missed
-        .filter(own => @brings_about(own, other))
+        .filter(own => week.slots[own].may_be_swapped() and @brings_about(own, other))
         .map(own => (week.slots[own].span, other))
     )
 }

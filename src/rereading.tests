@@ -1,8 +1,8 @@
 import ./examples { reconciled, show_minute, show_span }
 
 // Each person's stretches, and then their flags.
-fn cards(roster: [Str], punches: [Str]) -> List<Text> {
-  reconciled(roster, punches).week.people.map(person => {
+fn cards(roster: [Str], punches: [Str], corrections: [Str] = []) -> List<Text> {
+  reconciled(roster, punches, corrections).week.people.map(person => {
     card = person.account.card
     words = card.stretches.map(stretch => show_span(stretch))
       + card.unpaired.map(punch => "{show_minute(punch.time)}?")
@@ -21,6 +21,18 @@ test "double taps stay double taps in the other reading" {
 
 test "one swap between the two is enough" {
   expect cards(ward, ["ann 19 31 43 48", bob_on_days]) == ["ann 19-31 43-48", "bob 7-19 31-43"]
+}
+
+test "no-swap only ends a trade once none of its swaps is left" {
+  punches: [Str] = [ann_on_nights, bob_on_days]
+  expect cards(ward, punches, ["ann no-swap 7"]) == traded
+  expect cards(ward, punches, ["ann no-swap 7", "ann no-swap 31"])
+    == ["ann 31-43 19? 55?", "bob 19-31 7? 43?"]
+}
+
+test "punches are paired by the shifts that a person took" {
+  expect cards(ward, [ann_on_nights], ["ann took 19 bob", "ann took 43 bob", "bob took 31 ann"])
+    == ["ann 19-31 43-55", "bob "]
 }
 
 test "a trade isn't read together if one of its own punches was forgotten" {

@@ -129,6 +129,7 @@ fn can_take(week: Week, own: ShiftId, other: ShiftId) -> Bool {
   proof spans.totals_count_minutes(worked.spare, worked.card.stretches, slot.span)
   proof spans.totals_count_minutes(worked.spare, worked.card.stretches, wanted.span)
   slot.owner != wanted.owner
+    and slot.may_be_swapped()
     and week.is_missed(own)
     and wanted.open == [wanted.span]
     and fills_most(worked.spare, wanted.span)

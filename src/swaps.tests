@@ -3,8 +3,8 @@ import ./input { Punch, Shift }
 import ./settings { Settings }
 import ./weeks { Files, Place, Slip }
 
-fn swapped(roster: [Str], punches: [Str]) -> List<Text> {
-  matched = reconciled(roster, punches)
+fn swapped(roster: [Str], punches: [Str], corrections: [Str] = []) -> List<Text> {
+  matched = reconciled(roster, punches, corrections)
   slots = matched.week.slots
   people = matched.week.people
   matched.swaps.map(
@@ -53,6 +53,15 @@ test "two swaps at the same hours stay within their posts" {
 test "one stretch doesn't repay two people" {
   roster: [Str] = ["ann gate 6-14", "ann gate 30-38", "bob gate 54-62", "cy gate 54-62"]
   expect swapped(roster, ["ann 54 62", "bob 6 14", "cy 30 38"]) == ["ann cy"]
+}
+
+test "a settled shift is in no swap, and leaves its partner free for another" {
+  roster = day + ["cy desk 6-14"]
+  punches: [Str] = ["ann 14 22", "bob 6 14", "cy 14 22"]
+  expect swapped(roster, punches) == ["ann bob"]
+  expect swapped(roster, punches, ["ann no-swap 6"]) == ["cy bob"]
+  expect swapped(roster, punches, ["bob no-swap 14"]).is_empty()
+  expect swapped(day, punches, ["cy took 6 ann"]).is_empty()
 }
 
 // Tries every pair of missed shifts, from the likeliest swap to the least likely.

@@ -7,20 +7,33 @@ import ./spans { Minute }
 // A badge and a time.
 type Key = (Text, Minute)
 
-pub type Targets { badges: Set<Text>, punches_left: Map<Key, Int>, marked: Set<Key> = Set() }
+pub type Targets {
+  badges: Set<Text>,
+  punches_left: Map<Key, Int>,
+  shifts: Map<Key, Int>,
+  marked: Set<Key> = Set(),
+  named: Set<Key> = Set(),
+}
 
 pub fn Targets.new(roster: [Shift], punches: [Punch]) -> Targets {
-  var badges = Set.of(roster.map(shift => shift.badge)), punches_left = Map<Key, Int>()
+  var badges = Set<Text>(), punches_left = Map<Key, Int>(), shifts = Map<Key, Int>()
+  for shift in roster {
+    badges.add(shift.badge)
+    shifts.increment((shift.badge, shift.span.start))
+  }
+
   for punch in punches {
     badges.add(punch.badge)
     punches_left.increment((punch.badge, punch.time))
   }
 
-  Targets { badges, punches_left }
+  Targets { badges, punches_left, shifts }
 }
 
 // Fails if the correction can't be obeyed along with the earlier ones.
 pub fn Targets.admit(edit self, badge: Str, action: Action, time: Minute) {
+  // A `took` names its shift whoever it's for.
+  if action is :took(from) { @name_shift((from, time)) }
   if not @badges.has(badge) {
     refuse("the badge '{badge}' is in neither the roster nor the punches")
   }
@@ -28,6 +41,8 @@ pub fn Targets.admit(edit self, badge: Str, action: Action, time: Minute) {
   match action {
     :void => @strike_punch((badge, time))
     :mark(_) => @mark_minute((badge, time))
+    :took(from) => if from == badge { refuse("nobody can take a shift from themselves") }
+    :no_swap => @name_shift((badge, time))
   }
 }
 
@@ -46,6 +61,20 @@ fn Targets.mark_minute(edit self, key: Key) {
   }
 
   @marked.add(key)
+}
+
+fn Targets.name_shift(edit self, key: Key) {
+  count = @shifts.get(key) else 0
+  if count == 0 {
+    refuse("the roster has no shift for badge '{key.0}' that starts then")
+  }
+
+  if count > 1 {
+    refuse("the roster has {count} shifts for badge '{key.0}' that start then")
+  }
+
+  if @named.has(key) { refuse("an earlier row names the same shift") }
+  @named.add(key)
 }
 
 fn refuse(take message: Text) { fail BadRow { message } }

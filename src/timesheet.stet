@@ -65,7 +65,8 @@ fn rows(matched: Matched, id: PersonId, site: Zone) -> List<(Minute, Row)> {
 
   for credit in person.account.credits {
     slot = matched.week.slots[credit.shift]
-    row = work_row(person, matched.basis(id, credit.shift).name, credit.span, site)
+    var row = work_row(person, matched.basis(id, credit.shift).name, credit.span, site)
+    if slot.settled_by is some(line) { row.corrections.push(line) }
     rostered_badge = matched.week.people[slot.owner].badge
     found.push((credit.span.start, Row { ..row, post: slot.post, rostered_badge }))
   }

@@ -1,7 +1,7 @@
 // The roster and everybody's timecards side by side, and the one way to credit time to a shift.
 import ./account { Account, ShiftId, times_credited_to }
 import ./attendance { Doubt, are_doubts_of, marks_doubt }
-import ./corrections { Correction, corrected_punches, marks_of }
+import ./corrections { Correction, corrected_punches, corrected_roster, marks_of }
 import ./input { Punch, Shift }
 import ./pairing { Expected, taps_are_repeats }
 import ./settings { Settings }
@@ -28,7 +28,11 @@ pub data Slot {
   span: Span,
   open: List<Span>,     // the parts that nobody is credited for yet
   unknown: List<Span>,  // the parts that a missing punch of the owner's leaves in doubt
+  settled_by: Int?,     // the line of its `took` or `no-swap`
 }
+
+// The supervisor has had the last word on a settled shift.
+pub fn Slot.may_be_swapped(self) -> Bool { @settled_by is none }
 
 // People are in order of their badges, and slots in order of their starts, so that the order of the
 // rows in the files decides nothing.
@@ -109,22 +113,32 @@ pub fn Week.new(
   claim result.settings == settings
   claim every slot in result.slots { slot.open == [slot.span] }
 
-  shifts = in_slot_order(roster)
-  people = new_people(shifts, punches, corrections, settings)
+  listed = in_slot_order(roster)
+  shifts = in_slot_order(corrected_roster(listed, corrections))
+  people = new_people(listed, shifts, punches, corrections, settings)
   ids = ids_by_badge(people)
   slots = shifts.map(
-    shift => new_slot(shift.post, shift.span, ids[shift.badge], people[ids[shift.badge]], settings)
+    shift => new_slot(
+      shift.post,
+      shift.span,
+      shift.settled_by,
+      ids[shift.badge],
+      people[ids[shift.badge]],
+      settings,
+    )
   )
   Week { people, slots, settings }
 }
 
-fn ids_by_badge(people: [Person]) -> Map<Text, PersonId> {
+pub fn ids_by_badge(people: [Person]) -> Map<Text, PersonId> {
   claim every badge, id in result { id < people.size and people[id].badge == badge }
 
   Map.of_pairs(List.filled_by(people.size, id => (people[id].badge, PersonId(id))))
 }
 
+// `listed` is the roster as its file has it, and `shifts` as it's corrected.
 fn new_people(
+  listed: [Shift],
   shifts: [Shift],
   punches: [Punch],
   corrections: [Correction],
@@ -137,7 +151,7 @@ fn new_people(
       and are_doubts_of(person.doubts, person.account.card)
   }
 
-  rows = rows_by_badge(shifts, punches)
+  rows = rows_by_badge(listed, shifts, punches)
   corrected = corrections.group_by(correction => correction.badge)
   long_shifts = pairing.long_shifts(shifts.map(shift => shift.span), settings)
   badges = rows.keys().sorted_by(badge => (badge.to_int() else Int.max_value(), badge[..]))
@@ -159,9 +173,9 @@ fn new_people(
 }
 
 // What the two files have for one badge.
-data Rows { shifts: List<ShiftId> = [], punches: List<Minute> = [] }
+data Rows { name: Text = "", shifts: List<ShiftId> = [], punches: List<Minute> = [] }
 
-fn rows_by_badge(shifts: [Shift], punches: [Punch]) -> Map<Text, Rows> {
+fn rows_by_badge(listed: [Shift], shifts: [Shift], punches: [Punch]) -> Map<Text, Rows> {
   claim every punch in punches { result.has(punch.badge) }
   claim every badge, found in result {
     every time: Int {
@@ -170,6 +184,15 @@ fn rows_by_badge(shifts: [Shift], punches: [Punch]) -> Map<Text, Rows> {
   }
 
   var rows = Map<Text, Rows>()
+
+  // Somebody whose shifts were all taken still has their name and their totals.
+  for shift in listed {
+    invariant every _, found in rows { found.punches.is_empty() }
+
+    edit found = rows.get_or_insert(shift.badge, Rows {})
+    if found.name.is_empty() { found.name = shift.name }
+  }
+
   for id, shift in shifts {
     invariant every _, found in rows { found.punches.is_empty() }
 
@@ -210,10 +233,9 @@ fn new_person(
   punches = corrected_punches(rows.punches, corrections)
   expected = Expected { shifts: own, duties, long_shifts }
   card = pairing.pair(punches, expected, settings, marks_of(corrections))
-  named = rows.shifts.first_where(id => not shifts[id].name.is_empty())
   Person {
     badge,
-    name: if named is some(id) { shifts[id].name } else { "" },
+    name: rows.name,
     shifts: rows.shifts,
     duties,
     clock: rows.punches,
@@ -223,7 +245,14 @@ fn new_person(
   }
 }
 
-fn new_slot(post: Str, span: Span, owner: PersonId, person: Person, settings: Settings) -> Slot {
+fn new_slot(
+  post: Str,
+  span: Span,
+  settled_by: Int?,
+  owner: PersonId,
+  person: Person,
+  settings: Settings,
+) -> Slot {
   claim result.owner == owner and result.post == post and result.span == span
   claim result.open == [span]
   claim if are_doubts_of(person.doubts, person.account.card) {
@@ -232,7 +261,7 @@ fn new_slot(post: Str, span: Span, owner: PersonId, person: Person, settings: Se
 
   duty = person.duty_of(span)
   unknown = attendance.possibly_worked(person.doubts, span, duty, settings.longest)
-  Slot { owner, post, span, open: [span], unknown }
+  Slot { owner, post, span, open: [span], unknown, settled_by }
 }
 
 // The same people and shifts as the other week, and each card has the same punches and no new flag.
@@ -256,8 +285,16 @@ pub fn Week.reread(self, flags: Map<PersonId, List<Size>>) -> Week {
   }
 
   people = List.filled_by(@people.size, id => @people[id].reread(flags.get(id) else []))
-  slots =
-    @slots.map(slot => new_slot(slot.post, slot.span, slot.owner, people[slot.owner], @settings))
+  slots = @slots.map(
+    slot => new_slot(
+      slot.post,
+      slot.span,
+      slot.settled_by,
+      slot.owner,
+      people[slot.owner],
+      @settings,
+    )
+  )
   Week { people, slots, settings: @settings }
 }
 

@@ -1,0 +1,310 @@
+// Writes files of corrections for generated weeks, and checks what's printed against the ticket's
+// rules. The model shares no code with the program's corrections.
+import zone { Zone }
+import ./input { Punch }
+import ./matching { Matched }
+import ./report
+import ./settings { Settings }
+import ./spans { Span }
+import ./targets { Targets }
+import ./times
+import ./timesheet
+import ./week { Person }
+import ./weeks { Badge, Event, Files, files_of }
+
+table Nudge | minutes: Int {
+  same      | 0
+  before    | -2
+  after     | 1
+  later     | 90
+}
+
+// Numbers pick among the week's punches or shifts, so that most rows refer to something.
+type Wish = void(u8) | came(u8, Nudge) | left(u8, Nudge) | took(u8, Badge) | no_swap(u8)
+
+data Row { badge: Text, action: Text, time: Minute, from: Text = "" }
+
+fn Row.is_mark(self) -> Bool { @action == "in" or @action == "out" }
+
+fn Row.names(self, shift: Shift) -> Bool {
+  owner = if @action == "took" { @from } else { @badge }
+  (@action == "took" or @action == "no-swap") and shift.badge == owner and shift.span.start == @time
+}
+
+fn punch_row(files: Files, action: Str, pick: u8, nudge: Nudge) -> Row? {
+  punch = try files.punches.get(Int(pick) % max(files.punches.size, 1))
+  Row { badge: punch.badge, action, time: punch.time + nudge.minutes }
+}
+
+fn shift_row(files: Files, action: Str, pick: u8, taker: Badge?) -> Row? {
+  shift = try files.roster.get(Int(pick) % max(files.roster.size, 1))
+  Row { badge: taker?.name else shift.badge, action, time: shift.span.start, from: shift.badge }
+}
+
+fn rows_of(files: Files, wishes: [Wish]) -> List<Row> {
+  wishes.first_items(12).filter_map(wish => match wish {
+    :void(pick) => punch_row(files, "void", pick, :same)
+    :came(pick, nudge) => punch_row(files, "in", pick, nudge)
+    :left(pick, nudge) => punch_row(files, "out", pick, nudge)
+    :took(pick, taker) => shift_row(files, "took", pick, taker)
+    :no_swap(pick) => shift_row(files, "no-swap", pick, none)
+  })
+}
+
+fn is_bad(row: Row, earlier: [Row], files: Files) -> Bool {
+  badges = files.roster.map(shift => shift.badge) + files.punches.map(punch => punch.badge)
+  if not badges.has(row.badge) { return true }
+  same_minute = earlier.filter(other => other.badge == row.badge and other.time == row.time)
+  if row.is_mark() { return same_minute.any(other => other.is_mark()) }
+  if row.action == "void" {
+    return same_minute.count(other => other.action == "void")
+      >= files.punches.count(punch => punch == Punch { badge: row.badge, time: row.time })
+  }
+
+  [shift] = files.roster.filter(each => row.names(each)) else return true
+  earlier.any(other => other.names(shift)) or (row.action == "took" and row.from == row.badge)
+}
+
+fn good_rows(files: Files, wishes: [Wish]) -> List<Row> {
+  var good = List<Row>()
+  for row in rows_of(files, wishes) {
+    if not is_bad(row, good, files) { good.push(row) }
+  }
+
+  good
+}
+
+fn stamp(time: Minute) -> Text { times.exact(time, Zone.new_utc()) }
+
+// The row at position 0 is on line 2.
+fn settled(files: Files, rows: [Row]) -> Matched {
+  lines = rows.map(row => "{row.badge},{row.action},{stamp(row.time)},{row.from},why\n")
+  text = "badge,action,time,from,reason\n{lines.join("")}"
+  read = input.correction_list(text, Zone.new_utc(), Targets(files.roster, files.punches))
+  matching.reconcile(files.roster, files.punches, Settings {}, read)
+}
+
+fn lines_where(rows: [Row], is_wanted: fn(Row) -> Bool) -> List<Int> {
+  List.filled_by(rows.size, at => at + 2).filter(line => is_wanted(rows[line - 2]))
+}
+
+// The files as a supervisor would have had to edit them, apart from the ins and outs.
+fn edited(files: Files, rows: [Row]) -> Files {
+  var punches = copy files.punches
+  for row in rows.filter(row => row.action == "void") {
+    at = punches.find(Punch { badge: row.badge, time: row.time }) else panic("the row is good")
+    _ = punches.remove(at)
+  }
+
+  roster = files.roster.map(shift => Shift {
+    ..shift,
+    badge: rows.first_where(row => row.names(shift))?.badge else shift.badge,
+  })
+
+  Files { roster, punches }
+}
+
+fn sheet(matched: Matched) -> List<List<Text>> {
+  shown = timesheet.text(matched, Zone.new_utc(), with_corrections: true)
+  shown.lines()[1..].map(line => line.split(',').map(cell => "{cell}"))
+}
+
+// The timesheet without its line numbers, and the report's sections after the corrections.
+fn findings(matched: Matched) -> (List<List<Text>>, List<Text>) {
+  shown = report.text(matched, Zone.new_utc(), 5)
+  sections = shown.split_text("\n\n").map(section => "{section}")
+  (
+    sheet(matched).map(cells => copy cells[..9]),
+    sections[1..].filter(section => not section.starts_with("Corrections\n")),
+  )
+}
+
+test "just the bad rows are refused" (events: List<Event>, wishes: List<Wish>) {
+  files = files_of(events)
+  rows = rows_of(files, wishes)
+  var refused = List<Int>()
+  _ = settled(files, rows) catch e {
+    refused = e.mistakes.map(mistake => mistake.line)
+    files.matched()
+  }
+
+  expect refused == List
+    .filled_by(rows.size, at => at + 2)
+    .filter(line => is_bad(rows[line - 2], rows[..line - 2], files))
+}
+
+test "every correction is listed, and the heading is about the files alone" (
+  events: List<Event>,
+  wishes: List<Wish>,
+) {
+  files = files_of(events)
+  rows = good_rows(files, wishes)
+  left = edited(files, rows).punches
+  var expected = List<Text>()
+  for at, row in rows {
+    how = if left.has(Punch { badge: row.badge, time: row.time }) { "marked" } else { "added" }
+    done = match row.action {
+      "in" | "out" => "{how} {row.action}"
+      "took" => "took from {row.from}"
+      else => row.action
+    }
+
+    expected.push("{at + 2}. {times.friendly(row.time, Zone.new_utc())} {row.badge} {done} why")
+  }
+
+  shown = report.text(settled(files, rows), Zone.new_utc(), 5)
+  listed = (shown.cut_text("\n\nCorrections\n").1 else "").cut_text("\n\n").0
+  expect listed.lines().map(line => line.words().list().join(" ")) == expected
+  expect shown.lines()[..2] == report.text(files.matched(), Zone.new_utc(), 5).lines()[..2]
+}
+
+test "no time is invented, no punch is lost, and nobody loses their totals" (
+  events: List<Event>,
+  wishes: List<Wish>,
+) {
+  files = files_of(events)
+  rows = good_rows(files, wishes)
+  var expected = edited(files, rows).punches.map(punch => (punch.badge, punch.time))
+  for row in rows.filter(row => row.is_mark()) { expected.push_unique((row.badge, row.time)) }
+
+  people = settled(files, rows).week.people
+  shown = people.flat_map(person => person.account.card.times().map(time => (person.badge, time)))
+  expect shown.sorted() == expected.sorted()
+  expect people.map(person => person.badge)
+    == files.matched().week.people.map(person => person.badge)
+}
+
+test "no guess overrules a correction" (events: List<Event>, wishes: List<Wish>) {
+  files = files_of(events)
+  rows = good_rows(files, wishes)
+  matched = settled(files, rows)
+  for person in matched.week.people {
+    card = person.account.card
+    own = rows.filter(row => row.badge == person.badge)
+    ins = own.filter(row => row.action == "in").map(row => row.time)
+    outs = own.filter(row => row.action == "out").map(row => row.time)
+    entries = card.stretches.map(stretch => stretch.start)
+      + card.unpaired.filter(punch => punch.missing is :exit).map(punch => punch.time)
+    exits = card.stretches.map(stretch => stretch.end)
+      + card.unpaired.filter(punch => punch.missing is :entry).map(punch => punch.time)
+    expect ins.all(time => entries.has(time)) and outs.all(time => exits.has(time))
+
+    // Anything up to five minutes after an `in` is a double tap, unless it's marked too.
+    for start in ins {
+      next =
+        card.times().filter(time => time > start + 5 or (time > start and (ins + outs).has(time)))
+      if next.min() is some(end) and outs.has(end) {
+        expect card.stretches.has(Span { start, end })
+      }
+    }
+  }
+
+  for id, slot in matched.week.slots {
+    row = rows[(slot.settled_by else continue) - 2]
+    expect matched.week.people[slot.owner].badge == row.badge and slot.span.start == row.time
+    expect not matched.traded_to.has(id)
+  }
+
+  expect matched.week.slots.filter_map(slot => slot.settled_by).sorted()
+    == lines_where(rows, row => row.action == "took" or row.action == "no-swap")
+}
+
+test "voids and taken shifts give what editing the files would" (
+  events: List<Event>,
+  wishes: List<Wish>,
+) {
+  files = files_of(events)
+  rows = good_rows(files, wishes)
+  plain = edited(files, rows)
+  rest = rows
+    .filter(row => row.action != "void")
+    .map(row => if row.action == "took" { Row { ..row, action: "no-swap" } } else { row })
+
+  // Editing can leave a badge in neither file, or give somebody two shifts that start together.
+  if rest.any(row => is_bad(row, [], plain)) { return }
+  expect findings(settled(files, rows)).0.filter(cells => cells[2] != "void")
+    == findings(settled(plain, rest)).0
+}
+
+test "the order of the rows changes no finding" (events: List<Event>, wishes: List<Wish>) {
+  files = files_of(events)
+  rows = good_rows(files, wishes)
+  backward = Files { roster: files.roster.reversed(), punches: files.punches.reversed() }
+  expect findings(settled(files, rows)) == findings(settled(backward, rows.reversed()))
+}
+
+// The lines that belong in the last column of the person's row that starts or is flagged then.
+fn expected_lines(
+  matched: Matched,
+  person: Person,
+  kind: Str,
+  time: Minute,
+  rows: [Row],
+) -> List<Int> {
+  is_said = (
+    Row { badge: person.badge, action: "in", time },
+    Row { badge: person.badge, action: "out", time },
+  )
+  if kind == "missing exit" { return lines_where(rows, row => row == is_said.0) }
+  if kind == "missing entry" { return lines_where(rows, row => row == is_said.1) }
+  if kind == "missing entry or exit" { return [] }
+
+  stretch = person.account.card.stretches.first_where(each => each.start <= time < each.end)
+    else panic("the row is work")
+  credit = person.account.credits.first_where(each => each.span.start == time)
+  lines = lines_where(
+    rows,
+    row => row == Row { ..is_said.0, time: stretch.start }
+      or row == Row { ..is_said.1, time: stretch.end },
+  )
+  shift_line = if credit is some(found) { matched.week.slots[found.shift].settled_by } else { none }
+  (lines + (if shift_line is some(line) { [line] } else { List<Int>() })).sorted()
+}
+
+test "each row of the timesheet has just its corrections, and each void has a row" (
+  events: List<Event>,
+  wishes: List<Wish>,
+) {
+  files = files_of(events)
+  rows = good_rows(files, wishes)
+  matched = settled(files, rows)
+  var voids = List<Int>(), order = List<(Text, Minute, Bool)>()
+  for cells in sheet(matched) {
+    (badge, kind) = (cells[0], cells[2])
+    time = times.parse(cells[3] + cells[8], Zone.new_utc())
+    lines = cells[9].words().map(word => word.to_int() else panic("it's a line number"))
+    order.push((badge, time, kind != "void"))
+    if kind == "void" {
+      expect lines.map(line => rows[line - 2]) == [Row { badge, action: "void", time }]
+      voids.append(lines)
+    } else {
+      person =
+        matched.week.people.first_where(each => each.badge == badge) else panic("no such badge")
+      expect lines == expected_lines(matched, person, kind, time, rows)
+    }
+  }
+
+  expect voids.sorted() == lines_where(rows, row => row.action == "void")
+  expect order.is_sorted()
+}
+
+// This one goes by what the supervisor wants, and not by the rules.
+test "whatever the clock and the roster say, corrections can get any hours paid" (
+  events: List<Event>,
+  ends: List<u16>,
+) {
+  files = files_of(events)
+  badge = files.roster.first()?.badge else return
+  edges = Set.of(ends.first_items(8).map(end => Minute(Int(end) % 3000))).keys().sorted()
+  really = edges.chunks(2)
+    .filter(pair => pair.size == 2)
+    .map(pair => Span { start: pair[0], end: pair[1] })
+  rows = files.punches
+      .filter(punch => punch.badge == badge)
+      .map(punch => Row { badge, action: "void", time: punch.time })
+    + really.map(span => Row { badge, action: "in", time: span.start })
+    + really.map(span => Row { badge, action: "out", time: span.end })
+  person =
+    settled(files, rows).week.people.first_where(each => each.badge == badge) else panic("lost")
+  expect person.account.card.stretches == really and person.account.card.unpaired.is_empty()
+}

@@ -1,4 +1,7 @@
 import ./examples { credits, reconciled }
+import ./input { Punch, Shift }
+import ./settings { Settings }
+import ./weeks { Files, Place, Slip }
 
 test "two people split a missed shift, and the minutes that they share count once" {
   expect credits(reconciled(["ann gate 6-14"], ["bob 6 11", "cy 10:30 14"]))
@@ -49,4 +52,72 @@ test "a slow exit doesn't take minutes from the person who came to cover" {
 test "someone who covers a shift can wait for their own relief" {
   found = credits(reconciled(["ann gate 6-14", "bob gate 14-22"], ["cy 6 14:20", "bob 14:20 22"]))
   expect found.has("cy 14-14:20 for bob gate")
+}
+
+// Each round tries every person for every shift.
+fn cover_by_every_pair(edit week: Week) {
+  loop {
+    var offers = List<Offer>()
+    for id in 0..week.people.size {
+      offers.append(week.shift_ids().filter_map(shift => offer_of(week, Takers(), id, shift)))
+    }
+
+    if offers.is_empty() { return }
+    while offers.find_min_by(each => (-each.weight, not each.is_handover, each.shift, each.person))
+        is some(at) {
+      offer = offers.remove(at)
+      current = offer_of(week, Takers(), offer.person, offer.shift) else continue
+      if current != offer {
+        offers.push(current)
+        continue
+      }
+
+      for gap in coverable(week, Takers(), offer.shift) {
+        week.credit(offer.person, offer.shift, gap)
+      }
+    }
+  }
+}
+
+type Worker = Int where 0 <= it <= 15
+type Start = Int where 0 <= it <= 3
+type Blocks = Int where 1 <= it <= 2
+
+// Somebody is due at one time, and somebody works at another. With so few times, many offers tie.
+data Stint {
+  owner: Worker,
+  place: Place,
+  due: Start,
+  worker: Worker,
+  came: Start,
+  stayed: Blocks,
+  arrival: Slip,
+  departure: Slip,
+}
+
+test "the cover is what trying every person for every shift would give" (stints: [Stint; 12]) {
+  var files = Files {}
+  for stint in stints {
+    span = Span {
+      start: stint.due * 240,
+      end: stint.due * 240 + (if stint.owner % 2 == 0 { 480 } else { 240 }),
+    }
+
+    files.roster.push(Shift { badge: "{stint.owner}", name: "", post: stint.place.name, span })
+    badge = "{stint.worker}"
+    files.punches.push(Punch { badge, time: stint.came * 240 + stint.arrival.minutes })
+    files.punches.push(Punch {
+      badge,
+      time: (stint.came + stint.stayed) * 240 + stint.departure.minutes,
+    })
+  }
+
+  var week = Week(files.roster, files.punches, Settings {})
+  for id, slot in copy week.slots { week.credit(slot.owner, id, slot.span) }
+
+  var same = copy week
+  credit(edit week, Takers())
+  cover_by_every_pair(edit same)
+  expect week.people.map(person => person.account.credits)
+    == same.people.map(person => person.account.credits)
 }

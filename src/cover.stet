@@ -2,6 +2,9 @@
 //
 // The clock doesn't say where anybody worked, so this goes by likelihood: the biggest offer is
 // taken first, and a few stray minutes only count as a handover at the post where they began.
+//
+// If many shifts are open at once, everybody who's spare then has an offer for each. So people who
+// offer the same minutes share one list, which is only gone through as each shift's turn comes.
 import ./account { ShiftId }
 import ./attendance
 import ./settings { longest_break }
@@ -13,32 +16,72 @@ data Offer { person: PersonId, shift: ShiftId, weight: Int, is_handover: Bool }
 // The person who took over each shift that's in a swap.
 pub type Takers = Map<ShiftId, PersonId>
 
+// People who offered the same for each of these shifts when the round began, in order. None of them
+// was at a handover, and those who aren't as `knows_post` says for a shift are in another crowd.
+data Crowd { shifts: List<ShiftId>, people: List<PersonId>, weight: Int, knows_post: Bool }
+
+// An offer that waits its turn. `place` has the crowd that it's from, and its position there.
+data Waiting { offer: Offer, place: (Size, Size)? = none }
+
+// The crowds as they were when a round began, and the handovers that were long enough to be in one.
+data Round { crowds: List<Crowd>, handovers: Set<(PersonId, ShiftId)> }
+
 pub fn credit(edit week: Week, takers: Takers) {
   claim week.follows(old week)
 
   // Cover can lead to a handover of its own, so look again until nothing is left.
   loop {
-    var offers = Heap.of(all_offers(week, takers), is_stronger)
-    if offers.is_empty() { return }
-    while offers.pop(is_stronger) is some(offer) {
+    var (round, queue) = start_round(week, takers)
+    if queue.is_empty() { return }
+    while queue.pop(is_stronger) is some(waiting) {
+      offer = waiting.offer
+      gaps = coverable(week, takers, offer.shift)
+      if round.next_after(waiting, week, gaps) is some(next) { queue.push(next, is_stronger) }
+      if not round.was_made(waiting, week) { continue }
+
       // A stronger offer may have taken some of these minutes since.
-      current = offer_of(week, takers, offer.person, offer.shift) else continue
+      current = offer_of(week, gaps, offer.person, offer.shift) else continue
       if current != offer {
-        offers.push(current, is_stronger)
+        queue.push(Waiting { offer: current }, is_stronger)
         continue
       }
 
-      for gap in coverable(week, takers, offer.shift) {
-        week.credit(offer.person, offer.shift, gap)
-      }
+      for gap in gaps { week.credit(offer.person, offer.shift, gap) }
     }
   }
 }
 
-fn is_stronger(a: Offer, b: Offer) -> Bool {
-  (-a.weight, not a.is_handover, a.shift, a.person)
-    < (-b.weight, not b.is_handover, b.shift, b.person)
+// A crowd stands for several shifts, so some of its people may have made another offer for this
+// one.
+fn Round.was_made(self, waiting: Waiting, week: Week) -> Bool {
+  (crowd, _) = waiting.place else return true
+  Offer { person, shift, .. } = waiting.offer
+  knows_post(week, person, shift) == @crowds[crowd].knows_post
+    and not @handovers.has((person, shift))
 }
+
+// The same offer from the next of its crowd who has anything left to offer for the shift's gaps.
+fn Round.next_after(self, waiting: Waiting, week: Week, gaps: [Span]) -> Waiting? {
+  if gaps.is_empty() { return none }
+  (crowd, at) = try waiting.place
+  people = @crowds[crowd].people
+  for later in at + 1..people.size {
+    if offer_of(week, gaps, people[later], waiting.offer.shift) is not none {
+      return Waiting {
+        offer: Offer { ..waiting.offer, person: people[later] },
+        place: (crowd, later),
+      }
+    }
+  }
+
+  none
+}
+
+fn Offer.rank(self) -> (Int, Bool, ShiftId, PersonId) {
+  (-@weight, not @is_handover, @shift, @person)
+}
+
+fn is_stronger(a: Waiting, b: Waiting) -> Bool { a.offer.rank() < b.offer.rank() }
 
 // If the person who was due punched and then forgot to, they were probably there, and needed no
 // cover.
@@ -65,17 +108,35 @@ fn GapIndex.around(self, span: Span) -> [Gap] {
   @gaps[first..@gaps.partition_point(gap => gap.span.start < span.end)]
 }
 
-fn all_offers(week: Week, takers: Takers) -> List<Offer> {
+// The queue starts with every handover, and with the first of each crowd for each of its shifts.
+fn start_round(week: Week, takers: Takers) -> (Round, Heap<Waiting>) {
   gaps = week.shift_ids()
     .flat_map(shift => coverable(week, takers, shift).map(span => Gap { shift, span }))
-  shortest = gaps.map(gap => least_cover(week.slots[gap.shift])).min() else return []
-  var everywhere = GapIndex {}, by_post = Map<Text, GapIndex>()
+  var queue = all_handovers(week, takers, gaps), handovers = Set<(PersonId, ShiftId)>()
+  for Waiting { offer, .. } in queue {
+    if offer.weight >= weight_of(least_cover(week.slots[offer.shift]), true) {
+      handovers.add((offer.person, offer.shift))
+    }
+  }
+
+  crowds = all_crowds(week, takers, gaps)
+  for id, crowd in crowds {
+    for shift in crowd.shifts {
+      offer = Offer { person: crowd.people[0], shift, weight: crowd.weight, is_handover: false }
+      queue.push(Waiting { offer, place: (id, 0) })
+    }
+  }
+
+  (Round { crowds, handovers }, Heap.of(queue, is_stronger))
+}
+
+fn all_handovers(week: Week, takers: Takers, gaps: [Gap]) -> List<Waiting> {
+  var by_post = Map<Text, GapIndex>()
   for gap in gaps.sorted_by(gap => gap.span.start) {
-    everywhere.push(gap)
     by_post.get_or_insert(week.slots[gap.shift].post, GapIndex {}).push(gap)
   }
 
-  var offers = List<Offer>()
+  var found = List<Waiting>()
   for id, person in week.people {
     var shifts = Set<ShiftId>()
     for spare in person.account.spare {
@@ -85,18 +146,72 @@ fn all_offers(week: Week, takers: Takers) -> List<Offer> {
           if spare.overlap(gap.span) > 0 { shifts.add(gap.shift) }
         }
       }
+    }
 
-      // Most spare time is a few minutes at either end of a shift, and can skip the wider search.
+    for shift in shifts {
+      offer = offer_of(week, coverable(week, takers, shift), id, shift)
+      found.push(Waiting { offer: offer else panic("a handover of any length is an offer") })
+    }
+  }
+
+  found
+}
+
+fn all_crowds(week: Week, takers: Takers, gaps: [Gap]) -> List<Crowd> {
+  // Most gaps and most spare time are a few minutes at either end of a shift, and are left out.
+  long_gaps = gaps.filter(gap => gap.span.length() >= least_cover(week.slots[gap.shift]))
+  shortest = long_gaps.map(gap => least_cover(week.slots[gap.shift])).min() else return []
+
+  // The first of each group of shifts with the same gaps stands for them all.
+  groups = Set.of(long_gaps.map(gap => gap.shift))
+    .keys()
+    .group_by(shift => (coverable(week, takers, shift), least_cover(week.slots[shift])))
+  var helpers = Map.of_pairs(groups.map((_, shifts) => (shifts[0], Set<PersonId>())))
+  var index = GapIndex {}
+  for gap in long_gaps.sorted_by(gap => gap.span.start) {
+    if helpers.has(gap.shift) { index.push(gap) }
+  }
+
+  for id, person in week.people {
+    for spare in person.account.spare {
       if spare.length() < shortest { continue }
-      for gap in everywhere.around(spare) {
-        if spare.overlap(gap.span) >= least_cover(week.slots[gap.shift]) { shifts.add(gap.shift) }
+      for gap in index.around(spare) {
+        if spare.overlap(gap.span) >= least_cover(week.slots[gap.shift]) {
+          helpers[gap.shift].add(id)
+        }
+      }
+    }
+  }
+
+  var crowds = List<Crowd>()
+  for (open, _), shifts in groups {
+    crowds.append(crowds_for(week, shifts, open, helpers[shifts[0]].keys()))
+  }
+
+  crowds
+}
+
+// Sorts out the people who could cover these shifts, which all have these gaps.
+fn crowds_for(week: Week, shifts: [ShiftId], gaps: [Span], helpers: [PersonId]) -> List<Crowd> {
+  by_post = shifts.group_by(shift => week.slots[shift].post)
+  var crowds = List<Crowd>()
+  for minutes, people in helpers.group_by(id => minutes_offered(week.people[id], gaps)) {
+    var staff = Map<Text, Set<PersonId>>()
+    for id in people {
+      for own in week.people[id].shifts {
+        post = week.slots[own].post
+        if by_post.has(post) { staff.get_or_insert(post, Set()).add(id) }
       }
     }
 
-    offers.append(shifts.keys().filter_map(shift => offer_of(week, takers, id, shift)))
+    crowds.push(Crowd { shifts, people, weight: weight_of(minutes, false), knows_post: false })
+    for post, ids in staff {
+      weight = weight_of(minutes, true)
+      crowds.push(Crowd { shifts: by_post[post], people: ids.keys(), weight, knows_post: true })
+    }
   }
 
-  offers
+  crowds
 }
 
 // The fewest minutes in a row that count as cover from someone who wasn't already at the post.
@@ -109,22 +224,33 @@ fn posts_beside(week: Week, person: Person, spare: Span) -> List<Text> {
     .map(credit => week.slots[credit.shift].post)
 }
 
-fn offer_of(week: Week, takers: Takers, id: PersonId, shift: ShiftId) -> Offer? {
+fn minutes_offered(person: Person, gaps: [Span]) -> Int {
+  gaps.sum(gap => spans.total_within(person.account.spare, gap))
+}
+
+fn knows_post(week: Week, id: PersonId, shift: ShiftId) -> Bool {
+  week.people[id].shifts.any(own => week.slots[own].post == week.slots[shift].post)
+}
+
+// People tend to cover posts that they know.
+fn weight_of(minutes: Int, is_post_known: Bool) -> Int {
+  if is_post_known { 2 * minutes } else { minutes }
+}
+
+// `gaps` has the parts of the shift that can be covered.
+fn offer_of(week: Week, gaps: [Span], id: PersonId, shift: ShiftId) -> Offer? {
   person = week.people[id]
   slot = week.slots[shift]
-  var minutes = 0, is_long_enough = false, is_handover = false
-  for span in coverable(week, takers, shift) {
+  var is_long_enough = false, is_handover = false
+  for span in gaps {
     for spare in person.account.spare {
       if spare.overlap(span) == 0 { continue }
-      minutes += spare.overlap(span)
       if spare.overlap(span) >= least_cover(slot) { is_long_enough = true }
       if posts_beside(week, person, spare).has(slot.post) { is_handover = true }
     }
   }
 
   if not is_long_enough and not is_handover { return none }
-
-  // People tend to cover posts that they know.
-  knows_post = is_handover or person.shifts.any(own => week.slots[own].post == slot.post)
-  Offer { person: id, shift, weight: if knows_post { 2 * minutes } else { minutes }, is_handover }
+  weight = weight_of(minutes_offered(person, gaps), is_handover or knows_post(week, id, shift))
+  Offer { person: id, shift, weight, is_handover }
 }

@@ -59,22 +59,24 @@ fn cover_by_every_pair(edit week: Week) {
   loop {
     var offers = List<Offer>()
     for id in 0..week.people.size {
-      offers.append(week.shift_ids().filter_map(shift => offer_of(week, Takers(), id, shift)))
+      offers.append(
+        week.shift_ids()
+          .filter_map(shift => offer_of(week, coverable(week, Takers(), shift), id, shift))
+      )
     }
 
     if offers.is_empty() { return }
     while offers.find_min_by(each => (-each.weight, not each.is_handover, each.shift, each.person))
         is some(at) {
       offer = offers.remove(at)
-      current = offer_of(week, Takers(), offer.person, offer.shift) else continue
+      gaps = coverable(week, Takers(), offer.shift)
+      current = offer_of(week, gaps, offer.person, offer.shift) else continue
       if current != offer {
         offers.push(current)
         continue
       }
 
-      for gap in coverable(week, Takers(), offer.shift) {
-        week.credit(offer.person, offer.shift, gap)
-      }
+      for gap in gaps { week.credit(offer.person, offer.shift, gap) }
     }
   }
 }

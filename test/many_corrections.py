@@ -73,6 +73,12 @@ pairs = PEOPLE // 10
 kinds = settle("every action", mends)
 assert kinds == {"own": len(shifts) - 3 * pairs, "cover": 3 * pairs, "void": pairs}, kinds
 
+# Everybody trades on one day and every swap is rejected, so anybody could cover for half the site.
+worked = ((badge, start_of(badge ^ (day == 7), day)) for badge, day in shifts)
+write("punches.csv", "badge,time", (f"{b},{stamp(start + end)}" for b, start in worked for end in (0, 480)))
+kinds = settle("every swap rejected", [(b, "no-swap", start_of(b, 7), "") for b in range(0, PEOPLE, 2)])
+assert kinds == {"own": len(shifts) - PEOPLE, "cover": PEOPLE}, kinds
+
 # One person has them all, as flags that can't be paired, and then as stretches.
 minutes = range(2, 2 + 4 * CORRECTIONS, 4)
 settle("one person's ins", [(2, "in", minute, "") for minute in minutes])

@@ -21,8 +21,28 @@ fn Correction.named_shift(self) -> (Text, Minute)? {
   }
 }
 
+spec fn Correction.is_about(self, shift: Shift) -> Bool {
+  @time == shift.span.start and match @action {
+    :took(from) => from == shift.badge
+    :no_swap => @badge == shift.badge
+    :void | :mark(_) => false
+  }
+}
+
 // Gives each shift that a correction names to that correction's person, and settles it.
 pub fn corrected_roster(roster: [Shift], corrections: [Correction]) -> List<Shift> {
+  claim result.size == roster.size
+  claim every at, shift in roster {
+    if corrections.any(each => each.is_about(shift)) {
+      any each in corrections {
+        each.is_about(shift)
+          and result[at] == Shift { ..shift, badge: each.badge, settled_by: each.line }
+      }
+    } else {
+      result[at] == shift
+    }
+  }
+
   var by_shift = Map<(Text, Minute), Correction>()
   for correction in corrections {
     if correction.named_shift() is some(key) { by_shift[key] = correction }
@@ -34,10 +54,41 @@ pub fn corrected_roster(roster: [Shift], corrections: [Correction]) -> List<Shif
   })
 }
 
+spec fn times_voided(corrections: [Correction], time: Int) -> Int {
+  corrections.count(each => each.action is :void and each.time == time)
+}
+
+spec fn has_mark(corrections: [Correction], time: Int) -> Bool {
+  corrections.any(each => each.action is :mark(_) and each.time == time)
+}
+
+// How many punches one person has in a minute where the clock had `punched`. Each void strikes one
+// out, and an `in` or an `out` only adds one if none is left.
+pub spec fn times_corrected(punched: Int, corrections: [Correction], time: Int) -> Int {
+  max(punched - times_voided(corrections, time), Int(has_mark(corrections, time)))
+}
+
+// The marks include each of these ins and outs.
+pub spec fn are_among(corrections: [Correction], marks: [Mark]) -> Bool {
+  every each in corrections {
+    if each.action is :mark(direction) { marks.has(Mark { time: each.time, direction }) }
+  }
+}
+
 // Here and below, the punches and the corrections are all one person's.
 pub fn unvoided_punches(clock: [Minute], corrections: [Correction]) -> List<Minute> {
+  claim every time: Int {
+    result.count(punch => punch == time)
+      == clock.count(punch => punch == time) - times_voided(corrections, time)
+  }
+
   var punches = copy clock
-  for correction in corrections {
+  for at, correction in corrections {
+    invariant every time: Int {
+      punches.count(punch => punch == time)
+        == clock.count(punch => punch == time) - times_voided(corrections[..at], time)
+    }
+
     if correction.action is :void {
       _ = punches.remove(punches.find(correction.time) else panic("each void has a punch left"))
     }
@@ -47,8 +98,19 @@ pub fn unvoided_punches(clock: [Minute], corrections: [Correction]) -> List<Minu
 }
 
 pub fn corrected_punches(clock: [Minute], corrections: [Correction]) -> List<Minute> {
+  claim every time: Int {
+    result.count(punch => punch == time)
+      == times_corrected(clock.count(punch => punch == time), corrections, time)
+  }
+
   var punches = unvoided_punches(clock, corrections)
-  for correction in corrections {
+  spec unvoided = punches
+  for at, correction in corrections {
+    invariant every time: Int {
+      punches.count(punch => punch == time)
+        == max(unvoided.count(punch => punch == time), Int(has_mark(corrections[..at], time)))
+    }
+
     if correction.action is :mark(_) { punches.push_unique(correction.time) }
   }
 
@@ -56,6 +118,8 @@ pub fn corrected_punches(clock: [Minute], corrections: [Correction]) -> List<Min
 }
 
 pub fn marks_of(corrections: [Correction]) -> List<Mark> {
+  claim are_among(corrections, result)
+
   corrections.filter_map(each => if each.action is :mark(direction) {
     Mark { time: each.time, direction }
   } else {

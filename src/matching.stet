@@ -1,7 +1,7 @@
 // Matches stretches of work to shifts, from the surest matches to the least sure.
 import ./account { ShiftId }
 import ./attendance { is_in_doubt }
-import ./corrections { Correction }
+import ./corrections { Correction, corrected_roster }
 import ./cover { Takers }
 import ./input { Punch, Shift }
 import ./rereading
@@ -43,9 +43,9 @@ pub fn reconcile(
   settings: Settings,
   corrections: [Correction] = [],
 ) -> Matched {
-  // What Week claims is then about these files and these settings.
-  claim have_punches(result.week.people, punches)
-  claim result.week.has_shifts(in_slot_order(roster))
+  // What Week claims is then about these files, corrections and settings.
+  claim have_punches(result.week.people, punches, corrections)
+  claim result.week.has_shifts(in_slot_order(corrected_roster(in_slot_order(roster), corrections)))
   claim result.week.settings == settings
 
   // Looking at two people together adds no flag, and only changes the flagged who now swap.

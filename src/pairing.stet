@@ -116,6 +116,10 @@ spec fn is_at_edge(time: Int, shifts: [Span]) -> Bool {
   }
 }
 
+spec fn is_marked_after(time: Int, until: Int, marks: [Mark]) -> Bool {
+  any mark in marks { time < mark.time <= until }
+}
+
 fn cheapest_roles(
   punches: [Minute],
   marks: [Mark],
@@ -132,11 +136,14 @@ fn cheapest_roles(
     }
   }
 
-  // Nobody goes out and straight back in, except at the edge of one of their own shifts.
+  // Nobody goes out and straight back in, except at the edge of one of their own shifts, or if the
+  // supervisor has marked a punch since.
   claim every out in 0..punches.size {
     every back in out + 1..punches.size {
       if result[out] is :exit and punches[back] - punches[out] <= settings.double_tap {
-        result[back] is :double_tap or is_at_edge(punches[out], expected.shifts)
+        result[back] is :double_tap
+          or is_at_edge(punches[out], expected.shifts)
+          or is_marked_after(punches[out], punches[back], marks)
       }
     }
   }
@@ -184,6 +191,7 @@ fn cheapest_roles(
 
 // A marked punch is never a double tap, so it always begins a burst.
 fn group_taps(punches: [Minute], window: Size, marks: [Mark] = []) -> List<Burst> {
+  require punches.is_sorted()
   claim every burst in result {
     burst.first < punches.size and burst.time == punches[burst.first]
   }
@@ -192,10 +200,12 @@ fn group_taps(punches: [Minute], window: Size, marks: [Mark] = []) -> List<Burst
     any burst in result { burst.first <= tap and time - burst.time <= window }
   }
 
-  // Each burst begins too late to be a double tap of an earlier one.
+  // Each burst begins too late to be a double tap of an earlier one, unless a mark came between.
   claim every burst in result {
     every later in result {
-      if burst.first < later.first { later.time - burst.time > window }
+      if burst.first < later.first {
+        later.time - burst.time > window or is_marked_after(burst.time, later.time, marks)
+      }
     }
   }
 
@@ -205,7 +215,8 @@ fn group_taps(punches: [Minute], window: Size, marks: [Mark] = []) -> List<Burst
 
     invariant every at, burst in bursts {
       every later in bursts[at + 1..] {
-        burst.first < later.first and later.time - burst.time > window
+        burst.first < later.first
+          and (later.time - burst.time > window or is_marked_after(burst.time, later.time, marks))
       }
     }
 
@@ -312,7 +323,7 @@ fn plan(punches: [Minute], bursts: [Burst], expected: Expected, settings: Settin
   // No stretch ends at a second tap.
   claim every at in 1..bursts.size {
     if bursts[at].is_second_tap {
-      result.reentry[at - 1] is none
+      (if result.reentry[at - 1] is some(again) { again.move is :leave_unpaired })
         and if result.fresh[at - 1] is some(chosen) { chosen.move is :leave_unpaired }
     }
   }

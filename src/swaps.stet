@@ -13,12 +13,13 @@ pub data Swap { first: ShiftId, second: ShiftId }
 
 // The owner of `own` was on the clock for more than half of somebody else's shift, `other`. They
 // were on the clock for less than a quarter of their own, no stretch lies mostly inside it, and
-// their card leaves none of it in doubt.
+// their card leaves none of it in doubt. No correction has settled it.
 spec fn traded(week: Week, own: ShiftId, other: ShiftId) -> Bool {
   own < week.slots.size
     and other < week.slots.size
     and week.slots[own].owner < week.people.size
     and week.slots[own].owner != week.slots[other].owner
+    and week.slots[own].settled_by is none
     and worked_instead(
       week.people[week.slots[own].owner].account.card,
       week.slots[own].span,

@@ -1,7 +1,9 @@
 // The roster and everybody's timecards side by side, and the one way to credit time to a shift.
 import ./account { Account, ShiftId, times_credited_to }
 import ./attendance { Doubt, are_doubts_of, marks_doubt }
-import ./corrections { Correction, corrected_punches, corrected_roster, marks_of }
+import ./corrections {
+  Correction, are_among, corrected_punches, corrected_roster, marks_of, times_corrected,
+}
 import ./input { Punch, Shift }
 import ./pairing { Expected, taps_are_repeats }
 import ./settings { Settings }
@@ -71,14 +73,25 @@ pub spec fn times_filled(people: [Person], shift: Int, minute: Int) -> Int {
   people.sum(person => times_credited_to(person.account.credits, shift, minute))
 }
 
-// Each badge that punched is one person, whose card has exactly that badge's punches.
-pub spec fn have_punches(people: [Person], punches: [Punch]) -> Bool {
+// Each badge that punched is one person, whose card has exactly that badge's punches as they're
+// corrected, and is bound by each of that badge's ins and outs.
+pub spec fn have_punches(people: [Person], punches: [Punch], corrections: [Correction]) -> Bool {
   if any punch in punches { not people.any(person => person.badge == punch.badge) } { return false }
   every id, person in people {
-    people[..id].all(other => other.badge != person.badge) and every time: Int {
-      person.account.card.shows(time) == times_punched(punches, person.badge, time)
-    }
+    people[..id].all(other => other.badge != person.badge)
+      and are_among(corrections_of(corrections, person.badge), person.account.card.marks)
+      and every time: Int {
+        person.account.card.shows(time) == times_corrected(
+          times_punched(punches, person.badge, time),
+          corrections_of(corrections, person.badge),
+          time,
+        )
+      }
   }
+}
+
+spec fn corrections_of(corrections: [Correction], badge: Str) -> [Correction] {
+  corrections.filter(each => each.badge == badge)
 }
 
 spec fn times_punched(punches: [Punch], badge: Str, time: Int) -> Int {
@@ -92,12 +105,13 @@ pub fn in_slot_order(roster: [Shift]) -> List<Shift> {
   roster.sorted_by(shift => (shift.span.start, shift.span.end, shift.post[..], shift.badge[..]))
 }
 
-// There's one slot for each of the shifts, with its person, post and hours.
+// There's one slot for each of the shifts, with its person, post, hours and correction.
 pub spec fn Week.has_shifts(self, shifts: [Shift]) -> Bool {
   @slots.size == shifts.size and every id, slot in @slots {
     @people[slot.owner].badge == shifts[id].badge
       and slot.post == shifts[id].post
       and slot.span == shifts[id].span
+      and slot.settled_by == shifts[id].settled_by
   }
 }
 
@@ -108,8 +122,8 @@ pub fn Week.new(
   settings: Settings,
   corrections: [Correction] = [],
 ) -> Week {
-  claim have_punches(result.people, punches)
-  claim result.has_shifts(in_slot_order(roster))
+  claim have_punches(result.people, punches, corrections)
+  claim result.has_shifts(in_slot_order(corrected_roster(in_slot_order(roster), corrections)))
   claim result.settings == settings
   claim every slot in result.slots { slot.open == [slot.span] }
 
@@ -144,7 +158,7 @@ fn new_people(
   corrections: [Correction],
   settings: Settings,
 ) -> List<Person> {
-  claim have_punches(result, punches)
+  claim have_punches(result, punches, corrections)
   claim every person in result {
     person.account.credits.is_empty()
       and taps_are_repeats(person.account.card, settings.double_tap)
@@ -158,6 +172,10 @@ fn new_people(
   prove every punch in punches { badges.has(punch.badge) }
   prove every id, badge in badges {
     every other in 0..id { badges[other] != badge }
+  }
+
+  prove every badge in badges {
+    (corrected.get(badge) else []) == corrections_of(corrections, badge)
   }
 
   badges.map(
@@ -224,8 +242,10 @@ fn new_person(
   claim are_doubts_of(result.doubts, result.account.card)
   claim result.badge == badge and result.account.credits.is_empty()
   claim taps_are_repeats(result.account.card, settings.double_tap)
+  claim are_among(corrections, result.account.card.marks)
   claim every time: Int {
-    result.account.card.shows(time) == rows.punches.count(punch => punch == time)
+    result.account.card.shows(time)
+      == times_corrected(rows.punches.count(punch => punch == time), corrections, time)
   }
 
   own = rows.shifts.map(id => shifts[id].span)
@@ -254,7 +274,7 @@ fn new_slot(
   settings: Settings,
 ) -> Slot {
   claim result.owner == owner and result.post == post and result.span == span
-  claim result.open == [span]
+  claim result.open == [span] and result.settled_by == settled_by
   claim if are_doubts_of(person.doubts, person.account.card) {
     marks_doubt(result.unknown, person.account.card, span, settings.longest)
   }
@@ -269,7 +289,10 @@ pub spec fn Week.is_rereading_of(self, other: Week) -> Bool {
   if @settings != other.settings { return false }
   if @people.size != other.people.size or @slots.size != other.slots.size { return false }
   (every id, slot in other.slots {
-    @slots[id].owner == slot.owner and @slots[id].post == slot.post and @slots[id].span == slot.span
+    @slots[id].owner == slot.owner
+      and @slots[id].post == slot.post
+      and @slots[id].span == slot.span
+      and @slots[id].settled_by == slot.settled_by
   })
     and every id, person in other.people {
       @people[id].badge == person.badge

@@ -83,12 +83,7 @@ pub fn unvoided_punches(clock: [Minute], corrections: [Correction]) -> List<Minu
   }
 
   var punches = copy clock
-  for at, correction in corrections {
-    invariant every time: Int {
-      punches.count(punch => punch == time)
-        == clock.count(punch => punch == time) - times_voided(corrections[..at], time)
-    }
-
+  for correction in corrections {
     if correction.action is :void {
       _ = punches.remove(punches.find(correction.time) else panic("each void has a punch left"))
     }

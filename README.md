@@ -29,6 +29,7 @@ Both are CSV with a header, and their rows can be in any order. The roster's `na
 
 | Option | Meaning |
 |-|-|
+| `--corrections FILE` | Settle the week with what really happened. See below. |
 | `--timesheet` | Print every piece of work and every unpaired punch as CSV, in place of the report. |
 | `--zone NAME` | The site's time zone, such as `Europe/Berlin`. The default is this computer's. |
 | `--grace MINUTES` | Don't list differences this short (5). The totals still include them. |
@@ -41,10 +42,41 @@ unreadable file, and 3 if the output couldn't be written.
 The clock doesn't say who was coming or going, or where they worked, so pairings, swaps and cover
 are best guesses. An unpaired punch earns no minutes, and the stretches next to it are the likeliest
 to be wrong. A lapse beside a flagged punch can be false until the missing time is added. So find
-out the real time, add it to the punches, and run the command again.
+out the real time, give it as a correction, and run the command again.
 
 `--longest` is also how far a flagged punch leaves a shift in doubt. That can hide lateness later on
 the day of a flagged punch. A site with 24-hour shifts should raise it.
+
+## Corrections
+A supervisor who knows what happened says so in a third CSV file, so that payroll can tell a typed
+time from a punched one. Every row needs a reason. Only `took` reads `from`, which can be left out.
+
+    badge,action,time,from,reason
+    104,out,2027-01-04 17:02,,door log
+    102,took,2027-01-05 06:00,101,agreed on Friday
+
+| Action | Meaning |
+|-|-|
+| `void` | Strike out one of the person's clock punches in that minute. Voids apply first. |
+| `in`, `out` | The person came, or left, then. This marks their clock punch in that minute, or else adds a punch. |
+| `took` | The shift that the roster has for the badge `from`, starting at `time`, is this person's own, and is in no swap. That alone earns no minutes. |
+| `no-swap` | The person's shift that starts at `time` is in no swap. It can still be covered. |
+
+An `in` can only start a stretch, and an `out` can only end one. Neither is ever a double tap, and
+each is flagged if it has no partner. An `in` and then an `out`, with at most double taps between,
+are a stretch of any length. To replace a clock punch with another time, void it too. All the rest
+is worked out from the corrected week, and the order of the rows changes no finding.
+
+The report lists the corrections first, by line number. Its Clock line is still about the clock's
+file alone. The timesheet gets a row of kind `void` for each voided punch, and a last column,
+`corrections`. That has the line of any `in` or `out` at the row's flagged punch or at either end of
+its whole stretch, and of any `took` or `no-swap` on the shift that it's credited to.
+
+The run is refused, and each bad line is named, for:
+- an unknown action, a bad time, a blank reason or a badge that's in neither of the other files
+- a `void` with no punch left to strike, or a second `in` or `out` for one person's minute
+- a `took` or `no-swap` that names no shift, several, or one that an earlier row named
+- a `took` from oneself
 
 ## Traded days and nights
 Somebody who trades several days for nights can seem to have worked their own shifts, with a flagged
@@ -54,12 +86,23 @@ gives at least one swap between the two, that's the reading for both. Somebody w
 ends up in no such swap keeps their flags. A forgotten punch on another day is still flagged, and
 doesn't prevent the trade.
 
-Anything less clear is read one person at a time, which can pay the time at home: a punch forgotten
-within the traded days, only one person moving, or only one of the two having flags. Put such a
-change on the roster.
+Anything less clear is read one person at a time, which can pay the time at home. Corrections settle
+each case:
+- A punch was forgotten within the traded days. Give a `took` for each traded shift, and an `in` or
+  an `out` for that punch.
+- Only one of the two has flags, as can happen on ten-hour shifts. Give a `took` for each traded
+  shift.
+- Only one person moved. Give an `in` and an `out` for each stretch that they worked, and a `took`
+  for any shift that was somebody else's.
 
-The rule can also find a trade that never happened, where two people each lack two punches. Check
-the swaps that it lists, and don't start and end the clock's export while two shifts overlap.
+The rule can also find a trade that never happened, since one swap at any post is enough. So check
+the swaps that it lists:
+- Two people each lack two punches, such as an entry and the next exit. Mark the punch that was
+  taken for an entry as an `out`, which brings the flags back, and add the missing times. A
+  `no-swap` also rejects the trade, if there's one for each of its swaps.
+- The clock's export starts and ends while two shifts overlap, which can do this to everybody
+  without a day off. An `out` on each person's first punch settles it, but it's easier to cut the
+  export at another hour.
 
 ## Double taps
 The clock can't tell a double tap from going out and straight back in. So a tap within the
@@ -75,21 +118,23 @@ most 60 minutes before or after it. A double tap away from their shifts' ends is
 Third and later taps are still double taps.
 
 These rules have three limits:
-- Near a shift's ends, a double tap beside a lone punch can still read as work.
-- Where two shifts meet, a real double tap gets a false flag. It goes when you remove that tap from
-  the punches.
-- Elsewhere, a real break within the double-tap time reads as one punch.
+- Near a shift's ends, a double tap beside a lone punch can still read as work. Void it.
+- Where two shifts meet, a real double tap gets a false flag. It goes when you void that tap.
+- Elsewhere, a real break within the double-tap time reads as one punch. Mark the second tap as an
+  `in`, if it's in a later minute.
 
 ## What's proved
-The proofs start from the rows that were read, and stop at the findings that are handed to the
+The proofs start from the rows that were read and accepted, and stop at the findings that are handed to the
 printing. "In doubt" has the meaning in NOTES.md, and is judged from the person's timecard.
-- The week has exactly the roster's shifts. Each badge has one timecard with exactly that badge's
-  punches, each as an entry, an exit, a double tap or a flagged punch. No time is invented, and no
-  two of a person's stretches overlap.
+- The week has exactly the roster's shifts, and one that a `took` names is the taker's. Each badge
+  has one timecard with exactly that badge's punches, each as an entry, an exit, a double tap or a
+  flagged punch. Each void takes one away, and an `in` or `out` adds one just if its minute has none
+  left. No other time is invented, and no two of a person's stretches overlap.
 - Every double tap is at most the double-tap time after a punch that counts.
 - When a punch is chosen as an exit, the person's further punches within the double-tap time are all
-  double taps, unless that exit is within 30 minutes of the start or end of one of their shifts.
-  This proof starts from one person's punches and shifts, and is about their own reading.
+  double taps, unless that exit is within 30 minutes of the start or end of one of their shifts,
+  or an `in` or `out` has come since. This proof starts from one person's punches and shifts, and
+  is about their own reading.
 - Looking at two people together adds no flag, and leaves the double taps as they are. A timecard
   only changes if its person had at least two flags and is now in a swap.
 - No worked minute is credited to two shifts. Each is credited once or is unscheduled, and no minute
@@ -98,7 +143,7 @@ printing. "In doubt" has the meaning in NOTES.md, and is judged from the person'
 - In each suggested swap, both people were on the clock for more than half of the other's shift, and
   are credited with more than half of it. They were on the clock for less than a quarter of their
   own, no stretch of theirs lies mostly inside it, and none of it is in doubt. No shift is in two
-  swaps.
+  swaps, and none that a `took` or a `no-swap` names is in any.
 - A missed shift, lateness, early leaving or time away is only held against the person who was due,
   and none of its minutes is in doubt. They were off the clock for all of it, or for over three
   quarters of a missed shift.
@@ -114,12 +159,16 @@ place of unconfirmed.
 - Reading the files and the options, time zones, and all that's printed. src/printed.tests compares
   the timesheet, the totals and the report's findings with the accounts, on generated weeks that
   have lunches, trades and forgotten punches. The heading and double bookings only have examples.
+- Which corrections are refused, that each is listed and marks its rows of the timesheet, that an
+  `in` and then an `out` are a stretch, that everybody keeps their name and totals, and that the
+  order of the rows changes nothing. src/corrections.tests tries generated corrections.
 - That every lapse over the grace is listed, under the right kind, and that no more time is excused
   than NOTES.md says. src/doubt.tests compares them with a minute-by-minute model.
 - Which pairing is chosen, and so that a forgotten punch is flagged. Also which shift a minute goes
   to, that real swaps are found, that nobody covers time in doubt near a lone punch of the person
   who was due, and which lone punches make somebody else's post unconfirmed, and for how long.
-- Which partner is preferred for a swap. src/swaps.tests compares that with trying every pair.
+- Which partner is preferred for a swap, and who covers which shift. src/swaps.tests and
+  src/cover.tests compare those with trying every pair.
 - When two people's other readings are taken, and that their swap is with each other.
   src/trades.tests compares trades of up to five days with what was really worked.
 - That fully punched eight-hour shifts are read as they were worked, with up to three hours of
@@ -145,9 +194,13 @@ place of unconfirmed.
 - That a fortnight for 10,000 people takes a second or two when all of them trade days for nights,
   or the export is cut in mid-shift. If nobody has a day off and it's cut while all the shifts
   overlap, most of the site can seem to have traded. That has taken up to 20 s.
+- That a fortnight for 10,000 people with 5,000 corrections takes one to three seconds. With or
+  without them, posts of hundreds of people are slow once punches are a few minutes off the roster:
+  about 4 s with 200 to a post, and over 100 s with everybody at one.
 - That an export which stops early doesn't slow the run. Files whose badges don't match do: the time
-  then grows with the square of the number of people, to about 7 s for 2,000 over a fortnight.
+  then grows with the square of the number of people, to about 15 s for 10,000 over a fortnight.
 
 That the chosen entries and exits take turns, and that each shift lies within its owner's joined
 shifts, is checked on every run. So is each swap before it's credited, and that each person whose
-other reading is taken has a swap.
+other reading is taken has a swap. So is that each `in` starts a stretch or is flagged as missing
+its exit, and the other way round for each `out`. It's proved that no timecard gets past that check.

@@ -16,8 +16,8 @@ data Offer { person: PersonId, shift: ShiftId, weight: Int, is_handover: Bool }
 // The person who took over each shift that's in a swap.
 pub type Takers = Map<ShiftId, PersonId>
 
-// People who offered the same for each of these shifts when the round began, in order. None of them
-// was at a handover, and those who aren't as `knows_post` says for a shift are in another crowd.
+// People who offered the same for each of these shifts when the round began, in order. For any one
+// shift, it only stands for those who weren't at a handover there and whom `knows_post` describes.
 data Crowd { shifts: List<ShiftId>, people: List<PersonId>, weight: Int, knows_post: Bool }
 
 // An offer that waits its turn. `place` has the crowd that it's from, and its position there.

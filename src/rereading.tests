@@ -30,6 +30,22 @@ test "no-swap only ends a trade once none of its swaps is left" {
     == ["ann 31-43 19? 55?", "bob 19-31 7? 43?"]
 }
 
+test "took settles a trade that has a forgotten punch, and an out then completes it" {
+  punches: [Str] = ["ann 19 31 43", bob_on_days]
+  took: [Str] = ["ann took 19 bob", "ann took 43 bob", "bob took 7 ann", "bob took 31 ann"]
+  expect cards(ward, punches, took) == ["ann 19-31 43?", "bob 7-19 31-43"]
+  expect cards(ward, punches, took + ["ann out 55"]) == traded
+}
+
+test "an out on the first punch settles an export that's cut while shifts overlap" {
+  roster: [Str] = ["ann ward 8-16", "ann ward 32-40", "bob ward 14-22", "bob ward 38-46"]
+    + ["ann ward 56-64", "bob ward 62-70"]
+  punches: [Str] = ["ann 16 32 40 56", "bob 22 38 46 62"]
+  expect cards(roster, punches) == ["ann 16-32 40-56", "bob 22-38 46-62"]
+  expect cards(roster, punches, ["ann out 16", "bob out 22"])
+    == ["ann 32-40 16? 56?", "bob 38-46 22? 62?"]
+}
+
 test "punches are paired by the shifts that a person took" {
   expect cards(ward, [ann_on_nights], ["ann took 19 bob", "ann took 43 bob", "bob took 31 ann"])
     == ["ann 19-31 43-55", "bob "]

@@ -1,12 +1,9 @@
 # Notes
 
 ## Open questions about the spec
-1. Should an `in` or `out` replace a clock punch a few minutes before it? With a punch at 17:00 and
-   an `out` at 17:02, both count, since a double tap is the later of two and a correction never is
-   one. So one of them is usually flagged until 17:00 is voided.
-2. Where two shifts meet, is a tap just after an `in` a double tap? It's taken for one if an `out`
-   comes next, so that the `in` and the `out` are a stretch. Otherwise it counts, as in any double
-   shift, and the `in` is flagged until that tap is voided.
+1. Should the margin take time that's already credited to another shift? Bob comes at 13:50 for
+   14:00, and covers for Ann, who left at 13:55. No minute goes to two shifts and Cover mustn't
+   change, so those five minutes stay cover. Only 13:50 to 13:55 goes to his shift, in its own row.
 
 ## Rules that always hold
 1. A missing punch is flagged, and never replaced with an invented time: every stretch of work
@@ -16,7 +13,8 @@
    unscheduled.
 4. A swap is suggested only when each of the two people worked most of the other's shift and missed
    their own.
-5. A post is never called empty at a minute when somebody is credited there or nobody was due.
+5. A post is never called empty at a minute when somebody is credited there, within their shift's
+   hours, or nobody was due.
 6. Nobody is called late or absent for time that a missing punch leaves unknown.
 7. Away from the start and end of a person's own shifts, a double tap changes nothing but the
    report's heading. It never hides a missing punch, and never makes anybody late or early.
@@ -27,6 +25,8 @@
 10. Every correction is obeyed and listed, or the run is refused. No guess overrules one, and the
     order of the corrections changes no finding.
 11. Every paid stretch that starts or ends at a correction is marked with it in the timesheet.
+12. The margin never hides lateness, early leaving or a missing punch. It only moves time that would
+    be unscheduled, and with a margin of 0 it moves none.
 
 ## Other rules
 Reading
@@ -98,6 +98,16 @@ Crediting
   post where the person is rostered or already working.
 - Nobody covers time that an unpaired punch of the owner's, in or near the shift, leaves in doubt.
   After a swap, the taker's punches count in the same way, here and for empty posts.
+
+The margin
+- Only the stretch that holds the shift's first or last minute counts. So a separate stretch just
+  outside the shift stays unscheduled, and a gap that's worked between two shifts is judged by where
+  the whole stretch starts and ends.
+- It's measured from the shift to the end of the stretch, including any time that went to another
+  shift.
+- Time that's in the margin of two shifts goes to the one that's closer to its end of the stretch,
+  and in a tie to the earlier shift.
+- Time in a margin fills no post, so a post can be empty then.
 
 Reporting
 - Lateness past the grace is counted from the shift's start. After a swap, it's the taker's.

@@ -78,6 +78,12 @@ The run is refused, and each bad line is named, for:
 - a `took` or `no-swap` that names no shift, several, or one that an earlier row named
 - a `took` from oneself
 
+An `in` or `out` beside a clock punch has two limits, and a `void` settles each:
+- It doesn't replace a clock punch a few minutes before it. With a punch at 17:00 and an `out` at
+  17:02, both count, and one of them is usually flagged. Void the punch at 17:00.
+- Where two shifts meet, a tap just after an `in` is only taken for a double tap if an `out` comes
+  next. Otherwise it counts, as in any double shift, and the `in` is flagged. Void that tap.
+
 ## Traded days and nights
 Somebody who trades several days for nights can seem to have worked their own shifts, with a flagged
 punch at each end. So two people who each have two flagged punches are looked at together. If

@@ -682,6 +682,35 @@ test "where two stretches meet, a correction marks just the one that it's for" w
   })
 }
 
+test "an out doesn't replace a clock punch just before it, until that's voided" with scenarios {
+  out = "101,out,2027-01-04 17:02,door log"
+  with_tool(() => {
+    write_corrections([out])
+    expect run_day([ann_at_desk], ["101 09:00 17:00"], corrected).contains("1 punch missing")
+    write_corrections([out, "101,void,2027-01-04 17:00,went back"])
+    expect run_day([ann_at_desk], ["101 09:00 17:00"], "{corrected} --timesheet")
+      == corrected_timesheet([
+        "101,Ann,own,2027-01-04 09:00,2027-01-04 17:00,480,Desk,101,,2",
+        "101,Ann,void,,,,,,2027-01-04 17:00,3",
+        "101,Ann,unscheduled,2027-01-04 17:00,2027-01-04 17:02,2,,,,2",
+      ])
+  })
+}
+
+test "where two shifts meet, a tap just after an in counts until it's voided" with scenarios {
+  (came, taps) = ("101,in,2027-01-04 14:00,seen", "101 14:01 22:00")
+  with_tool(() => {
+    write_corrections([came])
+    expect run_day(double_shift, [taps], corrected)
+      .contains("14:00  Ann (101)  clocked in, but no exit")
+    write_corrections([came, "101,void,2027-01-04 14:01,tapped again"])
+    expect run_day(double_shift, [taps], "{corrected} --timesheet") == corrected_timesheet([
+      "101,Ann,own,2027-01-04 14:00,2027-01-04 22:00,480,Desk,101,,2",
+      "101,Ann,void,,,,,,2027-01-04 14:01,3",
+    ])
+  })
+}
+
 test "a person's minute has at most one in or out" with scenarios {
   with_tool(() => {
     write_corrections([

@@ -21,22 +21,26 @@ pub spec fn times_credited_to(credits: [Credit], shift: Int, minute: Int) -> Int
 
 pub type Account {
   pub readonly card: Timecard,
-  pub readonly credits: List<Credit>,
-  pub readonly spare: List<Span>,  // worked, and not credited to any shift
+  pub readonly credits: List<Credit>,  // within their shifts' hours
+  pub readonly margins: List<Credit>,  // just outside them, so they fill no post
+  pub readonly spare: List<Span>,      // worked, and not credited to any shift
 }
   // No minute is credited to two shifts.
-  claim every minute: Int { times_credited(@credits, minute) <= 1 }
+  claim every minute: Int {
+    times_credited(@credits, minute) + times_credited(@margins, minute) <= 1
+  }
 
   // Each worked minute is either credited or spare, and no other minute is.
   claim every minute: Int {
-    times_credited(@credits, minute) + depth(@spare, minute) == depth(@card.stretches, minute)
+    times_credited(@credits, minute) + times_credited(@margins, minute) + depth(@spare, minute)
+      == depth(@card.stretches, minute)
   }
 
 pub fn Account.new(take card: Timecard) -> Account {
   claim result.card == old card and result.credits.is_empty()
 
   spare = copy card.stretches
-  Account { card, credits: [], spare }
+  Account { card, credits: [], margins: [], spare }
 }
 
 // Credits the spare minutes in the window to the shift, and returns them.
@@ -74,4 +78,15 @@ pub fn Account.credit_each(edit self, shift: ShiftId, windows: [Span]) -> List<S
   }
 
   parts
+}
+
+// Makes the spare minutes in each of the ends a margin of its shift. The first to ask gets them.
+pub fn Account.credit_margins(edit self, ends: [Credit]) {
+  claim @card == old @card and @credits == old @credits
+
+  for end in ends {
+    parts = spans.within(@spare, end.span)
+    @spare = spans.outside(@spare, end.span)
+    @margins.append(parts.map(span => Credit { shift: end.shift, span }))
+  }
 }

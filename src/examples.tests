@@ -42,7 +42,12 @@ fn correction(text: Str, line: Int) -> Correction {
 
 // Each shift is written as "ann gate 6-14", each person's punches as "ann 6 14", and each
 // correction as "ann out 14" or "ann took 6 bob".
-pub fn reconciled(roster: [Str], punches: [Str], corrections: [Str] = []) -> Matched {
+pub fn reconciled(
+  roster: [Str],
+  punches: [Str],
+  corrections: [Str] = [],
+  margin: Size = 0,
+) -> Matched {
   shifts = roster.map(line => {
     [badge, post, hours] = line.words().list() else panic("a shift has three words")
     Shift { badge, name: "", post, span: span(hours) }
@@ -55,7 +60,7 @@ pub fn reconciled(roster: [Str], punches: [Str], corrections: [Str] = []) -> Mat
   }
 
   corrected = List.filled_by(corrections.size, at => correction(corrections[at], at + 2))
-  matching.reconcile(shifts, taps, Settings {}, corrected)
+  matching.reconcile(shifts, taps, Settings { margin }, corrected)
 }
 
 // Each credit is shown as "ann 6-14 for bob gate", and spare time as "ann 14-15 spare".

@@ -4,6 +4,7 @@ import ./attendance { is_in_doubt }
 import ./corrections { Correction, corrected_roster }
 import ./cover { Takers }
 import ./input { Punch, Shift }
+import ./margins
 import ./rereading
 import ./settings { Settings }
 import ./spans { Span, depth }
@@ -64,6 +65,7 @@ pub fn reconcile(
   // Someone who missed a shift may still have spilled into it from other work.
   credit_owners(edit week, week.shift_ids().filter(id => week.is_missed(id)))
   cover.credit(edit week, traded_to)
+  margins.credit(edit week, traded_to)
   proof swaps.stay_sound(found, swapped, week)
   Matched { week, swaps: found, traded_to }
 }

@@ -5,6 +5,8 @@ pub data Settings {
   double_tap: Size = 5,
   // No stretch is longer than this, unless the roster has one like it.
   longest: Size = 18 * 60,
+  // A stretch that runs at most this far outside a shift counts as part of it.
+  margin: Size = 0,
 }
 
 // A punch this close to the start or the end of a shift is probably about that shift.

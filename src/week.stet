@@ -1,5 +1,5 @@
-// The roster and everybody's timecards side by side, and the one way to credit time to a shift.
-import ./account { Account, ShiftId, times_credited_to }
+// The roster and everybody's timecards side by side, and the only ways to credit time to a shift.
+import ./account { Account, Credit, ShiftId, times_credited_to }
 import ./attendance { Doubt, are_doubts_of, marks_doubt }
 import ./corrections {
   Correction, are_among, corrected_punches, corrected_roster, marks_of, times_corrected,
@@ -409,4 +409,12 @@ pub fn Week.credit(edit self, person: PersonId, shift: ShiftId, window: Span) {
   }
 
   prove every minute: Int { times_filled(before, shift, minute) >= 0 }
+}
+
+// Credits the person's spare minutes in the ends as margins, which leaves every shift as open as it
+// was.
+pub fn Week.credit_margins(edit self, person: PersonId, ends: [Credit]) {
+  claim @follows(old self)
+
+  @people[person].account.credit_margins(ends)
 }

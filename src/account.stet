@@ -90,3 +90,25 @@ pub fn Account.credit_margins(edit self, ends: [Credit]) {
     @margins.append(parts.map(span => Credit { shift: end.shift, span }))
   }
 }
+
+// All of the credited time, with each margin joined to the credit of its shift that it touches.
+pub fn Account.credits_with_margins(self) -> List<Credit> {
+  var joined = copy @credits
+  for margin in @margins {
+    if joined.find_where(credit => credit.touches(margin)) is some(at) {
+      span = joined[at].span
+      joined[at].span = Span {
+        start: min(span.start, margin.span.start),
+        end: max(span.end, margin.span.end),
+      }
+    } else {
+      joined.push(margin)
+    }
+  }
+
+  joined
+}
+
+fn Credit.touches(self, other: Credit) -> Bool {
+  @shift == other.shift and (@span.start == other.span.end or @span.end == other.span.start)
+}

@@ -27,6 +27,7 @@ data Options {
   timesheet: Bool,  // print the rebuilt work as CSV, in place of the report
   zone: Text?,  // the site's time zone, such as Europe/Berlin, if it isn't this computer's
   grace: Size = 5,  // don't list differences this short
+  margin: Size = 0,  // count work at most this far before or after a shift as part of it
   double_tap: Size = 5,  // a punch this soon after another may be a double tap
   longest: Hours = 18,  // the longest stretch to believe, unless the roster has one like it
 }
@@ -39,6 +40,7 @@ Options is cli.Cli {
   corrections as "--corrections FILE",
   zone as "--zone NAME",
   grace as "--grace MINUTES",
+  margin as "--margin MINUTES",
   double_tap as "--double-tap MINUTES",
   longest as "--longest HOURS"
 }
@@ -78,7 +80,12 @@ fn run(options: Options) {
     }
   }
 
-  settings = Settings { double_tap: options.double_tap, longest: Int(options.longest) * 60 }
+  settings = Settings {
+    double_tap: options.double_tap,
+    longest: Int(options.longest) * 60,
+    margin: options.margin,
+  }
+
   matched = matching.reconcile(roster, punches, settings, corrections)
   output = if options.timesheet {
     timesheet.text(matched, site, with_corrections: options.corrections is not none)

@@ -1,7 +1,7 @@
 // The report for the supervisor: how the week differed from the roster.
 import unicode { Align }
 import zone { Zone }
-import ./account { ShiftId }
+import ./account { Credit, ShiftId }
 import ./corrections { unvoided_punches }
 import ./lapses { Lapse }
 import ./matching { Matched }
@@ -217,9 +217,10 @@ fn Report.double_bookings(self) -> Rows {
 fn Report.unscheduled_work(self) -> Rows {
   var rows = TimedRows()
   for person in @matched.week.people {
+    credits = person.account.credits_with_margins()
     for span in spans.merged(person.account.spare) {
       if span.length() <= @grace { continue }
-      note = unscheduled_note(@matched.week, person, span)
+      note = unscheduled_note(@matched.week, person, credits, span)
       rows.push((span.start, [@when(span), who(person), duration(span.length()), note]))
     }
   }
@@ -227,8 +228,8 @@ fn Report.unscheduled_work(self) -> Rows {
   in_time_order(rows)
 }
 
-fn unscheduled_note(week: Week, person: Person, span: Span) -> Text {
-  for credit in person.account.credits {
+fn unscheduled_note(week: Week, person: Person, credits: [Credit], span: Span) -> Text {
+  for credit in credits {
     if credit.span.end == span.start { return "stayed on after {week.slots[credit.shift].post}" }
     if credit.span.start == span.end { return "came early for {week.slots[credit.shift].post}" }
   }
@@ -275,8 +276,9 @@ fn Report.person_totals(self) -> Text {
   var rows: Rows = [["", "Rostered", "Worked", "Own shifts", "Others'", "Unscheduled"]]
   for id, person in week.people {
     account = person.account
-    own = account.credits.filter(credit => week.slots[credit.shift].owner == id)
-    others = account.credits.filter(credit => week.slots[credit.shift].owner != id)
+    credits = account.credits_with_margins()
+    own = credits.filter(credit => week.slots[credit.shift].owner == id)
+    others = credits.filter(credit => week.slots[credit.shift].owner != id)
     minutes = [
       person.shifts.sum(shift => week.slots[shift].span.length()),
       spans.total(account.card.stretches),

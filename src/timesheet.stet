@@ -63,7 +63,7 @@ fn rows(matched: Matched, id: PersonId, site: Zone) -> List<(Minute, Row)> {
     found.push((correction.time, Row { ..row, corrections: [correction.line] }))
   }
 
-  for credit in person.account.credits {
+  for credit in person.account.credits_with_margins() {
     slot = matched.week.slots[credit.shift]
     var row = work_row(person, matched.basis(id, credit.shift).name, credit.span, site)
     if slot.settled_by is some(line) { row.corrections.push(line) }

@@ -4,6 +4,7 @@ import ./lapses
 import ./matching { Matched }
 import ./posts
 import ./report
+import ./settings { Settings }
 import ./spans { Span }
 import ./timesheet
 import ./week { Person }
@@ -265,4 +266,130 @@ test "the report shows the cover and the unscheduled work that are over the grac
   shown = rows_under("Unscheduled work", matched, grace)
   expect shown.size == unscheduled.size
   for at, row in by_time(unscheduled) { expect shown[at].starts_with(row) }
+}
+
+// Both sides of each slip in the generated weeks, and margins that take in whole shifts.
+const margin_sizes: [Size] = [0, 1, 2, 9, 10, 44, 45, 250, 1000]
+
+// The shift that the ticket's rules give this unscheduled minute to. `plain` has no margin.
+fn margin_shift(plain: Matched, id: Size, stretch: Span, minute: Int, margin: Size) -> Int? {
+  person = plain.week.people[id]
+  var wanted_by = List<(Int, Int)>()
+  for shift, slot in plain.week.slots {
+    if slot.owner != id and not is_in_swap(plain, shift, id) { continue }
+    for (is_beyond, edge, length) in [
+      (minute < slot.span.start, Int(slot.span.start), slot.span.start - stretch.start),
+      (minute >= slot.span.end, slot.span.end - 1, stretch.end - slot.span.end),
+    ] {
+      if is_beyond
+          and length <= margin
+          and holds(stretch, edge)
+          and is_credited(person, shift, edge) {
+        wanted_by.push((length, shift))
+      }
+    }
+  }
+
+  wanted_by.min().map(((_, shift)) => shift)
+}
+
+// An unbroken part of one stretch that goes to one shift, or to none.
+data Piece { span: Span, shift: Int? }
+
+fn pieces_with_margin(plain: Matched, id: Size, margin: Size) -> List<Piece> {
+  account = plain.week.people[id].account
+  var pieces = List<Piece>()
+  for stretch in account.card.stretches {
+    for minute in stretch.start..stretch.end {
+      credited: Int? = account.credits.first_where(credit => holds(credit.span, minute))?.shift
+      shift = credited else margin_shift(plain, id, stretch, minute, margin)
+      if minute > stretch.start and pieces[pieces.size - 1].shift == shift {
+        pieces[pieces.size - 1].span.end = minute + 1
+      } else {
+        pieces.push(Piece { span: Span { start: minute, end: minute + 1 }, shift })
+      }
+    }
+  }
+
+  pieces
+}
+
+fn piece_row(plain: Matched, id: Size, piece: Piece) -> Text {
+  week = plain.week
+  shift = piece.shift else return work_row(week.people[id], "unscheduled", piece.span, ",").1
+  slot = week.slots[shift]
+  other_kind = if is_in_swap(plain, shift, id) { "swap" } else { "cover" }
+  kind = if slot.owner == id { "own" } else { other_kind }
+  work_row(week.people[id], kind, piece.span, "{slot.post},{week.people[slot.owner].badge}").1
+}
+
+fn sheet_rows(matched: Matched, is_missing: Bool) -> List<Text> {
+  shown = timesheet.text(matched, Zone.new_utc())
+  shown.lines()[1..].filter(line => line.contains("missing") == is_missing).map(line => "{line}")
+}
+
+test "with a margin, the timesheet has each minute where the ticket puts it" (events: List<Event>) {
+  files = files_of(events)
+  plain = files.matched()
+  for margin in margin_sizes {
+    var expected = List<Text>()
+    for id in 0..plain.week.people.size {
+      expected.append(
+        pieces_with_margin(plain, id, margin).map(piece => piece_row(plain, id, piece))
+      )
+    }
+
+    matched = files.matched(Settings { margin })
+    expect sheet_rows(matched, is_missing: false) == expected
+    expect sheet_rows(matched, is_missing: true) == sheet_rows(plain, is_missing: true)
+  }
+}
+
+test "time in a margin leaves Unscheduled work for its shift's total" (events: List<Event>) {
+  files = files_of(events)
+  plain = files.matched()
+  slots = plain.week.slots
+  for margin in margin_sizes {
+    matched = files.matched(Settings { margin })
+    shown_totals = rows_under("Totals by person", matched)
+    var unscheduled = List<(Int, Text)>()
+    for id, person in plain.week.people {
+      var own = 0, others = 0, spare = List<Span>()
+      for piece in pieces_with_margin(plain, id, margin) {
+        match piece.shift {
+          some(shift) if slots[shift].owner == id => own += piece.span.length()
+          some(_) => others += piece.span.length()
+          none => spare.push(piece.span)
+        }
+      }
+
+      rest = spans.total(spare)
+      totals = [own + others + rest, own, others, rest].map(minutes => amount(minutes))
+      rostered = amount(person.shifts.sum(shift => slots[shift].span.length()))
+      expect shown_totals[id + 1].starts_with("{person.badge} {rostered} {totals.join(" ")}")
+      for span in spans.merged(spare) {
+        unscheduled.push((span.start, "{when(span)} {person.badge} {amount(span.length())}"))
+      }
+    }
+
+    shown = rows_under("Unscheduled work", matched, grace: 0)
+    expect shown.size == unscheduled.size
+    for at, row in by_time(unscheduled) { expect shown[at].starts_with(row) }
+  }
+}
+
+// "No differences" appears once the last line of unscheduled work has gone.
+fn other_sections(matched: Matched, grace: Size) -> List<Text> {
+  changing: [Str] = ["Unscheduled work\n", "Totals by person\n", "No differences"]
+  shown = report.text(matched, Zone.new_utc(), grace)
+  sections = shown.split_text("\n\n").map(section => "{section}")
+  sections.filter(section => not changing.any(title => section.starts_with(title)))
+}
+
+test "the margin changes nothing else in the report" (events: List<Event>, grace: Grace) {
+  files = files_of(events)
+  expected = other_sections(files.matched(), grace)
+  for margin in margin_sizes {
+    expect other_sections(files.matched(Settings { margin }), grace) == expected
+  }
 }

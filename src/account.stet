@@ -80,11 +80,30 @@ pub fn Account.credit_each(edit self, shift: ShiftId, windows: [Span]) -> List<S
   parts
 }
 
+// Just the minutes in the ends are no longer spare, and each new margin is in an end for its shift.
+pub spec fn Account.has_margins_for(self, before: Account, ends: [Credit]) -> Bool {
+  (every minute: Int {
+    depth(@spare, minute)
+      == if times_credited(ends, minute) > 0 { 0 } else { depth(before.spare, minute) }
+  })
+    and every shift: Int {
+      every minute: Int {
+        times_credited_to(ends, shift, minute) > 0
+          or times_credited_to(@margins, shift, minute)
+            == times_credited_to(before.margins, shift, minute)
+      }
+    }
+}
+
 // Makes the spare minutes in each of the ends a margin of its shift. The first to ask gets them.
 pub fn Account.credit_margins(edit self, ends: [Credit]) {
   claim @card == old @card and @credits == old @credits
+  claim @has_margins_for(old self, ends)
 
-  for end in ends {
+  for at, end in ends {
+    invariant @card == old @card and @credits == old @credits
+    invariant @has_margins_for(old self, ends[..at])
+
     parts = spans.within(@spare, end.span)
     @spare = spans.outside(@spare, end.span)
     @margins.append(parts.map(span => Credit { shift: end.shift, span }))
@@ -93,8 +112,23 @@ pub fn Account.credit_margins(edit self, ends: [Credit]) {
 
 // All of the credited time, with each margin joined to the credit of its shift that it touches.
 pub fn Account.credits_with_margins(self) -> List<Credit> {
+  claim every shift: Int {
+    every minute: Int {
+      times_credited_to(result, shift, minute)
+        == times_credited_to(@credits, shift, minute) + times_credited_to(@margins, shift, minute)
+    }
+  }
+
   var joined = copy @credits
-  for margin in @margins {
+  for done, margin in @margins {
+    invariant every shift: Int {
+      every minute: Int {
+        times_credited_to(joined, shift, minute)
+          == times_credited_to(@credits, shift, minute)
+            + times_credited_to(@margins[..done], shift, minute)
+      }
+    }
+
     if joined.find_where(credit => credit.touches(margin)) is some(at) {
       span = joined[at].span
       joined[at].span = Span {

@@ -57,6 +57,10 @@ pub fn reconcile(
     result.swaps,
   )
 
+  claim every id, person in result.week.people {
+    margins.are_as_earned(person.account, result.week, result.traded_to, id)
+  }
+
   alone = Week(roster, punches, settings, corrections)
   var (week, found) = read_together(alone)
   traded_to = takers(found, week)

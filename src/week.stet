@@ -414,7 +414,10 @@ pub fn Week.credit(edit self, person: PersonId, shift: ShiftId, window: Span) {
 // Credits the person's spare minutes in the ends as margins, which leaves every shift as open as it
 // was.
 pub fn Week.credit_margins(edit self, person: PersonId, ends: [Credit]) {
-  claim @follows(old self)
+  claim @follows(old self) and @slots == old @slots
+  claim @people[person].account.credits == (old @people)[person].account.credits
+  claim @people[person].account.has_margins_for((old @people)[person].account, ends)
+  claim every id, other in @people { id == person or other == (old @people)[id] }
 
   @people[person].account.credit_margins(ends)
 }

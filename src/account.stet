@@ -67,7 +67,6 @@ pub fn Account.credit_each(edit self, shift: ShiftId, windows: [Span]) -> List<S
 
   var parts = List<Span>()
   for at, window in windows {
-    invariant @card == old @card
     invariant @credits == old @credits + parts.map(span => Credit { shift, span })
     invariant every minute: Int {
       depth(parts, minute)

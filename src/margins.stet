@@ -2,7 +2,7 @@
 import ./account { Account, Credit, ShiftId, times_credited, times_credited_to }
 import ./cover { Takers }
 import ./spans { Span, depth }
-import ./week { PersonId, Slot, Week }
+import ./week { PersonId, Week }
 
 // The minute is in the stretch and before the shift's hours. The stretch starts at most the margin
 // before them, and both it and the credit hold their first minute. Or it's after them in the same

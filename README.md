@@ -33,6 +33,7 @@ Both are CSV with a header, and their rows can be in any order. The roster's `na
 | `--timesheet` | Print every piece of work and every unpaired punch as CSV, in place of the report. |
 | `--zone NAME` | The site's time zone, such as `Europe/Berlin`. The default is this computer's. |
 | `--grace MINUTES` | Don't list differences this short (5). The totals still include them. |
+| `--margin MINUTES` | Count work at most this far before or after a shift as part of it (0). See below. |
 | `--double-tap MINUTES` | A punch this soon after another may be a double tap (5). |
 | `--longest HOURS` | The longest stretch to believe, unless the roster has one like it (18). |
 
@@ -46,6 +47,20 @@ out the real time, give it as a correction, and run the command again.
 
 `--longest` is also how far a flagged punch leaves a shift in doubt. That can hide lateness later on
 the day of a flagged punch. A site with 24-hour shifts should raise it.
+
+## The margin
+With `--margin 15`, somebody who works 08:50 to 17:12 for a shift from 09:00 to 17:00 gets one row of
+502 minutes in the timesheet, and no unscheduled work.
+- If a stretch starts at most the margin before a shift, and is credited with the shift's first
+  minute, the time before the shift is credited to it too. The same goes for the end, and the last
+  minute.
+- Each end is judged by itself. One minute over, and all of that end is as without the option.
+- It's for one's own shifts, including by `took`, and for those got in a swap, but not for cover.
+- It only moves time that would be unscheduled. If some of an end went to another shift, as in a
+  handover, that part stays there, and any time beyond it gets a row of its own.
+
+In the report, that time leaves Unscheduled work, and counts under Own shifts, or under Others' after
+a swap. The other findings don't change, so unlike `--grace` it hides no lateness.
 
 ## Corrections
 A supervisor who knows what happened says so in a third CSV file, so that payroll can tell a typed
@@ -144,8 +159,11 @@ printing. "In doubt" has the meaning in NOTES.md, and is judged from the person'
 - Looking at two people together adds no flag, and leaves the double taps as they are. A timecard
   only changes if its person had at least two flags and is now in a swap.
 - No worked minute is credited to two shifts. Each is credited once or is unscheduled, and no minute
-  outside a stretch is credited. A credit is within its shift's hours, and at most one person fills
-  each minute of a shift.
+  outside a stretch is credited. Apart from the margin, a credit is within its shift's hours. At
+  most one person fills each minute of a shift.
+- The margin gives a shift only minutes that the rules above allow, and leaves none of those
+  unscheduled. Crediting it changes no timecard, no other credit and no shift's unfilled minutes.
+  Joining it to the shift's other time adds and loses no minute.
 - In each suggested swap, both people were on the clock for more than half of the other's shift, and
   are credited with more than half of it. They were on the clock for less than a quarter of their
   own, no stretch of theirs lies mostly inside it, and none of it is in doubt. No shift is in two
@@ -154,8 +172,8 @@ printing. "In doubt" has the meaning in NOTES.md, and is judged from the person'
   and none of its minutes is in doubt. They were off the clock for all of it, or for over three
   quarters of a missed shift.
 - A post's empty and unconfirmed minutes together are exactly those when somebody was due there and
-  nobody was credited there. It's never called empty while one of its shifts is in doubt, by the
-  card of its owner or of whoever took it in a swap.
+  nobody was credited there, leaving out the margin. It's never called empty while one of its shifts
+  is in doubt, by the card of its owner or of whoever took it in a swap.
 
 These hold whichever pairing is chosen, so they don't say that the pairing is the true one. Nor do
 they say that any swap, traded day, cover or lapse is found, or that a post is ever called empty in
@@ -168,6 +186,9 @@ place of unconfirmed.
 - Which corrections are refused, that each is listed and marks its rows of the timesheet, that an
   `in` and then an `out` are a stretch, that everybody keeps their name and totals, and that the
   order of the rows changes nothing. src/corrections.tests tries generated corrections.
+- That the rest of the report reads the same with a margin as without, which shift gets time that's
+  in two margins, and the rows and totals that result. src/printed.tests compares them with a
+  minute-by-minute model, and test/many_margins.py runs a fortnight for 10,000 people.
 - That every lapse over the grace is listed, under the right kind, and that no more time is excused
   than NOTES.md says. src/doubt.tests compares them with a minute-by-minute model.
 - Which pairing is chosen, and so that a forgotten punch is flagged. Also which shift a minute goes

@@ -145,39 +145,43 @@ These rules have three limits:
   `in`, if it's in a later minute.
 
 ## What's proved
-The proofs start from the rows that were read and accepted, and stop at the findings that are handed to the
-printing. "In doubt" has the meaning in NOTES.md, and is judged from the person's timecard.
-- The week has exactly the roster's shifts, and one that a `took` names is the taker's. Each badge
-  has one timecard with exactly that badge's punches, each as an entry, an exit, a double tap or a
-  flagged punch. Each void takes one away, and an `in` or `out` adds one just if its minute has none
-  left. No other time is invented, and no two of a person's stretches overlap.
-- Every double tap is at most the double-tap time after a punch that counts.
-- When a punch is chosen as an exit, the person's further punches within the double-tap time are all
-  double taps, unless that exit is within 30 minutes of the start or end of one of their shifts,
-  or an `in` or `out` has come since. This proof starts from one person's punches and shifts, and
-  is about their own reading.
-- Looking at two people together adds no flag, and leaves the double taps as they are. A timecard
-  only changes if its person had at least two flags and is now in a swap.
-- No worked minute is credited to two shifts. Each is credited once or is unscheduled, and no minute
-  outside a stretch is credited. Apart from the margin, a credit is within its shift's hours. At
-  most one person fills each minute of a shift.
-- The margin gives a shift only minutes that the rules above allow, and leaves none of those
-  unscheduled. Crediting it changes no timecard, no other credit and no shift's unfilled minutes.
-  Joining it to the shift's other time adds and loses no minute.
-- In each suggested swap, both people were on the clock for more than half of the other's shift, and
-  are credited with more than half of it. They were on the clock for less than a quarter of their
-  own, no stretch of theirs lies mostly inside it, and none of it is in doubt. No shift is in two
-  swaps, and none that a `took` or a `no-swap` names is in any.
-- A missed shift, lateness, early leaving or time away is only held against the person who was due,
-  and none of its minutes is in doubt. They were off the clock for all of it, or for over three
-  quarters of a missed shift.
-- A post's empty and unconfirmed minutes together are exactly those when somebody was due there and
-  nobody was credited there, leaving out the margin. It's never called empty while one of its shifts
-  is in doubt, by the card of its owner or of whoever took it in a swap.
+The proofs start from the rows that were accepted, and stop before anything is printed. They hold
+whichever pairing is chosen, so they don't say that it's the true one. "Worked" and "on the clock"
+mean between two punches that were paired, and a wrong pairing can make that time at home. Nor do
+they say that work goes to the right shift, or that any missing punch, swap, cover or lapse is found.
 
-These hold whichever pairing is chosen, so they don't say that the pairing is the true one. Nor do
-they say that any swap, traded day, cover or lapse is found, or that a post is ever called empty in
-place of unconfirmed.
+A minute of a shift is "in doubt" if the person has a flagged punch whose missing partner could lie
+beyond that minute, with only double taps in between. That punch has to be within two hours of the
+shift, or fit in `--longest` along with all of it. Whether it lacks an entry or an exit is a guess.
+
+- **Shifts.** The week has exactly the roster's shifts, and one that a `took` names is the taker's.
+- **Punches.** Each badge that punched has one timecard with exactly its punches, each as an entry,
+  an exit, a double tap or a flagged punch. Each `void` takes one away, and an `in` or `out` adds one
+  if its minute has none left. No other time is invented, and no two of a person's stretches overlap.
+- **Double taps.** Every double tap is at most the double-tap time after a punch that counts.
+- **Taps after an exit.** When one person's punches are paired, a tap within the double-tap time of
+  an exit is a double tap. The exceptions are an exit within 30 minutes of the start or end of one of
+  their shifts, and one that an `in` or `out` has followed.
+- **Traded days.** Looking at two people together adds no flag, and leaves the double taps as they
+  are. A timecard only changes if its person had at least two flags and is now in a swap.
+- **Minutes.** Each worked minute is credited to one shift or is unscheduled, and no other minute is
+  credited. Apart from the margin, a credit is within its shift's hours. At most one person fills
+  each minute of a shift.
+- **The margin.** It gives a shift only minutes that [its rules](#the-margin) allow, and leaves none
+  of those unscheduled. The step that credits it changes no timecard or other credit, and fills no
+  minute of a shift. Joining it to the shift's other time adds and loses no minute. That the report
+  lists the same lateness and missing punches as without the option is only tested.
+- **Swaps.** Each of the two people worked more than half of the other's shift, and is credited with
+  more than half of it. Each worked less than a quarter of their own, has no stretch that lies mostly
+  inside it, and has none of it in doubt. No shift is in two swaps, and none that a `took` or a
+  `no-swap` names is in any.
+- **Lapses.** A missed shift, lateness, early leaving or time away is only held against the person
+  who was due, and none of its minutes is in doubt. They were off the clock for all of it, or for
+  over three quarters of a missed shift.
+- **Posts.** A post is empty or unconfirmed exactly when somebody was due there and nobody was
+  credited there. Time in a margin fills no post. A post is never called empty while one of its
+  shifts is in doubt, for its owner or for whoever took it in a swap. Otherwise, which of the two
+  it's called is only tested.
 
 ## What's only tested
 - Reading the files and the options, time zones, and all that's printed. src/printed.tests compares
@@ -227,7 +231,11 @@ place of unconfirmed.
 - That an export which stops early doesn't slow the run. Files whose badges don't match do: the time
   then grows with the square of the number of people, to about 15 s for 10,000 over a fortnight.
 
-That the chosen entries and exits take turns, and that each shift lies within its owner's joined
-shifts, is checked on every run. So is each swap before it's credited, and that each person whose
-other reading is taken has a swap. So is that each `in` starts a stretch or is flagged as missing
-its exit, and the other way round for each `out`. It's proved that no timecard gets past that check.
+## What's checked on every run
+The proofs above rely on these checks. The program stops with a panic unless:
+- the chosen entries and exits take turns
+- each `in` starts a stretch or is flagged as missing its exit, and the other way round for an `out`
+- each shift lies within its owner's joined shifts
+
+It also checks each swap against the rule before crediting it, and drops one that fails. In the same
+way, it drops a person's other reading if that ends up in no swap.

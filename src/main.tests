@@ -113,7 +113,7 @@ fn write_day(shifts: [Str], taps: [Str]) {
       if word.strip_suffix(":") is some(next) {
         day = next
       } else {
-        punches_text.add("{badge},2027-01-0{day} {word}\n")
+        punches_text.add("{badge},2027-01-{day.pad_start(2, '0')} {word}\n")
       }
     }
   }
@@ -1042,4 +1042,83 @@ test "unscheduled work that follows a margin still says what it was next to" wit
     expect run_day([ann_at_desk], ["101 09:00 17:10 17:10"], "{corrected} --margin 15")
       .contains("17:10-19:00  Ann (101)  1h 50m  stayed on after Desk")
   })
+}
+
+test "three double shifts running are paid as worked" with scenarios {
+  shifts = [
+    "1,,Gate,2027-01-04 06:00,14:00",
+    "1,,Gate,2027-01-05 06:00,14:00",
+    "1,,Gate,2027-01-06 06:00,14:00",
+    "2,,Gate,2027-01-04 14:00,22:00",
+    "2,,Gate,2027-01-05 14:00,22:00",
+    "2,,Gate,2027-01-06 14:00,22:00",
+  ]
+  taps = ["1 06:00 22:00 5: 06:00 22:00 6: 06:00 22:00"]
+  expected = timesheet_of([
+    "1,,own,2027-01-04 06:00,2027-01-04 14:00,480,Gate,1,",
+    "1,,cover,2027-01-04 14:00,2027-01-04 22:00,480,Gate,2,",
+    "1,,own,2027-01-05 06:00,2027-01-05 14:00,480,Gate,1,",
+    "1,,cover,2027-01-05 14:00,2027-01-05 22:00,480,Gate,2,",
+    "1,,own,2027-01-06 06:00,2027-01-06 14:00,480,Gate,1,",
+    "1,,cover,2027-01-06 14:00,2027-01-06 22:00,480,Gate,2,",
+  ])
+  with_tool(() => { expect run_day(shifts, taps, "--timesheet") == expected })
+}
+
+test "so are long days of overtime, beside a forgotten punch" with scenarios {
+  shifts = [
+    "1,,Gate,2027-01-04 06:00,14:00",
+    "1,,Gate,2027-01-05 06:00,14:00",
+    "1,,Gate,2027-01-06 06:00,14:00",
+    "2,,Desk,2027-01-04 14:00,22:00",
+    "2,,Desk,2027-01-05 14:00,22:00",
+    "2,,Desk,2027-01-06 14:00,22:00",
+    "2,,Desk,2027-01-08 14:00,22:00",
+  ]
+  taps = [
+    "1 05:56 21:04 5: 05:56 21:04 6: 05:56 21:04",
+    "2 06:02 22:00 5: 06:02 22:00 6: 06:02 22:00 8: 14:00",
+  ]
+  expected = timesheet_of([
+    "1,,unscheduled,2027-01-04 05:56,2027-01-04 06:00,4,,,",
+    "1,,own,2027-01-04 06:00,2027-01-04 14:00,480,Gate,1,",
+    "1,,unscheduled,2027-01-04 14:00,2027-01-04 21:04,424,,,",
+    "1,,unscheduled,2027-01-05 05:56,2027-01-05 06:00,4,,,",
+    "1,,own,2027-01-05 06:00,2027-01-05 14:00,480,Gate,1,",
+    "1,,unscheduled,2027-01-05 14:00,2027-01-05 21:04,424,,,",
+    "1,,unscheduled,2027-01-06 05:56,2027-01-06 06:00,4,,,",
+    "1,,own,2027-01-06 06:00,2027-01-06 14:00,480,Gate,1,",
+    "1,,unscheduled,2027-01-06 14:00,2027-01-06 21:04,424,,,",
+    "2,,unscheduled,2027-01-04 06:02,2027-01-04 14:00,478,,,",
+    "2,,own,2027-01-04 14:00,2027-01-04 22:00,480,Desk,2,",
+    "2,,unscheduled,2027-01-05 06:02,2027-01-05 14:00,478,,,",
+    "2,,own,2027-01-05 14:00,2027-01-05 22:00,480,Desk,2,",
+    "2,,unscheduled,2027-01-06 06:02,2027-01-06 14:00,478,,,",
+    "2,,own,2027-01-06 14:00,2027-01-06 22:00,480,Desk,2,",
+    "2,,missing exit,,,,,,2027-01-08 14:00",
+  ])
+  with_tool(() => { expect run_day(shifts, taps, "--timesheet") == expected })
+}
+
+test "early shifts, forgotten exits and a split shift aren't long days" with scenarios {
+  shifts = [
+    "1,,Gate,2027-01-04 14:00,22:00",
+    "1,,Gate,2027-01-05 14:00,22:00",
+    "1,,Gate,2027-01-06 14:00,22:00",
+    "2,,Desk,2027-01-08 14:00,22:00",
+    "2,,Desk,2027-01-09 06:00,14:00",
+    "3,,Bus,2027-01-10 06:00,10:00",
+    "3,,Bus,2027-01-10 17:00,21:00",
+  ]
+  taps = ["1 06:00 14:00 5: 06:00 14:00 6: 06:00 14:00", "2 8: 14:00 9: 06:00", "3 10: 06:00 21:00"]
+  expected = timesheet_of([
+    "1,,unscheduled,2027-01-04 06:00,2027-01-04 14:00,480,,,",
+    "1,,unscheduled,2027-01-05 06:00,2027-01-05 14:00,480,,,",
+    "1,,unscheduled,2027-01-06 06:00,2027-01-06 14:00,480,,,",
+    "2,,missing exit,,,,,,2027-01-08 14:00",
+    "2,,missing exit,,,,,,2027-01-09 06:00",
+    "3,,missing exit,,,,,,2027-01-10 06:00",
+    "3,,missing entry,,,,,,2027-01-10 21:00",
+  ])
+  with_tool(() => { expect run_day(shifts, taps, "--timesheet") == expected })
 }

@@ -1,0 +1,92 @@
+// One person's long days and close shifts. These tests go by what really happened.
+import ./input { Punch, Shift }
+import ./settings { Settings }
+import ./spans { Minute, Span }
+import ./timecard { Timecard }
+import ./matching
+
+fn ends(stretches: [Span]) -> List<Minute> { stretches.flat_map(each => [each.start, each.end]) }
+
+fn card_of(shifts: [Span], punches: [Minute], settings: Settings = Settings {}) -> Timecard {
+  roster = shifts.map(span => Shift { badge: "ann", name: "", post: "gate", span })
+  taps = punches.map(time => Punch { badge: "ann", time })
+  matching.reconcile(roster, taps, settings).week.people[0].account.card
+}
+
+fn on_day(day: Int, start: Int, end: Int) -> Span {
+  Span { start: day * 1440 + start, end: day * 1440 + end }
+}
+
+type Wobble = Int where -4 <= it <= 4
+type ShiftHours = Int where 1 <= it <= 12
+type LongestHours = Int where 18 <= it <= 22
+type Days = Int where 1 <= it <= 60
+
+// How many halves of the overtime come before the shift.
+table Side    | halves: Int {
+  stays_on    | 0
+  both        | 1
+  comes_early | 2
+}
+
+// The overtime runs from five hours, for a size of 0, up to all that the longest stretch allows.
+data Overtime { size: u8, wobble: Wobble }
+
+fn Overtime.around(self, shift: Span, side: Side, longest: Int) -> Span {
+  extra = 300 + (longest - shift.length() - 300) * Int(@size) / 255
+  start = shift.start - extra * side.halves / 2 + @wobble
+  Span { start, end: start + shift.length() + extra }
+}
+
+test "any number of long days are paid as worked" (
+  hours: ShiftHours,
+  longest: LongestHours,
+  side: Side,
+  overtime: [Overtime; 3],
+  days: Days,
+) {
+  shifts = List.filled_by(days, day => on_day(day, 0, hours * 60))
+  worked = List.filled_by(days, day => overtime[day % 3].around(shifts[day], side, longest * 60))
+  expect card_of(shifts, ends(worked), Settings { longest: longest * 60 }).stretches == worked
+}
+
+type RunOfDays = Int where 2 <= it <= 9
+
+test "a punch that's forgotten on another day is flagged, and doesn't spoil long days" (
+  hours: ShiftHours,
+  side: Side,
+  overtime: [Overtime; 3],
+  days: RunOfDays,
+  has_lunch: Bool,
+) {
+  shifts = List.filled_by(days, day => on_day(day, 0, hours * 60))
+  worked = List.filled_by(days, day => overtime[day % 3].around(shifts[day], side, 18 * 60))
+  for day in [-2, -1, days, days + 1] {
+    other = on_day(day, 0, hours * 60)
+    lunch = on_day(day, hours * 30 - 10, hours * 30 + 10)
+    due = ends(if has_lunch { spans.outside([other], lunch) } else { [other] })
+    for forgotten in due {
+      card = card_of(shifts + [other], ends(worked) + due.filter(time => time != forgotten))
+      expect card.stretches.filter(stretch => stretch.overlap(other) == 0) == worked
+      expect card.unpaired.size == 1
+    }
+  }
+}
+
+type BesideHours = Int where 6 <= it <= 9
+
+// The time at home then looks like long days, apart from a lone punch at each end.
+test "a month of the shift before or after one's own isn't taken for long days" (
+  hours: BesideHours,
+  is_before: Bool,
+  wobbles: [Wobble; 3],
+) {
+  length = hours * 60
+  start = if is_before { -length } else { 480 }
+  shifts = List.filled_by(30, day => on_day(day, 0, 480))
+  worked = List.filled_by(
+    30,
+    day => on_day(day, start + wobbles[day % 3], start + length + wobbles[day % 2]),
+  )
+  expect card_of(shifts, ends(worked)).stretches == worked
+}

@@ -27,6 +27,8 @@
 11. Every paid stretch that starts or ends at a correction is marked with it in the timesheet.
 12. The margin never hides lateness, early leaving or a missing punch. It only moves time that would
     be unscheduled, and with a margin of 0 it moves none.
+13. Exits forgotten on two days running are flagged, and don't pay the night between. A fully punched
+    week of the shift before one's own isn't taken for long days.
 
 ## Other rules
 Reading
@@ -64,6 +66,9 @@ Pairing
   short enough to be a lunch. So a swap may show as cover until a missing punch is added.
 - A stretch over `--longest` is believed if it's within the person's own back-to-back shifts, or
   matches both ends of anybody's shift, give or take two hours.
+- Long days never add a flag. If they leave as many as the other reading, they win, unless that has
+  more work off the roster just before or after them, with a punch within two hours of the same time
+  of day. A single long day only wins if it's the likelier reading apart from its length.
 - An unpaired punch is called an entry or an exit only if it's the closest to that end of the
   person's shift, and at most two hours outside it or 30 minutes inside. Inside the shift, it isn't
   if it could be for a break, with another punch at most two hours further in.

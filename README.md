@@ -99,6 +99,19 @@ An `in` or `out` beside a clock punch has two limits, and a `void` settles each:
 - Where two shifts meet, a tap just after an `in` is only taken for a double tap if an `out` comes
   next. Otherwise it counts, as in any double shift, and the `in` is flagged. Void that tap.
 
+## Long days
+A long day is one stretch within `--longest` that takes in the person's own shift, and starts early,
+ends late or both. Any number of them are paid as worked, whether or not the extra time is somebody's
+shift. A punch that's forgotten on another day is flagged, and doesn't spoil them.
+
+These leave a guess, which can pay the nights at home. An `in` or an `out` for the missing time
+settles each:
+- A punch was forgotten within the long days.
+- A punch was forgotten on the day next to a single long day, so that either could be the long one.
+- Punches were forgotten both on the day before them and on the day after, which can cancel out.
+- Somebody works the shift before their own for days and forgets the first entry, or the shift after
+  it and forgets the last exit. That leaves the punches of long days, and is read as such.
+
 ## Traded days and nights
 Somebody who trades several days for nights can seem to have worked their own shifts, with a flagged
 punch at each end. So two people who each have two flagged punches are looked at together. If

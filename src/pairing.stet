@@ -4,6 +4,8 @@
 // dynamic programming finds the cheapest. An entry is only ever paired with the next punch that
 // isn't a double tap, so a break is never paid for by skipping over a punch. The supervisor's marks
 // change no cost, and only rule out the readings that disobey them.
+part long_days
+
 import ./settings { Settings, longest_break, longest_lunch, near }
 import ./spans { Minute, Span }
 import ./timecard { Direction, Mark, Missing, Role, Timecard }
@@ -150,7 +152,7 @@ fn cheapest_roles(
 
   groups = group_taps(punches, settings.double_tap, marks)
   bursts = split_changeovers(groups, punches, expected.shifts)
-  plans = plan(punches, bursts, expected, settings)
+  plans = plan_with_long_days(punches, bursts, expected, settings)
   var roles = List.filled(punches.size, Role.double_tap), at = 0, is_reentry = false
   while at < bursts.size {
     invariant every done, each in bursts {
@@ -172,18 +174,17 @@ fn cheapest_roles(
     invariant if is_reentry { not bursts[at].is_second_tap }
 
     burst = bursts[at]
-    chosen = (if is_reentry { plans.reentry[at] } else { plans.fresh[at] })
-      else panic("a move is only chosen if it can be followed")
+    move = plans.move_at(at, is_reentry)
     tap = if is_reentry { burst.first + 1 } else { burst.first }
-    if chosen.move is :leave_unpaired {
+    if move is :leave_unpaired {
       roles[tap] = :unpaired(missing_half(bursts, at, expected.duties))
     } else {
       roles[tap] = :entry
       roles[bursts[at + 1].first] = :exit
     }
 
-    at += if chosen.move is :pair { 2 } else { 1 }
-    is_reentry = chosen.move is :pair_and_reenter
+    at += if move is :pair { 2 } else { 1 }
+    is_reentry = move is :pair_and_reenter
   }
 
   roles
@@ -314,21 +315,37 @@ fn Burst.may_reenter(self, shifts: [Span]) -> Bool {
 // at its second tap. If that tap is an `in`, its plan may leave it unpaired.
 data Plans { fresh: List<Plan?>, reentry: List<Plan?> }
 
-fn plan(punches: [Minute], bursts: [Burst], expected: Expected, settings: Settings) -> Plans {
-  claim result.fresh.size == bursts.size and result.reentry.size == bursts.size
-  claim every at, burst in bursts {
-    if result.reentry[at] is not none { is_at_edge(burst.time, expected.shifts) }
-  }
-
-  // No stretch ends at a second tap.
-  claim every at in 1..bursts.size {
-    if bursts[at].is_second_tap {
-      (if result.reentry[at - 1] is some(again) { again.move is :leave_unpaired })
-        and if result.fresh[at - 1] is some(chosen) { chosen.move is :leave_unpaired }
+// Nobody goes straight back in away from the edge of a shift, and no stretch ends at a second tap.
+spec fn Plans.suit(self, bursts: [Burst], shifts: [Span]) -> Bool {
+  if @fresh.size != bursts.size or @reentry.size != bursts.size { return false }
+  (every at, burst in bursts {
+    if @reentry[at] is not none { is_at_edge(burst.time, shifts) }
+  })
+    and every at in 1..bursts.size {
+      if bursts[at].is_second_tap {
+        (if @reentry[at - 1] is some(again) { again.move is :leave_unpaired })
+          and if @fresh[at - 1] is some(chosen) { chosen.move is :leave_unpaired }
+      }
     }
-  }
+}
 
-  places = List.filled_by(bursts.size, at => place_of(bursts, at, expected.duties))
+fn Plans.move_at(self, at: Size, is_reentry: Bool) -> Move {
+  chosen = (if is_reentry { @reentry[at] } else { @fresh[at] })
+    else panic("a move is only chosen if it can be followed")
+  chosen.move
+}
+
+// Each burst has a place, and a discount on the stretch that it may start.
+fn plan(
+  punches: [Minute],
+  bursts: [Burst],
+  places: [Place],
+  discounts: [Int],
+  expected: Expected,
+  settings: Settings,
+) -> Plans {
+  claim result.suit(bursts, expected.shifts)
+
   nothing: Plan? = none
   var plans = Plans {
     fresh: List.filled(bursts.size, nothing),
@@ -341,7 +358,7 @@ fn plan(punches: [Minute], bursts: [Burst], expected: Expected, settings: Settin
     if at + 1 < bursts.size
         and not are_changeover_taps(burst, bursts[at + 1], expected.shifts, settings)
         and plans.after_exit(at + 1, bursts[at + 1]) is some(onward) {
-      rest = places[at].as_entry + places[at + 1].as_exit + onward.cost
+      rest = places[at].as_entry + places[at + 1].as_exit - discounts[at] + onward.cost
       end = bursts[at + 1].time
       if is_vouched_for(bursts, at) {
         best = onward
@@ -412,12 +429,15 @@ fn stretch_cost(stretch: Span, expected: Expected, settings: Settings) -> Int? {
     return if may_be_lunch { cost + cost_of_lunch_length_off_duty } else { cost }
   }
 
-  if is_rostered(stretch, expected) { return cost }
-  if stretch.length() > settings.longest { return none }
+  if stretch.length() > settings.longest and not is_rostered(stretch, expected) { return none }
+  cost + cost_of_length(stretch, expected, settings)
+}
 
+fn cost_of_length(stretch: Span, expected: Expected, settings: Settings) -> Int {
+  if not is_long(stretch.length(), settings) or is_rostered(stretch, expected) { return 0 }
   is_overtime =
     expected.duties.any(duty => stretch.length() - stretch.overlap(duty) <= usual_overtime)
-  if is_overtime { cost } else { cost + cost_of_long_stretch }
+  if is_overtime { 0 } else { cost_of_long_stretch }
 }
 
 // Somebody else's shift has to match at both ends, or one person's week on call would make any

@@ -138,6 +138,24 @@ test "work beside one's own shift is real work" {
   expect reading("14-22 38-46 62-70", "6 14 30 38 54 62") == "6-14 30-38 54-62"
 }
 
+test "long days are believed beside a forgotten punch" {
+  expect reading("6-14 30-38", "6 22 30") == "6-22 30-?"
+  expect reading("6-14 30-38 54-62", "6 22 30 46 62") == "6-22 30-46 ?-62"
+  expect reading("8-16 32-40 56-64 80-88", "5:30 18:30 29 43 53:30 66:30 88")
+    == "5:30-18:30 29-43 53:30-66:30 ?-88"
+}
+
+test "a forgotten punch doesn't turn other work into long days" {
+  roster = "14-22 38-46 62-70 86-94"
+  expect reading(roster, "6 14 38 54 62 78 86") == "6-14 54-62 78-86 38-?"
+  expect reading(roster, "6 14 30 38 54 62 78") == "6-14 30-38 54-62 78?"
+  expect reading("6-14", "6 20 23") == "20-23 6-?"
+}
+
+test "long days don't overrule a mark" {
+  expect reading("6-14 30-38 54-62", "6 in@22 30 in@46 54 70") == "22-30 46-54 6-? 70?"
+}
+
 test "a forgotten punch off the roster doesn't take one from a rostered shift" {
   expect reading("30-38", "22 30 38") == "30-38 22?"
   expect reading("30-38", "14 30 34 34:30 38") == "30-34 34:30-38 14?"
@@ -345,13 +363,33 @@ table Wait | length: Int {
   day      | 1440
 }
 
+// The plans before any long day is favored.
+fn usual_plans(punches: [Minute], expected: Expected, marks: [Mark] = []) -> Plans {
+  bursts = split_changeovers(group_taps(punches, 5, marks), punches, expected.shifts)
+  places = List.filled_by(bursts.size, at => place_of(bursts, at, expected.duties))
+  plan(punches, bursts, places, List.filled(bursts.size, 0), expected, Settings {})
+}
+
+// The only excuse for a dearer reading: it pays a long day, and has no more flags.
+fn is_for_long_day(card: Timecard, usual: Plans, duties: [Span]) -> Bool {
+  card.unpaired.size <= usual.reading().flags.size
+    and card.stretches.any(stretch => duties.any(duty => {
+      (early, late) = (duty.start - stretch.start, stretch.end - duty.end)
+      min(early, late) >= -120 and max(early, late) > 0
+    }))
+}
+
 test "no other reading is cheaper" (waits: List<Wait>) {
   var punches: List<Minute> = [360]
   for wait in waits.first_items(10) { punches.push(punches[punches.size - 1] + wait.length) }
   shifts = span_list("6-10 10-14 38-46 54-62 94-102")
   expected = Expected { shifts, duties: spans.merged(shifts), long_shifts: [] }
   card = pair(punches, expected, Settings {})
-  expect least_cost(punches, 0, false, expected) == cost_of_card(card, punches, expected)
+  usual = usual_plans(punches, expected)
+  least = least_cost(punches, 0, false, expected)
+  expect least == usual.cost_from(0)
+  expect least == cost_of_card(card, punches, expected)
+    or is_for_long_day(card, usual, expected.duties)
 }
 
 type Gap = Wait where it.length > 5
@@ -395,5 +433,10 @@ test "no other reading that obeys the marks is cheaper" (steps: [(Gap, Direction
     if is_allowed { costs[stretches] = cost }
   }
 
-  expect costs.get(pair(punches, expected, Settings {}, marks).stretches) == costs.values().min()
+  card = pair(punches, expected, Settings {}, marks)
+  usual = usual_plans(punches, expected, marks)
+  cheapest = usual.reading().stretches.map(at => Span { start: punches[at], end: punches[at + 1] })
+  expect costs.get(cheapest) == costs.values().min()
+  expect costs.get(card.stretches) == costs.values().min()
+    or (costs.has(card.stretches) and is_for_long_day(card, usual, expected.duties))
 }

@@ -10,6 +10,8 @@ pub const all_time = Span { start: -5_000_000_000, end: 5_000_000_000 }
 
 pub fn Span.length(self) -> Int { @end - @start }
 
+pub fn Span.middle(self) -> Minute { @start + @length() / 2 }
+
 pub spec fn Span.has(self, minute: Int) -> Bool { @start <= minute < @end }
 
 // How many of the spans hold this minute.

@@ -1,0 +1,134 @@
+// Believes long days that the costs alone would not.
+//
+// Several long days have the same punches as several days of the shift beside one's own, apart from
+// the first and the last. Whichever the costs favor wins once there are enough days, so no cost
+// gets both right. Instead the punches are read again in favor of long days, and where the two
+// readings differ, their flags decide.
+part of pairing
+
+// One reading of all the bursts. Each stretch is given by the position of the burst that starts it.
+data Reading { stretches: List<Size> = [], flags: List<Size> = [] }
+
+fn plan_with_long_days(
+  punches: [Minute],
+  bursts: [Burst],
+  expected: Expected,
+  settings: Settings,
+) -> Plans {
+  claim result.suit(bursts, expected.shifts)
+
+  places = List.filled_by(bursts.size, at => place_of(bursts, at, expected.duties))
+  var plans = plan(punches, bursts, places, List.filled(bursts.size, 0), expected, settings)
+  usual = plans.reading()
+  days = List
+    .filled_by(bursts.size, at => Size(at))
+    .filter(at => starts_long_day(bursts, places, at, expected.duties))
+  if days.all(at => usual.stretches.has(at)) { return plans }
+
+  discounts = discounts_for(days, bursts, places, expected, settings)
+  favored = plan(punches, bursts, places, discounts, expected, settings)
+  long = favored.reading()
+  off_roster = usual.stretches.filter(
+    at => are_ends_of_time_off(places[at], places[at + 1]) and not days.has(at)
+  )
+  for (first, last) in disputes(usual, long, bursts.size) {
+    invariant plans.suit(bursts, expected.shifts)
+
+    saved =
+      usual.flags.count(at => first <= at <= last) - long.flags.count(at => first <= at <= last)
+    gained = days.filter(at => first <= at < last and long.stretches.has(at))
+    if saved < 0 or (saved == 0 and may_have_moved(gained, off_roster, bursts, places)) { continue }
+    for at in first..=last {
+      invariant plans.suit(bursts, expected.shifts)
+
+      plans.fresh[at] = favored.fresh[at]
+      plans.reentry[at] = favored.reentry[at]
+    }
+  }
+
+  plans
+}
+
+fn Plans.reading(self) -> Reading {
+  var found = Reading {}, at: Size = 0, is_reentry = false
+  while at < @fresh.size {
+    move = @move_at(at, is_reentry)
+    if move is :leave_unpaired { found.flags.push(at) } else { found.stretches.push(at) }
+    at += if move is :pair { 2 } else { 1 }
+    is_reentry = move is :pair_and_reenter
+  }
+
+  found
+}
+
+// Whether the stretch from this burst takes in one of the duties, and runs well outside it. It
+// doesn't if it ends in the next duty or at its start, which is what two forgotten exits look like.
+fn starts_long_day(bursts: [Burst], places: [Place], at: Size, duties: [Span]) -> Bool {
+  at + 1 < bursts.size
+    and are_ends_of_long_day(places[at], places[at + 1])
+    and duties.any(duty => bursts[at].time < duty.middle() < bursts[at + 1].time)
+}
+
+table are_ends_of_long_day(entry: Place, exit: Place) -> Bool {
+  :at_start or :off_duty | :off_duty => true
+  :off_duty              | :at_end   => true
+  _                      | _         => false
+}
+
+table are_ends_of_time_off(entry: Place, exit: Place) -> Bool {
+  :at_end or :off_duty | :at_start or :off_duty => true
+  _                    | _                      => false
+}
+
+// What to take off the cost of the stretch from each burst. A long day isn't doubted for its
+// length, and one that's next to another like it outweighs any two flags.
+fn discounts_for(
+  days: [Size],
+  bursts: [Burst],
+  places: [Place],
+  expected: Expected,
+  settings: Settings,
+) -> List<Int> {
+  var discounts = List.filled(bursts.size, 0)
+  for at in days {
+    is_repeated =
+      days.any(other => (other - at).abs() == 2 and places[other..other + 2] == places[at..at + 2])
+    stretch = Span { start: bursts[at].time, end: bursts[at + 1].time }
+    discounts[at] = cost_of_length(stretch, expected, settings)
+    if is_repeated { discounts[at] += 2 * Place.off_duty.alone }
+  }
+
+  discounts
+}
+
+// The first and last bursts of each part where the readings differ. No stretch of either crosses
+// the ends of a part, so each can be settled by itself.
+fn disputes(one: Reading, other: Reading, bursts: Size) -> List<(Size, Size)> {
+  var found = List<(Size, Size)>(), first: Size = 0, do_differ = false
+  for at in 0..bursts {
+    if one.stretches.has(at) != other.stretches.has(at) {
+      do_differ = true
+    } else if not one.stretches.has(at) {
+      if do_differ { found.push((first, at)) }
+      first = at + 1
+      do_differ = false
+    }
+  }
+
+  found
+}
+
+// Whether the person seems to have worked the hours between these long days instead: just before or
+// after them, the usual reading has more work off the roster, with a punch at the same time of day.
+fn may_have_moved(days: [Size], off_roster: [Size], bursts: [Burst], places: [Place]) -> Bool {
+  ends = days.flat_map(at => [at, at + 1])
+  off_roster
+    .flat_map(at => [at, at + 1])
+    .filter(at => places[at] is :off_duty and not ends.has(at))
+    .any(at => ends.any(end => (end - at).abs() <= 3 and is_same_hour(bursts[at], bursts[end])))
+}
+
+// Whether the two are near the same time of day.
+fn is_same_hour(a: Burst, b: Burst) -> Bool {
+  (a.time - b.time + near).floor_mod(24 * 60) <= 2 * near
+}

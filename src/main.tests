@@ -1122,3 +1122,67 @@ test "early shifts, forgotten exits and a split shift aren't long days" with sce
   ])
   with_tool(() => { expect run_day(shifts, taps, "--timesheet") == expected })
 }
+
+test "going out and straight back in between close shifts pays both" with scenarios {
+  shifts = [
+    "1,,Desk,2027-01-04 08:00,12:00",
+    "1,,Desk,2027-01-05 08:00,12:00",
+    "1,,Desk,2027-01-06 08:00,12:00",
+    "1,,Desk,2027-01-07 08:00,12:00",
+    "1,,Gate,2027-01-04 12:05,17:00",
+    "1,,Gate,2027-01-05 12:10,17:00",
+    "1,,Gate,2027-01-06 12:10,17:00",
+    "1,,Gate,2027-01-07 12:10,17:00",
+  ]
+  taps = [
+    "1 08:00 12:00 12:05 17:00 5: 08:00 12:03 12:07 17:00 6: 08:00 12:06 12:10 17:00",
+    "1 7: 08:00 12:00 12:01 12:10 17:00",
+  ]
+  expected = timesheet_of([
+    "1,,own,2027-01-04 08:00,2027-01-04 12:00,240,Desk,1,",
+    "1,,own,2027-01-04 12:05,2027-01-04 17:00,295,Gate,1,",
+    "1,,own,2027-01-05 08:00,2027-01-05 12:00,240,Desk,1,",
+    "1,,unscheduled,2027-01-05 12:00,2027-01-05 12:03,3,,,",
+    "1,,unscheduled,2027-01-05 12:07,2027-01-05 12:10,3,,,",
+    "1,,own,2027-01-05 12:10,2027-01-05 17:00,290,Gate,1,",
+    "1,,own,2027-01-06 08:00,2027-01-06 12:00,240,Desk,1,",
+    "1,,unscheduled,2027-01-06 12:00,2027-01-06 12:06,6,,,",
+    "1,,own,2027-01-06 12:10,2027-01-06 17:00,290,Gate,1,",
+    "1,,own,2027-01-07 08:00,2027-01-07 12:00,240,Desk,1,",
+    "1,,own,2027-01-07 12:10,2027-01-07 17:00,290,Gate,1,",
+  ])
+  with_tool(() => { expect run_day(shifts, taps, "--timesheet") == expected })
+}
+
+test "so it does on short shifts, but not across a wider gap" with scenarios {
+  shifts = [
+    "1,,Pool,2027-01-04 09:00,09:50",
+    "1,,Pool,2027-01-04 10:00,10:50",
+    "1,,Pool,2027-01-04 11:00,11:50",
+    "2,,Pool,2027-01-05 09:00,09:50",
+    "2,,Pool,2027-01-05 09:50,10:40",
+    "2,,Pool,2027-01-05 10:40,11:30",
+    "3,,Desk,2027-01-06 08:00,12:00",
+    "3,,Desk,2027-01-06 12:30,17:00",
+  ]
+  taps = [
+    "1 09:00 09:53 09:57 10:53 10:57 11:50",
+    "2 5: 09:00 09:48 09:52 10:38 10:42 11:30",
+    "3 6: 08:00 12:00 12:01 17:00",
+  ]
+  expected = timesheet_of([
+    "1,,own,2027-01-04 09:00,2027-01-04 09:50,50,Pool,1,",
+    "1,,unscheduled,2027-01-04 09:50,2027-01-04 09:53,3,,,",
+    "1,,unscheduled,2027-01-04 09:57,2027-01-04 10:00,3,,,",
+    "1,,own,2027-01-04 10:00,2027-01-04 10:50,50,Pool,1,",
+    "1,,unscheduled,2027-01-04 10:50,2027-01-04 10:53,3,,,",
+    "1,,unscheduled,2027-01-04 10:57,2027-01-04 11:00,3,,,",
+    "1,,own,2027-01-04 11:00,2027-01-04 11:50,50,Pool,1,",
+    "2,,own,2027-01-05 09:00,2027-01-05 09:48,48,Pool,2,",
+    "2,,own,2027-01-05 09:52,2027-01-05 10:38,46,Pool,2,",
+    "2,,own,2027-01-05 10:42,2027-01-05 11:30,48,Pool,2,",
+    "3,,own,2027-01-06 08:00,2027-01-06 12:00,240,Desk,3,",
+    "3,,missing entry,,,,,,2027-01-06 17:00",
+  ])
+  with_tool(() => { expect run_day(shifts, taps, "--timesheet") == expected })
+}

@@ -1,16 +1,21 @@
 // One person's long days and close shifts. These tests go by what really happened.
 import ./input { Punch, Shift }
 import ./settings { Settings }
-import ./spans { Minute, Span }
+import ./spans { Minute, Span, all_time }
 import ./timecard { Timecard }
+import ./week { Week }
 import ./matching
 
 fn ends(stretches: [Span]) -> List<Minute> { stretches.flat_map(each => [each.start, each.end]) }
 
-fn card_of(shifts: [Span], punches: [Minute], settings: Settings = Settings {}) -> Timecard {
+fn week_of(shifts: [Span], punches: [Minute], settings: Settings = Settings {}) -> Week {
   roster = shifts.map(span => Shift { badge: "ann", name: "", post: "gate", span })
   taps = punches.map(time => Punch { badge: "ann", time })
-  matching.reconcile(roster, taps, settings).week.people[0].account.card
+  matching.reconcile(roster, taps, settings).week
+}
+
+fn card_of(shifts: [Span], punches: [Minute], settings: Settings = Settings {}) -> Timecard {
+  week_of(shifts, punches, settings).people[0].account.card
 }
 
 fn on_day(day: Int, start: Int, end: Int) -> Span {
@@ -89,4 +94,70 @@ test "a month of the shift before or after one's own isn't taken for long days" 
     day => on_day(day, start + wobbles[day % 3], start + length + wobbles[day % 2]),
   )
   expect card_of(shifts, ends(worked)).stretches == worked
+}
+
+type CloseGap = Int where 0 <= it <= 15
+type ShiftMinutes = Int where 20 <= it <= 300
+
+// One of a day's shifts, the gap after it, and how far off each of its punches is.
+data Leg { length: ShiftMinutes, gap: CloseGap, arrival: Wobble, departure: Wobble }
+
+// Returns the day's shifts, and the stretches that were worked.
+fn close_shifts(day: Int, legs: [Leg]) -> (List<Span>, List<Span>) {
+  var shifts = List<Span>(), worked = List<Span>(), start = day * 1440
+  for leg in legs {
+    shift = Span { start, end: start + leg.length }
+    came = max(shift.start + leg.arrival, worked.last()?.end else all_time.start)
+    shifts.push(shift)
+    worked.push(Span { start: came, end: shift.end + leg.departure })
+    start = shift.end + leg.gap
+  }
+
+  (shifts, worked)
+}
+
+// Each day is tried with shorter shifts too, since that's where one changeover is close to the
+// next.
+test "close shifts that are each punched in and out are paid as worked" (days: [[Leg; 3]; 2]) {
+  for shrink in [1, 4, 8] {
+    var shifts = List<Span>(), worked = List<Span>()
+    for day, legs in days {
+      (due, done) =
+        close_shifts(day, legs.map(leg => Leg { ..leg, length: 20 + (leg.length - 20) / shrink }))
+      shifts.append(due)
+      worked.append(done)
+    }
+
+    expect card_of(shifts, ends(worked)).stretches == worked
+  }
+}
+
+test "going straight back in doesn't hide a forgotten punch, or make a shift seem missed" (
+  legs: [Leg; 2],
+) {
+  (shifts, worked) = close_shifts(0, legs)
+  if worked[1].start - worked[0].end > 5 { return }
+  for forgotten in [worked[0].start, worked[1].end] {
+    week = week_of(shifts, ends(worked).filter(time => time != forgotten))
+    expect week.people[0].account.card.unpaired.size == 1
+    expect not week.is_missed(0) and not week.is_missed(1)
+  }
+}
+
+type Delay = Int where 0 <= it <= 5
+
+test "a double tap beside the two punches between close shifts is ignored" (
+  legs: [Leg; 3],
+  delay: Delay,
+) {
+  (shifts, worked) = close_shifts(0, legs)
+  punches = ends(worked)
+  for at, time in punches {
+    // A repeat has to be within the double-tap time of its group's first tap, and of no later one.
+    is_first = at == 0 or time - punches[at - 1] > 5
+    is_last = at + 1 == punches.size or punches[at + 1] - time > 5
+    if is_last and (is_first or time + delay - punches[at - 1] <= 5) {
+      expect card_of(shifts, punches + [time + delay]).stretches == worked
+    }
+  }
 }

@@ -59,8 +59,8 @@ Pairing
 - The double-tap time runs from the first tap of a group, which is the one that counts. Where
   README.md lets a later tap start a new stretch, it's the second, and only if that reads better or
   it always counts, as in a double shift. It never ends a stretch.
-- The two taps between back-to-back shifts are never paired with each other, unless they're an `in`
-  and an `out`.
+- The two taps in the middle of a double shift are never paired with each other, unless they're an
+  `in` and an `out`. If it's flagged, the first is never called an entry, nor the second an exit.
 - An entry is only paired with the next punch that isn't a double tap, so breaks aren't work.
 - Off the roster, where either of two stretches could be the work, the shorter is paid, unless it's
   short enough to be a lunch. So a swap may show as cover until a missing punch is added.

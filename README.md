@@ -96,8 +96,8 @@ The run is refused, and each bad line is named, for:
 An `in` or `out` beside a clock punch has two limits, and a `void` settles each:
 - It doesn't replace a clock punch a few minutes before it. With a punch at 17:00 and an `out` at
   17:02, both count, and one of them is usually flagged. Void the punch at 17:00.
-- Where two shifts meet, a tap just after an `in` is only taken for a double tap if an `out` comes
-  next. Otherwise it counts, as in any double shift, and the `in` is flagged. Void that tap.
+- In a double shift, a tap just after an `in` is only taken for a double tap if an `out` comes
+  next. Otherwise it counts, as it would without the `in`, which is flagged. Void that tap.
 
 ## Long days
 A long day is one stretch within `--longest` that takes in the person's own shift, and starts early,
@@ -145,15 +145,23 @@ before or after the start or end of one of that person's own shifts, including w
 meet. Anywhere else it's a double tap: in the middle of a shift, off the roster, and for a badge
 with no shifts. The report's heading counts it, and nothing else changes.
 
-In a double shift, a group's second tap is always a punch of its own, to be paired or flagged, even
-in the same minute as the first. That's when the first tap is at most 30 minutes from a time when
-one of the person's own shifts ends and another starts, and they have no punch outside the group at
-most 60 minutes before or after it. A double tap away from their shifts' ends isn't such a punch.
-Third and later taps are still double taps.
+Two of a person's own shifts are a double shift if one starts at most 15 minutes after the other
+ends. There a group's second tap is always a punch of its own, to be paired or flagged, even in the
+same minute as the first. That's when the first tap is between the two shifts or at most 30 minutes
+into either, and they have no punch outside the group at most 60 minutes before or after it. A double
+tap away from their shifts' ends isn't such a punch. Third and later taps are still double taps.
 
-These rules have three limits:
+On short shifts, the punches that start the first shift and end the second have no part in this. They
+are those in the outer half of the shift and under 30 minutes from its far end, or beyond that.
+
+These rules have five limits:
 - Near a shift's ends, a double tap beside a lone punch can still read as work. Void it.
-- Where two shifts meet, a real double tap gets a false flag. It goes when you void that tap.
+- In a double shift, a real double tap with no other punch beside it gets a false flag. It goes when
+  you void that tap.
+- If both punches and a real double tap come in quick succession, the wrong tap can start the second
+  shift, which is then a few minutes out. Void the double tap.
+- Between shifts that are over 15 minutes apart, going out and back in within the double-tap time can
+  read as one punch, which loses a shift and raises a flag. Mark the second tap as an `in`.
 - Elsewhere, a real break within the double-tap time reads as one punch. Mark the second tap as an
   `in`, if it's in a later minute.
 
@@ -219,7 +227,8 @@ shift, or fit in `--longest` along with all of it. Whether it lacks an entry or 
   overtime at each end and a break of up to two.
 - That each person's pairing is given their own shifts, that a double tap away from those shifts'
   ends changes only the heading, that a second tap near them can start a stretch, and that it counts
-  in a double shift.
+  in a double shift. src/worked.tests compares generated days of close shifts, down to 20 minutes
+  long, with what was really worked.
 - That back-to-back shifts count as one for the two hours that a lone punch reaches. The proofs take
   each shift by itself.
 - How good the guesses are. test/large_site.py makes up a fortnight for 2,000 people, which takes

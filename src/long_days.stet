@@ -17,7 +17,7 @@ fn plan_with_long_days(
 ) -> Plans {
   claim result.suit(bursts, expected.shifts)
 
-  places = List.filled_by(bursts.size, at => place_of(bursts, at, expected.duties))
+  places = List.filled_by(bursts.size, at => place_of(bursts, at, expected))
   var plans = plan(punches, bursts, places, List.filled(bursts.size, 0), expected, settings)
   usual = plans.reading()
   days = List

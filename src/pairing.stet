@@ -4,7 +4,7 @@
 // dynamic programming finds the cheapest. An entry is only ever paired with the next punch that
 // isn't a double tap, so a break is never paid for by skipping over a punch. The supervisor's marks
 // change no cost, and only rule out the readings that disobey them.
-part long_days
+part changeovers, long_days
 
 import ./settings { Settings, longest_break, longest_lunch, near }
 import ./spans { Minute, Span }
@@ -25,7 +25,8 @@ pub data Expected {
 //   shift before one's own.
 // - When one end of a day with a long lunch is forgotten, the lunch isn't taken for the work, even
 //   if the punch at the other end is two hours outside the shift.
-// - On a day with overtime, a break that falls at the shift's start or end is still a break.
+// - On a day with overtime, a break that falls at the shift's start or end is still a break. So is
+//   going out and back in between two close shifts.
 table Place         | as_entry: Int | as_exit: Int | alone: Int {
   at_start          | 0             | 5500         | 3000
   at_end            | 5500          | 0            | 3000
@@ -57,9 +58,6 @@ const edge_margin = 30
 // The clock can't tell a double tap from going out and straight back in. That's only believed if
 // the first tap is this close to the start or the end of one of the person's own shifts.
 const reentry_margin = 30
-
-// Where two of those shifts meet, it's always believed, unless another punch is this close.
-const changeover_quiet = 60
 
 // A punch and the double taps that follow it. `first` is its index among the punches. It's a second
 // tap if it was split from the burst before, at a changeover between two shifts. It has a
@@ -177,7 +175,7 @@ fn cheapest_roles(
     move = plans.move_at(at, is_reentry)
     tap = if is_reentry { burst.first + 1 } else { burst.first }
     if move is :leave_unpaired {
-      roles[tap] = :unpaired(missing_half(bursts, at, expected.duties))
+      roles[tap] = :unpaired(missing_half(bursts, at, expected))
     } else {
       roles[tap] = :entry
       roles[bursts[at + 1].first] = :exit
@@ -274,21 +272,6 @@ fn split_changeovers(groups: [Burst], punches: [Minute], shifts: [Span]) -> List
   }
 
   bursts
-}
-
-fn is_changeover(groups: [Burst], at: Size, punches: [Minute], shifts: [Span]) -> Bool {
-  time = groups[at].time
-  groups[at].size > 1
-    and (at == 0 or time - groups[at - 1].last_heeded(punches, shifts) > changeover_quiet)
-    and (at + 1 == groups.size or groups[at + 1].time - time > changeover_quiet)
-    and is_between_shifts(time, shifts)
-}
-
-fn is_between_shifts(time: Minute, shifts: [Span]) -> Bool {
-  shifts.any(
-    shift => distance(time, shift.end) <= reentry_margin
-      and shifts.any(next => next.start == shift.end)
-  )
 }
 
 // Whether this burst is an `in` and the next is an `out`, which always makes a stretch.
@@ -390,7 +373,7 @@ fn are_changeover_taps(burst: Burst, next: Burst, shifts: [Span], settings: Sett
     or (burst.direction is none
       and next.direction is some(:exit)
       and next.time - burst.time <= settings.double_tap
-      and is_between_shifts(burst.time, shifts))
+      and not changeovers_at(burst.time, shifts).is_empty())
 }
 
 fn Plans.cost_from(self, at: Size) -> Int {
@@ -461,7 +444,8 @@ fn nearest_duty(time: Minute, duties: [Span]) -> Span? {
 }
 
 // Only the closest punch is at a duty's start or end, so an hour's work has an entry and an exit.
-fn place_of(bursts: [Burst], at: Size, duties: [Span]) -> Place {
+fn place_of(bursts: [Burst], at: Size, expected: Expected) -> Place {
+  Expected { shifts, duties, .. } = expected
   time = bursts[at].time
   duty = nearest_duty(time, duties) else return :off_duty
   is_start = distance(time, duty.start) <= distance(time, duty.end)
@@ -472,11 +456,13 @@ fn place_of(bursts: [Burst], at: Size, duties: [Span]) -> Place {
   if gap <= near and is_closest {
     if is_start {
       came_early = at > 0 and nearest_duty(bursts[at - 1].time, duties) == duty
-      return if came_early and may_start_break(bursts, at) { :at_start_or_break } else { :at_start }
+      is_break = (came_early and may_start_break(bursts, at)) or may_go_out(bursts, at, shifts)
+      return if is_break { :at_start_or_break } else { :at_start }
     }
 
     stayed_on = at + 1 < bursts.size and nearest_duty(bursts[at + 1].time, duties) == duty
-    return if stayed_on and may_end_break(bursts, at) { :at_end_or_break } else { :at_end }
+    is_break = (stayed_on and may_end_break(bursts, at)) or may_come_back(bursts, at, shifts)
+    return if is_break { :at_end_or_break } else { :at_end }
   }
 
   if duties.any(each => each.start <= time < each.end) { :on_duty } else { :off_duty }
@@ -488,18 +474,18 @@ fn may_start_break(bursts: [Burst], at: Size) -> Bool {
 
 fn may_end_break(bursts: [Burst], at: Size) -> Bool { at > 0 and may_start_break(bursts, at - 1) }
 
-fn missing_half(bursts: [Burst], at: Size, duties: [Span]) -> Missing {
+fn missing_half(bursts: [Burst], at: Size, expected: Expected) -> Missing {
   if bursts[at].direction is some(direction) { return direction.lacks }
   time = bursts[at].time
-  duty = nearest_duty(time, duties) else return :either
-  match place_of(bursts, at, duties) {
+  duty = nearest_duty(time, expected.duties) else return :either
+  match place_of(bursts, at, expected) {
     :at_start | :at_start_or_break => {
       margin = if may_start_break(bursts, at) { 0 } else { edge_margin }
-      if time <= duty.start + margin { :exit } else { :either }
+      if time <= duty.start + margin and not has_second_tap(bursts, at) { :exit } else { :either }
     }
     :at_end | :at_end_or_break => {
       margin = if may_end_break(bursts, at) { 0 } else { edge_margin }
-      if time >= duty.end - margin { :entry } else { :either }
+      if time >= duty.end - margin and not bursts[at].is_second_tap { :entry } else { :either }
     }
     :on_duty | :off_duty => :either
   }

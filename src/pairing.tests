@@ -78,15 +78,17 @@ test "the edge of a shift reaches 30 minutes each way, measured to the first tap
   expect card.stretches.any(stretch => stretch.start == first + 5) == (offset.abs() == 30)
 }
 
-test "a second tap counts just where two shifts meet, with no other punch within the hour" {
-  (roster, do_shifts_meet) = each(
-    ("6-14 14-22", true),
-    ("6-14 8-20 14-22", true),
-    ("6-14 14:01-22", false),
-    ("6-14:01 14-22", false),
-    ("6-14", false),
+test "a second tap counts just between close shifts, with no other punch within the hour" {
+  (roster, are_close, gap) = each(
+    ("6-14 14-22", true, 0),
+    ("6-14 8-20 14-22", true, 0),
+    ("6-14 14:01-22", true, 1),
+    ("6-14 14:15-22", true, 15),
+    ("6-14 14:16-22", false, 16),
+    ("6-14:01 14-22", false, 0),
+    ("6-14", false, 0),
   )
-  offset = each(-31, -30, 0, 30, 31)
+  offset = each(-31, -30, 0, gap + 30, gap + 31)
   first = 14 * 60 + offset
   second = first + each(0, 1, 5)
   third = each(List<Minute>(), [first + 5])
@@ -96,7 +98,7 @@ test "a second tap counts just where two shifts meet, with no other punch within
   shifts = span_list(roster)
   expected = Expected { shifts, duties: spans.merged(shifts), long_shifts: [] }
   card = pair((others + [first, second] + third).sorted(), expected, Settings {})
-  counts = do_shifts_meet and offset.abs() <= 30 and distance > 60
+  counts = are_close and -30 <= offset <= gap + 30 and distance > 60
   expect card.double_taps.filter(tap => tap >= first)
     == if counts { third } else { [second] + third }
 }
@@ -104,8 +106,37 @@ test "a second tap counts just where two shifts meet, with no other punch within
 test "a double tap within the hour only stops that if it's at the edge of a shift itself" {
   expect reading("6-14 14-22", "12:58 13 14 14:01") == reading("6-14 14-22", "12:58 14 14:01")
   expect reading("6-14 14-22", "6 12:30 12:58 13 14 14:01") == "6-12:30 12:58-14 14:01?"
+  expect reading("6-14 13-16 14-22", "12:58 14 14:01") == "12:58-14 14:01?"
+  expect reading("6-14 13-16 14-22", "12:58 13 14 14:01") == "12:58-14"
+}
+
+test "nor does a punch for the far end of a short shift" {
   expect reading("13-14 14-22", "12:58 14 14:01") == "12:58-14 14:01?"
-  expect reading("13-14 14-22", "12:58 13 14 14:01") == "12:58-14"
+  expect reading("13-14 14-22", "12:58 13 14 14:01") == "12:58-14 14:01?"
+  expect reading("13-14 14-22", "13:29 14 14:01") == "13:29-14 14:01?"
+  expect reading("13-14 14-22", "13:30 14 14:01") == "13:30-14"
+  expect reading("12-14 14-22", "12 12:50 13:40 13:41 22") == "12-12:50 13:40-22"
+}
+
+test "a double tap at the far end of a short shift isn't a changeover" {
+  expect reading("9-9:20 9:25-9:45", "9 9:01 9:45 9:46") == "9-9:45"
+}
+
+test "between close shifts, a second tap can start a stretch with a break soon after it" {
+  expect reading("8-12 12:05-17", "8 12 12:05 12:45 13:15 17") == "8-12 12:05-12:45 13:15-17"
+  expect reading("8-12 12:05-17", "8 11 11:20 12:04 12:07 17") == "8-11 11:20-12:04 12:07-17"
+}
+
+test "a flagged tap between close shifts doesn't point away from the shift that it could be for" {
+  roster = "8-12 12:10-17"
+  expect reading(roster, "12 12:04 17") == "12:04-17 ?-12"
+  expect reading(roster, "12:09 12:13 17") == "12:13-17 12:09?"
+  expect reading(roster, "8 12:06 12:10") == "8-12:06 12:10-?"
+  expect reading(roster, "8 11:58 12") == "8-11:58 12?"
+}
+
+test "a double tap in the same group as both punches between close shifts is taken for the entry" {
+  expect reading("8-12 12:05-17", "8 12 12:01 12:05 17") == "8-12 12:01-17"
 }
 
 test "a forgotten punch doesn't spoil the days after it" {
@@ -277,9 +308,14 @@ test "off the roster, half a day beside a lunch is paid, and the lunch isn't" (
   expect card.stretches == [Span { start: 0, end: work }]
 }
 
-// The groups of taps, where a second tap between two shifts is one of its own.
+// The groups of taps, where a second tap between two close shifts is one of its own. The shifts are
+// over two hours long, so no punch for a far end is within the hour.
 fn model_bursts(punches: [Minute], shifts: [Span]) -> List<Burst> {
-  meetings = shifts.map(shift => shift.start).filter(time => shifts.any(shift => shift.end == time))
+  gaps = shifts.flat_map(
+    first => shifts
+      .filter(next => first.end <= next.start <= first.end + 15)
+      .map(next => (first.end, next.start))
+  )
   edges = shifts.flat_map(shift => [shift.start, shift.end])
   groups = group_taps(punches, 5)
   heeded = groups.flat_map(group => {
@@ -290,7 +326,8 @@ fn model_bursts(punches: [Minute], shifts: [Span]) -> List<Burst> {
   var bursts = List<Burst>()
   for group in groups {
     is_alone = heeded.count(time => (time - group.time).abs() <= 60) == group.size
-    if group.size > 1 and is_alone and meetings.any(time => (time - group.time).abs() <= 30) {
+    is_between = gaps.any(((end, start)) => end - 30 <= group.time <= start + 30)
+    if group.size > 1 and is_alone and is_between {
       for tap in group.first..group.first + 2 {
         bursts.push(Burst {
           first: tap,
@@ -314,7 +351,7 @@ fn least_cost(punches: [Minute], at: Size, is_reentry: Bool, expected: Expected)
   edges = expected.shifts.flat_map(shift => [shift.start, shift.end])
   is_by_edge = edges.any(edge => edge - 30 <= bursts[at].time <= edge + 30)
   if is_reentry and (bursts[at].size == 1 or not is_by_edge) { return none }
-  place = place_of(bursts, at, expected.duties)
+  place = place_of(bursts, at, expected)
   var costs = List<Int>()
   if not is_reentry and least_cost(punches, at + 1, false, expected) is some(rest) {
     costs.push(place.alone + rest)
@@ -323,7 +360,7 @@ fn least_cost(punches: [Minute], at: Size, is_reentry: Bool, expected: Expected)
   if at + 1 < bursts.size and not bursts[at + 1].is_second_tap {
     start = punches[bursts[at].first + (if is_reentry { 1 } else { 0 })]
     if stretch_cost(Span { start, end: bursts[at + 1].time }, expected, Settings {}) is some(cost) {
-      ends = place.as_entry + place_of(bursts, at + 1, expected.duties).as_exit
+      ends = place.as_entry + place_of(bursts, at + 1, expected).as_exit
       for rest in [
         least_cost(punches, at + 2, false, expected),
         least_cost(punches, at + 1, true, expected),
@@ -338,19 +375,26 @@ fn least_cost(punches: [Minute], at: Size, is_reentry: Bool, expected: Expected)
 
 fn cost_of_card(card: Timecard, punches: [Minute], expected: Expected) -> Int {
   bursts = model_bursts(punches, expected.shifts)
+
+  // In any one minute, an exit comes first and an entry last.
+  counted = (
+    card.stretches.map(stretch => (stretch.end, 0))
+      + card.unpaired.map(punch => (punch.time, 1))
+      + card.stretches.map(stretch => (stretch.start, 2))
+  ).sorted()
   var cost = 0
-  for punch in card.unpaired { cost += place_at(bursts, punch.time, expected).alone }
+  for at, (time, role) in counted {
+    last = bursts.count(burst => burst.time <= time) - 1
+    is_first_tap = bursts[last].is_second_tap and counted.get(at + 1)?.0 == time
+    place = place_of(bursts, if is_first_tap { last - 1 } else { last }, expected)
+    cost += [place.as_exit, place.alone, place.as_entry][role]
+  }
+
   for stretch in card.stretches {
-    cost += place_at(bursts, stretch.start, expected).as_entry
-    cost += place_at(bursts, stretch.end, expected).as_exit
     cost += stretch_cost(stretch, expected, Settings {}) else panic("the stretch is too long")
   }
 
   cost
-}
-
-fn place_at(bursts: [Burst], time: Minute, expected: Expected) -> Place {
-  place_of(bursts, bursts.count(burst => burst.time <= time) - 1, expected.duties)
 }
 
 table Wait | length: Int {
@@ -366,7 +410,7 @@ table Wait | length: Int {
 // The plans before any long day is favored.
 fn usual_plans(punches: [Minute], expected: Expected, marks: [Mark] = []) -> Plans {
   bursts = split_changeovers(group_taps(punches, 5, marks), punches, expected.shifts)
-  places = List.filled_by(bursts.size, at => place_of(bursts, at, expected.duties))
+  places = List.filled_by(bursts.size, at => place_of(bursts, at, expected))
   plan(punches, bursts, places, List.filled(bursts.size, 0), expected, Settings {})
 }
 
@@ -382,7 +426,7 @@ fn is_for_long_day(card: Timecard, usual: Plans, duties: [Span]) -> Bool {
 test "no other reading is cheaper" (waits: List<Wait>) {
   var punches: List<Minute> = [360]
   for wait in waits.first_items(10) { punches.push(punches[punches.size - 1] + wait.length) }
-  shifts = span_list("6-10 10-14 38-46 54-62 94-102")
+  shifts = span_list("6-10 {each("10", "10:10")}-14 38-46 54-62 94-102")
   expected = Expected { shifts, duties: spans.merged(shifts), long_shifts: [] }
   card = pair(punches, expected, Settings {})
   usual = usual_plans(punches, expected)
@@ -412,7 +456,7 @@ test "no other reading that obeys the marks is cheaper" (steps: [(Gap, Direction
     if entries.any(at => entries.has(at + 1)) { continue }
     var stretches = List<Span>(), cost = 0, is_allowed = true
     for at, (_, said) in steps {
-      place = place_of(bursts, at, expected.duties)
+      place = place_of(bursts, at, expected)
       next = steps.get(at + 1)?.1
       is_vouched = said is some(:entry) and next is some(:exit)
       if entries.has(at) {

@@ -1186,3 +1186,40 @@ test "so it does on short shifts, but not across a wider gap" with scenarios {
   ])
   with_tool(() => { expect run_day(shifts, taps, "--timesheet") == expected })
 }
+
+test "four days traded for nights with a rostered break are paid as worked" with scenarios {
+  shifts = [
+    "1,,Gate,2027-01-04 09:00,17:00",
+    "1,,Gate,2027-01-05 09:00,17:00",
+    "1,,Gate,2027-01-06 09:00,17:00",
+    "1,,Gate,2027-01-07 09:00,17:00",
+    "2,,Gate,2027-01-04 19:00,01:00",
+    "2,,Gate,2027-01-05 01:30,07:00",
+    "2,,Gate,2027-01-05 19:00,01:00",
+    "2,,Gate,2027-01-06 01:30,07:00",
+    "2,,Gate,2027-01-06 19:00,01:00",
+    "2,,Gate,2027-01-07 01:30,07:00",
+    "2,,Gate,2027-01-07 19:00,01:00",
+    "2,,Gate,2027-01-08 01:30,07:00",
+  ]
+  taps = [
+    "2 09:00 17:00 5: 09:00 17:00 6: 09:00 17:00 7: 09:00 17:00",
+    "1 19:00 5: 01:00 01:30 07:00 19:00 6: 01:00 01:30 07:00 19:00",
+    "1 7: 01:00 01:30 07:00 19:00 8: 01:00 01:30 07:00",
+  ]
+  expected = timesheet_of([
+    "1,,swap,2027-01-04 19:00,2027-01-05 01:00,360,Gate,2,",
+    "1,,swap,2027-01-05 01:30,2027-01-05 07:00,330,Gate,2,",
+    "1,,cover,2027-01-05 19:00,2027-01-06 01:00,360,Gate,2,",
+    "1,,swap,2027-01-06 01:30,2027-01-06 07:00,330,Gate,2,",
+    "1,,cover,2027-01-06 19:00,2027-01-07 01:00,360,Gate,2,",
+    "1,,swap,2027-01-07 01:30,2027-01-07 07:00,330,Gate,2,",
+    "1,,cover,2027-01-07 19:00,2027-01-08 01:00,360,Gate,2,",
+    "1,,cover,2027-01-08 01:30,2027-01-08 07:00,330,Gate,2,",
+    "2,,swap,2027-01-04 09:00,2027-01-04 17:00,480,Gate,1,",
+    "2,,swap,2027-01-05 09:00,2027-01-05 17:00,480,Gate,1,",
+    "2,,swap,2027-01-06 09:00,2027-01-06 17:00,480,Gate,1,",
+    "2,,swap,2027-01-07 09:00,2027-01-07 17:00,480,Gate,1,",
+  ])
+  with_tool(() => { expect run_day(shifts, taps, "--timesheet") == expected })
+}

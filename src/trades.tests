@@ -1,4 +1,5 @@
 // Day and night workers who trade several shifts running. These tests go by what really happened.
+import ./examples
 import ./input { Punch, Shift }
 import ./settings { Settings }
 import ./spans { Span }
@@ -34,18 +35,21 @@ fn Habit.stretches(self, shift: Span) -> List<Span> {
 // A day worker and a night worker, with what each really worked.
 data Pair { files: Files = Files {}, worked: [List<Span>; 2] = [[], []] }
 
+fn Pair.add_shift(edit self, span: Span, owner: Int, worker: Int, habit: Habit) {
+  @files.roster.push(Shift { badge: "{owner}", name: "", post: "ward", span })
+  for stretch in habit.stretches(span) {
+    @worked[worker].push(stretch)
+    for time in [stretch.start, stretch.end] {
+      @files.punches.push(Punch { badge: "{worker}", time })
+    }
+  }
+}
+
 fn Pair.add_day(edit self, pattern: Pattern, habits: [Habit; 2], day: Int, is_traded: Bool) {
   for owner, hour in [pattern.day_start, pattern.night_start] {
     start = day * 1440 + hour * 60
-    span = Span { start, end: start + pattern.hours * 60 }
-    @files.roster.push(Shift { badge: "{owner}", name: "", post: "ward", span })
     worker = if is_traded { 1 - owner } else { owner }
-    for stretch in habits[worker].stretches(span) {
-      @worked[worker].push(stretch)
-      for time in [stretch.start, stretch.end] {
-        @files.punches.push(Punch { badge: "{worker}", time })
-      }
-    }
+    @add_shift(Span { start, end: start + pattern.hours * 60 }, owner, worker, habits[worker])
   }
 }
 
@@ -124,4 +128,79 @@ test "a punch that's forgotten within the traded days leaves both as they read a
   _ = pair.files.punches.remove(each(0..pair.files.punches.size))
   alone = Week(pair.files.roster, pair.files.punches, Settings {})
   expect cards(pair.files.matched().week) == cards(alone)
+}
+
+// The day worker's hours, and the night worker's, which have a break in the middle.
+table Broken | day: Str | night: Str {
+  office     | "9-17"   | "19-31"
+  early      | "8-16"   | "18-30"
+  twelves    | "7-19"   | "19-31"
+  tens       | "7-17"   | "21-31"
+  eights     | "9-17"   | "22-30"
+  short_day  | "10-16"  | "19-31"
+}
+
+type BreakMinutes = Int where 30 <= it <= 120
+
+// How far off each end of the day is, and each end of the night's two halves.
+type Slips = [(Wobble, Wobble); 3]
+
+fn Pair.add_broken_day(
+  edit self,
+  hours: Broken,
+  rest: Int,
+  slips: Slips,
+  day: Int,
+  is_traded: Bool,
+) {
+  night = examples.span(hours.night)
+  halves = spans.outside([night], Span { start: night.middle(), end: night.middle() + rest })
+  for at, span in [examples.span(hours.day)] + halves {
+    owner = min(at, 1)
+    @add_shift(
+      Span { start: day * 1440 + span.start, end: day * 1440 + span.end },
+      owner,
+      if is_traded { 1 - owner } else { owner },
+      Habit { arrival: slips[at].0, rest: :nothing, departure: slips[at].1 },
+    )
+  }
+}
+
+test "fully punched trades are read as worked if the night's break is on the roster" (
+  hours: Broken,
+  rest: BreakMinutes,
+  slips: [Slips; 7],
+) {
+  for days in 1..=7 {
+    var pair = Pair {}
+    pair.add_broken_day(hours, rest, slips[0], -2, is_traded: false)
+    for day in 0..days {
+      pair.add_broken_day(hours, rest, slips[day], day, is_traded: true)
+    }
+
+    pair.expect_found(days)
+  }
+}
+
+test "nor does a punch that's forgotten on another day prevent such a trade" (
+  hours: Broken,
+  slips: [Slips; 5],
+  is_before: Bool,
+) {
+  for lost in 0..6 {
+    var pair = Pair {}
+    pair.add_broken_day(hours, 30, slips[4], if is_before { -2 } else { 5 }, is_traded: false)
+    _ = pair.files.punches.remove(lost)
+    for day in 0..4 {
+      pair.add_broken_day(hours, 30, slips[day], day, is_traded: true)
+    }
+
+    people = pair.files.matched().week.people
+    expect people.sum(person => person.account.card.unpaired.size) == 1
+    for id, person in people {
+      expect pair.worked[id]
+        .filter(span => 0 <= span.start < 4 * 1440 + 240)
+        .all(span => person.account.card.stretches.has(span))
+    }
+  }
 }

@@ -4,6 +4,10 @@
 1. Should the margin take time that's already credited to another shift? Bob comes at 13:50 for
    14:00, and covers for Ann, who left at 13:55. No minute goes to two shifts and Cover mustn't
    change, so those five minutes stay cover. Only 13:50 to 13:55 goes to his shift, in its own row.
+2. Should two swaps with a partner who has no flags be enough for any trade? They are where the roster
+   has a break, as the ticket asked. With each night as one row, both people still need flags, so a
+   trade of 09:00-17:00 for 19:00-07:00 is misread about half the time if punches are a few minutes
+   off.
 
 ## Rules that always hold
 1. A missing punch is flagged, and never replaced with an invented time: every stretch of work
@@ -82,7 +86,8 @@ Two people together
 - The other reading leaves double taps as they are. None of its new stretches is within the
   double-tap time, or lies mostly inside the person's own shifts.
 - It takes both other readings to make the swap, so one that's there anyway doesn't count. Nor
-  does one that loses to a likelier partner, even if that partner has no flags.
+  does one that loses to a likelier partner, even if that partner has no flags. Where two people have
+  several swaps across rostered breaks, it takes just one's other reading.
 - A punch was forgotten within the traded days if one of the two keeps a flag within two hours of a
   shift that the other only misses by their other reading. It's on another day if it's also that
   close to a shift of their own that the other didn't work.

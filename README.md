@@ -120,12 +120,17 @@ gives at least one swap between the two, that's the reading for both. Somebody w
 ends up in no such swap keeps their flags. A forgotten punch on another day is still flagged, and
 doesn't prevent the trade.
 
+The roster may have a break in the traded shifts, which is a gap of up to two hours between two of
+one person's. If two people have at least two swaps with each other across such breaks, either one's
+other reading is taken wherever it makes one of those swaps, even if the partner has no flags.
+
 Anything less clear is read one person at a time, which can pay the time at home. Corrections settle
 each case:
 - A punch was forgotten within the traded days. Give a `took` for each traded shift, and an `in` or
   an `out` for that punch.
-- Only one of the two has flags, as can happen on ten-hour shifts. Give a `took` for each traded
-  shift.
+- Only one of the two has flags, as can happen on ten-hour shifts, and the roster has no break. With
+  a break, it can still happen if several pairs make the same trade at one post, which mixes up the
+  partners. Give a `took` for each traded shift.
 - Only one person moved. Give an `in` and an `out` for each stretch that they worked, and a `took`
   for any shift that was somebody else's.
 
@@ -222,7 +227,8 @@ shift, or fit in `--longest` along with all of it. Whether it lacks an entry or 
 - Which partner is preferred for a swap, and who covers which shift. src/swaps.tests and
   src/cover.tests compare those with trying every pair.
 - When two people's other readings are taken, and that their swap is with each other.
-  src/trades.tests compares trades of up to five days with what was really worked.
+  src/trades.tests compares trades of up to five days with what was really worked, and of up to seven
+  with a rostered break and each punch up to ten minutes off.
 - That fully punched eight-hour shifts are read as they were worked, with up to three hours of
   overtime at each end and a break of up to two.
 - That each person's pairing is given their own shifts, that a double tap away from those shifts'

@@ -81,7 +81,7 @@ fn read_together(alone: Week) -> (Week, List<Swap>) {
   claim are_sound(result.1, result.0)
   claim only_swappers_differ(result.0, alone, result.1)
 
-  var pending = rereading.mutual(alone)
+  var pending = rereading.promising(alone)
   loop {
     invariant rereading.have_flags(pending, alone)
 

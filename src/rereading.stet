@@ -3,14 +3,17 @@
 // Somebody who trades several days for nights seems to have kept to their own shifts, with a lone
 // punch at each end. Their punches alone look just like an export that's cut in mid-shift. So the
 // other reading is only believed if somebody else's other reading makes a swap with it.
+//
+// Where the roster has a break in the traded shifts, a few minutes decide which days are misread,
+// and whose. There it's enough that the two have several swaps with each other.
 import ./account { ShiftId }
 import ./attendance
 import ./pairing { Expected }
-import ./settings { Settings }
+import ./settings { Settings, longest_lunch }
 import ./spans { Span }
 import ./swaps { Swap, fills_most, is_in_swap }
 import ./timecard { Timecard }
-import ./week { Person, PersonId, Week }
+import ./week { Person, PersonId, Slot, Week }
 
 // What one reading of somebody's punches leaves them to trade: the shifts that they missed, and
 // their work outside the shifts that they came for.
@@ -100,9 +103,24 @@ fn Rereading.trades(self, week: Week, hours: [Span]) -> List<(Span, Span)> {
     )
 }
 
-// The rereadings that make a swap with somebody else's. Nobody has spare time for the hours of a
-// shift that they missed, so one person's can't match each other.
-pub fn mutual(week: Week) -> List<Rereading> {
+// Whether the roster gives the shift's owner a break between it and another of their shifts.
+fn is_beside_break(week: Week, id: ShiftId) -> Bool {
+  Slot { owner, span, .. } = week.slots[id]
+  week.people[owner].duties.any(
+    duty => 0 < max(duty.start - span.end, span.start - duty.end) <= longest_lunch
+  )
+}
+
+// Whether the rereading has any bearing on a shift with one of these hours.
+fn Rereading.bears_on(self, week: Week, hours: Set<Span>) -> Bool {
+  week.people[@person].shifts.any(id => hours.has(week.slots[id].span))
+    or hours.any(other => fills_most(@after.spare, other))
+}
+
+// The rereadings that make a swap with somebody else's, or could make one across a rostered break.
+// Nobody has spare time for the hours of a shift that they missed, so one person's can't match each
+// other.
+pub fn promising(week: Week) -> List<Rereading> {
   claim have_flags(result, week)
 
   found = believable(week)
@@ -110,7 +128,12 @@ pub fn mutual(week: Week) -> List<Rereading> {
   var offered = Set<(Span, Span)>()
   for each in found { offered.extend(each.trades(week, hours)) }
 
-  found.filter(each => each.trades(week, hours).any(((own, other)) => offered.has((other, own))))
+  beside_breaks =
+    Set.of(week.shift_ids().filter(id => is_beside_break(week, id)).map(id => week.slots[id].span))
+  found.filter(
+    each => each.trades(week, hours).any(((own, other)) => offered.has((other, own)))
+      or each.bears_on(week, beside_breaks)
+  )
 }
 
 // A flag can only be paired once, so of two rereadings that share one, the later has to wait.
@@ -164,20 +187,30 @@ fn causes(
   )
 }
 
-// The rereadings that made no swap with somebody else's in this week.
+// The two people in a swap, in order.
+fn partners(swap: Swap, week: Week) -> (PersonId, PersonId) {
+  (one, other) = (week.slots[swap.first].owner, week.slots[swap.second].owner)
+  (min(one, other), max(one, other))
+}
+
+// The rereadings that made no swap in this week, or none that bears them out.
 pub fn unused(tried: [Rereading], found: [Swap], week: Week) -> List<Rereading> {
   claim if result.is_empty() {
     every each in tried { is_in_swap(each.person, found, week.slots) }
   }
 
   by_person = tried.group_by(each => each.person)
+  across_breaks = found
+    .filter(swap => is_beside_break(week, swap.first) or is_beside_break(week, swap.second))
+    .group_by(swap => partners(swap, week))
   var used = Set<(PersonId, Int)>()
   for swap in found {
     invariant every key in used { is_in_swap(key.0, found, week.slots) }
 
     firsts = causes(by_person, week, swap.first, swap.second)
     seconds = causes(by_person, week, swap.second, swap.first)
-    if firsts.is_empty() or seconds.is_empty() { continue }
+    is_one_of_several = (across_breaks.get(partners(swap, week)) else []).size > 1
+    if (firsts.is_empty() or seconds.is_empty()) and not is_one_of_several { continue }
     for each in firsts + seconds { used.add(each.key()) }
   }
 

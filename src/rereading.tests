@@ -147,3 +147,30 @@ test "a flag is paired with the one before if that makes a swap, and else with t
   expect cards(roster + ["cy ward 43-55"], [ann, bob, "cy 31 43"])
     == ["ann 31-43 50-55 67-79 19?", "bob 31-43 55-67", "cy 31-43"]
 }
+
+const broken_nights: [Str] =
+  ["bob ward 19-25", "bob ward 25:30-31", "bob ward 43-49"] + ["bob ward 49:30-55"]
+
+test "across a rostered break, two swaps with a partner who has no flags are enough" {
+  roster = broken_nights + ["ann ward 9-17", "ann ward 33-41"]
+  (ann, bob) = ("ann 19 25 25:30 31 43 49 49:30 55", "bob 9:03 16:57 33:03 40:57")
+  expect cards(roster, [ann])[0].contains("?")
+  expect cards(roster, [bob])[1] == "bob 9:03-16:57 33:03-40:57"
+  expect cards(roster, [ann, bob])
+    == ["ann 19-25 25:30-31 43-49 49:30-55", "bob 9:03-16:57 33:03-40:57"]
+}
+
+test "one such swap doesn't pay the night between two forgotten exits" {
+  roster: [Str] = ["ann ward 14-22", "ann ward 30-38", "bob ward 22-26", "bob ward 26:30-30"]
+  expect cards(roster, ["ann 14 30", "bob 30:05 38"]) == ["ann 14? 30?", "bob 30:05-38"]
+}
+
+test "a break is a gap of up to two hours, and without one both people need flags" {
+  (night, is_break) = each(("25", false), ("25:01", true), ("27", true), ("27:01", false))
+  roster: [Str] = ["ann ward 9-17", "ann ward 33-41", "bob ward 19-25", "bob ward 43-49"]
+  later = examples.show_minute(examples.minute(night) + 1440)
+  rest: [Text] = ["bob ward {night}-31", "bob ward {later}-55"]
+  read =
+    cards(roster + rest.map(line => line[..]), ["ann 19 31 43 55", "bob 9:03 16:57 33:03 40:57"])
+  expect read[0] == if is_break { "ann 19-31 43-55" } else { "ann 31-43 19? 55?" }
+}

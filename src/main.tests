@@ -1223,3 +1223,30 @@ test "four days traded for nights with a rostered break are paid as worked" with
   ])
   with_tool(() => { expect run_day(shifts, taps, "--timesheet") == expected })
 }
+
+test "working straight through two close shifts is paid" with scenarios {
+  shifts = [
+    "1,,Desk,2027-01-04 08:00,14:00",
+    "1,,Desk,2027-01-04 14:15,21:00",
+    "2,,Gate,2027-01-05 06:00,14:00",
+    "2,,Gate,2027-01-05 14:30,22:00",
+    "3,,Dock,2027-01-06 06:00,14:00",
+    "3,,Dock,2027-01-06 15:00,23:00",
+  ]
+  taps = ["1 08:00 21:01", "2 5: 05:55 22:05", "3 6: 06:00 23:00"]
+  expected = timesheet_of([
+    "1,,own,2027-01-04 08:00,2027-01-04 14:00,360,Desk,1,",
+    "1,,unscheduled,2027-01-04 14:00,2027-01-04 14:15,15,,,",
+    "1,,own,2027-01-04 14:15,2027-01-04 21:00,405,Desk,1,",
+    "1,,unscheduled,2027-01-04 21:00,2027-01-04 21:01,1,,,",
+    "2,,unscheduled,2027-01-05 05:55,2027-01-05 06:00,5,,,",
+    "2,,own,2027-01-05 06:00,2027-01-05 14:00,480,Gate,2,",
+    "2,,unscheduled,2027-01-05 14:00,2027-01-05 14:30,30,,,",
+    "2,,own,2027-01-05 14:30,2027-01-05 22:00,450,Gate,2,",
+    "2,,unscheduled,2027-01-05 22:00,2027-01-05 22:05,5,,,",
+    "3,,own,2027-01-06 06:00,2027-01-06 14:00,480,Dock,3,",
+    "3,,unscheduled,2027-01-06 14:00,2027-01-06 15:00,60,,,",
+    "3,,own,2027-01-06 15:00,2027-01-06 23:00,480,Dock,3,",
+  ])
+  with_tool(() => { expect run_day(shifts, taps, "--timesheet") == expected })
+}

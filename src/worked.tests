@@ -161,3 +161,51 @@ test "a double tap beside the two punches between close shifts is ignored" (
     }
   }
 }
+
+type BreakGap = Int where 1 <= it <= 60
+type HalfHours = Int where 1 <= it <= 20
+type Extra = Int where -10 <= it <= 300
+
+// The last shift is cut down to what --longest leaves.
+test "any number of days that are worked straight through close shifts are paid" (
+  earlier: [(HalfHours, BreakGap); 2],
+  has_three: Bool,
+  last: HalfHours,
+  extra: (Extra, Extra),
+  longest: LongestHours,
+  days: ShiftHours,
+) {
+  var due = List<(Int, Int)>(), start = 0
+  for (halves, gap) in earlier.first_items(if has_three { 2 } else { 1 }) {
+    due.push((start, start + halves * 30))
+    start += halves * 30 + gap
+  }
+
+  for (early, late) in [extra, (extra.0, 0), (0, extra.1), (0, 1)] {
+    end = min(start + last * 30, longest * 60 - early - late)
+    if end < start + 30 { continue }
+    shifts = List
+      .filled_by(days, day => (due + [(start, end)]).map(((from, to)) => on_day(day, from, to)))
+      .flat_map(day => day)
+    worked = List.filled_by(days, day => on_day(day, -early, end + late))
+    expect card_of(shifts, ends(worked), Settings { longest: longest * 60 }).stretches == worked
+  }
+}
+
+type RestHours = Int where 6 <= it <= 12
+
+test "exits that are forgotten on days of close shifts don't pay the night between" (
+  halves: (HalfHours, HalfHours),
+  gap: BreakGap,
+  rest: RestHours,
+  days: RunOfDays,
+) {
+  second = halves.0 * 30 + gap
+  end = second + halves.1 * 30
+  starts = List.filled_by(days, day => Minute(day * (end + rest * 60)))
+  shifts = starts.flat_map(at => [
+    Span { start: at, end: at + halves.0 * 30 },
+    Span { start: at + second, end: at + end },
+  ])
+  expect card_of(shifts, starts).unpaired.size == days
+}

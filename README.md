@@ -104,6 +104,11 @@ A long day is one stretch within `--longest` that takes in the person's own shif
 ends late or both. Any number of them are paid as worked, whether or not the extra time is somebody's
 shift. A punch that's forgotten on another day is flagged, and doesn't spoil them.
 
+A stretch within `--longest` is also paid if it runs through own shifts, including by `took`, at most
+an hour apart. The gap is unscheduled. Across a wider gap, a stretch of over 13 hours can get two
+flags and no minutes, since it looks like two forgotten punches. An `in` and an `out` settle it, as
+they do for a run of such days that each miss hours at one end and go hours over at the other.
+
 These leave a guess, which can pay the nights at home. An `in` or an `out` for the missing time
 settles each:
 - A punch was forgotten within the long days.
@@ -231,6 +236,8 @@ shift, or fit in `--longest` along with all of it. Whether it lacks an entry or 
   with a rostered break and each punch up to ten minutes off.
 - That fully punched eight-hour shifts are read as they were worked, with up to three hours of
   overtime at each end and a break of up to two.
+- That long days are paid as worked, including those that run through close shifts. src/worked.tests
+  compares generated runs of them with what was really worked.
 - That each person's pairing is given their own shifts, that a double tap away from those shifts'
   ends changes only the heading, that a second tap near them can start a stretch, and that it counts
   in a double shift. src/worked.tests compares generated days of close shifts, down to 20 minutes

@@ -22,7 +22,10 @@ fn plan_with_long_days(
   usual = plans.reading()
   days = List
     .filled_by(bursts.size, at => Size(at))
-    .filter(at => starts_long_day(bursts, places, at, expected.duties))
+    .filter(
+      at => starts_long_day(bursts, places, at, expected.duties)
+        or starts_day_without_break(bursts, places, at, expected.duties, settings)
+    )
   if days.all(at => usual.stretches.has(at)) { return plans }
 
   discounts = discounts_for(days, bursts, places, expected, settings)
@@ -69,6 +72,32 @@ fn starts_long_day(bursts: [Burst], places: [Place], at: Size, duties: [Span]) -
     and duties.any(duty => bursts[at].time < duty.middle() < bursts[at + 1].time)
 }
 
+// Whether the stretch from this burst is a long one through duties that only a break divides. It
+// isn't if either end is at some other duty, which again is what two forgotten punches look like.
+fn starts_day_without_break(
+  bursts: [Burst],
+  places: [Place],
+  at: Size,
+  duties: [Span],
+  settings: Settings,
+) -> Bool {
+  (start, end) = (bursts[at].time, bursts.get(at + 1)?.time else return false)
+  if not is_long(end - start, settings) { return false }
+  stretch = Span { start, end }
+  if duties.count(duty => stretch.overlap(duty) > 0) < 2 { return false }
+  days = across_breaks(duties)
+  [day] = days.filter(each => stretch.overlap(each) > 0) else return false
+  [at, at + 1].all(
+    each => places[each] is :off_duty or nearest_duty(bursts[each].time, days) == day
+  )
+}
+
+// Joins the duties that only a break divides.
+fn across_breaks(duties: [Span]) -> List<Span> {
+  spans.merged(duties.map(duty => Span { ..duty, end: duty.end + longest_break }))
+    .map(day => Span { ..day, end: day.end - longest_break })
+}
+
 table are_ends_of_long_day(entry: Place, exit: Place) -> Bool {
   :at_start or :off_duty | :off_duty => true
   :off_duty              | :at_end   => true
@@ -81,7 +110,7 @@ table are_ends_of_time_off(entry: Place, exit: Place) -> Bool {
 }
 
 // What to take off the cost of the stretch from each burst. A long day isn't doubted for its
-// length, and one that's next to another like it outweighs any two flags.
+// length, and one with overtime that's next to another like it outweighs any two flags.
 fn discounts_for(
   days: [Size],
   bursts: [Burst],
@@ -91,8 +120,10 @@ fn discounts_for(
 ) -> List<Int> {
   var discounts = List.filled(bursts.size, 0)
   for at in days {
-    is_repeated =
-      days.any(other => (other - at).abs() == 2 and places[other..other + 2] == places[at..at + 2])
+    is_repeated = are_ends_of_long_day(places[at], places[at + 1])
+      and days.any(
+        other => (other - at).abs() == 2 and places[other..other + 2] == places[at..at + 2]
+      )
     stretch = Span { start: bursts[at].time, end: bursts[at + 1].time }
     discounts[at] = cost_of_length(stretch, expected, settings)
     if is_repeated { discounts[at] += 2 * Place.off_duty.alone }

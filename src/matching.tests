@@ -11,6 +11,12 @@ test "one stretch is divided between back-to-back shifts" {
     == ["ann 6-14 for ann gate", "ann 14-22 for ann desk"]
 }
 
+test "a stretch is paid through one's own shift and a close one that was taken" {
+  roster: [Str] = ["ann gate 6-14", "bob gate 14:30-22"]
+  expect credits(reconciled(roster, ["ann 6 22"], ["ann took 14:30 bob"]))
+    == ["ann 6-14 for ann gate", "ann 14:30-22 for ann gate", "ann 14-14:30 spare"]
+}
+
 test "a double booking gets each minute once, for the shift that was kept better" {
   roster: [Str] = ["ann gate 6-14", "ann desk 10-18"]
   expect credits(reconciled(roster, ["ann 6 18"]))

@@ -183,7 +183,22 @@ test "a forgotten punch doesn't turn other work into long days" {
   expect reading("6-14", "6 20 23") == "20-23 6-?"
 }
 
+test "a stretch through two shifts is a long day if they're at most an hour apart" {
+  expect reading("6-14 15-23", "6 23") == "6-23"
+  expect reading("6-14 15:01-23", "6 23") == "6-? ?-23"
+  expect reading("6-10 10:30-14 17-21", "6 21") == "6-? ?-21"
+  expect reading("6-14 15-24", "6 24") == "6-24"
+  expect reading("6-14 15-24", "6 24:01") == "6-? ?-24:01"
+}
+
+test "such a stretch isn't made from two forgotten exits, or from somebody's time at home" {
+  expect reading("14-18 18:30-22 28-36", "14 28") == "14-? 28-?"
+  nights = "21-26 26:30-31 45-50 50:30-55 69-74 74:30-79"
+  expect reading(nights, "7 17 31 41 55 65") == "7-17 31-41 55-65"
+}
+
 test "long days don't overrule a mark" {
+  expect reading("8-14 14:15-21", "out@8 21:01") == "?-8 ?-21:01"
   expect reading("6-14 30-38 54-62", "6 in@22 30 in@46 54 70") == "22-30 46-54 6-? 70?"
 }
 

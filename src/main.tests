@@ -1250,3 +1250,44 @@ test "working straight through two close shifts is paid" with scenarios {
   ])
   with_tool(() => { expect run_day(shifts, taps, "--timesheet") == expected })
 }
+
+test "a taken shift gets the minutes that it shares with a rostered one" with scenarios {
+  shifts = [
+    "1,,Desk,2027-01-04 09:00,17:00",
+    "1,,Desk,2027-01-05 09:00,17:00",
+    "2,,Gate,2027-01-04 09:00,17:00",
+    "2,,Gate,2027-01-05 12:00,16:00",
+  ]
+  taps = ["1 09:00 17:00 5: 09:00 17:00"]
+  expected = corrected_timesheet([
+    "1,,own,2027-01-04 09:00,2027-01-04 17:00,480,Gate,1,,2",
+    "1,,own,2027-01-05 09:00,2027-01-05 12:00,180,Desk,1,,",
+    "1,,own,2027-01-05 12:00,2027-01-05 16:00,240,Gate,1,,3",
+    "1,,own,2027-01-05 16:00,2027-01-05 17:00,60,Desk,1,,",
+  ])
+  with_tool(() => {
+    write_corrections(
+      [
+        "1,took,2027-01-04 09:00,2,moved to the gate",
+        "1,took,2027-01-05 12:00,2,moved to the gate",
+      ],
+      with_from,
+    )
+    expect run_day(shifts, taps, "{corrected} --timesheet") == expected
+  })
+}
+
+test "the taker's other post is then empty, and the double booking is listed" with scenarios {
+  shifts = [ann_at_desk, "102,Bob,Gate,2027-01-04 09:00,17:00"]
+  with_tool(() => {
+    write_corrections(["101,took,2027-01-04 09:00,102,moved to the gate"], with_from)
+    shown = run_day(shifts, ["101 09:00 17:00"], corrected)
+    expect shown.contains("Empty posts\n  Mon 4 Jan 09:00-17:00  Desk  8h 00m  empty\n\n")
+    expect shown.contains("Double bookings on the roster")
+    expect run_day(shifts, ["101 09:00 17:00", "205 09:00 17:00"], "{corrected} --timesheet")
+      == corrected_timesheet([
+        "101,Ann,own,2027-01-04 09:00,2027-01-04 17:00,480,Gate,101,,2",
+        "205,,cover,2027-01-04 09:00,2027-01-04 17:00,480,Desk,101,,",
+      ])
+  })
+}

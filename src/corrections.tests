@@ -209,6 +209,28 @@ test "no guess overrules a correction" (events: List<Event>, wishes: List<Wish>)
     == lines_where(rows, row => row.action == "took" or row.action == "no-swap")
 }
 
+// Everybody also punches at each end of their corrected shifts, so that most of those are worked.
+test "nobody's work at a shift that they took is credited to one that they didn't" (
+  events: List<Event>,
+  takings: List<(u8, Badge)>,
+) {
+  var files = files_of(events)
+  rows = good_rows(files, takings.map(((pick, taker)) => Wish.took(pick, taker)))
+  for shift in edited(files, rows).roster {
+    for time in [shift.span.start, shift.span.end] {
+      files.punches.push_unique(Punch { badge: shift.badge, time })
+    }
+  }
+
+  week = settled(files, rows).week
+  for id, slot in week.slots {
+    if slot.settled_by is none or week.is_missed(id) { continue }
+    for credit in week.people[slot.owner].account.credits {
+      expect credit.span.overlap(slot.span) == 0 or week.slots[credit.shift].settled_by is not none
+    }
+  }
+}
+
 test "voids and taken shifts give what editing the files would" (
   events: List<Event>,
   wishes: List<Wish>,

@@ -100,7 +100,8 @@ Crediting
   the same person.
 - Time goes first to shifts that their owners came for, then to swaps, then to the owner's missed
   shifts, and then to cover. Each minute of a shift is filled by one person.
-- A double booking is listed, and its shared minutes go to the shift that was kept better.
+- A double booking is listed. Unless a `took` decides it as README.md says, its shared minutes go to
+  the shift that was kept better.
 - A shift is in at most one swap. A trade within one post is preferred, then the best fit, and then
   the closest in time. A ring of three shows up as cover.
 - Cover needs more than an hour in a row, or most of a shorter shift. Any length counts from someone

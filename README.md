@@ -82,6 +82,10 @@ each is flagged if it has no partner. An `in` and then an `out`, with at most do
 are a stretch of any length. To replace a clock punch with another time, void it too. All the rest
 is worked out from the corrected week, and the order of the rows changes no finding.
 
+Minutes that a taken shift shares with one that the roster gave the taker go to the taken one, unless
+they missed it. The other post is then empty, unless somebody else fills it, and the double booking
+is still listed.
+
 The report lists the corrections first, by line number. Its Clock line is still about the clock's
 file alone. The timesheet gets a row of kind `void` for each voided punch, and a last column,
 `corrections`. That has the line of any `in` or `out` at the row's flagged punch or at either end of
@@ -220,7 +224,8 @@ shift, or fit in `--longest` along with all of it. Whether it lacks an entry or 
   have lunches, trades and forgotten punches. The heading and double bookings only have examples.
 - Which corrections are refused, that each is listed and marks its rows of the timesheet, that an
   `in` and then an `out` are a stretch, that everybody keeps their name and totals, and that the
-  order of the rows changes nothing. src/corrections.tests tries generated corrections.
+  order of the rows changes nothing. Also that a taken shift comes before the taker's rostered one.
+  src/corrections.tests tries generated corrections.
 - That the rest of the report reads the same with a margin as without, which shift gets time that's
   in two margins, and the rows and totals that result. src/printed.tests compares them with a
   minute-by-minute model, and test/many_margins.py runs a fortnight for 10,000 people.

@@ -7,6 +7,7 @@ import ./report
 import ./settings { Settings }
 import ./spans { Span }
 import ./targets { Targets }
+import ./timecard { Timecard }
 import ./times
 import ./timesheet
 import ./week { Person }
@@ -244,8 +245,31 @@ test "voids and taken shifts give what editing the files would" (
 
   // Editing can leave a badge in neither file, or give somebody two shifts that start together.
   if rest.any(row => is_bad(row, [], plain)) { return }
-  expect findings(settled(files, rows)).0.filter(cells => cells[2] != "void")
-    == findings(settled(plain, rest)).0
+  (corrected, by_hand) = (settled(files, rows), settled(plain, rest))
+  if takes_over_own_hours(files, rows) {
+    expect cards(corrected) == cards(by_hand)
+  } else {
+    expect findings(corrected).0.filter(cells => cells[2] != "void") == findings(by_hand).0
+  }
+}
+
+// Whether somebody took a shift that shares minutes with one that the roster gave them. The taken
+// one then comes first, which no edit of the roster could say.
+fn takes_over_own_hours(files: Files, rows: [Row]) -> Bool {
+  tooks = rows.filter(row => row.action == "took")
+  kept = files.roster.filter(shift => not tooks.any(row => row.names(shift)))
+  tooks.any(
+    row => files.roster.any(
+      taken => row.names(taken)
+        and kept.any(own => own.badge == row.badge and own.span.overlap(taken.span) > 0)
+    )
+  )
+}
+
+fn cards(matched: Matched) -> List<(Text, Timecard)> {
+  matched.week.people
+    .map(person => (person.badge, person.account.card))
+    .filter(((_, card)) => not card.times().is_empty())
 }
 
 test "the order of the rows changes no finding" (events: List<Event>, wishes: List<Wish>) {

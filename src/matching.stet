@@ -148,11 +148,14 @@ pub fn Matched.basis(self, person: PersonId, shift: ShiftId) -> Basis {
   if @traded_to.get(shift) == person { :swap } else { :cover }
 }
 
-// If someone is booked twice at once, the shift that they kept to better gets the shared minutes.
+// If someone is booked twice at once, a shift that they took and came for gets the shared minutes.
+// Otherwise the one that they kept to better does.
 fn credit_owners(edit week: Week, ids: [ShiftId]) {
   claim week.follows(old week)
 
-  for id in ids.sorted_by(id => minutes_away(week, id)) {
+  for id in ids.sorted_by(
+    id => (not week.is_taken(id) or week.is_missed(id), minutes_away(week, id))
+  ) {
     week.credit(week.slots[id].owner, id, week.slots[id].span)
   }
 }

@@ -14,7 +14,7 @@ test "one stretch is divided between back-to-back shifts" {
 test "a stretch is paid through one's own shift and a close one that was taken" {
   roster: [Str] = ["ann gate 6-14", "bob gate 14:30-22"]
   expect credits(reconciled(roster, ["ann 6 22"], ["ann took 14:30 bob"]))
-    == ["ann 6-14 for ann gate", "ann 14:30-22 for ann gate", "ann 14-14:30 spare"]
+    == ["ann 14:30-22 for ann gate", "ann 6-14 for ann gate", "ann 14-14:30 spare"]
 }
 
 test "a double booking gets each minute once, for the shift that was kept better" {
@@ -22,6 +22,24 @@ test "a double booking gets each minute once, for the shift that was kept better
   expect credits(reconciled(roster, ["ann 6 18"]))
     == ["ann 6-14 for ann gate", "ann 14-18 for ann desk"]
   expect credits(reconciled(roster, ["ann 10 18"])) == ["ann 10-18 for ann desk"]
+}
+
+test "a taken shift gets the shared minutes even if it was kept worse, unless it was missed" {
+  roster: [Str] = ["ann desk 6-14", "bob gate 10-18"]
+  took: [Str] = ["ann took 10 bob"]
+  expect credits(reconciled(roster, ["ann 6 12"], took))
+    == ["ann 10-12 for ann gate", "ann 6-10 for ann desk"]
+  expect credits(reconciled(roster, ["ann 6 11:59"], took)) == ["ann 6-11:59 for ann desk"]
+}
+
+test "if both were missed, taken or rostered, the one that was kept better still gets them" {
+  expect credits(reconciled(["ann desk 6-12", "bob gate 6-14"], ["ann 2 7"], ["ann took 6 bob"]))
+    == ["ann 6-7 for ann desk", "ann 2-6 spare"]
+  took: [Str] = ["ann took 6 cy", "ann took 10 bob"]
+  expect credits(reconciled(["cy gate 6-14", "bob desk 10-18"], ["ann 10 18"], took))
+    == ["ann 10-18 for ann desk"]
+  expect credits(reconciled(["ann gate 6-14", "ann desk 10-18"], ["ann 10 18"], ["ann no-swap 6"]))
+    == ["ann 10-18 for ann desk"]
 }
 
 test "an unpaired punch earns nothing" {

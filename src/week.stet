@@ -350,6 +350,13 @@ pub fn Week.is_missed(self, shift: ShiftId) -> Bool {
   attendance.is_missed(slot.span, @people[slot.owner].account.card.stretches, slot.unknown)
 }
 
+// Whether the shift is its owner's by a `took`.
+pub fn Week.is_taken(self, shift: ShiftId) -> Bool {
+  slot = @slots[shift]
+  line = slot.settled_by else return false
+  @people[slot.owner].corrections.any(each => each.line == line and each.action is :took(_))
+}
+
 // The same people, cards and shifts as before, and no credit has been taken back.
 pub spec fn Week.follows(self, before: Week) -> Bool {
   if @settings != before.settings { return false }

@@ -1,13 +1,12 @@
 # Notes
 
 ## Open questions about the spec
-1. Should the margin take time that's already credited to another shift? Bob comes at 13:50 for
-   14:00, and covers for Ann, who left at 13:55. No minute goes to two shifts and Cover mustn't
-   change, so those five minutes stay cover. Only 13:50 to 13:55 goes to his shift, in its own row.
-2. Should two swaps with a partner who has no flags be enough for any trade? They are where the roster
+1. Should two swaps with a partner who has no flags be enough for any trade? They are where the roster
    has a break, as the ticket asked. With each night as one row, both people still need flags, so a
    trade of 09:00-17:00 for 19:00-07:00 is misread about half the time if punches are a few minutes
    off.
+2. Which tap starts the second of two close shifts, if three fall within the double-tap time? With
+   12:00, 12:01 and 12:05 it's 12:01, as in any double shift, even if the roster says 12:05.
 
 ## Rules that always hold
 1. A missing punch is flagged, and never replaced with an invented time: every stretch of work
@@ -118,6 +117,8 @@ The margin
   shift.
 - Time that's in the margin of two shifts goes to the one that's closer to its end of the stretch,
   and in a tie to the earlier shift.
+- Cover stays cover. If Bob comes at 13:50 for 14:00, and covers for Ann from 13:55, only 13:50 to
+  13:55 goes to his shift, in its own row.
 - Time in a margin fills no post, so a post can be empty then.
 
 Reporting

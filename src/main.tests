@@ -1291,3 +1291,12 @@ test "the taker's other post is then empty, and the double booking is listed" wi
       ])
   })
 }
+
+test "the gap before a taken shift is listed like the gap before a rostered one" with scenarios {
+  shifts = [ann_at_gate, "102,Bob,Desk,2027-01-04 14:30,22:00"]
+  with_tool(() => {
+    write_corrections(["101,took,2027-01-04 14:30,102,Bob is ill"], with_from)
+    expect run_day(shifts, ["101 06:00 22:00"], corrected)
+      .contains("14:00-14:30  Ann (101)  30m  stayed on after Gate")
+  })
+}

@@ -153,11 +153,21 @@ pub fn Matched.basis(self, person: PersonId, shift: ShiftId) -> Basis {
 fn credit_owners(edit week: Week, ids: [ShiftId]) {
   claim week.follows(old week)
 
-  for id in ids.sorted_by(
-    id => (not week.is_taken(id) or week.is_missed(id), minutes_away(week, id))
-  ) {
-    week.credit(week.slots[id].owner, id, week.slots[id].span)
+  for id in ids.sorted_by(id => minutes_away(week, id)) {
+    for window in hours_not_taken_over(week, id) { week.credit(week.slots[id].owner, id, window) }
   }
+}
+
+// A rostered shift gives way to any that its owner took and came for.
+fn hours_not_taken_over(week: Week, id: ShiftId) -> List<Span> {
+  slot = week.slots[id]
+  if week.is_taken(id) { return [slot.span] }
+  taken = week.people[slot.owner].shifts.filter(
+    other => week.slots[other].span.overlap(slot.span) > 0
+      and week.is_taken(other)
+      and not week.is_missed(other)
+  )
+  spans.without([slot.span], taken.map(other => week.slots[other].span))
 }
 
 fn minutes_away(week: Week, id: ShiftId) -> Int {

@@ -14,7 +14,7 @@ test "one stretch is divided between back-to-back shifts" {
 test "a stretch is paid through one's own shift and a close one that was taken" {
   roster: [Str] = ["ann gate 6-14", "bob gate 14:30-22"]
   expect credits(reconciled(roster, ["ann 6 22"], ["ann took 14:30 bob"]))
-    == ["ann 14:30-22 for ann gate", "ann 6-14 for ann gate", "ann 14-14:30 spare"]
+    == ["ann 6-14 for ann gate", "ann 14:30-22 for ann gate", "ann 14-14:30 spare"]
 }
 
 test "a double booking gets each minute once, for the shift that was kept better" {
@@ -28,7 +28,7 @@ test "a taken shift gets the shared minutes even if it was kept worse, unless it
   roster: [Str] = ["ann desk 6-14", "bob gate 10-18"]
   took: [Str] = ["ann took 10 bob"]
   expect credits(reconciled(roster, ["ann 6 12"], took))
-    == ["ann 10-12 for ann gate", "ann 6-10 for ann desk"]
+    == ["ann 6-10 for ann desk", "ann 10-12 for ann gate"]
   expect credits(reconciled(roster, ["ann 6 11:59"], took)) == ["ann 6-11:59 for ann desk"]
 }
 

@@ -15,15 +15,16 @@ def stamp(minute):
 
 
 def run(hours, traded_days=(), post_size=10, days_off=(), cut_hour=None):
-    """Neighbors have one of the two hours each. Returns the CPU time, and counts the rows by kind."""
+    """Neighbors have one of the two lists of hours each. Returns the CPU time, and counts the rows by kind."""
     exported = range(cut_hour * 60, (DAYS - 1) * 1440 + cut_hour * 60) if cut_hour else range((DAYS + 1) * 1440)
     with open("roster.csv", "w") as roster, open("punches.csv", "w") as punches:
         roster.write("badge,post,start,end\n")
         punches.write("badge,time\n")
         for badge in range(PEOPLE):
             for day in set(range(DAYS)) - set(days_off):
-                start, end = (day * 1440 + hour * 60 for hour in hours[badge % 2])
-                roster.write(f"{badge},P{badge // post_size},{stamp(start)},{stamp(end)}\n")
+                due = [day * 1440 + hour * 60 for hour in hours[badge % 2]]
+                for start, end in zip(due[::2], due[1::2]):
+                    roster.write(f"{badge},P{badge // post_size},{stamp(start)},{stamp(end)}\n")
                 worked = (day * 1440 + hour * 60 for hour in hours[(badge + (day in traded_days)) % 2])
                 punches.writelines(f"{badge},{stamp(minute)}\n" for minute in worked if minute in exported)
     before = os.times().children_user
@@ -41,6 +42,7 @@ def check(name, expected, *args, **options):
 
 EARLY_AND_LATE = (6, 14), (14, 22)
 DAYS_AND_NIGHTS = (7, 19), (19, 31)
+BROKEN_NIGHTS = (9, 17), (19, 25, 26, 31)
 OVERLAPPING = (8, 16), (14, 22)
 plain, _ = run(EARLY_AND_LATE)
 
@@ -52,6 +54,11 @@ for post_size in 1, PEOPLE:
 nights_traded = {"swap": PEOPLE * 2, "own": PEOPLE * (DAYS - 4)}
 for post_size in 1, 10, PEOPLE:
     check(f"days for nights with {post_size} to a post", nights_traded, DAYS_AND_NIGHTS, (3, 4), post_size, (2, 5))
+
+# Each night is two shifts, so half of those are swaps and the rest are cover.
+broken_traded = {"swap": PEOPLE * 4, "cover": PEOPLE * 2, "own": PEOPLE // 2 * 3 * (DAYS - 6)}
+for post_size in 2, 10:
+    check(f"a rostered break with {post_size} to a post", broken_traded, BROKEN_NIGHTS, range(3, 7), post_size, (2, 7))
 
 # Every day worker has a flag at each end, and another reading that nobody's matches.
 half = PEOPLE // 2

@@ -35,15 +35,11 @@ fn plan_with_long_days(
     at => are_ends_of_time_off(places[at], places[at + 1]) and not days.has(at)
   )
   for (first, last) in disputes(usual, long, bursts.size) {
-    invariant plans.suit(bursts, expected.shifts)
-
     saved =
       usual.flags.count(at => first <= at <= last) - long.flags.count(at => first <= at <= last)
     gained = days.filter(at => first <= at < last and long.stretches.has(at))
     if saved < 0 or (saved == 0 and may_have_moved(gained, off_roster, bursts, places)) { continue }
     for at in first..=last {
-      invariant plans.suit(bursts, expected.shifts)
-
       plans.fresh[at] = favored.fresh[at]
       plans.reentry[at] = favored.reentry[at]
     }

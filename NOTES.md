@@ -1,10 +1,10 @@
 # Notes
 
 ## Open questions about the spec
-1. Should two swaps with a partner who has no flags be enough for any trade? They are where the roster
-   has a break, as the ticket asked. With each night as one row, both people still need flags, so a
-   trade of 09:00-17:00 for 19:00-07:00 is misread about half the time if punches are a few minutes
-   off.
+1. Should two swaps with a partner who has no flags be enough for any trade? They are where the
+   roster has a break, as the ticket asked. With each night as one row, both people still need
+   flags, so a trade of 09:00-17:00 for 19:00-07:00 is misread about half the time if punches are a
+   few minutes off.
 2. Which tap starts the second of two close shifts, if three fall within the double-tap time? With
    12:00, 12:01 and 12:05 it's 12:01, as in any double shift, even if the roster says 12:05.
 
@@ -84,8 +84,8 @@ Two people together
   could go with the one before or the one after, the earlier pair is tried first.
 - The other reading leaves double taps as they are. None of its new stretches is within the
   double-tap time, or lies mostly inside the person's own shifts.
-- It takes both other readings to make the swap, so one that's there anyway doesn't count. Nor
-  does one that loses to a likelier partner, even if that partner has no flags. Where two people have
+- It takes both other readings to make the swap, so one that's there anyway doesn't count. Nor does
+  one that loses to a likelier partner, even if that partner has no flags. Where two people have
   several swaps across rostered breaks, it takes just one's other reading.
 - A punch was forgotten within the traded days if one of the two keeps a flag within two hours of a
   shift that the other only misses by their other reading. It's on another day if it's also that

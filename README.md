@@ -82,9 +82,9 @@ each is flagged if it has no partner. An `in` and then an `out`, with at most do
 are a stretch of any length. To replace a clock punch with another time, void it too. All the rest
 is worked out from the corrected week, and the order of the rows changes no finding.
 
-Minutes that a taken shift shares with one that the roster gave the taker go to the taken one, unless
-they missed it. The other post is then empty, unless somebody else fills it, and the double booking
-is still listed.
+Minutes that a taken shift shares with one that the roster gave the taker go to the taken one,
+unless they missed it. The other post is then empty, unless somebody else fills it, and the double
+booking is still listed.
 
 The report lists the corrections first, by line number. Its Clock line is still about the clock's
 file alone. The timesheet gets a row of kind `void` for each voided punch, and a last column,
@@ -108,10 +108,11 @@ A long day is one stretch within `--longest` that takes in the person's own shif
 ends late or both. Any number of them are paid as worked, whether or not the extra time is somebody's
 shift. A punch that's forgotten on another day is flagged, and doesn't spoil them.
 
-A stretch within `--longest` is also paid if it runs through own shifts, including by `took`, at most
-an hour apart. The gap is unscheduled. Across a wider gap, a stretch of over 13 hours can get two
-flags and no minutes, since it looks like two forgotten punches. An `in` and an `out` settle it, as
-they do for a run of such days that each miss hours at one end and go hours over at the other.
+A stretch within `--longest` is also paid if it runs through own shifts, including by `took`, that
+are at most an hour apart. The gap is unscheduled. Across a wider gap, a stretch of over 13 hours
+can get two flags and no minutes, since it looks like two forgotten punches. Several days that each
+miss hours of one shift, and run hours beyond the other, can be misread too. An `in` and an `out`
+for each day settle both.
 
 These leave a guess, which can pay the nights at home. An `in` or an `out` for the missing time
 settles each:
@@ -133,8 +134,8 @@ The roster may have a break in the traded shifts, which is a gap of up to two ho
 one person's. If two people have at least two swaps with each other across such breaks, either one's
 other reading is taken wherever it makes one of those swaps, even if the partner has no flags.
 
-Anything less clear is read one person at a time, which can pay the time at home. Corrections settle
-each case:
+Anything less clear is usually read one person at a time, which can pay the time at home.
+Corrections settle each case:
 - A punch was forgotten within the traded days. Give a `took` for each traded shift, and an `in` or
   an `out` for that punch.
 - Only one of the two has flags, as can happen on ten-hour shifts, and the roster has no break. With
@@ -162,8 +163,9 @@ with no shifts. The report's heading counts it, and nothing else changes.
 Two of a person's own shifts are a double shift if one starts at most 15 minutes after the other
 ends. There a group's second tap is always a punch of its own, to be paired or flagged, even in the
 same minute as the first. That's when the first tap is between the two shifts or at most 30 minutes
-into either, and they have no punch outside the group at most 60 minutes before or after it. A double
-tap away from their shifts' ends isn't such a punch. Third and later taps are still double taps.
+into either, and they have no punch outside the group at most 60 minutes before or after it. A
+double tap away from their shifts' ends isn't such a punch. Third and later taps are still double
+taps.
 
 On short shifts, the punches that start the first shift and end the second have no part in this. They
 are those in the outer half of the shift and under 30 minutes from its far end, or beyond that.
@@ -174,8 +176,8 @@ These rules have five limits:
   you void that tap.
 - If both punches and a real double tap come in quick succession, the wrong tap can start the second
   shift, which is then a few minutes out. Void the double tap.
-- Between shifts that are over 15 minutes apart, going out and back in within the double-tap time can
-  read as one punch, which loses a shift and raises a flag. Mark the second tap as an `in`.
+- Between shifts that are over 15 minutes apart, going out and back in within the double-tap time
+  can read as one punch, which loses a shift and raises a flag. Mark the second tap as an `in`.
 - Elsewhere, a real break within the double-tap time reads as one punch. Mark the second tap as an
   `in`, if it's in a later minute.
 
@@ -237,8 +239,8 @@ shift, or fit in `--longest` along with all of it. Whether it lacks an entry or 
 - Which partner is preferred for a swap, and who covers which shift. src/swaps.tests and
   src/cover.tests compare those with trying every pair.
 - When two people's other readings are taken, and that their swap is with each other.
-  src/trades.tests compares trades of up to five days with what was really worked, and of up to seven
-  with a rostered break and each punch up to ten minutes off.
+  src/trades.tests compares trades of up to five days with what was really worked, and of up to
+  seven with a rostered break and each punch up to ten minutes off.
 - That fully punched eight-hour shifts are read as they were worked, with up to three hours of
   overtime at each end and a break of up to two.
 - That long days are paid as worked, including those that run through close shifts. src/worked.tests

@@ -161,8 +161,9 @@ fn credit_owners(edit week: Week, ids: [ShiftId]) {
 // A rostered shift gives way to any that its owner took and came for.
 fn hours_not_taken_over(week: Week, id: ShiftId) -> List<Span> {
   slot = week.slots[id]
-  if week.is_taken(id) { return [slot.span] }
-  taken = week.people[slot.owner].shifts.filter(
+  owner = week.people[slot.owner]
+  if owner.corrections.is_empty() or week.is_taken(id) { return [slot.span] }
+  taken = owner.shifts.filter(
     other => week.slots[other].span.overlap(slot.span) > 0
       and week.is_taken(other)
       and not week.is_missed(other)

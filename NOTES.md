@@ -1,13 +1,5 @@
 # Notes
 
-## Open questions about the spec
-1. Should two swaps with a partner who has no flags be enough for any trade? They are where the
-   roster has a break, as the ticket asked. With each night as one row, both people still need
-   flags, so a trade of 09:00-17:00 for 19:00-07:00 is misread about half the time if punches are a
-   few minutes off.
-2. Which tap starts the second of two close shifts, if three fall within the double-tap time? With
-   12:00, 12:01 and 12:05 it's 12:01, as in any double shift, even if the roster says 12:05.
-
 ## Rules that always hold
 1. A missing punch is flagged, and never replaced with an invented time: every stretch of work
    starts and ends at a real punch, or at a time that a correction gives.

@@ -138,9 +138,10 @@ Anything less clear is usually read one person at a time, which can pay the time
 Corrections settle each case:
 - A punch was forgotten within the traded days. Give a `took` for each traded shift, and an `in` or
   an `out` for that punch.
-- Only one of the two has flags, as can happen on ten-hour shifts, and the roster has no break. With
-  a break, it can still happen if several pairs make the same trade at one post, which mixes up the
-  partners. Give a `took` for each traded shift.
+- Only one of the two has flags, and the roster has no break. That can happen on ten-hour shifts, and
+  when eight-hour days are traded for twelve-hour nights. With a break, it can still happen if
+  several pairs make the same trade at one post, which mixes up the partners. Give a `took` for each
+  traded shift.
 - Only one person moved. Give an `in` and an `out` for each stretch that they worked, and a `took`
   for any shift that was somebody else's.
 
@@ -174,8 +175,8 @@ These rules have five limits:
 - Near a shift's ends, a double tap beside a lone punch can still read as work. Void it.
 - In a double shift, a real double tap with no other punch beside it gets a false flag. It goes when
   you void that tap.
-- If both punches and a real double tap come in quick succession, the wrong tap can start the second
-  shift, which is then a few minutes out. Void the double tap.
+- Of three quick taps between two shifts, the second starts the next shift. With 12:00, 12:01 and
+  12:05 that's 12:01, even if the roster says 12:05. Void the tap at 12:01.
 - Between shifts that are over 15 minutes apart, going out and back in within the double-tap time
   can read as one punch, which loses a shift and raises a flag. Mark the second tap as an `in`.
 - Elsewhere, a real break within the double-tap time reads as one punch. Mark the second tap as an

@@ -1300,3 +1300,171 @@ test "the gap before a taken shift is listed like the gap before a rostered one"
       .contains("14:00-14:30  Ann (101)  30m  stayed on after Gate")
   })
 }
+
+test "split cover, an absence and early leaving each leave a post empty" with scenarios {
+  shifts = [ann_at_gate, "102,Bob,Desk,2027-01-04 09:00,17:00"]
+  taps = ["205 06:00 10:00", "206 10:30 14:00", "102 09:00 12:00 13:30 16:30"]
+  expected = """
+    Roster:  2 shifts, 2027-01-04 06:00 to 2027-01-04 17:00
+    Clock:   8 punches, 2027-01-04 06:00 to 2027-01-04 16:30
+    Ignored: 0 double taps
+
+    Cover
+      Mon 4 Jan 06:00-14:00  Gate  split cover for Ann (101)
+                                     06:00-10:00 205, 4h 00m
+                                     10:30-14:00 206, 3h 30m
+
+    Missed shifts
+      Mon 4 Jan 06:00-14:00  Gate  Ann (101)  30m not covered
+
+    Late, early or away
+      Mon 4 Jan 09:00-17:00  Desk  Bob (102)  away for 1h 30m, 12:00-13:30
+      Mon 4 Jan 09:00-17:00  Desk  Bob (102)  left 30m early, at 16:30
+
+    Empty posts
+      Mon 4 Jan 10:00-10:30  Gate  30m     empty
+      Mon 4 Jan 12:00-13:30  Desk  1h 30m  empty
+      Mon 4 Jan 16:30-17:00  Desk  30m     empty
+
+    Totals by post
+             Empty  Unconfirmed
+      Desk  2h 00m            -
+      Gate     30m            -
+
+    Totals by person
+                 Rostered  Worked  Own shifts  Others'  Unscheduled
+      Ann (101)    8h 00m       -           -        -            -
+      Bob (102)    8h 00m  6h 00m      6h 00m        -            -
+      205               -  4h 00m           -   4h 00m            -
+      206               -  3h 30m           -   3h 30m            -
+
+    """
+  with_tool(() => { expect run_day(shifts, taps) == expected })
+}
+
+test "a double booking is listed, and leaves the shift that was kept worse empty" with scenarios {
+  shifts = [ann_at_gate, "101,Ann,Desk,2027-01-04 12:00,18:00"]
+  expected = """
+    Roster:  2 shifts, 2027-01-04 06:00 to 2027-01-04 18:00
+    Clock:   2 punches, 2027-01-04 06:30 to 2027-01-04 18:00
+    Ignored: 0 double taps
+
+    Late, early or away
+      Mon 4 Jan 06:00-14:00  Gate  Ann (101)  30m late, in at 06:30
+
+    Empty posts
+      Mon 4 Jan 06:00-06:30  Gate  30m     empty
+      Mon 4 Jan 12:00-14:00  Gate  2h 00m  empty
+
+    Double bookings on the roster
+      Mon 4 Jan 06:00-14:00  Gate  Ann (101)  also due at Desk, Mon 4 Jan 12:00-18:00
+
+    Totals by post
+             Empty  Unconfirmed
+      Desk       -            -
+      Gate  2h 30m            -
+
+    Totals by person
+                 Rostered   Worked  Own shifts  Others'  Unscheduled
+      Ann (101)   14h 00m  11h 30m     11h 30m        -            -
+
+    """
+  with_tool(() => { expect run_day(shifts, ["101 06:30 18:00"]) == expected })
+}
+
+test "differences within the grace are only in the totals" with scenarios {
+  shifts = [ann_at_gate, "102,Bob,Desk,2027-01-04 09:00,17:00"]
+  taps = ["101 06:10 14:00", "102 09:11 17:10"]
+  expected = """
+    Roster:  2 shifts, 2027-01-04 06:00 to 2027-01-04 17:00
+    Clock:   4 punches, 2027-01-04 06:10 to 2027-01-04 17:10
+    Ignored: 0 double taps
+
+    Late, early or away
+      Mon 4 Jan 09:00-17:00  Desk  Bob (102)  11m late, in at 09:11
+
+    Empty posts
+      Mon 4 Jan 09:00-09:11  Desk  11m  empty
+
+    Totals by post
+            Empty  Unconfirmed
+      Desk    11m            -
+      Gate    10m            -
+
+    Totals by person
+                 Rostered  Worked  Own shifts  Others'  Unscheduled
+      Ann (101)    8h 00m  7h 50m      7h 50m        -            -
+      Bob (102)    8h 00m  7h 59m      7h 49m        -          10m
+
+    """
+  with_tool(() => { expect run_day(shifts, taps, "--grace 10") == expected })
+}
+
+test "a break as the clocks go back is read and printed with its offsets" with scenarios {
+  night = """
+    badge;time
+    103;2027-10-31 06:00
+    103;2027-10-30 22:00:45
+    103;2027-10-31 02:45+02:00
+    103;2027-10-31 02:15+01:00
+
+    """
+  expected = timesheet_of([
+    "103,Cy,own,2027-10-30 22:00,2027-10-31 02:45+02:00,285,Gate,103,",
+    "103,Cy,own,2027-10-31 02:15+01:00,2027-10-31 06:00,225,Gate,103,",
+  ])
+  with_tool(() => {
+    write_file("roster", "badge;name;post;start;end\n103;Cy;Gate;2027-10-30 22:00;06:00\n")
+    write_file("punches", night)
+    expect run_command("roster punches --zone Europe/Berlin --timesheet")
+      == CommandResult { stdout: expected }
+  })
+}
+
+test "a ring of three is paid as cover" with scenarios {
+  shifts = [
+    ann_at_gate,
+    "102,Bob,Gate,2027-01-04 14:00,22:00",
+    "103,Cy,Gate,2027-01-04 22:00,06:00",
+  ]
+  taps = ["101 14:00 22:00", "102 22:00 5: 06:00", "103 06:00 14:00"]
+  expected = timesheet_of([
+    "101,Ann,cover,2027-01-04 14:00,2027-01-04 22:00,480,Gate,102,",
+    "102,Bob,cover,2027-01-04 22:00,2027-01-05 06:00,480,Gate,103,",
+    "103,Cy,cover,2027-01-04 06:00,2027-01-04 14:00,480,Gate,101,",
+  ])
+  with_tool(() => { expect run_day(shifts, taps, "--timesheet") == expected })
+}
+
+test "a short --longest still believes one's own long shift" with scenarios {
+  shifts = ["101,Ann,Gate,2027-01-04 07:00,19:00"]
+  taps = ["101 07:00 19:00", "205 08:00 18:00", "206 10:00 20:01"]
+  expected = timesheet_of([
+    "101,Ann,own,2027-01-04 07:00,2027-01-04 19:00,720,Gate,101,",
+    "205,,unscheduled,2027-01-04 08:00,2027-01-04 18:00,600,,,",
+    "206,,missing entry or exit,,,,,,2027-01-04 10:00",
+    "206,,missing entry or exit,,,,,,2027-01-04 20:01",
+  ])
+  with_tool(() => {
+    expect run_day(shifts, taps, "--timesheet --longest 10") == expected
+  })
+}
+
+test "of three quick taps between close shifts, the second starts the next shift" with scenarios {
+  shifts = ["101,Ann,Desk,2027-01-04 08:00,12:00", "101,Ann,Gate,2027-01-04 12:05,17:00"]
+  taps = ["101 08:00 12:00 12:01 12:05 17:00"]
+  expected = timesheet_of([
+    "101,Ann,own,2027-01-04 08:00,2027-01-04 12:00,240,Desk,101,",
+    "101,Ann,unscheduled,2027-01-04 12:01,2027-01-04 12:05,4,,,",
+    "101,Ann,own,2027-01-04 12:05,2027-01-04 17:00,295,Gate,101,",
+  ])
+  with_tool(() => { expect run_day(shifts, taps, "--timesheet") == expected })
+}
+
+test "a punch that's cut off in its minutes refuses the run" with scenarios {
+  with_tool(() => {
+    write_day([ann_at_gate], ["101 06:00 14:3"])
+    ran = run_command("day_roster day_punches --zone UTC")
+    expect ran.exit_code == 1 and ran.stdout == "" and ran.stderr.contains("day_punches:3:")
+  })
+}

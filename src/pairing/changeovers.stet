@@ -38,6 +38,49 @@ fn Changeover.is_at_far_end(self, time: Minute) -> Bool {
     or time > max(@after.middle(), @after.end - reentry_margin)
 }
 
+// Makes a punch of its own of each second tap that's for going from one shift into the next.
+fn split_changeovers(groups: [Burst], punches: [Minute], shifts: [Span]) -> List<Burst> {
+  claim every group in groups {
+    any burst in result { burst.first == group.first }
+  }
+
+  claim every burst in result {
+    any group in groups {
+      if burst.is_second_tap {
+        burst.first == group.first + 1 and is_at_edge(group.time, shifts)
+      } else {
+        burst.first == group.first and burst.time == group.time
+      }
+    }
+  }
+
+  var bursts = List<Burst>()
+  for at, group in groups {
+    Burst { first, size, time, direction, .. } = group
+    if is_changeover(groups, at, punches, shifts) and not is_vouched_for(groups, at) {
+      is_second_marked = group.may_be_marked_second(punches)
+      bursts.push(Burst {
+        first,
+        size: 1,
+        time,
+        direction: if is_second_marked { none } else { direction },
+      })
+
+      bursts.push(Burst {
+        first: first + 1,
+        size: size - 1,
+        time: punches[first + 1],
+        is_second_tap: true,
+        direction: if is_second_marked { direction } else { none },
+      })
+    } else {
+      bursts.push(Burst { first, size, time, direction })
+    }
+  }
+
+  bursts
+}
+
 // Whether the group's second tap is for going straight back in, and so is never a double tap.
 fn is_changeover(groups: [Burst], at: Size, punches: [Minute], shifts: [Span]) -> Bool {
   time = groups[at].time
@@ -50,6 +93,16 @@ fn is_changeover(groups: [Burst], at: Size, punches: [Minute], shifts: [Span]) -
           or groups[at + 1].time - time > changeover_quiet
           or changeover.is_at_far_end(groups[at + 1].time))
     )
+}
+
+// The two taps of a changeover aren't a stretch, which would hide that both ends were forgotten.
+// Marking the later one as an `out` doesn't change that, unless the earlier is marked too.
+fn are_changeover_taps(burst: Burst, next: Burst, shifts: [Span], settings: Settings) -> Bool {
+  next.is_second_tap
+    or (burst.direction is none
+      and next.direction is some(:exit)
+      and next.time - burst.time <= settings.double_tap
+      and not changeovers_at(burst.time, shifts).is_empty())
 }
 
 // Whether the burst was split from its second tap.

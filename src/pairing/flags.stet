@@ -1,0 +1,22 @@
+// Says whether an unpaired punch lacks its entry or its exit, where that's clear.
+part of pairing
+
+// An unpaired punch that's further inside a shift than this may be for a break.
+const edge_margin = 30
+
+fn missing_half(bursts: [Burst], at: Size, expected: Expected) -> Missing {
+  if bursts[at].direction is some(direction) { return direction.lacks }
+  time = bursts[at].time
+  duty = nearest_duty(time, expected.duties) else return :either
+  match place_of(bursts, at, expected) {
+    :at_start | :at_start_or_break => {
+      margin = if may_start_break(bursts, at) { 0 } else { edge_margin }
+      if time <= duty.start + margin and not has_second_tap(bursts, at) { :exit } else { :either }
+    }
+    :at_end | :at_end_or_break => {
+      margin = if may_end_break(bursts, at) { 0 } else { edge_margin }
+      if time >= duty.end - margin and not bursts[at].is_second_tap { :entry } else { :either }
+    }
+    :on_duty | :off_duty => :either
+  }
+}

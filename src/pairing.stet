@@ -1,11 +1,14 @@
 // Picks the most plausible pairing of one person's punches.
 //
-// Every reading of the punches gets a cost for each odd thing that it asks us to believe, and
-// dynamic programming finds the cheapest. An entry is only ever paired with the next punch that
-// isn't a double tap, so a break is never paid for by skipping over a punch. The supervisor's marks
-// change no cost, and only rule out the readings that disobey them.
+// The punches are grouped into bursts, so that a double tap isn't a punch of its own. Every reading
+// of the bursts then gets a cost for each odd thing that it asks us to believe. The cheapest is
+// taken, except where a reading with long days overrules it.
+//
+// An entry is only ever paired with the next burst, so a break is never paid for by skipping over a
+// punch. The supervisor's marks rule out the readings that disobey them, and favor none of the
+// rest.
 part pairing/bursts, pairing/changeovers, pairing/places, pairing/stretch_costs
-part pairing/plans, pairing/long_days, pairing/flags
+part pairing/plans, pairing/readings, pairing/long_days, pairing/flags
 
 import ./settings { Settings, longest_break, longest_lunch, near }
 import ./spans { Minute, Span }
@@ -37,7 +40,7 @@ pub fn pair(
   claim every time: Int { result.shows(time) == punches.count(punch => punch == time) }
   claim taps_are_repeats(result, settings.double_tap)
 
-  Timecard(punches, cheapest_roles(punches, marks, expected, settings), marks)
+  Timecard(punches, likeliest_roles(punches, marks, expected, settings), marks)
 }
 
 // Whether one of the shifts starts or ends within 30 minutes of this time.
@@ -51,7 +54,7 @@ spec fn is_marked_after(time: Int, until: Int, marks: [Mark]) -> Bool {
   any mark in marks { time < mark.time <= until }
 }
 
-fn cheapest_roles(
+fn likeliest_roles(
   punches: [Minute],
   marks: [Mark],
   expected: Expected,
@@ -81,13 +84,10 @@ fn cheapest_roles(
 
   groups = group_taps(punches, settings.double_tap, marks)
   bursts = split_changeovers(groups, punches, expected.shifts)
-  plans = plan_with_long_days(punches, bursts, expected, settings)
-  var roles = List.filled(punches.size, Role.double_tap), at = 0, is_reentry = false
-  while at < bursts.size {
-    invariant every done, each in bursts {
-      if done < at or (done == at and is_reentry) { roles[each.first] is not :double_tap }
-    }
-
+  reading = read_with_long_days(punches, bursts, expected, settings)
+  var roles = List.filled(punches.size, Role.double_tap)
+  for at, burst in bursts {
+    invariant every each in bursts[..at] { roles[each.first] is not :double_tap }
     invariant every tap, role in roles {
       if role is :exit {
         any group in groups { tap == group.first }
@@ -100,20 +100,11 @@ fn cheapest_roles(
       }
     }
 
-    invariant if is_reentry { not bursts[at].is_second_tap }
-
-    burst = bursts[at]
-    move = plans.move_at(at, is_reentry)
-    tap = if is_reentry { burst.first + 1 } else { burst.first }
-    if move is :leave_unpaired {
-      roles[tap] = :unpaired(missing_half(bursts, at, expected))
-    } else {
-      roles[tap] = :entry
-      roles[bursts[at + 1].first] = :exit
-    }
-
-    at += if move is :pair { 2 } else { 1 }
-    is_reentry = move is :pair_and_reenter
+    usage = reading[at]
+    if usage.ends_stretch { roles[burst.first] = :exit }
+    tap = if usage.ends_stretch { burst.first + 1 } else { burst.first }
+    if usage.starts_stretch { roles[tap] = :entry }
+    if usage.is_flagged { roles[tap] = :unpaired(missing_half(bursts, at, expected)) }
   }
 
   roles

@@ -422,31 +422,35 @@ table Wait | length: Int {
   day      | 1440
 }
 
-// The plans before any long day is favored.
-fn usual_plans(punches: [Minute], expected: Expected, marks: [Mark] = []) -> Plans {
+// The cheapest reading and its cost, before any long day is favored.
+fn usual_reading(punches: [Minute], expected: Expected, marks: [Mark] = []) -> (Reading, Int) {
   bursts = split_changeovers(group_taps(punches, 5, marks), punches, expected.shifts)
   places = List.filled_by(bursts.size, at => place_of(bursts, at, expected))
-  plan(punches, bursts, places, List.filled(bursts.size, 0), expected, Settings {})
+  discounts = List.filled(bursts.size, 0)
+  (
+    cheapest_reading(punches, bursts, places, discounts, expected, Settings {}),
+    plan(punches, bursts, places, discounts, expected, Settings {}).cost_from(0),
+  )
 }
 
 // The only excuse for a dearer reading: it pays a long day, and has no more flags.
-fn is_for_long_day(card: Timecard, usual: Plans, duties: [Span]) -> Bool {
-  card.unpaired.size <= usual.reading().flags.size
+fn is_for_long_day(card: Timecard, usual: Reading, duties: [Span]) -> Bool {
+  card.unpaired.size <= usual.count(usage => usage.is_flagged)
     and card.stretches.any(stretch => duties.any(duty => {
       (early, late) = (duty.start - stretch.start, stretch.end - duty.end)
       min(early, late) >= -120 and max(early, late) > 0
     }))
 }
 
-test "no other reading is cheaper" (waits: List<Wait>) {
+test "the reading is the cheapest of all, unless a long day overrules it" (waits: List<Wait>) {
   var punches: List<Minute> = [360]
   for wait in waits.first_items(10) { punches.push(punches[punches.size - 1] + wait.length) }
   shifts = span_list("6-10 {each("10", "10:10")}-14 38-46 54-62 94-102")
   expected = Expected { shifts, duties: spans.merged(shifts), long_shifts: [] }
   card = pair(punches, expected, Settings {})
-  usual = usual_plans(punches, expected)
+  (usual, cost) = usual_reading(punches, expected)
   least = least_cost(punches, 0, false, expected)
-  expect least == usual.cost_from(0)
+  expect least == cost
   expect least == cost_of_card(card, punches, expected)
     or is_for_long_day(card, usual, expected.duties)
 }
@@ -454,7 +458,9 @@ test "no other reading is cheaper" (waits: List<Wait>) {
 type Gap = Wait where it.length > 5
 
 // Tries every way to pair neighbors. With no double taps, a reading is the set of its entries.
-test "no other reading that obeys the marks is cheaper" (steps: [(Gap, Direction?); 7]) {
+test "the reading is the cheapest that obeys the marks, unless a long day overrules it" (
+  steps: [(Gap, Direction?); 7],
+) {
   var punches = List<Minute>(), marks = List<Mark>(), time = 330
   for (gap, said) in steps {
     time += gap.length
@@ -493,8 +499,11 @@ test "no other reading that obeys the marks is cheaper" (steps: [(Gap, Direction
   }
 
   card = pair(punches, expected, Settings {}, marks)
-  usual = usual_plans(punches, expected, marks)
-  cheapest = usual.reading().stretches.map(at => Span { start: punches[at], end: punches[at + 1] })
+  (usual, _) = usual_reading(punches, expected, marks)
+  cheapest = List
+    .filled_by(usual.size, at => at)
+    .filter(at => usual[at].starts_stretch)
+    .map(at => Span { start: punches[at], end: punches[at + 1] })
   expect costs.get(cheapest) == costs.values().min()
   expect costs.get(card.stretches) == costs.values().min()
     or (costs.has(card.stretches) and is_for_long_day(card, usual, expected.duties))

@@ -6,58 +6,41 @@
 // readings differ, their flags decide.
 part of pairing
 
-// One reading of all the bursts. Each stretch is given by the position of the burst that starts it.
-data Reading { stretches: List<Size> = [], flags: List<Size> = [] }
-
-fn plan_with_long_days(
+// The cheapest reading, apart from where long days overrule it. Here and below, a stretch is given
+// by the position of the burst that starts it.
+fn read_with_long_days(
   punches: [Minute],
   bursts: [Burst],
   expected: Expected,
   settings: Settings,
-) -> Plans {
-  claim result.suit(bursts, expected.shifts)
+) -> Reading {
+  claim is_reading_of(result, bursts, expected.shifts)
 
   places = List.filled_by(bursts.size, at => place_of(bursts, at, expected))
-  var plans = plan(punches, bursts, places, List.filled(bursts.size, 0), expected, settings)
-  usual = plans.reading()
-  days = List
-    .filled_by(bursts.size, at => Size(at))
-    .filter(
-      at => starts_long_day(bursts, places, at, expected.duties)
-        or starts_day_without_break(bursts, places, at, expected.duties, settings)
-    )
-  if days.all(at => usual.stretches.has(at)) { return plans }
+  usual = cheapest_reading(punches, bursts, places, List.filled(bursts.size, 0), expected, settings)
+  positions = List.filled_by(bursts.size, at => Size(at))
+  days = positions.filter(
+    at => starts_long_day(bursts, places, at, expected.duties)
+      or starts_day_without_break(bursts, places, at, expected.duties, settings)
+  )
+  if days.all(at => usual[at].starts_stretch) { return usual }
 
   discounts = discounts_for(days, bursts, places, expected, settings)
-  favored = plan(punches, bursts, places, discounts, expected, settings)
-  long = favored.reading()
-  off_roster = usual.stretches.filter(
-    at => are_ends_of_time_off(places[at], places[at + 1]) and not days.has(at)
+  long = cheapest_reading(punches, bursts, places, discounts, expected, settings)
+  off_roster = positions.filter(
+    at => usual[at].starts_stretch
+      and are_ends_of_time_off(places[at], places[at + 1])
+      and not days.has(at)
   )
-  for (first, last) in disputes(usual, long, bursts.size) {
-    saved =
-      usual.flags.count(at => first <= at <= last) - long.flags.count(at => first <= at <= last)
-    gained = days.filter(at => first <= at < last and long.stretches.has(at))
+  var chosen = copy usual
+  for (first, last) in disputes(usual, long) {
+    saved = count_flags(usual[first..last + 1]) - count_flags(long[first..last + 1])
+    gained = days.filter(at => first <= at < last and long[at].starts_stretch)
     if saved < 0 or (saved == 0 and may_have_moved(gained, off_roster, bursts, places)) { continue }
-    for at in first..=last {
-      plans.fresh[at] = favored.fresh[at]
-      plans.reentry[at] = favored.reentry[at]
-    }
+    for at in first..=last { chosen[at] = long[at] }
   }
 
-  plans
-}
-
-fn Plans.reading(self) -> Reading {
-  var found = Reading {}, at: Size = 0, is_reentry = false
-  while at < @fresh.size {
-    move = @move_at(at, is_reentry)
-    if move is :leave_unpaired { found.flags.push(at) } else { found.stretches.push(at) }
-    at += if move is :pair { 2 } else { 1 }
-    is_reentry = move is :pair_and_reenter
-  }
-
-  found
+  chosen
 }
 
 // Whether the stretch from this burst takes in one of the duties, and runs well outside it. It
@@ -130,12 +113,12 @@ fn discounts_for(
 
 // The first and last bursts of each part where the readings differ. No stretch of either crosses
 // the ends of a part, so each can be settled by itself.
-fn disputes(one: Reading, other: Reading, bursts: Size) -> List<(Size, Size)> {
+fn disputes(one: Reading, other: Reading) -> List<(Size, Size)> {
   var found = List<(Size, Size)>(), first: Size = 0, do_differ = false
-  for at in 0..bursts {
-    if one.stretches.has(at) != other.stretches.has(at) {
+  for at, usage in one {
+    if usage.starts_stretch != other[at].starts_stretch {
       do_differ = true
-    } else if not one.stretches.has(at) {
+    } else if not usage.starts_stretch {
       if do_differ { found.push((first, at)) }
       first = at + 1
       do_differ = false

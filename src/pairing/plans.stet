@@ -26,12 +26,6 @@ spec fn Plans.suit(self, bursts: [Burst], shifts: [Span]) -> Bool {
     }
 }
 
-fn Plans.move_at(self, at: Size, is_reentry: Bool) -> Move {
-  chosen = (if is_reentry { @reentry[at] } else { @fresh[at] })
-    else panic("a move is only chosen if it can be followed")
-  chosen.move
-}
-
 // Each burst has a place, and a discount on the stretch that it may start.
 fn plan(
   punches: [Minute],

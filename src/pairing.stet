@@ -84,7 +84,9 @@ fn likeliest_roles(
 
   groups = group_taps(punches, settings.double_tap, marks)
   bursts = split_changeovers(groups, punches, expected.shifts)
-  reading = read_with_long_days(punches, bursts, expected, settings)
+  places = List.filled_by(bursts.size, at => place_of(bursts, at, expected))
+  evidence = Evidence { punches, bursts, places, expected, settings }
+  reading = read_with_long_days(evidence)
   var roles = List.filled(punches.size, Role.double_tap)
   for at, burst in bursts {
     invariant every each in bursts[..at] { roles[each.first] is not :double_tap }
@@ -104,7 +106,7 @@ fn likeliest_roles(
     if usage.ends_stretch { roles[burst.first] = :exit }
     tap = if usage.ends_stretch { burst.first + 1 } else { burst.first }
     if usage.starts_stretch { roles[tap] = :entry }
-    if usage.is_flagged { roles[tap] = :unpaired(missing_half(bursts, at, expected)) }
+    if usage.is_flagged { roles[tap] = :unpaired(missing_half(evidence, at)) }
   }
 
   roles

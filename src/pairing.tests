@@ -427,10 +427,8 @@ fn usual_reading(punches: [Minute], expected: Expected, marks: [Mark] = []) -> (
   bursts = split_changeovers(group_taps(punches, 5, marks), punches, expected.shifts)
   places = List.filled_by(bursts.size, at => place_of(bursts, at, expected))
   discounts = List.filled(bursts.size, 0)
-  (
-    cheapest_reading(punches, bursts, places, discounts, expected, Settings {}),
-    plan(punches, bursts, places, discounts, expected, Settings {}).cost_from(0),
-  )
+  evidence = Evidence { punches, bursts, places, expected, settings: Settings {} }
+  (cheapest_reading(evidence, discounts), plan(evidence, discounts).cost_from(0))
 }
 
 // The only excuse for a dearer reading: it pays a long day, and has no more flags.

@@ -4,11 +4,12 @@ part of pairing
 // An unpaired punch that's further inside a shift than this may be for a break.
 const edge_margin = 30
 
-fn missing_half(bursts: [Burst], at: Size, expected: Expected) -> Missing {
+fn missing_half(evidence: Evidence, at: Size) -> Missing {
+  Evidence { bursts, places, expected, .. } = evidence
   if bursts[at].direction is some(direction) { return direction.lacks }
   time = bursts[at].time
   duty = nearest_duty(time, expected.duties) else return :either
-  match place_of(bursts, at, expected) {
+  match places[at] {
     :at_start | :at_start_or_break => {
       margin = if may_start_break(bursts, at) { 0 } else { edge_margin }
       if time <= duty.start + margin and not has_second_tap(bursts, at) { :exit } else { :either }

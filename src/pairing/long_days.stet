@@ -8,25 +8,17 @@ part of pairing
 
 // The cheapest reading, apart from where long days overrule it. Here and below, a stretch is given
 // by the position of the burst that starts it.
-fn read_with_long_days(
-  punches: [Minute],
-  bursts: [Burst],
-  expected: Expected,
-  settings: Settings,
-) -> Reading {
-  claim is_reading_of(result, bursts, expected.shifts)
+fn read_with_long_days(evidence: Evidence) -> Reading {
+  claim is_reading_of(result, evidence.bursts, evidence.expected.shifts)
 
-  places = List.filled_by(bursts.size, at => place_of(bursts, at, expected))
-  usual = cheapest_reading(punches, bursts, places, List.filled(bursts.size, 0), expected, settings)
+  Evidence { bursts, places, .. } = evidence
+  usual = cheapest_reading(evidence, List.filled(bursts.size, 0))
   positions = List.filled_by(bursts.size, at => Size(at))
-  days = positions.filter(
-    at => starts_long_day(bursts, places, at, expected.duties)
-      or starts_day_without_break(bursts, places, at, expected.duties, settings)
-  )
+  days =
+    positions.filter(at => starts_long_day(evidence, at) or starts_day_without_break(evidence, at))
   if days.all(at => usual[at].starts_stretch) { return usual }
 
-  discounts = discounts_for(days, bursts, places, expected, settings)
-  long = cheapest_reading(punches, bursts, places, discounts, expected, settings)
+  long = cheapest_reading(evidence, discounts_for(evidence, days))
   off_roster = positions.filter(
     at => usual[at].starts_stretch
       and are_ends_of_time_off(places[at], places[at + 1])
@@ -36,7 +28,7 @@ fn read_with_long_days(
   for (first, last) in disputes(usual, long) {
     saved = count_flags(usual[first..last + 1]) - count_flags(long[first..last + 1])
     gained = days.filter(at => first <= at < last and long[at].starts_stretch)
-    if saved < 0 or (saved == 0 and may_have_moved(gained, off_roster, bursts, places)) { continue }
+    if saved < 0 or (saved == 0 and may_have_moved(evidence, gained, off_roster)) { continue }
     for at in first..=last { chosen[at] = long[at] }
   }
 
@@ -45,26 +37,22 @@ fn read_with_long_days(
 
 // Whether the stretch from this burst takes in one of the duties, and runs well outside it. It
 // doesn't if it ends in the next duty or at its start, which is what two forgotten exits look like.
-fn starts_long_day(bursts: [Burst], places: [Place], at: Size, duties: [Span]) -> Bool {
+fn starts_long_day(evidence: Evidence, at: Size) -> Bool {
+  Evidence { bursts, places, expected, .. } = evidence
   at + 1 < bursts.size
     and are_ends_of_long_day(places[at], places[at + 1])
-    and duties.any(duty => bursts[at].time < duty.middle() < bursts[at + 1].time)
+    and expected.duties.any(duty => bursts[at].time < duty.middle() < bursts[at + 1].time)
 }
 
 // Whether the stretch from this burst is a long one through duties that only a break divides. It
 // isn't if either end is at some other duty, which again is what two forgotten punches look like.
-fn starts_day_without_break(
-  bursts: [Burst],
-  places: [Place],
-  at: Size,
-  duties: [Span],
-  settings: Settings,
-) -> Bool {
+fn starts_day_without_break(evidence: Evidence, at: Size) -> Bool {
+  Evidence { bursts, places, expected, settings, .. } = evidence
   (start, end) = (bursts[at].time, bursts.get(at + 1)?.time else return false)
   if not is_long(end - start, settings) { return false }
   stretch = Span { start, end }
-  if duties.count(duty => stretch.overlap(duty) > 0) < 2 { return false }
-  days = across_breaks(duties)
+  if expected.duties.count(duty => stretch.overlap(duty) > 0) < 2 { return false }
+  days = across_breaks(expected.duties)
   [day] = days.filter(each => stretch.overlap(each) > 0) else return false
   [at, at + 1].all(
     each => places[each] is :off_duty or nearest_duty(bursts[each].time, days) == day
@@ -90,13 +78,8 @@ table are_ends_of_time_off(entry: Place, exit: Place) -> Bool {
 
 // What to take off the cost of the stretch from each burst. A long day isn't doubted for its
 // length, and one with overtime that's next to another like it outweighs any two flags.
-fn discounts_for(
-  days: [Size],
-  bursts: [Burst],
-  places: [Place],
-  expected: Expected,
-  settings: Settings,
-) -> List<Int> {
+fn discounts_for(evidence: Evidence, days: [Size]) -> List<Int> {
+  Evidence { bursts, places, expected, settings, .. } = evidence
   var discounts = List.filled(bursts.size, 0)
   for at in days {
     is_repeated = are_ends_of_long_day(places[at], places[at + 1])
@@ -130,7 +113,8 @@ fn disputes(one: Reading, other: Reading) -> List<(Size, Size)> {
 
 // Whether the person seems to have worked the hours between these long days instead: just before or
 // after them, the usual reading has more work off the roster, with a punch at the same time of day.
-fn may_have_moved(days: [Size], off_roster: [Size], bursts: [Burst], places: [Place]) -> Bool {
+fn may_have_moved(evidence: Evidence, days: [Size], off_roster: [Size]) -> Bool {
+  Evidence { bursts, places, .. } = evidence
   ends = days.flat_map(at => [at, at + 1])
   off_roster
     .flat_map(at => [at, at + 1])

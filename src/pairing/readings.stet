@@ -26,20 +26,13 @@ spec fn is_reading_of(reading: [Usage], bursts: [Burst], shifts: [Span]) -> Bool
   reading.size == bursts.size and every at, usage in reading { usage.suits(bursts[at], shifts) }
 }
 
-// Each burst has a place, and a discount on the stretch that it may start.
-fn cheapest_reading(
-  punches: [Minute],
-  bursts: [Burst],
-  places: [Place],
-  discounts: [Int],
-  expected: Expected,
-  settings: Settings,
-) -> Reading {
-  claim is_reading_of(result, bursts, expected.shifts)
+// Each burst has a discount on the stretch that it may start.
+fn cheapest_reading(evidence: Evidence, discounts: [Int]) -> Reading {
+  claim is_reading_of(result, evidence.bursts, evidence.expected.shifts)
 
-  plans = plan(punches, bursts, places, discounts, expected, settings)
+  plans = plan(evidence, discounts)
   var reading = Reading(), is_reentry = false
-  while reading.size < bursts.size {
+  while reading.size < evidence.bursts.size {
     move = plans.move_at(reading.size, is_reentry)
     reading.push(usage_of(move, is_reentry))
     if move is :pair { reading.push(:exit) }

@@ -82,10 +82,9 @@ fn discounts_for(evidence: Evidence, days: [Size]) -> List<Int> {
   Evidence { bursts, places, expected, settings, .. } = evidence
   var discounts = List.filled(bursts.size, 0)
   for at in days {
-    is_repeated = are_ends_of_long_day(places[at], places[at + 1])
-      and days.any(
-        other => (other - at).abs() == 2 and places[other..other + 2] == places[at..at + 2]
-      )
+    ends = (places[at], places[at + 1])
+    is_repeated = are_ends_of_long_day(ends.0, ends.1)
+      and days.any(other => are_neighbors(at, other) and (places[other], places[other + 1]) == ends)
     stretch = Span { start: bursts[at].time, end: bursts[at + 1].time }
     discounts[at] = cost_of_length(stretch, expected, settings)
     if is_repeated { discounts[at] += 2 * Place.off_duty.alone }
@@ -93,6 +92,9 @@ fn discounts_for(evidence: Evidence, days: [Size]) -> List<Int> {
 
   discounts
 }
+
+// A stretch takes two bursts, so the next one starts two further on.
+fn are_neighbors(stretch: Size, other: Size) -> Bool { (other - stretch).abs() == 2 }
 
 // The first and last bursts of each part where the readings differ. No stretch of either crosses
 // the ends of a part, so each can be settled by itself.
@@ -112,17 +114,25 @@ fn disputes(one: Reading, other: Reading) -> List<(Size, Size)> {
 }
 
 // Whether the person seems to have worked the hours between these long days instead: just before or
-// after them, the usual reading has more work off the roster, with a punch at the same time of day.
+// after them, the usual reading has more work off the roster, with a punch near the same time of
+// day.
 fn may_have_moved(evidence: Evidence, days: [Size], off_roster: [Size]) -> Bool {
   Evidence { bursts, places, .. } = evidence
   ends = days.flat_map(at => [at, at + 1])
   off_roster
     .flat_map(at => [at, at + 1])
     .filter(at => places[at] is :off_duty and not ends.has(at))
-    .any(at => ends.any(end => (end - at).abs() <= 3 and is_same_hour(bursts[at], bursts[end])))
+    .any(
+      at => ends.any(
+        end => fit_in_two_stretches(at, end) and are_near_in_time_of_day(bursts[at], bursts[end])
+      )
+    )
 }
 
-// Whether the two are near the same time of day.
-fn is_same_hour(a: Burst, b: Burst) -> Bool {
+// Two stretches in a row take four bursts, so their outer ends are three apart.
+fn fit_in_two_stretches(burst: Size, other: Size) -> Bool { (other - burst).abs() <= 3 }
+
+// Whether the two are within two hours of the same time of day.
+fn are_near_in_time_of_day(a: Burst, b: Burst) -> Bool {
   (a.time - b.time + near).floor_mod(24 * 60) <= 2 * near
 }

@@ -11,7 +11,7 @@ import ./settings { longest_break }
 import ./spans { Span }
 import ./week { Person, PersonId, Slot, Week }
 
-data Offer { person: PersonId, shift: ShiftId, weight: Int, is_handover: Bool }
+data CoverOffer { person: PersonId, shift: ShiftId, weight: Int, is_handover: Bool }
 
 // The person who took over each shift that's in a swap.
 pub type Takers = Map<ShiftId, PersonId>
@@ -21,7 +21,7 @@ pub type Takers = Map<ShiftId, PersonId>
 data Crowd { shifts: List<ShiftId>, people: List<PersonId>, weight: Int, knows_post: Bool }
 
 // An offer that waits its turn. `place` has the crowd that it's from, and its position there.
-data Waiting { offer: Offer, place: (Size, Size)? = none }
+data Waiting { offer: CoverOffer, place: (Size, Size)? = none }
 
 // The crowds as they were when a round began, and the handovers that were long enough to be in one.
 data Round { crowds: List<Crowd>, handovers: Set<(PersonId, ShiftId)> }
@@ -55,7 +55,7 @@ pub fn credit(edit week: Week, takers: Takers) {
 // one.
 fn Round.was_made(self, waiting: Waiting, week: Week) -> Bool {
   (crowd, _) = waiting.place else return true
-  Offer { person, shift, .. } = waiting.offer
+  CoverOffer { person, shift, .. } = waiting.offer
   knows_post(week, person, shift) == @crowds[crowd].knows_post
     and not @handovers.has((person, shift))
 }
@@ -68,7 +68,7 @@ fn Round.next_after(self, waiting: Waiting, week: Week, gaps: [Span]) -> Waiting
   for later in at + 1..people.size {
     if offer_of(week, gaps, people[later], waiting.offer.shift) is not none {
       return Waiting {
-        offer: Offer { ..waiting.offer, person: people[later] },
+        offer: CoverOffer { ..waiting.offer, person: people[later] },
         place: (crowd, later),
       }
     }
@@ -77,7 +77,7 @@ fn Round.next_after(self, waiting: Waiting, week: Week, gaps: [Span]) -> Waiting
   none
 }
 
-fn Offer.rank(self) -> (Int, Bool, ShiftId, PersonId) {
+fn CoverOffer.rank(self) -> (Int, Bool, ShiftId, PersonId) {
   (-@weight, not @is_handover, @shift, @person)
 }
 
@@ -122,7 +122,13 @@ fn start_round(week: Week, takers: Takers) -> (Round, Heap<Waiting>) {
   crowds = all_crowds(week, takers, gaps)
   for id, crowd in crowds {
     for shift in crowd.shifts {
-      offer = Offer { person: crowd.people[0], shift, weight: crowd.weight, is_handover: false }
+      offer = CoverOffer {
+        person: crowd.people[0],
+        shift,
+        weight: crowd.weight,
+        is_handover: false,
+      }
+
       queue.push(Waiting { offer, place: (id, 0) })
     }
   }
@@ -238,7 +244,7 @@ fn weight_of(minutes: Int, is_post_known: Bool) -> Int {
 }
 
 // `gaps` has the parts of the shift that can be covered.
-fn offer_of(week: Week, gaps: [Span], id: PersonId, shift: ShiftId) -> Offer? {
+fn offer_of(week: Week, gaps: [Span], id: PersonId, shift: ShiftId) -> CoverOffer? {
   person = week.people[id]
   slot = week.slots[shift]
   var is_long_enough = false, is_handover = false
@@ -252,5 +258,5 @@ fn offer_of(week: Week, gaps: [Span], id: PersonId, shift: ShiftId) -> Offer? {
 
   if not is_long_enough and not is_handover { return none }
   weight = weight_of(minutes_offered(person, gaps), is_handover or knows_post(week, id, shift))
-  Offer { person: id, shift, weight, is_handover }
+  CoverOffer { person: id, shift, weight, is_handover }
 }

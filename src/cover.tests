@@ -57,7 +57,7 @@ test "someone who covers a shift can wait for their own relief" {
 // Each round tries every person for every shift.
 fn cover_by_every_pair(edit week: Week) {
   loop {
-    var offers = List<Offer>()
+    var offers = List<CoverOffer>()
     for id in 0..week.people.size {
       offers.append(
         week.shift_ids()

@@ -3,7 +3,7 @@ part proofs/swaps
 
 import ./account { Credit, ShiftId, times_credited_to }
 import ./attendance { is_in_doubt }
-import ./offers { Proposals, Reach }
+import ./swap_offers { Proposals, Reach }
 import ./spans { Span, depth, minutes_held }
 import ./timecard { Timecard }
 import ./week { Slot, Week, times_filled }
@@ -87,7 +87,7 @@ pub fn credit(edit week: Week) -> List<Swap> {
   claim week.follows(old week)
   claim are_sound(result, week)
 
-  offered = offers.all(week)
+  offered = swap_offers.all(week)
   var chosen = List<Swap>()
 
   // The clock doesn't say where anybody worked, so a trade within one post is the likeliest.

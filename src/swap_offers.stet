@@ -8,18 +8,18 @@ import ./swaps { Swap, fills_most }
 import ./week { Week }
 
 // The owner of a missed shift has spare time for most of the hours `other`, all but `unworked`.
-pub data Offer { own: ShiftId, other: Span, unworked: Int }
+pub data SwapOffer { own: ShiftId, other: Span, unworked: Int }
 
 // Returns the offers with the worst first.
-pub fn all(week: Week) -> List<Offer> {
+pub fn all(week: Week) -> List<SwapOffer> {
   missed = week.shift_ids().filter(id => week.slots[id].may_be_swapped() and week.is_missed(id))
   hours = Set.of(missed.map(id => week.slots[id].span)).keys()
-  var found = List<Offer>()
+  var found = List<SwapOffer>()
   for owner, shifts in missed.group_by(id => week.slots[id].owner) {
     spare = week.people[owner].account.spare
     for other in hours.filter(span => fills_most(spare, span)) {
       unworked = other.length() - spans.total_within(spare, other)
-      for own in shifts { found.push(Offer { own, other, unworked }) }
+      for own in shifts { found.push(SwapOffer { own, other, unworked }) }
     }
   }
 
@@ -28,18 +28,20 @@ pub fn all(week: Week) -> List<Offer> {
 }
 
 // Whether neither the shift nor the work has gone to another swap.
-fn Offer.stands(self, week: Week) -> Bool {
+fn SwapOffer.stands(self, week: Week) -> Bool {
   slot = week.slots[@own]
   slot.open == [slot.span] and fills_most(week.people[slot.owner].account.spare, @other)
 }
 
 // The offers of an earlier shift for a later one, and of the later for the earlier. The best of
 // each is last.
-data Group { firsts: List<Offer>, seconds: List<Offer> }
+data Group { firsts: List<SwapOffer>, seconds: List<SwapOffer> }
 
 fn Group.is_empty(self) -> Bool { @firsts.is_empty() or @seconds.is_empty() }
 
-fn Group.best(self) -> (Offer, Offer) { (@firsts[@firsts.size - 1], @seconds[@seconds.size - 1]) }
+fn Group.best(self) -> (SwapOffer, SwapOffer) {
+  (@firsts[@firsts.size - 1], @seconds[@seconds.size - 1])
+}
 
 // The swap that fits the punches best is the likeliest, and then the one whose shifts are closest
 // in time.
@@ -54,7 +56,7 @@ pub type Reach = same_post | any_post
 
 pub type Proposals { groups: Heap<Group> }
 
-pub fn Proposals.new(week: Week, offers: [Offer], reach: Reach) -> Proposals {
+pub fn Proposals.new(week: Week, offers: [SwapOffer], reach: Reach) -> Proposals {
   sides = offers.filter(offer => offer.stands(week)).group_by(offer => {
     slot = week.slots[offer.own]
     (if reach is :same_post { slot.post[..] } else { "" }, slot.span, offer.other)
@@ -89,6 +91,6 @@ pub fn Proposals.next(edit self, week: Week) -> Swap? {
   }
 }
 
-fn drop_fallen(edit offers: List<Offer>, week: Week) {
+fn drop_fallen(edit offers: List<SwapOffer>, week: Week) {
   while offers.last() is some(offer) and not offer.stands(week) { _ = offers.pop() }
 }

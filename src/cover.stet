@@ -9,12 +9,10 @@ import ./account { ShiftId }
 import ./attendance
 import ./settings { longest_break }
 import ./spans { Span }
+import ./swaps { TradedTo }
 import ./week { Person, PersonId, Slot, Week }
 
 data CoverOffer { person: PersonId, shift: ShiftId, weight: Int, is_handover: Bool }
-
-// The person who took over each shift that's in a swap.
-pub type Takers = Map<ShiftId, PersonId>
 
 // People who offered the same for each of these shifts when the round began, in order. For any one
 // shift, it only stands for those who weren't at a handover there and whom `knows_post` describes.
@@ -26,16 +24,16 @@ data Waiting { offer: CoverOffer, place: (Size, Size)? = none }
 // The crowds as they were when a round began, and the handovers that were long enough to be in one.
 data Round { crowds: List<Crowd>, handovers: Set<(PersonId, ShiftId)> }
 
-pub fn credit(edit week: Week, takers: Takers) {
+pub fn credit(edit week: Week, traded_to: TradedTo) {
   claim week.follows(old week)
 
   // Cover can lead to a handover of its own, so look again until nothing is left.
   loop {
-    var (round, queue) = start_round(week, takers)
+    var (round, queue) = start_round(week, traded_to)
     if queue.is_empty() { return }
     while queue.pop(is_stronger) is some(waiting) {
       offer = waiting.offer
-      gaps = coverable(week, takers, offer.shift)
+      gaps = coverable(week, traded_to, offer.shift)
       if round.next_after(waiting, week, gaps) is some(next) { queue.push(next, is_stronger) }
       if not round.was_made(waiting, week) { continue }
 
@@ -85,10 +83,11 @@ fn is_stronger(a: Waiting, b: Waiting) -> Bool { a.offer.rank() < b.offer.rank()
 
 // If the person who was due punched and then forgot to, they were probably there, and needed no
 // cover.
-fn coverable(week: Week, takers: Takers, shift: ShiftId) -> List<Span> {
+fn coverable(week: Week, traded_to: TradedTo, shift: ShiftId) -> List<Span> {
   slot = week.slots[shift]
-  due = week.people[takers.get(shift) else slot.owner]
-  duty = if takers.has(shift) { slot.span } else { due.duty_of(slot.span) }
+  id = swaps.person_due(week, traded_to, shift)
+  due = week.people[id]
+  duty = if id == slot.owner { due.duty_of(slot.span) } else { slot.span }
   spans.without(slot.open, attendance.probably_worked(due.doubts, duty))
 }
 
@@ -109,17 +108,17 @@ fn GapIndex.around(self, span: Span) -> [Gap] {
 }
 
 // The queue starts with every handover, and with the first of each crowd for each of its shifts.
-fn start_round(week: Week, takers: Takers) -> (Round, Heap<Waiting>) {
+fn start_round(week: Week, traded_to: TradedTo) -> (Round, Heap<Waiting>) {
   gaps = week.shift_ids()
-    .flat_map(shift => coverable(week, takers, shift).map(span => Gap { shift, span }))
-  var queue = all_handovers(week, takers, gaps), handovers = Set<(PersonId, ShiftId)>()
+    .flat_map(shift => coverable(week, traded_to, shift).map(span => Gap { shift, span }))
+  var queue = all_handovers(week, traded_to, gaps), handovers = Set<(PersonId, ShiftId)>()
   for Waiting { offer, .. } in queue {
     if offer.weight >= weight_of(least_cover(week.slots[offer.shift]), true) {
       handovers.add((offer.person, offer.shift))
     }
   }
 
-  crowds = all_crowds(week, takers, gaps)
+  crowds = all_crowds(week, traded_to, gaps)
   for id, crowd in crowds {
     for shift in crowd.shifts {
       offer = CoverOffer {
@@ -136,7 +135,7 @@ fn start_round(week: Week, takers: Takers) -> (Round, Heap<Waiting>) {
   (Round { crowds, handovers }, Heap.of(queue, is_stronger))
 }
 
-fn all_handovers(week: Week, takers: Takers, gaps: [Gap]) -> List<Waiting> {
+fn all_handovers(week: Week, traded_to: TradedTo, gaps: [Gap]) -> List<Waiting> {
   var by_post = Map<Text, GapIndex>()
   for gap in gaps.sorted_by(gap => gap.span.start) {
     by_post.get_or_insert(week.slots[gap.shift].post, GapIndex {}).push(gap)
@@ -155,7 +154,7 @@ fn all_handovers(week: Week, takers: Takers, gaps: [Gap]) -> List<Waiting> {
     }
 
     for shift in shifts {
-      offer = offer_of(week, coverable(week, takers, shift), id, shift)
+      offer = offer_of(week, coverable(week, traded_to, shift), id, shift)
       found.push(Waiting { offer: offer else panic("a handover of any length is an offer") })
     }
   }
@@ -163,7 +162,7 @@ fn all_handovers(week: Week, takers: Takers, gaps: [Gap]) -> List<Waiting> {
   found
 }
 
-fn all_crowds(week: Week, takers: Takers, gaps: [Gap]) -> List<Crowd> {
+fn all_crowds(week: Week, traded_to: TradedTo, gaps: [Gap]) -> List<Crowd> {
   // Most gaps and most spare time are a few minutes at either end of a shift, and are left out.
   long_gaps = gaps.filter(gap => gap.span.length() >= least_cover(week.slots[gap.shift]))
   shortest = long_gaps.map(gap => least_cover(week.slots[gap.shift])).min() else return []
@@ -171,7 +170,7 @@ fn all_crowds(week: Week, takers: Takers, gaps: [Gap]) -> List<Crowd> {
   // The first of each group of shifts with the same gaps stands for them all.
   groups = Set.of(long_gaps.map(gap => gap.shift))
     .keys()
-    .group_by(shift => (coverable(week, takers, shift), least_cover(week.slots[shift])))
+    .group_by(shift => (coverable(week, traded_to, shift), least_cover(week.slots[shift])))
   var helpers = Map.of_pairs(groups.map((_, shifts) => (shifts[0], Set<PersonId>())))
   var index = GapIndex {}
   for gap in long_gaps.sorted_by(gap => gap.span.start) {

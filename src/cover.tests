@@ -18,7 +18,7 @@ test "nobody covers a shift whose owner is there, or forgot a punch" {
   expect credits(reconciled(["ann gate 6-14"], ["ann 6", "bob 6 14"])) == ["bob 6-14 spare"]
 }
 
-test "nobody covers a swapped shift whose taker forgot a punch" {
+test "nobody covers a swapped shift if the partner who got it forgot a punch" {
   punches: [Str] = ["bob 6 11 11:30", "ann 54 62", "cy 11 14"]
   expect credits(reconciled(["ann gate 6-14", "bob gate 54-62"], punches)).has("cy 11-14 spare")
 }
@@ -61,7 +61,7 @@ fn cover_by_every_pair(edit week: Week) {
     for id in 0..week.people.size {
       offers.append(
         week.shift_ids()
-          .filter_map(shift => offer_of(week, coverable(week, Takers(), shift), id, shift))
+          .filter_map(shift => offer_of(week, coverable(week, TradedTo(), shift), id, shift))
       )
     }
 
@@ -69,7 +69,7 @@ fn cover_by_every_pair(edit week: Week) {
     while offers.find_min_by(each => (-each.weight, not each.is_handover, each.shift, each.person))
         is some(at) {
       offer = offers.remove(at)
-      gaps = coverable(week, Takers(), offer.shift)
+      gaps = coverable(week, TradedTo(), offer.shift)
       current = offer_of(week, gaps, offer.person, offer.shift) else continue
       if current != offer {
         offers.push(current)
@@ -118,7 +118,7 @@ test "the cover is what trying every person for every shift would give" (stints:
   for id, slot in copy week.slots { week.credit(slot.owner, id, slot.span) }
 
   var same = copy week
-  credit(edit week, Takers())
+  credit(edit week, TradedTo())
   cover_by_every_pair(edit same)
   expect week.people.map(person => person.account.credits)
     == same.people.map(person => person.account.credits)

@@ -50,10 +50,10 @@ fn expected_lapses(
 ) -> List<(Kind, Span)> {
   slot = matched.week.slots[id]
   shift = slot.span
-  taker = matched.traded_to.get(id)
-  person = matched.week.people[taker else slot.owner]
+  partner = matched.traded_to.get(id)
+  person = matched.week.people[partner else slot.owner]
   card = person.account.card
-  run = if taker is none { run_around(shift, person.badge, files.roster) } else { shift }
+  run = if partner is none { run_around(shift, person.badge, files.roster) } else { shift }
   doubtful = spells(shift, minute => is_in_doubt(card, shift, run, longest, minute))
   came = count_minutes(shift, minute => is_clocked_in(person, minute)) * 4 >= shift.length()
     or card.stretches.any(

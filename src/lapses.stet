@@ -4,6 +4,7 @@ import ./attendance { is_in_doubt }
 import ./matching { Matched }
 import ./settings { longest_break }
 import ./spans { Span, depth, minutes_held }
+import ./swaps
 import ./week { PersonId }
 
 pub type Kind = missed | late | left_early | away
@@ -32,7 +33,6 @@ spec fn is_fair(lapse: Lapse, matched: Matched) -> Bool {
   }
 }
 
-// After a swap, the person who took the shift over is the one who's due.
 pub fn find(matched: Matched, grace: Size) -> List<Lapse> {
   claim every lapse in result { is_fair(lapse, matched) }
 
@@ -41,7 +41,7 @@ pub fn find(matched: Matched, grace: Size) -> List<Lapse> {
   for shift, slot in week.slots {
     invariant every lapse in found { is_fair(lapse, matched) }
 
-    id = matched.traded_to.get(shift) else slot.owner
+    id = swaps.person_due(week, matched.traded_to, shift)
     if id == slot.owner and week.is_missed(shift) {
       prove every minute: Int { depth(slot.unknown, minute) == 0 }
       spec worked = week.people[id].account.card.stretches

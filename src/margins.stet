@@ -1,7 +1,7 @@
 // Counts a few minutes either side of a shift as part of it.
 import ./account { Account, Credit, ShiftId, times_credited, times_credited_to }
-import ./cover { Takers }
 import ./spans { Span, depth }
+import ./swaps { TradedTo }
 import ./week { PersonId, Week }
 
 // The minute is in the stretch and before the shift's hours. The stretch starts at most the margin
@@ -21,14 +21,14 @@ spec fn is_in_margin(stretch: Span, credited: Span, hours: Span, margin: Int, mi
 spec fn earns(
   credits: [Credit],
   week: Week,
-  takers: Takers,
+  traded_to: TradedTo,
   id: PersonId,
   shift: ShiftId,
   minute: Int,
 ) -> Bool {
   if id >= week.people.size or shift >= week.slots.size { return false }
   slot = week.slots[shift]
-  (slot.owner == id or takers.get(shift) == id) and any credited in credits {
+  (slot.owner == id or traded_to.get(shift) == id) and any credited in credits {
     credited.shift == shift and any stretch in week.people[id].account.card.stretches {
       is_in_margin(stretch, credited.span, slot.span, week.settings.margin, minute)
     }
@@ -36,10 +36,10 @@ spec fn earns(
 }
 
 // The account's margins only have minutes that the person earned, and none of those is still spare.
-pub spec fn are_as_earned(account: Account, week: Week, takers: Takers, id: PersonId) -> Bool {
+pub spec fn are_as_earned(account: Account, week: Week, traded_to: TradedTo, id: PersonId) -> Bool {
   every shift: ShiftId {
     every minute: Int {
-      if earns(account.credits, week, takers, id, shift, minute) {
+      if earns(account.credits, week, traded_to, id, shift, minute) {
         depth(account.spare, minute) == 0
       } else {
         times_credited_to(account.margins, shift, minute) == 0
@@ -49,9 +49,9 @@ pub spec fn are_as_earned(account: Account, week: Week, takers: Takers, id: Pers
 }
 
 // Call this last, so that it only gets time that would be unscheduled.
-pub fn credit(edit week: Week, takers: Takers) {
+pub fn credit(edit week: Week, traded_to: TradedTo) {
   require week.people.all(person => person.account.margins.is_empty())
-  claim every id, person in week.people { are_as_earned(person.account, week, takers, id) }
+  claim every id, person in week.people { are_as_earned(person.account, week, traded_to, id) }
 
   // Flags, lapses, swaps, cover and empty posts are found from what this leaves alone.
   claim week.follows(old week) and week.slots == (old week).slots
@@ -66,17 +66,17 @@ pub fn credit(edit week: Week, takers: Takers) {
       before = (old week).people[other].account
       person.account.credits == before.credits
         and if other < id {
-          are_as_earned(person.account, old week, takers, other)
+          are_as_earned(person.account, old week, traded_to, other)
         } else {
           person.account.margins.is_empty()
         }
     }
 
     // Time in two margins goes to the shift that's closer to its end of the stretch.
-    ends = short_ends(week, takers, id).sorted_by(end => (end.span.length(), end.shift))
+    ends = short_ends(week, traded_to, id).sorted_by(end => (end.span.length(), end.shift))
     prove every shift: ShiftId {
       every minute: Int {
-        if earns((old week).people[id].account.credits, old week, takers, id, shift, minute) {
+        if earns((old week).people[id].account.credits, old week, traded_to, id, shift, minute) {
           0 < times_credited_to(ends, shift, minute) <= times_credited(ends, minute)
         }
       }
@@ -88,11 +88,11 @@ pub fn credit(edit week: Week, takers: Takers) {
 
 // The ends of the person's stretches that are within the margin of a shift that they didn't just
 // cover.
-fn short_ends(week: Week, takers: Takers, id: PersonId) -> List<Credit> {
+fn short_ends(week: Week, traded_to: TradedTo, id: PersonId) -> List<Credit> {
   claim every shift: ShiftId {
     every minute: Int {
       (times_credited_to(result, shift, minute) > 0)
-        == earns(week.people[id].account.credits, week, takers, id, shift, minute)
+        == earns(week.people[id].account.credits, week, traded_to, id, shift, minute)
     }
   }
 
@@ -102,12 +102,12 @@ fn short_ends(week: Week, takers: Takers, id: PersonId) -> List<Credit> {
     invariant every shift: ShiftId {
       every minute: Int {
         (times_credited_to(ends, shift, minute) > 0)
-          == earns(account.credits[..at], week, takers, id, shift, minute)
+          == earns(account.credits[..at], week, traded_to, id, shift, minute)
       }
     }
 
     slot = week.slots[credited.shift]
-    if slot.owner == id or takers.get(credited.shift) == id {
+    if slot.owner == id or traded_to.get(credited.shift) == id {
       ends.append(ends_beside(credited, slot.span, account.card.stretches, week.settings.margin))
     }
   }

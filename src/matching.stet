@@ -2,33 +2,22 @@
 import ./account { ShiftId }
 import ./attendance { is_in_doubt }
 import ./corrections { Correction, corrected_roster }
-import ./cover { Takers }
+import ./cover
 import ./input { Punch, Shift }
 import ./margins
 import ./rereading
 import ./settings { Settings }
 import ./spans { Span, depth }
-import ./swaps { Swap, are_sound, is_in_swap }
+import ./swaps { Swap, TradedTo, are_sound, are_traded_by, is_in_swap }
 import ./week { PersonId, Slot, Week, have_punches, in_slot_order }
 
-// `traded_to` has the person who took over each shift that's in a swap.
 pub type Matched {
   pub readonly week: Week,
   pub readonly swaps: List<Swap>,
-  pub readonly traded_to: Takers,
+  pub readonly traded_to: TradedTo,
 }
   claim are_sound(@swaps, @week)
-  claim are_takers(@traded_to, @swaps, @week.slots)
-
-// Each shift in a swap went to the owner of the other one, and no other shift went to anybody.
-spec fn are_takers(traded_to: Takers, swaps: [Swap], slots: [Slot]) -> Bool {
-  (every shift, _ in traded_to { swaps.any(swap => swap.has(shift)) }) and every swap in swaps {
-    swap.first < slots.size
-      and swap.second < slots.size
-      and traded_to.get(swap.first) == slots[swap.second].owner
-      and traded_to.get(swap.second) == slots[swap.first].owner
-  }
-}
+  claim are_traded_by(@traded_to, @swaps, @week.slots)
 
 // Nobody's card differs from their own best reading, unless they had flags and are in a swap.
 spec fn only_swappers_differ(week: Week, alone: Week, swaps: [Swap]) -> Bool {
@@ -63,7 +52,7 @@ pub fn reconcile(
 
   alone = Week(roster, punches, settings, corrections)
   var (week, found) = read_together(alone)
-  traded_to = takers(found, week)
+  traded_to = swaps.partners_by_shift(found, week)
   spec swapped = week
 
   // Someone who missed a shift may still have spilled into it from other work.
@@ -97,46 +86,32 @@ fn read_together(alone: Week) -> (Week, List<Swap>) {
   }
 }
 
-fn takers(found: [Swap], week: Week) -> Takers {
-  proved require are_sound(found, week)
-  claim are_takers(result, found, week.slots)
-
-  var traded_to = Map<ShiftId, PersonId>()
-  for at, swap in found {
-    invariant are_takers(traded_to, found[..at], week.slots)
-
-    traded_to[swap.first] = week.slots[swap.second].owner
-    traded_to[swap.second] = week.slots[swap.first].owner
-  }
-
-  traded_to
-}
-
-// Whether somebody took the shift over in a swap, and their card leaves this minute of it unknown.
-pub spec fn Matched.is_taker_in_doubt(self, shift: ShiftId, minute: Int) -> Bool {
+// Whether the shift is in a swap, and the partner's card leaves this minute of it unknown.
+pub spec fn Matched.is_partner_in_doubt(self, shift: ShiftId, minute: Int) -> Bool {
   shift < @week.slots.size
-    and @traded_to.get(shift) is some(taker)
-    and taker < @week.people.size
+    and @traded_to.get(shift) is some(partner)
+    and partner < @week.people.size
     and is_in_doubt(
-      @week.people[taker].account.card,
+      @week.people[partner].account.card,
       @week.slots[shift].span,
       @week.settings.longest,
       minute,
     )
 }
 
-// The parts of the shift that a missing punch of its owner's or its taker's leaves in doubt.
+// The parts of the shift that a missing punch of its owner's leaves in doubt, or of their partner's
+// in a swap.
 pub fn Matched.unknown(self, shift: ShiftId) -> List<Span> {
   require shift < @week.slots.size
   claim every minute: Int {
-    if depth(@week.slots[shift].unknown, minute) > 0 or @is_taker_in_doubt(shift, minute) {
+    if depth(@week.slots[shift].unknown, minute) > 0 or @is_partner_in_doubt(shift, minute) {
       depth(result, minute) > 0
     }
   }
 
   slot = @week.slots[shift]
-  taker = @traded_to.get(shift) else return slot.unknown
-  doubts = @week.people[taker].doubts
+  partner = @traded_to.get(shift) else return slot.unknown
+  doubts = @week.people[partner].doubts
   slot.unknown + attendance.possibly_worked(doubts, slot.span, slot.span, @week.settings.longest)
 }
 

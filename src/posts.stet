@@ -56,12 +56,12 @@ pub fn survey(matched: Matched) -> List<Post> {
     }
   }
 
-  // That includes a missing punch of the person who took the shift over in a swap.
+  // That includes a missing punch of the partner who got the shift in a swap.
   claim every post in result {
     every id, slot in matched.week.slots {
       every minute: Int {
         if slot.post == post.name and depth(post.empty, minute) > 0 {
-          not matched.is_taker_in_doubt(id, minute)
+          not matched.is_partner_in_doubt(id, minute)
         }
       }
     }

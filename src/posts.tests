@@ -53,7 +53,7 @@ test "a lone in is a stray just after one's own shift, but not just before it" {
   expect gaps(roster, ["bob 6 14"], ["bob in 15"]) == ["gate 6-15", "gate 15-22?"]
 }
 
-test "a swapped shift isn't empty while its taker's punch is missing" {
+test "a swapped shift isn't empty while a punch of the partner's is missing" {
   roster: [Str] = ["ann gate 14-22", "bob desk 22-24", "bob gate 54-62"]
   expect gaps(roster, ["bob 14 19 24", "ann 54 62"]) == ["desk 22-24?", "gate 19-22?"]
 }

@@ -54,11 +54,11 @@ fn by_time(rows: [(Int, Text)]) -> List<Text> {
   rows.sorted_by(((time, _)) => time).map(((_, row)) => row)
 }
 
-fn is_in_swap(matched: Matched, shift: Int, taker: Int) -> Bool {
+fn is_in_swap(matched: Matched, shift: Int, partner: Int) -> Bool {
   slots = matched.week.slots
   matched.swaps.any(
-    swap => (swap.first == shift and slots[swap.second].owner == taker)
-      or (swap.second == shift and slots[swap.first].owner == taker)
+    swap => (swap.first == shift and slots[swap.second].owner == partner)
+      or (swap.second == shift and slots[swap.first].owner == partner)
   )
 }
 
@@ -181,10 +181,10 @@ test "the report shows each swap, with the minutes that were credited" (events: 
   for at, swap in matched.swaps.sorted_by(swap => swap.first) {
     for (shift, other) in [(swap.first, swap.second), (swap.second, swap.first)] {
       slot = week.slots[shift]
-      taker = week.people[week.slots[other].owner]
-      worked = amount(count_minutes(slot.span, minute => is_credited(taker, shift, minute)))
+      partner = week.people[week.slots[other].owner]
+      worked = amount(count_minutes(slot.span, minute => is_credited(partner, shift, minute)))
       label = if shift == swap.first { "{at + 1}. " } else { "" }
-      what = "{taker.badge} worked {worked} of it for {week.people[slot.owner].badge}"
+      what = "{partner.badge} worked {worked} of it for {week.people[slot.owner].badge}"
       expected.push("{label}{when(slot.span)} {slot.post} {what}")
     }
   }

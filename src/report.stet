@@ -133,13 +133,13 @@ fn Report.likely_swaps(self) -> Rows {
 fn Report.swap_row(self, label: Str, shift: ShiftId) -> List<Text> {
   week = @matched.week
   slot = week.slots[shift]
-  taker = @matched.traded_to[shift]
-  worked = duration(spans.total(credited(week, taker, shift)))
+  partner = @matched.traded_to[shift]
+  worked = duration(spans.total(credited(week, partner, shift)))
   [
     label,
     @when(slot.span),
     slot.post,
-    "{who(week.people[taker])} worked {worked} of it for {who(week.people[slot.owner])}",
+    "{who(week.people[partner])} worked {worked} of it for {who(week.people[slot.owner])}",
   ]
 }
 

@@ -6,10 +6,14 @@ import ./attendance { is_in_doubt }
 import ./swap_offers { Proposals, Reach }
 import ./spans { Span, depth, minutes_held }
 import ./timecard { Timecard }
-import ./week { Slot, Week, times_filled }
+import ./week { PersonId, Slot, Week, times_filled }
 
 // The owner of each shift worked the other one.
 pub data Swap { first: ShiftId, second: ShiftId }
+
+// For each shift that's in a swap, the partner who worked it. The shift keeps its owner, unlike one
+// that's taken by a `took`.
+pub type TradedTo = Map<ShiftId, PersonId>
 
 // The owner of `own` was on the clock for more than half of somebody else's shift, `other`. They
 // were on the clock for less than a quarter of their own, no stretch lies mostly inside it, and
@@ -96,8 +100,8 @@ pub fn credit(edit week: Week) -> List<Swap> {
 
     var proposals = Proposals(week, offered, reach)
     while proposals.next(week) is some(swap) {
-      if not can_take(week, swap.first, swap.second)
-          or not can_take(week, swap.second, swap.first) {
+      if not can_trade(week, swap.first, swap.second)
+          or not can_trade(week, swap.second, swap.first) {
         continue
       }
 
@@ -120,7 +124,7 @@ pub fn credit(edit week: Week) -> List<Swap> {
 // Whether the owner of `own` missed it, and still has spare time for most of somebody else's shift
 // that's still all open. So a shift is only traded once, and the same work can't stand for two
 // trades.
-fn can_take(week: Week, own: ShiftId, other: ShiftId) -> Bool {
+fn can_trade(week: Week, own: ShiftId, other: ShiftId) -> Bool {
   claim if result { traded(week, own, other) and has_room(week, own, other) }
 
   slot = week.slots[own]
@@ -146,10 +150,40 @@ fn credit_both(edit week: Week, swap: Swap) {
   spec halfway = week
 
   // Each person's spare time fills most of the shift, and the second credit leaves the first alone.
-  proof takes_most(old week, week, swap.second, swap.first)
+  proof gets_most(old week, week, swap.second, swap.first)
   week.credit(week.slots[swap.first].owner, swap.second, week.slots[swap.second].span)
-  proof takes_most(halfway, week, swap.first, swap.second)
+  proof gets_most(halfway, week, swap.first, swap.second)
   proof keeps_credit(halfway, week, swap.second, swap.first)
+}
+
+// Each shift in a swap went to the owner of the other one, and no other shift went to anybody.
+pub spec fn are_traded_by(traded_to: TradedTo, swaps: [Swap], slots: [Slot]) -> Bool {
+  (every shift, _ in traded_to { swaps.any(swap => swap.has(shift)) }) and every swap in swaps {
+    swap.first < slots.size
+      and swap.second < slots.size
+      and traded_to.get(swap.first) == slots[swap.second].owner
+      and traded_to.get(swap.second) == slots[swap.first].owner
+  }
+}
+
+pub fn partners_by_shift(found: [Swap], week: Week) -> TradedTo {
+  proved require are_sound(found, week)
+  claim are_traded_by(result, found, week.slots)
+
+  var traded_to = Map<ShiftId, PersonId>()
+  for at, swap in found {
+    invariant are_traded_by(traded_to, found[..at], week.slots)
+
+    traded_to[swap.first] = week.slots[swap.second].owner
+    traded_to[swap.second] = week.slots[swap.first].owner
+  }
+
+  traded_to
+}
+
+// After a swap, the partner is due at the shift in place of its owner.
+pub fn person_due(week: Week, traded_to: TradedTo, shift: ShiftId) -> PersonId {
+  traded_to.get(shift) else week.slots[shift].owner
 }
 
 pub fn fills_most(work: [Span], shift: Span) -> Bool {

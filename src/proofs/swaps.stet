@@ -1,7 +1,7 @@
 // Why a swap is sound once it's credited, and stays so as more is credited.
 part of swaps
 
-// What `can_take` tests of the other shift, by the minute.
+// What `can_trade` tests of the other shift, by the minute.
 spec fn has_room(week: Week, own: ShiftId, other: ShiftId) -> Bool {
   if own >= week.slots.size or other >= week.slots.size { return false }
   wanted = week.slots[other]
@@ -10,15 +10,15 @@ spec fn has_room(week: Week, own: ShiftId, other: ShiftId) -> Bool {
     and minutes_held(spare, wanted.span) * 2 > wanted.span.end - wanted.span.start
 }
 
-proof fn takes_most(before: Week, week: Week, own: ShiftId, other: ShiftId) {
+proof fn gets_most(before: Week, week: Week, own: ShiftId, other: ShiftId) {
   require week.follows(before) and has_room(before, own, other)
   require week.has_credited(before, before.slots[own].owner, other, before.slots[other].span)
   claim has_credit_for(week, own, other)
 
-  taker = before.slots[own].owner
+  partner = before.slots[own].owner
   span = before.slots[other].span
-  prove minutes_held(before.people[taker].account.spare, span)
-    <= minutes_credited(week.people[taker].account.credits, other, span)
+  prove minutes_held(before.people[partner].account.spare, span)
+    <= minutes_credited(week.people[partner].account.credits, other, span)
 }
 
 proof fn more_credits(credits: [Credit], more: [Credit], shift: Int, span: Span) {
@@ -30,10 +30,10 @@ proof fn keeps_credit(before: Week, week: Week, own: ShiftId, other: ShiftId) {
   require week.follows(before) and has_credit_for(before, own, other)
   claim has_credit_for(week, own, other)
 
-  taker = before.slots[own].owner
+  partner = before.slots[own].owner
   more_credits(
-    before.people[taker].account.credits,
-    week.people[taker].account.credits,
+    before.people[partner].account.credits,
+    week.people[partner].account.credits,
     other,
     before.slots[other].span,
   )

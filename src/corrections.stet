@@ -1,6 +1,6 @@
 // What the supervisor knows that the roster and the clock don't show, and how it changes them.
 import ./input { Shift }
-import ./spans { Minute }
+import ./spans { Minute, Span }
 import ./timecard { Direction, Mark }
 
 pub type Action =
@@ -11,6 +11,12 @@ pub type Action =
 
 // `line` is its line in the file, which is how the output refers to it.
 pub data Correction { line: Int, badge: Text, action: Action, time: Minute, reason: Text }
+
+// The `took` or `no-swap` that has had the last word on a shift.
+pub data Settlement { line: Int, is_took: Bool }
+
+// One of the roster's shifts, and whose it is once the corrections are obeyed.
+pub data CorrectedShift { badge: Text, post: Text, span: Span, settled_by: Settlement? = none }
 
 // The badge and the start of the roster's shift that this is about, if it's about one.
 fn Correction.named_shift(self) -> (Text, Minute)? {
@@ -30,16 +36,21 @@ spec fn Correction.is_about(self, shift: Shift) -> Bool {
 }
 
 // Gives each shift that a correction names to that correction's person, and settles it.
-pub fn corrected_roster(roster: [Shift], corrections: [Correction]) -> List<Shift> {
+pub fn corrected_roster(roster: [Shift], corrections: [Correction]) -> List<CorrectedShift> {
   claim result.size == roster.size
   claim every at, shift in roster {
     if corrections.any(each => each.is_about(shift)) {
       any each in corrections {
         each.is_about(shift)
-          and result[at] == Shift { ..shift, badge: each.badge, settled_by: each.line }
+          and result[at] == CorrectedShift {
+            badge: each.badge,
+            post: shift.post,
+            span: shift.span,
+            settled_by: Settlement { line: each.line, is_took: each.action is :took(_) },
+          }
       }
     } else {
-      result[at] == shift
+      result[at] == CorrectedShift { badge: shift.badge, post: shift.post, span: shift.span }
     }
   }
 
@@ -49,8 +60,10 @@ pub fn corrected_roster(roster: [Shift], corrections: [Correction]) -> List<Shif
   }
 
   roster.map(shift => {
-    correction = by_shift.get((shift.badge, shift.span.start)) else return shift
-    Shift { ..shift, badge: correction.badge, settled_by: correction.line }
+    Shift { badge, post, span, .. } = shift
+    correction = by_shift.get((badge, span.start)) else return CorrectedShift { badge, post, span }
+    settled_by = Settlement { line: correction.line, is_took: correction.action is :took(_) }
+    CorrectedShift { badge: correction.badge, post, span, settled_by }
   })
 }
 

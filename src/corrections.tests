@@ -201,12 +201,13 @@ test "no guess overrules a correction" (events: List<Event>, wishes: List<Wish>)
   }
 
   for id, slot in matched.week.slots {
-    row = rows[(slot.settled_by else continue) - 2]
+    row = rows[(slot.settled_by else continue).line - 2]
+    expect slot.is_taken() == (row.action == "took")
     expect matched.week.people[slot.owner].badge == row.badge and slot.span.start == row.time
     expect not matched.traded_to.has(id)
   }
 
-  expect matched.week.slots.filter_map(slot => slot.settled_by).sorted()
+  expect matched.week.slots.filter_map(slot => slot.settled_by?.line).sorted()
     == lines_where(rows, row => row.action == "took" or row.action == "no-swap")
 }
 
@@ -303,7 +304,12 @@ fn expected_lines(
     row => row == Row { ..is_said.0, time: stretch.start }
       or row == Row { ..is_said.1, time: stretch.end },
   )
-  shift_line = if credit is some(found) { matched.week.slots[found.shift].settled_by } else { none }
+  shift_line = if credit is some(found) {
+    matched.week.slots[found.shift].settled_by?.line
+  } else {
+    none
+  }
+
   (lines + (if shift_line is some(line) { [line] } else { List<Int>() })).sorted()
 }
 

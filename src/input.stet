@@ -8,9 +8,8 @@ import ./spans { Minute, Span }
 import ./targets { Targets }
 import ./times
 
-// `name` is empty if the roster doesn't give one. `settled_by` is the line of the `took` or
-// `no-swap` that has been applied to the shift.
-pub data Shift { badge: Text, name: Text, post: Text, span: Span, settled_by: Int? = none }
+// `name` is empty if the roster doesn't give one.
+pub data Shift { badge: Text, name: Text, post: Text, span: Span }
 pub data Punch { badge: Text, time: Minute }
 
 pub data Mistake { line: Int, message: Text }

@@ -9,7 +9,7 @@ import ./rereading
 import ./settings { Settings }
 import ./spans { Span, depth }
 import ./swaps { Swap, TradedTo, are_sound, are_traded_by, is_in_swap }
-import ./week { PersonId, Slot, Week, have_punches, in_slot_order }
+import ./week { PersonId, Slot, Week, have_punches, in_slot_order, in_time_order }
 
 pub type Matched {
   pub readonly week: Week,
@@ -35,7 +35,7 @@ pub fn reconcile(
 ) -> Matched {
   // What Week claims is then about these files, corrections and settings.
   claim have_punches(result.week.people, punches, corrections)
-  claim result.week.has_shifts(in_slot_order(corrected_roster(in_slot_order(roster), corrections)))
+  claim result.week.has_shifts(in_slot_order(corrected_roster(in_time_order(roster), corrections)))
   claim result.week.settings == settings
 
   // Looking at two people together adds no flag, and only changes the flagged who now swap.
@@ -129,18 +129,21 @@ fn credit_owners(edit week: Week, ids: [ShiftId]) {
   claim week.follows(old week)
 
   for id in ids.sorted_by(id => minutes_away(week, id)) {
-    for window in hours_not_taken_over(week, id) { week.credit(week.slots[id].owner, id, window) }
+    for window in hours_to_credit(week, id) { week.credit(week.slots[id].owner, id, window) }
   }
 }
 
 // A rostered shift gives way to any that its owner took and came for.
-fn hours_not_taken_over(week: Week, id: ShiftId) -> List<Span> {
+fn hours_to_credit(week: Week, id: ShiftId) -> List<Span> {
   slot = week.slots[id]
   owner = week.people[slot.owner]
-  if owner.corrections.is_empty() or week.is_taken(id) { return [slot.span] }
+
+  // Somebody with no corrections took no shift. That's most people, and looking through their
+  // shifts anyway would slow a large site by a few percent.
+  if owner.corrections.is_empty() or slot.is_taken() { return [slot.span] }
   taken = owner.shifts.filter(
     other => week.slots[other].span.overlap(slot.span) > 0
-      and week.is_taken(other)
+      and week.slots[other].is_taken()
       and not week.is_missed(other)
   )
   spans.without([slot.span], taken.map(other => week.slots[other].span))

@@ -66,7 +66,7 @@ fn rows(matched: Matched, id: PersonId, site: Zone) -> List<(Minute, Row)> {
   for credit in person.account.credits_with_margins() {
     slot = matched.week.slots[credit.shift]
     var row = work_row(person, matched.basis(id, credit.shift).name, credit.span, site)
-    if slot.settled_by is some(line) { row.corrections.push(line) }
+    if slot.settled_by is some(settlement) { row.corrections.push(settlement.line) }
     rostered_badge = matched.week.people[slot.owner].badge
     found.push((credit.span.start, Row { ..row, post: slot.post, rostered_badge }))
   }

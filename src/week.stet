@@ -2,7 +2,8 @@
 import ./account { Account, Credit, ShiftId, times_credited_to }
 import ./attendance { Doubt, are_doubts_of, marks_doubt }
 import ./corrections {
-  Correction, are_among, corrected_punches, corrected_roster, marks_of, times_corrected,
+  CorrectedShift, Correction, Settlement, are_among, corrected_punches, corrected_roster, marks_of,
+  times_corrected,
 }
 import ./input { Punch, Shift }
 import ./pairing { Expected, taps_are_repeats }
@@ -30,11 +31,14 @@ pub data Slot {
   span: Span,
   open: List<Span>,     // the parts that nobody is credited for yet
   unknown: List<Span>,  // the parts that a missing punch of the owner's leaves in doubt
-  settled_by: Int?,     // the line of its `took` or `no-swap`
+  settled_by: Settlement?,
 }
 
 // The supervisor has had the last word on a settled shift.
 pub fn Slot.may_be_swapped(self) -> Bool { @settled_by is none }
+
+// Whether the shift is its owner's by a `took`.
+pub fn Slot.is_taken(self) -> Bool { @settled_by is some(settlement) and settlement.is_took }
 
 // People are in order of their badges, and slots in order of their starts, so that the order of the
 // rows in the files decides nothing.
@@ -98,15 +102,26 @@ spec fn times_punched(punches: [Punch], badge: Str, time: Int) -> Int {
   punches.count(punch => punch.badge == badge and punch.time == time)
 }
 
-// The roster's rows in the order of the slots.
-pub fn in_slot_order(roster: [Shift]) -> List<Shift> {
+// The roster's rows in an order that doesn't depend on the file's.
+pub fn in_time_order(roster: [Shift]) -> List<Shift> {
   claim is_permutation(result, roster)
 
-  roster.sorted_by(shift => (shift.span.start, shift.span.end, shift.post[..], shift.badge[..]))
+  roster.sorted_by(shift => order_of(shift.span, shift.post, shift.badge))
+}
+
+// A `took` changes a shift's badge, and so can change its place in that order.
+pub fn in_slot_order(shifts: [CorrectedShift]) -> List<CorrectedShift> {
+  claim is_permutation(result, shifts)
+
+  shifts.sorted_by(shift => order_of(shift.span, shift.post, shift.badge))
+}
+
+fn order_of(span: Span, post: Str, badge: Str) -> (Minute, Minute, Str, Str) {
+  (span.start, span.end, post, badge)
 }
 
 // There's one slot for each of the shifts, with its person, post, hours and correction.
-pub spec fn Week.has_shifts(self, shifts: [Shift]) -> Bool {
+pub spec fn Week.has_shifts(self, shifts: [CorrectedShift]) -> Bool {
   @slots.size == shifts.size and every id, slot in @slots {
     @people[slot.owner].badge == shifts[id].badge
       and slot.post == shifts[id].post
@@ -123,11 +138,11 @@ pub fn Week.new(
   corrections: [Correction] = [],
 ) -> Week {
   claim have_punches(result.people, punches, corrections)
-  claim result.has_shifts(in_slot_order(corrected_roster(in_slot_order(roster), corrections)))
+  claim result.has_shifts(in_slot_order(corrected_roster(in_time_order(roster), corrections)))
   claim result.settings == settings
   claim every slot in result.slots { slot.open == [slot.span] }
 
-  listed = in_slot_order(roster)
+  listed = in_time_order(roster)
   shifts = in_slot_order(corrected_roster(listed, corrections))
   people = new_people(listed, shifts, punches, corrections, settings)
   ids = ids_by_badge(people)
@@ -153,7 +168,7 @@ pub fn ids_by_badge(people: [Person]) -> Map<Text, PersonId> {
 // `listed` is the roster as its file has it, and `shifts` as it's corrected.
 fn new_people(
   listed: [Shift],
-  shifts: [Shift],
+  shifts: [CorrectedShift],
   punches: [Punch],
   corrections: [Correction],
   settings: Settings,
@@ -193,7 +208,7 @@ fn new_people(
 // What the two files have for one badge.
 data Rows { name: Text = "", shifts: List<ShiftId> = [], punches: List<Minute> = [] }
 
-fn rows_by_badge(listed: [Shift], shifts: [Shift], punches: [Punch]) -> Map<Text, Rows> {
+fn rows_by_badge(listed: [Shift], shifts: [CorrectedShift], punches: [Punch]) -> Map<Text, Rows> {
   claim every punch in punches { result.has(punch.badge) }
   claim every badge, found in result {
     every time: Int {
@@ -235,7 +250,7 @@ fn new_person(
   badge: Str,
   rows: Rows,
   corrections: [Correction],
-  shifts: [Shift],
+  shifts: [CorrectedShift],
   long_shifts: [Span],
   settings: Settings,
 ) -> Person {
@@ -268,7 +283,7 @@ fn new_person(
 fn new_slot(
   post: Str,
   span: Span,
-  settled_by: Int?,
+  settled_by: Settlement?,
   owner: PersonId,
   person: Person,
   settings: Settings,
@@ -348,13 +363,6 @@ pub fn Week.shift_ids(self) -> List<ShiftId> { List.filled_by(@slots.size, id =>
 pub fn Week.is_missed(self, shift: ShiftId) -> Bool {
   slot = @slots[shift]
   attendance.is_missed(slot.span, @people[slot.owner].account.card.stretches, slot.unknown)
-}
-
-// Whether the shift is its owner's by a `took`.
-pub fn Week.is_taken(self, shift: ShiftId) -> Bool {
-  slot = @slots[shift]
-  line = slot.settled_by else return false
-  @people[slot.owner].corrections.any(each => each.line == line and each.action is :took(_))
 }
 
 // The same people, cards and shifts as before, and no credit has been taken back.

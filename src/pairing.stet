@@ -10,7 +10,9 @@
 part pairing/bursts, pairing/changeovers, pairing/places, pairing/stretch_costs
 part pairing/plans, pairing/readings, pairing/long_days, pairing/flags
 
-import ./settings { Settings, longest_break, longest_lunch, near }
+import ./settings {
+  Settings, longest_break, longest_lunch, near, widest_changeover, widest_gap_worked_through,
+}
 import ./spans { Minute, Span }
 import ./timecard { Direction, Mark, Missing, Role, Timecard }
 

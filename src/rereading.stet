@@ -9,7 +9,7 @@
 import ./account { ShiftId }
 import ./attendance
 import ./pairing { Expected }
-import ./settings { Settings, longest_lunch }
+import ./settings { Settings, widest_rostered_break }
 import ./spans { Span }
 import ./swaps { Swap, fills_most, is_in_swap }
 import ./timecard { Timecard }
@@ -107,7 +107,7 @@ fn Rereading.trades(self, week: Week, hours: [Span]) -> List<(Span, Span)> {
 fn is_beside_break(week: Week, id: ShiftId) -> Bool {
   Slot { owner, span, .. } = week.slots[id]
   week.people[owner].duties.any(
-    duty => 0 < max(duty.start - span.end, span.start - duty.end) <= longest_lunch
+    duty => 0 < max(duty.start - span.end, span.start - duty.end) <= widest_rostered_break
   )
 }
 

@@ -17,3 +17,15 @@ pub const longest_break = 60
 
 // Two punches this close together may be the two ends of a break, if a long one.
 pub const longest_lunch = 2 * 60
+
+// Two of one person's shifts that are at most this far apart are a double shift, where going out
+// and straight back in is expected.
+pub const widest_changeover = 15
+
+// If they're at most this far apart, one long stretch through both is a long day, and not two
+// forgotten punches.
+pub const widest_gap_worked_through = 60
+
+// If they're apart by at most this, the gap is a rostered break, across which it takes less to
+// believe a trade.
+pub const widest_rostered_break = 2 * 60

@@ -3,7 +3,7 @@ part of pairing
 
 // The clock can't tell a double tap from going out and straight back in. That's only believed if
 // the first tap is this close to the start or the end of one of the person's own shifts.
-const reentry_margin = 30
+const reentry_reach = 30
 
 // A punch and the double taps that follow it. `first` is its index among the punches. It's a second
 // tap if it was split from the burst before, at a changeover between two shifts. It has a
@@ -76,5 +76,5 @@ fn Burst.last_heeded(self, punches: [Minute], shifts: [Span]) -> Minute {
 
 // Whether the burst has a second tap that may start a stretch.
 fn Burst.may_reenter(self, shifts: [Span]) -> Bool {
-  @size > 1 and shifts.any(shift => distance_to_edge(@time, shift) <= reentry_margin)
+  @size > 1 and shifts.any(shift => distance_to_edge(@time, shift) <= reentry_reach)
 }

@@ -1,11 +1,11 @@
 // Where somebody goes straight from one of their own shifts into the next.
 part of pairing
 
-// Shifts that are at most this far apart are like a double shift.
-const widest_changeover = 15
-
 // At a changeover, a second tap always counts, unless another punch is this close.
 const changeover_quiet = 60
+
+// A punch that's less than this far inside the outer end of a double shift is for that end.
+const far_end_reach = 30
 
 data Changeover { before: Span, after: Span }
 
@@ -15,7 +15,7 @@ fn changeovers_at(time: Minute, shifts: [Span]) -> List<Changeover> {
 
   var found = List<Changeover>()
   for before in shifts {
-    if distance(time, before.end) > reentry_margin + widest_changeover { continue }
+    if distance(time, before.end) > reentry_reach + widest_changeover { continue }
     for after in shifts {
       changeover = Changeover { before, after }
       if 0 <= after.start - before.end <= widest_changeover and changeover.has(time) {
@@ -28,14 +28,14 @@ fn changeovers_at(time: Minute, shifts: [Span]) -> List<Changeover> {
 }
 
 fn Changeover.has(self, time: Minute) -> Bool {
-  @before.end - reentry_margin <= time <= @after.start + reentry_margin and not @is_at_far_end(time)
+  @before.end - reentry_reach <= time <= @after.start + reentry_reach and not @is_at_far_end(time)
 }
 
 // Whether a punch is for starting the first shift or ending the second, which are close by if the
 // shifts are short.
 fn Changeover.is_at_far_end(self, time: Minute) -> Bool {
-  time < min(@before.middle(), @before.start + reentry_margin)
-    or time > max(@after.middle(), @after.end - reentry_margin)
+  time < min(@before.middle(), @before.start + far_end_reach)
+    or time > max(@after.middle(), @after.end - far_end_reach)
 }
 
 // Makes a punch of its own of each second tap that's for going from one shift into the next.

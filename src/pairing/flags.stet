@@ -1,8 +1,9 @@
 // Says whether an unpaired punch lacks its entry or its exit, where that's clear.
 part of pairing
 
-// An unpaired punch that's further inside a shift than this may be for a break.
-const edge_margin = 30
+// An unpaired punch that's further inside a shift than this may be for a break, so it has no known
+// direction.
+const direction_reach = 30
 
 fn missing_half(evidence: Evidence, at: Size) -> Missing {
   Evidence { bursts, places, expected, .. } = evidence
@@ -11,12 +12,12 @@ fn missing_half(evidence: Evidence, at: Size) -> Missing {
   duty = nearest_duty(time, expected.duties) else return :either
   match places[at] {
     :at_start | :at_start_or_break => {
-      margin = if may_start_break(bursts, at) { 0 } else { edge_margin }
-      if time <= duty.start + margin and not has_second_tap(bursts, at) { :exit } else { :either }
+      reach = if may_start_break(bursts, at) { 0 } else { direction_reach }
+      if time <= duty.start + reach and not has_second_tap(bursts, at) { :exit } else { :either }
     }
     :at_end | :at_end_or_break => {
-      margin = if may_end_break(bursts, at) { 0 } else { edge_margin }
-      if time >= duty.end - margin and not bursts[at].is_second_tap { :entry } else { :either }
+      reach = if may_end_break(bursts, at) { 0 } else { direction_reach }
+      if time >= duty.end - reach and not bursts[at].is_second_tap { :entry } else { :either }
     }
     :on_duty | :off_duty => :either
   }

@@ -15,7 +15,7 @@ fn read_with_long_days(evidence: Evidence) -> Reading {
   usual = cheapest_reading(evidence, List.filled(bursts.size, 0))
   positions = List.filled_by(bursts.size, at => Size(at))
   days =
-    positions.filter(at => starts_long_day(evidence, at) or starts_day_without_break(evidence, at))
+    positions.filter(at => starts_long_day(evidence, at) or starts_day_through_gaps(evidence, at))
   if days.all(at => usual[at].starts_stretch) { return usual }
 
   long = cheapest_reading(evidence, discounts_for(evidence, days))
@@ -44,25 +44,25 @@ fn starts_long_day(evidence: Evidence, at: Size) -> Bool {
     and expected.duties.any(duty => bursts[at].time < duty.middle() < bursts[at + 1].time)
 }
 
-// Whether the stretch from this burst is a long one through duties that only a break divides. It
+// Whether the stretch from this burst is a long one through duties that only short gaps divide. It
 // isn't if either end is at some other duty, which again is what two forgotten punches look like.
-fn starts_day_without_break(evidence: Evidence, at: Size) -> Bool {
+fn starts_day_through_gaps(evidence: Evidence, at: Size) -> Bool {
   Evidence { bursts, places, expected, settings, .. } = evidence
   (start, end) = (bursts[at].time, bursts.get(at + 1)?.time else return false)
   if not is_long(end - start, settings) { return false }
   stretch = Span { start, end }
   if expected.duties.count(duty => stretch.overlap(duty) > 0) < 2 { return false }
-  days = across_breaks(expected.duties)
+  days = working_days(expected.duties)
   [day] = days.filter(each => stretch.overlap(each) > 0) else return false
   [at, at + 1].all(
     each => places[each] is :off_duty or nearest_duty(bursts[each].time, days) == day
   )
 }
 
-// Joins the duties that only a break divides.
-fn across_breaks(duties: [Span]) -> List<Span> {
-  spans.merged(duties.map(duty => Span { ..duty, end: duty.end + longest_break }))
-    .map(day => Span { ..day, end: day.end - longest_break })
+// Joins the duties that only short gaps divide.
+fn working_days(duties: [Span]) -> List<Span> {
+  spans.merged(duties.map(duty => Span { ..duty, end: duty.end + widest_gap_worked_through }))
+    .map(day => Span { ..day, end: day.end - widest_gap_worked_through })
 }
 
 table are_ends_of_long_day(entry: Place, exit: Place) -> Bool {

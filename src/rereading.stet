@@ -2,10 +2,11 @@
 //
 // Somebody who trades several days for nights seems to have kept to their own shifts, with a lone
 // punch at each end. Their punches alone look just like an export that's cut in mid-shift. So the
-// other reading is only believed if somebody else's other reading makes a swap with it.
-//
-// Where the roster has a break in the traded shifts, a few minutes decide which days are misread,
-// and whose. There it's enough that the two have several swaps with each other.
+// other reading is only believed if it brings about a swap in a mutual trade, or in a trade across
+// rostered breaks. Each kind has a part, with a test for before the swaps are known and one for
+// after.
+part rereading/mutual_trades, rereading/break_trades
+
 import ./account { ShiftId }
 import ./attendance
 import ./pairing { Expected }
@@ -91,48 +92,15 @@ fn believable(week: Week) -> List<Rereading> {
   found
 }
 
-// The hours of each shift that the rereading could give in a swap, and of the one that it could
-// get.
-fn Rereading.trades(self, week: Week, hours: [Span]) -> List<(Span, Span)> {
-  hours
-    .filter(other => fills_most(@after.spare, other))
-    .flat_map(
-      other => @after.missed
-        .filter(own => week.slots[own].may_be_swapped() and @brings_about(own, other))
-        .map(own => (week.slots[own].span, other))
-    )
-}
-
-// Whether the roster gives the shift's owner a break between it and another of their shifts.
-fn is_beside_break(week: Week, id: ShiftId) -> Bool {
-  Slot { owner, span, .. } = week.slots[id]
-  week.people[owner].duties.any(
-    duty => 0 < max(duty.start - span.end, span.start - duty.end) <= widest_rostered_break
-  )
-}
-
-// Whether the rereading has any bearing on a shift with one of these hours.
-fn Rereading.bears_on(self, week: Week, hours: Set<Span>) -> Bool {
-  week.people[@person].shifts.any(id => hours.has(week.slots[id].span))
-    or hours.any(other => fills_most(@after.spare, other))
-}
-
-// The rereadings that make a swap with somebody else's, or could make one across a rostered break.
-// Nobody has spare time for the hours of a shift that they missed, so one person's can't match each
-// other.
+// The rereadings that are worth trying, since they could be part of either kind of trade.
 pub fn promising(week: Week) -> List<Rereading> {
   claim have_flags(result, week)
 
   found = believable(week)
-  hours = Set.of(found.flat_map(each => each.after.missed.map(id => week.slots[id].span))).keys()
-  var offered = Set<(Span, Span)>()
-  for each in found { offered.extend(each.trades(week, hours)) }
-
-  beside_breaks =
-    Set.of(week.shift_ids().filter(id => is_beside_break(week, id)).map(id => week.slots[id].span))
+  offered = offered_trades(found, week)
+  beside_breaks = hours_beside_breaks(week)
   found.filter(
-    each => each.trades(week, hours).any(((own, other)) => offered.has((other, own)))
-      or each.bears_on(week, beside_breaks)
+    each => each.could_be_mutual(offered, week) or each.could_trade_across(beside_breaks, week)
   )
 }
 
@@ -187,31 +155,23 @@ fn causes(
   )
 }
 
-// The two people in a swap, in order.
-fn partners(swap: Swap, week: Week) -> (PersonId, PersonId) {
-  (one, other) = (week.slots[swap.first].owner, week.slots[swap.second].owner)
-  (min(one, other), max(one, other))
-}
-
-// The rereadings that made no swap in this week, or none that bears them out.
+// The rereadings that brought about no swap in either kind of trade.
 pub fn unused(tried: [Rereading], found: [Swap], week: Week) -> List<Rereading> {
   claim if result.is_empty() {
     every each in tried { is_in_swap(each.person, found, week.slots) }
   }
 
   by_person = tried.group_by(each => each.person)
-  across_breaks = found
-    .filter(swap => is_beside_break(week, swap.first) or is_beside_break(week, swap.second))
-    .group_by(swap => partners(swap, week))
+  break_swaps = count_break_swaps(found, week)
   var used = Set<(PersonId, Int)>()
   for swap in found {
     invariant every key in used { is_in_swap(key.0, found, week.slots) }
 
     firsts = causes(by_person, week, swap.first, swap.second)
     seconds = causes(by_person, week, swap.second, swap.first)
-    is_one_of_several = (across_breaks.get(partners(swap, week)) else []).size > 1
-    if (firsts.is_empty() or seconds.is_empty()) and not is_one_of_several { continue }
-    for each in firsts + seconds { used.add(each.key()) }
+    if is_mutual(firsts, seconds) or is_in_break_trade(swap, break_swaps, week) {
+      for each in firsts + seconds { used.add(each.key()) }
+    }
   }
 
   tried.filter(each => not used.has(each.key()))

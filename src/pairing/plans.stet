@@ -21,18 +21,17 @@ data Plan { move: Move, cost: Int }
 // at its second tap. If that tap is an `in`, its plan may leave it unpaired.
 data Plans { fresh: List<Plan?>, reentry: List<Plan?> }
 
-// Nobody goes straight back in away from the edge of a shift, and no stretch ends at a second tap.
+// Nobody goes straight back in away from the edge of a shift, and each stretch has a burst to end
+// at that isn't a second tap.
 spec fn Plans.suit(self, bursts: [Burst], shifts: [Span]) -> Bool {
   if @fresh.size != bursts.size or @reentry.size != bursts.size { return false }
-  (every at, burst in bursts {
-    if @reentry[at] is not none { is_at_edge(burst.time, shifts) }
-  })
-    and every at in 1..bursts.size {
-      if bursts[at].is_second_tap {
-        (if @reentry[at - 1] is some(again) { again.move is :leave_unpaired })
-          and if @fresh[at - 1] is some(chosen) { chosen.move is :leave_unpaired }
+  every at, burst in bursts {
+    (if @reentry[at] is not none { is_at_edge(burst.time, shifts) })
+      and if at + 1 == bursts.size or bursts[at + 1].is_second_tap {
+        (if @reentry[at] is some(again) { again.move is :leave_unpaired })
+          and if @fresh[at] is some(chosen) { chosen.move is :leave_unpaired }
       }
-    }
+  }
 }
 
 // Each burst has a discount on the stretch that it may start.

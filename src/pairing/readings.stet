@@ -15,11 +15,8 @@ type Reading = List<Usage>
 
 // Nobody goes straight back in away from the edge of a shift, and no stretch ends at a second tap.
 spec fn Usage.suits(self, burst: Burst, shifts: [Span]) -> Bool {
-  if @ends_stretch {
-    not burst.is_second_tap and (self is :exit or is_at_edge(burst.time, shifts))
-  } else {
-    true
-  }
+  not @ends_stretch
+    or (not burst.is_second_tap and (self is :exit or is_at_edge(burst.time, shifts)))
 }
 
 spec fn is_reading_of(reading: [Usage], bursts: [Burst], shifts: [Span]) -> Bool {
@@ -33,6 +30,15 @@ fn cheapest_reading(evidence: Evidence, discounts: [Int]) -> Reading {
   plans = plan(evidence, discounts)
   var reading = Reading(), is_reentry = false
   while reading.size < evidence.bursts.size {
+    invariant reading.size <= evidence.bursts.size
+    invariant every at, usage in reading {
+      usage.suits(evidence.bursts[at], evidence.expected.shifts)
+    }
+
+    invariant if is_reentry {
+      reading.size < evidence.bursts.size and not evidence.bursts[reading.size].is_second_tap
+    }
+
     move = plans.move_at(reading.size, is_reentry)
     reading.push(usage_of(move, is_reentry))
     if move is :pair { reading.push(:exit) }

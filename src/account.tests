@@ -1,4 +1,4 @@
-import ./examples { minutes, span, span_list }
+import ./helpers/shorthand { minutes, span, span_list }
 
 test "a minute that two shifts want goes to the first that asks" {
   var account = Account(Timecard(minutes("6 18"), [:entry, :exit]))

@@ -1,4 +1,4 @@
-import ./examples { minutes, span, span_list }
+import ./helpers/shorthand { minutes, span, span_list }
 import ./timecard { Role }
 
 fn unknown(shift: Str, punches: Str, roles: [Role], longest: Size = 18 * 60) -> List<Span> {

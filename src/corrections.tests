@@ -11,7 +11,7 @@ import ./timecard { Timecard }
 import ./times
 import ./timesheet
 import ./week { Person }
-import ./weeks { Badge, Event, Files, files_of }
+import ./helpers/generated_weeks { Badge, Event, Files, files_of }
 
 table Nudge | minutes: Int {
   same      | 0

@@ -1,7 +1,7 @@
-import ./examples { credits, reconciled }
+import ./helpers/shorthand { credits, reconciled }
 import ./input { Punch, Shift }
 import ./settings { Settings }
-import ./weeks { Files, Place, Slip }
+import ./helpers/generated_weeks { Files, Place, Slip }
 
 test "two people split a missed shift, and the minutes that they share count once" {
   expect credits(reconciled(["ann gate 6-14"], ["bob 6 11", "cy 10:30 14"]))

@@ -1,13 +1,15 @@
 // Checks that nobody is called late or absent for time that a missing punch leaves unknown, and
 // that they are for the rest. The model follows NOTES.md, and shares no code with the program.
-import ./examples
+import ./helpers/shorthand
 import ./input { Punch, Shift }
 import ./lapses { Kind }
 import ./matching { Matched }
 import ./settings { Settings }
 import ./spans { Span }
 import ./timecard { Timecard, Unpaired }
-import ./weeks { Event, Files, count_minutes, files_of, holds, is_clocked_in, spells }
+import ./helpers/generated_weeks {
+  Event, Files, count_minutes, files_of, holds, is_clocked_in, spells,
+}
 
 // Whether the lone punch's partner could be on the far side of this minute.
 fn reaches(card: Timecard, lone: Unpaired, minute: Int) -> Bool {
@@ -134,7 +136,7 @@ test "nobody covers the rest of a shift after a forgotten punch, whether or not 
   (worker, other) = each(("ann", "bob"), ("bob", "ann"))
   made = each("6 11 11:30", "6 11 12:30", "6 12:30 13", "8:30 9 14", "7:30 9 14")
   helper = each("6 14", "5 9", "11 14", "13:40 22")
-  matched = examples.reconciled(
+  matched = shorthand.reconciled(
     ["ann gate 6-14", "cy gate 14-22", "bob gate 54-62"],
     ["{worker} {made}", "{other} 54 62", "cy {helper}"],
   )
@@ -148,7 +150,7 @@ fn gate_shift(badge: Str, span: Span) -> Shift { Shift { badge, name: "", post: 
 fn day_of_ann(shift: Span, is_traded: Bool, times: [Int]) -> Matched {
   var files = Files { punches: times.map(time => Punch { badge: "ann", time }) }
   if is_traded {
-    hers = examples.span("56-64")
+    hers = shorthand.span("56-64")
     files.roster = [gate_shift("bob", shift), gate_shift("ann", hers)]
     for time in [hers.start, hers.end] { files.punches.push(Punch { badge: "bob", time }) }
   } else {
@@ -161,10 +163,10 @@ fn day_of_ann(shift: Span, is_traded: Bool, times: [Int]) -> Matched {
 // This one goes by what really happened, and not by the rule.
 test "forgetting one punch of a day is flagged, and makes up no lapse" {
   is_traded = each(false, true)
-  shift = examples.span(each("8-16", "8-20"))
+  shift = shorthand.span(each("8-16", "8-20"))
   arrival = shift.start + each(-120, -10, 0, 30, 31, 120)
   departure = shift.end + each(-120, -31, -30, 0, 10, 120)
-  lunch = examples.minutes(each("", "12 12:30", "12 13", "12 13:30"))
+  lunch = shorthand.minutes(each("", "12 12:30", "12 13", "12 13:30"))
   times = List.filled(1, arrival) + lunch.map(time => Int(time)) + List.filled(1, departure)
   really = times.chunks(2).map(pair => Span { start: pair[0], end: pair[1] })
   for forgotten in times {
@@ -176,23 +178,23 @@ test "forgetting one punch of a day is flagged, and makes up no lapse" {
       .map(lapse => lapse.span)
 
     // These are also the punches of someone who came at noon, took a break and forgot the exit.
-    looks_late = not is_traded and made == examples.minutes("12 13:30 14").map(time => Int(time))
-    expect false_lapses == (if looks_late { examples.span_list("8-12") } else { [] })
+    looks_late = not is_traded and made == shorthand.minutes("12 13:30 14").map(time => Int(time))
+    expect false_lapses == (if looks_late { shorthand.span_list("8-12") } else { [] })
   }
 }
 
 test "forgetting a lunch punch makes up no lapse, however early the day began or late it ended" {
-  shift = examples.span("8-16")
+  shift = shorthand.span("8-16")
   arrival = shift.start - each(0, 121, 180, 300)
   departure = shift.end + each(0, 121, 180, 300)
-  lunch_punch = examples.minute(each("9", "11", "12:30", "15"))
+  lunch_punch = shorthand.minute(each("9", "11", "12:30", "15"))
   matched = day_of_ann(shift, each(false, true), [arrival, lunch_punch, departure])
   expect matched.week.people[0].account.card.unpaired.size == 1
   expect not lapses.find(matched, 0).any(lapse => lapse.person == 0 and lapse.shift == 0)
 }
 
 test "forgetting one punch makes up no lapse, wherever in the shift the break was" {
-  shift = examples.span(each("8-16", "8-20"))
+  shift = shorthand.span(each("8-16", "8-20"))
   length = each(10, 30, 60, 90, 120)
   for out in shift.start + 10..=shift.end - length - 10 by 10 {
     times: List<Int> = [shift.start, out, out + length, shift.end]
@@ -215,13 +217,13 @@ test "forgetting one punch makes up no lapse, wherever in the shift the break wa
 }
 
 test "forgetting one punch of a double shift is flagged, and makes up no lapse" {
-  out = examples.minute(each("13:30", "13:58", "14", "14:30"))
+  out = shorthand.minute(each("13:30", "13:58", "14", "14:30"))
   back = out + each(0, 1, 5)
-  times = examples.minutes(each("6", "6 10 10:30"))
+  times = shorthand.minutes(each("6", "6 10 10:30"))
     + [out, back]
-    + examples.minutes(each("22", "18 18:30 22"))
+    + shorthand.minutes(each("22", "18 18:30 22"))
   really = times.chunks(2).map(pair => Span { start: pair[0], end: pair[1] })
-  roster = examples.span_list("6-14 14-22").map(span => gate_shift("ann", span))
+  roster = shorthand.span_list("6-14 14-22").map(span => gate_shift("ann", span))
   for forgotten in 0..times.size {
     made = times[..forgotten] + times[forgotten + 1..]
     matched = Files { roster, punches: made.map(time => Punch { badge: "ann", time }) }.matched()

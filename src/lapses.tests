@@ -1,4 +1,4 @@
-import ./examples { reconciled, show_span }
+import ./helpers/shorthand { reconciled, show_span }
 
 fn lapses(roster: [Str], punches: [Str]) -> List<Text> {
   matched = reconciled(roster, punches)

@@ -1,4 +1,4 @@
-import ./examples { reconciled, show_span }
+import ./helpers/shorthand { reconciled, show_span }
 
 // What becomes of the time outside the shifts' hours, with a margin of 15 minutes.
 fn ends(roster: [Str], punches: [Str], corrections: [Str] = []) -> List<Text> {

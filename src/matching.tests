@@ -1,4 +1,4 @@
-import ./examples { credits, reconciled }
+import ./helpers/shorthand { credits, reconciled }
 import ./spans { Span }
 
 test "work goes to the person's own shift, and the rest is spare" {

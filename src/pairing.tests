@@ -1,4 +1,4 @@
-import ./examples { minute, minutes, show_minute, show_span, span_list }
+import ./helpers/shorthand { minute, minutes, show_minute, show_span, span_list }
 
 // A punch is marked by writing it as "in@6" or "out@14". Shows the stretches, and then the unpaired
 // punches with a ? for the half that's missing.

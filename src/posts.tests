@@ -1,5 +1,5 @@
-import ./examples { reconciled, show_minute, show_span }
-import ./weeks { holds }
+import ./helpers/shorthand { reconciled, show_minute, show_span }
+import ./helpers/generated_weeks { holds }
 
 // Unconfirmed time has a ? after it.
 fn gaps(roster: [Str], punches: [Str], corrections: [Str] = []) -> List<Text> {

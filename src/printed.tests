@@ -8,7 +8,7 @@ import ./settings { Settings }
 import ./spans { Span }
 import ./timesheet
 import ./week { Person }
-import ./weeks { Event, count_minutes, files_of, holds, is_clocked_in, spells }
+import ./helpers/generated_weeks { Event, count_minutes, files_of, holds, is_clocked_in, spells }
 
 fn clock(minute: Int) -> Text {
   of_day = minute.floor_mod(1440)

@@ -1,4 +1,4 @@
-import ./examples { reconciled }
+import ./helpers/shorthand { reconciled }
 
 fn report(roster: [Str], punches: [Str]) -> Text {
   text(reconciled(roster, punches), Zone.new_utc(), 5)

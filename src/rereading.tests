@@ -1,4 +1,4 @@
-import ./examples { reconciled, show_minute, show_span }
+import ./helpers/shorthand { reconciled, show_minute, show_span }
 
 // Each person's stretches, and then their flags.
 fn cards(roster: [Str], punches: [Str], corrections: [Str] = []) -> List<Text> {
@@ -168,7 +168,7 @@ test "one such swap doesn't pay the night between two forgotten exits" {
 test "a break is a gap of up to two hours, and without one both people need flags" {
   (night, is_break) = each(("25", false), ("25:01", true), ("27", true), ("27:01", false))
   roster: [Str] = ["ann ward 9-17", "ann ward 33-41", "bob ward 19-25", "bob ward 43-49"]
-  later = examples.show_minute(examples.minute(night) + 1440)
+  later = shorthand.show_minute(shorthand.minute(night) + 1440)
   rest: [Text] = ["bob ward {night}-31", "bob ward {later}-55"]
   read =
     cards(roster + rest.map(line => line[..]), ["ann 19 31 43 55", "bob 9:03 16:57 33:03 40:57"])

@@ -9,7 +9,7 @@ import ./report
 import ./settings { Settings }
 import ./timesheet
 import ./week { Week }
-import ./weeks { Event, Files, count_minutes, files_of, holds, is_clocked_in }
+import ./helpers/generated_weeks { Event, Files, count_minutes, files_of, holds, is_clocked_in }
 
 test "the cards have exactly the punches that were made" (events: List<Event>) {
   files = files_of(events)

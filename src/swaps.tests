@@ -1,7 +1,7 @@
-import ./examples { credits, reconciled }
+import ./helpers/shorthand { credits, reconciled }
 import ./input { Punch, Shift }
 import ./settings { Settings }
-import ./weeks { Files, Place, Slip }
+import ./helpers/generated_weeks { Files, Place, Slip }
 
 fn swapped(roster: [Str], punches: [Str], corrections: [Str] = []) -> List<Text> {
   matched = reconciled(roster, punches, corrections)

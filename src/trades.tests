@@ -1,11 +1,11 @@
 // Day and night workers who trade several shifts running. These tests go by what really happened.
-import ./examples
+import ./helpers/shorthand
 import ./input { Punch, Shift }
 import ./settings { Settings }
 import ./spans { Span }
 import ./timecard { Timecard }
 import ./week { Week }
-import ./weeks { Files }
+import ./helpers/generated_weeks { Files }
 
 table Pattern | day_start: Int | night_start: Int | hours: Int {
   twelves     | 7              | 19               | 12
@@ -153,9 +153,9 @@ fn Pair.add_broken_day(
   day: Int,
   is_traded: Bool,
 ) {
-  night = examples.span(hours.night)
+  night = shorthand.span(hours.night)
   halves = spans.outside([night], Span { start: night.middle(), end: night.middle() + rest })
-  for at, span in [examples.span(hours.day)] + halves {
+  for at, span in [shorthand.span(hours.day)] + halves {
     owner = min(at, 1)
     @add_shift(
       Span { start: day * 1440 + span.start, end: day * 1440 + span.end },

@@ -1,9 +1,9 @@
 // Small crowded weeks where anything can happen, for the tests that generate their inputs.
-import ./input { Punch, Shift }
-import ./matching { Matched }
-import ./settings { Settings }
-import ./spans { Span }
-import ./week { Person }
+import ../input { Punch, Shift }
+import ../matching { Matched }
+import ../settings { Settings }
+import ../spans { Span }
+import ../week { Person }
 
 pub type Badge = ann | bob | cy
 pub type Place = gate | desk

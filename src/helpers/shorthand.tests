@@ -1,9 +1,9 @@
 // A short way to write times in tests. "06:00" is on the first day, and "30:00" is a day later.
-import ./corrections { Action, Correction }
-import ./input { Punch, Shift }
-import ./matching { Matched }
-import ./settings { Settings }
-import ./spans { Minute, Span }
+import ../corrections { Action, Correction }
+import ../input { Punch, Shift }
+import ../matching { Matched }
+import ../settings { Settings }
+import ../spans { Minute, Span }
 
 pub fn minute(text: Str) -> Minute {
   (hours, minutes) = text.cut(':')

@@ -1,5 +1,9 @@
 // These tests run the real main on a simulated machine.
 import server/scenarios { CommandResult, run_command, start_command, write_file }
+import ./helpers/command {
+  ann_at_desk, ann_at_gate, corrected, corrected_timesheet, days_and_nights, double_shift, run_week,
+  timesheet_of, with_from, with_tool, write_corrections, write_week,
+}
 
 const roster = """
   badge,name,post,start,end
@@ -21,7 +25,7 @@ const bad_punches = """
   1,\u{1b}[2J
   """
 
-fn with_tool(scene: fn()) {
+fn with_sample_files(scene: fn()) {
   files: [(Str, [u8])] = [("roster", roster), ("punches", punches), ("bad", bad_punches)]
   scenarios.run(main, autostart: false, files: files, scene)
 }
@@ -34,14 +38,14 @@ test "the timesheet has every piece of work, and no time for a missing punch" wi
     "2","'=Bob","missing exit","","","","","","2027-10-31 06:20"
 
     """
-  with_tool(() => {
+  with_sample_files(() => {
     expect run_command("roster punches --timesheet --zone Europe/Berlin")
       == CommandResult { stdout: expected }
   })
 }
 
 test "the options change how punches are read" with scenarios {
-  with_tool(() => {
+  with_sample_files(() => {
     expect run_command("TZ=UTC roster punches --timesheet").stdout.contains(",480,Gate")
     expect run_command("roster punches --timesheet --double-tap 2").stdout
       .contains("exit,,,,,,2027-10-30 21:50")
@@ -49,7 +53,7 @@ test "the options change how punches are read" with scenarios {
 }
 
 test "the report lists what's longer than the grace" with scenarios {
-  with_tool(() => {
+  with_sample_files(() => {
     expect run_command("roster punches --grace 9").stdout.contains("came early for Gate")
     expect not run_command("roster punches --grace 10").stdout.contains("came early for Gate")
   })
@@ -61,14 +65,14 @@ test "bad rows are named, and nothing is printed" with scenarios {
     shifts: bad:3: the time '\u{fffd}[2J' isn't a date and time like 2027-01-04 06:00
 
     """
-  with_tool(() => {
+  with_sample_files(() => {
     expect run_command("roster bad --zone Europe/Berlin")
       == CommandResult { exit_code: 1, stderr: expected }
   })
 }
 
 test "a wrong command line exits with 2" with scenarios {
-  with_tool(() => {
+  with_sample_files(() => {
     expect run_command("roster x")
       == CommandResult { exit_code: 2, stderr: "shifts: x: no such file or folder\n" }
     expect run_command("roster punches --zone Mars")
@@ -80,7 +84,7 @@ test "a wrong command line exits with 2" with scenarios {
 }
 
 test "a reader that goes away ends the tool with 141" with scenarios {
-  with_tool(() => {
+  with_sample_files(() => {
     process = start_command("roster punches")
     process.close_output()
     expect process.wait_for_exit(1m) == 141
@@ -100,40 +104,6 @@ test "the README's example" with scenarios {
     expect timesheet_text.contains("103,Cy,cover,2027-01-06 18:00,2027-01-06 22:00,240,Gate,102,")
   })
 }
-
-// A shift is a roster row, and punches are written as "101 08:58 12:00". They're on 4 January,
-// until a word such as "5:" gives another day.
-fn write_day(shifts: [Str], taps: [Str]) {
-  roster_text = "badge,name,post,start,end\n{shifts.join("\n")}\n"
-  var punches_text = "badge,time\n"
-  for line in taps {
-    (badge, some(times)) = line.cut(' ') else panic("punches follow a badge")
-    var day = "4"
-    for word in times.words() {
-      if word.strip_suffix(":") is some(next) {
-        day = next
-      } else {
-        punches_text.add("{badge},2027-01-{day.pad_start(2, '0')} {word}\n")
-      }
-    }
-  }
-
-  write_file("day_roster", roster_text)
-  write_file("day_punches", punches_text)
-}
-
-fn run_day(shifts: [Str], taps: [Str], options: Str = "") -> Text {
-  write_day(shifts, taps)
-  ran = run_command("day_roster day_punches --zone UTC {options}")
-  expect ran.exit_code == 0 and ran.stderr == ""
-  ran.stdout
-}
-
-fn timesheet_of(rows: [Str]) -> Text {
-  "badge,name,kind,start,end,minutes,post,rostered_badge,unpaired_punch\n{rows.join("\n")}\n"
-}
-
-const ann_at_desk = "101,Ann,Desk,2027-01-04 09:00,17:00"
 
 test "a double tap at lunch doesn't hide a forgotten exit" with scenarios {
   expected = """
@@ -157,7 +127,7 @@ test "a double tap at lunch doesn't hide a forgotten exit" with scenarios {
 
     """
   with_tool(() => {
-    expect run_day([ann_at_desk], ["101 08:58 12:00 12:01 12:30"]) == expected
+    expect run_week([ann_at_desk], ["101 08:58 12:00 12:01 12:30"]) == expected
   })
 }
 
@@ -183,7 +153,7 @@ test "a double tap at lunch doesn't hide a forgotten entry" with scenarios {
 
     """
   with_tool(() => {
-    expect run_day([ann_at_desk], ["101 12:00 12:30 12:30 17:02"]) == expected
+    expect run_week([ann_at_desk], ["101 12:00 12:30 12:30 17:02"]) == expected
   })
 }
 
@@ -194,7 +164,7 @@ test "a double tap isn't both ends of a break" with scenarios {
     "101,Ann,unscheduled,2027-01-04 17:00,2027-01-04 17:02,2,,,",
   ])
   with_tool(() => {
-    expect run_day([ann_at_desk], ["101 08:58 12:00 12:00 17:02"], "--timesheet") == expected
+    expect run_week([ann_at_desk], ["101 08:58 12:00 12:00 17:02"], "--timesheet") == expected
   })
 }
 
@@ -204,7 +174,7 @@ test "a badge with no shifts never goes out and straight back in" with scenarios
     "205,,cover,2027-01-04 13:30,2027-01-04 17:00,210,Desk,101,",
   ])
   with_tool(() => {
-    expect run_day([ann_at_desk], ["205 09:00 13:30 13:32 17:00"], "--timesheet") == expected
+    expect run_week([ann_at_desk], ["205 09:00 13:30 13:32 17:00"], "--timesheet") == expected
   })
 }
 
@@ -221,7 +191,7 @@ test "a second tap starts a stretch where two shifts meet, but not in one long o
     "102,Bob,missing exit,,,,,,2027-01-04 06:00",
     "102,Bob,own,2027-01-04 13:00,2027-01-04 22:00,540,Dock,102,",
   ])
-  with_tool(() => { expect run_day(shifts, taps, "--timesheet") == expected })
+  with_tool(() => { expect run_week(shifts, taps, "--timesheet") == expected })
 }
 
 test "a second tap starts a stretch 30 minutes after a shift, but not 31" with scenarios {
@@ -235,7 +205,7 @@ test "a second tap starts a stretch 30 minutes after a shift, but not 31" with s
     "102,Bob,unscheduled,2027-01-04 14:00,2027-01-04 14:31,31,,,",
     "102,Bob,missing entry or exit,,,,,,2027-01-04 18:00",
   ])
-  with_tool(() => { expect run_day(shifts, taps, "--timesheet") == expected })
+  with_tool(() => { expect run_week(shifts, taps, "--timesheet") == expected })
 }
 
 test "double taps leave a fully punched day as it is" with scenarios {
@@ -247,7 +217,7 @@ test "double taps leave a fully punched day as it is" with scenarios {
     "101,Ann,unscheduled,2027-01-04 17:00,2027-01-04 17:02,2,,,",
   ])
   with_tool(() => {
-    expect run_day([ann_at_desk], taps, "--timesheet") == expected
+    expect run_week([ann_at_desk], taps, "--timesheet") == expected
   })
 }
 
@@ -258,13 +228,13 @@ test "a break that's longer than the double-tap time is a break" with scenarios 
     "101,Ann,own,2027-01-04 12:03,2027-01-04 17:00,297,Desk,101,",
   ])
   with_tool(() => {
-    expect run_day([ann_at_desk], taps, "--timesheet --double-tap 2") == expected
+    expect run_week([ann_at_desk], taps, "--timesheet --double-tap 2") == expected
   })
 }
 
 test "a stretch is believed up to --longest hours" with scenarios {
   with_tool(() => {
-    expect run_day([], ["205 08:00 18:00", "206 08:00 18:01"], "--timesheet --longest 10")
+    expect run_week([], ["205 08:00 18:00", "206 08:00 18:01"], "--timesheet --longest 10")
       == timesheet_of([
         "205,,unscheduled,2027-01-04 08:00,2027-01-04 18:00,600,,,",
         "206,,missing entry or exit,,,,,,2027-01-04 08:00",
@@ -275,7 +245,7 @@ test "a stretch is believed up to --longest hours" with scenarios {
 
 test "a short --longest still believes a stretch that matches somebody's shift" with scenarios {
   with_tool(() => {
-    expect run_day([ann_at_desk], ["205 09:00 17:05"], "--timesheet --longest 8") == timesheet_of([
+    expect run_week([ann_at_desk], ["205 09:00 17:05"], "--timesheet --longest 8") == timesheet_of([
       "205,,cover,2027-01-04 09:00,2027-01-04 17:00,480,Desk,101,",
       "205,,unscheduled,2027-01-04 17:00,2027-01-04 17:05,5,,,",
     ])
@@ -293,14 +263,9 @@ test "badges are listed by number, under the name on their earliest named shift"
     "10,Ann,missing exit,,,,,,2027-01-04 06:00",
   ])
   with_tool(() => {
-    expect run_day(shifts, ["10 06:00", "9 06:00"], "--timesheet") == expected
+    expect run_week(shifts, ["10 06:00", "9 06:00"], "--timesheet") == expected
   })
 }
-
-const double_shift: [Str] = [
-  "101,Ann,Gate,2027-01-04 06:00,14:00",
-  "101,Ann,Desk,2027-01-04 14:00,22:00",
-]
 
 test "a forgotten exit in a double shift is flagged" with scenarios {
   expected = """
@@ -325,7 +290,7 @@ test "a forgotten exit in a double shift is flagged" with scenarios {
 
     """
   with_tool(() => {
-    expect run_day(double_shift, ["101 06:00 14:00 14:01"]) == expected
+    expect run_week(double_shift, ["101 06:00 14:00 14:01"]) == expected
   })
 }
 
@@ -336,7 +301,7 @@ test "a forgotten exit in a double shift doesn't get the break paid" with scenar
     "101,Ann,missing entry or exit,,,,,,2027-01-04 18:30",
   ])
   with_tool(() => {
-    expect run_day(double_shift, ["101 06:00 14:00 14:01 18:00 18:30"], "--timesheet") == expected
+    expect run_week(double_shift, ["101 06:00 14:00 14:01 18:00 18:30"], "--timesheet") == expected
   })
 }
 
@@ -346,7 +311,7 @@ test "a forgotten entry in a double shift is flagged, and a third tap is ignored
     "101,Ann,own,2027-01-04 14:01,2027-01-04 22:00,479,Desk,101,",
   ])
   with_tool(() => {
-    expect run_day(double_shift, ["101 14:00 14:01 14:02 22:00"], "--timesheet") == expected
+    expect run_week(double_shift, ["101 14:00 14:01 14:02 22:00"], "--timesheet") == expected
   })
 }
 
@@ -358,15 +323,8 @@ test "a second tap is ignored near another punch, or with no second shift" with 
     "101,Ann,own,2027-01-04 15:00,2027-01-04 22:00,420,Desk,101,",
     "102,Bob,own,2027-01-04 06:00,2027-01-04 14:00,480,Dock,102,",
   ])
-  with_tool(() => { expect run_day(shifts, taps, "--timesheet") == expected })
+  with_tool(() => { expect run_week(shifts, taps, "--timesheet") == expected })
 }
-
-const days_and_nights: [Str] = [
-  "101,Ann,Ward,2027-01-04 07:00,19:00",
-  "101,Ann,Ward,2027-01-05 07:00,19:00",
-  "102,Bob,Ward,2027-01-04 19:00,07:00",
-  "102,Bob,Ward,2027-01-05 19:00,07:00",
-]
 
 test "two traded days and nights are two swaps" with scenarios {
   taps = ["101 18:56 5: 07:03 18:58 6: 07:01", "102 06:57 19:04 5: 06:55 19:02"]
@@ -385,7 +343,7 @@ test "two traded days and nights are two swaps" with scenarios {
     "102,Bob,unscheduled,2027-01-05 19:00,2027-01-05 19:02,2,,,",
   ])
   with_tool(() => {
-    expect run_day(days_and_nights, taps, "--timesheet") == expected
+    expect run_week(days_and_nights, taps, "--timesheet") == expected
   })
 }
 
@@ -406,7 +364,7 @@ test "a forgotten punch on another day doesn't prevent a trade" with scenarios {
     "102,Bob,swap,2027-01-05 07:00,2027-01-05 12:00,300,Ward,101,",
     "102,Bob,swap,2027-01-05 12:30,2027-01-05 19:00,390,Ward,101,",
   ])
-  with_tool(() => { expect run_day(shifts, taps, "--timesheet") == expected })
+  with_tool(() => { expect run_week(shifts, taps, "--timesheet") == expected })
 }
 
 test "three traded ten-hour shifts are three swaps" with scenarios {
@@ -430,7 +388,7 @@ test "three traded ten-hour shifts are three swaps" with scenarios {
     "102,Bob,swap,2027-01-05 07:00,2027-01-05 17:00,600,Ward,101,",
     "102,Bob,swap,2027-01-06 07:00,2027-01-06 17:00,600,Ward,101,",
   ])
-  with_tool(() => { expect run_day(shifts, taps, "--timesheet") == expected })
+  with_tool(() => { expect run_week(shifts, taps, "--timesheet") == expected })
 }
 
 test "one person who moves to nights keeps their flags" with scenarios {
@@ -443,29 +401,16 @@ test "one person who moves to nights keeps their flags" with scenarios {
     "102,Bob,own,2027-01-04 19:00,2027-01-05 07:00,720,Ward,102,",
     "102,Bob,own,2027-01-05 19:00,2027-01-06 07:00,720,Ward,102,",
   ])
-  with_tool(() => { expect run_day(shifts, taps, "--timesheet") == expected })
-}
-
-fn write_corrections(rows: [Str], header: Str = "badge,action,time,reason") {
-  write_file("corrections.csv", "{header}\n{rows.join("\n")}\n")
-}
-
-const corrected = "--corrections corrections.csv"
-
-fn corrected_timesheet(rows: [Str]) -> Text {
-  "badge,name,kind,start,end,minutes,post,rostered_badge,unpaired_punch,corrections\n"
-    + rows.map(row => "{row}\n").join("")
+  with_tool(() => { expect run_week(shifts, taps, "--timesheet") == expected })
 }
 
 // What a run says about the corrections as it refuses them.
 fn refusals(shifts: [Str], taps: [Str]) -> List<Text> {
-  write_day(shifts, taps)
-  ran = run_command("day_roster day_punches --zone UTC {corrected} {each("", "--timesheet")}")
+  write_week(shifts, taps)
+  ran = run_command("roster.csv punches.csv --zone UTC {corrected} {each("", "--timesheet")}")
   expect ran.exit_code == 1 and ran.stdout == ""
   ran.stderr.lines().map(line => "{line.trim_prefix("shifts: corrections.csv:")}")
 }
-
-const ann_at_gate = "101,Ann,Gate,2027-01-04 06:00,14:00"
 
 test "voided punches are listed, and only the heading still counts them" with scenarios {
   expected = """
@@ -495,7 +440,7 @@ test "voided punches are listed, and only the heading still counts them" with sc
       "",
       "101,void,2027-01-04 10:00,stray tap",
     ])
-    expect run_day([ann_at_gate], ["101 06:00 10:00 14:00", "205 23:00"], corrected) == expected
+    expect run_week([ann_at_gate], ["101 06:00 10:00 14:00", "205 23:00"], corrected) == expected
   })
 }
 
@@ -507,7 +452,7 @@ test "a void strikes out one punch, and its row comes first in its minute" with 
   ])
   with_tool(() => {
     write_corrections(["101,void,2027-01-04 13:58,too soon", "101,void,2027-01-04 06:00,twice"])
-    expect run_day([ann_at_gate], ["101 06:00 06:00 13:58 14:00"], "{corrected} --timesheet")
+    expect run_week([ann_at_gate], ["101 06:00 06:00 13:58 14:00"], "{corrected} --timesheet")
       == expected
   })
 }
@@ -516,8 +461,8 @@ test "a file with no corrections only adds the timesheet's column" with scenario
   taps = ["101 06:00 14:00"]
   with_tool(() => {
     write_corrections([])
-    expect run_day([ann_at_gate], taps, corrected) == run_day([ann_at_gate], taps)
-    expect run_day([ann_at_gate], taps, "{corrected} --timesheet")
+    expect run_week([ann_at_gate], taps, corrected) == run_week([ann_at_gate], taps)
+    expect run_week([ann_at_gate], taps, "{corrected} --timesheet")
       == corrected_timesheet(["101,Ann,own,2027-01-04 06:00,2027-01-04 14:00,480,Gate,101,,"])
   })
 }
@@ -556,7 +501,7 @@ test "every bad line of the corrections is named in one run" with scenarios {
 }
 
 test "unreadable corrections exit with 2, even beside bad punches" with scenarios {
-  with_tool(() => {
+  with_sample_files(() => {
     expect run_command("roster {each("punches", "bad")} --corrections x")
       == CommandResult { exit_code: 2, stderr: "shifts: x: no such file or folder\n" }
   })
@@ -591,8 +536,8 @@ test "added punches are listed, and each row of their stretches is marked" with 
       "104,out,2027-01-05 17:02,door log",
       "104,in,2027-01-04 12:30,back from lunch",
     ])
-    expect run_day(shifts, taps, corrected) == expected
-    expect run_day(shifts, taps, "{corrected} --timesheet") == corrected_timesheet([
+    expect run_week(shifts, taps, corrected) == expected
+    expect run_week(shifts, taps, "{corrected} --timesheet") == corrected_timesheet([
       "104,Dee,own,2027-01-04 09:00,2027-01-04 12:00,180,Desk,104,,",
       "104,Dee,own,2027-01-04 12:30,2027-01-04 17:00,270,Desk,104,,3",
       "104,Dee,unscheduled,2027-01-05 08:57,2027-01-05 09:00,3,,,,2",
@@ -635,9 +580,9 @@ test "a marked punch rejects a trade that never happened" with scenarios {
     (roster_rows, taps) =
       (shifts.map(shift => shift[..]), ["101 19:00 5: 07:00", "102 5: 07:00 19:00"])
     write_corrections(["101,out,2027-01-04 19:00,seen leaving"])
-    expect run_day(roster_rows, taps, corrected) == expected
+    expect run_week(roster_rows, taps, corrected) == expected
     write_corrections(["101,in,2027-01-04 19:00,seen coming"])
-    expect run_day(roster_rows, taps, corrected).contains("Ann (101) worked 12h 00m of it for Bob")
+    expect run_week(roster_rows, taps, corrected).contains("Ann (101) worked 12h 00m of it for Bob")
   })
 }
 
@@ -656,7 +601,7 @@ test "an in and an out are a stretch of any length, and a lone in is flagged" wi
       "101,out,2027-01-06 09:04,reset the alarm",
       "101,in,2027-01-07 09:00,called in",
     ])
-    expect run_day([ann_at_gate], ["101 06:00 06:01 5: 02:00"], "{corrected} --timesheet")
+    expect run_week([ann_at_gate], ["101 06:00 06:01 5: 02:00"], "{corrected} --timesheet")
       == expected
   })
 }
@@ -664,8 +609,8 @@ test "an in and an out are a stretch of any length, and a lone in is flagged" wi
 test "voids apply first, wherever they are in the file" with scenarios {
   with_tool(() => {
     write_corrections(["101,out,2027-01-04 14:00,door log", "101,void,2027-01-04 14:00,Bob's tap"])
-    expect run_day([ann_at_gate], ["101 06:00 14:00"], corrected).contains("added out")
-    expect run_day([ann_at_gate], ["101 06:00 14:00 14:00"], corrected).contains("marked out")
+    expect run_week([ann_at_gate], ["101 06:00 14:00"], corrected).contains("added out")
+    expect run_week([ann_at_gate], ["101 06:00 14:00 14:00"], corrected).contains("marked out")
   })
 }
 
@@ -677,7 +622,7 @@ test "where two stretches meet, a correction marks just the one that it's for" w
   ])
   with_tool(() => {
     write_corrections(["101,{action},2027-01-04 14:00,seen"])
-    expect run_day(double_shift, ["101 06:00 14:00 14:00 22:00"], "{corrected} --timesheet")
+    expect run_week(double_shift, ["101 06:00 14:00 14:00 22:00"], "{corrected} --timesheet")
       == expected
   })
 }
@@ -686,9 +631,9 @@ test "an out doesn't replace a clock punch just before it, until that's voided" 
   out = "101,out,2027-01-04 17:02,door log"
   with_tool(() => {
     write_corrections([out])
-    expect run_day([ann_at_desk], ["101 09:00 17:00"], corrected).contains("1 punch missing")
+    expect run_week([ann_at_desk], ["101 09:00 17:00"], corrected).contains("1 punch missing")
     write_corrections([out, "101,void,2027-01-04 17:00,went back"])
-    expect run_day([ann_at_desk], ["101 09:00 17:00"], "{corrected} --timesheet")
+    expect run_week([ann_at_desk], ["101 09:00 17:00"], "{corrected} --timesheet")
       == corrected_timesheet([
         "101,Ann,own,2027-01-04 09:00,2027-01-04 17:00,480,Desk,101,,2",
         "101,Ann,void,,,,,,2027-01-04 17:00,3",
@@ -701,10 +646,10 @@ test "where two shifts meet, a tap just after an in counts until it's voided" wi
   (came, taps) = ("101,in,2027-01-04 14:00,seen", "101 14:01 22:00")
   with_tool(() => {
     write_corrections([came])
-    expect run_day(double_shift, [taps], corrected)
+    expect run_week(double_shift, [taps], corrected)
       .contains("14:00  Ann (101)  clocked in, but no exit")
     write_corrections([came, "101,void,2027-01-04 14:01,tapped again"])
-    expect run_day(double_shift, [taps], "{corrected} --timesheet") == corrected_timesheet([
+    expect run_week(double_shift, [taps], "{corrected} --timesheet") == corrected_timesheet([
       "101,Ann,own,2027-01-04 14:00,2027-01-04 22:00,480,Desk,101,,2",
       "101,Ann,void,,,,,,2027-01-04 14:01,3",
     ])
@@ -722,8 +667,6 @@ test "a person's minute has at most one in or out" with scenarios {
       == ["4: badge '101' already has an in or an out in that minute"]
   })
 }
-
-const with_from = "badge,action,time,from,reason"
 
 test "a shift that was taken is the taker's own, lateness and all" with scenarios {
   shifts = ["101,Ann,Ward,2027-01-04 07:00,15:00", "102,Bob,Ward,2027-01-04 13:00,21:00"]
@@ -757,7 +700,7 @@ test "a shift that was taken is the taker's own, lateness and all" with scenario
       ],
       with_from,
     )
-    expect run_day(shifts, ["102 07:00 15:00", "101 13:20 21:00"], corrected) == expected
+    expect run_week(shifts, ["102 07:00 15:00", "101 13:20 21:00"], corrected) == expected
   })
 }
 
@@ -781,7 +724,7 @@ test "a row has the corrections of its shift and of its stretch" with scenarios 
       ],
       with_from,
     )
-    expect run_day(shifts, taps, "{corrected} --timesheet") == expected
+    expect run_week(shifts, taps, "{corrected} --timesheet") == expected
   })
 }
 
@@ -818,8 +761,8 @@ test "a shift that's kept out of swaps can still be covered" with scenarios {
     """
   with_tool(() => {
     write_corrections(["101,no-swap,2027-01-04 06:00,off sick"])
-    expect run_day(shifts, taps, corrected) == expected
-    expect run_day(shifts, taps, "{corrected} --timesheet") == corrected_timesheet([
+    expect run_week(shifts, taps, corrected) == expected
+    expect run_week(shifts, taps, "{corrected} --timesheet") == corrected_timesheet([
       "101,Ann,cover,2027-01-05 06:00,2027-01-05 14:00,480,Gate,102,,",
       "102,Bob,cover,2027-01-04 06:00,2027-01-04 14:00,480,Gate,101,,2",
     ])
@@ -832,7 +775,7 @@ test "taking a shift earns no minutes, and moves no name" with scenarios {
       ["205,took,2027-01-04 06:00,101,asked", "205,void,2027-01-04 23:00,x,stray"],
       with_from,
     )
-    shown = run_day([ann_at_gate], ["205 23:00"], corrected)
+    shown = run_week([ann_at_gate], ["205 23:00"], corrected)
     expect shown.contains("Mon 4 Jan 06:00-14:00  Gate  205  not covered")
     expect shown.ends_with(
       "  Ann (101)         -       -           -        -            -\n"
@@ -886,7 +829,7 @@ const desk_days: [Str] = [
 test "with a margin, an ordinary shift is one row" with scenarios {
   expected = timesheet_of(["101,Ann,own,2027-01-04 08:50,2027-01-04 17:12,502,Desk,101,"])
   with_tool(() => {
-    expect run_day([ann_at_desk], ["101 08:50 17:12"], "--timesheet --margin 15") == expected
+    expect run_week([ann_at_desk], ["101 08:50 17:12"], "--timesheet --margin 15") == expected
   })
 }
 
@@ -900,7 +843,7 @@ test "an end that's one minute over the margin keeps its row" with scenarios {
     "101,Ann,own,2027-01-05 12:30,2027-01-05 17:15,285,Desk,101,",
   ])
   with_tool(() => {
-    expect run_day(desk_days[..2], taps, "--timesheet --margin 15") == expected
+    expect run_week(desk_days[..2], taps, "--timesheet --margin 15") == expected
   })
 }
 
@@ -933,7 +876,7 @@ test "the margin hides no lateness, overtime or missing punch" with scenarios {
       Ann (101)   32h 00m  26h 00m     24h 30m        -       1h 30m  1 punch missing
 
     """
-  with_tool(() => { expect run_day(desk_days, taps, "--margin 15") == expected })
+  with_tool(() => { expect run_week(desk_days, taps, "--margin 15") == expected })
 }
 
 test "after a swap, the margin counts under Others' and not in the swap's minutes" with scenarios {
@@ -961,7 +904,7 @@ test "after a swap, the margin counts under Others' and not in the swap's minute
 
     """
   with_tool(() => {
-    expect run_day(shifts, ["102 05:50 14:07", "101 5: 05:52 14:20"], "--margin 15") == expected
+    expect run_week(shifts, ["102 05:50 14:07", "101 5: 05:52 14:20"], "--margin 15") == expected
   })
 }
 
@@ -974,7 +917,7 @@ test "a shift that's only covered has no margin" with scenarios {
     "103,Cy,own,2027-01-05 05:50,2027-01-05 14:10,500,Gate,103,",
   ])
   with_tool(() => {
-    expect run_day(shifts, ["103 05:50 14:10 5: 05:50 14:10"], "--timesheet --margin 10")
+    expect run_week(shifts, ["103 05:50 14:10 5: 05:50 14:10"], "--timesheet --margin 10")
       == expected
   })
 }
@@ -991,7 +934,7 @@ test "a shift that was taken has a margin, and its row keeps its corrections" wi
       ["103,took,2027-01-04 22:00,102,agreed on Friday", "103,out,2027-01-05 06:08,,door log"],
       with_from,
     )
-    expect run_day(shifts, taps, "{corrected} --timesheet --margin 15") == expected
+    expect run_week(shifts, taps, "{corrected} --timesheet --margin 15") == expected
   })
 }
 
@@ -1002,13 +945,13 @@ test "a margin of 0, which is the default, moves nothing" with scenarios {
     "101,Ann,unscheduled,2027-01-04 17:00,2027-01-04 17:01,1,,,",
   ])
   with_tool(() => {
-    expect run_day([ann_at_desk], ["101 08:59 17:01"], "--timesheet --margin 0") == expected
-    expect run_day([ann_at_desk], ["101 08:59 17:01"], "--timesheet") == expected
+    expect run_week([ann_at_desk], ["101 08:59 17:01"], "--timesheet --margin 0") == expected
+    expect run_week([ann_at_desk], ["101 08:59 17:01"], "--timesheet") == expected
   })
 }
 
 test "a wrong margin exits with 2" with scenarios {
-  with_tool(() => {
+  with_sample_files(() => {
     ran = run_command("roster punches --zone UTC --margin {each("7.5", "-1", "soon", "")}")
     expect ran.exit_code == 2 and ran.stdout == "" and ran.stderr.contains("margin")
   })
@@ -1024,14 +967,14 @@ test "cover within the margin keeps its row, and the rest goes to the shift" wit
     "102,Bob,own,2027-01-04 14:00,2027-01-04 22:00,480,Gate,102,",
   ])
   with_tool(() => {
-    expect run_day(shifts, taps, "--timesheet --margin 15") == expected
+    expect run_week(shifts, taps, "--timesheet --margin 15") == expected
   })
 }
 
 test "time in a margin doesn't fill a post" with scenarios {
   shifts = [ann_at_gate, "102,Bob,Gate,2027-01-04 14:00,22:00"]
   with_tool(() => {
-    expect run_day(shifts, ["101 06:00", "102 13:50 22:00"], "--margin 15")
+    expect run_week(shifts, ["101 06:00", "102 13:50 22:00"], "--margin 15")
       .contains("06:00-14:00  Gate  8h 00m  unconfirmed")
   })
 }
@@ -1039,7 +982,7 @@ test "time in a margin doesn't fill a post" with scenarios {
 test "unscheduled work that follows a margin still says what it was next to" with scenarios {
   with_tool(() => {
     write_corrections(["101,in,2027-01-04 17:10,called back", "101,out,2027-01-04 19:00,seen"])
-    expect run_day([ann_at_desk], ["101 09:00 17:10 17:10"], "{corrected} --margin 15")
+    expect run_week([ann_at_desk], ["101 09:00 17:10 17:10"], "{corrected} --margin 15")
       .contains("17:10-19:00  Ann (101)  1h 50m  stayed on after Desk")
   })
 }
@@ -1062,7 +1005,7 @@ test "three double shifts running are paid as worked" with scenarios {
     "1,,own,2027-01-06 06:00,2027-01-06 14:00,480,Gate,1,",
     "1,,cover,2027-01-06 14:00,2027-01-06 22:00,480,Gate,2,",
   ])
-  with_tool(() => { expect run_day(shifts, taps, "--timesheet") == expected })
+  with_tool(() => { expect run_week(shifts, taps, "--timesheet") == expected })
 }
 
 test "so are long days of overtime, beside a forgotten punch" with scenarios {
@@ -1097,7 +1040,7 @@ test "so are long days of overtime, beside a forgotten punch" with scenarios {
     "2,,own,2027-01-06 14:00,2027-01-06 22:00,480,Desk,2,",
     "2,,missing exit,,,,,,2027-01-08 14:00",
   ])
-  with_tool(() => { expect run_day(shifts, taps, "--timesheet") == expected })
+  with_tool(() => { expect run_week(shifts, taps, "--timesheet") == expected })
 }
 
 test "early shifts, forgotten exits and a split shift aren't long days" with scenarios {
@@ -1120,7 +1063,7 @@ test "early shifts, forgotten exits and a split shift aren't long days" with sce
     "3,,missing exit,,,,,,2027-01-10 06:00",
     "3,,missing entry,,,,,,2027-01-10 21:00",
   ])
-  with_tool(() => { expect run_day(shifts, taps, "--timesheet") == expected })
+  with_tool(() => { expect run_week(shifts, taps, "--timesheet") == expected })
 }
 
 test "going out and straight back in between close shifts pays both" with scenarios {
@@ -1151,7 +1094,7 @@ test "going out and straight back in between close shifts pays both" with scenar
     "1,,own,2027-01-07 08:00,2027-01-07 12:00,240,Desk,1,",
     "1,,own,2027-01-07 12:10,2027-01-07 17:00,290,Gate,1,",
   ])
-  with_tool(() => { expect run_day(shifts, taps, "--timesheet") == expected })
+  with_tool(() => { expect run_week(shifts, taps, "--timesheet") == expected })
 }
 
 test "so it does on short shifts, but not across a wider gap" with scenarios {
@@ -1184,7 +1127,7 @@ test "so it does on short shifts, but not across a wider gap" with scenarios {
     "3,,own,2027-01-06 08:00,2027-01-06 12:00,240,Desk,3,",
     "3,,missing entry,,,,,,2027-01-06 17:00",
   ])
-  with_tool(() => { expect run_day(shifts, taps, "--timesheet") == expected })
+  with_tool(() => { expect run_week(shifts, taps, "--timesheet") == expected })
 }
 
 test "four days traded for nights with a rostered break are paid as worked" with scenarios {
@@ -1221,7 +1164,7 @@ test "four days traded for nights with a rostered break are paid as worked" with
     "2,,swap,2027-01-06 09:00,2027-01-06 17:00,480,Gate,1,",
     "2,,swap,2027-01-07 09:00,2027-01-07 17:00,480,Gate,1,",
   ])
-  with_tool(() => { expect run_day(shifts, taps, "--timesheet") == expected })
+  with_tool(() => { expect run_week(shifts, taps, "--timesheet") == expected })
 }
 
 test "working straight through two close shifts is paid" with scenarios {
@@ -1248,7 +1191,7 @@ test "working straight through two close shifts is paid" with scenarios {
     "3,,unscheduled,2027-01-06 14:00,2027-01-06 15:00,60,,,",
     "3,,own,2027-01-06 15:00,2027-01-06 23:00,480,Dock,3,",
   ])
-  with_tool(() => { expect run_day(shifts, taps, "--timesheet") == expected })
+  with_tool(() => { expect run_week(shifts, taps, "--timesheet") == expected })
 }
 
 test "a taken shift gets the minutes that it shares with a rostered one" with scenarios {
@@ -1273,7 +1216,7 @@ test "a taken shift gets the minutes that it shares with a rostered one" with sc
       ],
       with_from,
     )
-    expect run_day(shifts, taps, "{corrected} --timesheet") == expected
+    expect run_week(shifts, taps, "{corrected} --timesheet") == expected
   })
 }
 
@@ -1281,10 +1224,10 @@ test "the taker's other post is then empty, and the double booking is listed" wi
   shifts = [ann_at_desk, "102,Bob,Gate,2027-01-04 09:00,17:00"]
   with_tool(() => {
     write_corrections(["101,took,2027-01-04 09:00,102,moved to the gate"], with_from)
-    shown = run_day(shifts, ["101 09:00 17:00"], corrected)
+    shown = run_week(shifts, ["101 09:00 17:00"], corrected)
     expect shown.contains("Empty posts\n  Mon 4 Jan 09:00-17:00  Desk  8h 00m  empty\n\n")
     expect shown.contains("Double bookings on the roster")
-    expect run_day(shifts, ["101 09:00 17:00", "205 09:00 17:00"], "{corrected} --timesheet")
+    expect run_week(shifts, ["101 09:00 17:00", "205 09:00 17:00"], "{corrected} --timesheet")
       == corrected_timesheet([
         "101,Ann,own,2027-01-04 09:00,2027-01-04 17:00,480,Gate,101,,2",
         "205,,cover,2027-01-04 09:00,2027-01-04 17:00,480,Desk,101,,",
@@ -1296,7 +1239,7 @@ test "the gap before a taken shift is listed like the gap before a rostered one"
   shifts = [ann_at_gate, "102,Bob,Desk,2027-01-04 14:30,22:00"]
   with_tool(() => {
     write_corrections(["101,took,2027-01-04 14:30,102,Bob is ill"], with_from)
-    expect run_day(shifts, ["101 06:00 22:00"], corrected)
+    expect run_week(shifts, ["101 06:00 22:00"], corrected)
       .contains("14:00-14:30  Ann (101)  30m  stayed on after Gate")
   })
 }
@@ -1339,7 +1282,7 @@ test "split cover, an absence and early leaving each leave a post empty" with sc
       206               -  3h 30m           -   3h 30m            -
 
     """
-  with_tool(() => { expect run_day(shifts, taps) == expected })
+  with_tool(() => { expect run_week(shifts, taps) == expected })
 }
 
 test "a double booking is listed, and leaves the shift that was kept worse empty" with scenarios {
@@ -1369,7 +1312,7 @@ test "a double booking is listed, and leaves the shift that was kept worse empty
       Ann (101)   14h 00m  11h 30m     11h 30m        -            -
 
     """
-  with_tool(() => { expect run_day(shifts, ["101 06:30 18:00"]) == expected })
+  with_tool(() => { expect run_week(shifts, ["101 06:30 18:00"]) == expected })
 }
 
 test "differences within the grace are only in the totals" with scenarios {
@@ -1397,7 +1340,7 @@ test "differences within the grace are only in the totals" with scenarios {
       Bob (102)    8h 00m  7h 59m      7h 49m        -          10m
 
     """
-  with_tool(() => { expect run_day(shifts, taps, "--grace 10") == expected })
+  with_tool(() => { expect run_week(shifts, taps, "--grace 10") == expected })
 }
 
 test "a break as the clocks go back is read and printed with its offsets" with scenarios {
@@ -1433,7 +1376,7 @@ test "a ring of three is paid as cover" with scenarios {
     "102,Bob,cover,2027-01-04 22:00,2027-01-05 06:00,480,Gate,103,",
     "103,Cy,cover,2027-01-04 06:00,2027-01-04 14:00,480,Gate,101,",
   ])
-  with_tool(() => { expect run_day(shifts, taps, "--timesheet") == expected })
+  with_tool(() => { expect run_week(shifts, taps, "--timesheet") == expected })
 }
 
 test "a short --longest still believes one's own long shift" with scenarios {
@@ -1446,7 +1389,7 @@ test "a short --longest still believes one's own long shift" with scenarios {
     "206,,missing entry or exit,,,,,,2027-01-04 20:01",
   ])
   with_tool(() => {
-    expect run_day(shifts, taps, "--timesheet --longest 10") == expected
+    expect run_week(shifts, taps, "--timesheet --longest 10") == expected
   })
 }
 
@@ -1458,13 +1401,13 @@ test "of three quick taps between close shifts, the second starts the next shift
     "101,Ann,unscheduled,2027-01-04 12:01,2027-01-04 12:05,4,,,",
     "101,Ann,own,2027-01-04 12:05,2027-01-04 17:00,295,Gate,101,",
   ])
-  with_tool(() => { expect run_day(shifts, taps, "--timesheet") == expected })
+  with_tool(() => { expect run_week(shifts, taps, "--timesheet") == expected })
 }
 
 test "a punch that's cut off in its minutes refuses the run" with scenarios {
   with_tool(() => {
-    write_day([ann_at_gate], ["101 06:00 14:3"])
-    ran = run_command("day_roster day_punches --zone UTC")
-    expect ran.exit_code == 1 and ran.stdout == "" and ran.stderr.contains("day_punches:3:")
+    write_week([ann_at_gate], ["101 06:00 14:3"])
+    ran = run_command("roster.csv punches.csv --zone UTC")
+    expect ran.exit_code == 1 and ran.stdout == "" and ran.stderr.contains("punches.csv:3:")
   })
 }

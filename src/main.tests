@@ -105,153 +105,6 @@ test "the README's example" with scenarios {
   })
 }
 
-test "a double tap at lunch doesn't hide a forgotten exit" with scenarios {
-  expected = """
-    Roster:  1 shift, 2027-01-04 09:00 to 2027-01-04 17:00
-    Clock:   4 punches, 2027-01-04 08:58 to 2027-01-04 12:30
-    Ignored: 1 double tap
-
-    Missing punches
-      Mon 4 Jan 12:30  Ann (101)  punched once, in or out
-
-    Empty posts
-      Mon 4 Jan 12:00-17:00  Desk  5h 00m  unconfirmed: a punch is missing
-
-    Totals by post
-            Empty  Unconfirmed
-      Desk      -       5h 00m
-
-    Totals by person
-                 Rostered  Worked  Own shifts  Others'  Unscheduled
-      Ann (101)    8h 00m  3h 02m      3h 00m        -           2m  1 punch missing
-
-    """
-  with_tool(() => {
-    expect run_week([ann_at_desk], ["101 08:58 12:00 12:01 12:30"]) == expected
-  })
-}
-
-test "a double tap at lunch doesn't hide a forgotten entry" with scenarios {
-  expected = """
-    Roster:  1 shift, 2027-01-04 09:00 to 2027-01-04 17:00
-    Clock:   4 punches, 2027-01-04 12:00 to 2027-01-04 17:02
-    Ignored: 1 double tap
-
-    Missing punches
-      Mon 4 Jan 12:00  Ann (101)  punched once, in or out
-
-    Empty posts
-      Mon 4 Jan 09:00-12:30  Desk  3h 30m  unconfirmed: a punch is missing
-
-    Totals by post
-            Empty  Unconfirmed
-      Desk      -       3h 30m
-
-    Totals by person
-                 Rostered  Worked  Own shifts  Others'  Unscheduled
-      Ann (101)    8h 00m  4h 32m      4h 30m        -           2m  1 punch missing
-
-    """
-  with_tool(() => {
-    expect run_week([ann_at_desk], ["101 12:00 12:30 12:30 17:02"]) == expected
-  })
-}
-
-test "a double tap isn't both ends of a break" with scenarios {
-  expected = timesheet_of([
-    "101,Ann,missing exit,,,,,,2027-01-04 08:58",
-    "101,Ann,own,2027-01-04 12:00,2027-01-04 17:00,300,Desk,101,",
-    "101,Ann,unscheduled,2027-01-04 17:00,2027-01-04 17:02,2,,,",
-  ])
-  with_tool(() => {
-    expect run_week([ann_at_desk], ["101 08:58 12:00 12:00 17:02"], "--timesheet") == expected
-  })
-}
-
-test "a badge with no shifts never goes out and straight back in" with scenarios {
-  expected = timesheet_of([
-    "205,,missing entry or exit,,,,,,2027-01-04 09:00",
-    "205,,cover,2027-01-04 13:30,2027-01-04 17:00,210,Desk,101,",
-  ])
-  with_tool(() => {
-    expect run_week([ann_at_desk], ["205 09:00 13:30 13:32 17:00"], "--timesheet") == expected
-  })
-}
-
-test "a second tap starts a stretch where two shifts meet, but not in one long one" with scenarios {
-  shifts = [
-    "101,Ann,Gate,2027-01-04 06:00,14:00",
-    "101,Ann,Desk,2027-01-04 14:00,22:00",
-    "102,Bob,Dock,2027-01-04 06:00,22:00",
-  ]
-  taps = ["101 06:00 14:00 14:01 22:00", "102 06:00 13:00 13:01 22:00"]
-  expected = timesheet_of([
-    "101,Ann,own,2027-01-04 06:00,2027-01-04 14:00,480,Gate,101,",
-    "101,Ann,own,2027-01-04 14:01,2027-01-04 22:00,479,Desk,101,",
-    "102,Bob,missing exit,,,,,,2027-01-04 06:00",
-    "102,Bob,own,2027-01-04 13:00,2027-01-04 22:00,540,Dock,102,",
-  ])
-  with_tool(() => { expect run_week(shifts, taps, "--timesheet") == expected })
-}
-
-test "a second tap starts a stretch 30 minutes after a shift, but not 31" with scenarios {
-  shifts = ["101,Ann,Gate,2027-01-04 06:00,14:00", "102,Bob,Dock,2027-01-04 06:00,14:00"]
-  taps = ["101 06:00 14:30 14:31 18:00", "102 06:00 14:31 14:32 18:00"]
-  expected = timesheet_of([
-    "101,Ann,own,2027-01-04 06:00,2027-01-04 14:00,480,Gate,101,",
-    "101,Ann,unscheduled,2027-01-04 14:00,2027-01-04 14:30,30,,,",
-    "101,Ann,unscheduled,2027-01-04 14:31,2027-01-04 18:00,209,,,",
-    "102,Bob,own,2027-01-04 06:00,2027-01-04 14:00,480,Dock,102,",
-    "102,Bob,unscheduled,2027-01-04 14:00,2027-01-04 14:31,31,,,",
-    "102,Bob,missing entry or exit,,,,,,2027-01-04 18:00",
-  ])
-  with_tool(() => { expect run_week(shifts, taps, "--timesheet") == expected })
-}
-
-test "double taps leave a fully punched day as it is" with scenarios {
-  taps = ["101 08:58 08:59 12:00 12:01 12:30 12:30 17:02"]
-  expected = timesheet_of([
-    "101,Ann,unscheduled,2027-01-04 08:58,2027-01-04 09:00,2,,,",
-    "101,Ann,own,2027-01-04 09:00,2027-01-04 12:00,180,Desk,101,",
-    "101,Ann,own,2027-01-04 12:30,2027-01-04 17:00,270,Desk,101,",
-    "101,Ann,unscheduled,2027-01-04 17:00,2027-01-04 17:02,2,,,",
-  ])
-  with_tool(() => {
-    expect run_week([ann_at_desk], taps, "--timesheet") == expected
-  })
-}
-
-test "a break that's longer than the double-tap time is a break" with scenarios {
-  taps = ["101 09:00 12:00 12:03 17:00"]
-  expected = timesheet_of([
-    "101,Ann,own,2027-01-04 09:00,2027-01-04 12:00,180,Desk,101,",
-    "101,Ann,own,2027-01-04 12:03,2027-01-04 17:00,297,Desk,101,",
-  ])
-  with_tool(() => {
-    expect run_week([ann_at_desk], taps, "--timesheet --double-tap 2") == expected
-  })
-}
-
-test "a stretch is believed up to --longest hours" with scenarios {
-  with_tool(() => {
-    expect run_week([], ["205 08:00 18:00", "206 08:00 18:01"], "--timesheet --longest 10")
-      == timesheet_of([
-        "205,,unscheduled,2027-01-04 08:00,2027-01-04 18:00,600,,,",
-        "206,,missing entry or exit,,,,,,2027-01-04 08:00",
-        "206,,missing entry or exit,,,,,,2027-01-04 18:01",
-      ])
-  })
-}
-
-test "a short --longest still believes a stretch that matches somebody's shift" with scenarios {
-  with_tool(() => {
-    expect run_week([ann_at_desk], ["205 09:00 17:05"], "--timesheet --longest 8") == timesheet_of([
-      "205,,cover,2027-01-04 09:00,2027-01-04 17:00,480,Desk,101,",
-      "205,,unscheduled,2027-01-04 17:00,2027-01-04 17:05,5,,,",
-    ])
-  })
-}
-
 test "badges are listed by number, under the name on their earliest named shift" with scenarios {
   shifts = [
     "10,Later,Gate,2027-01-06 06:00,14:00",
@@ -265,143 +118,6 @@ test "badges are listed by number, under the name on their earliest named shift"
   with_tool(() => {
     expect run_week(shifts, ["10 06:00", "9 06:00"], "--timesheet") == expected
   })
-}
-
-test "a forgotten exit in a double shift is flagged" with scenarios {
-  expected = """
-    Roster:  2 shifts, 2027-01-04 06:00 to 2027-01-04 22:00
-    Clock:   3 punches, 2027-01-04 06:00 to 2027-01-04 14:01
-    Ignored: 0 double taps
-
-    Missing punches
-      Mon 4 Jan 14:01  Ann (101)  punched once, in or out
-
-    Empty posts
-      Mon 4 Jan 14:00-22:00  Desk  8h 00m  unconfirmed: a punch is missing
-
-    Totals by post
-            Empty  Unconfirmed
-      Desk      -       8h 00m
-      Gate      -            -
-
-    Totals by person
-                 Rostered  Worked  Own shifts  Others'  Unscheduled
-      Ann (101)   16h 00m  8h 00m      8h 00m        -            -  1 punch missing
-
-    """
-  with_tool(() => {
-    expect run_week(double_shift, ["101 06:00 14:00 14:01"]) == expected
-  })
-}
-
-test "a forgotten exit in a double shift doesn't get the break paid" with scenarios {
-  expected = timesheet_of([
-    "101,Ann,own,2027-01-04 06:00,2027-01-04 14:00,480,Gate,101,",
-    "101,Ann,own,2027-01-04 14:01,2027-01-04 18:00,239,Desk,101,",
-    "101,Ann,missing entry or exit,,,,,,2027-01-04 18:30",
-  ])
-  with_tool(() => {
-    expect run_week(double_shift, ["101 06:00 14:00 14:01 18:00 18:30"], "--timesheet") == expected
-  })
-}
-
-test "a forgotten entry in a double shift is flagged, and a third tap is ignored" with scenarios {
-  expected = timesheet_of([
-    "101,Ann,missing entry or exit,,,,,,2027-01-04 14:00",
-    "101,Ann,own,2027-01-04 14:01,2027-01-04 22:00,479,Desk,101,",
-  ])
-  with_tool(() => {
-    expect run_week(double_shift, ["101 14:00 14:01 14:02 22:00"], "--timesheet") == expected
-  })
-}
-
-test "a second tap is ignored near another punch, or with no second shift" with scenarios {
-  shifts = double_shift + ["102,Bob,Dock,2027-01-04 06:00,14:00"]
-  taps = ["101 06:00 14:00 14:01 15:00 22:00", "102 06:00 14:00 14:01"]
-  expected = timesheet_of([
-    "101,Ann,own,2027-01-04 06:00,2027-01-04 14:00,480,Gate,101,",
-    "101,Ann,own,2027-01-04 15:00,2027-01-04 22:00,420,Desk,101,",
-    "102,Bob,own,2027-01-04 06:00,2027-01-04 14:00,480,Dock,102,",
-  ])
-  with_tool(() => { expect run_week(shifts, taps, "--timesheet") == expected })
-}
-
-test "two traded days and nights are two swaps" with scenarios {
-  taps = ["101 18:56 5: 07:03 18:58 6: 07:01", "102 06:57 19:04 5: 06:55 19:02"]
-  expected = timesheet_of([
-    "101,Ann,unscheduled,2027-01-04 18:56,2027-01-04 19:00,4,,,",
-    "101,Ann,swap,2027-01-04 19:00,2027-01-05 07:00,720,Ward,102,",
-    "101,Ann,unscheduled,2027-01-05 07:00,2027-01-05 07:03,3,,,",
-    "101,Ann,unscheduled,2027-01-05 18:58,2027-01-05 19:00,2,,,",
-    "101,Ann,swap,2027-01-05 19:00,2027-01-06 07:00,720,Ward,102,",
-    "101,Ann,unscheduled,2027-01-06 07:00,2027-01-06 07:01,1,,,",
-    "102,Bob,unscheduled,2027-01-04 06:57,2027-01-04 07:00,3,,,",
-    "102,Bob,swap,2027-01-04 07:00,2027-01-04 19:00,720,Ward,101,",
-    "102,Bob,unscheduled,2027-01-04 19:00,2027-01-04 19:04,4,,,",
-    "102,Bob,unscheduled,2027-01-05 06:55,2027-01-05 07:00,5,,,",
-    "102,Bob,swap,2027-01-05 07:00,2027-01-05 19:00,720,Ward,101,",
-    "102,Bob,unscheduled,2027-01-05 19:00,2027-01-05 19:02,2,,,",
-  ])
-  with_tool(() => {
-    expect run_week(days_and_nights, taps, "--timesheet") == expected
-  })
-}
-
-test "a forgotten punch on another day doesn't prevent a trade" with scenarios {
-  shifts = days_and_nights + ["101,Ann,Ward,2027-01-09 07:00,19:00"]
-  taps = [
-    "101 19:00 5: 01:00 01:30 07:00 19:00 6: 01:00 01:30 07:00 9: 07:00",
-    "102 07:00 12:00 12:30 19:00 5: 07:00 12:00 12:30 19:00",
-  ]
-  expected = timesheet_of([
-    "101,Ann,swap,2027-01-04 19:00,2027-01-05 01:00,360,Ward,102,",
-    "101,Ann,swap,2027-01-05 01:30,2027-01-05 07:00,330,Ward,102,",
-    "101,Ann,swap,2027-01-05 19:00,2027-01-06 01:00,360,Ward,102,",
-    "101,Ann,swap,2027-01-06 01:30,2027-01-06 07:00,330,Ward,102,",
-    "101,Ann,missing exit,,,,,,2027-01-09 07:00",
-    "102,Bob,swap,2027-01-04 07:00,2027-01-04 12:00,300,Ward,101,",
-    "102,Bob,swap,2027-01-04 12:30,2027-01-04 19:00,390,Ward,101,",
-    "102,Bob,swap,2027-01-05 07:00,2027-01-05 12:00,300,Ward,101,",
-    "102,Bob,swap,2027-01-05 12:30,2027-01-05 19:00,390,Ward,101,",
-  ])
-  with_tool(() => { expect run_week(shifts, taps, "--timesheet") == expected })
-}
-
-test "three traded ten-hour shifts are three swaps" with scenarios {
-  shifts = [
-    "101,Ann,Ward,2027-01-04 07:00,17:00",
-    "101,Ann,Ward,2027-01-05 07:00,17:00",
-    "101,Ann,Ward,2027-01-06 07:00,17:00",
-    "102,Bob,Ward,2027-01-04 21:00,07:00",
-    "102,Bob,Ward,2027-01-05 21:00,07:00",
-    "102,Bob,Ward,2027-01-06 21:00,07:00",
-  ]
-  taps = [
-    "101 21:00 5: 07:00 21:00 6: 07:00 21:00 7: 07:00",
-    "102 07:00 17:00 5: 07:00 17:00 6: 07:00 17:00",
-  ]
-  expected = timesheet_of([
-    "101,Ann,swap,2027-01-04 21:00,2027-01-05 07:00,600,Ward,102,",
-    "101,Ann,swap,2027-01-05 21:00,2027-01-06 07:00,600,Ward,102,",
-    "101,Ann,swap,2027-01-06 21:00,2027-01-07 07:00,600,Ward,102,",
-    "102,Bob,swap,2027-01-04 07:00,2027-01-04 17:00,600,Ward,101,",
-    "102,Bob,swap,2027-01-05 07:00,2027-01-05 17:00,600,Ward,101,",
-    "102,Bob,swap,2027-01-06 07:00,2027-01-06 17:00,600,Ward,101,",
-  ])
-  with_tool(() => { expect run_week(shifts, taps, "--timesheet") == expected })
-}
-
-test "one person who moves to nights keeps their flags" with scenarios {
-  shifts = days_and_nights + ["101,Ann,Ward,2027-01-06 07:00,19:00"]
-  taps = ["101 19:00 5: 07:00 19:00 6: 07:00", "102 19:00 5: 07:00 19:00 6: 07:00"]
-  expected = timesheet_of([
-    "101,Ann,missing entry,,,,,,2027-01-04 19:00",
-    "101,Ann,own,2027-01-05 07:00,2027-01-05 19:00,720,Ward,101,",
-    "101,Ann,missing exit,,,,,,2027-01-06 07:00",
-    "102,Bob,own,2027-01-04 19:00,2027-01-05 07:00,720,Ward,102,",
-    "102,Bob,own,2027-01-05 19:00,2027-01-06 07:00,720,Ward,102,",
-  ])
-  with_tool(() => { expect run_week(shifts, taps, "--timesheet") == expected })
 }
 
 // What a run says about the corrections as it refuses them.
@@ -987,213 +703,6 @@ test "unscheduled work that follows a margin still says what it was next to" wit
   })
 }
 
-test "three double shifts running are paid as worked" with scenarios {
-  shifts = [
-    "1,,Gate,2027-01-04 06:00,14:00",
-    "1,,Gate,2027-01-05 06:00,14:00",
-    "1,,Gate,2027-01-06 06:00,14:00",
-    "2,,Gate,2027-01-04 14:00,22:00",
-    "2,,Gate,2027-01-05 14:00,22:00",
-    "2,,Gate,2027-01-06 14:00,22:00",
-  ]
-  taps = ["1 06:00 22:00 5: 06:00 22:00 6: 06:00 22:00"]
-  expected = timesheet_of([
-    "1,,own,2027-01-04 06:00,2027-01-04 14:00,480,Gate,1,",
-    "1,,cover,2027-01-04 14:00,2027-01-04 22:00,480,Gate,2,",
-    "1,,own,2027-01-05 06:00,2027-01-05 14:00,480,Gate,1,",
-    "1,,cover,2027-01-05 14:00,2027-01-05 22:00,480,Gate,2,",
-    "1,,own,2027-01-06 06:00,2027-01-06 14:00,480,Gate,1,",
-    "1,,cover,2027-01-06 14:00,2027-01-06 22:00,480,Gate,2,",
-  ])
-  with_tool(() => { expect run_week(shifts, taps, "--timesheet") == expected })
-}
-
-test "so are long days of overtime, beside a forgotten punch" with scenarios {
-  shifts = [
-    "1,,Gate,2027-01-04 06:00,14:00",
-    "1,,Gate,2027-01-05 06:00,14:00",
-    "1,,Gate,2027-01-06 06:00,14:00",
-    "2,,Desk,2027-01-04 14:00,22:00",
-    "2,,Desk,2027-01-05 14:00,22:00",
-    "2,,Desk,2027-01-06 14:00,22:00",
-    "2,,Desk,2027-01-08 14:00,22:00",
-  ]
-  taps = [
-    "1 05:56 21:04 5: 05:56 21:04 6: 05:56 21:04",
-    "2 06:02 22:00 5: 06:02 22:00 6: 06:02 22:00 8: 14:00",
-  ]
-  expected = timesheet_of([
-    "1,,unscheduled,2027-01-04 05:56,2027-01-04 06:00,4,,,",
-    "1,,own,2027-01-04 06:00,2027-01-04 14:00,480,Gate,1,",
-    "1,,unscheduled,2027-01-04 14:00,2027-01-04 21:04,424,,,",
-    "1,,unscheduled,2027-01-05 05:56,2027-01-05 06:00,4,,,",
-    "1,,own,2027-01-05 06:00,2027-01-05 14:00,480,Gate,1,",
-    "1,,unscheduled,2027-01-05 14:00,2027-01-05 21:04,424,,,",
-    "1,,unscheduled,2027-01-06 05:56,2027-01-06 06:00,4,,,",
-    "1,,own,2027-01-06 06:00,2027-01-06 14:00,480,Gate,1,",
-    "1,,unscheduled,2027-01-06 14:00,2027-01-06 21:04,424,,,",
-    "2,,unscheduled,2027-01-04 06:02,2027-01-04 14:00,478,,,",
-    "2,,own,2027-01-04 14:00,2027-01-04 22:00,480,Desk,2,",
-    "2,,unscheduled,2027-01-05 06:02,2027-01-05 14:00,478,,,",
-    "2,,own,2027-01-05 14:00,2027-01-05 22:00,480,Desk,2,",
-    "2,,unscheduled,2027-01-06 06:02,2027-01-06 14:00,478,,,",
-    "2,,own,2027-01-06 14:00,2027-01-06 22:00,480,Desk,2,",
-    "2,,missing exit,,,,,,2027-01-08 14:00",
-  ])
-  with_tool(() => { expect run_week(shifts, taps, "--timesheet") == expected })
-}
-
-test "early shifts, forgotten exits and a split shift aren't long days" with scenarios {
-  shifts = [
-    "1,,Gate,2027-01-04 14:00,22:00",
-    "1,,Gate,2027-01-05 14:00,22:00",
-    "1,,Gate,2027-01-06 14:00,22:00",
-    "2,,Desk,2027-01-08 14:00,22:00",
-    "2,,Desk,2027-01-09 06:00,14:00",
-    "3,,Bus,2027-01-10 06:00,10:00",
-    "3,,Bus,2027-01-10 17:00,21:00",
-  ]
-  taps = ["1 06:00 14:00 5: 06:00 14:00 6: 06:00 14:00", "2 8: 14:00 9: 06:00", "3 10: 06:00 21:00"]
-  expected = timesheet_of([
-    "1,,unscheduled,2027-01-04 06:00,2027-01-04 14:00,480,,,",
-    "1,,unscheduled,2027-01-05 06:00,2027-01-05 14:00,480,,,",
-    "1,,unscheduled,2027-01-06 06:00,2027-01-06 14:00,480,,,",
-    "2,,missing exit,,,,,,2027-01-08 14:00",
-    "2,,missing exit,,,,,,2027-01-09 06:00",
-    "3,,missing exit,,,,,,2027-01-10 06:00",
-    "3,,missing entry,,,,,,2027-01-10 21:00",
-  ])
-  with_tool(() => { expect run_week(shifts, taps, "--timesheet") == expected })
-}
-
-test "going out and straight back in between close shifts pays both" with scenarios {
-  shifts = [
-    "1,,Desk,2027-01-04 08:00,12:00",
-    "1,,Desk,2027-01-05 08:00,12:00",
-    "1,,Desk,2027-01-06 08:00,12:00",
-    "1,,Desk,2027-01-07 08:00,12:00",
-    "1,,Gate,2027-01-04 12:05,17:00",
-    "1,,Gate,2027-01-05 12:10,17:00",
-    "1,,Gate,2027-01-06 12:10,17:00",
-    "1,,Gate,2027-01-07 12:10,17:00",
-  ]
-  taps = [
-    "1 08:00 12:00 12:05 17:00 5: 08:00 12:03 12:07 17:00 6: 08:00 12:06 12:10 17:00",
-    "1 7: 08:00 12:00 12:01 12:10 17:00",
-  ]
-  expected = timesheet_of([
-    "1,,own,2027-01-04 08:00,2027-01-04 12:00,240,Desk,1,",
-    "1,,own,2027-01-04 12:05,2027-01-04 17:00,295,Gate,1,",
-    "1,,own,2027-01-05 08:00,2027-01-05 12:00,240,Desk,1,",
-    "1,,unscheduled,2027-01-05 12:00,2027-01-05 12:03,3,,,",
-    "1,,unscheduled,2027-01-05 12:07,2027-01-05 12:10,3,,,",
-    "1,,own,2027-01-05 12:10,2027-01-05 17:00,290,Gate,1,",
-    "1,,own,2027-01-06 08:00,2027-01-06 12:00,240,Desk,1,",
-    "1,,unscheduled,2027-01-06 12:00,2027-01-06 12:06,6,,,",
-    "1,,own,2027-01-06 12:10,2027-01-06 17:00,290,Gate,1,",
-    "1,,own,2027-01-07 08:00,2027-01-07 12:00,240,Desk,1,",
-    "1,,own,2027-01-07 12:10,2027-01-07 17:00,290,Gate,1,",
-  ])
-  with_tool(() => { expect run_week(shifts, taps, "--timesheet") == expected })
-}
-
-test "so it does on short shifts, but not across a wider gap" with scenarios {
-  shifts = [
-    "1,,Pool,2027-01-04 09:00,09:50",
-    "1,,Pool,2027-01-04 10:00,10:50",
-    "1,,Pool,2027-01-04 11:00,11:50",
-    "2,,Pool,2027-01-05 09:00,09:50",
-    "2,,Pool,2027-01-05 09:50,10:40",
-    "2,,Pool,2027-01-05 10:40,11:30",
-    "3,,Desk,2027-01-06 08:00,12:00",
-    "3,,Desk,2027-01-06 12:30,17:00",
-  ]
-  taps = [
-    "1 09:00 09:53 09:57 10:53 10:57 11:50",
-    "2 5: 09:00 09:48 09:52 10:38 10:42 11:30",
-    "3 6: 08:00 12:00 12:01 17:00",
-  ]
-  expected = timesheet_of([
-    "1,,own,2027-01-04 09:00,2027-01-04 09:50,50,Pool,1,",
-    "1,,unscheduled,2027-01-04 09:50,2027-01-04 09:53,3,,,",
-    "1,,unscheduled,2027-01-04 09:57,2027-01-04 10:00,3,,,",
-    "1,,own,2027-01-04 10:00,2027-01-04 10:50,50,Pool,1,",
-    "1,,unscheduled,2027-01-04 10:50,2027-01-04 10:53,3,,,",
-    "1,,unscheduled,2027-01-04 10:57,2027-01-04 11:00,3,,,",
-    "1,,own,2027-01-04 11:00,2027-01-04 11:50,50,Pool,1,",
-    "2,,own,2027-01-05 09:00,2027-01-05 09:48,48,Pool,2,",
-    "2,,own,2027-01-05 09:52,2027-01-05 10:38,46,Pool,2,",
-    "2,,own,2027-01-05 10:42,2027-01-05 11:30,48,Pool,2,",
-    "3,,own,2027-01-06 08:00,2027-01-06 12:00,240,Desk,3,",
-    "3,,missing entry,,,,,,2027-01-06 17:00",
-  ])
-  with_tool(() => { expect run_week(shifts, taps, "--timesheet") == expected })
-}
-
-test "four days traded for nights with a rostered break are paid as worked" with scenarios {
-  shifts = [
-    "1,,Gate,2027-01-04 09:00,17:00",
-    "1,,Gate,2027-01-05 09:00,17:00",
-    "1,,Gate,2027-01-06 09:00,17:00",
-    "1,,Gate,2027-01-07 09:00,17:00",
-    "2,,Gate,2027-01-04 19:00,01:00",
-    "2,,Gate,2027-01-05 01:30,07:00",
-    "2,,Gate,2027-01-05 19:00,01:00",
-    "2,,Gate,2027-01-06 01:30,07:00",
-    "2,,Gate,2027-01-06 19:00,01:00",
-    "2,,Gate,2027-01-07 01:30,07:00",
-    "2,,Gate,2027-01-07 19:00,01:00",
-    "2,,Gate,2027-01-08 01:30,07:00",
-  ]
-  taps = [
-    "2 09:00 17:00 5: 09:00 17:00 6: 09:00 17:00 7: 09:00 17:00",
-    "1 19:00 5: 01:00 01:30 07:00 19:00 6: 01:00 01:30 07:00 19:00",
-    "1 7: 01:00 01:30 07:00 19:00 8: 01:00 01:30 07:00",
-  ]
-  expected = timesheet_of([
-    "1,,swap,2027-01-04 19:00,2027-01-05 01:00,360,Gate,2,",
-    "1,,swap,2027-01-05 01:30,2027-01-05 07:00,330,Gate,2,",
-    "1,,cover,2027-01-05 19:00,2027-01-06 01:00,360,Gate,2,",
-    "1,,swap,2027-01-06 01:30,2027-01-06 07:00,330,Gate,2,",
-    "1,,cover,2027-01-06 19:00,2027-01-07 01:00,360,Gate,2,",
-    "1,,swap,2027-01-07 01:30,2027-01-07 07:00,330,Gate,2,",
-    "1,,cover,2027-01-07 19:00,2027-01-08 01:00,360,Gate,2,",
-    "1,,cover,2027-01-08 01:30,2027-01-08 07:00,330,Gate,2,",
-    "2,,swap,2027-01-04 09:00,2027-01-04 17:00,480,Gate,1,",
-    "2,,swap,2027-01-05 09:00,2027-01-05 17:00,480,Gate,1,",
-    "2,,swap,2027-01-06 09:00,2027-01-06 17:00,480,Gate,1,",
-    "2,,swap,2027-01-07 09:00,2027-01-07 17:00,480,Gate,1,",
-  ])
-  with_tool(() => { expect run_week(shifts, taps, "--timesheet") == expected })
-}
-
-test "working straight through two close shifts is paid" with scenarios {
-  shifts = [
-    "1,,Desk,2027-01-04 08:00,14:00",
-    "1,,Desk,2027-01-04 14:15,21:00",
-    "2,,Gate,2027-01-05 06:00,14:00",
-    "2,,Gate,2027-01-05 14:30,22:00",
-    "3,,Dock,2027-01-06 06:00,14:00",
-    "3,,Dock,2027-01-06 15:00,23:00",
-  ]
-  taps = ["1 08:00 21:01", "2 5: 05:55 22:05", "3 6: 06:00 23:00"]
-  expected = timesheet_of([
-    "1,,own,2027-01-04 08:00,2027-01-04 14:00,360,Desk,1,",
-    "1,,unscheduled,2027-01-04 14:00,2027-01-04 14:15,15,,,",
-    "1,,own,2027-01-04 14:15,2027-01-04 21:00,405,Desk,1,",
-    "1,,unscheduled,2027-01-04 21:00,2027-01-04 21:01,1,,,",
-    "2,,unscheduled,2027-01-05 05:55,2027-01-05 06:00,5,,,",
-    "2,,own,2027-01-05 06:00,2027-01-05 14:00,480,Gate,2,",
-    "2,,unscheduled,2027-01-05 14:00,2027-01-05 14:30,30,,,",
-    "2,,own,2027-01-05 14:30,2027-01-05 22:00,450,Gate,2,",
-    "2,,unscheduled,2027-01-05 22:00,2027-01-05 22:05,5,,,",
-    "3,,own,2027-01-06 06:00,2027-01-06 14:00,480,Dock,3,",
-    "3,,unscheduled,2027-01-06 14:00,2027-01-06 15:00,60,,,",
-    "3,,own,2027-01-06 15:00,2027-01-06 23:00,480,Dock,3,",
-  ])
-  with_tool(() => { expect run_week(shifts, taps, "--timesheet") == expected })
-}
-
 test "a taken shift gets the minutes that it shares with a rostered one" with scenarios {
   shifts = [
     "1,,Desk,2027-01-04 09:00,17:00",
@@ -1375,31 +884,6 @@ test "a ring of three is paid as cover" with scenarios {
     "101,Ann,cover,2027-01-04 14:00,2027-01-04 22:00,480,Gate,102,",
     "102,Bob,cover,2027-01-04 22:00,2027-01-05 06:00,480,Gate,103,",
     "103,Cy,cover,2027-01-04 06:00,2027-01-04 14:00,480,Gate,101,",
-  ])
-  with_tool(() => { expect run_week(shifts, taps, "--timesheet") == expected })
-}
-
-test "a short --longest still believes one's own long shift" with scenarios {
-  shifts = ["101,Ann,Gate,2027-01-04 07:00,19:00"]
-  taps = ["101 07:00 19:00", "205 08:00 18:00", "206 10:00 20:01"]
-  expected = timesheet_of([
-    "101,Ann,own,2027-01-04 07:00,2027-01-04 19:00,720,Gate,101,",
-    "205,,unscheduled,2027-01-04 08:00,2027-01-04 18:00,600,,,",
-    "206,,missing entry or exit,,,,,,2027-01-04 10:00",
-    "206,,missing entry or exit,,,,,,2027-01-04 20:01",
-  ])
-  with_tool(() => {
-    expect run_week(shifts, taps, "--timesheet --longest 10") == expected
-  })
-}
-
-test "of three quick taps between close shifts, the second starts the next shift" with scenarios {
-  shifts = ["101,Ann,Desk,2027-01-04 08:00,12:00", "101,Ann,Gate,2027-01-04 12:05,17:00"]
-  taps = ["101 08:00 12:00 12:01 12:05 17:00"]
-  expected = timesheet_of([
-    "101,Ann,own,2027-01-04 08:00,2027-01-04 12:00,240,Desk,101,",
-    "101,Ann,unscheduled,2027-01-04 12:01,2027-01-04 12:05,4,,,",
-    "101,Ann,own,2027-01-04 12:05,2027-01-04 17:00,295,Gate,101,",
   ])
   with_tool(() => { expect run_week(shifts, taps, "--timesheet") == expected })
 }

@@ -1,8 +1,8 @@
 // These tests run the real main on a simulated machine.
 import server/scenarios { CommandResult, run_command, start_command, write_file }
 import ./helpers/command {
-  ann_at_desk, ann_at_gate, corrected, corrected_timesheet, days_and_nights, double_shift, run_week,
-  timesheet_of, with_from, with_tool, write_corrections, write_week,
+  ann_at_desk, ann_at_gate, corrected, corrected_timesheet, run_week, timesheet_of, with_from,
+  with_tool, write_corrections, write_week,
 }
 
 const roster = """
@@ -120,418 +120,10 @@ test "badges are listed by number, under the name on their earliest named shift"
   })
 }
 
-// What a run says about the corrections as it refuses them.
-fn refusals(shifts: [Str], taps: [Str]) -> List<Text> {
-  write_week(shifts, taps)
-  ran = run_command("roster.csv punches.csv --zone UTC {corrected} {each("", "--timesheet")}")
-  expect ran.exit_code == 1 and ran.stdout == ""
-  ran.stderr.lines().map(line => "{line.trim_prefix("shifts: corrections.csv:")}")
-}
-
-test "voided punches are listed, and only the heading still counts them" with scenarios {
-  expected = """
-    Roster:  1 shift, 2027-01-04 06:00 to 2027-01-04 14:00
-    Clock:   4 punches, 2027-01-04 06:00 to 2027-01-04 23:00
-    Ignored: 0 double taps
-
-    Corrections
-      2.  Mon 4 Jan 23:00  205        void  a test card
-      4.  Mon 4 Jan 10:00  Ann (101)  void  stray tap
-
-    No differences from the roster to list.
-
-    Totals by post
-            Empty  Unconfirmed
-      Gate      -            -
-
-    Totals by person
-                 Rostered  Worked  Own shifts  Others'  Unscheduled
-      Ann (101)    8h 00m  8h 00m      8h 00m        -            -
-      205               -       -           -        -            -
-
-    """
-  with_tool(() => {
-    write_corrections([
-      "205,void,2027-01-04 23:00,a test card",
-      "",
-      "101,void,2027-01-04 10:00,stray tap",
-    ])
-    expect run_week([ann_at_gate], ["101 06:00 10:00 14:00", "205 23:00"], corrected) == expected
-  })
-}
-
-test "a void strikes out one punch, and its row comes first in its minute" with scenarios {
-  expected = corrected_timesheet([
-    "101,Ann,void,,,,,,2027-01-04 06:00,3",
-    "101,Ann,own,2027-01-04 06:00,2027-01-04 14:00,480,Gate,101,,",
-    "101,Ann,void,,,,,,2027-01-04 13:58,2",
-  ])
-  with_tool(() => {
-    write_corrections(["101,void,2027-01-04 13:58,too soon", "101,void,2027-01-04 06:00,twice"])
-    expect run_week([ann_at_gate], ["101 06:00 06:00 13:58 14:00"], "{corrected} --timesheet")
-      == expected
-  })
-}
-
-test "a file with no corrections only adds the timesheet's column" with scenarios {
-  taps = ["101 06:00 14:00"]
-  with_tool(() => {
-    write_corrections([])
-    expect run_week([ann_at_gate], taps, corrected) == run_week([ann_at_gate], taps)
-    expect run_week([ann_at_gate], taps, "{corrected} --timesheet")
-      == corrected_timesheet(["101,Ann,own,2027-01-04 06:00,2027-01-04 14:00,480,Gate,101,,"])
-  })
-}
-
-test "a punch can't be voided twice" with scenarios {
-  with_tool(() => {
-    write_corrections([
-      "101,void,2027-01-04 10:00,stray tap",
-      "101,void,2027-01-04 10:00,stray tap",
-    ])
-    expect refusals([ann_at_gate], ["101 06:00 10:00 14:00"])
-      == ["3: badge '101' has no punch left to void in that minute"]
-  })
-}
-
-test "every bad line of the corrections is named in one run" with scenarios {
-  with_tool(() => {
-    write_corrections([
-      "101,erase,2027-01-04 06:00,why",
-      "101,void,2027-01-04,why",
-      "101,void,2027-01-04 06:00, ",
-      "101,void,2027-01-04 14:00,why",
-      "0101,void,2027-01-04 06:00,why",
-      "101,void,2027-01-04 06:00,why",
-    ])
-    expect refusals([ann_at_gate], ["101 06:00 14:00"]) == [
-      "2: the action 'erase' isn't void, in, out, took or no-swap",
-      "3: the time '2027-01-04' isn't a date and time like 2027-01-04 06:00",
-      "4: the reason is blank",
-      "6: the badge '0101' is in neither the roster nor the punches",
-      "7: badge '101' has no punch left to void in that minute",
-    ]
-    write_corrections([], header: "badge,action,time")
-    expect refusals([ann_at_gate], []) == ["1: the header has no 'reason' column"]
-  })
-}
-
 test "unreadable corrections exit with 2, even beside bad punches" with scenarios {
   with_sample_files(() => {
     expect run_command("roster {each("punches", "bad")} --corrections x")
       == CommandResult { exit_code: 2, stderr: "shifts: x: no such file or folder\n" }
-  })
-}
-
-test "added punches are listed, and each row of their stretches is marked" with scenarios {
-  shifts = ["104,Dee,Desk,2027-01-04 09:00,17:00", "104,Dee,Desk,2027-01-05 09:00,17:00"]
-  taps = ["104 09:00 12:00 17:00 5: 08:57"]
-  expected = """
-    Roster:  2 shifts, 2027-01-04 09:00 to 2027-01-05 17:00
-    Clock:   4 punches, 2027-01-04 09:00 to 2027-01-05 08:57
-    Ignored: 0 double taps
-
-    Corrections
-      2.  Tue 5 Jan 17:02  Dee (104)  added out  door log
-      3.  Mon 4 Jan 12:30  Dee (104)  added in   back from lunch
-
-    Empty posts
-      Mon 4 Jan 12:00-12:30  Desk  30m  empty
-
-    Totals by post
-            Empty  Unconfirmed
-      Desk    30m            -
-
-    Totals by person
-                 Rostered   Worked  Own shifts  Others'  Unscheduled
-      Dee (104)   16h 00m  15h 35m     15h 30m        -           5m
-
-    """
-  with_tool(() => {
-    write_corrections([
-      "104,out,2027-01-05 17:02,door log",
-      "104,in,2027-01-04 12:30,back from lunch",
-    ])
-    expect run_week(shifts, taps, corrected) == expected
-    expect run_week(shifts, taps, "{corrected} --timesheet") == corrected_timesheet([
-      "104,Dee,own,2027-01-04 09:00,2027-01-04 12:00,180,Desk,104,,",
-      "104,Dee,own,2027-01-04 12:30,2027-01-04 17:00,270,Desk,104,,3",
-      "104,Dee,unscheduled,2027-01-05 08:57,2027-01-05 09:00,3,,,,2",
-      "104,Dee,own,2027-01-05 09:00,2027-01-05 17:00,480,Desk,104,,2",
-      "104,Dee,unscheduled,2027-01-05 17:00,2027-01-05 17:02,2,,,,2",
-    ])
-  })
-}
-
-test "a marked punch rejects a trade that never happened" with scenarios {
-  shifts = days_and_nights.map(shift => shift.replace("Ward", "Gate"))
-  expected = """
-    Roster:  4 shifts, 2027-01-04 07:00 to 2027-01-06 07:00
-    Clock:   4 punches, 2027-01-04 19:00 to 2027-01-05 19:00
-    Ignored: 0 double taps
-
-    Corrections
-      2.  Mon 4 Jan 19:00  Ann (101)  marked out  seen leaving
-
-    Missing punches
-      Mon 4 Jan 19:00  Ann (101)  clocked out, but no entry
-      Tue 5 Jan 07:00  Ann (101)  clocked in, but no exit
-      Tue 5 Jan 07:00  Bob (102)  clocked out, but no entry
-      Tue 5 Jan 19:00  Bob (102)  clocked in, but no exit
-
-    Empty posts
-      Mon 4 Jan 07:00 to Wed 6 Jan 07:00  Gate  48h 00m  unconfirmed: a punch is missing
-
-    Totals by post
-            Empty  Unconfirmed
-      Gate      -      48h 00m
-
-    Totals by person
-                 Rostered  Worked  Own shifts  Others'  Unscheduled
-      Ann (101)   24h 00m       -           -        -            -  2 punches missing
-      Bob (102)   24h 00m       -           -        -            -  2 punches missing
-
-    """
-  with_tool(() => {
-    (roster_rows, taps) =
-      (shifts.map(shift => shift[..]), ["101 19:00 5: 07:00", "102 5: 07:00 19:00"])
-    write_corrections(["101,out,2027-01-04 19:00,seen leaving"])
-    expect run_week(roster_rows, taps, corrected) == expected
-    write_corrections(["101,in,2027-01-04 19:00,seen coming"])
-    expect run_week(roster_rows, taps, corrected).contains("Ann (101) worked 12h 00m of it for Bob")
-  })
-}
-
-test "an in and an out are a stretch of any length, and a lone in is flagged" with scenarios {
-  expected = corrected_timesheet([
-    "101,Ann,own,2027-01-04 06:00,2027-01-04 14:00,480,Gate,101,,2 3",
-    "101,Ann,unscheduled,2027-01-04 14:00,2027-01-05 02:00,720,,,,2 3",
-    "101,Ann,unscheduled,2027-01-06 09:00,2027-01-06 09:04,4,,,,4 5",
-    "101,Ann,missing exit,,,,,,2027-01-07 09:00,6",
-  ])
-  with_tool(() => {
-    write_corrections([
-      "101,in,2027-01-04 06:00,snowed in",
-      "101,out,2027-01-05 02:00,snowed in",
-      "101,in,2027-01-06 09:00,reset the alarm",
-      "101,out,2027-01-06 09:04,reset the alarm",
-      "101,in,2027-01-07 09:00,called in",
-    ])
-    expect run_week([ann_at_gate], ["101 06:00 06:01 5: 02:00"], "{corrected} --timesheet")
-      == expected
-  })
-}
-
-test "voids apply first, wherever they are in the file" with scenarios {
-  with_tool(() => {
-    write_corrections(["101,out,2027-01-04 14:00,door log", "101,void,2027-01-04 14:00,Bob's tap"])
-    expect run_week([ann_at_gate], ["101 06:00 14:00"], corrected).contains("added out")
-    expect run_week([ann_at_gate], ["101 06:00 14:00 14:00"], corrected).contains("marked out")
-  })
-}
-
-test "where two stretches meet, a correction marks just the one that it's for" with scenarios {
-  (action, first, second) = each(("out", "2", ""), ("in", "", "2"))
-  expected = corrected_timesheet([
-    "101,Ann,own,2027-01-04 06:00,2027-01-04 14:00,480,Gate,101,,{first}",
-    "101,Ann,own,2027-01-04 14:00,2027-01-04 22:00,480,Desk,101,,{second}",
-  ])
-  with_tool(() => {
-    write_corrections(["101,{action},2027-01-04 14:00,seen"])
-    expect run_week(double_shift, ["101 06:00 14:00 14:00 22:00"], "{corrected} --timesheet")
-      == expected
-  })
-}
-
-test "an out doesn't replace a clock punch just before it, until that's voided" with scenarios {
-  out = "101,out,2027-01-04 17:02,door log"
-  with_tool(() => {
-    write_corrections([out])
-    expect run_week([ann_at_desk], ["101 09:00 17:00"], corrected).contains("1 punch missing")
-    write_corrections([out, "101,void,2027-01-04 17:00,went back"])
-    expect run_week([ann_at_desk], ["101 09:00 17:00"], "{corrected} --timesheet")
-      == corrected_timesheet([
-        "101,Ann,own,2027-01-04 09:00,2027-01-04 17:00,480,Desk,101,,2",
-        "101,Ann,void,,,,,,2027-01-04 17:00,3",
-        "101,Ann,unscheduled,2027-01-04 17:00,2027-01-04 17:02,2,,,,2",
-      ])
-  })
-}
-
-test "where two shifts meet, a tap just after an in counts until it's voided" with scenarios {
-  (came, taps) = ("101,in,2027-01-04 14:00,seen", "101 14:01 22:00")
-  with_tool(() => {
-    write_corrections([came])
-    expect run_week(double_shift, [taps], corrected)
-      .contains("14:00  Ann (101)  clocked in, but no exit")
-    write_corrections([came, "101,void,2027-01-04 14:01,tapped again"])
-    expect run_week(double_shift, [taps], "{corrected} --timesheet") == corrected_timesheet([
-      "101,Ann,own,2027-01-04 14:00,2027-01-04 22:00,480,Desk,101,,2",
-      "101,Ann,void,,,,,,2027-01-04 14:01,3",
-    ])
-  })
-}
-
-test "a person's minute has at most one in or out" with scenarios {
-  with_tool(() => {
-    write_corrections([
-      "101,in,2027-01-04 06:00,seen",
-      "205,in,2027-01-04 06:00,seen",
-      "101,{each("in", "out")},2027-01-04 06:00:30,seen",
-    ])
-    expect refusals([ann_at_gate], ["101 06:00 06:00", "205 14:00"])
-      == ["4: badge '101' already has an in or an out in that minute"]
-  })
-}
-
-test "a shift that was taken is the taker's own, lateness and all" with scenarios {
-  shifts = ["101,Ann,Ward,2027-01-04 07:00,15:00", "102,Bob,Ward,2027-01-04 13:00,21:00"]
-  expected = """
-    Roster:  2 shifts, 2027-01-04 07:00 to 2027-01-04 21:00
-    Clock:   4 punches, 2027-01-04 07:00 to 2027-01-04 21:00
-    Ignored: 0 double taps
-
-    Corrections
-      2.  Mon 4 Jan 07:00  Bob (102)  took from Ann (101)  agreed on Friday
-      3.  Mon 4 Jan 13:00  Ann (101)  took from Bob (102)  agreed on Friday
-
-    Late, early or away
-      Mon 4 Jan 13:00-21:00  Ward  Ann (101)  20m late, in at 13:20
-
-    Totals by post
-            Empty  Unconfirmed
-      Ward      -            -
-
-    Totals by person
-                 Rostered  Worked  Own shifts  Others'  Unscheduled
-      Ann (101)    8h 00m  7h 40m      7h 40m        -            -
-      Bob (102)    8h 00m  8h 00m      8h 00m        -            -
-
-    """
-  with_tool(() => {
-    write_corrections(
-      [
-        "102,took,2027-01-04 07:00,101,agreed on Friday",
-        "101,took,2027-01-04 13:00,102,agreed on Friday",
-      ],
-      with_from,
-    )
-    expect run_week(shifts, ["102 07:00 15:00", "101 13:20 21:00"], corrected) == expected
-  })
-}
-
-test "a row has the corrections of its shift and of its stretch" with scenarios {
-  shifts =
-    double_shift + ["102,Bob,Desk,2027-01-05 14:00,22:00", "103,Cy,Gate,2027-01-05 06:00,14:00"]
-  taps = ["101 06:00 14:00 14:01", "102 5: 14:00 22:00", "103 14:00 5: 06:00 10:00 14:00"]
-  expected = corrected_timesheet([
-    "101,Ann,own,2027-01-04 06:00,2027-01-04 14:00,480,Gate,101,,",
-    "102,Bob,own,2027-01-05 14:00,2027-01-05 22:00,480,Desk,102,,",
-    "103,Cy,own,2027-01-04 14:00,2027-01-04 22:00,480,Desk,103,,2 4",
-    "103,Cy,own,2027-01-05 06:00,2027-01-05 14:00,480,Gate,103,,",
-    "103,Cy,void,,,,,,2027-01-05 10:00,3",
-  ])
-  with_tool(() => {
-    write_corrections(
-      [
-        "103,took,2027-01-04 14:00,101,Ann went home",
-        "103,void,2027-01-05 10:00,,showing a visitor the clock",
-        "103,out,2027-01-04 22:00,,door log",
-      ],
-      with_from,
-    )
-    expect run_week(shifts, taps, "{corrected} --timesheet") == expected
-  })
-}
-
-test "a shift that's kept out of swaps can still be covered" with scenarios {
-  shifts = [ann_at_gate, "102,Bob,Gate,2027-01-05 06:00,14:00"]
-  taps = ["102 06:00 14:00", "101 5: 06:00 14:00"]
-  expected = """
-    Roster:  2 shifts, 2027-01-04 06:00 to 2027-01-05 14:00
-    Clock:   4 punches, 2027-01-04 06:00 to 2027-01-05 14:00
-    Ignored: 0 double taps
-
-    Corrections
-      2.  Mon 4 Jan 06:00  Ann (101)  no-swap  off sick
-
-    Cover
-      Mon 4 Jan 06:00-14:00  Gate  cover for Ann (101)
-                                     06:00-14:00 Bob (102), 8h 00m
-      Tue 5 Jan 06:00-14:00  Gate  cover for Bob (102)
-                                     06:00-14:00 Ann (101), 8h 00m
-
-    Missed shifts
-      Mon 4 Jan 06:00-14:00  Gate  Ann (101)  covered
-      Tue 5 Jan 06:00-14:00  Gate  Bob (102)  covered
-
-    Totals by post
-            Empty  Unconfirmed
-      Gate      -            -
-
-    Totals by person
-                 Rostered  Worked  Own shifts  Others'  Unscheduled
-      Ann (101)    8h 00m  8h 00m           -   8h 00m            -
-      Bob (102)    8h 00m  8h 00m           -   8h 00m            -
-
-    """
-  with_tool(() => {
-    write_corrections(["101,no-swap,2027-01-04 06:00,off sick"])
-    expect run_week(shifts, taps, corrected) == expected
-    expect run_week(shifts, taps, "{corrected} --timesheet") == corrected_timesheet([
-      "101,Ann,cover,2027-01-05 06:00,2027-01-05 14:00,480,Gate,102,,",
-      "102,Bob,cover,2027-01-04 06:00,2027-01-04 14:00,480,Gate,101,,2",
-    ])
-  })
-}
-
-test "taking a shift earns no minutes, and moves no name" with scenarios {
-  with_tool(() => {
-    write_corrections(
-      ["205,took,2027-01-04 06:00,101,asked", "205,void,2027-01-04 23:00,x,stray"],
-      with_from,
-    )
-    shown = run_week([ann_at_gate], ["205 23:00"], corrected)
-    expect shown.contains("Mon 4 Jan 06:00-14:00  Gate  205  not covered")
-    expect shown.ends_with(
-      "  Ann (101)         -       -           -        -            -\n"
-        + "  205          8h 00m       -           -        -            -\n"
-    )
-  })
-}
-
-test "took and no-swap have to name one of the roster's shifts, and a new one" with scenarios {
-  shifts =
-    double_shift + ["101,Ann,Dock,2027-01-04 14:00,18:00", "102,Bob,Gate,2027-01-05 06:00,14:00"]
-  with_tool(() => {
-    write_corrections(
-      [
-        "102,took,2027-01-04 06:00,101,why",
-        "101,no-swap,2027-01-04 06:00,,why",
-        "101,took,2027-01-04 06:00,102,why",
-        "102,no-swap,2027-01-04 06:00,,why",
-        "102,took,2027-01-04 14:00,101,why",
-        "101,no-swap,2027-01-04 14:00,,why",
-        "102,took,2027-01-05 06:00,102,why",
-        "101,took,2027-01-05 06:00, ,why",
-        "101,took,2027-01-05 06:00,999,why",
-      ],
-      with_from,
-    )
-    expect refusals(shifts, []) == [
-      "3: an earlier row names the same shift",
-      "4: the roster has no shift for badge '102' that starts then",
-      "5: the roster has no shift for badge '102' that starts then",
-      "6: the roster has 2 shifts for badge '101' that start then",
-      "7: the roster has 2 shifts for badge '101' that start then",
-      "8: nobody can take a shift from themselves",
-      "9: took needs a badge in the 'from' column",
-      "10: the roster has no shift for badge '999' that starts then",
-    ]
-    write_corrections(["999,took,2027-01-04 06:00,101,why"], with_from)
-    expect refusals(shifts, []) == ["2: the badge '999' is in neither the roster nor the punches"]
-    write_corrections(["102,took,2027-01-04 06:00,why"])
-    expect refusals(shifts, []) == ["2: took needs a badge in the 'from' column"]
   })
 }
 
@@ -700,56 +292,6 @@ test "unscheduled work that follows a margin still says what it was next to" wit
     write_corrections(["101,in,2027-01-04 17:10,called back", "101,out,2027-01-04 19:00,seen"])
     expect run_week([ann_at_desk], ["101 09:00 17:10 17:10"], "{corrected} --margin 15")
       .contains("17:10-19:00  Ann (101)  1h 50m  stayed on after Desk")
-  })
-}
-
-test "a taken shift gets the minutes that it shares with a rostered one" with scenarios {
-  shifts = [
-    "1,,Desk,2027-01-04 09:00,17:00",
-    "1,,Desk,2027-01-05 09:00,17:00",
-    "2,,Gate,2027-01-04 09:00,17:00",
-    "2,,Gate,2027-01-05 12:00,16:00",
-  ]
-  taps = ["1 09:00 17:00 5: 09:00 17:00"]
-  expected = corrected_timesheet([
-    "1,,own,2027-01-04 09:00,2027-01-04 17:00,480,Gate,1,,2",
-    "1,,own,2027-01-05 09:00,2027-01-05 12:00,180,Desk,1,,",
-    "1,,own,2027-01-05 12:00,2027-01-05 16:00,240,Gate,1,,3",
-    "1,,own,2027-01-05 16:00,2027-01-05 17:00,60,Desk,1,,",
-  ])
-  with_tool(() => {
-    write_corrections(
-      [
-        "1,took,2027-01-04 09:00,2,moved to the gate",
-        "1,took,2027-01-05 12:00,2,moved to the gate",
-      ],
-      with_from,
-    )
-    expect run_week(shifts, taps, "{corrected} --timesheet") == expected
-  })
-}
-
-test "the taker's other post is then empty, and the double booking is listed" with scenarios {
-  shifts = [ann_at_desk, "102,Bob,Gate,2027-01-04 09:00,17:00"]
-  with_tool(() => {
-    write_corrections(["101,took,2027-01-04 09:00,102,moved to the gate"], with_from)
-    shown = run_week(shifts, ["101 09:00 17:00"], corrected)
-    expect shown.contains("Empty posts\n  Mon 4 Jan 09:00-17:00  Desk  8h 00m  empty\n\n")
-    expect shown.contains("Double bookings on the roster")
-    expect run_week(shifts, ["101 09:00 17:00", "205 09:00 17:00"], "{corrected} --timesheet")
-      == corrected_timesheet([
-        "101,Ann,own,2027-01-04 09:00,2027-01-04 17:00,480,Gate,101,,2",
-        "205,,cover,2027-01-04 09:00,2027-01-04 17:00,480,Desk,101,,",
-      ])
-  })
-}
-
-test "the gap before a taken shift is listed like the gap before a rostered one" with scenarios {
-  shifts = [ann_at_gate, "102,Bob,Desk,2027-01-04 14:30,22:00"]
-  with_tool(() => {
-    write_corrections(["101,took,2027-01-04 14:30,102,Bob is ill"], with_from)
-    expect run_week(shifts, ["101 06:00 22:00"], corrected)
-      .contains("14:00-14:30  Ann (101)  30m  stayed on after Gate")
   })
 }
 

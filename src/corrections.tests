@@ -1,4 +1,4 @@
-// Writes files of corrections for generated weeks, and checks what's printed against the ticket's
+// Writes files of corrections for generated weeks, and checks what's printed against README.md's
 // rules. The model shares no code with the program's corrections.
 import zone { Zone }
 import ./input { Punch }

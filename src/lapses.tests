@@ -23,7 +23,7 @@ test "a missing punch is never taken for lateness or absence" {
   expect lapses(["ann gate 6-14"], [punches]).is_empty()
 }
 
-test "the punch that's there can still be late or early" {
+test "a lone punch can still be late or early" {
   expect lapses(["ann gate 6-14"], ["ann 6:20"]) == ["ann late 6-6:20"]
   expect lapses(["ann gate 6-14"], ["ann 13:40"]) == ["ann left_early 13:40-14"]
 }

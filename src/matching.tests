@@ -32,7 +32,7 @@ test "a taken shift gets the shared minutes even if it was kept worse, unless it
   expect credits(reconciled(roster, ["ann 6 11:59"], took)) == ["ann 6-11:59 for ann desk"]
 }
 
-test "if both were missed, taken or rostered, the one that was kept better still gets them" {
+test "of two shifts that are both missed, taken or rostered, the better kept gets the overlap" {
   expect credits(reconciled(["ann desk 6-12", "bob gate 6-14"], ["ann 2 7"], ["ann took 6 bob"]))
     == ["ann 6-7 for ann desk", "ann 2-6 spare"]
   took: [Str] = ["ann took 6 cy", "ann took 10 bob"]

@@ -57,7 +57,7 @@ test "at the edge of one's own shift, clocking out and straight in again isn't a
   expect reading("6-22 10-14", "6 14 14:01 22") == "6-14 14:01-22"
 }
 
-test "anywhere else it's a double tap" {
+test "away from the edges of one's own shifts, clocking out and straight in is a double tap" {
   expect reading("6-22", "6 14 14:01 22") == "6-14 ?-22"
   expect reading("", "6 14 14:01 22", long_shifts: "2-14 14-26") == "6-14 22?"
 }
@@ -103,14 +103,14 @@ test "a second tap counts just between close shifts, with no other punch within 
     == if counts { third } else { [second] + third }
 }
 
-test "a double tap within the hour only stops that if it's at the edge of a shift itself" {
+test "a double tap within the hour only cancels a changeover if it's at a shift's edge itself" {
   expect reading("6-14 14-22", "12:58 13 14 14:01") == reading("6-14 14-22", "12:58 14 14:01")
   expect reading("6-14 14-22", "6 12:30 12:58 13 14 14:01") == "6-12:30 12:58-14 14:01?"
   expect reading("6-14 13-16 14-22", "12:58 14 14:01") == "12:58-14 14:01?"
   expect reading("6-14 13-16 14-22", "12:58 13 14 14:01") == "12:58-14"
 }
 
-test "nor does a punch for the far end of a short shift" {
+test "a punch for the far end of a short shift doesn't cancel a changeover" {
   expect reading("13-14 14-22", "12:58 14 14:01") == "12:58-14 14:01?"
   expect reading("13-14 14-22", "12:58 13 14 14:01") == "12:58-14 14:01?"
   expect reading("13-14 14-22", "13:29 14 14:01") == "13:29-14 14:01?"
@@ -191,7 +191,7 @@ test "a stretch through two shifts is a long day if they're at most an hour apar
   expect reading("6-14 15-24", "6 24:01") == "6-? ?-24:01"
 }
 
-test "such a stretch isn't made from two forgotten exits, or from somebody's time at home" {
+test "two forgotten exits, or time at home, aren't a long day through close shifts" {
   expect reading("14-18 18:30-22 28-36", "14 28") == "14-? 28-?"
   nights = "21-26 26:30-31 45-50 50:30-55 69-74 74:30-79"
   expect reading(nights, "7 17 31 41 55 65") == "7-17 31-41 55-65"

@@ -42,7 +42,7 @@ test "a lone punch just before one's own shift isn't a stray" {
   expect gaps(["ann gate 6-14", "bob desk 6-14"], ["bob 5:50"]) == ["desk 6-14?", "gate 6-14"]
 }
 
-test "a lone in or out may have been cover too, on the side where its partner is missing" {
+test "a lone in or out may have been cover, on the side where its partner is missing" {
   expect gaps(["ann gate 6-14"], ["bob 10"], ["bob in 10"]) == ["gate 6-10", "gate 10-14?"]
   expect gaps(["ann gate 6-14"], ["bob 10"], ["bob out 10"]) == ["gate 10-14", "gate 6-10?"]
 }

@@ -271,7 +271,7 @@ test "the report shows the cover and the unscheduled work that are over the grac
 // Both sides of each slip in the generated weeks, and margins that take in whole shifts.
 const margin_sizes: [Size] = [0, 1, 2, 9, 10, 44, 45, 250, 1000]
 
-// The shift that the ticket's rules give this unscheduled minute to. `plain` has no margin.
+// The shift that README.md's rules give this unscheduled minute to. `plain` has no margin.
 fn margin_shift(plain: Matched, id: Size, stretch: Span, minute: Int, margin: Size) -> Int? {
   person = plain.week.people[id]
   var wanted_by = List<(Int, Int)>()
@@ -328,7 +328,9 @@ fn sheet_rows(matched: Matched, is_missing: Bool) -> List<Text> {
   shown.lines()[1..].filter(line => line.contains("missing") == is_missing).map(line => "{line}")
 }
 
-test "with a margin, the timesheet has each minute where the ticket puts it" (events: List<Event>) {
+test "with a margin, the timesheet has each minute where the margin's rules put it" (
+  events: List<Event>,
+) {
   files = files_of(events)
   plain = files.matched()
   for margin in margin_sizes {
@@ -386,7 +388,10 @@ fn other_sections(matched: Matched, grace: Size) -> List<Text> {
   sections.filter(section => not changing.any(title => section.starts_with(title)))
 }
 
-test "the margin changes nothing else in the report" (events: List<Event>, grace: Grace) {
+test "in the report, the margin only changes unscheduled work and each person's totals" (
+  events: List<Event>,
+  grace: Grace,
+) {
   files = files_of(events)
   expected = other_sections(files.matched(), grace)
   for margin in margin_sizes {

@@ -29,7 +29,7 @@ test "a week that went to plan says so" {
     """
 }
 
-test "empty files make a report too" {
+test "empty files make a report" {
   expect report([], []).starts_with("Roster:  0 shifts\nClock:   0 punches\n")
 }
 

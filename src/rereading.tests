@@ -19,7 +19,7 @@ test "double taps stay double taps in the other reading" {
   expect cards(ward, ["ann 19 19:01 31 43 55 55:02", "bob 7 7 19 31 43"]) == traded
 }
 
-test "one swap between the two is enough" {
+test "one swap is enough for a trade between two people who both have flags" {
   expect cards(ward, ["ann 19 31 43 48", bob_on_days]) == ["ann 19-31 43-48", "bob 7-19 31-43"]
 }
 
@@ -56,7 +56,7 @@ test "a trade isn't read together if one of its own punches was forgotten" {
   expect cards(ward, [ann, bob_on_days]) == [cards(ward, [ann])[0], "bob 19-31 7? 43?"]
 }
 
-test "a partner with no flags isn't enough" {
+test "one swap with a partner who has no flags doesn't bear out the other reading" {
   roster: [Str] = ["ann ward 7-19", "ann ward 31-43", "bob ward 19-31"]
   expect cards(roster, [ann_on_nights, "bob 7 19"]) == ["ann 31-43 19? 55?", "bob 7-19"]
 }
@@ -122,7 +122,7 @@ test "an export that's cut in mid-shift at both ends isn't a trade" {
     == ["ann 31-43 19? 55?", "bob 19-31 43-55"]
 }
 
-test "the two taps between back-to-back shifts aren't a stretch in the other reading either" {
+test "the two taps between back-to-back shifts aren't a stretch in the other reading" {
   roster: [Str] = [
     "ann ward 7-19", "ann ward 31-37", "ann desk 37-43", "bob ward 19-31", "bob ward 43-55",
   ]
@@ -160,12 +160,12 @@ test "across a rostered break, two swaps with a partner who has no flags are eno
     == ["ann 19-25 25:30-31 43-49 49:30-55", "bob 9:03-16:57 33:03-40:57"]
 }
 
-test "one such swap doesn't pay the night between two forgotten exits" {
+test "one swap across a rostered break doesn't pay the night between two forgotten exits" {
   roster: [Str] = ["ann ward 14-22", "ann ward 30-38", "bob ward 22-26", "bob ward 26:30-30"]
   expect cards(roster, ["ann 14 30", "bob 30:05 38"]) == ["ann 14? 30?", "bob 30:05-38"]
 }
 
-test "a break is a gap of up to two hours, and without one both people need flags" {
+test "a rostered break is a gap of up to two hours, and without one both people need flags" {
   (night, is_break) = each(("25", false), ("25:01", true), ("27", true), ("27:01", false))
   roster: [Str] = ["ann ward 9-17", "ann ward 33-41", "bob ward 19-25", "bob ward 43-49"]
   later = shorthand.show_minute(shorthand.minute(night) + 1440)

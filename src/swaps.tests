@@ -19,13 +19,13 @@ test "two people who worked each other's shifts swapped, on one day or two" {
   expect swapped(["ann gate 6-14", "bob desk 70-78"], ["ann 70 78", "bob 6 14"]) == ["ann bob"]
 }
 
-test "most is more than half" {
+test "each person in a swap has to work more than half of the other's shift" {
   expect swapped(day, ["ann 14 18:01", "bob 6 14"]) == ["ann bob"]
   expect swapped(day, ["ann 14 18", "bob 6 14"]).is_empty()
   expect swapped(day, ["ann 14 22", "bob 10 14"]).is_empty()
 }
 
-test "it's no swap if either of them came for their own shift, or may have" {
+test "it's no swap if either person came for their own shift, or may have" {
   ann = each("ann 6 22", "ann 12 22", "ann 6 6:30 14 22", "ann 6 14 22")
   expect swapped(day, [ann, "bob 6 14"]).is_empty()
 }

@@ -83,7 +83,7 @@ test "fully punched trades of 12-hour days for nights are swaps, and are read as
 }
 
 // On shorter shifts, one of the two may be read rightly alone, and the rule needs flags from both.
-test "so are trades of shorter shifts, unless just one of the two has flags" (
+test "fully punched trades of shorter shifts are swaps, unless just one of the two has flags" (
   pattern: Pattern,
   habits: [Habit; 2],
   days: Days,
@@ -182,7 +182,7 @@ test "fully punched trades are read as worked if the night's break is on the ros
   }
 }
 
-test "nor does a punch that's forgotten on another day prevent such a trade" (
+test "a punch that's forgotten on another day doesn't prevent a trade across a rostered break" (
   hours: Broken,
   slips: [Slips; 5],
   is_before: Bool,

@@ -108,7 +108,7 @@ test "going out and straight back in between close shifts pays both" with scenar
   with_tool(() => { expect run_week(shifts, taps, "--timesheet") == expected })
 }
 
-test "so it does on short shifts, but not across a wider gap" with scenarios {
+test "going out and back in pays both short shifts, but not across a wide gap" with scenarios {
   shifts = [
     "1,,Pool,2027-01-04 09:00,09:50",
     "1,,Pool,2027-01-04 10:00,10:50",

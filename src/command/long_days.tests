@@ -57,7 +57,7 @@ test "three double shifts running are paid as worked" with scenarios {
   with_tool(() => { expect run_week(shifts, taps, "--timesheet") == expected })
 }
 
-test "so are long days of overtime, beside a forgotten punch" with scenarios {
+test "long days of overtime are paid as worked, beside a forgotten punch" with scenarios {
   shifts = [
     "1,,Gate,2027-01-04 06:00,14:00",
     "1,,Gate,2027-01-05 06:00,14:00",

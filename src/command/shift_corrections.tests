@@ -106,7 +106,7 @@ test "a taken shift gets the minutes that it shares with a rostered one" with sc
   })
 }
 
-test "the taker's other post is then empty, and the double booking is listed" with scenarios {
+test "a took that double-books somebody is listed, and leaves their post empty" with scenarios {
   shifts = [ann_at_desk, "102,Bob,Gate,2027-01-04 09:00,17:00"]
   with_tool(() => {
     write_corrections(["101,took,2027-01-04 09:00,102,moved to the gate"], with_from)

@@ -11,6 +11,7 @@ import ./timecard { Timecard }
 import ./times
 import ./timesheet
 import ./week { Person }
+import ./helpers/output { cells_of, findings, rows_under }
 import ./helpers/generated_weeks { Badge, Event, Files, files_of }
 
 table Nudge | minutes: Int {
@@ -105,21 +106,6 @@ fn edited(files: Files, rows: [Row]) -> Files {
   Files { roster, punches }
 }
 
-fn sheet(matched: Matched) -> List<List<Text>> {
-  shown = timesheet.text(matched, Zone.new_utc(), with_corrections: true)
-  shown.lines()[1..].map(line => line.split(',').map(cell => "{cell}"))
-}
-
-// The timesheet without its line numbers, and the report's sections after the corrections.
-fn findings(matched: Matched) -> (List<List<Text>>, List<Text>) {
-  shown = report.text(matched, Zone.new_utc(), 5)
-  sections = shown.split_text("\n\n").map(section => "{section}")
-  (
-    sheet(matched).map(cells => copy cells[..9]),
-    sections[1..].filter(section => not section.starts_with("Corrections\n")),
-  )
-}
-
 test "just the bad rows are refused" (events: List<Event>, wishes: List<Wish>) {
   files = files_of(events)
   rows = rows_of(files, wishes)
@@ -154,8 +140,7 @@ test "every correction is listed, and the heading is about the files alone" (
   }
 
   shown = report.text(settled(files, rows), Zone.new_utc(), 5)
-  listed = (shown.cut_text("\n\nCorrections\n").1 else "").cut_text("\n\n").0
-  expect listed.lines().map(line => line.words().list().join(" ")) == expected
+  expect rows_under("Corrections", shown) == expected
   expect shown.lines()[..2] == report.text(files.matched(), Zone.new_utc(), 5).lines()[..2]
 }
 
@@ -250,7 +235,8 @@ test "voids and taken shifts give what editing the files would" (
   if takes_over_own_hours(files, rows) {
     expect cards(corrected) == cards(by_hand)
   } else {
-    expect findings(corrected).0.filter(cells => cells[2] != "void") == findings(by_hand).0
+    expect findings(corrected).timesheet.filter(cells => cells[2] != "void")
+      == findings(by_hand).timesheet
   }
 }
 
@@ -321,7 +307,8 @@ test "each row of the timesheet has just its corrections, and each void has a ro
   rows = good_rows(files, wishes)
   matched = settled(files, rows)
   var voids = List<Int>(), order = List<(Text, Minute, Bool)>()
-  for cells in sheet(matched) {
+  sheet = timesheet.text(matched, Zone.new_utc(), with_corrections: true)
+  for cells in cells_of(sheet)[1..] {
     (badge, kind) = (cells[0], cells[2])
     time = times.parse(cells[3] + cells[8], Zone.new_utc())
     lines = cells[9].words().map(word => word.to_int() else panic("it's a line number"))

@@ -1,11 +1,13 @@
 // Checks that nobody is called late or absent for time that a missing punch leaves unknown, and
-// that they are for the rest. The model follows NOTES.md, and shares no code with the program.
+// that they are for the rest. The model follows README.md and NOTES.md, and shares no code with the
+// program.
+import ./helpers/anns_week { anns_files, gate_shift }
 import ./helpers/shorthand
 import ./input { Punch, Shift }
 import ./lapses { Kind }
 import ./matching { Matched }
 import ./settings { Settings }
-import ./spans { Span }
+import ./spans { Minute, Span }
 import ./timecard { Timecard, Unpaired }
 import ./helpers/generated_weeks {
   Event, Files, count_minutes, files_of, holds, is_clocked_in, spells,
@@ -144,17 +146,13 @@ test "nobody covers the rest of a shift after a forgotten punch, whether or not 
   expect not matched.week.people[2].account.credits.any(credit => credit.shift == 0)
 }
 
-fn gate_shift(badge: Str, span: Span) -> Shift { Shift { badge, name: "", post: "gate", span } }
-
 // Ann punches for this shift. If it's traded, it's Bob's, and he works hers two days later.
 fn day_of_ann(shift: Span, is_traded: Bool, times: [Int]) -> Matched {
-  var files = Files { punches: times.map(time => Punch { badge: "ann", time }) }
+  hers = if is_traded { shorthand.span("56-64") } else { shift }
+  var files = anns_files([hers], times.map(time => Minute(time)))
   if is_traded {
-    hers = shorthand.span("56-64")
-    files.roster = [gate_shift("bob", shift), gate_shift("ann", hers)]
+    files.roster.push(gate_shift("bob", shift))
     for time in [hers.start, hers.end] { files.punches.push(Punch { badge: "bob", time }) }
-  } else {
-    files.roster = [gate_shift("ann", shift)]
   }
 
   files.matched()
@@ -223,10 +221,10 @@ test "forgetting one punch of a double shift is flagged, and makes up no lapse" 
     + [out, back]
     + shorthand.minutes(each("22", "18 18:30 22"))
   really = times.chunks(2).map(pair => Span { start: pair[0], end: pair[1] })
-  roster = shorthand.span_list("6-14 14-22").map(span => gate_shift("ann", span))
+  shifts = shorthand.span_list("6-14 14-22")
   for forgotten in 0..times.size {
     made = times[..forgotten] + times[forgotten + 1..]
-    matched = Files { roster, punches: made.map(time => Punch { badge: "ann", time }) }.matched()
+    matched = anns_files(shifts, made).matched()
     card = matched.week.people[0].account.card
     expect card.unpaired.size == 1 and card.double_taps.is_empty()
     expect not lapses.find(matched, 0).any(lapse => spans.total_within(really, lapse.span) > 0)

@@ -8,6 +8,7 @@ import ./settings { Settings }
 import ./spans { Span }
 import ./timesheet
 import ./week { Person }
+import ./helpers/output { rows_under }
 import ./helpers/generated_weeks { Event, count_minutes, files_of, holds, is_clocked_in, spells }
 
 fn clock(minute: Int) -> Text {
@@ -42,11 +43,8 @@ fn amount(minutes: Int) -> Text {
 // Holds every minute of every generated week.
 const whole_week = Span { start: -60, end: 3500 }
 
-// The rows under a title, without the spaces that line them up.
-fn rows_under(title: Str, matched: Matched, grace: Size = 5) -> List<Text> {
-  shown = report.text(matched, Zone.new_utc(), grace)
-  (_, some(rest)) = shown.cut_text("\n{title}\n") else return []
-  rest.cut_text("\n\n").0.lines().map(line => line.words().list().join(" "))
+fn printed(matched: Matched, grace: Size = 5) -> Text {
+  report.text(matched, Zone.new_utc(), grace)
 }
 
 // Rows at the same time stay in the order given.
@@ -121,7 +119,7 @@ test "each person's totals are their minutes, counted one at a time" (events: Li
     expected.push("{person.badge} {totals.map(minutes => amount(minutes)).join(" ")}{note}")
   }
 
-  expect rows_under("Totals by person", matched) == expected
+  expect rows_under("Totals by person", printed(matched)) == expected
 }
 
 type Grace = Int where 0 <= it <= 90
@@ -148,8 +146,8 @@ test "each post's totals are all of its spells, and those over the grace are lis
     totals.push(row)
   }
 
-  expect rows_under("Totals by post", matched, grace) == totals
-  expect rows_under("Empty posts", matched, grace) == by_time(listed)
+  expect rows_under("Totals by post", printed(matched, grace)) == totals
+  expect rows_under("Empty posts", printed(matched, grace)) == by_time(listed)
 }
 
 test "the report flags each lone punch" (events: List<Event>) {
@@ -167,7 +165,7 @@ test "the report flags each lone punch" (events: List<Event>) {
     }
   }
 
-  expect rows_under("Missing punches", matched) == by_time(expected)
+  expect rows_under("Missing punches", printed(matched)) == by_time(expected)
 }
 
 fn is_credited(person: Person, shift: Int, minute: Int) -> Bool {
@@ -189,7 +187,7 @@ test "the report shows each swap, with the minutes that were credited" (events: 
     }
   }
 
-  expect rows_under("Likely swaps", matched) == expected
+  expect rows_under("Likely swaps", printed(matched)) == expected
 }
 
 test "the report shows each lapse, against the person who was due" (
@@ -219,8 +217,8 @@ test "the report shows each lapse, against the person who was due" (
     }
   }
 
-  expect rows_under("Missed shifts", matched, grace) == missed
-  expect rows_under("Late, early or away", matched, grace) == partial
+  expect rows_under("Missed shifts", printed(matched, grace)) == missed
+  expect rows_under("Late, early or away", printed(matched, grace)) == partial
 }
 
 test "the report shows the cover and the unscheduled work that are over the grace" (
@@ -249,7 +247,7 @@ test "the report shows the cover and the unscheduled work that are over the grac
     covered.append(by_time(pieces))
   }
 
-  expect rows_under("Cover", matched, grace) == covered
+  expect rows_under("Cover", printed(matched, grace)) == covered
 
   var unscheduled = List<(Int, Text)>()
   for person in week.people {
@@ -263,7 +261,7 @@ test "the report shows the cover and the unscheduled work that are over the grac
   }
 
   // report.tests has the notes that end these rows.
-  shown = rows_under("Unscheduled work", matched, grace)
+  shown = rows_under("Unscheduled work", printed(matched, grace))
   expect shown.size == unscheduled.size
   for at, row in by_time(unscheduled) { expect shown[at].starts_with(row) }
 }
@@ -353,7 +351,7 @@ test "time in a margin leaves Unscheduled work for its shift's total" (events: L
   slots = plain.week.slots
   for margin in margin_sizes {
     matched = files.matched(Settings { margin })
-    shown_totals = rows_under("Totals by person", matched)
+    shown_totals = rows_under("Totals by person", printed(matched))
     var unscheduled = List<(Int, Text)>()
     for id, person in plain.week.people {
       var own = 0, others = 0, spare = List<Span>()
@@ -374,7 +372,7 @@ test "time in a margin leaves Unscheduled work for its shift's total" (events: L
       }
     }
 
-    shown = rows_under("Unscheduled work", matched, grace: 0)
+    shown = rows_under("Unscheduled work", printed(matched, grace: 0))
     expect shown.size == unscheduled.size
     for at, row in by_time(unscheduled) { expect shown[at].starts_with(row) }
   }
@@ -383,8 +381,7 @@ test "time in a margin leaves Unscheduled work for its shift's total" (events: L
 // "No differences" appears once the last line of unscheduled work has gone.
 fn other_sections(matched: Matched, grace: Size) -> List<Text> {
   changing: [Str] = ["Unscheduled work\n", "Totals by person\n", "No differences"]
-  shown = report.text(matched, Zone.new_utc(), grace)
-  sections = shown.split_text("\n\n").map(section => "{section}")
+  sections = printed(matched, grace).split_text("\n\n").map(section => "{section}")
   sections.filter(section => not changing.any(title => section.starts_with(title)))
 }
 

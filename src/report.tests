@@ -1,13 +1,8 @@
+import ./helpers/output { rows_under }
 import ./helpers/shorthand { reconciled }
 
 fn report(roster: [Str], punches: [Str]) -> Text {
   text(reconciled(roster, punches), Zone.new_utc(), 5)
-}
-
-// The rows under a title, without the spaces that line them up.
-fn rows_under(title: Str, shown: Str) -> List<Text> {
-  (_, some(rest)) = shown.cut_text("\n{title}\n") else return []
-  rest.cut_text("\n\n").0.lines().map(line => line.words().list().join(" "))
 }
 
 test "a week that went to plan says so" {

@@ -9,6 +9,7 @@ import ./report
 import ./settings { Settings }
 import ./timesheet
 import ./week { Week }
+import ./helpers/output { findings }
 import ./helpers/generated_weeks { Event, Files, count_minutes, files_of, holds, is_clocked_in }
 
 test "the cards have exactly the punches that were made" (events: List<Event>) {
@@ -154,13 +155,6 @@ fn Files.without_double_taps(self, window: Size) -> Files {
   }
 
   Files { roster: @roster, punches: kept }
-}
-
-// The timesheet, and the report without its heading.
-fn findings(matched: Matched) -> (Text, Text) {
-  shown = report.text(matched, Zone.new_utc(), 5)
-  (_, some(below)) = shown.cut_text("\n\n") else panic("a blank line follows the heading")
-  (timesheet.text(matched, Zone.new_utc()), below)
 }
 
 fn count_double_taps(matched: Matched) -> Int {

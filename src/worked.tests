@@ -1,21 +1,13 @@
 // One person's long days and close shifts. These tests go by what really happened.
-import ./input { Punch, Shift }
+import ./helpers/anns_week { anns_files }
 import ./settings { Settings }
 import ./spans { Minute, Span, all_time }
 import ./timecard { Timecard }
-import ./week { Week }
-import ./matching
 
 fn ends(stretches: [Span]) -> List<Minute> { stretches.flat_map(each => [each.start, each.end]) }
 
-fn week_of(shifts: [Span], punches: [Minute], settings: Settings = Settings {}) -> Week {
-  roster = shifts.map(span => Shift { badge: "ann", name: "", post: "gate", span })
-  taps = punches.map(time => Punch { badge: "ann", time })
-  matching.reconcile(roster, taps, settings).week
-}
-
 fn card_of(shifts: [Span], punches: [Minute], settings: Settings = Settings {}) -> Timecard {
-  week_of(shifts, punches, settings).people[0].account.card
+  anns_files(shifts, punches).matched(settings).week.people[0].account.card
 }
 
 fn on_day(day: Int, start: Int, end: Int) -> Span {
@@ -138,7 +130,7 @@ test "going straight back in doesn't hide a forgotten punch, or make a shift see
   (shifts, worked) = close_shifts(0, legs)
   if worked[1].start - worked[0].end > 5 { return }
   for forgotten in [worked[0].start, worked[1].end] {
-    week = week_of(shifts, ends(worked).filter(time => time != forgotten))
+    week = anns_files(shifts, ends(worked).filter(time => time != forgotten)).matched().week
     expect week.people[0].account.card.unpaired.size == 1
     expect not week.is_missed(0) and not week.is_missed(1)
   }

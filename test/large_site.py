@@ -5,22 +5,16 @@ By hand, give the number of people and of days as arguments.
 """
 import csv
 import io
-import os
 import random
 import re
-import subprocess
 import sys
-import time
 from collections import defaultdict
-from datetime import datetime, timedelta
+
+from helpers import stamp, timed_run, write
 
 PEOPLE, DAYS = map(int, sys.argv[1:]) if sys.argv[1:] else (2000, 14)
 AS_IN_REPORT = "%a %-d %b %H:%M"
 rng = random.Random(1)
-
-
-def stamp(minute, layout="%Y-%m-%d %H:%M"):
-    return (datetime(2027, 1, 4) + timedelta(minutes=minute)).strftime(layout)
 
 
 def make_roster():
@@ -70,10 +64,8 @@ def work(shift, punches, last_exit):
 
 
 def run(*options):
-    began = time.monotonic()
-    command = [os.environ["PROGRAM"], "roster.csv", "punches.csv", "--zone", "UTC", *options]
-    output = subprocess.run(command, check=True, capture_output=True, text=True).stdout
-    print(f"{options} took {time.monotonic() - began:.1f}s")
+    took, output = timed_run(*options, timeout=None)  # by hand, the site can be any size
+    print(f"{options} took {took:.1f}s")
     return output
 
 
@@ -139,12 +131,8 @@ for shift in worked:
     work(shift, punches, last_exit)
     worked_by[shift["worker"]].append(shift)
 rng.shuffle(punches)
-with open("roster.csv", "w") as file:
-    file.write("badge,post,start,end\n")
-    file.writelines(f"{s['owner']},P{s['post']},{stamp(s['start'])},{stamp(s['start'] + 480)}\n" for s in roster)
-with open("punches.csv", "w") as file:
-    file.write("badge,time\n")
-    file.writelines(f"{badge},{stamp(minute)}\n" for badge, minute in punches)
+write("roster.csv", "badge,post,start,end", (f"{s['owner']},P{s['post']},{stamp(s['start'])},{stamp(s['start'] + 480)}" for s in roster))
+write("punches.csv", "badge,time", (f"{badge},{stamp(minute)}" for badge, minute in punches))
 
 report = run()
 assert f"Clock:   {len(punches):,} punches" in report

@@ -1,18 +1,11 @@
 #!/usr/bin/env python3
 """A fortnight for 10,000 people with 5,000 corrections takes only seconds, whoever they're about."""
 import csv
-import os
-import subprocess
 from collections import Counter
-from datetime import datetime, timedelta
-from functools import cache
+
+from helpers import stamp, timed_run, write
 
 PEOPLE, DAYS, CORRECTIONS = 10_000, 14, 5_000
-
-
-@cache
-def stamp(minute):
-    return f"{datetime(2027, 1, 4) + timedelta(minutes=minute):%Y-%m-%d %H:%M}"
 
 
 def start_of(badge, day):
@@ -20,25 +13,13 @@ def start_of(badge, day):
     return day * 1440 + 360 + badge % 2 * 480
 
 
-def write(name, header, rows):
-    with open(name, "w") as file:
-        file.writelines(f"{row}\n" for row in [header, *rows])
-
-
-def run(*options):
-    before = os.times().children_user
-    command = [os.environ["PROGRAM"], "roster.csv", "punches.csv", "--zone", "UTC", *options]
-    output = subprocess.run(command, check=True, capture_output=True, text=True, timeout=60).stdout
-    return os.times().children_user - before, output
-
-
 def settle(name, corrections):
     """Checks the time, and that each correction is listed and marks a row. Counts the rows by kind."""
     assert len(corrections) == CORRECTIONS
     rows = (f"{badge},{action},{stamp(minute)},{giver},why" for badge, action, minute, giver in corrections)
     write("corrections.csv", "badge,action,time,from,reason", rows)
-    report_took, report = run("--corrections", "corrections.csv")
-    sheet_took, sheet = run("--corrections", "corrections.csv", "--timesheet")
+    report_took, report = timed_run("--corrections", "corrections.csv")
+    sheet_took, sheet = timed_run("--corrections", "corrections.csv", "--timesheet")
     took = max(report_took, sheet_took)
     print(f"{name} took {took:.1f}s")
     assert took <= 10 * plain + 1, f"{name} took {took:.1f}s, and no corrections took {plain:.1f}s"
@@ -66,7 +47,7 @@ for badge in range(0, PEOPLE, 10):
 
 write("roster.csv", "badge,post,start,end", (f"{b},P{b // 2},{stamp(start_of(b, d))},{stamp(start_of(b, d) + 480)}" for b, d in shifts))
 write("punches.csv", "badge,time", (f"{badge},{stamp(minute)}" for badge, minute in sorted(punches)))
-plain, _ = run()
+plain, _ = timed_run()
 
 # Only one side of the first trade is a `took`, so the other side is cover, like both of the second.
 pairs = PEOPLE // 10

@@ -1,24 +1,11 @@
 #!/usr/bin/env python3
 """A fortnight for 10,000 people who all come a little early and go a little late, under --margin."""
 import csv
-import os
-import subprocess
 from collections import Counter
 
+from helpers import timed_run, write
+
 PEOPLE, DAYS, MARGIN = 10_000, 14, 15
-
-
-def write(name, header, rows):
-    with open(name, "w") as file:
-        file.writelines(f"{row}\n" for row in [header, *rows])
-
-
-def run(*options):
-    before = os.times().children_user
-    command = [os.environ["PROGRAM"], "roster.csv", "punches.csv", "--zone", "UTC", *options]
-    output = subprocess.run(command, check=True, capture_output=True, text=True, timeout=60).stdout
-    return os.times().children_user - before, output
-
 
 roster, punches, ends = [], [], []
 for badge in range(PEOPLE):
@@ -31,9 +18,9 @@ write("roster.csv", "badge,post,start,end", roster)
 write("punches.csv", "badge,time", punches)
 over = [minutes for minutes in ends if minutes > MARGIN]
 
-plain, _ = run()
-report_took, report = run("--margin", str(MARGIN))
-sheet_took, sheet = run("--margin", str(MARGIN), "--timesheet")
+plain, _ = timed_run()
+report_took, report = timed_run("--margin", str(MARGIN))
+sheet_took, sheet = timed_run("--margin", str(MARGIN), "--timesheet")
 took = max(report_took, sheet_took)
 print(f"a margin took {took:.1f}s, and none took {plain:.1f}s")
 assert took <= 4 * plain + 1

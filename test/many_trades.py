@@ -1,36 +1,27 @@
 #!/usr/bin/env python3
 """A fortnight for 10,000 people takes only seconds, however many trade shifts or are cut off in one."""
-import os
-import subprocess
 from collections import Counter
-from datetime import datetime, timedelta
-from functools import cache
+
+from helpers import stamp, timed_run, write
 
 PEOPLE, DAYS = 10_000, 14
-
-
-@cache
-def stamp(minute):
-    return f"{datetime(2027, 1, 4) + timedelta(minutes=minute):%Y-%m-%d %H:%M}"
 
 
 def run(hours, traded_days=(), post_size=10, days_off=(), cut_hour=None):
     """Neighbors have one of the two lists of hours each. Returns the CPU time, and counts the rows by kind."""
     exported = range(cut_hour * 60, (DAYS - 1) * 1440 + cut_hour * 60) if cut_hour else range((DAYS + 1) * 1440)
-    with open("roster.csv", "w") as roster, open("punches.csv", "w") as punches:
-        roster.write("badge,post,start,end\n")
-        punches.write("badge,time\n")
-        for badge in range(PEOPLE):
-            for day in set(range(DAYS)) - set(days_off):
-                due = [day * 1440 + hour * 60 for hour in hours[badge % 2]]
-                for start, end in zip(due[::2], due[1::2]):
-                    roster.write(f"{badge},P{badge // post_size},{stamp(start)},{stamp(end)}\n")
-                worked = (day * 1440 + hour * 60 for hour in hours[(badge + (day in traded_days)) % 2])
-                punches.writelines(f"{badge},{stamp(minute)}\n" for minute in worked if minute in exported)
-    before = os.times().children_user
-    command = [os.environ["PROGRAM"], "roster.csv", "punches.csv", "--zone", "UTC", "--timesheet"]
-    rows = subprocess.run(command, check=True, capture_output=True, text=True, timeout=60).stdout.splitlines()
-    return os.times().children_user - before, Counter(row.split(",")[2] for row in rows[1:])
+    roster, punches = [], []
+    for badge in range(PEOPLE):
+        for day in set(range(DAYS)) - set(days_off):
+            due = [day * 1440 + hour * 60 for hour in hours[badge % 2]]
+            for start, end in zip(due[::2], due[1::2]):
+                roster.append(f"{badge},P{badge // post_size},{stamp(start)},{stamp(end)}")
+            worked = (day * 1440 + hour * 60 for hour in hours[(badge + (day in traded_days)) % 2])
+            punches += (f"{badge},{stamp(minute)}" for minute in worked if minute in exported)
+    write("roster.csv", "badge,post,start,end", roster)
+    write("punches.csv", "badge,time", punches)
+    took, sheet = timed_run("--timesheet")
+    return took, Counter(row.split(",")[2] for row in sheet.splitlines()[1:])
 
 
 def check(name, expected, *args, **options):
@@ -65,6 +56,6 @@ half = PEOPLE // 2
 cut_at_noon = {"own": half * (2 * DAYS - 3), "missing entry": half, "missing exit": half}
 check("an export cut at noon", cut_at_noon, DAYS_AND_NIGHTS, cut_hour=12)
 
-# The most swaps that the rule can find: everybody's other reading has a match (see NOTES.md).
+# The most swaps that the rule can find: everybody's other reading has a match (see README.md's limits).
 nights = PEOPLE * (DAYS - 1)
 check("an export cut where shifts overlap", {"swap": nights, "unscheduled": nights}, OVERLAPPING, cut_hour=15)

@@ -1,14 +1,8 @@
 #!/usr/bin/env python3
 """A clock export that stops early leaves many missed shifts, which mustn't slow the program down."""
-import os
-import subprocess
+from helpers import timed_run, write
 
 PEOPLE, DAYS = 3000, 20
-
-
-def write(name, header, rows):
-    with open(name, "w") as file:
-        file.writelines(f"{row}\n" for row in [header, *rows])
 
 
 def shifts(days):
@@ -20,11 +14,9 @@ def shifts(days):
 
 def cpu_seconds(days_exported):
     write("punches.csv", "badge,time", (f"{badge},{time}" for badge, *ends in shifts(days_exported) for time in ends))
-    before = os.times().children_user
-    command = [os.environ["PROGRAM"], "roster.csv", "punches.csv", "--zone", "UTC"]
-    report = subprocess.run(command, check=True, capture_output=True, text=True).stdout
+    took, report = timed_run()
     assert report.count("not covered") == PEOPLE * (DAYS - days_exported)
-    return os.times().children_user - before
+    return took
 
 
 write("roster.csv", "badge,post,start,end", (f"{badge},P{badge // 10},{start},{end}" for badge, start, end in shifts(DAYS)))

@@ -1,13 +1,22 @@
 # Shifts Against Punches
 
-Rebuilds worked shifts from clock punches and shows how the week differed from the roster: missing
-punches, likely swaps, cover, missed shifts, lateness, unscheduled work and empty posts.
+This command is for a supervisor who needs to know, before payroll closes, how the week differed from
+the roster. A time clock records only a badge and a time. The command pairs those punches into
+stretches of work, and matches the stretches to the rostered shifts. Its report lists missing
+punches, likely swaps, cover, missed shifts, lateness, unscheduled work and empty posts. Its
+timesheet gives payroll the minutes that each person worked.
+
+The clock doesn't say who was coming or going, or where they worked, so pairings, swaps and cover
+are best guesses. A punch that has no partner is flagged, and earns no minutes until you give the
+missing time. [Limits](#limits) says where the guesses go wrong, and how to settle each case.
+
+## From the report to the timesheet
+The folder example/ has three days for four people. Build the command, and print their report:
 
     stet build
-    tmp/main example/roster.csv example/punches.csv
-    tmp/main example/roster.csv example/punches.csv --timesheet
+    tmp/main example/roster.csv example/punches.csv --zone UTC
 
-The second line prints [example/report.txt](example/report.txt), which includes:
+The whole report is in [example/report.txt](example/report.txt). These are three of its sections:
 
     Missing punches
       Mon 4 Jan 08:58  Dee (104)  clocked in, but no exit
@@ -19,10 +28,53 @@ The second line prints [example/report.txt](example/report.txt), which includes:
     Empty posts
       Mon 4 Jan 09:00-17:00  Desk  8h 00m  unconfirmed: a punch is missing
       Mon 4 Jan 14:01-14:25  Gate  24m     empty
+      Wed 6 Jan 17:30-18:00  Gate  30m     empty
 
-## The files
-Both are CSV with a header, and their rows can be in any order. The roster's `name` is optional. An
-`end` with no date is the next such time, so this shift crosses midnight.
+Dee forgot to clock out on Monday, so that day has earned her nothing yet. The door log shows that
+she left at 17:02, and [example/corrections.csv](example/corrections.csv) says so:
+
+    badge,action,time,reason
+    104,out,2027-01-04 17:02,door log
+
+Print the report again, with that correction:
+
+    tmp/main example/roster.csv example/punches.csv --zone UTC --corrections example/corrections.csv
+
+The missing punch is gone, the Desk is no longer unconfirmed, and the correction is listed:
+
+    Corrections
+      2.  Mon 4 Jan 17:02  Dee (104)  added out  door log
+
+Once the report looks right, print the timesheet:
+
+    tmp/main example/roster.csv example/punches.csv --zone UTC \
+      --corrections example/corrections.csv --timesheet
+
+The whole timesheet is in [example/timesheet.csv](example/timesheet.csv). These are its header, Bob's
+side of the swap and Dee's Monday:
+
+    badge,name,kind,start,end,minutes,post,rostered_badge,unpaired_punch,corrections
+    102,Bob,swap,2027-01-05 06:00,2027-01-05 14:00,480,Gate,101,,
+    104,Dee,unscheduled,2027-01-04 08:58,2027-01-04 09:00,2,,,,2
+    104,Dee,own,2027-01-04 09:00,2027-01-04 17:00,480,Desk,104,,2
+    104,Dee,unscheduled,2027-01-04 17:00,2027-01-04 17:02,2,,,,2
+
+Each row is one piece of work, or one punch that earns nothing.
+
+| Column | Meaning |
+|-|-|
+| `badge`, `name` | These say whose work or punch it is. |
+| `kind` | Work is `own` on the person's own shift, `swap` on one that they got in a swap, `cover` on anybody else's, and otherwise `unscheduled`. A flagged punch is `missing entry`, `missing exit` or `missing entry or exit`. A punch that a correction struck out is `void`. |
+| `start`, `end` | The work ran between these times, on the site's clocks. |
+| `minutes` | This is how long the work really lasted, even if the clocks changed. |
+| `post`, `rostered_badge` | These say which shift the work is credited to, by its post and its owner. After a `took`, the owner is the person who took it. Both are blank for unscheduled work. |
+| `unpaired_punch` | This is the time of a flagged or voided punch. Such a row has no times of work, and no minutes. |
+| `corrections` | These are the line numbers of the corrections behind the row. The column is only there with `--corrections`. |
+
+## The files and the options
+The roster and the punches are both CSV with a header, and their rows can be in any order. The
+roster's `name` is optional. An `end` with no date is the next such time, so this shift crosses
+midnight.
 
     badge,name,post,start,end                badge,time
     103,Cy,Gate,2027-01-04 22:00,06:00       103,2027-01-04 21:56
@@ -40,8 +92,7 @@ Both are CSV with a header, and their rows can be in any order. The roster's `na
 It exits with 0 after any report, 1 for bad rows, which it names by line, 2 for a wrong option or an
 unreadable file, and 3 if the output couldn't be written.
 
-The clock doesn't say who was coming or going, or where they worked, so pairings, swaps and cover
-are best guesses. An unpaired punch earns no minutes, and the stretches next to it are the likeliest
+An unpaired punch earns no minutes, and the stretches next to it are the likeliest
 to be wrong. A lapse beside a flagged punch can be false until the missing time is added. So find
 out the real time, give it as a correction, and run the command again.
 

@@ -25,6 +25,8 @@ const bad_punches = """
 
 const example_roster: [u8] = embed "../example/roster.csv"
 const example_punches: [u8] = embed "../example/punches.csv"
+const example_corrections: [u8] = embed "../example/corrections.csv"
+const example_timesheet: [u8] = embed "../example/timesheet.csv"
 const example_report: [u8] = embed "../example/report.txt"
 
 fn with_sample_files(scene: fn()) {
@@ -136,12 +138,24 @@ test "a reader that goes away ends the tool with 141" with scenarios {
   })
 }
 
-test "the README's example" with scenarios {
-  files: [(Str, [u8])] = [("roster", example_roster), ("punches", example_punches)]
+test "the README's example goes from the report through a correction to the timesheet"
+    with scenarios {
+  files: [(Str, [u8])] = [
+    ("roster", example_roster),
+    ("punches", example_punches),
+    ("corrections", example_corrections),
+  ]
   scenarios.run(main, autostart: false, files: files, () => {
     expect run_command("roster punches") == CommandResult { stdout: example_report.utf8_lossy() }
     timesheet_text = run_command("roster punches --timesheet").stdout
     expect timesheet_text.contains("102,Bob,swap,2027-01-05 06:00,2027-01-05 14:00,480,Gate,101,")
     expect timesheet_text.contains("103,Cy,cover,2027-01-06 18:00,2027-01-06 22:00,240,Gate,102,")
+
+    corrected = "roster punches --zone UTC --corrections corrections"
+    shown = run_command(corrected).stdout
+    expect shown.contains("Corrections\n  2.  Mon 4 Jan 17:02  Dee (104)  added out  door log\n")
+    expect not shown.contains("missing")
+    expect run_command("{corrected} --timesheet")
+      == CommandResult { stdout: example_timesheet.utf8_lossy() }
   })
 }

@@ -81,157 +81,16 @@ midnight.
 
 | Option | Meaning |
 |-|-|
-| `--corrections FILE` | Settle the week with what really happened. See below. |
+| `--corrections FILE` | Settle the week with what really happened. See [Corrections](#corrections). |
 | `--timesheet` | Print every piece of work and every unpaired punch as CSV, in place of the report. |
 | `--zone NAME` | The site's time zone, such as `Europe/Berlin`. The default is this computer's. |
 | `--grace MINUTES` | Don't list differences this short (5). The totals still include them. |
-| `--margin MINUTES` | Count work at most this far before or after a shift as part of it (0). See below. |
+| `--margin MINUTES` | Count work at most this far before or after a shift as part of it (0). See [The margin](#the-margin). |
 | `--double-tap MINUTES` | A punch this soon after another may be a double tap (5). |
 | `--longest HOURS` | The longest stretch to believe, unless the roster has one like it (18). |
 
-It exits with 0 after any report, 1 for bad rows, which it names by line, 2 for a wrong option or an
-unreadable file, and 3 if the output couldn't be written.
-
-An unpaired punch earns no minutes, and the stretches next to it are the likeliest
-to be wrong. A lapse beside a flagged punch can be false until the missing time is added. So find
-out the real time, give it as a correction, and run the command again.
-
-`--longest` is also how far a flagged punch leaves a shift in doubt. That can hide lateness later on
-the day of a flagged punch. A site with 24-hour shifts should raise it.
-
-## The margin
-With `--margin 15`, somebody who works 08:50 to 17:12 for a shift from 09:00 to 17:00 gets one row of
-502 minutes in the timesheet, and no unscheduled work.
-- If a stretch starts at most the margin before a shift, and is credited with the shift's first
-  minute, the time before the shift is credited to it too. The same goes for the end, and the last
-  minute.
-- Each end is judged by itself. One minute over, and all of that end is as without the option.
-- It's for one's own shifts, including by `took`, and for those got in a swap, but not for cover.
-- It only moves time that would be unscheduled. If some of an end went to another shift, as in a
-  handover, that part stays there, and any time beyond it gets a row of its own.
-
-In the report, that time leaves Unscheduled work, and counts under Own shifts, or under Others' after
-a swap. The other findings don't change, so unlike `--grace` it hides no lateness.
-
-## Corrections
-A supervisor who knows what happened says so in a third CSV file, so that payroll can tell a typed
-time from a punched one. Every row needs a reason. Only `took` reads `from`, which can be left out.
-
-    badge,action,time,from,reason
-    104,out,2027-01-04 17:02,,door log
-    102,took,2027-01-05 06:00,101,agreed on Friday
-
-| Action | Meaning |
-|-|-|
-| `void` | Strike out one of the person's clock punches in that minute. Voids apply first. |
-| `in`, `out` | The person came, or left, then. This marks their clock punch in that minute, or else adds a punch. |
-| `took` | The shift that the roster has for the badge `from`, starting at `time`, is this person's own, and is in no swap. That alone earns no minutes. |
-| `no-swap` | The person's shift that starts at `time` is in no swap. It can still be covered. |
-
-An `in` can only start a stretch, and an `out` can only end one. Neither is ever a double tap, and
-each is flagged if it has no partner. An `in` and then an `out`, with at most double taps between,
-are a stretch of any length. To replace a clock punch with another time, void it too. All the rest
-is worked out from the corrected week, and the order of the rows changes no finding.
-
-Minutes that a taken shift shares with one that the roster gave the taker go to the taken one,
-unless they missed it. The other post is then empty, unless somebody else fills it, and the double
-booking is still listed.
-
-The report lists the corrections first, by line number. Its Clock line is still about the clock's
-file alone. The timesheet gets a row of kind `void` for each voided punch, and a last column,
-`corrections`. That has the line of any `in` or `out` at the row's flagged punch or at either end of
-its whole stretch, and of any `took` or `no-swap` on the shift that it's credited to.
-
-The run is refused, and each bad line is named, for:
-- an unknown action, a bad time, a blank reason or a badge that's in neither of the other files
-- a `void` with no punch left to strike, or a second `in` or `out` for one person's minute
-- a `took` or `no-swap` that names no shift, several, or one that an earlier row named
-- a `took` from oneself
-
-An `in` or `out` beside a clock punch has two limits, and a `void` settles each:
-- It doesn't replace a clock punch a few minutes before it. With a punch at 17:00 and an `out` at
-  17:02, both count, and one of them is usually flagged. Void the punch at 17:00.
-- In a double shift, a tap just after an `in` is only taken for a double tap if an `out` comes
-  next. Otherwise it counts, as it would without the `in`, which is flagged. Void that tap.
-
-## Long days
-A long day is one stretch within `--longest` that takes in the person's own shift, and starts early,
-ends late or both. Any number of them are paid as worked, whether or not the extra time is somebody's
-shift. A punch that's forgotten on another day is flagged, and doesn't spoil them.
-
-A stretch within `--longest` is also paid if it runs through own shifts, including by `took`, that
-are at most an hour apart. The gap is unscheduled. Across a wider gap, a stretch of over 13 hours
-can get two flags and no minutes, since it looks like two forgotten punches. Several days that each
-miss hours of one shift, and run hours beyond the other, can be misread too. An `in` and an `out`
-for each day settle both.
-
-These leave a guess, which can pay the nights at home. An `in` or an `out` for the missing time
-settles each:
-- A punch was forgotten within the long days.
-- A punch was forgotten on the day next to a single long day, so that either could be the long one.
-- Punches were forgotten both on the day before them and on the day after, which can cancel out.
-- Somebody works the shift before their own for days and forgets the first entry, or the shift after
-  it and forgets the last exit. That leaves the punches of long days, and is read as such.
-
-## Traded days and nights
-Somebody who trades several days for nights can seem to have worked their own shifts, with a flagged
-punch at each end. So two people who each have two flagged punches are looked at together. If
-pairing each one's punches the other way round, from the first flag to the second, uses them all and
-gives at least one swap between the two, that's the reading for both. Somebody whose other reading
-ends up in no such swap keeps their flags. A forgotten punch on another day is still flagged, and
-doesn't prevent the trade.
-
-The roster may have a break in the traded shifts, which is a gap of up to two hours between two of
-one person's. If two people have at least two swaps with each other across such breaks, either one's
-other reading is taken wherever it makes one of those swaps, even if the partner has no flags.
-
-Anything less clear is usually read one person at a time, which can pay the time at home.
-Corrections settle each case:
-- A punch was forgotten within the traded days. Give a `took` for each traded shift, and an `in` or
-  an `out` for that punch.
-- Only one of the two has flags, and the roster has no break. That can happen on ten-hour shifts, and
-  when eight-hour days are traded for twelve-hour nights. With a break, it can still happen if
-  several pairs make the same trade at one post, which mixes up the partners. Give a `took` for each
-  traded shift.
-- Only one person moved. Give an `in` and an `out` for each stretch that they worked, and a `took`
-  for any shift that was somebody else's.
-
-The rule can also find a trade that never happened, since one swap at any post is enough. So check
-the swaps that it lists:
-- Two people each lack two punches, such as an entry and the next exit. Mark the punch that was
-  taken for an entry as an `out`, which brings the flags back, and add the missing times. A
-  `no-swap` also rejects the trade, if there's one for each of its swaps.
-- The clock's export starts and ends while two shifts overlap, which can do this to everybody
-  without a day off. An `out` on each person's first punch settles it, but it's easier to cut the
-  export at another hour.
-
-## Double taps
-The clock can't tell a double tap from going out and straight back in. So a tap within the
-double-tap time may start a new stretch only if the first tap of its group is at most 30 minutes
-before or after the start or end of one of that person's own shifts, including where two of them
-meet. Anywhere else it's a double tap: in the middle of a shift, off the roster, and for a badge
-with no shifts. The report's heading counts it, and nothing else changes.
-
-Two of a person's own shifts are a double shift if one starts at most 15 minutes after the other
-ends. There a group's second tap is always a punch of its own, to be paired or flagged, even in the
-same minute as the first. That's when the first tap is between the two shifts or at most 30 minutes
-into either, and they have no punch outside the group at most 60 minutes before or after it. A
-double tap away from their shifts' ends isn't such a punch. Third and later taps are still double
-taps.
-
-On short shifts, the punches that start the first shift and end the second have no part in this. They
-are those in the outer half of the shift and under 30 minutes from its far end, or beyond that.
-
-These rules have five limits:
-- Near a shift's ends, a double tap beside a lone punch can still read as work. Void it.
-- In a double shift, a real double tap with no other punch beside it gets a false flag. It goes when
-  you void that tap.
-- Of three quick taps between two shifts, the second starts the next shift. With 12:00, 12:01 and
-  12:05 that's 12:01, even if the roster says 12:05. Void the tap at 12:01.
-- Between shifts that are over 15 minutes apart, going out and back in within the double-tap time
-  can read as one punch, which loses a shift and raises a flag. Mark the second tap as an `in`.
-- Elsewhere, a real break within the double-tap time reads as one punch. Mark the second tap as an
-  `in`, if it's in a later minute.
+The defaults are in parentheses. The command exits with 0 after any report, 1 for bad rows, which it
+names by line, 2 for a wrong option or an unreadable file, and 3 if the output couldn't be written.
 
 ## What's proved
 The proofs start from the rows that were accepted, and stop before anything is printed. They hold
@@ -269,67 +128,241 @@ shift, or fit in `--longest` along with all of it. Whether it lacks an entry or 
   over three quarters of a missed shift.
 - **Posts.** A post is empty or unconfirmed exactly when somebody was due there and nobody was
   credited there. Time in a margin fills no post. A post is never called empty while one of its
-  shifts is in doubt, for its owner or for whoever took it in a swap. Otherwise, which of the two
+  shifts is in doubt, for its owner or for the partner who got it in a swap. Otherwise, which of the two
   it's called is only tested.
 
-## What's only tested
-- Reading the files and the options, time zones, and all that's printed. src/printed.tests compares
-  the timesheet, the totals and the report's findings with the accounts, on generated weeks that
-  have lunches, trades and forgotten punches. The heading and double bookings only have examples.
-- Which corrections are refused, that each is listed and marks its rows of the timesheet, that an
-  `in` and then an `out` are a stretch, that everybody keeps their name and totals, and that the
-  order of the rows changes nothing. Also that a taken shift comes before the taker's rostered one.
-  src/corrections.tests tries generated corrections.
-- That the rest of the report reads the same with a margin as without, which shift gets time that's
-  in two margins, and the rows and totals that result. src/printed.tests compares them with a
-  minute-by-minute model, and test/many_margins.py runs a fortnight for 10,000 people.
-- That every lapse over the grace is listed, under the right kind, and that no more time is excused
-  than NOTES.md says. src/doubt.tests compares them with a minute-by-minute model.
-- Which pairing is chosen, and so that a forgotten punch is flagged. Also which shift a minute goes
-  to, that real swaps are found, that nobody covers time in doubt near a lone punch of the person
-  who was due, and which lone punches make somebody else's post unconfirmed, and for how long.
-- Which partner is preferred for a swap, and who covers which shift. src/swaps.tests and
-  src/cover.tests compare those with trying every pair.
-- When two people's other readings are taken, and that their swap is with each other.
-  src/trades.tests compares trades of up to five days with what was really worked, and of up to
-  seven with a rostered break and each punch up to ten minutes off.
-- That fully punched eight-hour shifts are read as they were worked, with up to three hours of
-  overtime at each end and a break of up to two.
-- That long days are paid as worked, including those that run through close shifts. src/worked.tests
-  compares generated runs of them with what was really worked.
-- That each person's pairing is given their own shifts, that a double tap away from those shifts'
-  ends changes only the heading, that a second tap near them can start a stretch, and that it counts
-  in a double shift. src/worked.tests compares generated days of close shifts, down to 20 minutes
-  long, with what was really worked.
-- That back-to-back shifts count as one for the two hours that a lone punch reaches. The proofs take
-  each shift by itself.
-- How good the guesses are. test/large_site.py makes up a fortnight for 2,000 people, which takes
-  under a second, and compares the output with what really happened.
-  - Over 99.9% of the stretches in fully punched shifts are rebuilt exactly.
-  - Over 95% of the pairs who swapped are found. About 4% of the suggested pairs are the wrong
-    partners, mostly where two trades look alike.
-  - Where a shift has one forgotten punch and its worker kept to the roster for a day on either
-    side, it's flagged in that shift, and no lapse is made up. Among 10,000 people, one pair's
-    forgotten punches did pass for a trade.
-  - Counting those beside a trade, over 98% are flagged in their own shift. For the rest, the time
-    off between two shifts can read as work, and the flag lands on the other one. Under 1% get a
-    lapse that didn't happen.
-  - Two forgotten punches close together can cancel out with no flag, so a shift that has two isn't
-    scored.
-- That a fortnight for 10,000 people takes a second or two when all of them trade days for nights,
-  or the export is cut in mid-shift. If nobody has a day off and it's cut while all the shifts
-  overlap, most of the site can seem to have traded. That has taken up to 20 s.
-- That a fortnight for 10,000 people with 5,000 corrections takes one to three seconds. With or
-  without them, posts of hundreds of people are slow once punches are a few minutes off the roster:
-  about 4 s with 200 to a post, and over 100 s with everybody at one.
-- That an export which stops early doesn't slow the run. Files whose badges don't match do: the time
-  then grows with the square of the number of people, to about 15 s for 10,000 over a fortnight.
-
 ## What's checked on every run
-The proofs above rely on these checks. The program stops with a panic unless:
-- the chosen entries and exits take turns
-- each `in` starts a stretch or is flagged as missing its exit, and the other way round for an `out`
-- each shift lies within its owner's joined shifts
+The proofs above rely on some checks that are made as the program runs. It stops with a panic unless
+the chosen entries and exits take turns, and each shift lies within its owner's joined shifts. It
+also stops unless each `in` starts a stretch or is flagged as missing its exit, and the other way
+round for an `out`.
 
-It also checks each swap against the rule before crediting it, and drops one that fails. In the same
-way, it drops a person's other reading if that ends up in no swap.
+It checks each swap against the rule before crediting it, and drops one that fails. In the same way,
+it drops a person's [other reading](#traded-days-and-nights) if that ends up in no swap.
+
+## What's only tested
+Everything below is tested and not proved. The tests in src/main.tests and src/command/ run the whole
+command on examples, and the other files that are named here also generate their inputs.
+
+- **Reading and printing.** Tests cover the files, the options, time zones and all that's printed.
+  src/printed.tests compares the timesheet, the totals and the report's findings with the credited
+  minutes, on weeks that have lunches, trades and forgotten punches. The heading and double bookings
+  only have examples.
+- **The pairing.** Only tests show which pairing is chosen, and so that a forgotten punch is flagged.
+  They show that each person's pairing goes by their own shifts. They also show that fully punched
+  eight-hour shifts are read as worked, with up to three hours of overtime at each end and a break
+  of up to two.
+- **Double taps.** Tests show that a double tap away from the ends of a person's shifts changes only
+  the heading, that a second tap near them can start a stretch, and that it counts in a double shift.
+  src/worked.tests compares days of close shifts, down to 20 minutes long, with what was worked.
+- **Long days.** src/worked.tests checks that runs of long days are paid as worked, including those
+  that go through close shifts.
+- **Traded days.** Tests show when two people's other readings are believed, and that their swap is
+  with each other. src/trades.tests compares trades of up to five days with what was worked. With a
+  rostered break, it tries up to seven days, with each punch up to ten minutes off.
+- **Swaps and cover.** Tests show which shift a minute goes to, and that real swaps are found.
+  src/swaps.tests and src/cover.tests compare the choice of partners and of cover with trying every
+  pair.
+- **Lapses and doubt.** src/doubt.tests uses a minute-by-minute model to check that every lapse over
+  the grace is listed under the right kind, and that no more time is excused than the rules say. It
+  checks that nobody covers time in doubt near a lone punch of the person who was due. It also
+  checks that back-to-back shifts count as one for the two hours that a lone punch reaches, whereas
+  the proofs take each shift by itself. src/posts.tests checks which lone punches make somebody
+  else's post unconfirmed, and for how long.
+- **Corrections.** src/corrections.tests checks which corrections are refused, that each is listed
+  and marks its rows of the timesheet, and that an `in` and then an `out` are a stretch. It also
+  checks that everybody keeps their name and totals, that the order of the rows changes nothing, and
+  that a taken shift comes before the taker's rostered one.
+- **The margin.** src/printed.tests checks that the rest of the report reads the same with a margin
+  as without. It compares the rows and totals, and which shift gets time that's in two margins, with
+  a minute-by-minute model.
+- **Speed.** The scripts in test/ run a fortnight for 10,000 people. That takes one to three seconds
+  with a margin, with 5,000 corrections, when all of them trade days for nights, or when the export
+  is cut in mid-shift. Another script checks that an export which stops early doesn't slow the run.
+  [Limits](#large-sites) gives the slow cases.
+
+To see how good the guesses are, test/large_site.py makes up a fortnight for 2,000 people, which
+takes under a second, and compares the output with what really happened.
+- Over 99.9% of the stretches in fully punched shifts are rebuilt exactly.
+- Over 95% of the pairs who swapped are found. About 4% of the suggested pairs are the wrong
+  partners, mostly where two trades look alike.
+- Where a shift has one forgotten punch and its worker kept to the roster for a day on either side,
+  it's flagged in that shift, and no lapse is made up. Among 10,000 people, one pair's forgotten
+  punches did pass for a trade.
+- Counting those beside a trade, over 98% are flagged in their own shift. For the rest, the time off
+  between two shifts can read as work, and the flag lands on the other one. Under 1% get a lapse
+  that didn't happen.
+- A shift with two forgotten punches isn't scored, since they can cancel out with no flag.
+
+## The rules in detail
+[NOTES.md](NOTES.md) has the rules that must always hold, and the smallest ones that aren't here.
+
+### Corrections
+A supervisor who knows what happened says so in a third CSV file, so that payroll can tell a typed
+time from a punched one. Every row needs a reason. Only `took` reads `from`, which can be left out.
+
+    badge,action,time,from,reason
+    104,out,2027-01-04 17:02,,door log
+    102,took,2027-01-05 06:00,101,agreed on Friday
+
+| Action | Meaning |
+|-|-|
+| `void` | Strike out one of the person's clock punches in that minute. Voids apply first. |
+| `in`, `out` | The person came, or left, then. This marks their clock punch in that minute, or else adds a punch. |
+| `took` | The shift that the roster has for the badge `from`, starting at `time`, is this person's own, and is in no swap. That alone earns no minutes. |
+| `no-swap` | The person's shift that starts at `time` is in no swap. It can still be covered. |
+
+An `in` can only start a stretch, and an `out` can only end one. Neither is ever a double tap, and
+each is flagged if it has no partner. An `in` and then an `out`, with at most double taps between,
+are a stretch of any length. To replace a clock punch with another time, void it too. All the rest
+is worked out from the corrected week, and the order of the rows changes no finding.
+
+Minutes that a taken shift shares with one that the roster gave the taker go to the taken one,
+unless they missed it. The other post is then empty, unless somebody else fills it, and the double
+booking is still listed.
+
+The report lists the corrections first, by line number. Its Clock line is still about the clock's
+file alone. The timesheet gets a row of kind `void` for each voided punch. Its `corrections` column
+has the line of that `void`, of any `in` or `out` at the row's flagged punch or at either end of its
+whole stretch, and of any `took` or `no-swap` on the shift that it's credited to.
+
+The run is refused, and each bad line is named, for:
+- an unknown action, a bad time, a blank reason or a badge that's in neither of the other files
+- a `void` with no punch left to strike, or a second `in` or `out` for one person's minute
+- a `took` or `no-swap` that names no shift, several, or one that an earlier row named
+- a `took` from oneself
+
+### The margin
+With `--margin 15`, somebody who works 08:50 to 17:12 for a shift from 09:00 to 17:00 gets one row of
+502 minutes in the timesheet, and no unscheduled work.
+- If a stretch starts at most the margin before a shift, and is credited with the shift's first
+  minute, the time before the shift is credited to it too. The same goes for the end, and the last
+  minute.
+- Each end is judged by itself. One minute over, and all of that end is as without the option.
+- It's for one's own shifts, including by `took`, and for those got in a swap, but not for cover.
+- It only moves time that would be unscheduled. If some of an end went to another shift, as in a
+  handover, that part stays there, and any time beyond it gets a row of its own.
+
+In the report, that time leaves Unscheduled work, and counts under Own shifts, or under Others' after
+a swap. The other findings don't change, so unlike `--grace` it hides no lateness.
+
+### Long days
+A long day is one stretch within `--longest` that takes in the person's own shift, and starts early,
+ends late or both. Any number of them are paid as worked, whether or not the extra time is somebody's
+shift. A punch that's forgotten on another day is flagged, and doesn't spoil them.
+
+A stretch within `--longest` is also paid if it runs through own shifts, including by `took`, that
+are at most an hour apart. The gap is unscheduled.
+
+### Traded days and nights
+Somebody who trades several days for nights can seem to have worked their own shifts, with a flagged
+punch at each end. So two people who each have two flagged punches are looked at together. If
+pairing each one's punches the other way round, from the first flag to the second, uses them all and
+gives at least one swap between the two, that's the reading for both. Somebody whose other reading
+ends up in no such swap keeps their flags. A forgotten punch on another day is still flagged, and
+doesn't prevent the trade.
+
+A rostered break is a gap of up to two hours between two of one person's shifts. Two people may have
+at least two swaps with each other in which a shift is beside such a break. Then either one's other
+reading is believed wherever it makes a swap between them, even if the partner has no flags.
+
+### Double taps
+The clock can't tell a double tap from going out and straight back in. So a tap within the
+double-tap time may start a new stretch only if the first tap of its group is at most 30 minutes
+before or after the start or end of one of that person's own shifts, including where two of them
+meet. Anywhere else it's a double tap: in the middle of a shift, off the roster, and for a badge
+with no shifts. The report's heading counts it, and nothing else changes.
+
+Two of a person's own shifts are a double shift if one starts at most 15 minutes after the other
+ends. There a group's second tap is always a punch of its own, to be paired or flagged, even in the
+same minute as the first. That's when the first tap is between the two shifts or at most 30 minutes
+into either, and they have no punch outside the group at most 60 minutes before or after it. A
+double tap away from their shifts' ends isn't such a punch. Third and later taps are still double
+taps.
+
+On short shifts, the punches that start the first shift and end the second have no part in this. They
+are those in the outer half of the shift and under 30 minutes from its far end, or beyond that.
+
+## Limits
+Each limit is followed by what settles it. Most take a [correction](#corrections) and another run.
+
+### Forgotten punches
+- The stretches next to a flagged punch are the likeliest to be wrong, and a lapse beside it can be
+  false. Find out the real time, and give it as an `in` or an `out`.
+- Two forgotten punches close together can cancel out, with no flag. Give both times.
+- Forgetting a lunch punch while working off the roster can pay time at home. The missing time alone
+  may not mend that, so give an `in` and an `out` for each stretch of those days.
+- A flagged punch leaves a shift in doubt as far as `--longest`, which can hide lateness later that
+  day. Give the missing time. A site with 24-hour shifts should raise `--longest`.
+
+### Extra taps
+- Two slow second taps, such as 17:06 and next morning's 08:54, can pay the night between with no
+  flag. Look for it under Unscheduled work, and void both taps.
+- Near a shift's ends, a double tap beside a lone punch can read as work. Void it.
+- In a double shift, a real double tap with no other punch beside it gets a false flag. Void it.
+- Of three quick taps between two shifts, the second starts the next shift. With 12:00, 12:01 and
+  12:05 that's 12:01, even if the roster says 12:05. Void the tap at 12:01.
+- Between shifts that are over 15 minutes apart, going out and back in within the double-tap time
+  can read as one punch, which loses a shift and raises a flag. Mark the second tap as an `in`.
+- Elsewhere, a real break within the double-tap time reads as one punch. Mark the second tap as an
+  `in`, if it's in a later minute.
+
+### Long days that are misread
+- Across a gap of over an hour between own shifts, a stretch of over 13 hours can get two flags and
+  no minutes, since it looks like two forgotten punches. Give an `in` and an `out` for it.
+- Several days that each miss hours of one close shift, and run hours beyond the other, can be
+  misread. Give an `in` and an `out` for each day.
+- A forgotten punch can pay the nights at home in four cases. An `in` or an `out` for each missing
+  time settles them.
+  - It was forgotten within the long days.
+  - It was forgotten on the day next to a single long day, so that either could be the long one.
+  - Punches were forgotten both on the day before the long days and on the day after, which can
+    cancel out.
+  - Somebody works the shift before their own for days and forgets the first entry, or the shift
+    after it and forgets the last exit. That leaves the punches of long days.
+
+### Trades and moves that are missed
+In these cases the punches are usually read one person at a time, which can pay the time at home.
+- Without a rostered break, both people in a trade need flags. Only one may have them on ten-hour
+  shifts, or when eight-hour days are traded for twelve-hour nights. Give a `took` for each traded
+  shift.
+- With a rostered break, several pairs who make the same trade at one post can be mixed up as
+  partners. Give a `took` for each traded shift.
+- A punch was forgotten within the traded days. Give a `took` for each traded shift, and an `in` or
+  an `out` for that punch.
+- Only one person moved. Even moving a split shift by two hours for a week is enough. Give an `in`
+  and an `out` for each stretch that they worked, and a `took` for any shift that was somebody else's.
+
+### Trades that never happened
+One swap at any post is enough to believe a trade, so check the swaps that the report lists.
+- Two people who each lack two punches, such as an entry and the next exit, can seem to have traded.
+  Mark the punch that was read as an entry as an `out`, which brings the flags back, and add the
+  missing times. A `no-swap` also rejects the trade, if there's one for each of its swaps.
+- If the clock's export starts and ends while two shifts overlap, everybody without a day off can
+  seem to have traded. An `out` on each person's first punch settles it, but it's easier to cut the
+  export at another hour.
+
+### Corrections beside a clock punch
+- An `in` or `out` doesn't replace a clock punch a few minutes before it. With a punch at 17:00 and
+  an `out` at 17:02, both count, and one of them is usually flagged. Void the punch at 17:00.
+- In a double shift, a tap just after an `in` is only read as a double tap if an `out` comes next.
+  Otherwise it counts, as it would without the `in`, which is flagged. Void that tap.
+
+### The files
+- A `"` typed as a ditto mark on two rows swallows everything up to the second, in corrections or
+  punches. CSV reads that as one quoted cell, so those rows are lost with no error. Write the words
+  out in place of each mark.
+- If both the roster and the punches have bad rows, only the roster's are named. The corrections
+  are checked last, once neither has any. Mend the rows that are named, and run the command again.
+
+### Large sites
+These runs are slow, and each time is for a fortnight.
+- With no days off, an export cut in mid-shift and 600 different start times, 1,000 people took 31 s
+  and 3.4 GB. Export the punches of whole shifts.
+- If nobody has a day off and the export is cut while all the shifts overlap, 10,000 people have
+  taken up to 20 s. Cut the export at another hour.
+- Posts of hundreds of people are slow once punches are a few minutes off the roster. 10,000 people
+  take about 4 s with 200 to a post, and over 100 s with everybody at one. Split such a post into
+  smaller ones on the roster.
+- If the two files' badges don't match, the time grows with the square of the number of people, to
+  about 15 s for 10,000. Write each badge the same way in both files.

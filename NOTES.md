@@ -16,15 +16,15 @@
    report's heading.
 8. Looking at two people together never adds a flag, and changes only the stretches of people who
    had flags and now have a swap.
-9. Favoring long days never adds a flag, and a fully punched week of the shift before one's own isn't
-   read as long days.
+9. Favoring long days never adds a flag, and a fully punched week of the shift before one's own
+   isn't read as long days.
 10. Every correction is obeyed and listed, or the run is refused. No guess overrules one, and their
     order changes no finding. Every paid stretch that starts or ends at one is marked with it in the
     timesheet.
 11. The margin only moves time that would be unscheduled, so it never hides lateness, early leaving
     or a missing punch.
-12. A fortnight for 10,000 people takes only seconds, with traded days and nights among them, with an
-    export that's cut in mid-shift, or with 5,000 corrections. README.md's limits give the known
+12. A fortnight for 10,000 people takes only seconds, with traded days and nights among them, with
+    an export that's cut in mid-shift, or with 5,000 corrections. README.md's limits give the known
     exceptions.
 
 ## Other rules
@@ -32,7 +32,8 @@ Reading
 - One bad row refuses the whole run. Blank rows and extra columns are ignored, and the separator may
   be a comma, a semicolon, a tab or a bar.
 - Badges and posts are compared as written, apart from spaces around them, so 007 isn't 7.
-- A badge goes by the name on its earliest named shift in the roster's file, whoever took that shift.
+- A badge goes by the name on its earliest named shift in the roster's file, whoever took that
+  shift.
 - Seconds are dropped. A time may have a UTC offset, and needs one if the clocks show it twice. A
   time that the clocks skip is refused, and so is one without both digits of its minutes.
 - A shift whose end is the same time of day as its start lasts until the next day.
@@ -75,16 +76,16 @@ Flagged punches
   shift, leaves in doubt.
 - An unmanned post is also unconfirmed, and not empty, if somebody has a flagged punch outside their
   own shifts within two hours of the gap that could have been cover. Such a punch reaches as far as
-  `--longest`, or the post's longest shift plus four hours if that's more. It isn't one if it's known
-  to be an entry or an exit, and leads into or out of a shift of their own within two hours.
+  `--longest`, or the post's longest shift plus four hours if that's more. It isn't one if it's
+  known to be an entry or an exit, and leads into or out of a shift of their own within two hours.
 
 Two people together
 - The two flags are one person's consecutive ones, and each such pair is judged by itself. If a flag
   could go with the one before or the one after, the earlier pair is tried first.
 - None of the other reading's new stretches is within the double-tap time, or lies mostly inside the
   person's own shifts.
-- A swap that's there without the other readings doesn't count. Nor does one that loses to a likelier
-  partner, even if that partner has no flags.
+- A swap that's there without the other readings doesn't count. Nor does one that loses to a
+  likelier partner, even if that partner has no flags.
 - A punch was forgotten within the traded days if one of the two keeps a flag within two hours of a
   shift that the other only misses by their other reading. It's on another day if it's also that
   close to a shift of their own that the other didn't work.
@@ -97,8 +98,8 @@ Crediting
   the same person.
 - Time goes first to shifts that their owners came for, then to swaps, then to the owner's missed
   shifts, and then to cover.
-- A double booking is listed. Unless a `took` decides it, its shared minutes go to the shift that was
-  kept better.
+- A double booking is listed. Unless a `took` decides it, its shared minutes go to the shift that
+  was kept better.
 - Among possible swaps, one within a post is preferred, then the best fit, and then the closest in
   time. A ring of three shows up as cover.
 - After a swap, the partner is the person who's due at the shift, for lateness and for cover.

@@ -1,10 +1,10 @@
 # Shifts Against Punches
 
-This command is for a supervisor who needs to know, before payroll closes, how the week differed from
-the roster. A time clock records only a badge and a time. The command pairs those punches into
-stretches of work, and matches the stretches to the rostered shifts. Its report lists missing
-punches, likely swaps, cover, missed shifts, lateness, unscheduled work and empty posts. Its
-timesheet gives payroll the minutes that each person worked.
+This command is for a supervisor who needs to know, before payroll closes, how the week differed
+from the roster. A time clock records only a badge and a time. The command pairs those punches into
+stretches of work, ignores a badge that was tapped twice by mistake, and matches the stretches to
+the rostered shifts. Its report lists missing punches, likely swaps, cover, missed shifts, lateness,
+unscheduled work and empty posts. Its timesheet gives payroll the minutes that each person worked.
 
 The clock doesn't say who was coming or going, or where they worked, so pairings, swaps and cover
 are best guesses. A punch that has no partner is flagged, and earns no minutes until you give the
@@ -50,8 +50,8 @@ Once the report looks right, print the timesheet:
     tmp/main example/roster.csv example/punches.csv --zone UTC \
       --corrections example/corrections.csv --timesheet
 
-The whole timesheet is in [example/timesheet.csv](example/timesheet.csv). These are its header, Bob's
-side of the swap and Dee's Monday:
+The whole timesheet is in [example/timesheet.csv](example/timesheet.csv). These are its header,
+Bob's side of the swap and Dee's Monday:
 
     badge,name,kind,start,end,minutes,post,rostered_badge,unpaired_punch,corrections
     102,Bob,swap,2027-01-05 06:00,2027-01-05 14:00,480,Gate,101,,
@@ -96,7 +96,8 @@ names by line, 2 for a wrong option or an unreadable file, and 3 if the output c
 The proofs start from the rows that were accepted, and stop before anything is printed. They hold
 whichever pairing is chosen, so they don't say that it's the true one. "Worked" and "on the clock"
 mean between two punches that were paired, and a wrong pairing can make that time at home. Nor do
-they say that work goes to the right shift, or that any missing punch, swap, cover or lapse is found.
+they say that work goes to the right shift, or that any missing punch, swap, cover or lapse is
+found.
 
 A minute of a shift is "in doubt" if the person has a flagged punch whose missing partner could lie
 beyond that minute, with only double taps in between. That punch has to be within two hours of the
@@ -104,12 +105,13 @@ shift, or fit in `--longest` along with all of it. Whether it lacks an entry or 
 
 - **Shifts.** The week has exactly the roster's shifts, and one that a `took` names is the taker's.
 - **Punches.** Each badge that punched has one timecard with exactly its punches, each as an entry,
-  an exit, a double tap or a flagged punch. Each `void` takes one away, and an `in` or `out` adds one
-  if its minute has none left. No other time is invented, and no two of a person's stretches overlap.
+  an exit, a double tap or a flagged punch. Each `void` takes one away, and an `in` or `out` adds
+  one if its minute has none left. No other time is invented, and no two of a person's stretches
+  overlap.
 - **Double taps.** Every double tap is at most the double-tap time after a punch that counts.
 - **Taps after an exit.** When one person's punches are paired, a tap within the double-tap time of
-  an exit is a double tap. The exceptions are an exit within 30 minutes of the start or end of one of
-  their shifts, and one that an `in` or `out` has followed.
+  an exit is a double tap. The exceptions are an exit within 30 minutes of the start or end of one
+  of their shifts, and one that an `in` or `out` has followed.
 - **Traded days.** Looking at two people together adds no flag, and leaves the double taps as they
   are. A timecard only changes if its person had at least two flags and is now in a swap.
 - **Minutes.** Each worked minute is credited to one shift or is unscheduled, and no other minute is
@@ -120,41 +122,42 @@ shift, or fit in `--longest` along with all of it. Whether it lacks an entry or 
   minute of a shift. Joining it to the shift's other time adds and loses no minute. That the report
   lists the same lateness and missing punches as without the option is only tested.
 - **Swaps.** Each of the two people worked more than half of the other's shift, and is credited with
-  more than half of it. Each worked less than a quarter of their own, has no stretch that lies mostly
-  inside it, and has none of it in doubt. No shift is in two swaps, and none that a `took` or a
-  `no-swap` names is in any.
+  more than half of it. Each worked less than a quarter of their own, has no stretch that lies
+  mostly inside it, and has none of it in doubt. No shift is in two swaps, and none that a `took` or
+  a `no-swap` names is in any.
 - **Lapses.** A missed shift, lateness, early leaving or time away is only held against the person
   who was due, and none of its minutes is in doubt. They were off the clock for all of it, or for
   over three quarters of a missed shift.
 - **Posts.** A post is empty or unconfirmed exactly when somebody was due there and nobody was
   credited there. Time in a margin fills no post. A post is never called empty while one of its
-  shifts is in doubt, for its owner or for the partner who got it in a swap. Otherwise, which of the two
-  it's called is only tested.
+  shifts is in doubt, for its owner or for the partner who got it in a swap. Otherwise, which of the
+  two it's called is only tested.
 
 ## What's checked on every run
 The proofs above rely on some checks that are made as the program runs. It stops with a panic unless
-the chosen entries and exits take turns, and each shift lies within its owner's joined shifts. It
-also stops unless each `in` starts a stretch or is flagged as missing its exit, and the other way
-round for an `out`.
+the chosen entries and exits take turns, and each shift lies within a run of its owner's
+back-to-back shifts. It also stops unless each `in` starts a stretch or is flagged as missing its
+exit, and the other way round for an `out`.
 
 It checks each swap against the rule before crediting it, and drops one that fails. In the same way,
 it drops a person's [other reading](#traded-days-and-nights) if that ends up in no swap.
 
 ## What's only tested
-Everything below is tested and not proved. The tests in src/main.tests and src/command/ run the whole
-command on examples, and the other files that are named here also generate their inputs.
+Everything below is tested and not proved. The tests in src/main.tests and src/command/ run the
+whole command on examples, and the other files that are named here also generate their inputs.
 
 - **Reading and printing.** Tests cover the files, the options, time zones and all that's printed.
   src/printed.tests compares the timesheet, the totals and the report's findings with the credited
   minutes, on weeks that have lunches, trades and forgotten punches. The heading and double bookings
   only have examples.
-- **The pairing.** Only tests show which pairing is chosen, and so that a forgotten punch is flagged.
-  They show that each person's pairing goes by their own shifts. They also show that fully punched
-  eight-hour shifts are read as worked, with up to three hours of overtime at each end and a break
-  of up to two.
+- **The pairing.** Only tests show which pairing is chosen, and so that a forgotten punch is
+  flagged. They show that each person's pairing goes by their own shifts. They also show that fully
+  punched eight-hour shifts are read as worked, with up to three hours of overtime at each end and a
+  break of up to two.
 - **Double taps.** Tests show that a double tap away from the ends of a person's shifts changes only
-  the heading, that a second tap near them can start a stretch, and that it counts in a double shift.
-  src/worked.tests compares days of close shifts, down to 20 minutes long, with what was worked.
+  the heading, that a second tap near them can start a stretch, and that it counts in a double
+  shift. src/worked.tests compares days of close shifts, down to 20 minutes long, with what was
+  worked.
 - **Long days.** src/worked.tests checks that runs of long days are paid as worked, including those
   that go through close shifts.
 - **Traded days.** Tests show when two people's other readings are believed, and that their swap is
@@ -195,7 +198,7 @@ takes under a second, and compares the output with what really happened.
 - A shift with two forgotten punches isn't scored, since they can cancel out with no flag.
 
 ## The rules in detail
-[NOTES.md](NOTES.md) has the rules that must always hold, and the smallest ones that aren't here.
+[NOTES.md](NOTES.md) has the rules that must always hold, and the finer ones that aren't here.
 
 ### Corrections
 A supervisor who knows what happened says so in a third CSV file, so that payroll can tell a typed
@@ -233,8 +236,8 @@ The run is refused, and each bad line is named, for:
 - a `took` from oneself
 
 ### The margin
-With `--margin 15`, somebody who works 08:50 to 17:12 for a shift from 09:00 to 17:00 gets one row of
-502 minutes in the timesheet, and no unscheduled work.
+With `--margin 15`, somebody who works 08:50 to 17:12 for a shift from 09:00 to 17:00 gets one row
+of 502 minutes in the timesheet, and no unscheduled work.
 - If a stretch starts at most the margin before a shift, and is credited with the shift's first
   minute, the time before the shift is credited to it too. The same goes for the end, and the last
   minute.
@@ -243,13 +246,13 @@ With `--margin 15`, somebody who works 08:50 to 17:12 for a shift from 09:00 to 
 - It only moves time that would be unscheduled. If some of an end went to another shift, as in a
   handover, that part stays there, and any time beyond it gets a row of its own.
 
-In the report, that time leaves Unscheduled work, and counts under Own shifts, or under Others' after
-a swap. The other findings don't change, so unlike `--grace` it hides no lateness.
+In the report, that time leaves Unscheduled work, and counts under Own shifts, or under Others'
+after a swap. The other findings don't change, so unlike `--grace` it hides no lateness.
 
 ### Long days
 A long day is one stretch within `--longest` that takes in the person's own shift, and starts early,
-ends late or both. Any number of them are paid as worked, whether or not the extra time is somebody's
-shift. A punch that's forgotten on another day is flagged, and doesn't spoil them.
+ends late or both. Any number of them are paid as worked, whether or not the extra time is
+somebody's shift. A punch that's forgotten on another day is flagged, and doesn't spoil them.
 
 A stretch within `--longest` is also paid if it runs through own shifts, including by `took`, that
 are at most an hour apart. The gap is unscheduled.
@@ -280,8 +283,8 @@ into either, and they have no punch outside the group at most 60 minutes before 
 double tap away from their shifts' ends isn't such a punch. Third and later taps are still double
 taps.
 
-On short shifts, the punches that start the first shift and end the second have no part in this. They
-are those in the outer half of the shift and under 30 minutes from its far end, or beyond that.
+On short shifts, the punches that start the first shift and end the second have no part in this.
+They are those in the outer half of the shift and under 30 minutes from its far end, or beyond that.
 
 ## Limits
 Each limit is followed by what settles it. Most take a [correction](#corrections) and another run.
@@ -331,7 +334,8 @@ In these cases the punches are usually read one person at a time, which can pay 
 - A punch was forgotten within the traded days. Give a `took` for each traded shift, and an `in` or
   an `out` for that punch.
 - Only one person moved. Even moving a split shift by two hours for a week is enough. Give an `in`
-  and an `out` for each stretch that they worked, and a `took` for any shift that was somebody else's.
+  and an `out` for each stretch that they worked, and a `took` for any shift that was somebody
+  else's.
 
 ### Trades that never happened
 One swap at any post is enough to believe a trade, so check the swaps that the report lists.

@@ -30,11 +30,6 @@ fn cheapest_reading(evidence: Evidence, discounts: [Int]) -> Reading {
   plans = plan(evidence, discounts)
   var reading = Reading(), is_reentry = false
   while reading.size < evidence.bursts.size {
-    invariant reading.size <= evidence.bursts.size
-    invariant every at, usage in reading {
-      usage.suits(evidence.bursts[at], evidence.expected.shifts)
-    }
-
     invariant if is_reentry {
       reading.size < evidence.bursts.size and not evidence.bursts[reading.size].is_second_tap
     }

@@ -9,7 +9,7 @@ import ./rereading
 import ./settings { Settings }
 import ./spans { Span, depth }
 import ./swaps { Swap, TradedTo, are_sound, are_traded_by, is_in_swap }
-import ./week { PersonId, Slot, Week, have_punches, in_slot_order, in_time_order }
+import ./week { PersonId, Week, have_punches, in_slot_order, in_time_order }
 
 pub type Matched {
   pub readonly week: Week,
@@ -99,8 +99,7 @@ pub spec fn Matched.is_partner_in_doubt(self, shift: ShiftId, minute: Int) -> Bo
     )
 }
 
-// The parts of the shift that a missing punch of its owner's leaves in doubt, or of their partner's
-// in a swap.
+// The parts of the shift that are in doubt for its owner, or for their partner in a swap.
 pub fn Matched.unknown(self, shift: ShiftId) -> List<Span> {
   require shift < @week.slots.size
   claim every minute: Int {

@@ -2,7 +2,7 @@
 //
 // The punches are grouped into bursts, so that a double tap isn't a punch of its own. Every reading
 // of the bursts then gets a cost for each odd thing that it asks us to believe. The cheapest is
-// taken, except where a reading with long days overrules it.
+// chosen, except where a reading with long days overrules it.
 //
 // An entry is only ever paired with the next burst, so a break is never paid for by skipping over a
 // punch. The supervisor's marks rule out the readings that disobey them, and favor none of the
